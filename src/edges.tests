@@ -1,0 +1,51 @@
+fn scan_in_pieces(recording: [u8], piece_size: Int) -> List<Edge> {
+  var scanner = Scanner {}, edges = List<Edge>()
+  for piece in recording.chunks(piece_size) { scanner.scan(piece, edit edges) }
+  expect scanner.sample_count == 8 * recording.size
+  edges
+}
+
+fn plain_edges(recording: [u8]) -> List<Edge> {
+  levels = List.filled_by(8 * recording.size, i => (recording[i / 8] >> (i % 8)) & 1 == 1)
+  var edges = List<Edge>()
+  for at in 1..levels.size {
+    if levels[at] != levels[at - 1] { edges.push(Edge { at, is_high: levels[at] }) }
+  }
+
+  edges
+}
+
+test "the earliest sample is the lowest bit, and the first sample isn't an edge" {
+  expect scan_in_pieces([0b0000_0111, 0b1111_1110], 2)
+    == [Edge { at: 3, is_high: false }, Edge { at: 9, is_high: true }]
+}
+
+// Random bytes alone would never hold a level for a whole machine word.
+type Part = low(Length) | high(Length) | mixed(u8)
+type Length = Int where 1 <= it <= 40
+
+test "the scanner agrees with one that takes a sample at a time" (
+  parts: List<Part>,
+  piece_size: Length,
+) {
+  var recording = List<u8>()
+  for part in parts {
+    match part {
+      :low(length) => recording.grow_by(length, 0)
+      :high(length) => recording.grow_by(length, 0xff)
+      :mixed(samples) => recording.push(samples)
+    }
+  }
+
+  expect scan_in_pieces(recording, piece_size) == plain_edges(recording)
+}
+
+test "one odd sample is found anywhere in an idle stretch" {
+  for idle in [u8(0), 0xff] {
+    for at in 0..27 * 8 {
+      var recording = List.filled(27, idle)
+      recording[at / 8] ^= u8(1) << (at % 8)
+      expect scan_in_pieces(recording, 27) == plain_edges(recording)
+    }
+  }
+}
