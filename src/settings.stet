@@ -1,0 +1,21 @@
+// How a device is configured.
+import ./frame { Shape }
+
+pub type Samples = Decimal(3)
+
+// Below two samples a bit, rounding can move an edge past the middle of a bit. The top of the range
+// is one baud at a billion samples a second, and keeps a word's arithmetic within an Int.
+pub type BitTime = Samples where 2 <= it <= 1_000_000_000
+
+// Time is worked out in thousandths of a sample, which are a BitTime's units.
+pub const ticks_per_sample = 1000
+
+pub type Polarity = high | low
+
+pub data Settings { bit_time: BitTime, shape: Shape, idle: Polarity }
+
+pub Settings is Shown {
+  fn text(self) -> Text { "{@shape}, idle {@idle.name}, {@bit_time} samples per bit" }
+}
+
+pub fn Settings.idles_high(self) -> Bool { @idle is :high }
