@@ -8,6 +8,8 @@ pub data Edge { at: Size, is_high: Bool }
 
 pub type Scanner { pub readonly sample_count: Size = 0, is_high: Bool = false }
 
+pub fn Scanner.new() -> Scanner { Scanner {} }
+
 // Adds the edges in the next piece of a recording. Pieces can have any size.
 pub fn Scanner.scan(edit self, piece: [u8], edit edges: List<Edge>) {
   if piece.is_empty() { return }
