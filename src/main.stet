@@ -1,21 +1,81 @@
 // serial-finder: the command line, and all input and output.
 import cli
 import io
+import ./edges { Edge, Scanner }
+import ./frame { Shape, usual_shape }
+import ./listing { Listing }
 import ./make { Maker, Plan }
+import ./receiver { Receiver }
+import ./settings { BitTime, Polarity, Settings }
 import ./transmitter { TooWide }
 
 // Recovers bytes from a recording of a serial wire. A recording has one bit for each sample, with
 // the earliest in the lowest bit of each byte.
 type Command =
-  | make(Plan)  // make up a recording of some bytes, on standard output
+  | decode(Decode)  // decode a recording whose settings you know
+  | make(Plan)      // make up a recording of some bytes, on standard output
+
+data Decode {
+  file: cli.FileOrDash?,       // the recording (default: standard input)
+  bit_time: BitTime,           // samples per bit, which is the sample rate over the baud rate
+  shape: Shape = usual_shape,  // data bits, parity and stop bit
+  idle: Polarity = :high,      // the wire's level between words
+  raw: Bool,                   // write just the bytes, and all else to standard error
+}
 
 Command is cli.Cli
+
+Decode is cli.Cli {
+  file as "FILE", bit_time as "-t --bit-time SAMPLES", shape as "-s --shape SHAPE", idle as "--idle"
+}
+
+// A byte can hold eight edges, so scanning a little at a time keeps the list of them in the cache.
+const scan_size = 4096
 
 fn write_output(bytes: [u8]) {
   io.write_stdout(bytes) catch e { fail OutputLost { cause: e } }
 }
 
 data OutputLost { cause: io.Error }
+
+// Passes on a recording's edges as they're read, and returns how many samples it has.
+fn each_edges<E>(file: cli.FileOrDash?, handle: fn([Edge]) fails E) -> Size {
+  var input = io.reader_or_stdin(file?.path()), scanner = Scanner(), edges = List<Edge>()
+  while input.fill(1) > 0 {
+    size = min(input.buffered().size, scan_size)
+    scanner.scan(input.buffered()[..size], edit edges)
+    input.skip(size)
+    handle(edges)
+    edges.clear()
+  }
+
+  scanner.sample_count
+}
+
+fn print(edit listing: Listing) {
+  if not listing.output.is_empty() { write_output(listing.output) }
+  if not listing.remarks.is_empty() { io.print_error(listing.remarks.join("\n")) }
+  listing.clear()
+}
+
+// Prints the rest of a listing, and returns the exit code.
+fn print_last(take listing: Listing) -> u8 {
+  listing.end_row()
+  print(edit listing)
+  if listing.has_trouble { 1 } else { 0 }
+}
+
+fn run_decode(options: Decode) -> u8 {
+  settings = Settings { bit_time: options.bit_time, shape: options.shape, idle: options.idle }
+  var receiver = Receiver(settings), listing = Listing(options.raw)
+  end = each_edges(options.file, edges => {
+    receiver.receive(edges, reading => listing.add(reading))
+    print(edit listing)
+  })
+
+  receiver.finish(end, reading => listing.add(reading))
+  print_last(listing)
+}
 
 fn run_make(plan: Plan) -> u8 {
   var maker = Maker(plan)
@@ -29,6 +89,7 @@ fn run_make(plan: Plan) -> u8 {
 
 fn run(command: Command) -> u8 {
   match command {
+    :decode(options) => run_decode(options)
     :make(plan) => run_make(plan)
   }
 }

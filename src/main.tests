@@ -1,5 +1,6 @@
 // These tests run the real main on a simulated machine.
-import server/scenarios { CommandResult, run_command, start_command }
+import server/scenarios { CommandResult, run_command, start_command, write_file }
+import ./bench { record }
 
 fn with_tool(scene: fn()) {
   scenarios.run(main, autostart: false, files: [("letter", "A")], scene)
@@ -36,5 +37,39 @@ test "a reader that goes away gives exit code 3" with scenarios {
     process = start_command("make letter -t 8")
     process.close_output()
     expect process.wait_for_exit(1m) == 3
+  })
+}
+
+const seven_even = Shape { data_bits: 7, parity: :even }
+
+test "decode lists the words, and flags the bad ones" with scenarios {
+  with_tool(() => {
+    plan = Plan { bit_time: 10, shape: seven_even, idle: :low, bad_parity: [2], bad_stop: [4] }
+    write_file("wire", record(plan, "Hello!").samples)
+    expect run_command("decode wire -t 10 -s 7E1 --idle low") == CommandResult {
+      exit_code: 1,
+      stdout: """
+                 160  48 65                                            He
+                 360  6c  ! bad parity
+                 460  6c                                               l
+                 560  6f  ! bad stop bit
+                 670  21                                               !
+
+        """,
+    }
+
+    expect run_command("decode wire -t 10 -s 7E1 --idle low --raw") == CommandResult {
+      exit_code: 1,
+      stdout: "Hello!",
+      stderr: "         360  6c  ! bad parity\n         560  6f  ! bad stop bit\n",
+    }
+  })
+}
+
+test "decode reads standard input" with scenarios {
+  with_tool(() => {
+    samples = record(Plan { bit_time: 8.681 }, "clean").samples
+    expect run_command("decode -t 8.681 --raw", input: samples) == CommandResult { stdout: "clean" }
+    expect run_command("decode - -t 8.681") == CommandResult {}
   })
 }

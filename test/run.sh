@@ -9,3 +9,8 @@ expect_same() {
 # At eight samples a bit, each bit is one byte: idle, start, 10000010, stop, idle.
 samples=$(printf A | "$PROGRAM" make -t 8 --margin 1 | od -An -tx1 | tr -d ' \n')
 expect_same "$samples" ff00ff0000000000ff00ffff
+
+seq 1 20000 > sent
+"$PROGRAM" make sent -t 2.3 -s 7O1 --idle low --random-gap 3 > wire
+"$PROGRAM" decode wire -t 2.3 -s 7O1 --idle low --raw > received
+cmp sent received

@@ -1,0 +1,41 @@
+fn lines_of(listing: Listing) -> List<Text> {
+  listing.output.utf8_lossy().lines().map(line => copy line) + listing.remarks
+}
+
+test "good words go sixteen to a row, which begins with its first word's position" {
+  var listing = Listing(is_raw: false)
+  for i, value in "Hello, world.\r\n\0~!".bytes { listing.add(Reading { start: 100 * i, value }) }
+  listing.end_row()
+  expect lines_of(listing) == [
+    "           0  48 65 6c 6c 6f 2c 20 77 6f 72 6c 64 2e 0d 0a 00  Hello, world....",
+    "        1600  7e 21                                            ~!",
+  ]
+  expect not listing.has_trouble
+}
+
+test "a position that's wider than its column is printed whole" {
+  expect flag(Reading { start: 1 << 50, kind: :glitch }) == "1125899906842624  --  ! glitch"
+}
+
+test "every bad word gets a line with its position and faults, in either layout" (
+  words: List<(u8, Bool, Bool)>,
+  is_raw: Bool,
+) {
+  var listing = Listing(is_raw), expected = List<Text>()
+  for i, (value, has_bad_parity, has_bad_stop) in words {
+    listing.add(Reading { start: 7 * i, value, has_bad_parity, has_bad_stop })
+    match (has_bad_parity, has_bad_stop) {
+      (true, true) => expected.push("{7 * i}  {value.hex(2)}  ! bad parity, bad stop bit")
+      (true, false) => expected.push("{7 * i}  {value.hex(2)}  ! bad parity")
+      (false, true) => expected.push("{7 * i}  {value.hex(2)}  ! bad stop bit")
+      (false, false) => {}
+    }
+  }
+
+  listing.end_row()
+  lines = if is_raw { listing.remarks } else { lines_of(listing) }
+  expect lines.filter(line => line[16..].starts_with("  ! ")).map(line => copy line.trim())
+    == expected
+  expect listing.has_trouble == (expected.size > 0)
+  if is_raw { expect listing.output == words.map(word => word.0) }
+}
