@@ -1,0 +1,113 @@
+// Estimates the bit time from a histogram of run lengths.
+//
+// Only runs at the active level are counted. A run at the idle level may end in a gap of any
+// length, but an active one lies inside a word, so it lasts a whole number of bits, from one to
+// ten. The histogram's peak is therefore one of ten multiples of the bit time, and each is tried in
+// turn.
+import ./edges { Edge }
+import ./frame
+import ./line_fit { Line, LineFit }
+import ./settings { BitTime, Polarity, bit_time_near }
+
+// A stop bit ends every active run.
+const max_run_bits = frame.max_length - 1
+
+// With fewer samples to a bit, almost any edge is near the beginning of one, so nothing could be
+// ruled out. This is a little under three, to allow for an estimate's error.
+const min_bit_time = 2.8
+
+// Each doubling of the length has this many bits' worth of bins, so a bin is at most 3% wide.
+const bin_precision = 6
+
+type Bin { index: Int, count: F64 = 0.0, total_length: F64 = 0.0 }
+
+fn Bin.length(self) -> F64 { @total_length / @count }
+
+// Returns each bit time that most of the runs are multiples of, slowest first.
+pub fn bit_times(edges: [Edge], idle: Polarity) -> List<BitTime> {
+  bins = active_runs(edges, idle)
+  peak = bins.max_by(bin => height_around(bins, bin.length())) else return []
+  var found = List<BitTime>()
+  for peak_bits in 1..=max_run_bits {
+    guess = peak.length() / F64(peak_bits)
+    if guess < min_bit_time { break }
+    line = refine(bins, guess, peak_bits)
+    if line.slope < min_bit_time or not explains_most(bins, line) { continue }
+    bit_time = bit_time_near(line.slope) else continue
+
+    // Two guesses can settle on the same answer.
+    if not found.any(other => (other.units - bit_time.units).abs() < other.units / 50) {
+      found.push(bit_time)
+    }
+  }
+
+  found
+}
+
+// Returns the bins that aren't empty, shortest first.
+fn active_runs(edges: [Edge], idle: Polarity) -> List<Bin> {
+  var bins = List<Bin>()
+  for i in 1..edges.size {
+    if edges[i].is_high != (idle is :high) { continue }
+    length = edges[i].at - edges[i - 1].at
+    index = bin_index(length)
+    at = bins.partition_point(bin => bin.index < index)
+    if at == bins.size or bins[at].index != index { bins.insert(at, Bin { index }) }
+    bins[at].count += 1.0
+    bins[at].total_length += F64(length)
+  }
+
+  bins
+}
+
+fn bin_index(length: Int) -> Int {
+  shift = max(u64(length).bit_width() - bin_precision, 0)
+  (shift << bin_precision) + (length >> shift)
+}
+
+// Jitter and sampling spread one length over several bins, so a peak includes its neighbors.
+fn height_around(bins: [Bin], length: F64) -> F64 {
+  reach = max(length / 8.0, 1.0)
+  var height = 0.0
+  for bin in bins {
+    if (bin.length() - length).abs() <= reach { height += bin.count }
+  }
+
+  height
+}
+
+// A rough guess can only tell how many bits the short runs have. Those give a better guess, which
+// reaches further.
+fn refine(bins: [Bin], guess: F64, peak_bits: Int) -> Line {
+  var line = Line { slope: guess, intercept: 0.0 }
+  for reach in [1, 2, 3, 5, max_run_bits] {
+    if reach < peak_bits { continue }
+
+    // One run of no length settles the line if all the others have the same number of bits.
+    var fit = LineFit()
+    fit.add(0.0, 0.0)
+    for bin in bins {
+      bits = bits_in(bin, line).round()
+      if 1.0 <= bits <= F64(reach) { fit.add(bits, bin.length(), bin.count) }
+    }
+
+    line = fit.line() else line
+  }
+
+  line
+}
+
+fn bits_in(bin: Bin, line: Line) -> F64 { (bin.length() - line.intercept) / line.slope }
+
+// Whether three runs in four are as near to a whole number of bits as a receiver would ask.
+fn explains_most(bins: [Bin], line: Line) -> Bool {
+  var near = 0.0, total = 0.0
+  for bin in bins {
+    bits = bits_in(bin, line)
+    is_near = (bits - bits.round()).abs() <= 0.25 + 0.5 / line.slope
+    if is_near and 1.0 <= bits.round() <= F64(max_run_bits) { near += bin.count }
+    total += bin.count
+  }
+
+  4.0 * near >= 3.0 * total
+}

@@ -1,0 +1,47 @@
+import random
+import ./bench { edges_of, record }
+import ./make { Plan }
+import ./settings { Samples }
+
+fn is_close(estimate: BitTime, truth: BitTime) -> Bool {
+  (estimate.units - truth.units).abs() <= truth.units / 50
+}
+
+test "the slowest estimate is within 2% of the truth" (seed: Int, extra: u16, idle: Polarity) {
+  var rng = random.new(seed)
+  plan = Plan {
+    bit_time: Samples.units(4000 + Int(extra)),
+    idle,
+    random_gap: 20.0,
+    jitter: 5,
+    seed,
+  }
+
+  estimates = bit_times(edges_of(record(plan, rng.bytes(100)).samples), idle)
+  expect is_close(estimates[0], plan.bit_time)
+}
+
+test "runs that all have one length could be any number of bits" {
+  edges = edges_of(record(Plan { bit_time: 280, gap: 1000.0 }, [0, 0, 0]).samples)
+  expected: List<BitTime> = [2520, 1260, 840, 630, 504, 420, 360, 315, 280, 252]
+  expect bit_times(edges, :high) == expected
+}
+
+test "glitches and a break don't move the estimate" {
+  samples = record(Plan { bit_time: 100 }, "The quick brown fox").samples
+  noise = [u8(0xff), 0xef, 0xff, 0xe7, 0xff, 0xef, 0xff] + List.filled(500, u8(0))
+  expect bit_times(edges_of(noise + samples), :high)[0] == 100
+}
+
+test "a driver that's slow to rise doesn't move the estimate" {
+  edges = edges_of(record(Plan { bit_time: 100 }, "The quick brown fox").samples)
+  late = edges.map(edge => Edge { ..edge, at: edge.at + if edge.is_high { 20 } else { 0 } })
+  expect is_close(bit_times(late, :high)[0], 100)
+}
+
+test "there's no estimate from white noise, or without a whole run" {
+  var rng = random.new(1)
+  expect bit_times(edges_of(rng.bytes(1000)), :high) == []
+  expect bit_times([], :high) == []
+  expect bit_times([Edge { at: 5, is_high: false }], :high) == []
+}
