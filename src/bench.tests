@@ -29,3 +29,11 @@ pub fn edges_of(samples: [u8]) -> List<Edge> {
 pub fn narrowed(values: [u8], settings: Settings) -> List<u8> {
   values.map(value => u8(Int(value) % (1 << settings.shape.data_bits)))
 }
+
+pub const prose: [u8] = "The quick brown fox jumps over the lazy dog, 12 times in 3.5 seconds!\r\n"
+
+// Whether an estimate has the true shape and polarity, and is within 2% of the true speed.
+pub fn is_close(found: Settings, truth: Settings) -> Bool {
+  Settings { ..found, bit_time: truth.bit_time } == truth
+    and (found.bit_time.units - truth.bit_time.units).abs() <= truth.bit_time.units / 50
+}
