@@ -4,7 +4,20 @@ import ./frame { Shape, shapes }
 import ./histogram
 import ./line_fit { LineFit }
 import ./receiver { Reading, Receiver, nearest_bit }
-import ./settings { BitTime, Polarity, Settings, bit_time_near }
+import ./settings {
+  BitTime, Polarity, Samples, Settings, bit_time_near, is_within, ticks_per_sample,
+}
+
+const shapes_by_length: List<Shape> = shapes.sorted_by(shape => shape.length())
+
+// With fewer samples to a bit, almost any edge is near the beginning of one, so nothing could be
+// ruled out. This is a little under four, to allow for an estimate's error.
+const min_bit_time: BitTime = 3.6
+
+// How many edges are used to compare nearby bit times.
+const sample_size = 48
+
+const max_measures = 4
 
 // Some of a recording's edges. The last one's level holds until the position `end`.
 pub data Stretch { edges: [Edge], end: Size }
@@ -54,31 +67,85 @@ pub fn fit(stretch: Stretch, expected: Expected) -> Fit? {
   var scores = List<Score>()
   for idle in Polarity.all {
     for estimate in histogram.bit_times(stretch.edges, idle) {
-      rough = try best_of(score_shapes(stretch, estimate, idle), expected)
-      bit_time = measure_bit_time(stretch, rough.settings) else estimate
-      scores.append(score_shapes(stretch, bit_time, idle))
+      add_receivers(stretch, estimate, idle, edit scores)
     }
   }
 
-  best = try best_of(scores, expected)
-  if best.words == 0 or best.mistakes > mistakes_allowed(stretch.edges.size) { return none }
+  // A receiver that's too slow to finish a word explains nothing.
+  scores.retain(score => score.words > 0)
+  best = try best_of(stretch, scores, expected)
+  if best.mistakes > mistakes_allowed(stretch.edges.size) { return none }
   stricter = scores.filter(score => is_stricter_reading(stretch, score, best, expected))
-  Fit { chosen: stricter.min_by(score => score.settings.shape.data_bits) else best, scores }
+  strictest = stricter.min_by(score => (score.settings.shape.data_bits, score.mistakes))
+  Fit { chosen: strictest else best, scores }
 }
 
 // One for every eight edges. Some receiver in a bank can fit a few edges of noise by luck, so the
 // first sixteen don't count.
 fn mistakes_allowed(edge_count: Size) -> Int { max((edge_count - 16) / 8, 1) }
 
-fn score_shapes(stretch: Stretch, bit_time: BitTime, idle: Polarity) -> List<Score> {
-  shapes.map(shape => stretch.score(Settings { bit_time, shape, idle }))
+// Each length of frame works out its own bit time, since one that's too long would take the next
+// word's start edge for one of its own.
+fn add_receivers(stretch: Stretch, estimate: BitTime, idle: Polarity, edit scores: List<Score>) {
+  for same_length in shapes_by_length.chunks_by(shape => shape.length()) {
+    rough = Settings { bit_time: estimate, shape: same_length[0], idle }
+    sample = stretch.part(0, sample_size)
+    nearby = distinct_measures(sample, rough, best_nearby(sample, rough))
+    for bit_time in distinct_measures(stretch, rough, nearby) {
+      for shape in same_length {
+        scores.push(stretch.score(Settings { bit_time, shape, idle }))
+      }
+    }
+  }
+}
+
+// Improves each guess until it settles. Most of them settle in the same place.
+fn distinct_measures(stretch: Stretch, settings: Settings, guesses: [BitTime]) -> List<BitTime> {
+  var found = List<BitTime>()
+  for guess in guesses {
+    var bit_time = guess
+    for _ in 0..max_measures {
+      measured = measure_bit_time(stretch, Settings { ..settings, bit_time }) else break
+      if is_within(replace(edit bit_time, measured), measured, percent: 1) { break }
+    }
+
+    is_new = not found.any(other => is_within(bit_time, other, percent: 2))
+    if is_new and bit_time >= min_bit_time { found.push(bit_time) }
+  }
+
+  found
+}
+
+// Runs are whole numbers of samples, so an estimate from a few of them can be most of a sample out.
+// On a fast wire that's enough to miscount a word's bits. This tries the bit times in that range,
+// and returns all that frame the sample perfectly, or else the best.
+fn best_nearby(sample: Stretch, rough: Settings) -> List<BitTime> {
+  step = rough.bit_time.units / 40
+  steps = ticks_per_sample / step
+  var best = List<BitTime>(), fewest = Int.max_value()
+  for i in 0..=2 * steps {
+    // This works outward from the estimate.
+    distance = if i % 2 == 0 { i / 2 } else { -(i + 1) / 2 }
+    bit_time = BitTime.of(Samples.units(rough.bit_time.units + distance * step)) else continue
+    if bit_time < min_bit_time { continue }
+    var mistakes = 0
+    sample.read(Settings { ..rough, bit_time }, reading => {
+      mistakes += reading.mistakes() - Int(reading.has_bad_parity)
+    })
+
+    if mistakes < fewest { best.clear() }
+    if mistakes < fewest or mistakes == 0 { best.push(bit_time) }
+    fewest = min(fewest, mistakes)
+  }
+
+  best
 }
 
 // The fewest mistakes win. After that come the expected settings, and then the simplest story.
-fn best_of(scores: [Score], expected: Expected) -> Score? {
-  scores.min_by(
+fn best_of(stretch: Stretch, scores: [Score], expected: Expected) -> Score? {
+  fewest = try scores.map(score => score.mistakes).min()
+  best_timed(stretch, scores.filter(score => score.mistakes == fewest)).min_by(
     score => (
-      score.mistakes,
       (
         score.settings.shape != expected.shape,
         score.is_cut_short,
@@ -89,23 +156,52 @@ fn best_of(scores: [Score], expected: Expected) -> Score? {
   )
 }
 
+// On a fast wire, three quarters of the true bit time can put every edge just within a receiver's
+// tolerance. This leaves out the scores whose edges are clearly further off than they need be.
+fn best_timed(stretch: Stretch, scores: [Score]) -> List<Score> {
+  errors = scores.map(score => timing_error(stretch, score.settings))
+  least = errors.min() else return []
+  limit = 1.5 * least + 0.25 * F64(stretch.edges.size)
+  var kept = List<Score>()
+  for i, score in scores {
+    if errors[i] <= limit { kept.push(score) }
+  }
+
+  kept
+}
+
+// Adds up how many samples each edge is from the beginning of its bit.
+fn timing_error(stretch: Stretch, settings: Settings) -> F64 {
+  var total = 0.0
+  each_edge_in_a_word(stretch, settings, (bit, offset) => {
+    total += (F64(offset) - F64(bit * settings.bit_time.units) / F64(ticks_per_sample)).abs()
+  })
+
+  total
+}
+
 // Times each edge from its word's start edge. That spans more bits than a run does, so it's more
 // exact than the histogram.
 fn measure_bit_time(stretch: Stretch, settings: Settings) -> BitTime? {
-  var fit = LineFit(), next = 0
+  var fit = LineFit()
+  each_edge_in_a_word(stretch, settings, (bit, offset) => fit.add(F64(bit), F64(offset)))
+  bit_time_near((try fit.line()).slope)
+}
+
+// Passes each edge's bit, and its offset in samples from the start edge.
+inline fn each_edge_in_a_word(stretch: Stretch, settings: Settings, visit: fn(Int, Int)) {
+  var next = 0
   stretch.read(settings, reading => {
     while stretch.edges[next].at < reading.start { next += 1 }
-    if reading.kind is :word {
+    if reading.kind is not :glitch {
       for edge in stretch.edges[next..] {
         offset = edge.at - reading.start
         bit = nearest_bit(offset, settings.bit_time)
         if bit >= settings.shape.length() { break }
-        fit.add(F64(bit), F64(offset))
+        visit(bit, offset)
       }
     }
   })
-
-  bit_time_near((try fit.line()).slope)
 }
 
 // Whether `rival` reads the same words as `best`, and shows that their last data bits are really
@@ -116,7 +212,8 @@ fn measure_bit_time(stretch: Stretch, settings: Settings) -> BitTime? {
 // It has to pass on many different values, though, since a few that repeat can pass by chance.
 fn is_stricter_reading(stretch: Stretch, rival: Score, best: Score, expected: Expected) -> Bool {
   slack = best.words / 10
-  is_candidate = rival.settings == Settings { ..best.settings, shape: rival.settings.shape }
+  is_candidate = rival.settings.idle == best.settings.idle
+    and is_within(rival.settings.bit_time, best.settings.bit_time, percent: 5)
     and rival.settings.shape.data_bits < best.settings.shape.data_bits
     and rival.words <= best.words + slack
     and rival.mistakes <= best.mistakes + slack

@@ -54,3 +54,9 @@ test "runs of random lengths fit no settings" {
 
   expect fit(Stretch { edges, end: at + 1 }, usual) is none
 }
+
+test "three quarters of the bit time isn't chosen for making a more usual shape" {
+  var rng = random.new(1)
+  plan = Plan { bit_time: 6, shape: shape("6N1"), gap: 16.0 }
+  expect choice(plan, rng.bytes(60).map(value => value % 64)) == "6N1 0"
+}

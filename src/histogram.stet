@@ -2,19 +2,19 @@
 //
 // Only runs at the active level are counted. A run at the idle level may end in a gap of any
 // length, but an active one lies inside a word, so it lasts a whole number of bits, from one to
-// ten. The histogram's peak is therefore one of ten multiples of the bit time, and each is tried in
-// turn.
+// ten. A peak in the histogram is therefore one of ten multiples of the bit time, and each is tried
+// in turn.
+import math
 import ./edges { Edge }
 import ./frame
 import ./line_fit { Line, LineFit }
-import ./settings { BitTime, Polarity, bit_time_near }
+import ./settings { BitTime, Polarity, bit_time_near, is_within }
 
 // A stop bit ends every active run.
 const max_run_bits = frame.max_length - 1
 
-// With fewer samples to a bit, almost any edge is near the beginning of one, so nothing could be
-// ruled out. This is a little under three, to allow for an estimate's error.
-const min_bit_time = 2.8
+// The bank needs four samples to a bit, and an estimate can be a sample short.
+const min_bit_time = 3.0
 
 // Each doubling of the length has this many bits' worth of bins, so a bin is at most 3% wide.
 const bin_precision = 6
@@ -26,22 +26,32 @@ fn Bin.length(self) -> F64 { @total_length / @count }
 // Returns each bit time that most of the runs are multiples of, slowest first.
 pub fn bit_times(edges: [Edge], idle: Polarity) -> List<BitTime> {
   bins = active_runs(edges, idle)
-  peak = bins.max_by(bin => height_around(bins, bin.length())) else return []
   var found = List<BitTime>()
-  for peak_bits in 1..=max_run_bits {
-    guess = peak.length() / F64(peak_bits)
-    if guess < min_bit_time { break }
-    line = refine(bins, guess, peak_bits)
-    if line.slope < min_bit_time or not explains_most(bins, line) { continue }
-    bit_time = bit_time_near(line.slope) else continue
+  for peak in peaks(bins) {
+    for peak_bits in 1..=max_run_bits {
+      guess = peak / F64(peak_bits)
+      if guess < min_bit_time { break }
+      line = refine(bins, guess, peak_bits)
+      if line.slope < min_bit_time or not explains_most(bins, line) { continue }
+      bit_time = bit_time_near(line.slope) else continue
 
-    // Two guesses can settle on the same answer.
-    if not found.any(other => (other.units - bit_time.units).abs() < other.units / 50) {
-      found.push(bit_time)
+      // Two guesses can settle on the same answer.
+      if not found.any(other => is_within(bit_time, other, percent: 2)) { found.push(bit_time) }
     }
   }
 
-  found
+  found.sorted_by(bit_time => -bit_time.units)
+}
+
+// Returns the lengths of the tallest peak, which is the least likely to be noise, and of the
+// longest one that's at least a third as tall, which suffers least from rounding.
+fn peaks(bins: [Bin]) -> List<F64> {
+  heights = bins.map(bin => height_around(bins, bin.length()))
+  tallest = heights.find_max_by(height => height) else return []
+  longest = heights.find_last_where(height => 3.0 * height >= heights[tallest]) else tallest
+  var lengths: List<F64> = [bins[tallest].length()]
+  if longest != tallest { lengths.push(bins[longest].length()) }
+  lengths
 }
 
 // Returns the bins that aren't empty, shortest first.
@@ -79,13 +89,15 @@ fn height_around(bins: [Bin], length: F64) -> F64 {
 // A rough guess can only tell how many bits the short runs have. Those give a better guess, which
 // reaches further.
 fn refine(bins: [Bin], guess: F64, peak_bits: Int) -> Line {
+  // Made-up runs of no length pull the line toward the origin. With few samples to a bit they pull
+  // hard, since an intercept would then come from rounding more than from the driver.
+  origin_weight = 1.0 + math.sum(bins.map(bin => bin.count)) * (8.0 / guess).powi(2)
   var line = Line { slope: guess, intercept: 0.0 }
   for reach in [1, 2, 3, 5, max_run_bits] {
     if reach < peak_bits { continue }
 
-    // One run of no length settles the line if all the others have the same number of bits.
     var fit = LineFit()
-    fit.add(0.0, 0.0)
+    fit.add(0.0, 0.0, origin_weight)
     for bin in bins {
       bits = bits_in(bin, line).round()
       if 1.0 <= bits <= F64(reach) { fit.add(bits, bin.length(), bin.count) }

@@ -24,3 +24,7 @@ pub fn Settings.idles_high(self) -> Bool { @idle is :high }
 pub fn bit_time_near(samples: F64) -> BitTime? {
   BitTime.of(Samples.units(try (samples * F64(ticks_per_sample)).round().to_int()))
 }
+
+pub fn is_within(bit_time: BitTime, reference: BitTime, percent: u8) -> Bool {
+  100 * (bit_time.units - reference.units).abs() <= percent * reference.units
+}

@@ -1,0 +1,192 @@
+import random
+import ./bank { Score }
+import ./bench { edges_of, is_close, narrowed, plan_for, prose, record }
+import ./frame { Shape, shapes }
+import ./make { Plan }
+import ./settings { Polarity, Samples }
+
+// All that a finder reported, gathered by kind.
+data Findings {
+  unreadable: List<(Int, Int)> = [],
+  starts: List<Int> = [],
+  readings: List<Reading> = [],
+  summaries: List<Summary> = [],
+}
+
+fn Findings.values(self) -> List<u8> { @readings.map(reading => reading.value) }
+
+fn find(samples: [u8], piece_size: Int = 1000) -> Findings {
+  var finder = Finder(), events = List<Event>(), findings = Findings {}
+  for piece in edges_of(samples).chunks(piece_size) {
+    finder.add(piece, edit events)
+    expect finder.waiting.size <= window_size
+  }
+
+  finder.finish(8 * samples.size, edit events)
+  for event in events {
+    match event {
+      :unreadable(start, end) => findings.unreadable.push((start, end))
+      :opened(start, _) => findings.starts.push(start)
+      :decoded(readings) => findings.readings.extend(readings)
+      :closed(summary) => findings.summaries.push(summary)
+    }
+  }
+
+  findings
+}
+
+fn decoded(samples: [u8], settings: Settings) -> List<u8> {
+  var values = List<u8>()
+  whole = Stretch { edges: edges_of(samples), end: 8 * samples.size }
+  whole.read(settings, reading => values.push(reading.value))
+  values
+}
+
+fn listed(summary: Summary) -> List<Settings> {
+  [summary.chosen.settings] + summary.ties.map(tie => tie.settings)
+}
+
+fn names(summary: Summary) -> Text {
+  listed(summary).map(settings => "{settings.shape} {settings.idle.name}").join(", ")
+}
+
+fn shape(name: Str) -> Shape { Shape.read(name) else panic("no such shape") }
+
+test "text is found and decoded" {
+  recording = record(Plan { bit_time: 8.681 }, prose)
+  findings = find(recording.samples)
+  expect findings.values() == prose
+  expect findings.readings.map(reading => reading.start) == recording.starts
+  expect findings.summaries.map(names) == ["8N1 high"]
+}
+
+test "7E1 is also good 8N1, and with gaps it's good 8O1" {
+  plan = Plan { bit_time: 20, shape: shape("7E1"), idle: :low }
+  expect find(record(plan, prose).samples).summaries.map(names) == ["7E1 low, 8N1 low"]
+  expect find(record(Plan { ..plan, gap: 1.0 }, prose).samples).summaries.map(names)
+    == ["7E1 low, 8N1 low, 8O1 low"]
+}
+
+test "speeds can tie too" {
+  // Each word is one low pulse: a start bit alone, or with some zeros at a higher speed.
+  [summary] = find(record(Plan { bit_time: 360, gap: 50.0 }, [0xff, 0xff]).samples).summaries
+    else panic("expected one section")
+  speeds = listed(summary).filter(settings => settings.shape == usual_shape)
+  expect speeds.map(settings => settings.bit_time.units / 1000)
+    == [360, 180, 120, 90, 72, 60, 51, 45, 40]
+}
+
+test "a tie is dropped if a word long after the first window breaks it" {
+  plan = Plan { bit_time: 4 }
+  same = List.filled(5000, u8('A'))
+  expect names(find(record(plan, same).samples).summaries[0]).contains("7E1 high")
+  expect not names(find(record(plan, same + ['C']).samples).summaries[0]).contains("7E1 high")
+}
+
+// A long list of generated bytes would be too varied to tie with anything.
+test "however ambiguous a clean recording is, the true settings are listed" (
+  pattern: List<u8>,
+  first: u8,
+  repeats: u8,
+  extra: u16,
+  shape: Shape,
+  idle: Polarity,
+  gap: u8,
+) {
+  truth = Settings { bit_time: Samples.units(4000 + Int(extra)), shape, idle }
+  var values = List<u8>()
+  for _ in 0..=repeats % 8 {
+    values.append(narrowed([first] + pattern.first_items(8), truth))
+  }
+
+  samples = record(Plan { ..plan_for(truth), gap: F64(gap) / 8.0 }, values).samples
+  [summary] = find(samples).summaries else panic("expected one section")
+  expect summary.chosen.mistakes == 0
+
+  // A few edges only give the speed roughly, so it counts as true if it gives the true bytes.
+  expect listed(summary).any(settings => {
+    settings.shape == shape and settings.idle == idle and decoded(samples, settings) == values
+  })
+}
+
+test "damaged words are flagged, though the settings had to be found" (
+  seed: Int,
+  extra: u16,
+  shape: Shape,
+  idle: Polarity,
+) {
+  var rng = random.new(seed)
+  truth = Settings { bit_time: Samples.units(4000 + Int(extra) / 4), shape, idle }
+  values = narrowed(rng.bytes(150), truth)
+  bad_stop = List.filled_by(3, _ => Size(rng.below(150)))
+  bad_parity = List.filled_by(if shape.has_parity() { 3 } else { 0 }, _ => Size(rng.below(150)))
+  plan = Plan { ..plan_for(truth), random_gap: F64(rng.below(3) * 4), seed, bad_stop, bad_parity }
+  recording = record(plan, values)
+  expect find(recording.samples).readings == List.filled_by(150, i => Reading {
+    start: recording.starts[i],
+    value: values[i],
+    has_bad_parity: bad_parity.has(i),
+    has_bad_stop: bad_stop.has(i),
+  })
+}
+
+test "the size of the pieces makes no difference" {
+  var rng = random.new(1)
+  samples = record(Plan { bit_time: 4.2, bad_stop: [1500] }, rng.bytes(4000)).samples
+  expect find(samples, piece_size: each(1, 777)) == find(samples, piece_size: 100_000)
+}
+
+test "noise before the signal is reported and passed over" {
+  var rng = random.new(1)
+  noise = rng.bytes(500)
+  expect find(noise) == Findings { unreadable: [(edges_of(noise)[0].at, 4000)] }
+
+  recording = record(Plan { bit_time: 10 }, prose)
+  findings = find(noise + recording.samples)
+  expect findings.unreadable == [(edges_of(noise)[0].at, 4000 + recording.starts[0])]
+  expect findings.values() == prose
+}
+
+test "a wire that never moves has nothing to report" {
+  expect find(List.filled(each(0, 100), each(u8(0), 0xff))) == Findings {}
+}
+
+test "any recording is reported in order, and every section is closed" (
+  runs: List<u8>,
+  bytes: List<u8>,
+) {
+  var samples = copy bytes
+  for i, run in runs {
+    samples.grow_by(run % 16, if i % 2 == 0 { 0 } else { 0xff })
+  }
+
+  findings = find(samples)
+  expect findings.starts.size == findings.summaries.size
+  expect every i in 1..findings.readings.size {
+    findings.readings[i - 1].start < findings.readings[i].start
+  }
+}
+
+test "a short frame is timed without the next word's start edge" {
+  truth = Settings { bit_time: 20, shape: shape("5E1"), idle: :low }
+  findings = find(record(Plan { ..plan_for(truth), gap: 1.25 }, List.filled(6, u8(11))).samples)
+  expect listed(findings.summaries[0]).has(truth)
+}
+
+test "a few words on a fast wire, whose runs are misleading once they're rounded" {
+  cases: List<(Plan, List<u8>)> = [
+    (Plan { bit_time: 4.255, shape: shape("5E1"), gap: 17.375 }, [7, 7, 7, 7]),
+    (Plan { bit_time: 4.517, idle: :low }, [15]),
+    (Plan { bit_time: 4, shape: shape("8O1") }, [7]),
+    (Plan { bit_time: 4.298, shape: shape("6N1"), idle: :low, gap: 0.375 }, [60, 3, 60, 3, 60, 3]),
+  ]
+
+  for (plan, values) in cases {
+    samples = record(plan, values).samples
+    expect listed(find(samples).summaries[0]).any(settings => {
+      settings.shape == plan.shape
+        and settings.idle == plan.idle
+        and decoded(samples, settings) == values
+    })
+  }
+}
