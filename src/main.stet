@@ -2,18 +2,27 @@
 import cli
 import io
 import ./edges { Edge, Scanner }
+import ./finder { Event, Finder }
 import ./frame { Shape, usual_shape }
 import ./listing { Listing }
 import ./make { Maker, Plan }
 import ./receiver { Receiver }
+import ./report { Report, SampleRate }
 import ./settings { BitTime, Polarity, Settings }
 import ./transmitter { TooWide }
 
 // Recovers bytes from a recording of a serial wire. A recording has one bit for each sample, with
 // the earliest in the lowest bit of each byte.
 type Command =
+  | find(Find)      // work out a recording's settings, and decode it
   | decode(Decode)  // decode a recording whose settings you know
   | make(Plan)      // make up a recording of some bytes, on standard output
+
+data Find {
+  file: cli.FileOrDash?,  // the recording (default: standard input)
+  rate: SampleRate?,      // samples per second, to show speeds in baud too
+  raw: Bool,              // write just the bytes, and all else to standard error
+}
 
 data Decode {
   file: cli.FileOrDash?,       // the recording (default: standard input)
@@ -24,6 +33,8 @@ data Decode {
 }
 
 Command is cli.Cli
+
+Find is cli.Cli { file as "FILE", rate as "-r --rate HZ" }
 
 Decode is cli.Cli {
   file as "FILE", bit_time as "-t --bit-time SAMPLES", shape as "-s --shape SHAPE", idle as "--idle"
@@ -65,6 +76,22 @@ fn print_last(take listing: Listing) -> u8 {
   if listing.has_trouble { 1 } else { 0 }
 }
 
+fn run_find(options: Find) -> u8 {
+  var finder = Finder(), events = List<Event>()
+  var report = Report(options.rate), listing = Listing(options.raw)
+  end = each_edges(options.file, edges => {
+    finder.add(edges, edit events)
+    report.add(events, edit listing)
+    events.clear()
+    print(edit listing)
+  })
+
+  finder.finish(end, edit events)
+  report.add(events, edit listing)
+  report.finish(edit listing)
+  print_last(listing)
+}
+
 fn run_decode(options: Decode) -> u8 {
   settings = Settings { bit_time: options.bit_time, shape: options.shape, idle: options.idle }
   var receiver = Receiver(settings), listing = Listing(options.raw)
@@ -89,6 +116,7 @@ fn run_make(plan: Plan) -> u8 {
 
 fn run(command: Command) -> u8 {
   match command {
+    :find(options) => run_find(options)
     :decode(options) => run_decode(options)
     :make(plan) => run_make(plan)
   }

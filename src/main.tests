@@ -73,3 +73,44 @@ test "decode reads standard input" with scenarios {
     expect run_command("decode - -t 8.681") == CommandResult {}
   })
 }
+
+test "find prints the settings, the words and the ties" with scenarios {
+  with_tool(() => {
+    plan = Plan { bit_time: 10, shape: seven_even, idle: :low, bad_parity: [16] }
+    write_file("wire", record(plan, "The quick brown fox jumps").samples)
+    heading = "From sample 160: 7E1, idle low, 10.000 samples per bit (about 9600 baud)\n"
+    flag = "        1760  66  ! bad parity\n"
+    footer = """
+      To sample 2824: 25 words, 1 mistake
+      Fits as well: 8N1, idle low, 10.000 samples per bit (about 9600 baud): 25 words, 0 mistakes
+
+      """
+    expect run_command("find wire --rate 96000") == CommandResult {
+      exit_code: 1,
+      stdout: heading
+        + "         160  54 68 65 20 71 75 69 63 6b 20 62 72 6f 77 6e 20  The quick brown \n"
+        + flag
+        + "        1860  6f 78 20 6a 75 6d 70 73                          ox jumps\n"
+        + footer,
+    }
+
+    expect run_command("find wire --rate 96000 --raw") == CommandResult {
+      exit_code: 1,
+      stdout: "The quick brown fox jumps",
+      stderr: heading + flag + footer,
+    }
+  })
+}
+
+test "find says when there's nothing to decode" with scenarios {
+  with_tool(() => {
+    expect run_command("find", input: List.filled(each(0, 50), u8(0xff)))
+      == CommandResult { exit_code: 1, stdout: "No signal: the wire never changes level\n" }
+    expect run_command("find", input: List.filled(50, u8(0x55))) == CommandResult {
+      exit_code: 1,
+      stdout: "From sample 1 to 400: no settings fit. It's noise, or has under 4 samples per bit\n",
+    }
+
+    expect run_command("find missing").exit_code == 2
+  })
+}

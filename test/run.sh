@@ -14,3 +14,10 @@ seq 1 20000 > sent
 "$PROGRAM" make sent -t 2.3 -s 7O1 --idle low --random-gap 3 > wire
 "$PROGRAM" decode wire -t 2.3 -s 7O1 --idle low --raw > received
 cmp sent received
+
+"$PROGRAM" make sent -t 8.681 -s 8O1 --idle low --random-gap 3 --jitter 5 |
+  "$PROGRAM" find --raw --rate 1000000 > received 2> report
+cmp sent received
+expect_same "$(sed 's/8\.6[0-9]*/8.6/; s/11[45][0-9]00/115k/; s/sample [0-9]*/sample N/' report)" \
+  "From sample N: 8O1, idle low, 8.6 samples per bit (about 115k baud)
+To sample N: 108,894 words, 0 mistakes"
