@@ -30,6 +30,11 @@ pub fn Stretch.part(self, first: Size, count: Size) -> Stretch {
   }
 }
 
+// Returns the index of the first edge at or after a position.
+pub fn Stretch.index_at(self, position: Size) -> Size {
+  @edges.partition_point(edge => edge.at < position)
+}
+
 pub inline fn Stretch.read(self, settings: Settings, report: fn(Reading)) {
   var receiver = Receiver(settings)
   receiver.receive(@edges, report)
@@ -41,12 +46,14 @@ pub data Score {
   settings: Settings,
   words: Size = 0,
   mistakes: Size = 0,
+  timing_mistakes: Size = 0,
   is_cut_short: Bool = false,
 }
 
 pub fn Score.add(edit self, reading: Reading) {
   @words += Int(reading.kind is :word)
   @mistakes += reading.mistakes()
+  @timing_mistakes += reading.timing_mistakes()
   @is_cut_short = reading.kind is :cut_short
 }
 

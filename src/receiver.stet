@@ -25,8 +25,10 @@ pub data Reading {
 
 // A word that's cut short isn't a mistake, since a recording can stop at any time.
 pub fn Reading.mistakes(self) -> Int {
-  Int(@has_bad_parity) + Int(@has_bad_stop) + @stray_edges + Int(@kind is :glitch)
+  Int(@has_bad_parity) + Int(@has_bad_stop) + @timing_mistakes()
 }
+
+pub fn Reading.timing_mistakes(self) -> Int { @stray_edges + Int(@kind is :glitch) }
 
 pub fn Reading.is_good_word(self) -> Bool { @kind is :word and @mistakes() == 0 }
 
