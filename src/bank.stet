@@ -151,40 +151,35 @@ fn best_nearby(sample: Stretch, rough: Settings) -> List<BitTime> {
 // The fewest mistakes win. After that come the expected settings, and then the simplest story.
 fn best_of(stretch: Stretch, scores: [Score], expected: Expected) -> Score? {
   fewest = try scores.map(score => score.mistakes).min()
-  best_timed(stretch, scores.filter(score => score.mistakes == fewest)).min_by(
-    score => (
-      (
-        score.settings.shape != expected.shape,
-        score.is_cut_short,
-        score.settings.idle != expected.idle,
-      ),
-      (score.words, score.settings.shape.data_bits, -score.settings.bit_time.units),
-    )
-  )
+  scores
+    .filter(score => score.mistakes == fewest)
+    .min_by(score => preference(stretch, score, expected))
 }
 
-// On a fast wire, three quarters of the true bit time can put every edge just within a receiver's
-// tolerance. This leaves out the scores whose edges are clearly further off than they need be.
-fn best_timed(stretch: Stretch, scores: [Score]) -> List<Score> {
-  errors = scores.map(score => timing_error(stretch, score.settings))
-  least = errors.min() else return []
-  limit = 1.5 * least + 0.25 * F64(stretch.edges.size)
-  var kept = List<Score>()
-  for i, score in scores {
-    if errors[i] <= limit { kept.push(score) }
-  }
-
-  kept
+// Lower is better.
+fn preference(stretch: Stretch, score: Score, expected: Expected) -> [Int; 7] {
+  settings = score.settings
+  [
+    Int(is_ragged(stretch, settings)),
+    Int(settings.shape != expected.shape),
+    Int(settings.idle != expected.idle),
+    score.words + Int(score.is_cut_short),
+    Int(score.is_cut_short),
+    settings.shape.data_bits,
+    -settings.bit_time.units,
+  ]
 }
 
-// Adds up how many samples each edge is from the beginning of its bit.
-fn timing_error(stretch: Stretch, settings: Settings) -> F64 {
-  var total = 0.0
+// Whether the edges are over a sixth of a bit out, on average. On a fast wire, three quarters of
+// the true bit time can put every one of them just within a receiver's tolerance.
+fn is_ragged(stretch: Stretch, settings: Settings) -> Bool {
+  var error = 0.0, count = 0.0
   each_edge_in_a_word(stretch, settings, (bit, offset) => {
-    total += (F64(offset) - F64(bit * settings.bit_time.units) / F64(ticks_per_sample)).abs()
+    error += (F64(offset * ticks_per_sample) / F64(settings.bit_time.units) - F64(bit)).abs()
+    count += F64(Int(bit > 0))
   })
 
-  total
+  6.0 * error > count
 }
 
 // Times each edge from its word's start edge. That spans more bits than a run does, so it's more
@@ -215,10 +210,11 @@ inline fn each_edge_in_a_word(stretch: Stretch, settings: Settings, visit: fn(In
 // parity or idle time.
 //
 // Counting mistakes can't tell. Every 7E1 word is also a good 8N1 word, so 8N1 would win as soon as
-// one had bad parity, and that word would go unflagged. So the rival may fail on one word in ten.
-// It has to pass on many different values, though, since a few that repeat can pass by chance.
+// one had bad parity, and that word would go unflagged. So the rival may fail on one word in ten,
+// or one in thirty without parity, since a top bit that's mostly 1 is common enough. It has to pass
+// on many different values, though, since a few that repeat can pass by chance.
 fn is_stricter_reading(stretch: Stretch, rival: Score, best: Score, expected: Expected) -> Bool {
-  slack = best.words / 10
+  slack = best.words / if rival.settings.shape.has_parity() { 10 } else { 30 }
   is_candidate = rival.settings.idle == best.settings.idle
     and is_within(rival.settings.bit_time, best.settings.bit_time, percent: 5)
     and rival.settings.shape.data_bits < best.settings.shape.data_bits

@@ -5,7 +5,7 @@
 // word nearby is tried as the first of the new ones.
 import ./bank { Expected, Score, Stretch, fit }
 import ./receiver { Reading }
-import ./settings { Settings }
+import ./settings { Settings, is_within, ticks_per_sample }
 
 // These are numbers of edges. The short probes find short sections, and the long one has room for
 // the evidence that a change of shape needs.
@@ -19,9 +19,20 @@ pub const reach = 512
 pub const speed_evidence = 4
 const shape_evidence = 24
 
-// `first` is the index of the first edge after the change. Up to the edge `horizon`, the old and
-// the new settings make `mistakes` between them.
-pub data Change { first: Size, horizon: Size, mistakes: Int }
+// How many edges after a word are used to find the settings that would begin with it.
+const trial_size = 64
+
+pub data Change {
+  // The index of the first edge after the change, and of the edge after the last that was looked
+  // at.
+  first: Size,
+  horizon: Size,
+  settings: Settings,
+  // What the old and the new settings make between them up to the horizon, and how many the change
+  // had to save.
+  mistakes: Int,
+  evidence: Int,
+}
 
 // Looks into the mistakes before the edge `limit`. `readings` is what `settings` make of the
 // stretch.
@@ -43,14 +54,36 @@ pub fn first_change(
       needed = if size == reach { shape_evidence } else { speed_evidence }
       if mistakes_before(readings[i..], probe.end) < needed { continue }
       next_probe_at[which] = at + size / 2
-      candidates = better_settings(probe, settings)
-      if locate(stretch.part(0, at + size), at, settings, readings, candidates) is some(change) {
-        return change
+      better = better_settings(probe, settings) else continue
+
+      // A long probe can take in a whole section, and find the speed of the one after it.
+      if size == reach and not is_within(better.bit_time, settings.bit_time, percent: 5) {
+        continue
+      }
+
+      seen = stretch.part(0, at + size_to_judge_by(stretch.part(at, reach), size, better))
+      split = best_split(seen, at, size, readings, settings, better) else continue
+      return Change {
+        first: split.first,
+        horizon: seen.edges.size,
+        settings: better,
+        mistakes: split.mistakes,
+        evidence: needed,
       }
     }
   }
 
   none
+}
+
+// A receiver that starts in the wrong place can get through a few words by luck. So a change is
+// judged by more edges than a short probe has, if the new speed lasts that long.
+fn size_to_judge_by(stretch: Stretch, probe_size: Size, better: Settings) -> Size {
+  longer = max(probe_size, probe_sizes[2])
+  found = fit(stretch.part(0, longer), format_of(better)) else return probe_size
+  lasts = found.chosen.mistakes <= 2
+    and is_within(found.chosen.settings.bit_time, better.bit_time, percent: 5)
+  if lasts { longer } else { probe_size }
 }
 
 fn mistakes_before(readings: [Reading], end: Size) -> Int {
@@ -63,15 +96,15 @@ fn mistakes_before(readings: [Reading], end: Size) -> Int {
   total
 }
 
-// The probe may begin in the middle of a word, which costs even the true settings some mistakes. So
-// if anything is clearly better, this returns all that come close to it.
-fn better_settings(probe: Stretch, settings: Settings) -> List<Settings> {
+fn better_settings(probe: Stretch, settings: Settings) -> Settings? {
   // A few edges at the end of a recording would fit too easily.
-  if probe.edges.size < probe_sizes[0] { return [] }
-  found = fit(probe, Expected { shape: settings.shape, idle: settings.idle }) else return []
-  if not is_clearly_better(found.chosen, probe.score(settings)) { return [] }
-  limit = found.chosen.mistakes + probe.edges.size / 8
-  found.scores.filter(score => score.mistakes <= limit).map(score => score.settings)
+  if probe.edges.size < probe_sizes[0] { return none }
+  found = try fit(probe, format_of(settings))
+  if is_clearly_better(found.chosen, probe.score(settings)) { found.chosen.settings } else { none }
+}
+
+fn format_of(settings: Settings) -> Expected {
+  Expected { shape: settings.shape, idle: settings.idle }
 }
 
 fn is_clearly_better(new: Score, current: Score) -> Bool {
@@ -80,49 +113,59 @@ fn is_clearly_better(new: Score, current: Score) -> Bool {
   // At a whole fraction of the speed, every edge is still on time.
   is_much_slower = 2 * new.settings.bit_time.units >= 3 * current.settings.bit_time.units
   is_better_timed = current.timing_mistakes - new.timing_mistakes >= speed_evidence - 1
-  saved >= shape_evidence or (saved >= speed_evidence and (is_much_slower or is_better_timed))
+  is_other_shape = saved >= shape_evidence and saved >= 3 * new.mistakes
+  is_other_shape or (saved >= speed_evidence and (is_much_slower or is_better_timed))
 }
 
-// Finds the word, near the edge `trouble`, at which it's best to switch to one of the candidates.
-// The old receiver was in step until the change, so it saw a start edge there too.
-fn locate(
+// One place to change the settings, and the counts that it gives for the whole stretch.
+type Split { first: Size, mistakes: Int, changes_format: Bool, words: Int, pause: Int, busy: i128 }
+
+// Finds the word, near the edge `trouble`, at which it's best to leave the current settings. Their
+// receiver was in step until the change, so it saw a start edge there too.
+fn best_split(
   stretch: Stretch,
   trouble: Size,
-  settings: Settings,
+  probe_size: Size,
   readings: [Reading],
-  candidates: [Settings],
-) -> Change? {
-  if candidates.is_empty() { return none }
+  current: Settings,
+  better: Settings,
+) -> Split? {
   horizon = stretch.edges.size
-  spread = min(max(horizon - trouble, 64), reach / 2)
-  earliest = max(trouble - spread, 1)
-  latest = trouble + (horizon - trouble) / 2
+  earliest = max(trouble - reach / 2, 1)
+  latest = trouble + min(probe_size, horizon - trouble) / 2
 
-  var splits = List<Split>(), mistakes = 0, words = 0
-  for reading in readings {
+  var splits = List<Split>(), mistakes = 0
+  for words, reading in readings {
     if reading.start > stretch.edges[latest].at { break }
     if reading.start >= stretch.edges[earliest].at {
       first = stretch.index_at(reading.start)
-      for candidate in candidates {
+
+      // The probe may have begun in the middle of a word, and so got `better` wrong.
+      is_near = (first - trouble).abs() <= trial_size / 2
+      own = if is_near { fit(stretch.part(first, trial_size), format_of(current)) } else { none }
+      for candidate in [better, own?.chosen.settings else better] {
         rest = stretch.part(first, horizon).score(candidate)
+        run = reading.start - stretch.edges[first - 1].at
+        is_pause = run > max(word_time(current), word_time(candidate)) / ticks_per_sample
         splits.push(Split {
-          change: Change { first, horizon, mistakes: mistakes + rest.mistakes },
-          changes_shape: candidate.shape != settings.shape or candidate.idle != settings.idle,
+          first,
+          mistakes: mistakes + rest.mistakes,
+          changes_format: format_of(candidate) != format_of(current),
           words: words + rest.words,
-          pause: reading.start - stretch.edges[first - 1].at,
+          pause: if is_pause { run } else { 0 },
+          busy: i128(words) * word_time(current) + i128(rest.words) * word_time(candidate),
         })
       }
     }
 
     mistakes += reading.mistakes()
-    words += 1
   }
 
   // A slow word can also be read as several good fast ones, so fewer words are the simpler story.
-  best = try splits.min_by(
-    split => (split.change.mistakes, split.changes_shape, split.words, -split.pause)
+  // After that, a change is likeliest in a pause. Failing that, the device was probably kept busy.
+  splits.min_by(
+    split => ((split.mistakes, split.changes_format, split.words), (-split.pause, -split.busy))
   )
-  best.change
 }
 
-type Split { change: Change, changes_shape: Bool, words: Int, pause: Int }
+fn word_time(settings: Settings) -> Int { settings.shape.length() * settings.bit_time.units }

@@ -3,16 +3,19 @@
 // It looks at a window of edges at a time. Windows are counted in edges, so neither the idle time
 // in a recording nor the sizes of the pieces that it arrives in make any difference.
 import ./bank { Expected, Fit, Stretch, fit }
+import ./change { Change, first_change }
 import ./edges { Edge }
 import ./frame { usual_shape }
 import ./receiver { Reading }
 import ./section { Section, Summary }
-import ./settings { Settings }
+import ./settings { Polarity, Settings, is_within }
 
 // These are all numbers of edges. A word has about five.
 const window_size = 8192
 const max_fit_size = 2048
 const first_fit_sizes = [24, 48, 96]
+
+const max_settling_rounds = 4
 
 pub type Event =
   | unreadable(start: Size, end: Size)
@@ -22,8 +25,13 @@ pub type Event =
 
 pub type Finder { waiting: List<Edge> = [], progress: Progress = Progress {} }
 
-// Until there's a section, `skipped_from` is the first edge that no settings have fitted.
-type Progress { section: Section? = none, skipped_from: Size? = none }
+type Progress {
+  section: Section? = none,
+  // Whether the next edge may begin a section, as it may at first and after a change.
+  is_unsettled: Bool = true,
+  // Until there's a section, this is the first edge that no settings have fitted.
+  skipped_from: Size? = none,
+}
 
 pub fn Finder.new() -> Finder { Finder {} }
 
@@ -52,28 +60,74 @@ pub fn Finder.finish(edit self, end: Size, edit events: List<Event>) {
   @progress.close(end, edit events)
 }
 
-// Deals with the beginning of a window, and returns how many edges it used up.
+// Deals with the beginning of a window, and returns how many edges it used up, which is at least
+// one.
 fn Progress.advance(edit self, window: Stretch, edit events: List<Event>) -> Size {
-  if edit @section is some(section) {
-    var readings = List<Reading>()
-    section.receive(window.edges, edit readings)
-    events.push(:decoded(readings))
-    return window.edges.size
+  was_unsettled = replace(edit @is_unsettled, false)
+  has_opened = was_unsettled and @open_section(window, edit events)
+  if @section is none {
+    @is_unsettled = true
+    @skipped_from = @skipped_from else window.edges[0].at
+    return edges_to_skip(window)
   }
 
+  edit section = @section else panic("that was just tested")
+  var used = window.edges.size
+  if was_unsettled and not has_opened {
+    // It was a false alarm, which would only be raised again.
+    used = min(used, first_fit_sizes[0])
+  } else {
+    // A full window has more edges after it. Its end is left for the next one to look at, along
+    // with the words that a change found there could go back to.
+    held_back = if used == window_size { change.reach } else { 0 }
+    found = first_change(window, section.settings(), section.preview(window), used - held_back)
+    @is_unsettled = found is not none
+    used = found?.first else used - 2 * held_back
+  }
+
+  var readings = List<Reading>()
+  section.receive(window.edges[..used], edit readings)
+  events.push(:decoded(readings))
+  used
+}
+
+// Begins a section at the window's first edge, unless no settings fit there, or the current ones
+// do.
+fn Progress.open_section(edit self, window: Stretch, edit events: List<Event>) -> Bool {
   // The last few edges of some noise would fit too easily.
-  start = window.edges[0].at
-  is_end_of_noise = @skipped_from is not none and window.edges.size < first_fit_sizes[0]
-  expected = Expected { shape: usual_shape, idle: :high }
-  if not is_end_of_noise and settle(window, expected) is some(found) {
-    @close(start, edit events)
-    @section = Section(found)
-    events.push(:opened(start, found.chosen.settings))
-    return 0
+  if @skipped_from is not none and window.edges.size < first_fit_sizes[0] { return false }
+
+  current = @section?.settings()
+  expected = Expected {
+    shape: current?.shape else usual_shape,
+    idle: current?.idle else likely_idle(window),
   }
 
-  @skipped_from = @skipped_from else start
-  edges_to_skip(window)
+  found = settle(window, expected) else return false
+  if current is some(settings) and is_much_the_same(found.chosen.settings, settings) {
+    return false
+  }
+
+  start = window.edges[0].at
+  @close(start, edit events)
+  @section = Section(found)
+  events.push(:opened(start, found.chosen.settings))
+  true
+}
+
+// Text that's sent with no gaps reads just as well upside down, so the level before it has to
+// decide. That only counts if it lasted longer than the runs that follow.
+fn likely_idle(window: Stretch) -> Polarity {
+  edges = window.edges.first_items(first_fit_sizes[0])
+  for i in 1..edges.size {
+    if edges[i].at - edges[i - 1].at >= edges[0].at { return :high }
+  }
+
+  if edges[0].is_high { :low } else { :high }
+}
+
+fn is_much_the_same(a: Settings, b: Settings) -> Bool {
+  a.shape == b.shape and a.idle == b.idle and is_within(a.bit_time, b.bit_time, percent: 1)
 }
 
 // Ends the section or the unreadable stretch, if there is one.
@@ -101,26 +155,60 @@ fn edges_to_skip(window: Stretch) -> Size {
 }
 
 // Chooses the settings for a section that begins where the window does.
+//
+// The best choice takes all of the section into account, but only the right settings can tell where
+// it ends. So this starts from the first few words, and then goes back and forth between the two.
 fn settle(window: Stretch, expected: Expected) -> Fit? {
-  first = try shortest_fit(window, expected)
-  longest_fit(window.part(0, max_fit_size), expected) else first
-}
+  stretch = window.part(0, max_fit_size)
+  var found = try first_fit(stretch, expected)
+  for _ in 0..max_settling_rounds {
+    settings = found.chosen.settings
+    var readings = List<Reading>()
+    stretch.read(settings, reading => readings.push(reading))
+    next = first_change(stretch, settings, readings, stretch.edges.size)
+    if next is some(seen) and fit_across(stretch, seen, expected) is some(across) {
+      found = across
+      continue
+    }
 
-fn shortest_fit(stretch: Stretch, expected: Expected) -> Fit? {
-  for size in first_fit_sizes {
-    if fit(stretch.part(0, size), expected) is some(found) { return found }
+    found = longest_fit(stretch.part(0, next?.first else max_fit_size), expected) else break
+    if is_much_the_same(found.chosen.settings, settings) { break }
   }
 
-  none
+  found
+}
+
+// What looks like a change may only show that the first few words were misleading. Then one choice
+// of settings does about as well on both sides of it.
+fn fit_across(stretch: Stretch, seen: Change, expected: Expected) -> Fit? {
+  across = try fit(stretch.part(0, seen.horizon), expected)
+  has_new_speed = is_within(across.chosen.settings.bit_time, seen.settings.bit_time, percent: 5)
+  allowed = seen.mistakes + if has_new_speed { seen.evidence - 1 } else { 0 }
+  if across.chosen.mistakes <= allowed { across } else { none }
+}
+
+// Takes in more edges, until they bring enough mistakes to suggest a change.
+fn first_fit(stretch: Stretch, expected: Expected) -> Fit? {
+  var best: Fit? = none
+  for size in first_fit_sizes {
+    found = fit(stretch.part(0, size), expected) else continue
+    if best is some(shorter)
+        and found.chosen.mistakes >= shorter.chosen.mistakes + change.speed_evidence {
+      break
+    }
+
+    best = found
+  }
+
+  best
 }
 
 // The whole stretch may not fit, if the signal gives way to noise.
 fn longest_fit(stretch: Stretch, expected: Expected) -> Fit? {
   var size = stretch.edges.size
-  while size > first_fit_sizes[0] {
+  loop {
     if fit(stretch.part(0, size), expected) is some(found) { return found }
     size /= 2
+    if size < first_fit_sizes[0] { return none }
   }
-
-  none
 }

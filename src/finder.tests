@@ -3,7 +3,7 @@ import ./bank { Score }
 import ./bench { edges_of, is_close, narrowed, plan_for, prose, record }
 import ./frame { Shape, shapes }
 import ./make { Plan }
-import ./settings { Polarity, Samples }
+import ./settings { BitTime, Polarity, Samples }
 
 // All that a finder reported, gathered by kind.
 data Findings {
@@ -115,6 +115,14 @@ test "damaged words are flagged, though the settings had to be found" (
   shape: Shape,
   idle: Polarity,
 ) {
+  expect_damage_flagged(seed, extra, shape, idle)
+}
+
+test "two bad words among the first six don't get a section of their own" {
+  expect_damage_flagged(4002, 13032, shape("8E1"), :low)
+}
+
+fn expect_damage_flagged(seed: Int, extra: u16, shape: Shape, idle: Polarity) {
   var rng = random.new(seed)
   truth = Settings { bit_time: Samples.units(4000 + Int(extra) / 4), shape, idle }
   values = narrowed(rng.bytes(150), truth)
@@ -189,4 +197,103 @@ test "a few words on a fast wire, whose runs are misleading once they're rounded
         and decoded(samples, settings) == values
     })
   }
+}
+
+// The usual baud rates, as multiples of the fastest one's bit time.
+table Speed | multiple: Int {
+  fastest   | 1
+  half      | 2
+  third     | 3
+  quarter   | 4
+  sixth     | 6
+  twelfth   | 12
+}
+
+test "changes of speed are followed to the word" (
+  speeds: [Speed; 3],
+  seed: Int,
+  extra: u8,
+  shape: Shape,
+  idle: Polarity,
+) {
+  expect_changes_followed(speeds, seed, extra, shape, idle)
+}
+
+test "a probe that ends inside a word doesn't favor twice the speed" {
+  expect_changes_followed([:sixth, :half], 65537, 0, shape("8E1"), :low)
+}
+
+fn expect_changes_followed(speeds: [Speed], seed: Int, extra: u8, shape: Shape, idle: Polarity) {
+  var rng = random.new(seed), values = List<u8>(), firsts = List<Int>()
+  var plan = Plan { bit_time: 4, shape, idle, random_gap: F64(rng.below(3) * 5), seed }
+  for i, speed in speeds {
+    if i > 0 and speed == speeds[i - 1] { continue }
+    plan.change.push((values.size, Samples.units((5000 + 20 * Int(extra)) * speed.multiple)))
+    firsts.push(values.size)
+
+    // A word with few edges can be good at both speeds, so those beside a change have many.
+    values.append(
+      concat(["U", rng.bytes(50), "U"]).map(value => value & 0xff >> (8 - shape.data_bits))
+    )
+  }
+
+  recording = record(plan, values)
+  findings = find(recording.samples)
+  expect findings.starts == firsts.map(first => recording.starts[first])
+  expect findings.values() == values
+  for i, summary in findings.summaries {
+    expect is_close(summary.chosen.settings, Settings { bit_time: plan.change[i].1, shape, idle })
+  }
+}
+
+test "a change is followed wherever it falls in a window" {
+  // Each U has ten edges. These counts put the change around the places where a window is cut.
+  for count in [712, 717, 720, 765, 768, 770, 815, 819, 820] {
+    values = List.filled(count, u8('U')) + prose
+    recording = record(Plan { bit_time: 9, change: [(count, each(4.5, 27))] }, values)
+    findings = find(recording.samples)
+    expect findings.values() == values
+    expect findings.starts == [recording.starts[0], recording.starts[count]]
+  }
+}
+
+test "a clock that drifts by a fifth loses no bytes" {
+  var rng = random.new(1)
+  values = rng.bytes(2000)
+  change = List.filled_by(200, i => (Size(10 * i), BitTime(Samples.units(20_000 + 20 * i))))
+  expect find(record(Plan { bit_time: 20, change }, values).samples).values() == values
+}
+
+test "a shape that only shows after a long preamble is taken up" {
+  // With odd parity, each U is good 8N1 too.
+  values = List.filled(1000, u8('U')) + prose + prose
+  findings = find(record(Plan { bit_time: 5, shape: shape("8O1") }, values).samples)
+  expect findings.values() == values
+  expect findings.summaries.map(summary => "{summary.chosen.settings.shape}") == ["8N1", "8O1"]
+  expect findings.readings.all(reading => reading.is_good_word())
+}
+
+test "another device can take over, with its own speed, shape and polarity" {
+  first = record(Plan { bit_time: 10 }, prose).samples
+  second = record(Plan { bit_time: 33, shape: shape("8E1"), idle: :low }, prose).samples
+  findings = find(first + second)
+  expect findings.summaries.map(names) == ["8N1 high", "8E1 low"]
+  expect findings.values() == concat([prose, prose])
+}
+
+test "a burst of noise is flagged, and the words on both sides of it are kept" {
+  var rng = random.new(1)
+  samples = record(Plan { bit_time: 30 }, prose).samples
+  findings = find(samples + rng.bytes(300) + samples)
+  expect findings.starts.size == 1
+  good = findings.readings.filter(reading => reading.is_good_word())
+  expect good.map(reading => reading.value) == concat([prose, prose])
+}
+
+test "a recording can begin and end in the middle of a word" {
+  samples = record(Plan { bit_time: 16, random_gap: 8.0 }, prose).samples
+  findings = find(samples[each(35, 40, 45)..samples.size - 40])
+  expect findings.summaries.map(names) == ["8N1 high"]
+  expect findings.values().contains(prose[4..prose.size - 1])
+  expect findings.readings[findings.readings.size - 1].kind is :cut_short
 }

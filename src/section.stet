@@ -2,7 +2,7 @@
 //
 // The rest of the bank keeps running beside the chosen receiver, so that the settings which are
 // listed as equally good have been tried on the whole section, and not just on its beginning.
-import ./bank { Fit, Score }
+import ./bank { Fit, Score, Stretch }
 import ./edges { Edge }
 import ./receiver { Reading, Receiver }
 import ./settings { Settings }
@@ -31,6 +31,14 @@ pub fn Section.new(fit: Fit) -> Section {
 }
 
 pub fn Section.settings(self) -> Settings { @chosen.score.settings }
+
+// Returns what the chosen receiver would make of the next stretch, without moving it on.
+pub fn Section.preview(self, stretch: Stretch) -> List<Reading> {
+  var receiver = copy @chosen.receiver, readings = List<Reading>()
+  receiver.receive(stretch.edges, reading => readings.push(reading))
+  receiver.finish(stretch.end, reading => readings.push(reading))
+  readings
+}
 
 pub fn Section.receive(edit self, edges: [Edge], edit readings: List<Reading>) {
   for piece in edges.chunks(retiring_interval) {

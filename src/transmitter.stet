@@ -21,11 +21,13 @@ pub type Transmitter {
   // The time at which the next bit begins, in ticks.
   now: i128 = 0,
   is_active: Bool = false,
+  // The bit time when the last edge was sent, which differs just after a change of speed.
+  last_bit_time: BitTime,
   packer: Packer = Packer {},
 }
 
 pub fn Transmitter.new(settings: Settings, jitter: Jitter = 0, seed: Int = 0) -> Transmitter {
-  Transmitter { settings, jitter, rng: random.new(seed) }
+  Transmitter { settings, jitter, rng: random.new(seed), last_bit_time: settings.bit_time }
 }
 
 pub fn Transmitter.change_speed(edit self, bit_time: BitTime) { @settings.bit_time = bit_time }
@@ -66,7 +68,8 @@ pub fn Transmitter.finish<E>(take self, write: fn([u8]) fails E) {
 }
 
 fn Transmitter.toggle<E>(edit self, write: fn([u8]) fails E) {
-  reach = @settings.bit_time.units * @jitter / 100
+  shorter_bit = min(replace(edit @last_bit_time, @settings.bit_time), @settings.bit_time)
+  reach = shorter_bit.units * @jitter / 100
   time = @now + if reach == 0 { 0 } else { @rng.between(-reach, reach) }
 
   // Jitter can't move an edge to or before the previous one, or the recording's first sample.

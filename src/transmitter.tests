@@ -50,3 +50,11 @@ test "a long rest is written a piece at a time" {
 
   expect sizes == [65_536, 65_536, 18_928]
 }
+
+test "jitter can't move a slow word's start edge into the fast word before it" (seed: Int) {
+  var transmitter = Transmitter(Settings { ..fastest(usual_shape), bit_time: 10 }, 10, seed)
+  transmitter.rest(1.0)
+  _ = transmitter.send(0, Damage {}, _ => {})
+  transmitter.change_speed(1000)
+  expect 109 <= transmitter.send(0, Damage {}, _ => {}) <= 111
+}
