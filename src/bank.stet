@@ -19,6 +19,10 @@ const sample_size = 48
 
 const max_measures = 4
 
+// Fewer edges than this can't be told from noise, so they get the benefit of the doubt.
+pub const min_convincing_edges = 24
+const convincing_odds = 22.0
+
 // Some of a recording's edges. The last one's level holds until the position `end`.
 pub data Stretch { edges: [Edge], end: Size }
 
@@ -81,15 +85,10 @@ pub fn fit(stretch: Stretch, expected: Expected) -> Fit? {
   // A receiver that's too slow to finish a word explains nothing.
   scores.retain(score => score.words > 0)
   best = try best_of(stretch, scores, expected)
-  if best.mistakes > mistakes_allowed(stretch.edges.size) { return none }
   stricter = scores.filter(score => is_stricter_reading(stretch, score, best, expected))
   strictest = stricter.min_by(score => (score.settings.shape.data_bits, score.mistakes))
   Fit { chosen: strictest else best, scores }
 }
-
-// One for every eight edges. Some receiver in a bank can fit a few edges of noise by luck, so the
-// first sixteen don't count.
-fn mistakes_allowed(edge_count: Size) -> Int { max((edge_count - 16) / 8, 1) }
 
 // Each length of frame works out its own bit time, since one that's too long would take the next
 // word's start edge for one of its own.
@@ -152,7 +151,7 @@ fn best_nearby(sample: Stretch, rough: Settings) -> List<BitTime> {
 fn best_of(stretch: Stretch, scores: [Score], expected: Expected) -> Score? {
   fewest = try scores.map(score => score.mistakes).min()
   scores
-    .filter(score => score.mistakes == fewest)
+    .filter(score => score.mistakes == fewest and is_convincing(stretch, score))
     .min_by(score => preference(stretch, score, expected))
 }
 
@@ -160,7 +159,7 @@ fn best_of(stretch: Stretch, scores: [Score], expected: Expected) -> Score? {
 fn preference(stretch: Stretch, score: Score, expected: Expected) -> [Int; 7] {
   settings = score.settings
   [
-    Int(is_ragged(stretch, settings)),
+    Int(timing_of(stretch, settings).is_ragged()),
     Int(settings.shape != expected.shape),
     Int(settings.idle != expected.idle),
     score.words + Int(score.is_cut_short),
@@ -170,16 +169,34 @@ fn preference(stretch: Stretch, score: Score, expected: Expected) -> [Int; 7] {
   ]
 }
 
-// Whether the edges are over a sixth of a bit out, on average. On a fast wire, three quarters of
-// the true bit time can put every one of them just within a receiver's tolerance.
-fn is_ragged(stretch: Stretch, settings: Settings) -> Bool {
-  var error = 0.0, count = 0.0
+// How far the edges inside words are from the beginnings of their bits, in bits.
+type Timing { count: F64 = 0.0, error: F64 = 0.0 }
+
+fn timing_of(stretch: Stretch, settings: Settings) -> Timing {
+  var timing = Timing {}
   each_edge_in_a_word(stretch, settings, (bit, offset) => {
-    error += (F64(offset * ticks_per_sample) / F64(settings.bit_time.units) - F64(bit)).abs()
-    count += F64(Int(bit > 0))
+    timing.error += (F64(offset * ticks_per_sample) / F64(settings.bit_time.units) - F64(bit)).abs()
+    timing.count += F64(Int(bit > 0))
   })
 
-  6.0 * error > count
+  timing
+}
+
+// On a fast wire, three quarters of the true bit time can put every edge just within a receiver's
+// tolerance. On average they're then over a sixth of a bit out.
+fn Timing.is_ragged(self) -> Bool { 6.0 * @error > @count }
+
+// Whether a score is too good to be luck. A bank has so many receivers that one of them often gets
+// through a short burst of noise with hardly a mistake.
+fn is_convincing(stretch: Stretch, score: Score) -> Bool {
+  if score.mistakes > max(stretch.edges.size / 8 - 2, 1) { return false }
+  if stretch.edges.size < min_convincing_edges { return true }
+
+  // These are the odds against noise, in bits. Random edges are a quarter of a bit out on average,
+  // and random stop bits are good half the time.
+  timing = timing_of(stretch, score.settings)
+  per_edge = (0.25 * timing.count / (timing.error + 0.01 * timing.count + 0.01)).log2()
+  timing.count * per_edge + F64(score.words - 2 * score.mistakes) >= convincing_odds
 }
 
 // Times each edge from its word's start edge. That spans more bits than a run does, so it's more

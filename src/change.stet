@@ -3,7 +3,7 @@
 // Only mistakes raise suspicion, so a signal that decodes cleanly costs nothing here. From a
 // mistake on, a probe asks the bank whether other settings would do clearly better. If so, each
 // word nearby is tried as the first of the new ones.
-import ./bank { Expected, Score, Stretch, fit }
+import ./bank { Expected, Score, Stretch, fit, min_convincing_edges }
 import ./receiver { Reading }
 import ./settings { Settings, is_within, ticks_per_sample }
 
@@ -98,7 +98,7 @@ fn mistakes_before(readings: [Reading], end: Size) -> Int {
 
 fn better_settings(probe: Stretch, settings: Settings) -> Settings? {
   // A few edges at the end of a recording would fit too easily.
-  if probe.edges.size < probe_sizes[0] { return none }
+  if probe.edges.size < min_convincing_edges { return none }
   found = try fit(probe, format_of(settings))
   if is_clearly_better(found.chosen, probe.score(settings)) { found.chosen.settings } else { none }
 }

@@ -2,7 +2,7 @@
 //
 // It looks at a window of edges at a time. Windows are counted in edges, so neither the idle time
 // in a recording nor the sizes of the pieces that it arrives in make any difference.
-import ./bank { Expected, Fit, Stretch, fit }
+import ./bank { Expected, Fit, Stretch, fit, min_convincing_edges }
 import ./change { Change, first_change }
 import ./edges { Edge }
 import ./frame { usual_shape }
@@ -95,7 +95,7 @@ fn Progress.advance(edit self, window: Stretch, edit events: List<Event>) -> Siz
 // do.
 fn Progress.open_section(edit self, window: Stretch, edit events: List<Event>) -> Bool {
   // The last few edges of some noise would fit too easily.
-  if @skipped_from is not none and window.edges.size < first_fit_sizes[0] { return false }
+  if @skipped_from is not none and window.edges.size < min_convincing_edges { return false }
 
   current = @section?.settings()
   expected = Expected {
@@ -103,7 +103,13 @@ fn Progress.open_section(edit self, window: Stretch, edit events: List<Event>) -
     idle: current?.idle else likely_idle(window),
   }
 
-  found = settle(window, expected) else return false
+  // A recording of a few words may be too short to be convincing, but it's all that there is.
+  is_short_recording =
+    current is none and @skipped_from is none and window.edges.size < 2 * min_convincing_edges
+  first_words = window.part(0, min_convincing_edges - 1)
+  best = settle(window, expected)
+    else if is_short_recording { fit(first_words, expected) } else { none }
+  found = best else return false
   if current is some(settings) and is_much_the_same(found.chosen.settings, settings) {
     return false
   }

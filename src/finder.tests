@@ -185,6 +185,7 @@ test "a few words on a fast wire, whose runs are misleading once they're rounded
   cases: List<(Plan, List<u8>)> = [
     (Plan { bit_time: 4.255, shape: shape("5E1"), gap: 17.375 }, [7, 7, 7, 7]),
     (Plan { bit_time: 4.517, idle: :low }, [15]),
+    (Plan { bit_time: 4.056, shape: shape("6E1"), idle: :low }, [54, 54, 54, 54]),
     (Plan { bit_time: 4, shape: shape("8O1") }, [7]),
     (Plan { bit_time: 4.298, shape: shape("6N1"), idle: :low, gap: 0.375 }, [60, 3, 60, 3, 60, 3]),
   ]
@@ -296,4 +297,20 @@ test "a recording can begin and end in the middle of a word" {
   expect findings.summaries.map(names) == ["8N1 high"]
   expect findings.values().contains(prose[4..prose.size - 1])
   expect findings.readings[findings.readings.size - 1].kind is :cut_short
+}
+
+test "noise whose runs are long enough to be bits isn't taken for a signal" {
+  var rng = random.new(1), samples = List<u8>()
+  for i in 0..1500 {
+    samples.grow_by(rng.between(3, 37), if i % 2 == 0 { 0 } else { 0xff })
+  }
+
+  // Whole bytes would be bits of eight samples, so this moves each edge within its byte.
+  for i in 1..samples.size {
+    if samples[i] != samples[i - 1] and samples[i - 1] is 0 | 0xff {
+      samples[i] ^= (u8(1) << rng.below(8)) - 1
+    }
+  }
+
+  expect find(samples).starts == []
 }

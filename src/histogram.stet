@@ -111,15 +111,16 @@ fn refine(bins: [Bin], guess: F64, peak_bits: Int) -> Line {
 
 fn bits_in(bin: Bin, line: Line) -> F64 { (bin.length() - line.intercept) / line.slope }
 
-// Whether three runs in four are as near to a whole number of bits as a receiver would ask.
+// Whether the runs are, on average, within a sixth of a bit of a length that a word can hold. Runs
+// of random lengths are a quarter of a bit out.
 fn explains_most(bins: [Bin], line: Line) -> Bool {
-  var near = 0.0, total = 0.0
+  var error = 0.0, count = 0.0
   for bin in bins {
     bits = bits_in(bin, line)
-    is_near = (bits - bits.round()).abs() <= 0.25 + 0.5 / line.slope
-    if is_near and 1.0 <= bits.round() <= F64(max_run_bits) { near += bin.count }
-    total += bin.count
+    is_possible = 1.0 <= bits.round() <= F64(max_run_bits)
+    error += bin.count * if is_possible { (bits - bits.round()).abs() } else { 0.5 }
+    count += bin.count
   }
 
-  4.0 * near >= 3.0 * total
+  6.0 * error <= count
 }
