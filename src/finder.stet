@@ -72,23 +72,43 @@ fn Progress.advance(edit self, window: Stretch, edit events: List<Event>) -> Siz
   }
 
   edit section = @section else panic("that was just tested")
-  var used = window.edges.size
+  var readings = List<Reading>(), used = min(window.edges.size, first_fit_sizes[0])
   if was_unsettled and not has_opened {
-    // It was a false alarm, which would only be raised again.
-    used = min(used, first_fit_sizes[0])
+    // It was a false alarm, so this moves on a little, or else it would be raised again.
+    section.receive(window.edges[..used], edit readings)
   } else {
-    // A full window has more edges after it. Its end is left for the next one to look at, along
-    // with the words that a change found there could go back to.
-    held_back = if used == window_size { change.reach } else { 0 }
-    found = first_change(window, section.settings(), section.preview(window), used - held_back)
-    @is_unsettled = found is not none
-    used = found?.first else used - 2 * held_back
+    (used, @is_unsettled) = decode_until_change(edit section, window, edit readings)
   }
 
-  var readings = List<Reading>()
-  section.receive(window.edges[..used], edit readings)
   events.push(:decoded(readings))
   used
+}
+
+// Returns how many edges were decoded, and whether a change comes next.
+fn decode_until_change(
+  edit section: Section,
+  window: Stretch,
+  edit readings: List<Reading>,
+) -> (Size, Bool) {
+  // A full window has more edges after it. Its end is left for the next window to look at, along
+  // with the words that a change found there could go back to.
+  held_back = if window.edges.size == window_size { change.reach } else { 0 }
+  used = window.edges.size - 2 * held_back
+
+  // Most windows have no change, so this decodes first, and goes back if there turns out to be one.
+  before = copy section
+  section.receive(window.edges[..used], edit readings)
+  reading_count = readings.size
+  section.preview(window.part(used, window_size), edit readings)
+  found = first_change(window, section.settings(), readings, used + held_back) else {
+    readings.truncate(reading_count)
+    return (used, false)
+  }
+
+  section = before
+  readings.clear()
+  section.receive(window.edges[..found.first], edit readings)
+  (found.first, true)
 }
 
 // Begins a section at the window's first edge, unless no settings fit there, or the current ones

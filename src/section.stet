@@ -32,12 +32,11 @@ pub fn Section.new(fit: Fit) -> Section {
 
 pub fn Section.settings(self) -> Settings { @chosen.score.settings }
 
-// Returns what the chosen receiver would make of the next stretch, without moving it on.
-pub fn Section.preview(self, stretch: Stretch) -> List<Reading> {
-  var receiver = copy @chosen.receiver, readings = List<Reading>()
+// Adds what the chosen receiver would make of the next stretch, without moving it on.
+pub fn Section.preview(self, stretch: Stretch, edit readings: List<Reading>) {
+  var receiver = copy @chosen.receiver
   receiver.receive(stretch.edges, reading => readings.push(reading))
   receiver.finish(stretch.end, reading => readings.push(reading))
-  readings
 }
 
 pub fn Section.receive(edit self, edges: [Edge], edit readings: List<Reading>) {
