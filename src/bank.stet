@@ -70,6 +70,10 @@ pub fn Stretch.score(self, settings: Settings) -> Score {
 // What to assume where the signal doesn't say.
 pub data Expected { shape: Shape, idle: Polarity }
 
+pub fn format_of(settings: Settings) -> Expected {
+  Expected { shape: settings.shape, idle: settings.idle }
+}
+
 // `scores` has every receiver in the bank, including the chosen one.
 pub data Fit { chosen: Score, scores: List<Score> }
 

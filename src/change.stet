@@ -3,9 +3,9 @@
 // Only mistakes raise suspicion, so a signal that decodes cleanly costs nothing here. From a
 // mistake on, a probe asks the bank whether other settings would do clearly better. If so, each
 // word nearby is tried as the first of the new ones.
-import ./bank { Expected, Score, Stretch, fit, min_convincing_edges }
+import ./bank { Score, Stretch, fit, format_of, min_convincing_edges }
 import ./receiver { Reading }
-import ./settings { Settings, is_within, ticks_per_sample }
+import ./settings { Settings, is_within }
 
 // These are numbers of edges. The short probes find short sections, and the long one has room for
 // the evidence that a change of shape needs.
@@ -103,10 +103,6 @@ fn better_settings(probe: Stretch, settings: Settings) -> Settings? {
   if is_clearly_better(found.chosen, probe.score(settings)) { found.chosen.settings } else { none }
 }
 
-fn format_of(settings: Settings) -> Expected {
-  Expected { shape: settings.shape, idle: settings.idle }
-}
-
 fn is_clearly_better(new: Score, current: Score) -> Bool {
   saved = current.mistakes - new.mistakes
 
@@ -118,7 +114,7 @@ fn is_clearly_better(new: Score, current: Score) -> Bool {
 }
 
 // One place to change the settings, and the counts that it gives for the whole stretch.
-type Split { first: Size, mistakes: Int, changes_format: Bool, words: Int, pause: Int, busy: i128 }
+type Split { first: Size, mistakes: Int, changes_format: Bool, words: Int, pause: Int, busy: Int }
 
 // Finds the word, near the edge `trouble`, at which it's best to leave the current settings. Their
 // receiver was in step until the change, so it saw a start edge there too.
@@ -146,14 +142,14 @@ fn best_split(
       for candidate in [better, own?.chosen.settings else better] {
         rest = stretch.part(first, horizon).score(candidate)
         run = reading.start - stretch.edges[first - 1].at
-        is_pause = run > max(word_time(current), word_time(candidate)) / ticks_per_sample
+        is_pause = run > max(current.word_samples(), candidate.word_samples())
         splits.push(Split {
           first,
           mistakes: mistakes + rest.mistakes,
           changes_format: format_of(candidate) != format_of(current),
           words: words + rest.words,
           pause: if is_pause { run } else { 0 },
-          busy: i128(words) * word_time(current) + i128(rest.words) * word_time(candidate),
+          busy: words * current.word_samples() + rest.words * candidate.word_samples(),
         })
       }
     }
@@ -167,5 +163,3 @@ fn best_split(
     split => ((split.mistakes, split.changes_format, split.words), (-split.pause, -split.busy))
   )
 }
-
-fn word_time(settings: Settings) -> Int { settings.shape.length() * settings.bit_time.units }

@@ -2,13 +2,14 @@
 //
 // It looks at a window of edges at a time. Windows are counted in edges, so neither the idle time
 // in a recording nor the sizes of the pieces that it arrives in make any difference.
-import ./bank { Expected, Fit, Stretch, fit, min_convincing_edges }
+import ./bank { Expected, Fit, Stretch, fit, format_of, min_convincing_edges }
+import ./beginning { find_beginning }
 import ./change { Change, first_change }
 import ./edges { Edge }
 import ./frame { usual_shape }
 import ./receiver { Reading }
 import ./section { Section, Summary }
-import ./settings { Polarity, Settings, is_within }
+import ./settings { Settings, is_within }
 
 // These are all numbers of edges. A word has about five.
 const window_size = 8192
@@ -18,6 +19,7 @@ const first_fit_sizes = [24, 48, 96]
 const max_settling_rounds = 4
 
 pub type Event =
+  | partial_word(end: Size)
   | unreadable(start: Size, end: Size)
   | opened(start: Size, Settings)
   | decoded(List<Reading>)
@@ -26,6 +28,8 @@ pub type Event =
 pub type Finder { waiting: List<Edge> = [], progress: Progress = Progress {} }
 
 type Progress {
+  // This is none until the first window has been seen.
+  expected: Expected? = none,
   section: Section? = none,
   // Whether the next edge may begin a section, as it may at first and after a change.
   is_unsettled: Bool = true,
@@ -60,11 +64,18 @@ pub fn Finder.finish(edit self, end: Size, edit events: List<Event>) {
   @progress.close(end, edit events)
 }
 
-// Deals with the beginning of a window, and returns how many edges it used up, which is at least
-// one.
+// Deals with the beginning of a window, and returns how many edges it used up. Only the first call
+// can use none.
 fn Progress.advance(edit self, window: Stretch, edit events: List<Event>) -> Size {
+  expected = @expected else {
+    beginning = find_beginning(window)
+    @expected = Expected { shape: usual_shape, idle: beginning.likely_idle }
+    if beginning.first > 0 { events.push(:partial_word(window.edges[beginning.first].at)) }
+    return beginning.first
+  }
+
   was_unsettled = replace(edit @is_unsettled, false)
-  has_opened = was_unsettled and @open_section(window, edit events)
+  has_opened = was_unsettled and @open_section(window, expected, edit events)
   if @section is none {
     @is_unsettled = true
     @skipped_from = @skipped_from else window.edges[0].at
@@ -113,15 +124,16 @@ fn decode_until_change(
 
 // Begins a section at the window's first edge, unless no settings fit there, or the current ones
 // do.
-fn Progress.open_section(edit self, window: Stretch, edit events: List<Event>) -> Bool {
+fn Progress.open_section(
+  edit self,
+  window: Stretch,
+  expected: Expected,
+  edit events: List<Event>,
+) -> Bool {
   // The last few edges of some noise would fit too easily.
   if @skipped_from is not none and window.edges.size < min_convincing_edges { return false }
 
   current = @section?.settings()
-  expected = Expected {
-    shape: current?.shape else usual_shape,
-    idle: current?.idle else likely_idle(window),
-  }
 
   // A recording of a few words may be too short to be convincing, but it's all that there is.
   is_short_recording =
@@ -137,19 +149,9 @@ fn Progress.open_section(edit self, window: Stretch, edit events: List<Event>) -
   start = window.edges[0].at
   @close(start, edit events)
   @section = Section(found)
+  @expected = format_of(found.chosen.settings)
   events.push(:opened(start, found.chosen.settings))
   true
-}
-
-// Text that's sent with no gaps reads just as well upside down, so the level before it has to
-// decide. That only counts if it lasted longer than the runs that follow.
-fn likely_idle(window: Stretch) -> Polarity {
-  edges = window.edges.first_items(first_fit_sizes[0])
-  for i in 1..edges.size {
-    if edges[i].at - edges[i - 1].at >= edges[0].at { return :high }
-  }
-
-  if edges[0].is_high { :low } else { :high }
 }
 
 fn is_much_the_same(a: Settings, b: Settings) -> Bool {

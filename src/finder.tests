@@ -25,6 +25,7 @@ fn find(samples: [u8], piece_size: Int = 1000) -> Findings {
   finder.finish(8 * samples.size, edit events)
   for event in events {
     match event {
+      :partial_word(end) => findings.unreadable.push((0, end))
       :unreadable(start, end) => findings.unreadable.push((start, end))
       :opened(start, _) => findings.starts.push(start)
       :decoded(readings) => findings.readings.extend(readings)
@@ -313,4 +314,17 @@ test "noise whose runs are long enough to be bits isn't taken for a signal" {
   }
 
   expect find(samples).starts == []
+}
+
+test "a recording that begins inside unbroken text is read in step, and the right way up" {
+  recording = record(Plan { bit_time: 8, margin: 0.0 }, concat([prose, prose]))
+
+  // Each byte of the recording is one bit on the wire.
+  for cut in 1..60 {
+    findings = find(recording.samples[cut..recording.samples.size - 1])
+    whole_words = prose[cut / 10 + 1..]
+    expect findings.summaries.map(summary => summary.chosen.settings.idle) == [:high]
+    expect findings.values().contains(whole_words[3..])
+    expect findings.summaries[0].chosen.mistakes == 0
+  }
 }

@@ -114,3 +114,12 @@ test "find says when there's nothing to decode" with scenarios {
     expect run_command("find missing").exit_code == 2
   })
 }
+
+test "find says when a recording begins inside a word" with scenarios {
+  with_tool(() => {
+    samples = record(Plan { bit_time: 8 }, "The quick brown fox jumps").samples[18..]
+    result = run_command("find --raw", input: samples)
+    expect result.exit_code == 1 and result.stdout == "he quick brown fox jumps"
+    expect result.stderr.starts_with("To sample 64: the recording begins inside a word\n")
+  })
+}

@@ -13,6 +13,7 @@ pub fn Report.new(rate: SampleRate?) -> Report { Report { rate } }
 pub fn Report.add(edit self, events: [Event], edit listing: Listing) {
   for event in events {
     match event {
+      :partial_word(end) => listing.warn("To sample {end}: the recording begins inside a word")
       :unreadable(start, end) => listing.warn(
         "From sample {start} to {end}: no settings fit. It's noise, or has under 4 samples per bit"
       )

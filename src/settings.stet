@@ -20,6 +20,8 @@ pub Settings is Shown {
 
 pub fn Settings.idles_high(self) -> Bool { @idle is :high }
 
+pub fn Settings.word_samples(self) -> Int { @shape.length() * @bit_time.units / ticks_per_sample }
+
 // Rounds an estimate, which may be outside the range.
 pub fn bit_time_near(samples: F64) -> BitTime? {
   BitTime.of(Samples.units(try (samples * F64(ticks_per_sample)).round().to_int()))
