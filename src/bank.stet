@@ -88,7 +88,7 @@ pub fn fit(stretch: Stretch, expected: Expected) -> Fit? {
 
   // A receiver that's too slow to finish a word explains nothing.
   scores.retain(score => score.words > 0)
-  best = try best_of(stretch, scores, expected)
+  best = right_way_up(stretch, scores, try best_of(stretch, scores, expected), expected)
   stricter = scores.filter(score => is_stricter_reading(stretch, score, best, expected))
   strictest = stricter.min_by(score => (score.settings.shape.data_bits, score.mistakes))
   Fit { chosen: strictest else best, scores }
@@ -157,6 +157,25 @@ fn best_of(stretch: Stretch, scores: [Score], expected: Expected) -> Score? {
   scores
     .filter(score => score.mistakes == fewest and is_convincing(stretch, score))
     .min_by(score => preference(stretch, score, expected))
+}
+
+// Text that's sent with no gaps is also good upside down, and there a late stop bit passes for a
+// gap. So the expected polarity may fail on one word in ten, as long as no pause contradicts it.
+fn right_way_up(stretch: Stretch, scores: [Score], best: Score, expected: Expected) -> Score {
+  if best.settings.idle == expected.idle { return best }
+  upright = scores.filter(score => score.settings.idle == expected.idle)
+  rival = best_of(stretch, upright, expected) else return best
+  is_close = rival.mistakes <= best.mistakes + best.words / 10
+  if is_close and not pauses_while_active(stretch, rival.settings) { rival } else { best }
+}
+
+fn pauses_while_active(stretch: Stretch, settings: Settings) -> Bool {
+  for i, edge in stretch.edges {
+    length = stretch.part(i, 1).end - edge.at
+    if edge.is_high != settings.idles_high() and length > settings.word_samples() { return true }
+  }
+
+  false
 }
 
 // Lower is better.

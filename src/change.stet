@@ -108,7 +108,11 @@ fn is_clearly_better(new: Score, current: Score) -> Bool {
 
   // At a whole fraction of the speed, every edge is still on time.
   is_much_slower = 2 * new.settings.bit_time.units >= 3 * current.settings.bit_time.units
+
+  // At much the same speed, a shorter word can dodge a jittery wire's stray edges by luck.
+  is_new_speed = not is_within(new.settings.bit_time, current.settings.bit_time, percent: 5)
   is_better_timed = current.timing_mistakes - new.timing_mistakes >= speed_evidence - 1
+    and (is_new_speed or format_of(new.settings) == format_of(current.settings))
   is_other_shape = saved >= shape_evidence and saved >= 3 * new.mistakes
   is_other_shape or (saved >= speed_evidence and (is_much_slower or is_better_timed))
 }

@@ -328,3 +328,23 @@ test "a recording that begins inside unbroken text is read in step, and the righ
     expect findings.summaries[0].chosen.mistakes == 0
   }
 }
+
+test "a bad stop bit in unbroken text doesn't turn it upside down" {
+  values = List.filled(8, copy prose).join("")
+  recording = record(Plan { bit_time: 6, idle: each(Polarity.all), bad_stop: [30, 90] }, values)
+  findings = find(recording.samples)
+  expect findings.values() == values
+  expect findings.readings.filter(reading => reading.has_bad_stop).map(reading => reading.start)
+    == [recording.starts[30], recording.starts[90]]
+}
+
+test "a wire that's low until its device is switched on isn't taken to idle low" {
+  findings = find(List.filled(500, u8(0)) + record(Plan { bit_time: 6 }, prose).samples)
+  expect findings.values() == prose
+}
+
+test "jitter of a tenth of a bit changes nothing" (seed: Int) {
+  plan = Plan { bit_time: 30, shape: shape("8E1"), random_gap: 20.0, jitter: 10, seed }
+  findings = find(record(plan, prose).samples)
+  expect findings.values() == prose and findings.starts.size == 1
+}
