@@ -1,6 +1,6 @@
 // Runs a bank of receivers over a stretch of signal, and picks the settings to decode it with.
 import ./edges { Edge }
-import ./frame { Shape, shapes }
+import ./frame { Shape, max_length, shapes }
 import ./histogram
 import ./line_fit { LineFit }
 import ./receiver { Reading, Receiver, nearest_bit }
@@ -67,23 +67,26 @@ pub fn Stretch.score(self, settings: Settings) -> Score {
   score
 }
 
-// What to assume where the signal doesn't say.
-pub data Expected { shape: Shape, idle: Polarity }
+// Settings apart from the speed.
+pub data Format { shape: Shape, idle: Polarity }
 
-pub fn format_of(settings: Settings) -> Expected {
-  Expected { shape: settings.shape, idle: settings.idle }
+pub fn format_of(settings: Settings) -> Format {
+  Format { shape: settings.shape, idle: settings.idle }
+}
+
+fn Format.at_speed(self, bit_time: BitTime) -> Settings {
+  Settings { bit_time, shape: @shape, idle: @idle }
 }
 
 // `scores` has every receiver in the bank, including the chosen one.
 pub data Fit { chosen: Score, scores: List<Score> }
 
-// Returns none if no settings make sense of the stretch.
-pub fn fit(stretch: Stretch, expected: Expected) -> Fit? {
+// Returns none if no settings make sense of the stretch. `expected` is what to assume where the
+// signal doesn't say.
+pub fn fit(stretch: Stretch, expected: Format) -> Fit? {
   var scores = List<Score>()
   for idle in Polarity.all {
-    for estimate in histogram.bit_times(stretch.edges, idle) {
-      add_receivers(stretch, estimate, idle, edit scores)
-    }
+    add_receivers(stretch, histogram.bit_times(stretch.edges, idle), idle, edit scores)
   }
 
   // A receiver that's too slow to finish a word explains nothing.
@@ -96,12 +99,15 @@ pub fn fit(stretch: Stretch, expected: Expected) -> Fit? {
 
 // Each length of frame works out its own bit time, since one that's too long would take the next
 // word's start edge for one of its own.
-fn add_receivers(stretch: Stretch, estimate: BitTime, idle: Polarity, edit scores: List<Score>) {
+fn add_receivers(stretch: Stretch, estimates: [BitTime], idle: Polarity, edit scores: List<Score>) {
   for same_length in shapes_by_length.chunks_by(shape => shape.length()) {
-    rough = Settings { bit_time: estimate, shape: same_length[0], idle }
-    sample = stretch.part(0, sample_size)
-    nearby = distinct_measures(sample, rough, best_nearby(sample, rough))
-    for bit_time in distinct_measures(stretch, rough, nearby) {
+    format = Format { shape: same_length[0], idle }
+    guesses = estimates.flat_map(estimate => {
+      rough = format.at_speed(estimate)
+      best_nearby(telling_sample(stretch, rough), rough)
+    })
+
+    for bit_time in distinct_measures(stretch, format, guesses) {
       for shape in same_length {
         scores.push(stretch.score(Settings { bit_time, shape, idle }))
       }
@@ -109,13 +115,28 @@ fn add_receivers(stretch: Stretch, estimate: BitTime, idle: Polarity, edit score
   }
 }
 
+// Returns some edges from the first word that the estimate gets wrong. The words before it may all
+// be too plain to say anything about the bit time.
+fn telling_sample(stretch: Stretch, rough: Settings) -> Stretch {
+  var first_wrong: Size? = none
+  if stretch.edges.size > 2 * sample_size {
+    stretch.read(rough, reading => {
+      if reading.stray_edges > 0 and first_wrong is none { first_wrong = reading.start }
+    })
+  }
+
+  first = first_wrong.map(start => stretch.index_at(start)) else 0
+  stretch.part(first, sample_size)
+}
+
 // Improves each guess until it settles. Most of them settle in the same place.
-fn distinct_measures(stretch: Stretch, settings: Settings, guesses: [BitTime]) -> List<BitTime> {
+fn distinct_measures(stretch: Stretch, format: Format, guesses: [BitTime]) -> List<BitTime> {
   var found = List<BitTime>()
   for guess in guesses {
+    if found.any(other => is_within(guess, other, percent: 3)) { continue }
     var bit_time = guess
     for _ in 0..max_measures {
-      measured = measure_bit_time(stretch, Settings { ..settings, bit_time }) else break
+      measured = measure_bit_time(stretch, format.at_speed(bit_time)) else break
       if is_within(replace(edit bit_time, measured), measured, percent: 1) { break }
     }
 
@@ -152,7 +173,7 @@ fn best_nearby(sample: Stretch, rough: Settings) -> List<BitTime> {
 }
 
 // The fewest mistakes win. After that come the expected settings, and then the simplest story.
-fn best_of(stretch: Stretch, scores: [Score], expected: Expected) -> Score? {
+fn best_of(stretch: Stretch, scores: [Score], expected: Format) -> Score? {
   fewest = try scores.map(score => score.mistakes).min()
   scores
     .filter(score => score.mistakes == fewest and is_convincing(stretch, score))
@@ -161,7 +182,7 @@ fn best_of(stretch: Stretch, scores: [Score], expected: Expected) -> Score? {
 
 // Text that's sent with no gaps is also good upside down, and there a late stop bit passes for a
 // gap. So the expected polarity may fail on one word in ten, as long as no pause contradicts it.
-fn right_way_up(stretch: Stretch, scores: [Score], best: Score, expected: Expected) -> Score {
+fn right_way_up(stretch: Stretch, scores: [Score], best: Score, expected: Format) -> Score {
   if best.settings.idle == expected.idle { return best }
   upright = scores.filter(score => score.settings.idle == expected.idle)
   rival = best_of(stretch, upright, expected) else return best
@@ -179,7 +200,7 @@ fn pauses_while_active(stretch: Stretch, settings: Settings) -> Bool {
 }
 
 // Lower is better.
-fn preference(stretch: Stretch, score: Score, expected: Expected) -> [Int; 7] {
+fn preference(stretch: Stretch, score: Score, expected: Format) -> [Int; 7] {
   settings = score.settings
   [
     Int(timing_of(stretch, settings).is_ragged()),
@@ -225,8 +246,18 @@ fn is_convincing(stretch: Stretch, score: Score) -> Bool {
 // Times each edge from its word's start edge. That spans more bits than a run does, so it's more
 // exact than the histogram.
 fn measure_bit_time(stretch: Stretch, settings: Settings) -> BitTime? {
-  var fit = LineFit()
-  each_edge_in_a_word(stretch, settings, (bit, offset) => fit.add(F64(bit), F64(offset)))
+  var counts = [0.0; max_length], totals = [0.0; max_length], fit = LineFit()
+  each_edge_in_a_word(stretch, settings, (bit, offset) => {
+    counts[bit] += 1.0
+    totals[bit] += F64(offset)
+  })
+
+  // A word that repeats can be rounded the same way each time, so its edges mustn't outvote the
+  // rest.
+  for bit, count in counts {
+    if count > 0.0 { fit.add(F64(bit), totals[bit] / count, weight: count.sqrt()) }
+  }
+
   bit_time_near((try fit.line()).slope)
 }
 
@@ -253,25 +284,33 @@ inline fn each_edge_in_a_word(stretch: Stretch, settings: Settings, visit: fn(In
 // one had bad parity, and that word would go unflagged. So the rival may fail on one word in ten,
 // or one in thirty without parity, since a top bit that's mostly 1 is common enough. It has to pass
 // on many different values, though, since a few that repeat can pass by chance.
-fn is_stricter_reading(stretch: Stretch, rival: Score, best: Score, expected: Expected) -> Bool {
+fn is_stricter_reading(stretch: Stretch, rival: Score, best: Score, expected: Format) -> Bool {
   slack = best.words / if rival.settings.shape.has_parity() { 10 } else { 30 }
   is_candidate = rival.settings.idle == best.settings.idle
     and is_within(rival.settings.bit_time, best.settings.bit_time, percent: 5)
     and rival.settings.shape.data_bits < best.settings.shape.data_bits
-    and rival.words <= best.words + slack
     and rival.mistakes <= best.mistakes + slack
   if not is_candidate { return false }
-  if rival.settings.shape == expected.shape { return true }
 
-  var passed = Set<u8>(), failed = Set<u8>()
+  var starts = Set<Size>(), passed = Set<u8>(), failed = Set<u8>(), other_words = 0
+  stretch.read(best.settings, reading => { _ = starts.add(reading.start) })
   stretch.read(rival.settings, reading => {
-    if reading.has_bad_parity or reading.has_bad_stop {
+    if not starts.has(reading.start) {
+      other_words += 1
+    } else if reading.has_bad_parity or reading.has_bad_stop {
       _ = failed.add(reading.value)
     } else if reading.kind is :word {
       _ = passed.add(reading.value)
     }
   })
 
-  // Ten values pass by chance one time in a thousand.
-  passed.size >= 10 + 2 * failed.difference(passed).size
+  // The two receivers can be out of step for a word or so after a mistake. Otherwise that counts
+  // against the rival.
+  unexplained = max(other_words - 2 * best.mistakes, 0)
+  if unexplained > best.words / 10 { return false }
+  if rival.settings.shape == expected.shape { return true }
+
+  // Ten values pass by chance one time in a thousand. Each that fails calls for one more, or two if
+  // it never passes, since that looks more like data than like damage.
+  passed.size >= 10 + failed.size + failed.difference(passed).size + 2 * unexplained
 }

@@ -2,7 +2,7 @@
 //
 // Text that's sent with no gaps reads just as well upside down, so this decides more than the first
 // word: a receiver that starts out of step would lose to one with the wrong polarity.
-import ./bank { Expected, Stretch, fit }
+import ./bank { Format, Stretch, fit }
 import ./frame { usual_shape }
 import ./settings { Polarity }
 
@@ -14,26 +14,30 @@ const max_partial_edges = 10
 pub data Beginning { first: Size, likely_idle: Polarity }
 
 pub fn find_beginning(window: Stretch) -> Beginning {
-  usual = Expected { shape: usual_shape, idle: :high }
-  after_pause = Beginning {
-    first: 0,
-    likely_idle: if window.edges[0].is_high { :low } else { :high },
-  }
+  if window.edges.size < trial_size { return starting_at(window, 0) }
 
-  if window.edges.size < trial_size { return after_pause }
-
+  // Each edge is tried as a start edge. The fewest mistakes win, and then the usual polarity.
   var best = Beginning { first: 0, likely_idle: :high }, best_rank = (Int.max_value(), true)
   for first in 0..=max_partial_edges {
-    found = fit(window.part(first, trial_size - first), usual) else continue
-    settings = found.chosen.settings
-    if window.edges[0].at >= settings.word_samples() { return after_pause }
+    trial = starting_at(window, first)
+    expected = Format { shape: usual_shape, idle: trial.likely_idle }
+    found = fit(window.part(first, trial_size - first), expected) else continue
+    begins_in_pause = found.scores.any(score => {
+      score.mistakes <= found.chosen.mistakes
+        and score.settings.word_samples() <= window.edges[0].at
+    })
 
-    is_start_edge = window.edges[first].is_high != settings.idles_high()
-    rank = (found.chosen.mistakes, not settings.idles_high())
-    if is_start_edge and rank < best_rank {
-      (best, best_rank) = (Beginning { first, likely_idle: settings.idle }, rank)
-    }
+    if begins_in_pause { return starting_at(window, 0) }
+
+    upright = found.scores.filter(score => score.settings.idle == trial.likely_idle)
+    fewest = upright.map(score => score.mistakes).min() else continue
+    rank = (fewest, trial.likely_idle is :low)
+    if rank < best_rank { (best, best_rank) = (trial, rank) }
   }
 
   best
+}
+
+fn starting_at(window: Stretch, first: Size) -> Beginning {
+  Beginning { first, likely_idle: if window.edges[first].is_high { :low } else { :high } }
 }

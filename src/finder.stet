@@ -2,7 +2,7 @@
 //
 // It looks at a window of edges at a time. Windows are counted in edges, so neither the idle time
 // in a recording nor the sizes of the pieces that it arrives in make any difference.
-import ./bank { Expected, Fit, Stretch, fit, format_of, min_convincing_edges }
+import ./bank { Format, Fit, Stretch, fit, format_of, min_convincing_edges }
 import ./beginning { find_beginning }
 import ./change { Change, first_change }
 import ./edges { Edge }
@@ -29,7 +29,7 @@ pub type Finder { waiting: List<Edge> = [], progress: Progress = Progress {} }
 
 type Progress {
   // This is none until the first window has been seen.
-  expected: Expected? = none,
+  expected: Format? = none,
   section: Section? = none,
   // Whether the next edge may begin a section, as it may at first and after a change.
   is_unsettled: Bool = true,
@@ -69,7 +69,7 @@ pub fn Finder.finish(edit self, end: Size, edit events: List<Event>) {
 fn Progress.advance(edit self, window: Stretch, edit events: List<Event>) -> Size {
   expected = @expected else {
     beginning = find_beginning(window)
-    @expected = Expected { shape: usual_shape, idle: beginning.likely_idle }
+    @expected = Format { shape: usual_shape, idle: beginning.likely_idle }
     if beginning.first > 0 { events.push(:partial_word(window.edges[beginning.first].at)) }
     return beginning.first
   }
@@ -127,7 +127,7 @@ fn decode_until_change(
 fn Progress.open_section(
   edit self,
   window: Stretch,
-  expected: Expected,
+  expected: Format,
   edit events: List<Event>,
 ) -> Bool {
   // The last few edges of some noise would fit too easily.
@@ -186,7 +186,7 @@ fn edges_to_skip(window: Stretch) -> Size {
 //
 // The best choice takes all of the section into account, but only the right settings can tell where
 // it ends. So this starts from the first few words, and then goes back and forth between the two.
-fn settle(window: Stretch, expected: Expected) -> Fit? {
+fn settle(window: Stretch, expected: Format) -> Fit? {
   stretch = window.part(0, max_fit_size)
   var found = try first_fit(stretch, expected)
   for _ in 0..max_settling_rounds {
@@ -208,7 +208,7 @@ fn settle(window: Stretch, expected: Expected) -> Fit? {
 
 // What looks like a change may only show that the first few words were misleading. Then one choice
 // of settings does about as well on both sides of it.
-fn fit_across(stretch: Stretch, seen: Change, expected: Expected) -> Fit? {
+fn fit_across(stretch: Stretch, seen: Change, expected: Format) -> Fit? {
   across = try fit(stretch.part(0, seen.horizon), expected)
   has_new_speed = is_within(across.chosen.settings.bit_time, seen.settings.bit_time, percent: 5)
   allowed = seen.mistakes + if has_new_speed { seen.evidence - 1 } else { 0 }
@@ -216,7 +216,7 @@ fn fit_across(stretch: Stretch, seen: Change, expected: Expected) -> Fit? {
 }
 
 // Takes in more edges, until they bring enough mistakes to suggest a change.
-fn first_fit(stretch: Stretch, expected: Expected) -> Fit? {
+fn first_fit(stretch: Stretch, expected: Format) -> Fit? {
   var best: Fit? = none
   for size in first_fit_sizes {
     found = fit(stretch.part(0, size), expected) else continue
@@ -232,7 +232,7 @@ fn first_fit(stretch: Stretch, expected: Expected) -> Fit? {
 }
 
 // The whole stretch may not fit, if the signal gives way to noise.
-fn longest_fit(stretch: Stretch, expected: Expected) -> Fit? {
+fn longest_fit(stretch: Stretch, expected: Format) -> Fit? {
   var size = stretch.edges.size
   loop {
     if fit(stretch.part(0, size), expected) is some(found) { return found }

@@ -176,6 +176,13 @@ test "any recording is reported in order, and every section is closed" (
   }
 }
 
+test "a pause before the first word counts, though some slower words would outlast it" {
+  plan = Plan { bit_time: 4, shape: shape("5E1"), idle: :low, gap: 0.5 }
+  recording = record(plan, List.filled_by(49, i => if i % 7 == 0 { u8(6) } else { 0 }))
+  findings = find(recording.samples)
+  expect findings.starts == [recording.starts[0]] and findings.summaries[0].chosen.mistakes == 0
+}
+
 test "a short frame is timed without the next word's start edge" {
   truth = Settings { bit_time: 20, shape: shape("5E1"), idle: :low }
   findings = find(record(Plan { ..plan_for(truth), gap: 1.25 }, List.filled(6, u8(11))).samples)
@@ -223,6 +230,10 @@ test "changes of speed are followed to the word" (
 
 test "a probe that ends inside a word doesn't favor twice the speed" {
   expect_changes_followed([:sixth, :half], 65537, 0, shape("8E1"), :low)
+}
+
+test "a pause of less than a word before the first one doesn't lose it" {
+  expect_changes_followed([:third], 9, 0, shape("6N1"), :low)
 }
 
 fn expect_changes_followed(speeds: [Speed], seed: Int, extra: u8, shape: Shape, idle: Polarity) {
