@@ -3,6 +3,7 @@ import ./bench { edges_of, is_close, narrowed, plan_for, prose, record }
 import ./frame { usual_shape }
 import ./make { Plan }
 import ./settings { Samples }
+import ./edges { Edge }
 
 const usual = Format { shape: usual_shape, idle: :high }
 

@@ -2,9 +2,10 @@
 //
 // Text that's sent with no gaps reads just as well upside down, so this decides more than the first
 // word: a receiver that starts out of step would lose to one with the wrong polarity.
-import ./bank { Format, Stretch, fit }
+import ./bank { fit }
 import ./frame { usual_shape }
-import ./settings { Polarity }
+import ./settings { Format, Polarity }
+import ./stretch { Stretch }
 
 // These are numbers of edges.
 const trial_size = 96

@@ -3,9 +3,10 @@
 // Only mistakes raise suspicion, so a signal that decodes cleanly costs nothing here. From a
 // mistake on, a probe asks the bank whether other settings would do clearly better. If so, each
 // word nearby is tried as the first of the new ones.
-import ./bank { Score, Stretch, fit, format_of, min_convincing_edges }
+import ./bank { fit, min_convincing_edges }
 import ./receiver { Reading }
-import ./settings { Settings, is_within }
+import ./settings { Settings, format_of, is_within }
+import ./stretch { Score, Stretch }
 
 // These are numbers of edges. The short probes find short sections, and the long one has room for
 // the evidence that a change of shape needs.

@@ -2,14 +2,15 @@
 //
 // It looks at a window of edges at a time. Windows are counted in edges, so neither the idle time
 // in a recording nor the sizes of the pieces that it arrives in make any difference.
-import ./bank { Format, Fit, Stretch, fit, format_of, min_convincing_edges }
+import ./bank { Fit, fit, min_convincing_edges }
 import ./beginning { find_beginning }
 import ./change { Change, first_change }
 import ./edges { Edge }
 import ./frame { usual_shape }
 import ./receiver { Reading }
 import ./section { Section, Summary }
-import ./settings { Settings, is_within }
+import ./settings { Format, Settings, format_of, is_within }
+import ./stretch { Stretch }
 
 // These are all numbers of edges. A word has about five.
 const window_size = 8192

@@ -1,9 +1,9 @@
 import random
-import ./bank { Score }
 import ./bench { edges_of, is_close, narrowed, plan_for, prose, record }
 import ./frame { Shape, shapes }
 import ./make { Plan }
 import ./settings { BitTime, Polarity, Samples }
+import ./stretch { Score }
 
 // All that a finder reported, gathered by kind.
 data Findings {

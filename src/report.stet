@@ -1,8 +1,8 @@
 // Puts what the finder found into words.
-import ./bank { Score }
 import ./finder { Event }
 import ./listing { Listing }
 import ./settings { BitTime, Settings, ticks_per_sample }
+import ./stretch { Score }
 
 pub type SampleRate = Int where it >= 1
 

@@ -2,10 +2,11 @@
 //
 // The rest of the bank keeps running beside the chosen receiver, so that the settings which are
 // listed as equally good have been tried on the whole section, and not just on its beginning.
-import ./bank { Fit, Score, Stretch }
+import ./bank { Fit }
 import ./edges { Edge }
 import ./receiver { Reading, Receiver }
 import ./settings { Settings }
+import ./stretch { Score, Stretch }
 
 // Running a whole bank all the time would be some hundred times slower, so a rival is retired once
 // it has made this many more mistakes than the chosen receiver. That's checked every so many edges.

@@ -22,6 +22,17 @@ pub fn Settings.idles_high(self) -> Bool { @idle is :high }
 
 pub fn Settings.word_samples(self) -> Int { @shape.length() * @bit_time.units / ticks_per_sample }
 
+// Settings apart from the speed.
+pub data Format { shape: Shape, idle: Polarity }
+
+pub fn format_of(settings: Settings) -> Format {
+  Format { shape: settings.shape, idle: settings.idle }
+}
+
+pub fn Format.at_speed(self, bit_time: BitTime) -> Settings {
+  Settings { bit_time, shape: @shape, idle: @idle }
+}
+
 // Rounds an estimate, which may be outside the range.
 pub fn bit_time_near(samples: F64) -> BitTime? {
   BitTime.of(Samples.units(try (samples * F64(ticks_per_sample)).round().to_int()))
