@@ -5,7 +5,7 @@ import ./edges { Edge, Scanner }
 import ./finder { Event, Finder }
 import ./frame { Shape, usual_shape }
 import ./listing { Listing }
-import ./make { Maker, Plan }
+import ./make { Maker, NoSuchWord, Plan }
 import ./receiver { Receiver }
 import ./report { Report, SampleRate }
 import ./settings { BitTime, Polarity, Settings }
@@ -128,6 +128,7 @@ fn main() -> u8 {
     match failure {
       io.Error(e) => io.report(2, "serial-finder: {e}")
       TooWide(e) => io.report(2, "serial-finder: the byte {e.value} doesn't fit in the data bits")
+      NoSuchWord(e) => io.report(2, "serial-finder: there's no word {e.word}, counting from 0")
       OutputLost(e) => io.report(3, "serial-finder: the output is incomplete: {e.cause}")
     }
   }

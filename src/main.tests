@@ -123,3 +123,12 @@ test "find says when a recording begins inside a word" with scenarios {
     expect result.stderr.starts_with("To sample 64: the recording begins inside a word\n")
   })
 }
+
+test "make says if it never came to a word that it was told about" with scenarios {
+  with_tool(() => {
+    option = each("--bad-stop 0", "--change 0=9", "-s 8E1 --bad-parity 0")
+    result = run_command("make -t 8 --idle low {option}")
+    expect result.exit_code == 2
+    expect result.stderr == "serial-finder: there's no word 0, counting from 0\n"
+  })
+}

@@ -64,8 +64,14 @@ pub fn Maker.send<E>(edit self, value: u8, write: fn([u8]) fails E) -> Size {
   @transmitter.send(value, damage, write)
 }
 
+pub data NoSuchWord { word: Size }
+
+// Fails, once the recording is written, if the plan names a word that was never sent.
 pub fn Maker.finish<E>(take self, write: fn([u8]) fails E) {
+  named = @plan.bad_parity + @plan.bad_stop + @plan.change.map(change => change.0)
+  unsent = named.filter(word => word >= @word_count).min()
   var transmitter = take @transmitter
   transmitter.rest(@plan.margin)
   transmitter.finish(write)
+  if unsent is some(word) { fail NoSuchWord { word } }
 }
