@@ -359,3 +359,36 @@ test "jitter of a tenth of a bit changes nothing" (seed: Int) {
   findings = find(record(plan, prose).samples)
   expect findings.values() == prose and findings.starts.size == 1
 }
+
+type Piece = traffic(Shape, Polarity, speed: u8, words: u8) | noise(u8) | pause(Bool)
+
+test "whatever is on the wire, each section reads as a receiver with its settings would" (
+  pieces: [Piece; 3],
+  seed: Int,
+) {
+  var rng = random.new(seed), samples = List<u8>()
+  for piece in pieces {
+    match piece {
+      :traffic(shape, idle, speed, words) => {
+        settings = Settings { bit_time: Samples.units(2000 + 100 * Int(speed)), shape, idle }
+        plan = Plan { ..plan_for(settings), margin: 1.0, jitter: rng.below(25), seed }
+        samples.extend(record(plan, narrowed(rng.bytes(words % 32), settings)).samples)
+      }
+      :noise(size) => samples.extend(rng.bytes(size % 32))
+      :pause(is_high) => samples.grow_by(100, if is_high { 0xff } else { 0 })
+    }
+  }
+
+  findings = find(samples)
+  edges = edges_of(samples)
+  var readings = List<Reading>()
+  for i, summary in findings.summaries {
+    inside = edges.filter(edge => findings.starts[i] <= edge.at < summary.end)
+    section = Stretch { edges: inside, end: summary.end }
+    section.read(summary.chosen.settings, reading => readings.push(reading))
+    for score in [summary.chosen] + summary.ties { expect score == section.score(score.settings) }
+    expect summary.end == (findings.starts.get(i + 1) else (8 * samples.size))
+  }
+
+  expect findings.readings == readings
+}
