@@ -129,6 +129,8 @@ fn main() -> u8 {
       io.Error(e) => io.report(2, "serial-finder: {e}")
       TooWide(e) => io.report(2, "serial-finder: the byte {e.value} doesn't fit in the data bits")
       NoSuchWord(e) => io.report(2, "serial-finder: there's no word {e.word}, counting from 0")
+      // As with other tools, `| head` isn't worth a message.
+      OutputLost(e) if e.cause.reason is :closed => 141
       OutputLost(e) => io.report(3, "serial-finder: the output is incomplete: {e.cause}")
     }
   }

@@ -32,11 +32,11 @@ test "make refuses what it can't send" with scenarios {
   })
 }
 
-test "a reader that goes away gives exit code 3" with scenarios {
+test "a reader that goes away ends the tool with 141" with scenarios {
   with_tool(() => {
     process = start_command("make letter -t 8")
     process.close_output()
-    expect process.wait_for_exit(1m) == 3
+    expect process.wait_for_exit(1m) == 141
   })
 }
 

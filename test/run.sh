@@ -21,3 +21,9 @@ cmp sent received
 expect_same "$(sed 's/8\.6[0-9]*/8.6/; s/11[45][0-9]00/115k/; s/sample [0-9]*/sample N/' report)" \
   "From sample N: 8O1, idle low, 8.6 samples per bit (about 115k baud)
 To sample N: 108,894 words, 0 mistakes"
+
+if [ -w /dev/full ]; then
+  code=0
+  "$PROGRAM" find wire > /dev/full 2> report || code=$?
+  expect_same "$code" 3
+fi
