@@ -1,6 +1,13 @@
 # Notes
 
 ## Open questions about the spec
+- **Is a bad word always flagged when the settings aren't known?** It's flagged if it's bad under the
+  settings that are printed. But a 7E1 word with bad parity is a good 8N1 word, and no program can
+  know which was meant. `find` takes the stricter shape only on the evidence given below. Otherwise it
+  prints the laxer one, and such a word goes unflagged. `decode` has no such doubt.
+- **What is "equally well"?** It's taken to mean no more mistakes, over the whole section, than the
+  chosen settings made. A mistake is a bad stop bit, bad parity, a stray edge or a glitch. A rival
+  that falls 64 mistakes behind is dropped for the rest of its section.
 - **What does a recording look like?** The spec gives no format. It's taken to be raw samples, one
   bit each, with the earliest in the lowest bit of each byte, and no header.
 - **Which word shapes are there?** Five to eight data bits, since the results are bytes, with no,
@@ -14,3 +21,28 @@
 4. When the device changes speed, I get the bytes from both sides of the change.
 5. However long my recording is, it takes the same memory.
 6. No recording crashes the command or hangs it, whatever is in it.
+
+## Other rules
+- A word needs an edge to start it, so one that begins at sample 0 isn't seen.
+- A word is flagged "bad timing" if it has an edge that's more than a quarter of a bit and half a
+  sample from a bit's beginning, or two edges at one. A start bit that ends before its middle is a
+  "glitch", and a word that the recording ends in is "cut short". Neither has a value.
+- `--raw` writes a flagged word's byte too.
+- Settings are chosen from up to a section's first 2,048 edges. The fewest mistakes win. A tie goes to
+  the previous section's shape and polarity, or at first to 8N1 and the level of the opening pause.
+- A shape with fewer data bits wins instead if it reads the same words, passes on ten or more
+  different values, and fails on at most one more word in ten, or one in thirty if it has no parity.
+  Each value that fails raises the ten. The previous section's shape needs no such variety.
+- The expected polarity wins too if it fails on at most one more word in ten, and the wire never
+  pauses at its other level.
+- Only mistakes lead to a new section. A change of speed has to save four, and a change of shape or
+  polarity alone 24, so a short burst of bad words stays flagged. A drifting clock gives a new section
+  every few percent, and may get some "bad timing" flags before each.
+- Noise before the first section is reported as one stretch. Later noise comes out as flagged words,
+  though a word of noise that happens to be well formed isn't flagged.
+- If a recording doesn't begin with a word's length of pause, `find` may pass over up to ten edges to
+  get in step, and says so.
+- `find` prints up to 8,192 edges behind its input.
+- Bit times go from 2 to a billion samples, in thousandths. `make` takes gaps of up to a million bits.
+- `make --bad-stop` sends the stop bit one bit late, so that the next word still begins with an edge.
+- A closed output pipe ends the command quietly, with 141.
