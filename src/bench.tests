@@ -1,7 +1,9 @@
 // A test bench, which makes up recordings.
+import random
 import ./edges { Edge, Scanner }
+import ./frame { shapes, usual_shape }
 import ./make { Maker, Plan }
-import ./settings { Settings }
+import ./settings { BitTime, Polarity, Samples, Settings }
 
 pub data Recording { samples: List<u8>, starts: List<Int> }
 
@@ -36,4 +38,67 @@ pub const prose: [u8] = "The quick brown fox jumps over the lazy dog, 12 times i
 pub fn is_close(found: Settings, truth: Settings) -> Bool {
   Settings { ..found, bit_time: truth.bit_time } == truth
     and (found.bit_time.units - truth.bit_time.units).abs() <= truth.bit_time.units / 50
+}
+
+// Favors fast wires and the usual shape.
+pub fn any_settings(edit rng: random.Rng) -> Settings {
+  spread = [3000, 10_000, 10_000, 30_000, 30_000, 600_000][rng.below(6)]
+  Settings {
+    bit_time: BitTime(Samples.units(2000 + rng.below(spread))),
+    shape: if rng.below(2) == 0 { usual_shape } else { shapes[rng.below(shapes.size)] },
+    idle: Polarity.all[rng.below(2)],
+  }
+}
+
+// Text, random bytes or one repeated byte, which may have gaps, jitter, bad words and spikes.
+pub fn any_traffic(edit rng: random.Rng, settings: Settings, word_count: Size) -> List<u8> {
+  values = match rng.below(5) {
+    0 => List.filled(word_count, u8(rng.below(256)))
+    1 | 2 => rng.bytes(word_count)
+    else => List.filled_by(word_count, _ => prose[rng.below(prose.size)])
+  }
+
+  var plan = Plan {
+    ..plan_for(settings),
+    margin: [0.0, 1.0, 16.0][rng.below(3)],
+    random_gap: [0.0, 0.0, 2.0, 30.0][rng.below(4)],
+    jitter: [0, 0, 0, 5, 14][rng.below(5)],
+    seed: rng.below(1000),
+  }
+
+  fault_count = min([0, 0, 1, 3, 12][rng.below(5)], word_count)
+  for _ in 0..fault_count {
+    edit faults = if settings.shape.has_parity() and rng.below(2) == 0 {
+      plan.bad_parity
+    } else {
+      plan.bad_stop
+    }
+
+    faults.push(rng.below(word_count))
+  }
+
+  var samples = record(plan, narrowed(values, settings)).samples
+  for _ in 0..rng.below(fault_count + 1) {
+    samples[rng.below(samples.size)] ^= u8(1) << rng.below(8)
+  }
+
+  samples
+}
+
+// Some devices in turn, now and then with noise between them.
+pub fn any_recording(edit rng: random.Rng, devices: Size, max_words: Size) -> List<u8> {
+  var samples = List<u8>(), settings = any_settings(edit rng)
+  for _ in 0..devices {
+    if rng.below(6) == 0 { samples.extend(rng.bytes(rng.below(30))) }
+    word_count = rng.below(max_words + 1)
+    samples.extend(any_traffic(edit rng, settings, word_count))
+    next = any_settings(edit rng)
+    settings = if rng.below(3) == 0 {
+      next
+    } else {
+      Settings { ..settings, bit_time: next.bit_time }
+    }
+  }
+
+  samples
 }

@@ -1,6 +1,8 @@
 // These tests run the real main on a simulated machine.
+import random
 import server/scenarios { CommandResult, run_command, start_command, write_file }
-import ./bench { record }
+import ./bench { any_recording, any_settings, any_traffic, record }
+import ./plain/commands as plain
 
 fn with_tool(scene: fn()) {
   scenarios.run(main, autostart: false, files: [("letter", "A")], scene)
@@ -130,5 +132,27 @@ test "make says if it never came to a word that it was told about" with scenario
     result = run_command("make -t 8 --idle low {option}")
     expect result.exit_code == 2
     expect result.stderr == "serial-finder: there's no word 0, counting from 0\n"
+  })
+}
+
+fn result_of(printed: plain.Printed) -> CommandResult {
+  CommandResult { exit_code: Int(printed.has_trouble), stdout: printed.output.utf8_lossy() }
+}
+
+test "find prints what the plain version does" (seed: Int) with scenarios {
+  var rng = random.new(seed)
+  samples = any_recording(edit rng, devices: 2, max_words: 60)
+  expected = result_of(plain.find(samples, is_raw: false))
+  with_tool(() => { expect run_command("find", input: samples) == expected })
+}
+
+test "decode prints what the plain version does" (seed: Int) with scenarios {
+  var rng = random.new(seed)
+  settings = any_settings(edit rng)
+  samples = any_traffic(edit rng, settings, 300) + any_recording(edit rng, 1, 20)
+  expected = result_of(plain.decode(samples, settings, is_raw: false))
+  options = "-t {settings.bit_time} -s {settings.shape} --idle {settings.idle.name}"
+  with_tool(() => {
+    expect run_command("decode {options}", input: samples) == expected
   })
 }

@@ -1,0 +1,153 @@
+// The plain version of ../bank.stet, which the tuned one has to agree with.
+import ./calibration { calibrate }
+import ../frame { Shape, shapes }
+import ./histogram
+import ../settings { BitTime, Format, Polarity, Settings, is_within, ticks_per_sample }
+import ./stretch { Score, Stretch }
+
+const shapes_by_length: List<Shape> = shapes.sorted_by(shape => shape.length())
+
+// Fewer edges than this can't be told from noise, so they get the benefit of the doubt.
+pub const min_convincing_edges = 24
+const convincing_odds = 22.0
+
+// `scores` has every receiver in the bank, including the chosen one.
+pub data Fit { chosen: Score, scores: List<Score> }
+
+// Returns none if no settings make sense of the stretch. `expected` is what to assume where the
+// signal doesn't say.
+pub fn fit(stretch: Stretch, expected: Format) -> Fit? {
+  var scores = List<Score>()
+  for idle in Polarity.all {
+    add_receivers(stretch, histogram.bit_times(stretch.edges, idle), idle, edit scores)
+  }
+
+  // A receiver that's too slow to finish a word explains nothing.
+  scores.retain(score => score.words > 0)
+  best = right_way_up(stretch, scores, try best_of(stretch, scores, expected), expected)
+  stricter = scores.filter(score => is_stricter_reading(stretch, score, best, expected))
+  strictest = stricter.min_by(score => (score.settings.shape.data_bits, score.mistakes))
+  Fit { chosen: strictest else best, scores }
+}
+
+// Each length of frame works out its own bit time, since one that's too long would take the next
+// word's start edge for one of its own.
+fn add_receivers(stretch: Stretch, estimates: [BitTime], idle: Polarity, edit scores: List<Score>) {
+  for same_length in shapes_by_length.chunks_by(shape => shape.length()) {
+    format = Format { shape: same_length[0], idle }
+    for bit_time in calibrate(stretch, format, estimates) {
+      for shape in same_length {
+        scores.push(stretch.score(Settings { bit_time, shape, idle }))
+      }
+    }
+  }
+}
+
+// The fewest mistakes win. After that come the expected settings, and then the simplest story.
+fn best_of(stretch: Stretch, scores: [Score], expected: Format) -> Score? {
+  fewest = try scores.map(score => score.mistakes).min()
+  scores
+    .filter(score => score.mistakes == fewest and is_convincing(stretch, score))
+    .min_by(score => preference(stretch, score, expected))
+}
+
+// Text that's sent with no gaps is also good upside down, and there a late stop bit passes for a
+// gap. So the expected polarity may fail on one word in ten, as long as no pause contradicts it.
+fn right_way_up(stretch: Stretch, scores: [Score], best: Score, expected: Format) -> Score {
+  if best.settings.idle == expected.idle { return best }
+  upright = scores.filter(score => score.settings.idle == expected.idle)
+  rival = best_of(stretch, upright, expected) else return best
+  is_close = rival.mistakes <= best.mistakes + best.words / 10
+  if is_close and not pauses_while_active(stretch, rival.settings) { rival } else { best }
+}
+
+fn pauses_while_active(stretch: Stretch, settings: Settings) -> Bool {
+  for i, edge in stretch.edges {
+    length = stretch.part(i, 1).end - edge.at
+    if edge.is_high != settings.idles_high() and length > settings.word_samples() { return true }
+  }
+
+  false
+}
+
+// Lower is better.
+fn preference(stretch: Stretch, score: Score, expected: Format) -> [Int; 7] {
+  settings = score.settings
+  [
+    Int(timing_of(stretch, settings).is_ragged()),
+    Int(settings.shape != expected.shape),
+    Int(settings.idle != expected.idle),
+    score.words + Int(score.is_cut_short),
+    Int(score.is_cut_short),
+    settings.shape.data_bits,
+    -settings.bit_time.units,
+  ]
+}
+
+// How far the edges inside words are from the beginnings of their bits, in bits.
+type Timing { count: F64 = 0.0, error: F64 = 0.0 }
+
+fn timing_of(stretch: Stretch, settings: Settings) -> Timing {
+  var timing = Timing {}
+  stretch.each_edge_in_a_word(settings, (bit, offset) => {
+    timing.error += (F64(offset * ticks_per_sample) / F64(settings.bit_time.units) - F64(bit)).abs()
+    timing.count += F64(Int(bit > 0))
+  })
+
+  timing
+}
+
+// On a fast wire, three quarters of the true bit time can put every edge just within a receiver's
+// tolerance. On average they're then over a sixth of a bit out.
+fn Timing.is_ragged(self) -> Bool { 6.0 * @error > @count }
+
+// Whether a score is too good to be luck. A bank has so many receivers that one of them often gets
+// through a short burst of noise with hardly a mistake.
+fn is_convincing(stretch: Stretch, score: Score) -> Bool {
+  if score.mistakes > max(stretch.edges.size / 8 - 2, 1) { return false }
+  if stretch.edges.size < min_convincing_edges { return true }
+
+  // These are the odds against noise, in bits. Random edges are a quarter of a bit out on average,
+  // and random stop bits are good half the time.
+  timing = timing_of(stretch, score.settings)
+  per_edge = (0.25 * timing.count / (timing.error + 0.01 * timing.count + 0.01)).log2()
+  timing.count * per_edge + F64(score.words - 2 * score.mistakes) >= convincing_odds
+}
+
+// Whether `rival` reads the same words as `best`, and shows that their last data bits are really
+// parity or idle time.
+//
+// Counting mistakes can't tell. Every 7E1 word is also a good 8N1 word, so 8N1 would win as soon as
+// one had bad parity, and that word would go unflagged. So the rival may fail on one word in ten,
+// or one in thirty without parity, since a top bit that's mostly 1 is common enough. It has to pass
+// on many different values, though, since a few that repeat can pass by chance.
+fn is_stricter_reading(stretch: Stretch, rival: Score, best: Score, expected: Format) -> Bool {
+  slack = best.words / if rival.settings.shape.has_parity() { 10 } else { 30 }
+  is_candidate = rival.settings.idle == best.settings.idle
+    and is_within(rival.settings.bit_time, best.settings.bit_time, percent: 5)
+    and rival.settings.shape.data_bits < best.settings.shape.data_bits
+    and rival.mistakes <= best.mistakes + slack
+  if not is_candidate { return false }
+
+  var starts = Set<Size>(), passed = Set<u8>(), failed = Set<u8>(), other_words = 0
+  stretch.read(best.settings, reading => { _ = starts.add(reading.start) })
+  stretch.read(rival.settings, reading => {
+    if not starts.has(reading.start) {
+      other_words += 1
+    } else if reading.has_bad_parity or reading.has_bad_stop {
+      _ = failed.add(reading.value)
+    } else if reading.kind is :word {
+      _ = passed.add(reading.value)
+    }
+  })
+
+  // The two receivers can be out of step for a word or so after a mistake. Otherwise that counts
+  // against the rival.
+  unexplained = max(other_words - 2 * best.mistakes, 0)
+  if unexplained > best.words / 10 { return false }
+  if rival.settings.shape == expected.shape { return true }
+
+  // Ten values pass by chance one time in a thousand. Each that fails calls for one more, or two if
+  // it never passes, since that looks more like data than like damage.
+  passed.size >= 10 + failed.size + failed.difference(passed).size + 2 * unexplained
+}

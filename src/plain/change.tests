@@ -1,0 +1,166 @@
+// The plain version of ../change.stet, which the tuned one has to agree with.
+import ./bank { fit, min_convincing_edges }
+import ./receiver { Reading }
+import ../settings { Settings, format_of, is_within }
+import ./stretch { Score, Stretch }
+
+// These are numbers of edges. The short probes find short sections, and the long one has room for
+// the evidence that a change of shape needs.
+const probe_sizes = [24, 48, 96, 512]
+
+// The most edges, before a mistake and after it, that are needed to look into it.
+pub const reach = 512
+
+// How many mistakes a change has to save. If the timing doesn't show a change of speed, it takes
+// many, or else a burst of bad parity would pass for a change from even to odd, and go unflagged.
+pub const speed_evidence = 4
+const shape_evidence = 24
+
+// How many edges after a word are used to find the settings that would begin with it.
+const trial_size = 64
+
+pub data Change {
+  // The index of the first edge after the change, and of the edge after the last that was looked
+  // at.
+  first: Size,
+  horizon: Size,
+  settings: Settings,
+  // What the old and the new settings make between them up to the horizon, and how many the change
+  // had to save.
+  mistakes: Int,
+  evidence: Int,
+}
+
+// Looks into the mistakes before the edge `limit`. `readings` is what `settings` make of the
+// stretch.
+pub fn first_change(
+  stretch: Stretch,
+  settings: Settings,
+  readings: [Reading],
+  limit: Size,
+) -> Change? {
+  // Probes of one size overlap by at most half, so noise takes a bounded time for each edge.
+  var next_probe_at = [0; 4]
+  for i, reading in readings {
+    if reading.mistakes() == 0 { continue }
+    at = stretch.index_at(reading.start)
+    if at >= limit { break }
+    for which, size in probe_sizes {
+      if at < next_probe_at[which] { continue }
+      probe = stretch.part(at, size)
+      needed = if size == reach { shape_evidence } else { speed_evidence }
+      if mistakes_before(readings[i..], probe.end) < needed { continue }
+      next_probe_at[which] = at + size / 2
+      better = better_settings(probe, settings) else continue
+
+      // A long probe can take in a whole section, and find the speed of the one after it.
+      if size == reach and not is_within(better.bit_time, settings.bit_time, percent: 5) {
+        continue
+      }
+
+      seen = stretch.part(0, at + size_to_judge_by(stretch.part(at, reach), size, better))
+      split = best_split(seen, at, size, readings, settings, better) else continue
+      return Change {
+        first: split.first,
+        horizon: seen.edges.size,
+        settings: better,
+        mistakes: split.mistakes,
+        evidence: needed,
+      }
+    }
+  }
+
+  none
+}
+
+// A receiver that starts in the wrong place can get through a few words by luck. So a change is
+// judged by more edges than a short probe has, if the new speed lasts that long.
+fn size_to_judge_by(stretch: Stretch, probe_size: Size, better: Settings) -> Size {
+  longer = max(probe_size, probe_sizes[2])
+  found = fit(stretch.part(0, longer), format_of(better)) else return probe_size
+  lasts = found.chosen.mistakes <= 2
+    and is_within(found.chosen.settings.bit_time, better.bit_time, percent: 5)
+  if lasts { longer } else { probe_size }
+}
+
+fn mistakes_before(readings: [Reading], end: Size) -> Int {
+  var total = 0
+  for reading in readings {
+    if reading.start >= end { break }
+    total += reading.mistakes()
+  }
+
+  total
+}
+
+fn better_settings(probe: Stretch, settings: Settings) -> Settings? {
+  // A few edges at the end of a recording would fit too easily.
+  if probe.edges.size < min_convincing_edges { return none }
+  found = try fit(probe, format_of(settings))
+  if is_clearly_better(found.chosen, probe.score(settings)) { found.chosen.settings } else { none }
+}
+
+fn is_clearly_better(new: Score, current: Score) -> Bool {
+  saved = current.mistakes - new.mistakes
+
+  // At a whole fraction of the speed, every edge is still on time.
+  is_much_slower = 2 * new.settings.bit_time.units >= 3 * current.settings.bit_time.units
+
+  // At much the same speed, a shorter word can dodge a jittery wire's stray edges by luck.
+  is_new_speed = not is_within(new.settings.bit_time, current.settings.bit_time, percent: 5)
+  is_better_timed = current.timing_mistakes - new.timing_mistakes >= speed_evidence - 1
+    and (is_new_speed or format_of(new.settings) == format_of(current.settings))
+  is_other_shape = saved >= shape_evidence and saved >= 3 * new.mistakes
+  is_other_shape or (saved >= speed_evidence and (is_much_slower or is_better_timed))
+}
+
+// One place to change the settings, and the counts that it gives for the whole stretch.
+type Split { first: Size, mistakes: Int, changes_format: Bool, words: Int, pause: Int, busy: Int }
+
+// Finds the word, near the edge `trouble`, at which it's best to leave the current settings. Their
+// receiver was in step until the change, so it saw a start edge there too.
+fn best_split(
+  stretch: Stretch,
+  trouble: Size,
+  probe_size: Size,
+  readings: [Reading],
+  current: Settings,
+  better: Settings,
+) -> Split? {
+  horizon = stretch.edges.size
+  earliest = max(trouble - reach / 2, 1)
+  latest = trouble + min(probe_size, horizon - trouble) / 2
+
+  var splits = List<Split>(), mistakes = 0
+  for words, reading in readings {
+    if reading.start > stretch.edges[latest].at { break }
+    if reading.start >= stretch.edges[earliest].at {
+      first = stretch.index_at(reading.start)
+
+      // The probe may have begun in the middle of a word, and so got `better` wrong.
+      is_near = (first - trouble).abs() <= trial_size / 2
+      own = if is_near { fit(stretch.part(first, trial_size), format_of(current)) } else { none }
+      for candidate in [better, own?.chosen.settings else better] {
+        rest = stretch.part(first, horizon).score(candidate)
+        run = reading.start - stretch.edges[first - 1].at
+        is_pause = run > max(current.word_samples(), candidate.word_samples())
+        splits.push(Split {
+          first,
+          mistakes: mistakes + rest.mistakes,
+          changes_format: format_of(candidate) != format_of(current),
+          words: words + rest.words,
+          pause: if is_pause { run } else { 0 },
+          busy: words * current.word_samples() + rest.words * candidate.word_samples(),
+        })
+      }
+    }
+
+    mistakes += reading.mistakes()
+  }
+
+  // A slow word can also be read as several good fast ones, so fewer words are the simpler story.
+  // After that, a change is likeliest in a pause. Failing that, the device was probably kept busy.
+  splits.min_by(
+    split => ((split.mistakes, split.changes_format, split.words), (-split.pause, -split.busy))
+  )
+}

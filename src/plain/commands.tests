@@ -1,0 +1,37 @@
+// What `find` and `decode` print, by the plain code in this folder: one edge and one receiver at a
+// time, on one core.
+import ../settings { Settings }
+import ./edges { Edge, Scanner }
+import ./finder { Event, Finder }
+import ./listing { Listing }
+import ./report { Report }
+import ./stretch { Stretch }
+
+pub data Printed { output: List<u8>, remarks: List<Text>, has_trouble: Bool }
+
+pub fn edges_of(samples: [u8]) -> List<Edge> {
+  var scanner = Scanner(), edges = List<Edge>()
+  scanner.scan(samples, edit edges)
+  edges
+}
+
+pub fn find(samples: [u8], is_raw: Bool) -> Printed {
+  var finder = Finder(), events = List<Event>(), report = Report(none), listing = Listing(is_raw)
+  finder.add(edges_of(samples), edit events)
+  finder.finish(8 * samples.size, edit events)
+  report.add(events, edit listing)
+  report.finish(edit listing)
+  printed(listing)
+}
+
+pub fn decode(samples: [u8], settings: Settings, is_raw: Bool) -> Printed {
+  var listing = Listing(is_raw)
+  whole = Stretch { edges: edges_of(samples), end: 8 * samples.size }
+  whole.read(settings, reading => listing.add(reading))
+  printed(listing)
+}
+
+fn printed(take listing: Listing) -> Printed {
+  listing.end_row()
+  Printed { output: listing.output, remarks: listing.remarks, has_trouble: listing.has_trouble }
+}
