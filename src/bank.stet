@@ -19,7 +19,7 @@ pub data Fit { chosen: Score, scores: List<Score> }
 pub fn fit(stretch: Stretch, expected: Format) -> Fit? {
   var scores = List<Score>()
   for idle in Polarity.all {
-    add_receivers(stretch, histogram.bit_times(stretch.edges, idle), idle, edit scores)
+    add_receivers(stretch, histogram.bit_times(stretch, idle), idle, edit scores)
   }
 
   // A receiver that's too slow to finish a word explains nothing.
@@ -63,8 +63,10 @@ fn right_way_up(stretch: Stretch, scores: [Score], best: Score, expected: Format
 
 fn pauses_while_active(stretch: Stretch, settings: Settings) -> Bool {
   for i, edge in stretch.edges {
-    length = stretch.part(i, 1).end - edge.at
-    if edge.is_high != settings.idles_high() and length > settings.word_samples() { return true }
+    length = stretch.part(i, 1).end - edge
+    if stretch.is_high_after(i) != settings.idles_high() and length > settings.word_samples() {
+      return true
+    }
   }
 
   false

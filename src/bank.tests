@@ -1,14 +1,13 @@
 import random
-import ./bench { edges_of, is_close, narrowed, plan_for, prose, record }
+import ./bench { is_close, narrowed, plan_for, prose, record, scanned }
 import ./frame { usual_shape }
 import ./make { Plan }
 import ./settings { Samples }
-import ./edges { Edge }
 
 const usual = Format { shape: usual_shape, idle: :high }
 
 fn fit_of(samples: [u8], expected: Format = usual) -> Fit? {
-  fit(Stretch { edges: edges_of(samples), end: 8 * samples.size }, expected)
+  fit(scanned(samples).stretch(), expected)
 }
 
 fn choice(plan: Plan, values: [u8], expected: Format = usual) -> Text {
@@ -49,12 +48,12 @@ test "a letter that's followed by a gap isn't taken for two short words" {
 
 test "runs of random lengths fit no settings" {
   var rng = random.new(1), at = 0
-  edges = List.filled_by(500, i => {
+  edges = List.filled_by(500, _ => {
     at += rng.between(20, 400)
-    Edge { at, is_high: i % 2 == 0 }
+    at
   })
 
-  expect fit(Stretch { edges, end: at + 1 }, usual) is none
+  expect fit(Stretch { edges, was_high: false, end: at + 1 }, usual) is none
 }
 
 test "three quarters of the bit time isn't chosen for making a more usual shape" {

@@ -24,8 +24,7 @@ pub fn find_beginning(window: Stretch) -> Beginning {
     expected = Format { shape: usual_shape, idle: trial.likely_idle }
     found = fit(window.part(first, trial_size - first), expected) else continue
     begins_in_pause = found.scores.any(score => {
-      score.mistakes <= found.chosen.mistakes
-        and score.settings.word_samples() <= window.edges[0].at
+      score.mistakes <= found.chosen.mistakes and score.settings.word_samples() <= window.edges[0]
     })
 
     if begins_in_pause { return starting_at(window, 0) }
@@ -40,5 +39,5 @@ pub fn find_beginning(window: Stretch) -> Beginning {
 }
 
 fn starting_at(window: Stretch, first: Size) -> Beginning {
-  Beginning { first, likely_idle: if window.edges[first].is_high { :low } else { :high } }
+  Beginning { first, likely_idle: if window.is_high_after(first) { :low } else { :high } }
 }

@@ -1,6 +1,6 @@
 // A test bench, which makes up recordings.
 import random
-import ./edges { Edge, Scanner }
+import ./edges { Scanner }
 import ./frame { shapes, usual_shape }
 import ./make { Maker, Plan }
 import ./settings { BitTime, Polarity, Samples, Settings }
@@ -21,10 +21,10 @@ pub fn plan_for(settings: Settings) -> Plan {
   Plan { bit_time: settings.bit_time, shape: settings.shape, idle: settings.idle }
 }
 
-pub fn edges_of(samples: [u8]) -> List<Edge> {
-  var scanner = Scanner(), edges = List<Edge>()
-  scanner.scan(samples, edit edges)
-  edges
+pub fn scanned(samples: [u8]) -> Scanner {
+  var scanner = Scanner()
+  scanner.scan(samples)
+  scanner
 }
 
 // Drops the bits that a word has no room for.

@@ -137,8 +137,8 @@ fn best_split(
 
   var splits = List<Split>(), mistakes = 0
   for words, reading in readings {
-    if reading.start > stretch.edges[latest].at { break }
-    if reading.start >= stretch.edges[earliest].at {
+    if reading.start > stretch.edges[latest] { break }
+    if reading.start >= stretch.edges[earliest] {
       first = stretch.index_at(reading.start)
 
       // The probe may have begun in the middle of a word, and so got `better` wrong.
@@ -146,7 +146,7 @@ fn best_split(
       own = if is_near { fit(stretch.part(first, trial_size), format_of(current)) } else { none }
       for candidate in [better, own?.chosen.settings else better] {
         rest = stretch.part(first, horizon).score(candidate)
-        run = reading.start - stretch.edges[first - 1].at
+        run = reading.start - stretch.edges[first - 1]
         is_pause = run > max(current.word_samples(), candidate.word_samples())
         splits.push(Split {
           first,

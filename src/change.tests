@@ -1,4 +1,4 @@
-import ./bench { edges_of, prose, record }
+import ./bench { prose, record, scanned }
 import ./frame { Shape, usual_shape }
 import ./make { Plan }
 import ./settings { BitTime }
@@ -6,12 +6,13 @@ import ./settings { BitTime }
 // Returns the number of the word at which a change is found.
 fn changed_word(plan: Plan, values: [u8]) -> Int? {
   recording = record(plan, values)
-  stretch = Stretch { edges: edges_of(recording.samples), end: 8 * recording.samples.size }
+  scanner = scanned(recording.samples)
+  stretch = scanner.stretch()
   settings = Settings { bit_time: plan.bit_time, shape: plan.shape, idle: plan.idle }
   var readings = List<Reading>()
   stretch.read(settings, reading => readings.push(reading))
   change = try first_change(stretch, settings, readings, stretch.edges.size)
-  recording.starts.find(stretch.edges[change.first].at) else panic("that's inside a word")
+  recording.starts.find(stretch.edges[change.first]) else panic("that's inside a word")
 }
 
 test "a change of speed is found at its very word, with no pause to give it away" {

@@ -2,56 +2,140 @@
 //
 // A recording has one bit for each sample, and 1 is high. The earliest sample in a byte is its
 // lowest bit.
+import masks
+import ./stretch { Stretch }
 
-// `at` is the position of the first sample that has the new level.
-pub data Edge { at: Size, is_high: Bool }
+// A block has 64 machine words, so one mask can say which of them have edges.
+const block_size = 512
 
-pub type Scanner { pub readonly sample_count: Size = 0, is_high: Bool = false }
+// How far past its last edge a machine word may write.
+const overrun = 8
+
+pub type Scanner {
+  sample_count: Size = 0,
+  is_high: Bool = false,
+  // Only the first `count` are edges. The rest is room for more.
+  edges: List<Int> = [],
+  count: Size = 0,
+  // The average number of edges in the last block's machine words that had any, rounded up.
+  density: Size = 1,
+}
 
 pub fn Scanner.new() -> Scanner { Scanner {} }
 
+// Returns the edges that have been found and not yet dropped.
+pub fn Scanner.stretch(self) -> Stretch {
+  Stretch { edges: @edges[..@count], was_high: @is_high != (@count % 2 == 1), end: @sample_count }
+}
+
+pub fn Scanner.drop_first(edit self, count: Size) {
+  if count == 0 { return }
+  @count -= count
+  @edges.copy_items(count, 0, @count)
+}
+
 // Adds the edges in the next piece of a recording. Pieces can have any size.
-pub fn Scanner.scan(edit self, piece: [u8], edit edges: List<Edge>) {
+pub simd fn Scanner.scan(edit self, piece: [u8]) {
   if piece.is_empty() { return }
   if @sample_count == 0 { @is_high = piece[0] & 1 == 1 }
 
-  var offset = skip_steady(piece, 0, @is_high)
-  while offset + 8 <= piece.size {
-    @add_edges(changes(piece.load_le64(offset), @is_high), offset, edit edges)
-    offset = skip_steady(piece, offset + 8, @is_high)
+  var offset: Size = 0, changed = [u64(0); 64]
+  while offset + block_size <= piece.size {
+    block = piece[offset..offset + block_size]
+    busy = find_changes(block, @is_high, edit changed)
+    if busy != 0 { @add_block(changed, busy) }
+    @is_high = block[block_size - 1] >= 0x80
+    @sample_count += 8 * block_size
+    offset += block_size
   }
 
-  for last in offset..piece.size {
-    @add_edges(changes(piece[last], @is_high) & 0xff, last, edit edges)
+  for samples in piece[offset..] {
+    @edges.grow_to(@count + 8, 0)
+    @count =
+      put_edges<1>(changes(samples, steady(@is_high)) & 0xff, @sample_count, edit @edges, @count)
+    @is_high = samples >= 0x80
+    @sample_count += 8
+  }
+}
+
+// Returns a mask of the machine words that have edges. The others are idle, and cost nothing more.
+inline fn find_changes(block: [u8], was_high: Bool, edit changed: [u64; 64]) -> u64 {
+  require block.size == block_size
+
+  var before = [u64(0); 8]
+  for k in 0..8 { changed[k] = block.load_le64(8 * k) }
+  for k in 0..8 {
+    before[k] = if k == 0 { steady(was_high) } else { changed[(k + 7) % 8] }
   }
 
-  @sample_count += 8 * piece.size
+  for k in 0..8 { changed[k] = changes(changed[k], before[k]) }
+  for row in 1..8 {
+    for k in 0..8 {
+      at = 8 * (8 * row + k)
+      changed[8 * row + k] = changes(block.load_le64(at), block.load_le64(at - 8))
+    }
+  }
+
+  masks.bitmask_x64(k => changed[k] != 0)
 }
 
-// Passes over the machine words in which all 64 samples stay at one level.
-fn skip_steady(piece: [u8], start: Size, is_high: Bool) -> Size {
-  steady = if is_high { u64.max_value() } else { 0 }
-  var offset = start
-  while offset + 8 <= piece.size and piece.load_le64(offset) == steady { offset += 8 }
-  offset
+inline fn Scanner.add_block(edit self, changed: [u64; 64], busy: u64) {
+  word_count = busy.count_ones()
+  needed = @count + 64 * word_count + overrun
+  if needed > @edges.size { @edges.grow_to(needed, 0) }
+  count = match @density {
+    0..=1 => put_block<1>(changed, busy, @sample_count, edit @edges, @count)
+    2..=3 => put_block<4>(changed, busy, @sample_count, edit @edges, @count)
+    else => put_block<8>(changed, busy, @sample_count, edit @edges, @count)
+  }
+
+  @density = (count - @count).ceil_div(word_count)
+  @count = count
 }
 
-// Returns a 1 for each sample that differs from the one before it.
-fn changes(samples: u64, was_high: Bool) -> u64 {
-  claim (result & 1 == 1) == ((samples & 1 == 1) != was_high)
+inline fn put_block<n>(
+  changed: [u64; 64],
+  busy: u64,
+  first_sample: Size,
+  edit edges: [Int],
+  count: Size,
+) -> Size {
+  var left = busy, total = count
+  while left != 0 {
+    k = left.trailing_zeros()
+    total = put_edges<n>(changed[k], first_sample + 64 * k, edit edges, total)
+    left &= left - 1
+  }
+
+  total
+}
+
+// Puts a machine word's edges after the first `count`, and returns the new count. It writes n at a
+// time, whether or not there are that many, since a branch for each would often be mispredicted.
+inline fn put_edges<n>(changed: u64, first_sample: Int, edit edges: [Int], count: Size) -> Size {
+  var left = changed, at = count
+  loop {
+    edit slots = edges[at..at + n]
+    for k in 0..n {
+      slots[k] = first_sample + left.trailing_zeros()
+      left = masks.clear_first_set_bit(left)
+    }
+
+    if left == 0 { return count + changed.count_ones() }
+    at += n
+  }
+}
+
+// Returns a 1 for each sample that differs from the one before it. `before` has the previous 64.
+fn changes(samples: u64, before: u64) -> u64 {
+  claim (result & 1 == 1) == (samples & 1 != before >> 63)
   claim every i in 1..64 {
     ((result >> i) & 1 == 1) == ((samples >> i) & 1 != (samples >> (i - 1)) & 1)
   }
 
-  samples ^ ((samples <<% 1) | if was_high { 1 } else { 0 })
+  samples ^ ((samples <<% 1) | (before >> 63))
 }
 
-inline fn Scanner.add_edges(edit self, changed: u64, offset: Size, edit edges: List<Edge>) {
-  first_sample = @sample_count + 8 * offset
-  var left = changed
-  while left != 0 {
-    @is_high = not @is_high
-    edges.push(Edge { at: first_sample + left.trailing_zeros(), is_high: @is_high })
-    left &= left - 1
-  }
+fn steady(is_high: Bool) -> u64 {
+  if is_high { u64.max_value() } else { 0 }
 }

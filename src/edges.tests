@@ -1,8 +1,16 @@
+import random
+
+data Edge { at: Size, is_high: Bool }
+
 fn scan_in_pieces(recording: [u8], piece_size: Int) -> List<Edge> {
-  var scanner = Scanner {}, edges = List<Edge>()
-  for piece in recording.chunks(piece_size) { scanner.scan(piece, edit edges) }
-  expect scanner.sample_count == 8 * recording.size
-  edges
+  var scanner = Scanner {}
+  for piece in recording.chunks(piece_size) { scanner.scan(piece) }
+  stretch = scanner.stretch()
+  expect stretch.end == 8 * recording.size
+  List.filled_by(stretch.edges.size, i => Edge {
+    at: stretch.edges[i],
+    is_high: stretch.is_high_after(i),
+  })
 }
 
 fn plain_edges(recording: [u8]) -> List<Edge> {
@@ -48,4 +56,22 @@ test "one odd sample is found anywhere in an idle stretch" {
       expect scan_in_pieces(recording, 27) == plain_edges(recording)
     }
   }
+}
+
+test "whole blocks are scanned alike, however the density of their edges changes" (seed: Int) {
+  var rng = random.new(seed), recording = List<u8>()
+  while recording.size < 4 * block_size {
+    longest = [1, 3, 20, 700][rng.below(4)]
+    for i in 0..600 / longest + 2 {
+      recording.grow_by(rng.below(longest + 1), if i % 2 == 0 { 0 } else { 0xff })
+      if rng.below(8 * longest) == 0 { recording.extend(rng.bytes(3)) }
+    }
+  }
+
+  expect scan_in_pieces(recording, block_size + rng.below(2000)) == plain_edges(recording)
+}
+
+test "a block can have an edge at every sample" {
+  recording = List.filled(3 * block_size, u8(0x55))
+  expect scan_in_pieces(recording, recording.size) == plain_edges(recording)
 }

@@ -5,7 +5,6 @@
 import ./bank { Fit, fit, min_convincing_edges }
 import ./beginning { find_beginning }
 import ./change { Change, first_change }
-import ./edges { Edge }
 import ./frame { usual_shape }
 import ./receiver { Reading }
 import ./section { Section, Summary }
@@ -26,9 +25,7 @@ pub type Event =
   | decoded(List<Reading>)
   | closed(Summary)
 
-pub type Finder { waiting: List<Edge> = [], progress: Progress = Progress {} }
-
-type Progress {
+pub type Finder {
   // This is none until the first window has been seen.
   expected: Format? = none,
   section: Section? = none,
@@ -40,38 +37,34 @@ type Progress {
 
 pub fn Finder.new() -> Finder { Finder {} }
 
-pub fn Finder.add(edit self, edges: [Edge], edit events: List<Event>) {
-  @waiting.extend(edges)
+// Deals with as many whole windows as there are, and returns how many edges that used up. The rest
+// have to begin the next call's stretch.
+pub fn Finder.add(edit self, stretch: Stretch, edit events: List<Event>) -> Size {
   var used = 0
-  while @waiting.size - used > window_size {
-    window = Stretch {
-      edges: @waiting[used..used + window_size],
-      end: @waiting[used + window_size].at,
-    }
-
-    used += @progress.advance(window, edit events)
+  while stretch.edges.size - used > window_size {
+    used += @advance(stretch.part(used, window_size), edit events)
   }
 
-  @waiting.remove_range(0, used)
+  used
 }
 
-// `end` is the number of samples in the recording.
-pub fn Finder.finish(edit self, end: Size, edit events: List<Event>) {
+// Deals with the stretch that ends the recording.
+pub fn Finder.finish(edit self, stretch: Stretch, edit events: List<Event>) {
   var used = 0
-  while used < @waiting.size {
-    used += @progress.advance(Stretch { edges: @waiting[used..], end }, edit events)
+  while used < stretch.edges.size {
+    used += @advance(stretch.part(used, window_size), edit events)
   }
 
-  @progress.close(end, edit events)
+  @close(stretch.end, edit events)
 }
 
 // Deals with the beginning of a window, and returns how many edges it used up. Only the first call
 // can use none.
-fn Progress.advance(edit self, window: Stretch, edit events: List<Event>) -> Size {
+fn Finder.advance(edit self, window: Stretch, edit events: List<Event>) -> Size {
   expected = @expected else {
     beginning = find_beginning(window)
     @expected = Format { shape: usual_shape, idle: beginning.likely_idle }
-    if beginning.first > 0 { events.push(:partial_word(window.edges[beginning.first].at)) }
+    if beginning.first > 0 { events.push(:partial_word(window.edges[beginning.first])) }
     return beginning.first
   }
 
@@ -79,7 +72,7 @@ fn Progress.advance(edit self, window: Stretch, edit events: List<Event>) -> Siz
   has_opened = was_unsettled and @open_section(window, expected, edit events)
   if @section is none {
     @is_unsettled = true
-    @skipped_from = @skipped_from else window.edges[0].at
+    @skipped_from = @skipped_from else window.edges[0]
     return edges_to_skip(window)
   }
 
@@ -87,7 +80,7 @@ fn Progress.advance(edit self, window: Stretch, edit events: List<Event>) -> Siz
   var readings = List<Reading>(), used = min(window.edges.size, first_fit_sizes[0])
   if was_unsettled and not has_opened {
     // It was a false alarm, so this moves on a little, or else it would be raised again.
-    section.receive(window.edges[..used], edit readings)
+    section.receive(window.part(0, used), edit readings)
   } else {
     (used, @is_unsettled) = decode_until_change(edit section, window, edit readings)
   }
@@ -109,7 +102,7 @@ fn decode_until_change(
 
   // Most windows have no change, so this decodes first, and goes back if there turns out to be one.
   before = copy section
-  section.receive(window.edges[..used], edit readings)
+  section.receive(window.part(0, used), edit readings)
   reading_count = readings.size
   section.preview(window.part(used, window_size), edit readings)
   found = first_change(window, section.settings(), readings, used + held_back) else {
@@ -119,13 +112,13 @@ fn decode_until_change(
 
   section = before
   readings.clear()
-  section.receive(window.edges[..found.first], edit readings)
+  section.receive(window.part(0, found.first), edit readings)
   (found.first, true)
 }
 
 // Begins a section at the window's first edge, unless no settings fit there, or the current ones
 // do.
-fn Progress.open_section(
+fn Finder.open_section(
   edit self,
   window: Stretch,
   expected: Format,
@@ -147,7 +140,7 @@ fn Progress.open_section(
     return false
   }
 
-  start = window.edges[0].at
+  start = window.edges[0]
   @close(start, edit events)
   @section = Section(found)
   @expected = format_of(found.chosen.settings)
@@ -160,7 +153,7 @@ fn is_much_the_same(a: Settings, b: Settings) -> Bool {
 }
 
 // Ends the section or the unreadable stretch, if there is one.
-fn Progress.close(edit self, end: Size, edit events: List<Event>) {
+fn Finder.close(edit self, end: Size, edit events: List<Event>) {
   if @skipped_from.take() is some(start) { events.push(:unreadable(start, end)) }
   if edit @section is some(section) {
     var readings = List<Reading>()
@@ -177,7 +170,7 @@ fn edges_to_skip(window: Stretch) -> Size {
   if edges.size == 1 { return 1 }
   var best = 1
   for i in 2..edges.size {
-    if edges[i].at - edges[i - 1].at >= edges[best].at - edges[best - 1].at { best = i }
+    if edges[i] - edges[i - 1] >= edges[best] - edges[best - 1] { best = i }
   }
 
   best

@@ -1,9 +1,10 @@
 import random
-import ./bench { edges_of, is_close, narrowed, plan_for, prose, record }
+import ./bench { is_close, narrowed, plan_for, prose, record, scanned }
 import ./frame { Shape, shapes }
 import ./make { Plan }
 import ./settings { BitTime, Polarity, Samples }
 import ./stretch { Score }
+import ./edges { Scanner }
 
 // All that a finder reported, gathered by kind.
 data Findings {
@@ -17,12 +18,15 @@ fn Findings.values(self) -> List<u8> { @readings.map(reading => reading.value) }
 
 fn find(samples: [u8], piece_size: Int = 1000) -> Findings {
   var finder = Finder(), events = List<Event>(), findings = Findings {}
-  for piece in edges_of(samples).chunks(piece_size) {
-    finder.add(piece, edit events)
-    expect finder.waiting.size <= window_size
+  var scanner = Scanner()
+  for piece in samples.chunks(piece_size) {
+    scanner.scan(piece)
+    used = finder.add(scanner.stretch(), edit events)
+    scanner.drop_first(used)
+    expect scanner.stretch().edges.size <= window_size
   }
 
-  finder.finish(8 * samples.size, edit events)
+  finder.finish(scanner.stretch(), edit events)
   for event in events {
     match event {
       :partial_word(end) => findings.unreadable.push((0, end))
@@ -38,8 +42,7 @@ fn find(samples: [u8], piece_size: Int = 1000) -> Findings {
 
 fn decoded(samples: [u8], settings: Settings) -> List<u8> {
   var values = List<u8>()
-  whole = Stretch { edges: edges_of(samples), end: 8 * samples.size }
-  whole.read(settings, reading => values.push(reading.value))
+  scanned(samples).stretch().read(settings, reading => values.push(reading.value))
   values
 }
 
@@ -148,11 +151,11 @@ test "the size of the pieces makes no difference" {
 test "noise before the signal is reported and passed over" {
   var rng = random.new(1)
   noise = rng.bytes(500)
-  expect find(noise) == Findings { unreadable: [(edges_of(noise)[0].at, 4000)] }
+  expect find(noise) == Findings { unreadable: [(scanned(noise).stretch().edges[0], 4000)] }
 
   recording = record(Plan { bit_time: 10 }, prose)
   findings = find(noise + recording.samples)
-  expect findings.unreadable == [(edges_of(noise)[0].at, 4000 + recording.starts[0])]
+  expect findings.unreadable == [(scanned(noise).stretch().edges[0], 4000 + recording.starts[0])]
   expect findings.values() == prose
 }
 
@@ -380,11 +383,12 @@ test "whatever is on the wire, each section reads as a receiver with its setting
   }
 
   findings = find(samples)
-  edges = edges_of(samples)
+  scanner = scanned(samples)
+  whole = scanner.stretch()
   var readings = List<Reading>()
   for i, summary in findings.summaries {
-    inside = edges.filter(edge => findings.starts[i] <= edge.at < summary.end)
-    section = Stretch { edges: inside, end: summary.end }
+    first = whole.index_at(findings.starts[i])
+    section = Stretch { ..whole.part(first, whole.index_at(summary.end) - first), end: summary.end }
     section.read(summary.chosen.settings, reading => readings.push(reading))
     for score in [summary.chosen] + summary.ties { expect score == section.score(score.settings) }
     expect summary.end == (findings.starts.get(i + 1) else (8 * samples.size))

@@ -5,10 +5,10 @@
 // ten. A peak in the histogram is therefore one of ten multiples of the bit time, and each is tried
 // in turn.
 import math
-import ./edges { Edge }
 import ./frame
 import ./line_fit { Line, LineFit }
 import ./settings { BitTime, Polarity, bit_time_near, is_within }
+import ./stretch { Stretch }
 
 // A stop bit ends every active run.
 const max_run_bits = frame.max_length - 1
@@ -24,8 +24,8 @@ type Bin { index: Int, count: F64 = 0.0, total_length: F64 = 0.0 }
 fn Bin.length(self) -> F64 { @total_length / @count }
 
 // Returns each bit time that most of the runs are multiples of, slowest first.
-pub fn bit_times(edges: [Edge], idle: Polarity) -> List<BitTime> {
-  bins = active_runs(edges, idle)
+pub fn bit_times(stretch: Stretch, idle: Polarity) -> List<BitTime> {
+  bins = active_runs(stretch, idle)
   var found = List<BitTime>()
   for peak in peaks(bins) {
     for peak_bits in 1..=max_run_bits {
@@ -55,11 +55,11 @@ fn peaks(bins: [Bin]) -> List<F64> {
 }
 
 // Returns the bins that aren't empty, shortest first.
-fn active_runs(edges: [Edge], idle: Polarity) -> List<Bin> {
+fn active_runs(stretch: Stretch, idle: Polarity) -> List<Bin> {
   var bins = List<Bin>()
-  for i in 1..edges.size {
-    if edges[i].is_high != (idle is :high) { continue }
-    length = edges[i].at - edges[i - 1].at
+  for i in 1..stretch.edges.size {
+    if stretch.is_high_after(i) != (idle is :high) { continue }
+    length = stretch.edges[i] - stretch.edges[i - 1]
     index = bin_index(length)
     at = bins.partition_point(bin => bin.index < index)
     if at == bins.size or bins[at].index != index { bins.insert(at, Bin { index }) }

@@ -1,7 +1,7 @@
 // serial-finder: the command line, and all input and output.
 import cli
 import io
-import ./edges { Edge, Scanner }
+import ./edges { Scanner }
 import ./finder { Event, Finder }
 import ./frame { Shape, usual_shape }
 import ./listing { Listing }
@@ -9,6 +9,7 @@ import ./make { Maker, NoSuchWord, Plan }
 import ./receiver { Receiver }
 import ./report { Report, SampleRate }
 import ./settings { BitTime, Polarity, Settings }
+import ./stretch { Stretch }
 import ./transmitter { TooWide }
 
 // Recovers bytes from a recording of a serial wire. A recording has one bit for each sample, with
@@ -49,18 +50,19 @@ fn write_output(bytes: [u8]) {
 
 data OutputLost { cause: io.Error }
 
-// Passes on a recording's edges as they're read, and returns how many samples it has.
-fn each_edges<E>(file: cli.FileOrDash?, handle: fn([Edge]) fails E) -> Size {
-  var input = io.reader_or_stdin(file?.path()), scanner = Scanner(), edges = List<Edge>()
+// Passes on a recording's edges as they're read. `handle` returns how many it has finished with,
+// and the scanner is left with the rest.
+fn each_stretch<E>(file: cli.FileOrDash?, handle: fn(Stretch) -> Size fails E) -> Scanner {
+  var input = io.reader_or_stdin(file?.path()), scanner = Scanner()
   while input.fill(1) > 0 {
     size = min(input.buffered().size, scan_size)
-    scanner.scan(input.buffered()[..size], edit edges)
+    scanner.scan(input.buffered()[..size])
     input.skip(size)
-    handle(edges)
-    edges.clear()
+    used = handle(scanner.stretch())
+    scanner.drop_first(used)
   }
 
-  scanner.sample_count
+  scanner
 }
 
 fn print(edit listing: Listing) {
@@ -79,14 +81,15 @@ fn print_last(take listing: Listing) -> u8 {
 fn run_find(options: Find) -> u8 {
   var finder = Finder(), events = List<Event>()
   var report = Report(options.rate), listing = Listing(options.raw)
-  end = each_edges(options.file, edges => {
-    finder.add(edges, edit events)
+  rest = each_stretch(options.file, stretch => {
+    used = finder.add(stretch, edit events)
     report.add(events, edit listing)
     events.clear()
     print(edit listing)
+    used
   })
 
-  finder.finish(end, edit events)
+  finder.finish(rest.stretch(), edit events)
   report.add(events, edit listing)
   report.finish(edit listing)
   print_last(listing)
@@ -95,12 +98,13 @@ fn run_find(options: Find) -> u8 {
 fn run_decode(options: Decode) -> u8 {
   settings = Settings { bit_time: options.bit_time, shape: options.shape, idle: options.idle }
   var receiver = Receiver(settings), listing = Listing(options.raw)
-  end = each_edges(options.file, edges => {
-    receiver.receive(edges, reading => listing.add(reading))
+  rest = each_stretch(options.file, stretch => {
+    receiver.receive(stretch, reading => listing.add(reading))
     print(edit listing)
+    stretch.edges.size
   })
 
-  receiver.finish(end, reading => listing.add(reading))
+  receiver.finish(rest.stretch().end, reading => listing.add(reading))
   print_last(listing)
 }
 

@@ -3,8 +3,8 @@
 // Like a hardware receiver, it starts its clock at a start bit's edge and reads each bit in the
 // middle. It only does work at edges, though: each one flips all the bits that are still to be
 // read.
-import ./edges { Edge }
 import ./settings { BitTime, Settings, ticks_per_sample }
+import ./stretch { Stretch }
 import ./transmitter
 
 pub type Kind =
@@ -54,11 +54,11 @@ pub fn Receiver.new(settings: Settings) -> Receiver {
 }
 
 // Takes the next edges, and reports each reading once a later edge shows that it's complete.
-pub inline fn Receiver.receive(edit self, edges: [Edge], report: fn(Reading)) {
+pub inline fn Receiver.receive(edit self, stretch: Stretch, report: fn(Reading)) {
   bit_time = @settings.bit_time
   idles_high = @settings.idles_high()
-  for edge in edges {
-    offset = edge.at - @start
+  for i, edge in stretch.edges {
+    offset = edge - @start
     if @is_in_word and offset < @span {
       bit = nearest_bit(offset, bit_time)
       if bit == 0 {
@@ -75,8 +75,8 @@ pub inline fn Receiver.receive(edit self, edges: [Edge], report: fn(Reading)) {
       if @is_in_word { report(@word()) }
 
       // After a bad stop bit, the next edge is the return to idle, which starts nothing.
-      @is_in_word = edge.is_high != idles_high
-      (@start, @frame, @last_bit, @stray_edges) = (edge.at, 0, 0, 0)
+      @is_in_word = stretch.is_high_after(i) != idles_high
+      (@start, @frame, @last_bit, @stray_edges) = (edge, 0, 0, 0)
     }
   }
 }

@@ -1,4 +1,4 @@
-import ./bench { edges_of, narrowed, plan_for, record }
+import ./bench { narrowed, plan_for, record, scanned }
 import ./frame { Shape, shapes, usual_shape }
 import ./make { Plan }
 import ./settings { Polarity, Samples }
@@ -8,7 +8,12 @@ type ShortBitTime = Samples where 2 <= it <= 40
 
 fn readings_of(samples: [u8], settings: Settings) -> List<Reading> {
   var receiver = Receiver(settings), readings = List<Reading>()
-  for edge in edges_of(samples) { receiver.receive([edge], reading => readings.push(reading)) }
+  scanner = scanned(samples)
+  whole = scanner.stretch()
+  for i in 0..whole.edges.size {
+    receiver.receive(whole.part(i, 1), reading => readings.push(reading))
+  }
+
   receiver.finish(8 * samples.size, reading => readings.push(reading))
   readings
 }

@@ -3,7 +3,6 @@
 // The rest of the bank keeps running beside the chosen receiver, so that the settings which are
 // listed as equally good have been tried on the whole section, and not just on its beginning.
 import ./bank { Fit }
-import ./edges { Edge }
 import ./receiver { Reading, Receiver }
 import ./settings { Settings }
 import ./stretch { Score, Stretch }
@@ -36,12 +35,13 @@ pub fn Section.settings(self) -> Settings { @chosen.score.settings }
 // Adds what the chosen receiver would make of the next stretch, without moving it on.
 pub fn Section.preview(self, stretch: Stretch, edit readings: List<Reading>) {
   var receiver = copy @chosen.receiver
-  receiver.receive(stretch.edges, reading => readings.push(reading))
+  receiver.receive(stretch, reading => readings.push(reading))
   receiver.finish(stretch.end, reading => readings.push(reading))
 }
 
-pub fn Section.receive(edit self, edges: [Edge], edit readings: List<Reading>) {
-  for piece in edges.chunks(retiring_interval) {
+pub fn Section.receive(edit self, stretch: Stretch, edit readings: List<Reading>) {
+  for first in 0..stretch.edges.size by retiring_interval {
+    piece = stretch.part(first, retiring_interval)
     @chosen.receiver.receive(piece, reading => {
       @chosen.score.add(reading)
       readings.push(reading)

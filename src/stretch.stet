@@ -1,27 +1,30 @@
 // A stretch of signal that's in memory, and what a receiver makes of it.
-import ./edges { Edge }
 import ./receiver { Reading, Receiver, nearest_bit }
 import ./settings { Settings }
 
-// Some of a recording's edges. The last one's level holds until the position `end`.
-pub data Stretch { edges: [Edge], end: Size }
+// Some of a recording's edges, each given by the position of the first sample at its new level.
+// `was_high` is the level before the first, and the last one's holds until the position `end`.
+pub data Stretch { edges: [Int], was_high: Bool, end: Size }
+
+pub fn Stretch.is_high_after(self, edge: Size) -> Bool { @was_high != (edge % 2 == 0) }
 
 pub fn Stretch.part(self, first: Size, count: Size) -> Stretch {
   last = min(first + count, @edges.size)
   Stretch {
     edges: @edges[first..last],
-    end: if last < @edges.size { @edges[last].at } else { @end },
+    was_high: not @is_high_after(first),
+    end: if last < @edges.size { @edges[last] } else { @end },
   }
 }
 
 // Returns the index of the first edge at or after a position.
 pub fn Stretch.index_at(self, position: Size) -> Size {
-  @edges.partition_point(edge => edge.at < position)
+  @edges.partition_point(edge => edge < position)
 }
 
 pub inline fn Stretch.read(self, settings: Settings, report: fn(Reading)) {
   var receiver = Receiver(settings)
-  receiver.receive(@edges, report)
+  receiver.receive(self, report)
   receiver.finish(@end, report)
 }
 
@@ -29,10 +32,10 @@ pub inline fn Stretch.read(self, settings: Settings, report: fn(Reading)) {
 pub inline fn Stretch.each_edge_in_a_word(self, settings: Settings, visit: fn(Int, Int)) {
   var next = 0
   @read(settings, reading => {
-    while @edges[next].at < reading.start { next += 1 }
+    while @edges[next] < reading.start { next += 1 }
     if reading.kind is not :glitch {
       for edge in @edges[next..] {
-        offset = edge.at - reading.start
+        offset = edge - reading.start
         bit = nearest_bit(offset, settings.bit_time)
         if bit >= settings.shape.length() { break }
         visit(bit, offset)
