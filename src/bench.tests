@@ -3,6 +3,8 @@ import random
 import ./edges { Scanner }
 import ./frame { shapes, usual_shape }
 import ./make { Maker, Plan }
+import ./readings { Readings }
+import ./receiver { Reading }
 import ./settings { BitTime, Polarity, Samples, Settings }
 
 pub data Recording { samples: List<u8>, starts: List<Int> }
@@ -25,6 +27,16 @@ pub fn scanned(samples: [u8]) -> Scanner {
   var scanner = Scanner()
   scanner.scan(samples)
   scanner
+}
+
+pub fn unpacked(readings: Readings) -> List<Reading> {
+  var list = List.filled_by(readings.size(), i => Reading {
+    start: readings.start_of(i),
+    value: readings.values[i],
+  })
+
+  for flagged in readings.flagged { list[flagged.index] = flagged.reading }
+  list
 }
 
 // Drops the bits that a word has no room for.

@@ -4,7 +4,7 @@
 // mistake on, a probe asks the bank whether other settings would do clearly better. If so, each
 // word nearby is tried as the first of the new ones.
 import ./bank { fit, min_convincing_edges }
-import ./receiver { Reading }
+import ./readings { Flagged, Readings }
 import ./settings { Settings, format_of, is_within }
 import ./stretch { Score, Stretch }
 
@@ -40,20 +40,20 @@ pub data Change {
 pub fn first_change(
   stretch: Stretch,
   settings: Settings,
-  readings: [Reading],
+  readings: Readings,
   limit: Size,
 ) -> Change? {
   // Probes of one size overlap by at most half, so noise takes a bounded time for each edge.
   var next_probe_at = [0; 4]
-  for i, reading in readings {
-    if reading.mistakes() == 0 { continue }
-    at = stretch.index_at(reading.start)
+  for i, flagged in readings.flagged {
+    if flagged.reading.mistakes() == 0 { continue }
+    at = stretch.index_at(flagged.reading.start)
     if at >= limit { break }
     for which, size in probe_sizes {
       if at < next_probe_at[which] { continue }
       probe = stretch.part(at, size)
       needed = if size == reach { shape_evidence } else { speed_evidence }
-      if mistakes_before(readings[i..], probe.end) < needed { continue }
+      if mistakes_before(readings.flagged[i..], probe.end) < needed { continue }
       next_probe_at[which] = at + size / 2
       better = better_settings(probe, settings) else continue
 
@@ -87,9 +87,9 @@ fn size_to_judge_by(stretch: Stretch, probe_size: Size, better: Settings) -> Siz
   if lasts { longer } else { probe_size }
 }
 
-fn mistakes_before(readings: [Reading], end: Size) -> Int {
+fn mistakes_before(flagged: [Flagged], end: Size) -> Int {
   var total = 0
-  for reading in readings {
+  for Flagged { reading, .. } in flagged {
     if reading.start >= end { break }
     total += reading.mistakes()
   }
@@ -127,7 +127,7 @@ fn best_split(
   stretch: Stretch,
   trouble: Size,
   probe_size: Size,
-  readings: [Reading],
+  readings: Readings,
   current: Settings,
   better: Settings,
 ) -> Split? {
@@ -135,18 +135,20 @@ fn best_split(
   earliest = max(trouble - reach / 2, 1)
   latest = trouble + min(probe_size, horizon - trouble) / 2
 
-  var splits = List<Split>(), mistakes = 0
-  for words, reading in readings {
-    if reading.start > stretch.edges[latest] { break }
-    if reading.start >= stretch.edges[earliest] {
-      first = stretch.index_at(reading.start)
+  var splits = List<Split>()
+  for words in 0..readings.size() {
+    start = readings.start_of(words)
+    if start > stretch.edges[latest] { break }
+    if start >= stretch.edges[earliest] {
+      first = stretch.index_at(start)
+      mistakes = mistakes_before(readings.flagged, start)
 
       // The probe may have begun in the middle of a word, and so got `better` wrong.
       is_near = (first - trouble).abs() <= trial_size / 2
       own = if is_near { fit(stretch.part(first, trial_size), format_of(current)) } else { none }
       for candidate in [better, own?.chosen.settings else better] {
         rest = stretch.part(first, horizon).score(candidate)
-        run = reading.start - stretch.edges[first - 1]
+        run = start - stretch.edges[first - 1]
         is_pause = run > max(current.word_samples(), candidate.word_samples())
         splits.push(Split {
           first,
@@ -158,8 +160,6 @@ fn best_split(
         })
       }
     }
-
-    mistakes += reading.mistakes()
   }
 
   // A slow word can also be read as several good fast ones, so fewer words are the simpler story.

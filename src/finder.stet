@@ -6,7 +6,7 @@ import ./bank { Fit, fit, min_convincing_edges }
 import ./beginning { find_beginning }
 import ./change { Change, first_change }
 import ./frame { usual_shape }
-import ./receiver { Reading }
+import ./readings { Readings }
 import ./section { Section, Summary }
 import ./settings { Format, Settings, format_of, is_within }
 import ./stretch { Stretch }
@@ -22,7 +22,7 @@ pub type Event =
   | partial_word(end: Size)
   | unreadable(start: Size, end: Size)
   | opened(start: Size, Settings)
-  | decoded(List<Reading>)
+  | decoded(Readings)
   | closed(Summary)
 
 pub type Finder {
@@ -77,7 +77,7 @@ fn Finder.advance(edit self, window: Stretch, edit events: List<Event>) -> Size 
   }
 
   edit section = @section else panic("that was just tested")
-  var readings = List<Reading>(), used = min(window.edges.size, first_fit_sizes[0])
+  var readings = Readings(), used = min(window.edges.size, first_fit_sizes[0])
   if was_unsettled and not has_opened {
     // It was a false alarm, so this moves on a little, or else it would be raised again.
     section.receive(window.part(0, used), edit readings)
@@ -93,7 +93,7 @@ fn Finder.advance(edit self, window: Stretch, edit events: List<Event>) -> Size 
 fn decode_until_change(
   edit section: Section,
   window: Stretch,
-  edit readings: List<Reading>,
+  edit readings: Readings,
 ) -> (Size, Bool) {
   // A full window has more edges after it. Its end is left for the next window to look at, along
   // with the words that a change found there could go back to.
@@ -103,7 +103,7 @@ fn decode_until_change(
   // Most windows have no change, so this decodes first, and goes back if there turns out to be one.
   before = copy section
   section.receive(window.part(0, used), edit readings)
-  reading_count = readings.size
+  reading_count = readings.size()
   section.preview(window.part(used, window_size), edit readings)
   found = first_change(window, section.settings(), readings, used + held_back) else {
     readings.truncate(reading_count)
@@ -111,7 +111,7 @@ fn decode_until_change(
   }
 
   section = before
-  readings.clear()
+  readings.truncate(0)
   section.receive(window.part(0, found.first), edit readings)
   (found.first, true)
 }
@@ -156,7 +156,7 @@ fn is_much_the_same(a: Settings, b: Settings) -> Bool {
 fn Finder.close(edit self, end: Size, edit events: List<Event>) {
   if @skipped_from.take() is some(start) { events.push(:unreadable(start, end)) }
   if edit @section is some(section) {
-    var readings = List<Reading>()
+    var readings = Readings()
     summary = section.close(end, edit readings)
     events.push(:decoded(readings))
     events.push(:closed(summary))
@@ -185,7 +185,7 @@ fn settle(window: Stretch, expected: Format) -> Fit? {
   var found = try first_fit(stretch, expected)
   for _ in 0..max_settling_rounds {
     settings = found.chosen.settings
-    var readings = List<Reading>()
+    var readings = Readings()
     stretch.read(settings, reading => readings.push(reading))
     next = first_change(stretch, settings, readings, stretch.edges.size)
     if next is some(seen) and fit_across(stretch, seen, expected) is some(across) {

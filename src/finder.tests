@@ -1,7 +1,8 @@
 import random
-import ./bench { is_close, narrowed, plan_for, prose, record, scanned }
+import ./bench { is_close, narrowed, plan_for, prose, record, scanned, unpacked }
 import ./frame { Shape, shapes }
 import ./make { Plan }
+import ./receiver { Reading }
 import ./settings { BitTime, Polarity, Samples }
 import ./stretch { Score }
 import ./edges { Scanner }
@@ -32,7 +33,7 @@ fn find(samples: [u8], piece_size: Int = 1000) -> Findings {
       :partial_word(end) => findings.unreadable.push((0, end))
       :unreadable(start, end) => findings.unreadable.push((start, end))
       :opened(start, _) => findings.starts.push(start)
-      :decoded(readings) => findings.readings.extend(readings)
+      :decoded(readings) => findings.readings.extend(unpacked(readings))
       :closed(summary) => findings.summaries.push(summary)
     }
   }

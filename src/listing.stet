@@ -1,9 +1,20 @@
 // Lays out what was read, for a person or for another program.
+import arrays
+import ./readings { Readings }
 import ./receiver { Reading }
 
 const row_length = 16
 const position_width = 12
 const hex_digits: [u8] = "0123456789abcdef"
+
+// After its position, a row has three columns for each word in hex, and then one for each as a
+// character.
+const text_column = 3 * row_length + 3
+const full_row_size = position_width + text_column + row_length + 1
+
+// A narrow position fits its column.
+const first_wide_position = 1_000_000_000_000
+type Narrow = Int where 0 <= it < first_wide_position
 
 // The caller writes out `output` and `remarks` from time to time, and then clears them.
 //
@@ -36,6 +47,104 @@ pub fn Listing.add(edit self, reading: Reading) {
   }
 }
 
+pub fn Listing.add_all(edit self, readings: Readings) {
+  var first = 0
+  for flagged in readings.flagged {
+    @add_good_words(readings, first, flagged.index)
+    @add(flagged.reading)
+    first = flagged.index + 1
+  }
+
+  @add_good_words(readings, first, readings.size())
+}
+
+fn Listing.add_good_words(edit self, readings: Readings, first: Size, end: Size) {
+  if first == end { return }
+  if @is_raw { return @output.extend(readings.values[first..end]) }
+
+  last_start = readings.start_of(end - 1)
+  var at = first
+  while at < end {
+    row_count = (end - at) / row_length
+    start = readings.start_of(at)
+    if @row.is_empty()
+        and row_count > 0
+        and last_start < min(start + (1 << 32), first_wide_position) {
+      size = @output.size
+      @output.grow_by(row_count * full_row_size, 0)
+      write_full_rows(readings.values[at..], readings.low_starts[at..], start, edit @output[size..])
+      at += row_count * row_length
+    } else {
+      @add(Reading { start, value: readings.values[at] })
+      at += 1
+    }
+  }
+}
+
+// What one column of a full row shows, and of which word. These begin at the first hex digit.
+type Cell = high_digit | low_digit | space | character
+
+const cell_kinds: [u8; 64] = arrays.filled_by(column => u8(Int(cell_at(column).0)))
+const cell_words: [u8; 64] = arrays.filled_by(column => u8(cell_at(column).1))
+
+fn cell_at(column: Size) -> (Cell, Int) {
+  if column > 3 * row_length { return (:character, column - 3 * row_length - 1) }
+  if column == 3 * row_length { (:space, 0) } else { (Cell.all[column % 3], column / 3) }
+}
+
+// Fills `output` with rows, whose first word is at `start`. Nearly all of a row is one vector.
+simd fn write_full_rows(values: [u8], low_starts: [u32], start: Size, edit output: [u8]) {
+  var words = [u8(0); row_length], cells = [u8(0); 64]
+  for i in 0..output.size / full_row_size {
+    at = i * row_length
+    row_values = values[at..at + row_length]
+    for k in 0..row_length { words[k] = row_values[k] }
+    for k in 0..64 { cells[k] = words[cell_words[k] & 15] }
+    for k in 0..64 {
+      kind = cell_kinds[k]
+      digit = hex_digit(if kind == u8(Int(Cell.high_digit)) { cells[k] >> 4 } else { cells[k] })
+      shown = if kind == u8(Int(Cell.character)) { printable(cells[k]) } else { digit }
+      cells[k] = if kind == u8(Int(Cell.space)) { ' ' } else { shown }
+    }
+
+    edit row = output[i * full_row_size..][..full_row_size]
+    write_position(start + Int(low_starts[at] -% low_starts[0]), edit row)
+    for k in 0..64 { row[position_width + 2 + k] = cells[k] }
+    row[full_row_size - 2] = printable(row_values[row_length - 1])
+    row[full_row_size - 1] = '\n'
+  }
+}
+
+inline fn hex_digit(value: u8) -> u8 { hex_digits[value & 15] }
+
+inline fn printable(value: u8) -> u8 {
+  if value -% ' ' <= '~' - ' ' { value } else { '.' }
+}
+
+// Each number's digits, one in a byte, with the first in the lowest.
+const three_digits: [u32; 1000] =
+  arrays.filled_by(n => u32((n / 100) | ((n / 10 % 10) << 8) | ((n % 10) << 16)))
+
+// Writes a position in its column, and four spaces after it.
+inline fn write_position(position: Narrow, edit row: [u8]) {
+  require row.size >= 16
+
+  millions = u32(position / 1_000_000)
+  ones = u32(position % 1_000_000)
+  third = u64(three_digits[ones / 1000])
+  high =
+    u64(three_digits[millions / 1000]) | (u64(three_digits[millions % 1000]) << 24) | (third <<% 48)
+  low = (third >> 16) | (u64(three_digits[ones % 1000]) << 8)
+
+  // A digit is a space with one more bit, which is set from the first digit that isn't 0.
+  spaces: u64 = 0x2020_2020_2020_2020
+  low_shown = if high == 0 { from_lowest_bit(low | (1 << 24)) } else { u64.max_value() }
+  row.store_le64(0, high | spaces | (from_lowest_bit(high) & (spaces >> 1)))
+  row.store_le64(8, low | spaces | (low_shown & 0x1010_1010))
+}
+
+inline fn from_lowest_bit(bits: u64) -> u64 { bits | (0 -% bits) }
+
 pub fn Listing.say(edit self, line: Str) {
   @end_row()
   if @is_raw {
@@ -54,16 +163,15 @@ pub fn Listing.warn(edit self, line: Str) {
 pub fn Listing.end_row(edit self) {
   if @row.is_empty() { return }
 
-  // Each word takes three columns in hex, and then one as a character.
-  var cells = [u8(' '); 4 * row_length + 3]
+  var cells = [u8(' '); text_column + row_length]
   for i, value in @row {
-    cells[3 * i + 2] = hex_digits[value >> 4]
-    cells[3 * i + 3] = hex_digits[value & 15]
-    cells[3 * row_length + 3 + i] = if value is ' '..='~' { value } else { '.' }
+    cells[3 * i + 2] = hex_digit(value >> 4)
+    cells[3 * i + 3] = hex_digit(value)
+    cells[text_column + i] = printable(value)
   }
 
   @output.extend(position(@row_start))
-  @output.extend(cells[..3 * row_length + 3 + @row.size])
+  @output.extend(cells[..text_column + @row.size])
   @output.push('\n')
   @row.clear()
 }

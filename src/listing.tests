@@ -1,3 +1,5 @@
+import random
+
 fn lines_of(listing: Listing) -> List<Text> {
   listing.output.utf8_lossy().lines().map(line => copy line) + listing.remarks
 }
@@ -38,4 +40,28 @@ test "every bad word gets a line with its position and faults, in either layout"
     == expected
   expect listing.has_trouble == (expected.size > 0)
   if is_raw { expect listing.output == words.map(word => word.0) }
+}
+
+test "many readings at once are laid out as they would be one at a time" (seed: Int, is_raw: Bool) {
+  var rng = random.new(seed), together = Listing(is_raw), singly = Listing(is_raw)
+
+  // The positions pass a power of ten, up to one that's too wide for its column.
+  var start =
+    max(Int(10).pow(rng.below(15)) - rng.below(300), 0) * [1, 1, rng.below(10)][rng.below(3)]
+  for _ in 0..3 {
+    var readings = Readings()
+    for value in rng.bytes(rng.below(100)) {
+      reading = Reading { start, value, has_bad_stop: rng.below(50) == 0 }
+      readings.push(reading)
+      singly.add(reading)
+      start += rng.below(5)
+    }
+
+    together.add_all(readings)
+  }
+
+  together.end_row()
+  singly.end_row()
+  expect together.output == singly.output and together.remarks == singly.remarks
+  expect together.has_trouble == singly.has_trouble
 }

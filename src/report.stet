@@ -21,7 +21,7 @@ pub fn Report.add(edit self, events: [Event], edit listing: Listing) {
         if not @is_empty { listing.say("") }
         listing.say("From sample {start}: {@describe(settings)}")
       }
-      :decoded(readings) => for reading in readings { listing.add(reading) }
+      :decoded(readings) => listing.add_all(readings)
       :closed(summary) => {
         listing.say("To sample {summary.end}: {counts(summary.chosen)}")
         for tie in summary.ties {

@@ -3,7 +3,8 @@
 // The rest of the bank keeps running beside the chosen receiver, so that the settings which are
 // listed as equally good have been tried on the whole section, and not just on its beginning.
 import ./bank { Fit }
-import ./receiver { Reading, Receiver }
+import ./readings { Readings }
+import ./receiver { Receiver }
 import ./settings { Settings }
 import ./stretch { Score, Stretch }
 
@@ -33,13 +34,13 @@ pub fn Section.new(fit: Fit) -> Section {
 pub fn Section.settings(self) -> Settings { @chosen.score.settings }
 
 // Adds what the chosen receiver would make of the next stretch, without moving it on.
-pub fn Section.preview(self, stretch: Stretch, edit readings: List<Reading>) {
+pub fn Section.preview(self, stretch: Stretch, edit readings: Readings) {
   var receiver = copy @chosen.receiver
   receiver.receive(stretch, reading => readings.push(reading))
   receiver.finish(stretch.end, reading => readings.push(reading))
 }
 
-pub fn Section.receive(edit self, stretch: Stretch, edit readings: List<Reading>) {
+pub fn Section.receive(edit self, stretch: Stretch, edit readings: Readings) {
   for first in 0..stretch.edges.size by retiring_interval {
     piece = stretch.part(first, retiring_interval)
     @chosen.receiver.receive(piece, reading => {
@@ -56,7 +57,7 @@ pub fn Section.receive(edit self, stretch: Stretch, edit readings: List<Reading>
   }
 }
 
-pub fn Section.close(edit self, end: Size, edit readings: List<Reading>) -> Summary {
+pub fn Section.close(edit self, end: Size, edit readings: Readings) -> Summary {
   @chosen.receiver.finish(end, reading => {
     @chosen.score.add(reading)
     readings.push(reading)

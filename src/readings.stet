@@ -1,0 +1,67 @@
+// A list of readings that takes five bytes for a good word.
+import ./receiver { Reading }
+
+pub type Readings {
+  // There's a value for every reading, which is 0 if it isn't a word.
+  pub readonly values: List<u8> = [],
+  // The readings that aren't good words, in order.
+  pub readonly flagged: List<Flagged> = [],
+  // The low 32 bits of each start. The other bits seldom change, and each change begins an era.
+  pub readonly low_starts: List<u32> = [],
+  eras: List<Era> = [],
+}
+
+pub data Flagged { index: Size, reading: Reading }
+data Era { first: Size, high_bits: Int }
+
+pub fn Readings.new() -> Readings { Readings {} }
+
+pub fn Readings.size(self) -> Size { @values.size }
+
+pub fn Readings.reserve(edit self, count: Size) {
+  @values.reserve_exact(count)
+  @low_starts.reserve_exact(count)
+}
+
+pub fn Readings.start_of(self, index: Size) -> Size {
+  (@high_bits_of(index) << 32) + Int(@low_starts[index])
+}
+
+fn Readings.high_bits_of(self, index: Size) -> Int {
+  for era in reverse @eras {
+    if era.first <= index { return era.high_bits }
+  }
+
+  0
+}
+
+pub fn Readings.push(edit self, reading: Reading) {
+  index = @size()
+  high_bits = reading.start >> 32
+  if high_bits != @high_bits_of(index) { @eras.push(Era { first: index, high_bits }) }
+  if not reading.is_good_word() { @flagged.push(Flagged { index, reading }) }
+  @values.push(reading.value)
+  @low_starts.push(u32.wrap(reading.start))
+}
+
+// The starts have to be in order.
+pub simd fn Readings.add_good_words(edit self, values: [u8], starts: [Int]) {
+  require values.size == starts.size
+
+  last = starts.last() else return
+  first = @size()
+  if last >> 32 != @high_bits_of(first) {
+    for i, start in starts { @push(Reading { start, value: values[i] }) }
+    return
+  }
+
+  @values.extend(values)
+  for start in starts { @low_starts.push(u32.wrap(start)) }
+}
+
+pub fn Readings.truncate(edit self, size: Size) {
+  @values.truncate(size)
+  @low_starts.truncate(size)
+  @flagged.truncate(@flagged.partition_point(flagged => flagged.index < size))
+  @eras.retain(era => era.first < size)
+}

@@ -1,0 +1,26 @@
+import ./bench { unpacked }
+
+test "readings come back as they were put in, however far apart they are" (
+  steps: List<(u32, u8, Bool)>,
+  good: List<(u32, u8)>,
+  kept: u8,
+) {
+  var readings = Readings(), expected = List<Reading>(), start = 0
+  for (distance, value, has_bad_stop) in steps {
+    start += distance
+    expected.push(Reading { start, value, has_bad_stop })
+    readings.push(Reading { start, value, has_bad_stop })
+  }
+
+  readings.truncate(kept)
+  expected.truncate(kept)
+  var starts = List<Int>()
+  for (distance, value) in good {
+    start += distance
+    starts.push(start)
+    expected.push(Reading { start, value })
+  }
+
+  readings.add_good_words(good.map(word => word.1), starts)
+  expect unpacked(readings) == expected
+}
