@@ -7,6 +7,7 @@ import ./beginning { find_beginning }
 import ./change { Change, first_change }
 import ./frame { usual_shape }
 import ./readings { Readings }
+import ./runner { Runner }
 import ./section { Section, Summary }
 import ./settings { Format, Settings, format_of, is_within }
 import ./stretch { Stretch }
@@ -77,15 +78,15 @@ fn Finder.advance(edit self, window: Stretch, edit events: List<Event>) -> Size 
   }
 
   edit section = @section else panic("that was just tested")
-  var readings = Readings(), used = min(window.edges.size, first_fit_sizes[0])
   if was_unsettled and not has_opened {
     // It was a false alarm, so this moves on a little, or else it would be raised again.
-    section.receive(window.part(0, used), edit readings)
-  } else {
-    (used, @is_unsettled) = decode_until_change(edit section, window, edit readings)
+    passed = window.part(0, first_fit_sizes[0])
+    events.push(:decoded(section.receive(passed)))
+    return passed.edges.size
   }
 
-  events.push(:decoded(readings))
+  (used, has_change) = decode_until_change(edit section, window, edit events)
+  @is_unsettled = has_change
   used
 }
 
@@ -93,7 +94,7 @@ fn Finder.advance(edit self, window: Stretch, edit events: List<Event>) -> Size 
 fn decode_until_change(
   edit section: Section,
   window: Stretch,
-  edit readings: Readings,
+  edit events: List<Event>,
 ) -> (Size, Bool) {
   // A full window has more edges after it. Its end is left for the next window to look at, along
   // with the words that a change found there could go back to.
@@ -101,18 +102,14 @@ fn decode_until_change(
   used = window.edges.size - 2 * held_back
 
   // Most windows have no change, so this decodes first, and goes back if there turns out to be one.
-  before = copy section
-  section.receive(window.part(0, used), edit readings)
-  reading_count = readings.size()
-  section.preview(window.part(used, window_size), edit readings)
+  attempt = section.attempt(window.part(0, used))
+  readings = attempt.preview(window.part(used, window_size))
   found = first_change(window, section.settings(), readings, used + held_back) else {
-    readings.truncate(reading_count)
+    events.push(:decoded(section.accept(attempt, window.part(0, used))))
     return (used, false)
   }
 
-  section = before
-  readings.truncate(0)
-  section.receive(window.part(0, found.first), edit readings)
+  events.push(:decoded(section.receive(window.part(0, found.first))))
   (found.first, true)
 }
 
@@ -156,8 +153,7 @@ fn is_much_the_same(a: Settings, b: Settings) -> Bool {
 fn Finder.close(edit self, end: Size, edit events: List<Event>) {
   if @skipped_from.take() is some(start) { events.push(:unreadable(start, end)) }
   if edit @section is some(section) {
-    var readings = Readings()
-    summary = section.close(end, edit readings)
+    (readings, summary) = section.close(end)
     events.push(:decoded(readings))
     events.push(:closed(summary))
     @section = none
@@ -185,9 +181,10 @@ fn settle(window: Stretch, expected: Format) -> Fit? {
   var found = try first_fit(stretch, expected)
   for _ in 0..max_settling_rounds {
     settings = found.chosen.settings
-    var readings = Readings()
-    stretch.read(settings, reading => readings.push(reading))
-    next = first_change(stretch, settings, readings, stretch.edges.size)
+    var runner = Runner(settings, keeps_readings: true)
+    runner.receive(stretch)
+    runner.finish(stretch.end)
+    next = first_change(stretch, settings, runner.readings, stretch.edges.size)
     if next is some(seen) and fit_across(stretch, seen, expected) is some(across) {
       found = across
       continue

@@ -6,8 +6,8 @@ import ./finder { Event, Finder }
 import ./frame { Shape, usual_shape }
 import ./listing { Listing }
 import ./make { Maker, NoSuchWord, Plan }
-import ./receiver { Receiver }
 import ./report { Report, SampleRate }
+import ./runner { Runner }
 import ./settings { BitTime, Polarity, Settings }
 import ./stretch { Stretch }
 import ./transmitter { TooWide }
@@ -97,14 +97,16 @@ fn run_find(options: Find) -> u8 {
 
 fn run_decode(options: Decode) -> u8 {
   settings = Settings { bit_time: options.bit_time, shape: options.shape, idle: options.idle }
-  var receiver = Receiver(settings), listing = Listing(options.raw)
+  var runner = Runner(settings, keeps_readings: true), listing = Listing(options.raw)
   rest = each_stretch(options.file, stretch => {
-    receiver.receive(stretch, reading => listing.add(reading))
+    runner.receive(stretch)
+    listing.add_all(runner.take_readings())
     print(edit listing)
     stretch.edges.size
   })
 
-  receiver.finish(rest.stretch().end, reading => listing.add(reading))
+  runner.finish(rest.stretch().end)
+  listing.add_all(runner.take_readings())
   print_last(listing)
 }
 

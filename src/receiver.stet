@@ -94,6 +94,14 @@ pub inline fn Receiver.finish(edit self, end: Size, report: fn(Reading)) {
   )
 }
 
+// Returns where the word in progress starts, if there is one.
+pub fn Receiver.word_start(self) -> Size? {
+  if @is_in_word { @start } else { none }
+}
+
+// Drops the word in progress, for a caller that has read it some other way.
+pub fn Receiver.forget_word(edit self) { @is_in_word = false }
+
 inline fn Receiver.word(self) -> Reading {
   contents = @settings.shape.decode(@frame)
   Reading {
@@ -111,12 +119,22 @@ pub fn nearest_bit(offset: Int, bit_time: BitTime) -> Int {
 }
 
 // Returns the first offset that's nearer to the end of a frame than to any of its bits' beginnings.
-fn span_of(length: Int, bit_time: BitTime) -> Int {
+pub fn span_of(length: Int, bit_time: BitTime) -> Int {
   (length * bit_time.units - bit_time.units / 2).ceil_div(ticks_per_sample)
 }
 
 // How many ticks an edge may be from a bit's beginning: a quarter of a bit and half a sample.
 pub fn tolerance(bit_time: BitTime) -> Int { bit_time.units / 4 + ticks_per_sample / 2 }
+
+// Returns the first offset at which an edge is on time for a bit, and the one after the last.
+pub fn on_time_offsets(bit: Int, bit_time: BitTime) -> (Int, Int) {
+  require 1 <= bit <= 11
+
+  // At two samples a bit, the tolerance would reach the edges that count for the next one.
+  reach = min(tolerance(bit_time), bit_time.units / 2 - 1)
+  beginning = bit * bit_time.units
+  ((beginning - reach).ceil_div(ticks_per_sample), (beginning + reach) / ticks_per_sample + 1)
+}
 
 // Whenever a word begins, at any speed, sampling can't make one of its edges count for the wrong
 // bit or look stray. Nor can it put the edge outside its word, or the next start edge inside it.

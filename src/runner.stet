@@ -1,0 +1,71 @@
+// A receiver and its score. It takes good words a batch at a time, and anything else edge by edge.
+import ./grid { Batch, Grid }
+import ./readings { Readings }
+import ./receiver { Receiver }
+import ./settings { Settings }
+import ./stretch { Score, Stretch }
+
+pub type Runner {
+  receiver: Receiver,
+  pub readonly score: Score,
+  // A rival only counts its words and mistakes.
+  keeps_readings: Bool,
+  pub readonly readings: Readings = Readings(),
+}
+
+pub fn Runner.new(settings: Settings, keeps_readings: Bool) -> Runner {
+  Runner { receiver: Receiver(settings), score: Score { settings }, keeps_readings }
+}
+
+pub fn Runner.take_readings(edit self) -> Readings { replace(edit @readings, Readings()) }
+
+pub fn Runner.receive(edit self, stretch: Stretch) { _ = @receive_while(stretch, (_, _) => true) }
+
+// After each piece of `grid.piece_size` edges, this passes `goes_on` the piece's number and the
+// mistakes so far. It returns false if it was told to stop.
+pub fn Runner.receive_while(edit self, stretch: Stretch, goes_on: fn(Size, Size) -> Bool) -> Bool {
+  if stretch.edges.is_empty() { return true }
+  timing = Grid(@score.settings)
+  var batch = Batch {}
+  for i in 0..stretch.edges.size.ceil_div(grid.piece_size) {
+    @receive_piece(stretch.part(i * grid.piece_size, grid.piece_size), timing, edit batch)
+    if not goes_on(i, @score.mistakes) { return false }
+  }
+
+  true
+}
+
+fn Runner.receive_piece(edit self, piece: Stretch, timing: Grid, edit batch: Batch) {
+  for first, edge in piece.edges {
+    @receive_singly(piece.part(first, 1))
+    if @receiver.word_start() != edge { continue }
+
+    next_start = timing.read_good_words(piece.edges[first..], edit batch)
+    @add_good_words(batch)
+    @receiver.forget_word()
+    next = piece.edges.find_last_where(other => other == next_start) else panic("it's an edge")
+    return @receive_singly(piece.part(next, grid.piece_size))
+  }
+}
+
+fn Runner.add_good_words(edit self, batch: Batch) {
+  @score.words += batch.count
+  if @keeps_readings {
+    @readings.add_good_words(batch.values[..batch.count], batch.starts[..batch.count])
+  }
+}
+
+fn Runner.receive_singly(edit self, stretch: Stretch) {
+  @receiver.receive(stretch, reading => {
+    @score.add(reading)
+    if @keeps_readings { @readings.push(reading) }
+  })
+}
+
+// Ends the word in progress, given that there are no more edges before the position `end`.
+pub fn Runner.finish(edit self, end: Size) {
+  @receiver.finish(end, reading => {
+    @score.add(reading)
+    if @keeps_readings { @readings.push(reading) }
+  })
+}
