@@ -1,11 +1,13 @@
 // Runs a bank of receivers over a stretch of signal, and picks the settings to decode it with.
 import ./calibration { calibrate }
-import ./frame { Shape, shapes }
+import ./frame { Shape, max_length, shapes }
 import ./histogram
+import ./lanes { Wire }
 import ./settings { BitTime, Format, Polarity, Settings, is_within, ticks_per_sample }
 import ./stretch { Score, Stretch }
 
-const shapes_by_length: List<Shape> = shapes.sorted_by(shape => shape.length())
+const shapes_by_length: List<List<Shape>> =
+  List.filled_by(max_length + 1, length => shapes.filter(shape => shape.length() == length))
 
 // Fewer edges than this can't be told from noise, so they get the benefit of the doubt.
 pub const min_convincing_edges = 24
@@ -18,9 +20,7 @@ pub data Fit { chosen: Score, scores: List<Score> }
 // signal doesn't say.
 pub fn fit(stretch: Stretch, expected: Format) -> Fit? {
   var scores = List<Score>()
-  for idle in Polarity.all {
-    add_receivers(stretch, histogram.bit_times(stretch, idle), idle, edit scores)
-  }
+  for idle in Polarity.all { add_receivers(stretch, idle, edit scores) }
 
   // A receiver that's too slow to finish a word explains nothing.
   scores.retain(score => score.words > 0)
@@ -30,15 +30,14 @@ pub fn fit(stretch: Stretch, expected: Format) -> Fit? {
   Fit { chosen: strictest else best, scores }
 }
 
-// Each length of frame works out its own bit time, since one that's too long would take the next
-// word's start edge for one of its own.
-fn add_receivers(stretch: Stretch, estimates: [BitTime], idle: Polarity, edit scores: List<Score>) {
-  for same_length in shapes_by_length.chunks_by(shape => shape.length()) {
-    format = Format { shape: same_length[0], idle }
-    for bit_time in calibrate(stretch, format, estimates) {
-      for shape in same_length {
-        scores.push(stretch.score(Settings { bit_time, shape, idle }))
-      }
+fn add_receivers(stretch: Stretch, idle: Polarity, edit scores: List<Score>) {
+  estimates = histogram.bit_times(stretch, idle)
+  if estimates.is_empty() { return }
+  wire = Wire(stretch, idle)
+  framings = calibrate(wire, estimates)
+  for i, tally in wire.tallies(framings) {
+    for shape in shapes_by_length[framings[i].length] {
+      scores.push(tally.score(Settings { bit_time: framings[i].bit_time, shape, idle }))
     }
   }
 }

@@ -1,7 +1,10 @@
 import random
-import ./bench { is_close, narrowed, plan_for, prose, record, scanned }
+import ./bench { any_recording, is_close, narrowed, plan_for, prose, record, scanned }
 import ./frame { usual_shape }
 import ./make { Plan }
+import ./plain/bank as plain_bank
+import ./plain/commands as plain
+import ./plain/stretch as plain_stretch
 import ./settings { Samples }
 
 const usual = Format { shape: usual_shape, idle: :high }
@@ -91,4 +94,13 @@ fn expect_sparse_words_read(seed: Int) {
   truth = Settings { bit_time: 4.3, shape: usual_shape, idle: :high }
   expect found.chosen.mistakes == 0
   expect found.scores.any(score => is_close(score.settings, truth) and score.mistakes == 0)
+}
+
+test "the whole bank has the plain version's settings and scores" (seed: Int) {
+  var rng = random.new(seed)
+  max_words = [5, 15, 50][rng.below(3)]
+  samples = any_recording(edit rng, devices: 2, max_words: max_words)
+  whole = plain_stretch.Stretch { edges: plain.edges_of(samples), end: 8 * samples.size }
+  expect fit_of(samples).map(found => "{found}")
+    == plain_bank.fit(whole, usual).map(found => "{found}")
 }

@@ -1,8 +1,10 @@
 // Turns the histogram's rough estimates into bit times that a receiver can use.
+//
+// Each stage gathers its questions for every length of frame, so that they fill the wire's lanes.
 import ./frame { max_length }
+import ./lanes { BitEdges, Framing, Tally, Wire }
 import ./line_fit { LineFit }
-import ./settings { BitTime, Format, Samples, Settings, bit_time_near, is_within, ticks_per_sample }
-import ./stretch { Stretch }
+import ./settings { BitTime, Samples, bit_time_near, is_within, ticks_per_sample }
 
 // With fewer samples to a bit, almost any edge is near the beginning of one, so nothing could be
 // ruled out. This is a little under four, to allow for an estimate's error.
@@ -13,86 +15,122 @@ const sample_size = 48
 
 const max_measures = 4
 
-// Only the format's polarity and length of frame matter.
-pub fn calibrate(stretch: Stretch, format: Format, estimates: [BitTime]) -> List<BitTime> {
-  guesses = estimates.flat_map(estimate => {
-    rough = format.at_speed(estimate)
-    best_nearby(telling_sample(stretch, rough), rough)
-  })
-
-  distinct_measures(stretch, format, guesses)
-}
-
-// Returns some edges from the first word that the estimate gets wrong. The words before it may all
-// be too plain to say anything about the bit time.
-fn telling_sample(stretch: Stretch, rough: Settings) -> Stretch {
-  var first_wrong: Size? = none
-  if stretch.edges.size > 2 * sample_size {
-    stretch.read(rough, reading => {
-      if reading.stray_edges > 0 and first_wrong is none { first_wrong = reading.start }
-    })
+// Each length of frame works out its own bit times, since one that's too long would take the next
+// word's start edge for one of its own. The shortest come first.
+pub fn calibrate(wire: Wire, estimates: [BitTime]) -> List<Framing> {
+  var roughs = List<Framing>()
+  for length in 7..=max_length {
+    for bit_time in estimates { roughs.push(Framing { bit_time, length }) }
   }
 
-  first = first_wrong.map(start => stretch.index_at(start)) else 0
-  stretch.part(first, sample_size)
-}
-
-// Improves each guess until it settles. Most of them settle in the same place.
-fn distinct_measures(stretch: Stretch, format: Format, guesses: [BitTime]) -> List<BitTime> {
-  var found = List<BitTime>()
-  for guess in guesses {
-    if found.any(other => is_within(guess, other, percent: 3)) { continue }
-    var bit_time = guess
-    for _ in 0..max_measures {
-      measured = measure_bit_time(stretch, format.at_speed(bit_time)) else break
-      if is_within(replace(edit bit_time, measured), measured, percent: 1) { break }
-    }
-
-    is_new = not found.any(other => is_within(bit_time, other, percent: 2))
-    if is_new and bit_time >= min_bit_time { found.push(bit_time) }
-  }
-
-  found
+  distinct_measures(wire, guesses_near(wire, roughs))
 }
 
 // Runs are whole numbers of samples, so an estimate from a few of them can be most of a sample out.
 // On a fast wire that's enough to miscount a word's bits. This tries the bit times in that range,
-// and returns all that frame the sample perfectly, or else the best.
-fn best_nearby(sample: Stretch, rough: Settings) -> List<BitTime> {
+// and returns all that frame a sample perfectly, or else the best.
+fn guesses_near(wire: Wire, roughs: [Framing]) -> List<Framing> {
+  // A sample begins at the first word that the estimate gets wrong. The words before it may all be
+  // too plain to say anything about the bit time.
+  is_long = wire.stretch.edges.size > 2 * sample_size
+  firsts = if is_long { wire.first_strays(roughs) } else { List.filled(roughs.size, Size(0)) }
+
+  var guesses = List<(Size, Framing)>(), trials = List<Framing>(), ends = List<(Size, Size)>()
+  for i, first in firsts {
+    if firsts[..i].has(first) { continue }
+    trials.clear()
+    ends.clear()
+    for other in i..roughs.size {
+      if firsts[other] != first { continue }
+      add_nearby(roughs[other], edit trials)
+      ends.push((other, trials.size))
+    }
+
+    tallies = Wire(wire.stretch.part(first, sample_size), wire.idle).tallies(trials)
+    var start = 0
+    for (rough, end) in ends {
+      each_best(tallies[start..end], best => guesses.push((rough, trials[start + best])))
+      start = end
+    }
+  }
+
+  if is_long { guesses.sort_by(guess => guess.0) }
+  guesses.map(guess => guess.1)
+}
+
+fn add_nearby(rough: Framing, edit trials: List<Framing>) {
   step = rough.bit_time.units / 40
   steps = ticks_per_sample / step
-  var best = List<BitTime>(), fewest = Int.max_value()
   for i in 0..=2 * steps {
     // This works outward from the estimate.
     distance = if i % 2 == 0 { i / 2 } else { -(i + 1) / 2 }
     bit_time = BitTime.of(Samples.units(rough.bit_time.units + distance * step)) else continue
-    if bit_time < min_bit_time { continue }
-    var mistakes = 0
-    sample.read(Settings { ..rough, bit_time }, reading => {
-      mistakes += reading.mistakes() - Int(reading.has_bad_parity)
-    })
+    if bit_time >= min_bit_time { trials.push(Framing { ..rough, bit_time }) }
+  }
+}
 
-    if mistakes < fewest { best.clear() }
-    if mistakes < fewest or mistakes == 0 { best.push(bit_time) }
-    fewest = min(fewest, mistakes)
+// Passes the index of each tally that has no mistakes but for parity, or else of the first best.
+inline fn each_best(tallies: [Tally], visit: fn(Size)) {
+  var best = 0, fewest = Int.max_value()
+  for i, tally in tallies {
+    mistakes = tally.bad_stops + tally.timing_mistakes
+    if mistakes == 0 { visit(i) }
+    if mistakes < fewest { (best, fewest) = (i, mistakes) }
   }
 
-  best
+  if fewest > 0 and not tallies.is_empty() { visit(best) }
+}
+
+// A guess is measured again and again, until it settles.
+type Guess { first: BitTime, latest: Framing, measures_left: Size = max_measures }
+
+// Most guesses settle in the same place, so one that's near an earlier result is passed over. Which
+// those are isn't known until the earlier ones settle, so each round supposes that they'll stay
+// put.
+fn distinct_measures(wire: Wire, framings: [Framing]) -> List<Framing> {
+  var guesses = framings.map(framing => Guess { first: framing.bit_time, latest: framing })
+  var found = List<Framing>(), unsettled = List<Size>()
+  loop {
+    var same_length = 0
+    for i, guess in guesses {
+      if i > 0 and guess.latest.length != guesses[i - 1].latest.length { same_length = found.size }
+      if is_near_any(guess.first, found[same_length..], percent: 3) { continue }
+      if guess.measures_left > 0 { unsettled.push(i) }
+      bit_time = guess.latest.bit_time
+      is_new = not is_near_any(bit_time, found[same_length..], percent: 2)
+      if is_new and bit_time >= min_bit_time { found.push(guess.latest) }
+    }
+
+    if unsettled.is_empty() { return found }
+    for i, edges in wire.bit_edges(unsettled.map(index => guesses[index].latest)) {
+      guesses[unsettled[i]].improve(measure_bit_time(edges))
+    }
+
+    found.clear()
+    unsettled.clear()
+  }
+}
+
+fn is_near_any(bit_time: BitTime, others: [Framing], percent: u8) -> Bool {
+  others.any(other => is_within(bit_time, other.bit_time, percent))
+}
+
+fn Guess.improve(edit self, measure: BitTime?) {
+  measured = measure else @latest.bit_time
+  has_settled = is_within(replace(edit @latest.bit_time, measured), measured, percent: 1)
+  @measures_left = if has_settled { 0 } else { @measures_left - 1 }
 }
 
 // Times each edge from its word's start edge. That spans more bits than a run does, so it's more
 // exact than the histogram.
-fn measure_bit_time(stretch: Stretch, settings: Settings) -> BitTime? {
-  var counts = [0.0; max_length], totals = [0.0; max_length], fit = LineFit()
-  stretch.each_edge_in_a_word(settings, (bit, offset) => {
-    counts[bit] += 1.0
-    totals[bit] += F64(offset)
-  })
-
+fn measure_bit_time(edges: BitEdges) -> BitTime? {
   // A word that repeats can be rounded the same way each time, so its edges mustn't outvote the
   // rest.
-  for bit, count in counts {
-    if count > 0.0 { fit.add(F64(bit), totals[bit] / count, weight: count.sqrt()) }
+  var fit = LineFit()
+  for bit, count in edges.counts {
+    if count > 0.0 {
+      fit.add(F64(bit), edges.totals[bit] / count, weight: count.sqrt())
+    }
   }
 
   bit_time_near((try fit.line()).slope)
