@@ -135,36 +135,48 @@ fn best_split(
   earliest = max(trouble - reach / 2, 1)
   latest = trouble + min(probe_size, horizon - trouble) / 2
 
-  var splits = List<Split>()
-  for words in 0..readings.size() {
-    start = readings.start_of(words)
-    if start > stretch.edges[latest] { break }
-    if start >= stretch.edges[earliest] {
-      first = stretch.index_at(start)
-      mistakes = mistakes_before(readings.flagged, start)
+  first_word = readings.count_before(stretch.edges[earliest])
+  end_word = readings.count_before(stretch.edges[latest] + 1)
+  trouble_word = readings.count_before(stretch.edges[trouble])
+  nearest_first = List
+    .filled_by(max(end_word - first_word, 0), i => Size(first_word + i))
+    .sorted_by(word => (word - trouble_word).abs())
 
-      // The probe may have begun in the middle of a word, and so got `better` wrong.
-      is_near = (first - trouble).abs() <= trial_size / 2
-      own = if is_near { fit(stretch.part(first, trial_size), format_of(current)) } else { none }
-      for candidate in [better, own?.chosen.settings else better] {
-        rest = stretch.part(first, horizon).score(candidate)
-        run = start - stretch.edges[first - 1]
-        is_pause = run > max(current.word_samples(), candidate.word_samples())
-        splits.push(Split {
-          first,
-          mistakes: mistakes + rest.mistakes,
-          changes_format: format_of(candidate) != format_of(current),
-          words: words + rest.words,
-          pause: if is_pause { run } else { 0 },
-          busy: words * current.word_samples() + rest.words * candidate.word_samples(),
-        })
+  // The best is usually near the trouble, and once it's found, the rest are soon ruled out.
+  var best: Split? = none
+  for words in nearest_first {
+    start = readings.start_of(words)
+    first = stretch.index_at(start)
+    mistakes = mistakes_before(readings.flagged, start)
+    allowed = (best?.mistakes else Int.max_value()) - mistakes
+    if allowed < 0 { continue }
+
+    // The probe may have begun in the middle of a word, and so got `better` wrong.
+    is_near = (first - trouble).abs() <= trial_size / 2
+    own = if is_near { fit(stretch.part(first, trial_size), format_of(current)) } else { none }
+    for candidate in [better, own?.chosen.settings else better] {
+      rest = stretch.part(first, horizon).score_within(candidate, allowed) else continue
+      run = start - stretch.edges[first - 1]
+      is_pause = run > max(current.word_samples(), candidate.word_samples())
+      split = Split {
+        first,
+        mistakes: mistakes + rest.mistakes,
+        changes_format: format_of(candidate) != format_of(current),
+        words: words + rest.words,
+        pause: if is_pause { run } else { 0 },
+        busy: words * current.word_samples() + rest.words * candidate.word_samples(),
       }
+
+      if best.map(other => split.rank() < other.rank()) else true { best = split }
     }
   }
 
-  // A slow word can also be read as several good fast ones, so fewer words are the simpler story.
-  // After that, a change is likeliest in a pause. Failing that, the device was probably kept busy.
-  splits.min_by(
-    split => ((split.mistakes, split.changes_format, split.words), (-split.pause, -split.busy))
-  )
+  best
+}
+
+// Lower is better. A slow word can also be read as several good fast ones, so fewer words are the
+// simpler story. After that, a change is likeliest in a pause. Failing that, the device was
+// probably kept busy.
+fn Split.rank(self) -> [Int; 6] {
+  [@mistakes, Int(@changes_format), @words, -@pause, -@busy, @first]
 }

@@ -40,6 +40,10 @@ test "each lane does just what a receiver would" (seed: Int, idle: Polarity, was
     expect strays[i] == (first_stray else 0)
 
     var expected = BitEdges { counts: [0.0; max_length], totals: [0.0; max_length] }
+    stretch.read(settings, reading => {
+      expected.counts[0] += F64(Int(reading.kind is not :glitch))
+    })
+
     stretch.each_edge_in_a_word(settings, (bit, offset) => {
       expected.counts[bit] += 1.0
       expected.totals[bit] += F64(offset)

@@ -27,6 +27,17 @@ pub fn Readings.start_of(self, index: Size) -> Size {
   (@high_bits_of(index) << 32) + Int(@low_starts[index])
 }
 
+// Returns how many readings start before a position.
+pub fn Readings.count_before(self, position: Size) -> Size {
+  var low = 0, high = @size()
+  while low < high {
+    middle = (low + high) / 2
+    if @start_of(middle) < position { low = middle + 1 } else { high = middle }
+  }
+
+  low
+}
+
 fn Readings.high_bits_of(self, index: Size) -> Int {
   for era in reverse @eras {
     if era.first <= index { return era.high_bits }

@@ -3,6 +3,8 @@
 // The rest of the bank keeps running beside the chosen receiver, so that the settings which are
 // listed as equally good have been tried on the whole section, and not just on its beginning.
 import ./bank { Fit }
+import ./grid { piece_size }
+import ./lanes { Wire, framing_of }
 import ./readings { Readings }
 import ./runner { Runner }
 import ./settings { Settings }
@@ -13,7 +15,12 @@ import ./stretch { Score, Stretch }
 // edges that a runner takes.
 const retiring_margin = 64
 
-pub type Section { chosen: Runner, rivals: List<Runner> }
+pub type Section {
+  chosen: Runner,
+  rivals: List<Runner> = [],
+  // Until the first edges come, the rivals are only settings.
+  entrants: List<Settings>,
+}
 
 // `ties` has the other settings that made no more mistakes than the chosen ones.
 pub data Summary { end: Size, chosen: Score, ties: List<Score> }
@@ -22,7 +29,7 @@ pub fn Section.new(fit: Fit) -> Section {
   rivals = fit.scores.filter(score => score.settings != fit.chosen.settings)
   Section {
     chosen: Runner(fit.chosen.settings, keeps_readings: true),
-    rivals: rivals.map(score => Runner(score.settings, keeps_readings: false)),
+    entrants: rivals.map(score => score.settings),
   }
 }
 
@@ -56,6 +63,10 @@ pub fn Attempt.preview(self, next: Stretch) -> Readings {
 
 // Moves on past the stretch that was attempted, and returns what the chosen receiver read.
 pub fn Section.accept(edit self, take attempt: Attempt, stretch: Stretch) -> Readings {
+  for settings in without_hopeless(replace(edit @entrants, []), stretch, attempt) {
+    @rivals.push(Runner(settings, keeps_readings: false))
+  }
+
   var running = List<Runner>()
   for edit rival in @rivals {
     keeps_up = rival.receive_while(
@@ -67,6 +78,40 @@ pub fn Section.accept(edit self, take attempt: Attempt, stretch: Stretch) -> Rea
 
   (@chosen, @rivals) = (take attempt.runner, running)
   @chosen.take_readings()
+}
+
+// Nearly all of a bank is retired at one of the first checks, and lanes find those far faster than
+// runners would.
+fn without_hopeless(
+  take entrants: List<Settings>,
+  stretch: Stretch,
+  attempt: Attempt,
+) -> List<Settings> {
+  var check = 0
+  while entrants.size > 2 and check < attempt.mistakes.size {
+    edges = stretch.edges.first_items((check + 1) * piece_size)
+    seen = Stretch { ..stretch, edges, end: edges[edges.size - 1] }
+
+    // A check doesn't count the stray edges of a word that's still in progress.
+    longest = entrants.map(settings => settings.word_samples()).max() else 0
+    uncounted = edges.size - seen.index_at(max(seen.end - longest, 0))
+    limit = attempt.mistakes[check] + retiring_margin + uncounted
+
+    var hopeful = List<Settings>()
+    for group in entrants.chunks_by(settings => settings.idle) {
+      lanes = group.chunks_by(framing_of).list()
+      for i, tally in Wire(seen, group[0].idle).tallies(lanes.map(lane => framing_of(lane[0]))) {
+        for settings in lanes[i] {
+          if tally.score(settings).mistakes < limit { hopeful.push(settings) }
+        }
+      }
+    }
+
+    entrants = hopeful
+    check = 2 * check + 1
+  }
+
+  entrants
 }
 
 // Returns the last reading, if there's one in progress, and the summary.

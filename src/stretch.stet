@@ -1,5 +1,5 @@
 // A stretch of signal that's in memory, and what a receiver makes of it.
-import ./receiver { Reading, Receiver, nearest_bit }
+import ./receiver { Reading, Receiver, nearest_bit, span_of }
 import ./settings { Settings }
 
 // Some of a recording's edges, each given by the position of the first sample at its new level.
@@ -28,20 +28,19 @@ pub inline fn Stretch.read(self, settings: Settings, report: fn(Reading)) {
   receiver.finish(@end, report)
 }
 
-// Passes each edge's bit, and its offset in samples from the start edge.
+// Passes the bit of each edge after a start edge, and its offset in samples from that one.
 pub inline fn Stretch.each_edge_in_a_word(self, settings: Settings, visit: fn(Int, Int)) {
-  var next = 0
-  @read(settings, reading => {
-    while @edges[next] < reading.start { next += 1 }
-    if reading.kind is not :glitch {
-      for edge in @edges[next..] {
-        offset = edge - reading.start
-        bit = nearest_bit(offset, settings.bit_time)
-        if bit >= settings.shape.length() { break }
-        visit(bit, offset)
-      }
+  span = span_of(settings.shape.length(), settings.bit_time)
+  var start = -span
+  for i, edge in @edges {
+    offset = edge - start
+    if offset < span {
+      bit = nearest_bit(offset, settings.bit_time)
+      if bit > 0 { visit(bit, offset) } else { start = -span }
+    } else if @is_high_after(i) != settings.idles_high() {
+      start = edge
     }
-  })
+  }
 }
 
 // How a receiver has done.
@@ -64,4 +63,16 @@ pub fn Stretch.score(self, settings: Settings) -> Score {
   var score = Score { settings }
   @read(settings, reading => score.add(reading))
   score
+}
+
+// Returns none as soon as there are more mistakes than `allowed`.
+pub fn Stretch.score_within(self, settings: Settings, allowed: Int) -> Score? {
+  var score = Score { settings }, receiver = Receiver(settings)
+  for first in 0..@edges.size by 8 {
+    receiver.receive(@part(first, 8), reading => score.add(reading))
+    if score.mistakes > allowed { return none }
+  }
+
+  receiver.finish(@end, reading => score.add(reading))
+  if score.mistakes > allowed { none } else { score }
 }
