@@ -2,8 +2,8 @@
 //
 // Each stage gathers its questions for every length of frame, so that they fill the wire's lanes.
 import ./frame { max_length }
-import ./lanes { BitEdges, Framing, Tally, Wire }
-import ./line_fit { LineFit }
+import ./lanes { BitEdges, Framing, Tally, Wire, width }
+import ./line_fit { LineFit, Lines }
 import ./settings { BitTime, Samples, bit_time_near, is_within, ticks_per_sample }
 
 // With fewer samples to a bit, almost any edge is near the beginning of one, so nothing could be
@@ -102,8 +102,9 @@ fn distinct_measures(wire: Wire, framings: [Framing]) -> List<Framing> {
     }
 
     if unsettled.is_empty() { return found }
-    for i, edges in wire.bit_edges(unsettled.map(index => guesses[index].latest)) {
-      guesses[unsettled[i]].improve(measure_bit_time(edges))
+    for row in unsettled.chunks(width) {
+      slopes = measure_bit_times(wire.bit_edges(row.map(index => guesses[index].latest)))
+      for k, index in row { guesses[index].improve(bit_time_near(slopes[k])) }
     }
 
     found.clear()
@@ -122,16 +123,19 @@ fn Guess.improve(edit self, measure: BitTime?) {
 }
 
 // Times each edge from its word's start edge. That spans more bits than a run does, so it's more
-// exact than the histogram.
-fn measure_bit_time(edges: BitEdges) -> BitTime? {
+// exact than the histogram. It returns 0 for a lane that has too few edges.
+simd fn measure_bit_times(edges: BitEdges) -> [F64; width] {
   // A word that repeats can be rounded the same way each time, so its edges mustn't outvote the
   // rest.
-  var fit = LineFit()
-  for bit, count in edges.counts {
-    if count > 0.0 {
-      fit.add(F64(bit), edges.totals[bit] / count, weight: count.sqrt())
+  var fit = LineFit<width>.new(), lines = Lines { slopes: [0.0; width], intercepts: [0.0; width] }
+  for bit in 0..max_length {
+    for k in 0..width {
+      count = edges.counts[bit][k]
+      average = edges.totals[bit][k] / if count > 0.0 { count } else { 1.0 }
+      fit.add(k, F64(bit), average, weight: count.sqrt())
     }
   }
 
-  bit_time_near((try fit.line()).slope)
+  fit.update(edit lines)
+  lines.slopes
 }

@@ -2,12 +2,11 @@
 //
 // They give exactly the answers of a `Receiver`. Their numbers are floats, since those need no
 // division, but each is small enough to be held exactly: in an F32 on a fast wire, or else an F64.
-import arrays
 import ./frame { max_length }
 import ./settings { BitTime, Polarity, Settings, ticks_per_sample }
 import ./stretch { Score, Stretch }
 
-const width = 16
+pub const width = 16
 
 // Up to here, a word lasts under 2^22 ticks, which leaves an F32 two bits for quarters of a tick.
 const slowest_for_f32: BitTime = 256
@@ -149,25 +148,21 @@ simd fn first_strays<T: Float + Ordered>(runs: [T], row: [Framing]) -> List<Size
   List.filled_by(row.size, k => if strays[k] > 0 { Size(found[k]) } else { none })
 }
 
-// For each bit of a frame, the number of edges that began it, and the sum of their offsets in
-// samples from their start edges.
-pub data BitEdges { counts: [F64; max_length], totals: [F64; max_length] }
+// For each bit of a frame, and each lane, the number of edges that began the bit, and the sum of
+// their offsets in samples from their start edges.
+pub data BitEdges { counts: [[F64; width]; max_length], totals: [[F64; width]; max_length] }
 
-pub fn Wire.bit_edges(self, framings: [Framing]) -> List<BitEdges> {
-  var found = List<BitEdges>()
-  found.reserve(framings.size)
-  for row in framings.chunks(width) {
-    if fits_f32(row) {
-      add_bit_edges(@runs, row, edit found)
-    } else {
-      add_bit_edges(runs_of<F64>(@stretch, @first_edge), row, edit found)
-    }
+pub fn Wire.bit_edges(self, row: [Framing]) -> BitEdges {
+  require 1 <= row.size <= width
+
+  if fits_f32(row) {
+    bit_edges(@runs, row)
+  } else {
+    bit_edges(runs_of<F64>(@stretch, @first_edge), row)
   }
-
-  found
 }
 
-simd fn add_bit_edges<T: Float + Ordered>(runs: [T], row: [Framing], edit found: List<BitEdges>) {
+simd fn bit_edges<T: Float + Ordered>(runs: [T], row: [Framing]) -> BitEdges {
   var lanes = Lanes<T>.new(row), bins = Bins<T>.new(lanes)
   pair_count = (runs.size - 1) / 2
   for first in 0..pair_count by max_packed / 2 {
@@ -199,12 +194,7 @@ simd fn add_bit_edges<T: Float + Ordered>(runs: [T], row: [Framing], edit found:
     }
   }
 
-  for k in 0..row.size {
-    found.push(BitEdges {
-      counts: arrays.filled_by(bit => counts[bit][k]),
-      totals: arrays.filled_by(bit => totals[bit][k]),
-    })
-  }
+  BitEdges { counts, totals }
 }
 
 // The most edges that a packed sum can take.
@@ -279,12 +269,23 @@ type Lanes<T: Float + Ordered> {
   odd_words: [T; width],
 }
 
-// They begin just after a start edge. Spare lanes repeat the last framing.
+// They begin just after a start edge. Spare lanes repeat the first framing.
 inline fn Lanes.new<T: Float + Ordered>(row: [Framing]) -> Lanes<T> {
+  var units = [0; width], lengths = [0; width]
+  if row.size == width {
+    for k in 0..width {
+      (units[k], lengths[k]) = (row[k].bit_time.units, row[k].length)
+    }
+  } else {
+    (units, lengths) = ([row[0].bit_time.units; width], [Int(row[0].length); width])
+    for k, framing in row {
+      (units[k], lengths[k]) = (framing.bit_time.units, framing.length)
+    }
+  }
+
   var bit_ticks = [T(0); width], stop_bit = [T(0); width]
   for k in 0..width {
-    framing = row[min(k, row.size - 1)]
-    (bit_ticks[k], stop_bit[k]) = (T(framing.bit_time.units), T(framing.length - 1))
+    (bit_ticks[k], stop_bit[k]) = (T(F64(units[k])), T(F64(lengths[k])) - 1.0)
   }
 
   zero = [T(0); width]

@@ -8,7 +8,7 @@ const round_units = [2000, 4000, 8000, 20_000, 252_000, 256_000, 999_996_000_000
 test "each lane does just what a receiver would" (seed: Int, idle: Polarity, was_high: Bool) {
   var rng = random.new(seed), at = 0
   units = round_units[rng.below(round_units.size)]
-  bank = List.filled_by(rng.between(1, 20), _ => Settings {
+  bank = List.filled_by(rng.between(1, width + 4), _ => Settings {
     bit_time: BitTime(Samples.units(units + rng.below([1, 3, 4000][rng.below(3)]))),
     shape: shapes[rng.below(shapes.size)],
     idle,
@@ -25,8 +25,8 @@ test "each lane does just what a receiver would" (seed: Int, idle: Polarity, was
   stretch = Stretch { edges: positions[..positions.size - 1], was_high, end: at }
   wire = Wire(stretch, idle)
   framings = bank.map(framing_of)
-  (tallies, strays, bit_edges) =
-    (wire.tallies(framings), wire.first_strays(framings), wire.bit_edges(framings))
+  (tallies, strays) = (wire.tallies(framings), wire.first_strays(framings))
+  rows = framings.chunks(width).map(row => wire.bit_edges(row))
   for i, settings in bank {
     expect tallies[i].score(settings) == stretch.score(settings)
 
@@ -39,16 +39,15 @@ test "each lane does just what a receiver would" (seed: Int, idle: Polarity, was
 
     expect strays[i] == (first_stray else 0)
 
-    var expected = BitEdges { counts: [0.0; max_length], totals: [0.0; max_length] }
-    stretch.read(settings, reading => {
-      expected.counts[0] += F64(Int(reading.kind is not :glitch))
-    })
+    var counts = [0.0; max_length], totals = [0.0; max_length]
+    stretch.read(settings, reading => { counts[0] += F64(Int(reading.kind is not :glitch)) })
 
     stretch.each_edge_in_a_word(settings, (bit, offset) => {
-      expected.counts[bit] += 1.0
-      expected.totals[bit] += F64(offset)
+      counts[bit] += 1.0
+      totals[bit] += F64(offset)
     })
 
-    expect bit_edges[i] == expected
+    expect rows[i / width].counts.map(lanes => lanes[i % width]) == counts[..]
+    expect rows[i / width].totals.map(lanes => lanes[i % width]) == totals[..]
   }
 }

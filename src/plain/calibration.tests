@@ -1,6 +1,6 @@
 // The plain version of ../calibration.stet, which the tuned one has to agree with.
 import ../frame { max_length }
-import ../line_fit { LineFit }
+import ./line_fit { LineFit }
 import ../settings {
   BitTime, Format, Samples, Settings, bit_time_near, is_within, ticks_per_sample,
 }

@@ -2,7 +2,7 @@
 import math
 import ./edges { Edge }
 import ../frame
-import ../line_fit { Line, LineFit }
+import ./line_fit { Line, LineFit }
 import ../settings { BitTime, Polarity, bit_time_near, is_within }
 
 // A stop bit ends every active run.
