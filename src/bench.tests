@@ -25,7 +25,7 @@ pub fn plan_for(settings: Settings) -> Plan {
 
 pub fn scanned(samples: [u8]) -> Scanner {
   var scanner = Scanner()
-  scanner.scan(samples)
+  _ = scanner.scan(samples)
   scanner
 }
 

@@ -52,7 +52,7 @@ pub fn first_change(
     for which, size in probe_sizes {
       if at < next_probe_at[which] { continue }
       probe = stretch.part(at, size)
-      needed = if size == reach { shape_evidence } else { speed_evidence }
+      needed = evidence_for(size)
       if mistakes_before(readings.flagged[i..], probe.end) < needed { continue }
       next_probe_at[which] = at + size / 2
       better = better_settings(probe, settings) else continue
@@ -75,6 +75,46 @@ pub fn first_change(
   }
 
   none
+}
+
+fn evidence_for(probe_size: Size) -> Int {
+  if probe_size == reach { shape_evidence } else { speed_evidence }
+}
+
+// Tells from the readings alone that `first_change` would make no probe. A reading has at least two
+// edges, so this can tell how many a probe could take in. It may raise a false alarm.
+pub type Watch { count: Size = 0, recent: List<Mistakes> = [] }
+type Mistakes { index: Size, count: Int }
+
+// Once this many more readings have been quiet, no probe begins within `reach` edges of a place.
+pub const quiet_readings = reach + 4
+
+pub fn Watch.new() -> Watch { Watch {} }
+
+// Takes the next readings.
+pub fn Watch.stays_quiet(edit self, readings: Readings) -> Bool {
+  for flagged in readings.flagged {
+    index = @count + flagged.index
+    @recent.retain(other => could_share_probe(other.index, index, reach))
+    @recent.push(Mistakes { index, count: flagged.reading.mistakes() })
+    for size in probe_sizes {
+      total = @recent.sum(other => if could_share_probe(other.index, index, size) {
+        other.count
+      } else {
+        0
+      })
+
+      if total >= evidence_for(size) { return false }
+    }
+  }
+
+  @count += readings.size()
+  true
+}
+
+// A probe at the beginning of a window can also count a word that started before it.
+fn could_share_probe(earlier: Size, later: Size, probe_size: Size) -> Bool {
+  later - earlier <= probe_size / 2
 }
 
 // A receiver that starts in the wrong place can get through a few words by luck. So a change is

@@ -23,6 +23,11 @@ pub type Scanner {
 
 pub fn Scanner.new() -> Scanner { Scanner {} }
 
+// Returns a scanner that begins at this byte of a recording, given the level just before it.
+pub fn Scanner.at(offset: Size, is_high: Bool) -> Scanner {
+  Scanner { sample_count: 8 * offset, is_high }
+}
+
 // Returns the edges that have been found and not yet dropped.
 pub fn Scanner.stretch(self) -> Stretch {
   Stretch { edges: @edges[..@count], was_high: @is_high != (@count % 2 == 1), end: @sample_count }
@@ -34,9 +39,10 @@ pub fn Scanner.drop_first(edit self, count: Size) {
   @edges.copy_items(count, 0, @count)
 }
 
-// Adds the edges in the next piece of a recording. Pieces can have any size.
-pub simd fn Scanner.scan(edit self, piece: [u8]) {
-  if piece.is_empty() { return }
+// Adds the edges in the next piece of a recording. Pieces can have any size. It stops soon after
+// it holds `enough` edges, and returns how many bytes it took.
+pub simd fn Scanner.scan(edit self, piece: [u8], enough: Int = Int.max_value()) -> Size {
+  if piece.is_empty() { return 0 }
   if @sample_count == 0 { @is_high = piece[0] & 1 == 1 }
 
   var offset: Size = 0, changed = [u64(0); 64]
@@ -47,6 +53,7 @@ pub simd fn Scanner.scan(edit self, piece: [u8]) {
     @is_high = block[block_size - 1] >= 0x80
     @sample_count += 8 * block_size
     offset += block_size
+    if @count >= enough { return offset }
   }
 
   for samples in piece[offset..] {
@@ -56,6 +63,8 @@ pub simd fn Scanner.scan(edit self, piece: [u8]) {
     @is_high = samples >= 0x80
     @sample_count += 8
   }
+
+  piece.size
 }
 
 // Returns a mask of the machine words that have edges. The others are idle, and cost nothing more.

@@ -4,7 +4,7 @@ data Edge { at: Size, is_high: Bool }
 
 fn scan_in_pieces(recording: [u8], piece_size: Int) -> List<Edge> {
   var scanner = Scanner {}
-  for piece in recording.chunks(piece_size) { scanner.scan(piece) }
+  for piece in recording.chunks(piece_size) { _ = scanner.scan(piece) }
   stretch = scanner.stretch()
   expect stretch.end == 8 * recording.size
   List.filled_by(stretch.edges.size, i => Edge {

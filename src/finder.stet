@@ -4,7 +4,7 @@
 // in a recording nor the sizes of the pieces that it arrives in make any difference.
 import ./bank { Fit, fit, min_convincing_edges }
 import ./beginning { find_beginning }
-import ./change { Change, first_change }
+import ./change { Change, Watch, first_change }
 import ./frame { usual_shape }
 import ./readings { Readings }
 import ./runner { Runner }
@@ -13,7 +13,8 @@ import ./settings { Format, Settings, format_of, is_within }
 import ./stretch { Stretch }
 
 // These are all numbers of edges. A word has about five.
-const window_size = 8192
+pub const window_size = 8192
+const window_step = window_size - 2 * change.reach
 const max_fit_size = 2048
 const first_fit_sizes = [24, 48, 96]
 
@@ -34,6 +35,11 @@ pub type Finder {
   is_unsettled: Bool = true,
   // Until there's a section, this is the first edge that no settings have fitted.
   skipped_from: Size? = none,
+  // How many windows in a row have had no sign of a change.
+  quiet_windows: Size = 0,
+  // How many of the next window's edges a cruise has already dealt with. Leaving them out keeps the
+  // windows where they would have been.
+  cruised: Size = 0,
 }
 
 pub fn Finder.new() -> Finder { Finder {} }
@@ -42,8 +48,8 @@ pub fn Finder.new() -> Finder { Finder {} }
 // have to begin the next call's stretch.
 pub fn Finder.add(edit self, stretch: Stretch, edit events: List<Event>) -> Size {
   var used = 0
-  while stretch.edges.size - used > window_size {
-    used += @advance(stretch.part(used, window_size), edit events)
+  while stretch.edges.size - used > window_size - @cruised {
+    used += @advance(stretch.part(used, window_size - @cruised), edit events)
   }
 
   used
@@ -53,10 +59,21 @@ pub fn Finder.add(edit self, stretch: Stretch, edit events: List<Event>) -> Size
 pub fn Finder.finish(edit self, stretch: Stretch, edit events: List<Event>) {
   var used = 0
   while used < stretch.edges.size {
-    used += @advance(stretch.part(used, window_size), edit events)
+    used += @advance(stretch.part(used, window_size - @cruised), edit events)
   }
 
   @close(stretch.end, edit events)
+}
+
+pub fn Finder.steady_section(self, windows: Size) -> Section? {
+  if @quiet_windows >= max(windows, 1) { @section } else { none }
+}
+
+// Takes back the steady section, which has gone on by so many edges with no sign of a change.
+pub fn Finder.resume(edit self, take section: Section, edge_count: Size) {
+  @section = section
+  @cruised = (@cruised + edge_count) % window_step
+  @quiet_windows = 0
 }
 
 // Deals with the beginning of a window, and returns how many edges it used up. Only the first call
@@ -85,32 +102,38 @@ fn Finder.advance(edit self, window: Stretch, edit events: List<Event>) -> Size 
     return passed.edges.size
   }
 
-  (used, has_change) = decode_until_change(edit section, window, edit events)
-  @is_unsettled = has_change
+  is_full = replace(edit @cruised, 0) + window.edges.size == window_size
+  (used, outlook) = decode_until_change(edit section, window, is_full, edit events)
+  @is_unsettled = outlook is :change
+  @quiet_windows = if outlook is :quiet { @quiet_windows + 1 } else { 0 }
   used
 }
 
-// Returns how many edges were decoded, and whether a change comes next.
+type Outlook = quiet | troubled | change
+
+// Returns how many edges were decoded, and what comes next.
 fn decode_until_change(
   edit section: Section,
   window: Stretch,
+  is_full: Bool,
   edit events: List<Event>,
-) -> (Size, Bool) {
+) -> (Size, Outlook) {
   // A full window has more edges after it. Its end is left for the next window to look at, along
   // with the words that a change found there could go back to.
-  held_back = if window.edges.size == window_size { change.reach } else { 0 }
+  held_back = if is_full { change.reach } else { 0 }
   used = window.edges.size - 2 * held_back
 
   // Most windows have no change, so this decodes first, and goes back if there turns out to be one.
   attempt = section.attempt(window.part(0, used))
   readings = attempt.preview(window.part(used, window_size))
   found = first_change(window, section.settings(), readings, used + held_back) else {
+    var watch = Watch()
     events.push(:decoded(section.accept(attempt, window.part(0, used))))
-    return (used, false)
+    return (used, if watch.stays_quiet(readings) { :quiet } else { :troubled })
   }
 
   events.push(:decoded(section.receive(window.part(0, found.first))))
-  (found.first, true)
+  (found.first, :change)
 }
 
 // Begins a section at the window's first edge, unless no settings fit there, or the current ones
@@ -139,7 +162,7 @@ fn Finder.open_section(
 
   start = window.edges[0]
   @close(start, edit events)
-  @section = Section(found)
+  @section = Section(found.chosen.settings, found.scores)
   @expected = format_of(found.chosen.settings)
   events.push(:opened(start, found.chosen.settings))
   true

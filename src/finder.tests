@@ -21,7 +21,7 @@ fn find(samples: [u8], piece_size: Int = 1000) -> Findings {
   var finder = Finder(), events = List<Event>(), findings = Findings {}
   var scanner = Scanner()
   for piece in samples.chunks(piece_size) {
-    scanner.scan(piece)
+    _ = scanner.scan(piece)
     used = finder.add(scanner.stretch(), edit events)
     scanner.drop_first(used)
     expect scanner.stretch().edges.size <= window_size

@@ -1,15 +1,13 @@
 // serial-finder: the command line, and all input and output.
 import cli
 import io
-import ./edges { Scanner }
-import ./finder { Event, Finder }
 import ./frame { Shape, usual_shape }
 import ./listing { Listing }
 import ./make { Maker, NoSuchWord, Plan }
+import ./pass { Pass }
 import ./report { Report, SampleRate }
-import ./runner { Runner }
+import ./schedule { Job, Pace }
 import ./settings { BitTime, Polarity, Settings }
-import ./stretch { Stretch }
 import ./transmitter { TooWide }
 
 // Recovers bytes from a recording of a serial wire. A recording has one bit for each sample, with
@@ -41,8 +39,8 @@ Decode is cli.Cli {
   file as "FILE", bit_time as "-t --bit-time SAMPLES", shape as "-s --shape SHAPE", idle as "--idle"
 }
 
-// A byte can hold eight edges, so scanning a little at a time keeps the list of them in the cache.
-const scan_size = 4096
+// In bytes. A shorter recording is over before other cores could help.
+const min_shared_size = 1 << 18
 
 fn write_output(bytes: [u8]) {
   io.write_stdout(bytes) catch e { fail OutputLost { cause: e } }
@@ -50,64 +48,62 @@ fn write_output(bytes: [u8]) {
 
 data OutputLost { cause: io.Error }
 
-// Passes on a recording's edges as they're read. `handle` returns how many it has finished with,
-// and the scanner is left with the rest.
-fn each_stretch<E>(file: cli.FileOrDash?, handle: fn(Stretch) -> Size fails E) -> Scanner {
-  var input = io.reader_or_stdin(file?.path()), scanner = Scanner()
-  while input.fill(1) > 0 {
-    size = min(input.buffered().size, scan_size)
-    scanner.scan(input.buffered()[..size])
-    input.skip(size)
-    used = handle(scanner.stretch())
-    scanner.drop_first(used)
-  }
-
-  scanner
-}
-
 fn print(edit listing: Listing) {
   if not listing.output.is_empty() { write_output(listing.output) }
   if not listing.remarks.is_empty() { io.print_error(listing.remarks.join("\n")) }
   listing.clear()
 }
 
-// Prints the rest of a listing, and returns the exit code.
-fn print_last(take listing: Listing) -> u8 {
-  listing.end_row()
-  print(edit listing)
-  if listing.has_trouble { 1 } else { 0 }
+// Several cores can read a file at once, but a stream has to be read in order.
+type Input = file(io.File) | stream(io.Reader)
+
+fn open(name: cli.FileOrDash?) -> Input {
+  opened = if name?.path() is some(path) { some(io.open(path)) } else { io.open_stdin() }
+  file = take opened else return :stream(io.stdin())
+  stat = file.stat()
+  if stat.kind is :file and stat.size >= min_shared_size {
+    :file(file)
+  } else {
+    :stream(file.into_reader())
+  }
+}
+
+// It's busy if the file has become shorter.
+fn fetch(file: io.File, offset: Size, edit buffer: [u8]) {
+  if file.read_at(offset, edit buffer) < buffer.size { fail file.error(:busy) }
+}
+
+// Prints all that a job makes of a recording, and returns the exit code.
+fn run_job(take job: Job, name: cli.FileOrDash?) -> u8 {
+  var input = open(name)
+  match edit input {
+    :file(file) => job.add_file(
+      file.size(),
+      Pace {},
+      (offset, edit buffer) => fetch(file, offset, edit buffer),
+      print,
+    )
+    :stream(reader) => while reader.fill(1) > 0 {
+      size = job.add(reader.buffered())
+      reader.skip(size)
+      print(edit job.listing)
+    }
+  }
+
+  job.finish()
+  print(edit job.listing)
+  if job.listing.has_trouble { 1 } else { 0 }
 }
 
 fn run_find(options: Find) -> u8 {
-  var finder = Finder(), events = List<Event>()
-  var report = Report(options.rate), listing = Listing(options.raw)
-  rest = each_stretch(options.file, stretch => {
-    used = finder.add(stretch, edit events)
-    report.add(events, edit listing)
-    events.clear()
-    print(edit listing)
-    used
-  })
-
-  finder.finish(rest.stretch(), edit events)
-  report.add(events, edit listing)
-  report.finish(edit listing)
-  print_last(listing)
+  job = Job { pass: Pass.finding(), report: Report(options.rate), listing: Listing(options.raw) }
+  run_job(job, options.file)
 }
 
 fn run_decode(options: Decode) -> u8 {
   settings = Settings { bit_time: options.bit_time, shape: options.shape, idle: options.idle }
-  var runner = Runner(settings, keeps_readings: true), listing = Listing(options.raw)
-  rest = each_stretch(options.file, stretch => {
-    runner.receive(stretch)
-    listing.add_all(runner.take_readings())
-    print(edit listing)
-    stretch.edges.size
-  })
-
-  runner.finish(rest.stretch().end)
-  listing.add_all(runner.take_readings())
-  print_last(listing)
+  job = Job { pass: Pass.decoding(settings), report: Report(none), listing: Listing(options.raw) }
+  run_job(job, options.file)
 }
 
 fn run_make(plan: Plan) -> u8 {

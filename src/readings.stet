@@ -1,6 +1,11 @@
 // A list of readings that takes five bytes for a good word.
 import ./receiver { Reading }
 
+pub const good_word_bytes = 5
+
+// This allows for the line that it's printed as.
+const flagged_bytes = 80
+
 pub type Readings {
   // There's a value for every reading, which is 0 if it isn't a word.
   pub readonly values: List<u8> = [],
@@ -17,6 +22,9 @@ data Era { first: Size, high_bits: Int }
 pub fn Readings.new() -> Readings { Readings {} }
 
 pub fn Readings.size(self) -> Size { @values.size }
+
+// Roughly how much memory they take.
+pub fn Readings.bytes(self) -> Size { good_word_bytes * @size() + flagged_bytes * @flagged.size }
 
 pub fn Readings.reserve(edit self, count: Size) {
   @values.reserve_exact(count)

@@ -94,6 +94,14 @@ pub inline fn Receiver.finish(edit self, end: Size, report: fn(Reading)) {
   )
 }
 
+// Whether a word is in progress that's complete if no edge comes before the position `end`.
+pub fn Receiver.is_complete_at(self, end: Size) -> Bool { @is_in_word and end - @start >= @span }
+
+// Whether two receivers with the same settings would make the same of whatever comes next.
+pub fn Receiver.is_in_step_with(self, other: Receiver) -> Bool {
+  if @is_in_word { self == other } else { not other.is_in_word }
+}
+
 // Returns where the word in progress starts, if there is one.
 pub fn Receiver.word_start(self) -> Size? {
   if @is_in_word { @start } else { none }

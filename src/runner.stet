@@ -69,3 +69,27 @@ pub fn Runner.finish(edit self, end: Size) {
     if @keeps_readings { @readings.push(reading) }
   })
 }
+
+// The same, but a word that isn't yet complete stays in progress.
+pub fn Runner.wait_until(edit self, end: Size) {
+  if @receiver.is_complete_at(end) { @finish(end) }
+}
+
+pub fn Runner.forget_word(edit self) { @receiver.forget_word() }
+
+pub fn Runner.restart_score(edit self, expected_words: Size) {
+  @score = Score { settings: @score.settings }
+  if @keeps_readings { @readings.reserve(expected_words) }
+}
+
+pub fn Runner.is_in_step_with(self, other: Runner) -> Bool {
+  @receiver.is_in_step_with(other.receiver)
+}
+
+// Takes over from a runner that restarted its score where this one is.
+pub fn Runner.join(edit self, later: Runner) {
+  @receiver = later.receiver
+  @score.words += later.score.words
+  @score.mistakes += later.score.mistakes
+  @score.timing_mistakes += later.score.timing_mistakes
+}

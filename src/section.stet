@@ -2,7 +2,6 @@
 //
 // The rest of the bank keeps running beside the chosen receiver, so that the settings which are
 // listed as equally good have been tried on the whole section, and not just on its beginning.
-import ./bank { Fit }
 import ./grid { piece_size }
 import ./lanes { Wire, framing_of }
 import ./readings { Readings }
@@ -25,11 +24,11 @@ pub type Section {
 // `ties` has the other settings that made no more mistakes than the chosen ones.
 pub data Summary { end: Size, chosen: Score, ties: List<Score> }
 
-pub fn Section.new(fit: Fit) -> Section {
-  rivals = fit.scores.filter(score => score.settings != fit.chosen.settings)
+// The bank may include the chosen settings.
+pub fn Section.new(chosen: Settings, bank: [Score]) -> Section {
   Section {
-    chosen: Runner(fit.chosen.settings, keeps_readings: true),
-    entrants: rivals.map(score => score.settings),
+    chosen: Runner(chosen, keeps_readings: true),
+    entrants: bank.map(score => score.settings).filter(settings => settings != chosen),
   }
 }
 
@@ -112,6 +111,37 @@ fn without_hopeless(
   }
 
   entrants
+}
+
+// Lets the caller move every receiver on, with no rival retired. `join` sees to that afterward.
+pub inline fn Section.each_runner(edit self, visit: fn(edit Runner)) {
+  visit(edit @chosen)
+  for edit rival in @rivals { visit(edit rival) }
+}
+
+pub fn Section.take_readings(edit self) -> Readings { @chosen.take_readings() }
+pub fn Section.reading_bytes(self) -> Size { @chosen.readings.bytes() }
+
+// The other section has to have the same receivers, as in `join`.
+pub fn Section.is_in_step_with(self, other: Section) -> Bool {
+  for i, rival in @rivals {
+    if not rival.is_in_step_with(other.rivals[i]) { return false }
+  }
+
+  @chosen.is_in_step_with(other.chosen)
+}
+
+// Takes over from a copy that restarted its scores here, and went on by `each_runner`. If one of
+// the checks on the way could have retired a rival, this does nothing and returns false.
+pub fn Section.join(edit self, later: Section) -> Bool {
+  for i, rival in @rivals {
+    mistakes = rival.score.mistakes + later.rivals[i].score.mistakes
+    if mistakes >= @chosen.score.mistakes + retiring_margin { return false }
+  }
+
+  @chosen.join(later.chosen)
+  for i in 0..@rivals.size { @rivals[i].join(later.rivals[i]) }
+  true
 }
 
 // Returns the last reading, if there's one in progress, and the summary.

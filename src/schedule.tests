@@ -1,0 +1,68 @@
+import random
+import ./bench { any_recording, any_settings, any_traffic, prose, record }
+import ./make { Plan }
+import ./plain/commands as plain
+
+// Nothing is printed on the way, so the listing keeps it all.
+fn printed(take pass: Pass, samples: [u8], is_raw: Bool, pace: Pace) -> plain.Printed {
+  var job = Job { pass, report: Report(none), listing: Listing(is_raw) }
+  job.add_file(
+    samples.size,
+    pace,
+    (at, edit buffer) => buffer.copy_from(samples[at..at + buffer.size]),
+    (edit _) => {},
+  )
+  job.finish()
+  plain.Printed {
+    output: job.listing.output,
+    remarks: job.listing.remarks,
+    has_trouble: job.listing.has_trouble,
+  }
+}
+
+test "decoding in legs prints what the plain version does" (seed: Int, is_raw: Bool) {
+  var rng = random.new(seed)
+  settings = any_settings(edit rng)
+  samples = any_traffic(edit rng, settings, 700)
+    + any_recording(edit rng, 1, 20)
+    + any_traffic(edit rng, settings, 300)
+  pace = Pace { leg_words: [8, 100, 400][rng.below(3)] }
+  expect printed(Pass.decoding(settings), samples, is_raw, pace)
+    == plain.decode(samples, settings, is_raw)
+}
+
+test "finding in long sections prints what the plain version does" {
+  set_time_limit(120s)
+  var rng = random.new(each(0..24))
+  samples = any_recording(edit rng, devices: 2, max_words: 7000)
+  pace = Pace { quiet_windows: 1, leg_words: [30, 300, 1000][rng.below(3)] }
+  expect printed(Pass.finding(), samples, false, pace) == plain.find(samples, false)
+}
+
+test "a cruise hands back in time for a change, wherever that falls in a window" {
+  set_time_limit(120s)
+
+  // Each U has ten edges, so the third window begins at word 1,433.
+  count = 1400 + 20 * each(0..16)
+  plan = Plan { bit_time: 9, random_gap: 3.0, change: [(count, 27)], bad_stop: [count - 70] }
+  samples = record(plan, List.filled(count, u8('U')) + prose).samples
+  pace = Pace { quiet_windows: 1, leg_words: 20 }
+  expect printed(Pass.finding(), samples, false, pace) == plain.find(samples, false)
+}
+
+test "a rival is retired during a cruise, though the chosen receiver later makes more mistakes" {
+  // As 7N1, each A has a bad stop bit.
+  faults = each(63, 64)
+  values = List.filled_by(14_000, i => if i >= 3000 and i % 20 == 0 and i < 3000 + 20 * faults {
+    u8('A')
+  } else {
+    u8(128 + i % 7)
+  })
+
+  plan = Plan { bit_time: 6, gap: 12.0, bad_stop: List.filled_by(70, i => Size(6000 + 100 * i)) }
+  samples = record(plan, values).samples
+  expected = plain.find(samples, true)
+  expect expected.remarks.any(line => line.starts_with("Fits as well: 7N1")) == (faults < 64)
+  expect printed(Pass.finding(), samples, true, Pace { quiet_windows: 1, leg_words: 300 })
+    == expected
+}
