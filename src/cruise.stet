@@ -5,18 +5,22 @@
 // and a leg that was out of step is done again.
 import cores
 import ./change { Watch }
-import ./edges { Scanner }
+import ./edges { Scanner, count_edges }
 import ./listing { Listing }
 import ./pass { Pass, edges_at_once }
 import ./readings { Readings }
 import ./section { Section }
 import ./source { each_piece }
+import ./stencil { Stencil }
 
 // In bytes. On a mostly idle wire, longer legs would leave cores with nothing to do at the end.
 const max_leg_size = 1 << 22
 
 // A leg's receivers begin early by this fraction of its size.
 const lead_divisor = 64
+
+// The most that stencils take at a time, which limits the readings that a burst of noise can add.
+const bytes_at_once = 1 << 14
 
 // Legs are planned in rounds, so that their size can follow the traffic.
 const legs_per_round = 512
@@ -34,20 +38,32 @@ fn Place.travel<E>(
   max_bytes: Size,
   fetch: fn(Size, edit [u8]) fails E,
 ) -> Readings {
-  each_piece(@offset, end, fetch, piece => {
-    var scanner = Scanner.at(@offset, @is_high), size = 0
-    while size < piece.size and @section.reading_bytes() <= max_bytes {
-      size += scanner.scan(piece[size..], enough: edges_at_once)
-      count = scanner.stretch().edges.size
-      @section.each_runner((edit runner) => runner.receive(scanner.stretch()))
-      @edge_count += count
-      scanner.drop_first(count)
-    }
+  var stencils = List<Stencil?>(), scanner = Scanner.at(@offset, @is_high)
+  @section.each_runner((edit runner) => stencils.push(runner.stencil()))
+  needs_edges = stencils.any(pattern => pattern is none)
 
-    if size == 0 { return none }
-    @offset += size
-    @is_high = piece[size - 1] >= 0x80
-    Size(size)
+  each_piece(@offset, end, fetch, rest => {
+    if @section.reading_bytes() > max_bytes { return none }
+    piece = rest.first_items(
+      if needs_edges { scanner.scan(rest, enough: edges_at_once) } else { bytes_at_once }
+    )
+    (origin, was_high, stretch) = (8 * @offset, @is_high, scanner.stretch())
+    var index = 0
+    @section.each_runner((edit runner) => {
+      match stencils[index] {
+        some(pattern) => runner.receive_samples(pattern, piece, origin, was_high)
+        none => runner.receive(stretch)
+      }
+
+      index += 1
+    })
+
+    count = stretch.edges.size
+    scanner.drop_first(count)
+    @edge_count += if needs_edges { count } else { count_edges(piece, was_high) }
+    @offset += piece.size
+    @is_high = piece[piece.size - 1] >= 0x80
+    Size(piece.size)
   })
 
   position = 8 * @offset

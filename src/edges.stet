@@ -135,6 +135,42 @@ inline fn put_edges<n>(changed: u64, first_sample: Int, edit edges: [Int], count
   }
 }
 
+// Returns the first of a piece's samples, from `start` on, that isn't at the given level.
+pub fn next_edge(piece: [u8], start: Size, is_high: Bool) -> Size? {
+  level = steady(is_high)
+  var offset = start / 8, wanted = u64.max_value() <<% (start % 8)
+  while offset < piece.size {
+    is_whole = offset + 8 <= piece.size
+    others = wanted
+      & if is_whole { piece.load_le64(offset) ^ level } else { (u64(piece[offset]) ^ level) & 0xff }
+    if others != 0 { return 8 * offset + others.trailing_zeros() }
+    offset += if is_whole { 8 } else { 1 }
+    wanted = u64.max_value()
+  }
+
+  none
+}
+
+pub simd fn count_edges(piece: [u8], was_high: Bool) -> Size {
+  var count = 0, before = steady(was_high), changed = [u64(0); 64]
+  for block in piece.chunks(block_size) {
+    if block.size == block_size {
+      _ = find_changes(block, before != 0, edit changed)
+      var in_block: u64 = 0
+      for k in 0..64 { in_block += u64(changed[k].count_ones()) }
+      count += Int(in_block)
+      before = steady(block[block_size - 1] >= 0x80)
+    } else {
+      for samples in block {
+        count += (changes(samples, before) & 0xff).count_ones()
+        before = steady(samples >= 0x80)
+      }
+    }
+  }
+
+  count
+}
+
 // Returns a 1 for each sample that differs from the one before it. `before` has the previous 64.
 fn changes(samples: u64, before: u64) -> u64 {
   claim (result & 1 == 1) == (samples & 1 != before >> 63)
@@ -145,6 +181,6 @@ fn changes(samples: u64, before: u64) -> u64 {
   samples ^ ((samples <<% 1) | (before >> 63))
 }
 
-fn steady(is_high: Bool) -> u64 {
+pub fn steady(is_high: Bool) -> u64 {
   if is_high { u64.max_value() } else { 0 }
 }

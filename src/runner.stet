@@ -1,8 +1,10 @@
 // A receiver and its score. It takes good words a batch at a time, and anything else edge by edge.
+import ./edges { next_edge }
 import ./grid { Batch, Grid }
 import ./readings { Readings }
 import ./receiver { Receiver }
 import ./settings { Settings }
+import ./stencil { Stencil, row_size, stencil_for }
 import ./stretch { Score, Stretch }
 
 pub type Runner {
@@ -45,6 +47,40 @@ fn Runner.receive_piece(edit self, piece: Stretch, timing: Grid, edit batch: Bat
     @receiver.forget_word()
     next = piece.edges.find_last_where(other => other == next_start) else panic("it's an edge")
     return @receive_singly(piece.part(next, grid.piece_size))
+  }
+}
+
+pub fn Runner.stencil(self) -> Stencil? {
+  stencil_for(@score.settings, needs_values: @keeps_readings)
+}
+
+// Takes a piece of a recording, whose first sample is at `origin`, without listing its edges.
+pub fn Runner.receive_samples(
+  edit self,
+  pattern: Stencil,
+  piece: [u8],
+  origin: Size,
+  was_high: Bool,
+) {
+  var batch = Batch {}, most: Size = grid.batch_size, from: Size = 0, is_high = was_high
+  while next_edge(piece, from, is_high) is some(edge) {
+    @receive_singly(Stretch { edges: [origin + edge], was_high: is_high, end: origin + edge })
+    (from, is_high) = (edge, not is_high)
+    if @receiver.word_start() != origin + edge { continue }
+
+    // What follows a bad word is wasted, so the batches after one begin small.
+    loop {
+      from = pattern.read_good_words(piece, origin, from, most, edit batch)
+      @add_good_words(batch)
+      is_full = batch.count == most
+      most = if is_full { min(2 * most, grid.batch_size) } else { row_size }
+      if not is_full { break }
+    }
+
+    if from > edge {
+      @receiver.forget_word()
+      is_high = not is_high
+    }
   }
 }
 

@@ -12,7 +12,7 @@ fn mistuned(edit rng: random.Rng, settings: Settings, scale: Int = 1) -> Setting
 fn expect_same_as_receiver(runner: Runner, whole: Stretch) {
   var expected = List<Reading>()
   whole.read(runner.score.settings, reading => expected.push(reading))
-  expect unpacked(runner.readings) == expected
+  if runner.keeps_readings { expect unpacked(runner.readings) == expected }
   expect runner.score == whole.score(runner.score.settings)
 }
 
@@ -33,4 +33,23 @@ test "a runner reads edges as a receiver does, at any speed" (seed: Int) {
   for first in 0..edges.size by piece_size { runner.receive(whole.part(first, piece_size)) }
   runner.finish(whole.end)
   expect_same_as_receiver(runner, whole)
+}
+
+test "a runner reads samples as a receiver reads their edges" (seed: Int) {
+  var rng = random.new(seed)
+  units = rng.between(4000, [4100, 12_000, 56_000][rng.below(3)])
+  sent = Settings { ..any_settings(edit rng), bit_time: BitTime(Samples.units(units)) }
+  samples = any_traffic(edit rng, sent, 400)
+  scanner = scanned(samples)
+
+  var runner = Runner(mistuned(edit rng, sent), keeps_readings: rng.below(2) == 0)
+  pattern = runner.stencil() else return
+  var origin = 0, was_high = scanner.stretch().was_high
+  for piece in samples.chunks(rng.between(1, [100, 10_000][rng.below(2)])) {
+    runner.receive_samples(pattern, piece, origin, was_high)
+    (origin, was_high) = (origin + 8 * piece.size, piece[piece.size - 1] >= 0x80)
+  }
+
+  runner.finish(origin)
+  expect_same_as_receiver(runner, scanner.stretch())
 }
