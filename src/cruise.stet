@@ -20,7 +20,7 @@ const max_leg_size = 1 << 22
 const lead_divisor = 64
 
 // The most that stencils take at a time, which limits the readings that a burst of noise can add.
-const bytes_at_once = 1 << 14
+const stencil_edges_at_once = 40_000
 
 // Legs are planned in rounds, so that their size can follow the traffic.
 const legs_per_round = 512
@@ -44,26 +44,30 @@ fn Place.travel<E>(
 
   each_piece(@offset, end, fetch, rest => {
     if @section.reading_bytes() > max_bytes { return none }
-    piece = rest.first_items(
-      if needs_edges { scanner.scan(rest, enough: edges_at_once) } else { bytes_at_once }
-    )
+    (count, size) = if needs_edges {
+      scanned = scanner.scan(rest, enough: edges_at_once)
+      (Size(scanner.stretch().edges.size), scanned)
+    } else {
+      count_edges(rest, @is_high, enough: stencil_edges_at_once)
+    }
+
+    piece = rest[..size]
     (origin, was_high, stretch) = (8 * @offset, @is_high, scanner.stretch())
     var index = 0
     @section.each_runner((edit runner) => {
-      match stencils[index] {
-        some(pattern) => runner.receive_samples(pattern, piece, origin, was_high)
+      match edit stencils[index] {
+        some(pattern) => runner.receive_samples(edit pattern, piece, origin, was_high)
         none => runner.receive(stretch)
       }
 
       index += 1
     })
 
-    count = stretch.edges.size
-    scanner.drop_first(count)
-    @edge_count += if needs_edges { count } else { count_edges(piece, was_high) }
-    @offset += piece.size
-    @is_high = piece[piece.size - 1] >= 0x80
-    Size(piece.size)
+    if needs_edges { scanner.drop_first(count) }
+    @edge_count += count
+    @offset += size
+    @is_high = piece[size - 1] >= 0x80
+    size
   })
 
   position = 8 * @offset

@@ -67,25 +67,39 @@ pub simd fn Scanner.scan(edit self, piece: [u8], enough: Int = Int.max_value()) 
   piece.size
 }
 
+// Passes each row of eight machine words in a block, with the word before each.
+inline fn each_row(block: [u8], before: u64, visit: fn(Size, [u64; 8], [u64; 8])) {
+  require block.size == block_size
+
+  var last = [before; 8], samples = [u64(0); 8], previous = [u64(0); 8]
+  for row in 0..8 {
+    for k in 0..8 { samples[k] = block.load_le64(64 * row + 8 * k) }
+    for k in 0..8 {
+      previous[k] = if k == 0 { last[7] } else { samples[(k + 7) % 8] }
+    }
+
+    visit(row, samples, previous)
+    last = samples
+  }
+}
+
 // Returns a mask of the machine words that have edges. The others are idle, and cost nothing more.
 inline fn find_changes(block: [u8], was_high: Bool, edit changed: [u64; 64]) -> u64 {
   require block.size == block_size
 
-  var before = [u64(0); 8]
-  for k in 0..8 { changed[k] = block.load_le64(8 * k) }
-  for k in 0..8 {
-    before[k] = if k == 0 { steady(was_high) } else { changed[(k + 7) % 8] }
-  }
-
-  for k in 0..8 { changed[k] = changes(changed[k], before[k]) }
-  for row in 1..8 {
+  var busy: u64 = 0
+  each_row(block, steady(was_high), (row, samples, previous) => {
+    var row_busy: u8 = 0, row_changed = [u64(0); 8]
+    for k in 0..8 { row_changed[k] = changes(samples[k], previous[k]) }
+    for k in 0..8 { changed[8 * row + k] = row_changed[k] }
     for k in 0..8 {
-      at = 8 * (8 * row + k)
-      changed[8 * row + k] = changes(block.load_le64(at), block.load_le64(at - 8))
+      row_busy |= if row_changed[k] != 0 { u8(1) << k } else { 0 }
     }
-  }
 
-  masks.bitmask_x64(k => changed[k] != 0)
+    busy |= u64(row_busy) << (8 * row)
+  })
+
+  busy
 }
 
 inline fn Scanner.add_block(edit self, changed: [u64; 64], busy: u64) {
@@ -151,24 +165,30 @@ pub fn next_edge(piece: [u8], start: Size, is_high: Bool) -> Size? {
   none
 }
 
-pub simd fn count_edges(piece: [u8], was_high: Bool) -> Size {
-  var count = 0, before = steady(was_high), changed = [u64(0); 64]
-  for block in piece.chunks(block_size) {
-    if block.size == block_size {
-      _ = find_changes(block, before != 0, edit changed)
-      var in_block: u64 = 0
-      for k in 0..64 { in_block += u64(changed[k].count_ones()) }
-      count += Int(in_block)
-      before = steady(block[block_size - 1] >= 0x80)
-    } else {
-      for samples in block {
-        count += (changes(samples, before) & 0xff).count_ones()
-        before = steady(samples >= 0x80)
+// Stops soon after it has counted `enough`. Returns the count, and how many bytes it took.
+pub simd fn count_edges(piece: [u8], was_high: Bool, enough: Size) -> (Size, Size) {
+  var count = 0, offset = 0, before = steady(was_high)
+  while offset + block_size <= piece.size {
+    block = piece[offset..offset + block_size]
+    var counts = [u64(0); 8]
+    each_row(block, before, (_, samples, previous) => {
+      for k in 0..8 {
+        counts[k] += u64(changes(samples[k], previous[k]).count_ones())
       }
-    }
+    })
+
+    for k in 0..8 { count += Int(counts[k]) }
+    before = block.load_le64(block_size - 8)
+    offset += block_size
+    if count >= enough { return (count, offset) }
   }
 
-  count
+  for samples in piece[offset..] {
+    count += (changes(samples, before) & 0xff).count_ones()
+    before = steady(samples >= 0x80)
+  }
+
+  (count, piece.size)
 }
 
 // Returns a 1 for each sample that differs from the one before it. `before` has the previous 64.

@@ -63,19 +63,19 @@ pub fn Readings.push(edit self, reading: Reading) {
   @low_starts.push(u32.wrap(reading.start))
 }
 
-// The starts have to be in order.
-pub simd fn Readings.add_good_words(edit self, values: [u8], starts: [Int]) {
+// The starts count from `origin`, and have to be in order.
+pub simd fn Readings.add_good_words(edit self, values: [u8], starts: [Int], origin: Size) {
   require values.size == starts.size
 
   last = starts.last() else return
   first = @size()
-  if last >> 32 != @high_bits_of(first) {
-    for i, start in starts { @push(Reading { start, value: values[i] }) }
+  if (origin + last) >> 32 != @high_bits_of(first) {
+    for i, start in starts { @push(Reading { start: origin + start, value: values[i] }) }
     return
   }
 
   @values.extend(values)
-  for start in starts { @low_starts.push(u32.wrap(start)) }
+  for start in starts { @low_starts.push(u32.wrap(origin) +% u32.wrap(start)) }
 }
 
 pub fn Readings.truncate(edit self, size: Size) {

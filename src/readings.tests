@@ -14,13 +14,14 @@ test "readings come back as they were put in, however far apart they are" (
 
   readings.truncate(kept)
   expected.truncate(kept)
+  origin = start
   var starts = List<Int>()
   for (distance, value) in good {
     start += distance
-    starts.push(start)
+    starts.push(start - origin)
     expected.push(Reading { start, value })
   }
 
-  readings.add_good_words(good.map(word => word.1), starts)
+  readings.add_good_words(good.map(word => word.1), starts, origin)
   expect unpacked(readings) == expected
 }

@@ -43,7 +43,7 @@ fn Runner.receive_piece(edit self, piece: Stretch, timing: Grid, edit batch: Bat
     if @receiver.word_start() != edge { continue }
 
     next_start = timing.read_good_words(piece.edges[first..], edit batch)
-    @add_good_words(batch)
+    @add_good_words(batch, origin: 0)
     @receiver.forget_word()
     next = piece.edges.find_last_where(other => other == next_start) else panic("it's an edge")
     return @receive_singly(piece.part(next, grid.piece_size))
@@ -57,7 +57,7 @@ pub fn Runner.stencil(self) -> Stencil? {
 // Takes a piece of a recording, whose first sample is at `origin`, without listing its edges.
 pub fn Runner.receive_samples(
   edit self,
-  pattern: Stencil,
+  edit pattern: Stencil,
   piece: [u8],
   origin: Size,
   was_high: Bool,
@@ -70,11 +70,10 @@ pub fn Runner.receive_samples(
 
     // What follows a bad word is wasted, so the batches after one begin small.
     loop {
-      from = pattern.read_good_words(piece, origin, from, most, edit batch)
-      @add_good_words(batch)
-      is_full = batch.count == most
-      most = if is_full { min(2 * most, grid.batch_size) } else { row_size }
-      if not is_full { break }
+      from = pattern.read_good_words(piece, from, most, edit batch)
+      @add_good_words(batch, origin)
+      most = if batch.count == most { min(2 * most, grid.batch_size) } else { row_size }
+      if batch.count == 0 { break }
     }
 
     if from > edge {
@@ -84,10 +83,10 @@ pub fn Runner.receive_samples(
   }
 }
 
-fn Runner.add_good_words(edit self, batch: Batch) {
+fn Runner.add_good_words(edit self, batch: Batch, origin: Size) {
   @score.words += batch.count
   if @keeps_readings {
-    @readings.add_good_words(batch.values[..batch.count], batch.starts[..batch.count])
+    @readings.add_good_words(batch.values[..batch.count], batch.starts[..batch.count], origin)
   }
 }
 

@@ -43,10 +43,10 @@ test "a runner reads samples as a receiver reads their edges" (seed: Int) {
   scanner = scanned(samples)
 
   var runner = Runner(mistuned(edit rng, sent), keeps_readings: rng.below(2) == 0)
-  pattern = runner.stencil() else return
+  var pattern = runner.stencil() else return
   var origin = 0, was_high = scanner.stretch().was_high
   for piece in samples.chunks(rng.between(1, [100, 10_000][rng.below(2)])) {
-    runner.receive_samples(pattern, piece, origin, was_high)
+    runner.receive_samples(edit pattern, piece, origin, was_high)
     (origin, was_high) = (origin + 8 * piece.size, piece[piece.size - 1] >= 0x80)
   }
 

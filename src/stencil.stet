@@ -2,6 +2,8 @@
 //
 // Masks say where a good word may have edges, and which samples are its bits. At the first word
 // that doesn't fit them, this stops and leaves the rest to the receiver.
+part train
+
 import ./edges { next_edge, steady }
 import ./frame { Shape }
 import ./grid { Batch, batch_size }
@@ -20,7 +22,17 @@ pub const row_size = 32
 
 type Span = Int where 0 <= it < 1024
 
-pub type Stencil { shape: Shape, idles_high: Bool, span: Span, parts: List<Part> }
+pub type Stencil {
+  shape: Shape,
+  idles_high: Bool,
+  parts: List<Part>,
+  // These are in samples. The span ends after the middle of the stop bit.
+  half_bit: Span,
+  span: Span,
+  last_part_span: Rotation,
+  // The period of the last batch's words, if they kept to one.
+  period: Period? = none,
+}
 
 // Some of a word's samples, from an offset on. Bit i of a mask is for an edge i + 1 samples later.
 type Part {
@@ -45,7 +57,10 @@ pub fn stencil_for(settings: Settings, needs_values: Bool) -> Stencil? {
   var parts = List<Part>(), part = Part { offset: 0 }, middle = 0
   for bit in 0..shape.length() {
     previous = replace(edit middle, span_of(bit + 1, bit_time) - 1)
-    if middle > part.offset + part_samples {
+
+    // The last part leaves room for a train to see the next start edge, after two stop bits.
+    is_last = bit == shape.length() - 1
+    if middle + (if is_last { 8 } else { 0 }) > part.offset + part_samples {
       parts.push(replace(edit part, Part { offset: previous }))
     }
 
@@ -64,17 +79,52 @@ pub fn stencil_for(settings: Settings, needs_values: Bool) -> Stencil? {
   }
 
   parts.push(part)
-  Stencil { shape, idles_high: settings.idles_high(), span: middle + 1, parts }
+  Stencil {
+    shape,
+    idles_high: settings.idles_high(),
+    parts,
+    half_bit: span_of(1, bit_time) - 1,
+    span: middle + 1,
+    last_part_span: middle + 1 - part.offset,
+  }
 }
 
 fn ones(count: Int) -> u64 { (u64(1) << count) - 1 }
 
 // Reads up to `most` words, from the start edge at the sample `start` of a piece. Returns the start
-// of the first word that it left. The batch's starts count from `origin`.
-pub simd fn Stencil.read_good_words(
+// of the first word that it left.
+pub fn Stencil.read_good_words(
+  edit self,
+  piece: [u8],
+  start: Size,
+  most: Size,
+  edit batch: Batch,
+) -> Size {
+  require most > 0, most % group_size == 0
+
+  if @period is some(period) {
+    room = min(@room_for_train(piece, start, period), most)
+    if room > 0 {
+      after_train = @read_train(piece, start, period, room, edit batch)
+      if batch.count < room { @period = none }
+      if batch.count == most { @period = @average_period(after_train - start, most) }
+      return after_train
+    }
+  }
+
+  next_start = @read_scattered(piece, start, most, edit batch)
+  if batch.count == most
+      and @average_period(next_start - start, most) is some(average)
+      and keeps_to(average, batch.starts[..most]) {
+    @period = average
+  }
+
+  next_start
+}
+
+simd fn Stencil.read_scattered(
   self,
   piece: [u8],
-  origin: Size,
   start: Size,
   most: Size,
   edit batch: Batch,
@@ -102,9 +152,7 @@ pub simd fn Stencil.read_good_words(
     }
   }
 
-  left_at = if batch.count < count { batch.starts[batch.count] } else { next_start }
-  for edit good in batch.starts[..batch.count] { good += origin }
-  left_at
+  if batch.count < count { batch.starts[batch.count] } else { next_start }
 }
 
 // Finds where the words start, if they're all good. It only counts a word once it has found the
