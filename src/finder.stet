@@ -23,13 +23,25 @@ const max_settling_rounds = 4
 pub type Event =
   | partial_word(end: Size)
   | unreadable(start: Size, end: Size)
-  | opened(start: Size, Settings)
+  | opened(Opening)
   | decoded(Readings)
   | closed(Summary)
 
+// `expected` is the format that was assumed where the signal didn't say.
+pub data Opening { start: Size, settings: Settings, expected: Format }
+
+// Roughly how much memory it takes.
+pub fn Event.bytes(self) -> Size {
+  200 + match self {
+    :decoded(readings) => readings.bytes()
+    :closed(summary) => 64 * summary.ties.size
+    else => 0
+  }
+}
+
 pub type Finder {
   // This is none until the first window has been seen.
-  expected: Format? = none,
+  pub readonly expected: Format?,
   section: Section? = none,
   // Whether the next edge may begin a section, as it may at first and after a change.
   is_unsettled: Bool = true,
@@ -42,7 +54,7 @@ pub type Finder {
   cruised: Size = 0,
 }
 
-pub fn Finder.new() -> Finder { Finder {} }
+pub fn Finder.new(expected: Format? = none) -> Finder { Finder { expected } }
 
 // Deals with as many whole windows as there are, and returns how many edges that used up. The rest
 // have to begin the next call's stretch.
@@ -164,7 +176,7 @@ fn Finder.open_section(
   @close(start, edit events)
   @section = Section(found.chosen.settings, found.scores)
   @expected = format_of(found.chosen.settings)
-  events.push(:opened(start, found.chosen.settings))
+  events.push(:opened(Opening { start, settings: found.chosen.settings, expected }))
   true
 }
 

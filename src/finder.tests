@@ -32,7 +32,7 @@ fn find(samples: [u8], piece_size: Int = 1000) -> Findings {
     match event {
       :partial_word(end) => findings.unreadable.push((0, end))
       :unreadable(start, end) => findings.unreadable.push((start, end))
-      :opened(start, _) => findings.starts.push(start)
+      :opened(opening) => findings.starts.push(opening.start)
       :decoded(readings) => findings.readings.extend(unpacked(readings))
       :closed(summary) => findings.summaries.push(summary)
     }

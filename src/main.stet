@@ -2,11 +2,12 @@
 import cli
 import io
 import ./frame { Shape, usual_shape }
+import ./job { Job }
 import ./listing { Listing }
 import ./make { Maker, NoSuchWord, Plan }
 import ./pass { Pass }
 import ./report { Report, SampleRate }
-import ./schedule { Job, Pace }
+import ./schedule { Pace, run_on_file }
 import ./settings { BitTime, Polarity, Settings }
 import ./transmitter { TooWide }
 
@@ -77,7 +78,8 @@ fn fetch(file: io.File, offset: Size, edit buffer: [u8]) {
 fn run_job(take job: Job, name: cli.FileOrDash?) -> u8 {
   var input = open(name)
   match edit input {
-    :file(file) => job.add_file(
+    :file(file) => job = run_on_file(
+      job,
       file.size(),
       Pace {},
       (offset, edit buffer) => fetch(file, offset, edit buffer),

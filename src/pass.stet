@@ -2,16 +2,30 @@
 import ./edges { Scanner }
 import ./finder { Event, Finder }
 import ./section { Section }
-import ./settings { Settings }
+import ./settings { Format, Settings }
 
 // Enough edges to be worth a runner's setting up, and few enough to stay in the cache.
 pub const edges_at_once = 2048
 
-pub type Pass { pub readonly scanner: Scanner = Scanner(), task: Task }
+pub type Pass {
+  pub readonly scanner: Scanner = Scanner(),
+  task: Task,
+  pub readonly edge_count: Size = 0,
+}
+
 type Task = finding(Finder) | decoding(Section)
 
 pub fn Pass.finding() -> Pass { Pass { task: :finding(Finder()) } }
 pub fn Pass.decoding(settings: Settings) -> Pass { Pass { task: :decoding(Section(settings, [])) } }
+
+// Begins finding at some byte of a recording, with no knowledge of what came before.
+pub fn Pass.scouting(offset: Size, expected: Format) -> Pass {
+  Pass { scanner: Scanner.at(offset, expected.idle is :high), task: :finding(Finder(expected)) }
+}
+
+pub fn Pass.expected(self) -> Format? {
+  if @task is :finding(search) { search.expected } else { none }
+}
 
 pub fn Pass.is_finding(self) -> Bool { @task is :finding(_) }
 
@@ -32,6 +46,7 @@ pub fn Pass.add(edit self, piece: [u8], edit events: List<Event>) -> Size {
   }
 
   @scanner.drop_first(used)
+  @edge_count += used
   size
 }
 
@@ -54,6 +69,7 @@ pub fn Pass.steady_section(self, windows: Size) -> Section? {
 // Goes on from where a cruise left the steady section, `edge_count` edges later.
 pub fn Pass.resume(edit self, take scanner: Scanner, take section: Section, edge_count: Size) {
   @scanner = scanner
+  @edge_count += edge_count
   match edit @task {
     :finding(search) => search.resume(section, edge_count)
     :decoding(current) => current = section

@@ -17,9 +17,9 @@ pub fn Report.add(edit self, events: [Event], edit listing: Listing) {
       :unreadable(start, end) => listing.warn(
         "From sample {start} to {end}: no settings fit. It's noise, or has under 4 samples per bit"
       )
-      :opened(start, settings) => {
+      :opened(opening) => {
         if not @is_empty { listing.say("") }
-        listing.say("From sample {start}: {@describe(settings)}")
+        listing.say("From sample {opening.start}: {@describe(opening.settings)}")
       }
       :decoded(readings) => listing.add_all(readings)
       :closed(summary) => {

@@ -1,12 +1,15 @@
 import random
 import ./bench { any_recording, any_settings, any_traffic, prose, record }
 import ./make { Plan }
+import ./pass { Pass }
 import ./plain/commands as plain
+import ./report { Report }
 
 // Nothing is printed on the way, so the listing keeps it all.
 fn printed(take pass: Pass, samples: [u8], is_raw: Bool, pace: Pace) -> plain.Printed {
   var job = Job { pass, report: Report(none), listing: Listing(is_raw) }
-  job.add_file(
+  job = run_on_file(
+    job,
     samples.size,
     pace,
     (at, edit buffer) => buffer.copy_from(samples[at..at + buffer.size]),
@@ -65,4 +68,24 @@ test "a rival is retired during a cruise, though the chosen receiver later makes
   expect expected.remarks.any(line => line.starts_with("Fits as well: 7N1")) == (faults < 64)
   expect printed(Pass.finding(), samples, true, Pace { quiet_windows: 1, leg_words: 300 })
     == expected
+}
+
+test "scouts find the sections that the plain version does" {
+  set_time_limit(120s)
+  var rng = random.new(each(0..6))
+  samples = any_recording(edit rng, devices: 20, max_words: 1500)
+  pace = Pace { short_sections: 1, scout_bytes: [15_000, 30_000][rng.below(2)] }
+  expect printed(Pass.finding(), samples, false, pace) == plain.find(samples, false)
+}
+
+test "scouts follow a board that keeps rebooting, and a cruise takes over when it stops" {
+  set_time_limit(120s)
+  var plan = Plan { bit_time: 9 }
+  for i in 1..24 {
+    plan.change.push((600 * i, if i % 2 == 0 { 9 } else { 5.5 }))
+  }
+
+  samples = record(plan, List.filled(350, copy prose).join("")).samples
+  pace = Pace { quiet_windows: 2, leg_words: 300, short_sections: 2, scout_bytes: 25_000 }
+  expect printed(Pass.finding(), samples, true, pace) == plain.find(samples, true)
 }
