@@ -11,6 +11,7 @@ import ./pass { Pass, edges_at_once }
 import ./readings { Readings }
 import ./section { Section }
 import ./source { each_piece }
+import ./spares { Spares }
 import ./stencil { Stencil }
 
 // In bytes. On a mostly idle wire, longer legs would leave cores with nothing to do at the end.
@@ -81,10 +82,10 @@ fn Leg.new<E>(
   words: Size,
   fetch: fn(Size, edit [u8]) fails E,
 ) -> Leg {
-  var place = Place { ..start, edge_count: 0 }
-  place.section.each_runner(
-    (edit runner) => runner.restart_score(expected_words: words + words / 8)
-  )
+  var place = Place { ..start, edge_count: 0 }, room = Spares.take_readings()
+  room.reserve(words + words / 8)
+  place.section.read_into(room)
+  place.section.each_runner((edit runner) => runner.restart_score())
   readings = place.travel(end, max_bytes: 16 * words, fetch)
   Leg { start, end: place, readings }
 }
@@ -135,22 +136,26 @@ fn Cruise.join(edit self, take leg: Leg, words: Size) {
 
 fn Cruise.hold(edit self, take latest: Readings) {
   edit watch = @watch else {
-    @listing.add_all(latest)
+    @list(latest)
     @listed = @ahead
     return
   }
 
   @is_over = not watch.stays_quiet(latest)
-  if @is_over or latest.size() == 0 { return }
+  if @is_over or latest.size() == 0 { return Spares.put_readings(latest) }
   @held.push(latest)
   if @held[@pending_count..].sum(later => later.size()) >= change.quiet_readings
       and @pending is not none {
-    for earlier in @held[..@pending_count] { @listing.add_all(earlier) }
-    @held.remove_range(0, @pending_count)
+    for _ in 0..@pending_count { @list(@held.remove(0)) }
     @listed = @pending.take()
   }
 
   if @pending is none { (@pending, @pending_count) = (@ahead, @held.size) }
+}
+
+fn Cruise.list(edit self, take done: Readings) {
+  @listing.add_all(done)
+  Spares.put_readings(done)
 }
 
 // Moves a pass on through its steady `section`, in legs of about so many `words`. Returns the
@@ -173,8 +178,9 @@ pub fn cruise<E: Copy>(
   }
 
   var end = Place { ..start, edge_count: waiting.edges.size }
+  end.section.read_into(Spares.take_readings())
   end.section.each_runner((edit runner) => {
-    runner.restart_score(expected_words: 0)
+    runner.restart_score()
     runner.receive(waiting)
     runner.wait_until(waiting.end)
   })

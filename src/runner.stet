@@ -21,6 +21,9 @@ pub fn Runner.new(settings: Settings, keeps_readings: Bool) -> Runner {
 
 pub fn Runner.take_readings(edit self) -> Readings { replace(edit @readings, Readings()) }
 
+// Gives it an empty list, which may have room already.
+pub fn Runner.read_into(edit self, take empty: Readings) { @readings = empty }
+
 pub fn Runner.receive(edit self, stretch: Stretch) { _ = @receive_while(stretch, (_, _) => true) }
 
 // After each piece of `grid.piece_size` edges, this passes `goes_on` the piece's number and the
@@ -112,10 +115,7 @@ pub fn Runner.wait_until(edit self, end: Size) {
 
 pub fn Runner.forget_word(edit self) { @receiver.forget_word() }
 
-pub fn Runner.restart_score(edit self, expected_words: Size) {
-  @score = Score { settings: @score.settings }
-  if @keeps_readings { @readings.reserve(expected_words) }
-}
+pub fn Runner.restart_score(edit self) { @score = Score { settings: @score.settings } }
 
 pub fn Runner.is_in_step_with(self, other: Runner) -> Bool {
   @receiver.is_in_step_with(other.receiver)

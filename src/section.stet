@@ -119,6 +119,7 @@ pub inline fn Section.each_runner(edit self, visit: fn(edit Runner)) {
   for edit rival in @rivals { visit(edit rival) }
 }
 
+pub fn Section.read_into(edit self, take empty: Readings) { @chosen.read_into(empty) }
 pub fn Section.take_readings(edit self) -> Readings { @chosen.take_readings() }
 pub fn Section.reading_bytes(self) -> Size { @chosen.readings.bytes() }
 
