@@ -7,6 +7,7 @@ import ./stretch { Stretch }
 
 // A block has 64 machine words, so one mask can say which of them have edges.
 const block_size = 512
+const page_size = 8 * block_size
 
 // How far past its last edge a machine word may write.
 const overrun = 8
@@ -17,9 +18,13 @@ pub type Scanner {
   // Only the first `count` are edges. The rest is room for more.
   edges: List<Int> = [],
   count: Size = 0,
-  // The average number of edges in the last block's machine words that had any, rounded up.
-  density: Size = 1,
+  // These choose the fastest loop, supposing that the next samples are like the last.
+  is_sparse: Bool = false,
+  density: Density = :single,
 }
+
+// How many edges a machine word has on average, if it has any.
+type Density = single | few | many
 
 pub fn Scanner.new() -> Scanner { Scanner {} }
 
@@ -45,14 +50,20 @@ pub simd fn Scanner.scan(edit self, piece: [u8], enough: Int = Int.max_value()) 
   if piece.is_empty() { return 0 }
   if @sample_count == 0 { @is_high = piece[0] & 1 == 1 }
 
-  var offset: Size = 0, changed = [u64(0); 64]
+  var offset: Size = 0, changed = [u64(0); page_size / 8], busy_words = [0; page_size / 8 + overrun]
   while offset + block_size <= piece.size {
-    block = piece[offset..offset + block_size]
-    busy = find_changes(block, @is_high, edit changed)
-    if busy != 0 { @add_block(changed, busy) }
-    @is_high = block[block_size - 1] >= 0x80
-    @sample_count += 8 * block_size
-    offset += block_size
+    (known, is_page) = (@count, @is_sparse and offset + page_size <= piece.size)
+    size = if is_page { page_size } else { block_size }
+    if is_page {
+      @add_page(piece[offset..offset + page_size], edit changed, edit busy_words)
+    } else {
+      @add_block(piece[offset..offset + block_size], edit changed[..64])
+    }
+
+    @is_sparse = 32 * (@count - known) < size
+    @is_high = piece[offset + size - 1] >= 0x80
+    @sample_count += 8 * size
+    offset += size
     if @count >= enough { return offset }
   }
 
@@ -84,11 +95,11 @@ inline fn each_row(block: [u8], before: u64, visit: fn(Size, [u64; 8], [u64; 8])
 }
 
 // Returns a mask of the machine words that have edges. The others are idle, and cost nothing more.
-inline fn find_changes(block: [u8], was_high: Bool, edit changed: [u64; 64]) -> u64 {
-  require block.size == block_size
+inline fn find_changes(block: [u8], before: u64, edit changed: [u64]) -> u64 {
+  require block.size == block_size, changed.size == 64
 
   var busy: u64 = 0
-  each_row(block, steady(was_high), (row, samples, previous) => {
+  each_row(block, before, (row, samples, previous) => {
     var row_busy: u8 = 0, row_changed = [u64(0); 8]
     for k in 0..8 { row_changed[k] = changes(samples[k], previous[k]) }
     for k in 0..8 { changed[8 * row + k] = row_changed[k] }
@@ -102,22 +113,51 @@ inline fn find_changes(block: [u8], was_high: Bool, edit changed: [u64; 64]) -> 
   busy
 }
 
-inline fn Scanner.add_block(edit self, changed: [u64; 64], busy: u64) {
+// Where edges are few, a loop over each block's would usually end with a mispredicted branch. So
+// this lists a whole page's busy machine words, and has one loop for them all.
+inline fn Scanner.add_page(edit self, page: [u8], edit changed: [u64], edit busy_words: [Int]) {
+  require page.size == page_size, changed.size == page_size / 8
+
+  var word_count: Size = 0, before = steady(@is_high)
+  for i in 0..page_size / block_size {
+    block = page[i * block_size..(i + 1) * block_size]
+    busy = find_changes(block, before, edit changed[64 * i..64 * (i + 1)])
+    word_count = put_edges<8>(busy, 64 * i, edit busy_words, word_count)
+    before = block.load_le64(block_size - 8)
+  }
+
+  var count = @count
+  for k in busy_words[..word_count] {
+    if count + 64 > @edges.size { @edges.grow_to(count + 256, 0) }
+    count = put_edges<1>(changed[k], @sample_count + 64 * k, edit @edges, count)
+  }
+
+  @count = count
+}
+
+inline fn Scanner.add_block(edit self, block: [u8], edit changed: [u64]) {
+  busy = find_changes(block, steady(@is_high), edit changed)
   word_count = busy.count_ones()
   needed = @count + 64 * word_count + overrun
   if needed > @edges.size { @edges.grow_to(needed, 0) }
   count = match @density {
-    0..=1 => put_block<1>(changed, busy, @sample_count, edit @edges, @count)
-    2..=3 => put_block<4>(changed, busy, @sample_count, edit @edges, @count)
-    else => put_block<8>(changed, busy, @sample_count, edit @edges, @count)
+    :single => put_block<1>(changed, busy, @sample_count, edit @edges, @count)
+    :few => put_block<4>(changed, busy, @sample_count, edit @edges, @count)
+    :many => put_block<8>(changed, busy, @sample_count, edit @edges, @count)
   }
 
-  @density = (count - @count).ceil_div(word_count)
-  @count = count
+  added = count - replace(edit @count, count)
+  @density = if added <= word_count {
+    :single
+  } else if added <= 3 * word_count {
+    :few
+  } else {
+    :many
+  }
 }
 
 inline fn put_block<n>(
-  changed: [u64; 64],
+  changed: [u64],
   busy: u64,
   first_sample: Size,
   edit edges: [Int],

@@ -58,9 +58,11 @@ test "one odd sample is found anywhere in an idle stretch" {
   }
 }
 
-test "whole blocks are scanned alike, however the density of their edges changes" (seed: Int) {
+test "whole blocks and pages are scanned alike, however the density of their edges changes" (
+  seed: Int,
+) {
   var rng = random.new(seed), recording = List<u8>()
-  while recording.size < 4 * block_size {
+  while recording.size < 2 * page_size {
     longest = [1, 3, 20, 700][rng.below(4)]
     for i in 0..600 / longest + 2 {
       recording.grow_by(rng.below(longest + 1), if i % 2 == 0 { 0 } else { 0xff })
@@ -68,7 +70,10 @@ test "whole blocks are scanned alike, however the density of their edges changes
     }
   }
 
-  expect scan_in_pieces(recording, block_size + rng.below(2000)) == plain_edges(recording)
+  expected = plain_edges(recording)
+  expect count_edges(recording, recording[0] & 1 == 1, enough: 1 << 40)
+    == (expected.size, recording.size)
+  expect scan_in_pieces(recording, block_size + rng.below(2 * page_size)) == expected
 }
 
 test "a block can have an edge at every sample" {
