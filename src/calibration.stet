@@ -2,7 +2,7 @@
 //
 // Each stage gathers its questions for every length of frame, so that they fill the wire's lanes.
 import ./frame { max_length }
-import ./lanes { BitEdges, Framing, Tally, Wire, width }
+import ./lanes { BitEdges, Framing, Wire, width }
 import ./line_fit { LineFit, Lines }
 import ./settings { BitTime, Samples, bit_time_near, is_within, ticks_per_sample }
 
@@ -36,6 +36,9 @@ fn guesses_near(wire: Wire, roughs: [Framing]) -> List<Framing> {
   firsts = if is_long { wire.first_strays(roughs) } else { List.filled(roughs.size, Size(0)) }
 
   var guesses = List<(Size, Framing)>(), trials = List<Framing>(), ends = List<(Size, Size)>()
+  var mistakes = List<i32>()
+  trials.reserve(16 * roughs.size)
+  mistakes.reserve(16 * roughs.size)
   for i, first in firsts {
     if firsts[..i].has(first) { continue }
     trials.clear()
@@ -46,10 +49,10 @@ fn guesses_near(wire: Wire, roughs: [Framing]) -> List<Framing> {
       ends.push((other, trials.size))
     }
 
-    tallies = Wire(wire.stretch.part(first, sample_size), wire.idle).tallies(trials)
+    Wire(wire.stretch.part(first, sample_size), wire.idle).count_mistakes(trials, edit mistakes)
     var start = 0
     for (rough, end) in ends {
-      each_best(tallies[start..end], best => guesses.push((rough, trials[start + best])))
+      each_best(mistakes[start..end], best => guesses.push((rough, trials[start + best])))
       start = end
     }
   }
@@ -69,16 +72,15 @@ fn add_nearby(rough: Framing, edit trials: List<Framing>) {
   }
 }
 
-// Passes the index of each tally that has no mistakes but for parity, or else of the first best.
-inline fn each_best(tallies: [Tally], visit: fn(Size)) {
+// Passes the index of each trial that made no mistakes, or else of the first best.
+inline fn each_best(counts: [i32], visit: fn(Size)) {
   var best = 0, fewest = Int.max_value()
-  for i, tally in tallies {
-    mistakes = tally.bad_stops + tally.timing_mistakes
+  for i, mistakes in counts {
     if mistakes == 0 { visit(i) }
-    if mistakes < fewest { (best, fewest) = (i, mistakes) }
+    if mistakes < fewest { (best, fewest) = (i, Int(mistakes)) }
   }
 
-  if fewest > 0 and not tallies.is_empty() { visit(best) }
+  if fewest > 0 and not counts.is_empty() { visit(best) }
 }
 
 // A guess is measured again and again, until it settles.

@@ -20,6 +20,10 @@ const first_fit_sizes = [24, 48, 96]
 
 const max_settling_rounds = 4
 
+// Bad words are slow to decode. So after this many mistakes, a change is looked for before the rest
+// of the window is decoded.
+const patience = 32
+
 pub type Event =
   | partial_word(end: Size)
   | unreadable(start: Size, end: Size)
@@ -136,7 +140,16 @@ fn decode_until_change(
   used = window.edges.size - 2 * held_back
 
   // Most windows have no change, so this decodes first, and goes back if there turns out to be one.
-  attempt = section.attempt(window.part(0, used))
+  var attempt = section.attempt(window.part(0, used), patience)
+  if not attempt.is_complete {
+    if early_change(window, section.settings(), attempt.runner.readings) is some(early) {
+      events.push(:decoded(section.receive(window.part(0, early.first))))
+      return (early.first, :change)
+    }
+
+    attempt = section.attempt(window.part(0, used))
+  }
+
   readings = attempt.preview(window.part(used, window_size))
   found = first_change(window, section.settings(), readings, used + held_back) else {
     var watch = Watch()
@@ -146,6 +159,12 @@ fn decode_until_change(
 
   events.push(:decoded(section.receive(window.part(0, found.first))))
   (found.first, :change)
+}
+
+// Looks into just the mistakes whose probes lie within the readings so far.
+fn early_change(window: Stretch, settings: Settings, readings: Readings) -> Change? {
+  known = window.index_at(readings.start_of(readings.size() - 1))
+  first_change(window, settings, readings, max(known - change.reach, 0))
 }
 
 // Begins a section at the window's first edge, unless no settings fit there, or the current ones

@@ -264,10 +264,12 @@ fn expect_changes_followed(speeds: [Speed], seed: Int, extra: u8, shape: Shape, 
 }
 
 test "a change is followed wherever it falls in a window" {
+  bit_time: BitTime = each(4.5, 27)
+
   // Each U has ten edges. These counts put the change around the places where a window is cut.
   for count in [712, 717, 720, 765, 768, 770, 815, 819, 820] {
     values = List.filled(count, u8('U')) + prose
-    recording = record(Plan { bit_time: 9, change: [(count, each(4.5, 27))] }, values)
+    recording = record(Plan { bit_time: 9, change: [(count, bit_time)] }, values)
     findings = find(recording.samples)
     expect findings.values() == values
     expect findings.starts == [recording.starts[0], recording.starts[count]]

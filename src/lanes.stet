@@ -8,6 +8,9 @@ import ./stretch { Score, Stretch }
 
 pub const width = 16
 
+// Each step waits for the one before. Where it has little to do, there's time for a second vector.
+const double = 2 * width
+
 // Up to here, a word lasts under 2^22 ticks, which leaves an F32 two bits for quarters of a tick.
 const slowest_for_f32: BitTime = 256
 
@@ -43,7 +46,7 @@ simd fn runs_of<T: Float + Ordered>(stretch: Stretch, first_edge: Size) -> List<
   edges = stretch.edges[first_edge..]
   var runs = List<T>()
   runs.reserve(edges.size)
-  for i in 1..edges.size { runs.push(T(edges[i] - edges[i - 1])) }
+  for i in 1..edges.size { runs.push(T(F64(edges[i] - edges[i - 1]))) }
   if edges.last() is some(last) { runs.push(T(stretch.end - last)) }
   runs
 }
@@ -94,30 +97,47 @@ pub fn Wire.tallies(self, framings: [Framing]) -> List<Tally> {
 }
 
 simd fn add_tallies<T: Float + Ordered>(runs: [T], row: [Framing], edit tallies: List<Tally>) {
-  var lanes = Lanes<T>.new(row)
-  for i in 0..(runs.size - 1) / 2 {
-    lanes.return_to_idle(runs[2 * i])
-    lanes.leave_idle(runs[2 * i + 1])
-  }
-
-  if ends_idle(runs) { lanes.return_to_idle(runs[runs.size - 2]) }
-  cut_short = whole(lanes.finish(runs))
+  var lanes = Lanes<T, width>.new(row)
+  cut_short = whole(lanes.receive(runs))
   (starts, glitches, strays) = (whole(lanes.starts), whole(lanes.glitches), whole(lanes.strays))
-  (odd_words, bad_stops) = (whole(lanes.odd_words), whole(lanes.bad_stops))
+  (odd_words, bad_ends) = (whole(lanes.odd_words), whole(lanes.bad_ends))
   for k in 0..row.size {
     tallies.push(Tally {
       words: if runs.is_empty() { 0 } else { starts[k] - glitches[k] - cut_short[k] },
       odd_words: odd_words[k],
-      bad_stops: bad_stops[k],
+      bad_stops: bad_ends[k] - glitches[k],
       timing_mistakes: glitches[k] + strays[k],
       is_cut_short: cut_short[k] == 1,
     })
   }
 }
 
+// Replaces `counts` with each framing's mistakes, apart from parity. That's half a tally's work.
+pub fn Wire.count_mistakes(self, framings: [Framing], edit counts: List<i32>) {
+  counts.clear()
+  for row in framings.chunks(double) {
+    counts.extend(
+      if fits_f32(row) {
+        count_mistakes(@runs, row)
+      } else {
+        count_mistakes(runs_of<F64>(@stretch, @first_edge), row)
+      }
+    )
+  }
+
+  counts.truncate(framings.size)
+}
+
+simd fn count_mistakes<T: Float + Ordered>(runs: [T], row: [Framing]) -> [i32; double] {
+  var lanes = Lanes<T, double>.new(row), mistakes = [T(0); double]
+  _ = lanes.receive(runs)
+  for k in 0..double { mistakes[k] = lanes.bad_ends[k] + lanes.strays[k] }
+  whole(mistakes)
+}
+
 // For each framing, returns the edge that starts its first word with a stray edge, or else 0.
 pub fn Wire.first_strays(self, framings: [Framing]) -> List<Size> {
-  framings.chunks(width).list().flat_map(row => {
+  framings.chunks(double).list().flat_map(row => {
     found = if fits_f32(row) {
       first_strays(@runs, row)
     } else {
@@ -129,15 +149,15 @@ pub fn Wire.first_strays(self, framings: [Framing]) -> List<Size> {
 }
 
 simd fn first_strays<T: Float + Ordered>(runs: [T], row: [Framing]) -> List<Size?> {
-  var lanes = Lanes<T>.new(row), first_runs = [T(0); width]
+  var lanes = Lanes<T, double>.new(row), first_runs = [T(0); double]
   for i in 0..(runs.size - 1) / 2 {
     lanes.return_to_idle(runs[2 * i])
     lanes.leave_idle(runs[2 * i + 1])
-    var clean: u16 = 0
-    for k in 0..width {
+    var clean: u32 = 0
+    for k in 0..double {
       is_clean = lanes.strays[k] == 0.0
       first_runs[k] = if is_clean & (lanes.offset[k] == 0.0) { T(2 * i + 2) } else { first_runs[k] }
-      clean |= if is_clean { u16(1) << k } else { 0 }
+      clean |= if is_clean { u32(1) << k } else { 0 }
     }
 
     if clean == 0 { break }
@@ -163,7 +183,7 @@ pub fn Wire.bit_edges(self, row: [Framing]) -> BitEdges {
 }
 
 simd fn bit_edges<T: Float + Ordered>(runs: [T], row: [Framing]) -> BitEdges {
-  var lanes = Lanes<T>.new(row), bins = Bins<T>.new(lanes)
+  var lanes = Lanes<T, width>.new(row), bins = Bins<T>.new(lanes)
   pair_count = (runs.size - 1) / 2
   for first in 0..pair_count by max_packed / 2 {
     for i in first..min(first + max_packed / 2, pair_count) {
@@ -187,14 +207,22 @@ simd fn bit_edges<T: Float + Ordered>(runs: [T], row: [Framing]) -> BitEdges {
     counts[0][k] = if runs.is_empty() { 0.0 } else { F64(lanes.starts[k] - lanes.glitches[k]) }
   }
 
+  samples = widened(bins.samples)
   for bit in 1..max_length {
+    (row_counts, errors) = (widened(bins.counts[bit]), widened(bins.errors[bit]))
+    counts[bit] = row_counts
     for k in 0..width {
-      counts[bit][k] = F64(bins.counts[bit][k])
-      totals[bit][k] = F64(bins.errors[bit][k]) + counts[bit][k] * F64(bit) * F64(bins.samples[k])
+      totals[bit][k] = errors[k] + row_counts[k] * F64(bit) * samples[k]
     }
   }
 
   BitEdges { counts, totals }
+}
+
+inline fn widened<T: Float + Ordered>(row: [T; width]) -> [F64; width] {
+  var wide = [0.0; width]
+  for k in 0..width { wide[k] = F64(row[k]) }
+  wide
 }
 
 // The most edges that a packed sum can take.
@@ -209,7 +237,7 @@ type Bins<T: Float + Ordered> {
   errors: [[T; width]; max_length],
 }
 
-inline fn Bins.new<T: Float + Ordered>(lanes: Lanes<T>) -> Bins<T> {
+inline fn Bins.new<T: Float + Ordered>(lanes: Lanes<T, width>) -> Bins<T> {
   empty = [[T(0); width]; max_length]
   var samples = [T(0); width]
   for k in 0..width {
@@ -221,7 +249,7 @@ inline fn Bins.new<T: Float + Ordered>(lanes: Lanes<T>) -> Bins<T> {
 
 inline fn packed_one<T: Float + Ordered>() -> T { 1.0 / T.epsilon() / T(max_packed) }
 
-inline fn Bins.add<T: Float + Ordered>(edit self, lanes: Lanes<T>) {
+inline fn Bins.add<T: Float + Ordered>(edit self, lanes: Lanes<T, width>) {
   var edge = [T(0); width]
   for k in 0..width {
     edge[k] = (-lanes.bit[k]).mul_add(@samples[k], lanes.offset[k] + packed_one<T>())
@@ -249,46 +277,47 @@ inline fn Bins.unpack<T: Float + Ordered>(edit self) {
   }
 }
 
-type Lanes<T: Float + Ordered> {
-  bit_ticks: [T; width],
-  bits_per_tick: [T; width],
-  tolerance: [T; width],
-  stop_bit: [T; width],
+type Lanes<T: Float + Ordered, n> {
+  bit_ticks: [T; n],
+  bits_per_tick: [T; n],
+  tolerance: [T; n],
+  stop_bit: [T; n],
   // These are in samples. An edge before the middle of the start bit ends a glitch.
-  middle: [T; width],
-  span: [T; width],
+  middle: [T; n],
+  span: [T; n],
   // The last edge's offset from its start edge, and its bit. Between words they're the span and 0.
-  offset: [T; width],
-  bit: [T; width],
+  offset: [T; n],
+  bit: [T; n],
   // The zeros in the word so far, less the last edge's bit while the wire is active.
-  zeros: [T; width],
-  starts: [T; width],
-  glitches: [T; width],
-  strays: [T; width],
-  bad_stops: [T; width],
-  odd_words: [T; width],
+  zeros: [T; n],
+  starts: [T; n],
+  glitches: [T; n],
+  strays: [T; n],
+  // These are the glitches and the bad stop bits together.
+  bad_ends: [T; n],
+  odd_words: [T; n],
 }
 
 // They begin just after a start edge. Spare lanes repeat the first framing.
-inline fn Lanes.new<T: Float + Ordered>(row: [Framing]) -> Lanes<T> {
-  var units = [0; width], lengths = [0; width]
-  if row.size == width {
-    for k in 0..width {
+inline fn Lanes.new<T: Float + Ordered, n>(row: [Framing]) -> Lanes<T, n> {
+  var units = [0; n], lengths = [0; n]
+  if row.size == n {
+    for k in 0..n {
       (units[k], lengths[k]) = (row[k].bit_time.units, row[k].length)
     }
   } else {
-    (units, lengths) = ([row[0].bit_time.units; width], [Int(row[0].length); width])
+    (units, lengths) = ([row[0].bit_time.units; n], [Int(row[0].length); n])
     for k, framing in row {
       (units[k], lengths[k]) = (framing.bit_time.units, framing.length)
     }
   }
 
-  var bit_ticks = [T(0); width], stop_bit = [T(0); width]
-  for k in 0..width {
+  var bit_ticks = [T(0); n], stop_bit = [T(0); n]
+  for k in 0..n {
     (bit_ticks[k], stop_bit[k]) = (T(F64(units[k])), T(F64(lengths[k])) - 1.0)
   }
 
-  zero = [T(0); width]
+  zero = [T(0); n]
   var lanes = Lanes {
     bit_ticks,
     stop_bit,
@@ -299,14 +328,14 @@ inline fn Lanes.new<T: Float + Ordered>(row: [Framing]) -> Lanes<T> {
     offset: zero,
     bit: zero,
     zeros: zero,
-    starts: [T(1); width],
+    starts: [T(1); n],
     glitches: zero,
     strays: zero,
-    bad_stops: zero,
+    bad_ends: zero,
     odd_words: zero,
   }
 
-  for k in 0..width {
+  for k in 0..n {
     half = (bit_ticks[k] * 0.5).floor()
     lanes.bits_per_tick[k] = 1.0 / bit_ticks[k]
     lanes.tolerance[k] = (bit_ticks[k] * 0.25).floor() + T(ticks_per_sample / 2) + 0.5
@@ -319,19 +348,19 @@ inline fn Lanes.new<T: Float + Ordered>(row: [Framing]) -> Lanes<T> {
 
 // Returns the nearest bit to an offset, and whether an edge there is stray. The quarter of a tick
 // rounds a tie upward, and is more than the error in `bits_per_tick`.
-inline fn Lanes.place<T: Float + Ordered>(self, k: Size, offset: T) -> (T, Bool) {
+inline fn Lanes.place<T: Float + Ordered, n>(self, k: Size, offset: T) -> (T, Bool) {
   ticks = offset.mul_add(T(ticks_per_sample), 0.25)
   bit = rounded_product(ticks, @bits_per_tick[k])
   (bit, ((-bit).mul_add(@bit_ticks[k], ticks).abs() > @tolerance[k]) | (bit == @bit[k]))
 }
 
-inline fn Lanes.return_to_idle<T: Float + Ordered>(edit self, run: T) {
-  for k in 0..width {
+inline fn Lanes.return_to_idle<T: Float + Ordered, n>(edit self, run: T) {
+  for k in 0..n {
     offset = @offset[k] + run
     (bit, is_stray) = @place(k, offset)
     is_inside = (offset >= @middle[k]) & (offset < @span[k])
     @glitches[k] = counted(@glitches[k], offset < @middle[k])
-    @bad_stops[k] = counted(@bad_stops[k], offset >= @span[k])
+    @bad_ends[k] = counted(@bad_ends[k], not is_inside)
     @strays[k] = counted(@strays[k], is_inside & is_stray)
     @zeros[k] += if bit < @stop_bit[k] { bit } else { @stop_bit[k] }
     @offset[k] = if is_inside { offset } else { @span[k] }
@@ -339,8 +368,8 @@ inline fn Lanes.return_to_idle<T: Float + Ordered>(edit self, run: T) {
   }
 }
 
-inline fn Lanes.leave_idle<T: Float + Ordered>(edit self, run: T) {
-  for k in 0..width {
+inline fn Lanes.leave_idle<T: Float + Ordered, n>(edit self, run: T) {
+  for k in 0..n {
     offset = @offset[k] + run
     (bit, is_stray) = @place(k, offset)
     is_inside = offset < @span[k]
@@ -353,16 +382,23 @@ inline fn Lanes.leave_idle<T: Float + Ordered>(edit self, run: T) {
   }
 }
 
-// Takes the last run, and returns 1 for each lane whose word it cuts short.
-inline fn Lanes.finish<T: Float + Ordered>(edit self, runs: [T]) -> [T; width] {
-  var cut_short = [T(0); width]
+// Takes all the runs, and returns 1 for each lane whose last word is cut short.
+inline fn Lanes.receive<T: Float + Ordered, n>(edit self, runs: [T]) -> [T; n] {
+  for i in 0..(runs.size - 1) / 2 {
+    @return_to_idle(runs[2 * i])
+    @leave_idle(runs[2 * i + 1])
+  }
+
+  if ends_idle(runs) { @return_to_idle(runs[runs.size - 2]) }
+
+  var cut_short = [T(0); n]
   run = runs.last() else return cut_short
   active = T(runs.size % 2)
-  for k in 0..width {
+  for k in 0..n {
     is_cut = @offset[k] + run < @span[k]
     zeros = active.mul_add(@stop_bit[k], @zeros[k])
     cut_short[k] = counted(T(0), is_cut)
-    @bad_stops[k] = if is_cut { @bad_stops[k] } else { @bad_stops[k] + active }
+    @bad_ends[k] = if is_cut { @bad_ends[k] } else { @bad_ends[k] + active }
     @odd_words[k] = if is_cut { @odd_words[k] } else { plus_if_odd(@odd_words[k], zeros) }
   }
 
@@ -387,9 +423,9 @@ inline fn rounded_product<T: Float + Ordered>(a: T, b: T) -> T {
 }
 
 // Converts counts of edges or words. The range is only there because a conversion needs one.
-inline fn whole<T: Float + Ordered>(counts: [T; width]) -> [i32; width] {
-  var numbers = [i32(0); width]
-  for k in 0..width {
+inline fn whole<T: Float + Ordered, n>(counts: [T; n]) -> [i32; n] {
+  var numbers = [i32(0); n]
+  for k in 0..n {
     numbers[k] = i32(F32(counts[k]).to_int_clamped(0, max_edges))
   }
 

@@ -8,7 +8,7 @@ const round_units = [2000, 4000, 8000, 20_000, 252_000, 256_000, 999_996_000_000
 test "each lane does just what a receiver would" (seed: Int, idle: Polarity, was_high: Bool) {
   var rng = random.new(seed), at = 0
   units = round_units[rng.below(round_units.size)]
-  bank = List.filled_by(rng.between(1, width + 4), _ => Settings {
+  bank = List.filled_by(rng.between(1, double + 4), _ => Settings {
     bit_time: BitTime(Samples.units(units + rng.below([1, 3, 4000][rng.below(3)]))),
     shape: shapes[rng.below(shapes.size)],
     idle,
@@ -27,7 +27,10 @@ test "each lane does just what a receiver would" (seed: Int, idle: Polarity, was
   framings = bank.map(framing_of)
   (tallies, strays) = (wire.tallies(framings), wire.first_strays(framings))
   rows = framings.chunks(width).map(row => wire.bit_edges(row))
+  var mistakes = List<i32>()
+  wire.count_mistakes(framings, edit mistakes)
   for i, settings in bank {
+    expect mistakes[i] == tallies[i].bad_stops + tallies[i].timing_mistakes
     expect tallies[i].score(settings) == stretch.score(settings)
 
     var first_stray: Size? = none

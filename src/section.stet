@@ -40,16 +40,21 @@ pub fn Section.receive(edit self, stretch: Stretch) -> Readings {
 }
 
 // What the chosen receiver would make of some edges, and its mistakes at each check of the rivals.
-pub type Attempt { runner: Runner, mistakes: List<Size> }
+pub type Attempt {
+  pub readonly runner: Runner,
+  mistakes: List<Size>,
+  pub readonly is_complete: Bool,
+}
 
-pub fn Section.attempt(self, stretch: Stretch) -> Attempt {
+// It gives up two pieces after the one that took its new mistakes past `patience`.
+pub fn Section.attempt(self, stretch: Stretch, patience: Int = Int.max_value()) -> Attempt {
   var runner = @chosen, mistakes = List<Size>()
-  _ = runner.receive_while(stretch, (_, so_far) => {
+  is_complete = runner.receive_while(stretch, (piece, so_far) => {
     mistakes.push(so_far)
-    true
+    piece < 2 or mistakes[piece - 2] - @chosen.score.mistakes <= patience
   })
 
-  Attempt { runner, mistakes }
+  Attempt { runner, mistakes, is_complete }
 }
 
 // Returns the attempt's readings, and then those of the next stretch.
