@@ -39,7 +39,11 @@ pub fn Listing.clear(edit self) {
 pub fn Listing.add(edit self, reading: Reading) {
   if @is_raw and reading.kind is :word { @output.push(reading.value) }
   if not reading.is_good_word() {
-    @warn(flag(reading))
+    if @is_raw { return @warn(flag(reading)) }
+    @has_trouble = true
+    @end_row()
+    add_flag(reading, edit @output)
+    @output.push('\n')
   } else if not @is_raw {
     if @row.is_empty() { @row_start = reading.start }
     @row.push(reading.value)
@@ -170,21 +174,39 @@ pub fn Listing.end_row(edit self) {
     cells[text_column + i] = printable(value)
   }
 
-  @output.extend(position(@row_start))
+  add_position(@row_start, edit @output)
   @output.extend(cells[..text_column + @row.size])
   @output.push('\n')
   @row.clear()
 }
 
-fn position(sample: Size) -> Text { "{sample}".pad_start(position_width) }
+fn add_position(sample: Size, edit line: List<u8>) {
+  if sample >= first_wide_position { return line.extend_number(sample, 10) }
+  var column = [u8(0); 16]
+  write_position(sample, edit column)
+  line.extend(column[..position_width])
+}
+
+fn add_flag(reading: Reading, edit line: List<u8>) {
+  add_position(reading.start, edit line)
+  if reading.kind is :word {
+    line.extend([' ', ' ', hex_digit(reading.value >> 4), hex_digit(reading.value), ' ', ' ', '!'])
+  } else {
+    line.extend("  --  !")
+  }
+
+  // There's always a fault, and the last one's comma is taken off.
+  if reading.has_bad_parity { line.extend(" bad parity,") }
+  if reading.has_bad_stop { line.extend(" bad stop bit,") }
+  if reading.stray_edges > 0 { line.extend(" bad timing,") }
+  if reading.kind is :glitch { line.extend(" glitch,") }
+  if reading.kind is :cut_short { line.extend(" cut short,") }
+  _ = line.pop()
+}
 
 fn flag(reading: Reading) -> Text {
-  var faults = List<Str>()
-  if reading.has_bad_parity { faults.push("bad parity") }
-  if reading.has_bad_stop { faults.push("bad stop bit") }
-  if reading.stray_edges > 0 { faults.push("bad timing") }
-  if reading.kind is :glitch { faults.push("glitch") }
-  if reading.kind is :cut_short { faults.push("cut short") }
-  value = if reading.kind is :word { reading.value.hex(2) } else { "--" }
-  "{position(reading.start)}  {value}  ! {faults.join(", ")}"
+  var line = List<u8>()
+  line.reserve(full_row_size)
+  add_flag(reading, edit line)
+  line.into_text() else panic("it's all ASCII")
 }
