@@ -143,7 +143,13 @@ fn Cruise.hold(edit self, take latest: Readings) {
 
   @is_over = not watch.stays_quiet(latest)
   if @is_over or latest.size() == 0 { return Spares.put_readings(latest) }
-  @held.push(latest)
+  if is_short(latest) {
+    @held.push(copy latest)
+    Spares.put_readings(latest)
+  } else {
+    @held.push(latest)
+  }
+
   if @held[@pending_count..].sum(later => later.size()) >= change.quiet_readings
       and @pending is not none {
     for _ in 0..@pending_count { @list(@held.remove(0)) }
@@ -155,8 +161,11 @@ fn Cruise.hold(edit self, take latest: Readings) {
 
 fn Cruise.list(edit self, take done: Readings) {
   @listing.add_all(done)
-  Spares.put_readings(done)
+  if not is_short(done) { Spares.put_readings(done) }
 }
+
+// Hundreds of short legs may be held at once, so they're copied out of their large lists.
+fn is_short(leg: Readings) -> Bool { leg.size() < change.quiet_readings }
 
 // Moves a pass on through its steady `section`, in legs of about so many `words`. Returns the
 // offset up to which it looked, which is past any trouble that stopped it.

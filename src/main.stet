@@ -1,5 +1,6 @@
 // serial-finder: the command line, and all input and output.
 import cli
+import cores
 import io
 import ./frame { Shape, usual_shape }
 import ./job { Job }
@@ -43,6 +44,9 @@ Decode is cli.Cli {
 // In bytes. A shorter recording is over before other cores could help.
 const min_shared_size = 1 << 18
 
+// Only one core prints at a time, so many more would mostly just take memory.
+const max_cores = 8
+
 fn write_output(bytes: [u8]) {
   io.write_stdout(bytes) catch e { fail OutputLost { cause: e } }
 }
@@ -76,6 +80,7 @@ fn fetch(file: io.File, offset: Size, edit buffer: [u8]) {
 
 // Prints all that a job makes of a recording, and returns the exit code.
 fn run_job(take job: Job, name: cli.FileOrDash?) -> u8 {
+  cores.at_most(max_cores)
   var input = open(name)
   match edit input {
     :file(file) => job = run_on_file(

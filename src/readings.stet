@@ -31,6 +31,11 @@ pub fn Readings.reserve(edit self, count: Size) {
   @low_starts.reserve_exact(count)
 }
 
+pub fn Readings.shrink_to_fit(edit self) {
+  @values.shrink_to_fit()
+  @low_starts.shrink_to_fit()
+}
+
 pub fn Readings.start_of(self, index: Size) -> Size {
   (@high_bits_of(index) << 32) + Int(@low_starts[index])
 }

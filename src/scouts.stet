@@ -31,7 +31,11 @@ fn Scout.new<E>(
   each_piece(start, end, fetch, piece => {
     known = events.size
     used = pass.add(piece, edit events)
-    bytes += events[known..].sum(event => event.bytes())
+    for edit event in events[known..] {
+      if edit event is :decoded(readings) { readings.shrink_to_fit() }
+      bytes += event.bytes()
+    }
+
     if bytes > max_event_bytes or pass.edge_count > max_edges { none } else { used }
   })
 
