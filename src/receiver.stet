@@ -155,3 +155,19 @@ pub proof fn clean_edges_keep_their_place(start: Size, bit_time: BitTime, length
   claim (offset * ticks_per_sample - bit * bit_time.units).abs() <= tolerance(bit_time)
   claim (offset < span_of(length, bit_time)) == (bit < length)
 }
+
+// The fast readers go by `on_time_offsets`. An edge that it allows is one that the receiver would
+// count for the same bit of the same word, and not find stray.
+pub proof fn on_time_edges_suit_the_receiver(
+  offset: Size,
+  bit_time: BitTime,
+  length: Int,
+  bit: Int,
+) {
+  require 7 <= length <= 11, 1 <= bit < length
+  require on_time_offsets(bit, bit_time).0 <= offset < on_time_offsets(bit, bit_time).1
+
+  claim nearest_bit(offset, bit_time) == bit
+  claim (offset * ticks_per_sample - bit * bit_time.units).abs() <= tolerance(bit_time)
+  claim offset < span_of(length, bit_time)
+}
