@@ -1,5 +1,4 @@
 // Lays out what was read, for a person or for another program.
-import arrays
 import ./readings { Readings }
 import ./receiver { Reading }
 
@@ -88,8 +87,14 @@ fn Listing.add_good_words(edit self, readings: Readings, first: Size, end: Size)
 // What one column of a full row shows, and of which word. These begin at the first hex digit.
 type Cell = high_digit | low_digit | space | character
 
-const cell_kinds: [u8; 64] = arrays.filled_by(column => u8(Int(cell_at(column).0)))
-const cell_words: [u8; 64] = arrays.filled_by(column => u8(cell_at(column).1))
+const cell_kinds: [u8; 64] = by_column(column => Int(cell_at(column).0))
+const cell_words: [u8; 64] = by_column(column => cell_at(column).1)
+
+fn by_column(value_at: fn(Size) -> Int) -> [u8; 64] {
+  var values = [u8(0); 64]
+  for column in 0..64 { values[column] = u8(value_at(column)) }
+  values
+}
 
 fn cell_at(column: Size) -> (Cell, Int) {
   if column > 3 * row_length { return (:character, column - 3 * row_length - 1) }
@@ -126,8 +131,16 @@ inline fn printable(value: u8) -> u8 {
 }
 
 // Each number's digits, one in a byte, with the first in the lowest.
-const three_digits: [u32; 1000] =
-  arrays.filled_by(n => u32((n / 100) | ((n / 10 % 10) << 8) | ((n % 10) << 16)))
+const three_digits: [u32; 1000] = list_digits()
+
+fn list_digits() -> [u32; 1000] {
+  var digits = [u32(0); 1000]
+  for n in 0..1000 {
+    digits[n] = u32((n / 100) | ((n / 10 % 10) << 8) | ((n % 10) << 16))
+  }
+
+  digits
+}
 
 // Writes a position in its column, and four spaces after it.
 inline fn write_position(position: Narrow, edit row: [u8]) {
