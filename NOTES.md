@@ -21,6 +21,7 @@
 4. When the device changes speed, I get the bytes from both sides of the change.
 5. However long my recording is, it takes the same memory.
 6. No recording crashes the command or hangs it, whatever is in it.
+7. I get the same output from a file as from a pipe, on any number of cores.
 
 ## Other rules
 - A word needs an edge to start it, so one that begins at sample 0 isn't seen.
@@ -42,7 +43,9 @@
   though a word of noise that happens to be well formed isn't flagged.
 - If a recording doesn't begin with a word's length of pause, `find` may pass over up to ten edges to
   get in step, and says so.
-- `find` prints up to 8,192 edges behind its input.
+- From a pipe, `find` prints up to 8,192 edges behind its input.
+- A file is read up to the size that it had when it was opened, and parts of it may be read twice.
+  If it gets shorter meanwhile, that's bad input.
 - Bit times go from 2 to a billion samples, in thousandths. `make` takes gaps of up to a million bits.
 - `make --bad-stop` sends the stop bit one bit late, so that the next word still begins with an edge.
 - A closed output pipe ends the command quietly, with 141.
