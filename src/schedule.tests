@@ -89,3 +89,21 @@ test "scouts follow a board that keeps rebooting, and a cruise takes over when i
   pace = Pace { quiet_windows: 2, leg_words: 300, short_sections: 2, scout_bytes: 25_000 }
   expect printed(Pass.finding(), samples, true, pace) == plain.find(samples, true)
 }
+
+test "after a cruise, rivals are checked at the same edges as they would have been" {
+  set_time_limit(120s)
+
+  // 7N1 is 64 mistakes behind for just 70 words, so it matters whether a check falls among them.
+  first = 3000 + 40 * each(0..4)
+  last = first + 20 * 63
+  values = List.filled_by(12_000, i => if first <= i <= last and i % 20 == 0 {
+    u8('A')
+  } else {
+    u8(128 + i % 7)
+  })
+
+  bad_stop = List.filled_by(70, i => Size(last + 70 + 100 * i))
+  samples = record(Plan { bit_time: 6, gap: 12.0, bad_stop }, values).samples
+  pace = Pace { quiet_windows: 1, leg_words: 300 }
+  expect printed(Pass.finding(), samples, true, pace) == plain.find(samples, true)
+}
