@@ -104,6 +104,6 @@ test "after a cruise, rivals are checked at the same edges as they would have be
 
   bad_stop = List.filled_by(70, i => Size(last + 70 + 100 * i))
   samples = record(Plan { bit_time: 6, gap: 12.0, bad_stop }, values).samples
-  pace = Pace { quiet_windows: 1, leg_words: 300 }
+  pace = Pace { quiet_windows: 1, leg_words: each(130, 300, 470) }
   expect printed(Pass.finding(), samples, true, pace) == plain.find(samples, true)
 }
