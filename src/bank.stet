@@ -2,8 +2,8 @@
 import ./calibration { calibrate }
 import ./frame { Shape, max_length, shapes }
 import ./histogram
-import ./lanes { Wire }
-import ./settings { BitTime, Format, Polarity, Settings, is_within, ticks_per_sample }
+import ./lanes { Framing, Wire }
+import ./settings { BitTime, Format, Polarity, Settings, format_of, is_within, ticks_per_sample }
 import ./stretch { Score, Stretch }
 
 const shapes_by_length: List<List<Shape>> =
@@ -13,8 +13,8 @@ const shapes_by_length: List<List<Shape>> =
 pub const min_convincing_edges = 24
 const convincing_odds = 22.0
 
-// `scores` has every receiver in the bank, including the chosen one.
-pub data Fit { chosen: Score, scores: List<Score> }
+// `scores` has every receiver in the bank, including the chosen one, on the first so many edges.
+pub data Fit { chosen: Score, scores: List<Score>, edge_count: Size }
 
 // Returns none if no settings make sense of the stretch. `expected` is what to assume where the
 // signal doesn't say.
@@ -27,7 +27,34 @@ pub fn fit(stretch: Stretch, expected: Format) -> Fit? {
   best = right_way_up(stretch, scores, try best_of(stretch, scores, expected), expected)
   stricter = scores.filter(score => is_stricter_reading(stretch, score, best, expected))
   strictest = stricter.min_by(score => (score.settings.shape.data_bits, score.mistakes))
-  Fit { chosen: strictest else best, scores }
+  Fit { chosen: strictest else best, scores, edge_count: stretch.edges.size }
+}
+
+// Returns the receivers that may tie with the chosen one, given a window that begins with the
+// stretch that was fitted.
+//
+// Each length of frame finds its own speed, and one that ends just before the next word can take
+// that word's start edge for its own and drift off. So every shape and polarity is also tried at
+// the chosen speed, unless the bank has it near that speed already, and doing as well.
+pub fn Fit.contenders(self, window: Stretch) -> List<Score> {
+  bit_time = @chosen.settings.bit_time
+  framings = List.filled_by(max_length - 6, i => Framing { bit_time, length: 7 + i })
+  nearby = @scores.filter(score => is_within(score.settings.bit_time, bit_time, percent: 2))
+  var contenders = copy @scores
+  for idle in Polarity.all {
+    for i, tally in Wire(window.part(0, @edge_count), idle).tallies(framings) {
+      for shape in shapes_by_length[framings[i].length] {
+        score = tally.score(Settings { bit_time, shape, idle })
+        is_covered = nearby.any(other => {
+          format_of(other.settings) == Format { shape, idle } and other.mistakes <= score.mistakes
+        })
+
+        if score.words > 0 and not is_covered { contenders.push(score) }
+      }
+    }
+  }
+
+  contenders
 }
 
 fn add_receivers(stretch: Stretch, idle: Polarity, edit scores: List<Score>) {

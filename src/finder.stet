@@ -193,7 +193,7 @@ fn Finder.open_section(
 
   start = window.edges[0]
   @close(start, edit events)
-  @section = Section(found.chosen.settings, found.scores)
+  @section = Section(found.chosen.settings, found.contenders(window))
   @expected = format_of(found.chosen.settings)
   events.push(:opened(Opening { start, settings: found.chosen.settings, expected }))
   true

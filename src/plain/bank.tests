@@ -12,7 +12,7 @@ pub const min_convincing_edges = 24
 const convincing_odds = 22.0
 
 // `scores` has every receiver in the bank, including the chosen one.
-pub data Fit { chosen: Score, scores: List<Score> }
+pub data Fit { chosen: Score, scores: List<Score>, edge_count: Size }
 
 // Returns none if no settings make sense of the stretch. `expected` is what to assume where the
 // signal doesn't say.
@@ -27,7 +27,27 @@ pub fn fit(stretch: Stretch, expected: Format) -> Fit? {
   best = right_way_up(stretch, scores, try best_of(stretch, scores, expected), expected)
   stricter = scores.filter(score => is_stricter_reading(stretch, score, best, expected))
   strictest = stricter.min_by(score => (score.settings.shape.data_bits, score.mistakes))
-  Fit { chosen: strictest else best, scores }
+  Fit { chosen: strictest else best, scores, edge_count: stretch.edges.size }
+}
+
+// Adds each shape and polarity at the chosen speed, unless one near that speed did as well.
+pub fn Fit.contenders(self, window: Stretch) -> List<Score> {
+  bit_time = @chosen.settings.bit_time
+  var contenders = copy @scores
+  for idle in Polarity.all {
+    for shape in shapes_by_length {
+      score = window.part(0, @edge_count).score(Settings { bit_time, shape, idle })
+      is_covered = @scores.any(other => {
+        Settings { ..other.settings, bit_time } == score.settings
+          and is_within(other.settings.bit_time, bit_time, percent: 2)
+          and other.mistakes <= score.mistakes
+      })
+
+      if score.words > 0 and not is_covered { contenders.push(score) }
+    }
+  }
+
+  contenders
 }
 
 // Each length of frame works out its own bit time, since one that's too long would take the next

@@ -146,7 +146,7 @@ fn Progress.open_section(
 
   start = window.edges[0].at
   @close(start, edit events)
-  @section = Section(found)
+  @section = Section(found.chosen.settings, found.contenders(window))
   @expected = format_of(found.chosen.settings)
   events.push(:opened(start, found.chosen.settings))
   true

@@ -1,5 +1,4 @@
 // The plain version of ../section.stet, which the tuned one has to agree with.
-import ./bank { Fit }
 import ./edges { Edge }
 import ./receiver { Reading, Receiver }
 import ../settings { Settings }
@@ -20,12 +19,9 @@ fn Runner.new(settings: Settings) -> Runner {
   Runner { receiver: Receiver(settings), score: Score { settings } }
 }
 
-pub fn Section.new(fit: Fit) -> Section {
-  rivals = fit.scores.filter(score => score.settings != fit.chosen.settings)
-  Section {
-    chosen: Runner(fit.chosen.settings),
-    rivals: rivals.map(score => Runner(score.settings)),
-  }
+pub fn Section.new(chosen: Settings, bank: [Score]) -> Section {
+  rivals = bank.filter(score => score.settings != chosen)
+  Section { chosen: Runner(chosen), rivals: rivals.map(score => Runner(score.settings)) }
 }
 
 pub fn Section.settings(self) -> Settings { @chosen.score.settings }
