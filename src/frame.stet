@@ -66,6 +66,10 @@ pub data Contents { value: u8, has_bad_parity: Bool, has_bad_stop: Bool }
 
 // Ignores the start bit, and any bits after the stop bit.
 pub fn Shape.decode(self, frame: u16) -> Contents {
+  claim every at in 0..8 {
+    has_bit(result.value, at) == (at < @data_bits and has_bit(frame, at + 1))
+  }
+
   claim result.has_bad_stop
     == (bit(frame, @data_bits + if @parity is :unchecked { 1 } else { 2 }) == 0)
   claim result.has_bad_parity == match @parity {

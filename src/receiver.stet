@@ -3,6 +3,12 @@
 // Like a hardware receiver, it starts its clock at a start bit's edge and reads each bit in the
 // middle. It only does work at edges, though: each one flips all the bits that are still to be
 // read.
+part proofs/receiver
+
+import ./model {
+  SpecReading, Whole, as_spec, bit_near, edge_before, has_no_edges, is_edge, is_high_at, is_idle_at,
+  is_on_time, is_start_edge, middle, reading_at, readings_from, strays_before, word_span,
+}
 import ./settings { BitTime, Settings, ticks_per_sample }
 import ./stretch { Stretch }
 import ./transmitter
@@ -44,8 +50,17 @@ pub type Receiver {
   last_bit: Int = 0,
   stray_edges: Size = 0,
 }
+  claim @span == word_span(@settings) and @tolerance == tolerance(@settings.bit_time)
+
+// What a receiver has still to report, if it has taken the edges before a position.
+pub spec fn Receiver.to_come(self, wire: [u8], at: Int) -> [SpecReading] {
+  readings_from(wire, @settings, if @is_in_word { @start } else { at })
+}
 
 pub fn Receiver.new(settings: Settings) -> Receiver {
+  claim result.settings == settings and result.word_start() is none
+
+  proof span_ends_at_a_middle(settings.shape.length(), settings.bit_time)
   Receiver {
     settings,
     span: span_of(settings.shape.length(), settings.bit_time),
@@ -54,44 +69,110 @@ pub fn Receiver.new(settings: Settings) -> Receiver {
 }
 
 // Takes the next edges, and reports each reading once a later edge shows that it's complete.
-pub inline fn Receiver.receive(edit self, stretch: Stretch, report: fn(Reading)) {
-  bit_time = @settings.bit_time
-  idles_high = @settings.idles_high()
+pub inline fn Receiver.receive(
+  edit self,
+  stretch: Stretch,
+  report: fn(Reading),
+  wire: Whole = model.unnamed(),
+) {
+  spec applies = stretch.is_from(wire) and (old self).has_reached(wire, stretch.position(0))
+  spec due = (old self).to_come(wire, stretch.position(0))
+
+  // It reports just what the recording holds, in order, and the rest is still to come.
+  claim before pass_on(reading) {
+    not applies or (pass_on.calls.size < due.size and as_spec(reading) == due[pass_on.calls.size])
+  }
+
+  claim not applies
+    or (@has_reached(wire, stretch.end)
+      and is_rest(@to_come(wire, stretch.end), due, pass_on.calls.size))
+  claim @settings == old @settings
+
   for i, edge in stretch.edges {
-    offset = edge - @start
-    if @is_in_word and offset < @span {
-      bit = nearest_bit(offset, bit_time)
-      if bit == 0 {
-        report(Reading { start: @start, kind: :glitch })
-        @is_in_word = false
-        continue
-      }
+    invariant @settings == old @settings
+    invariant not applies
+      or (@has_reached(wire, stretch.position(i))
+        and is_rest(@to_come(wire, stretch.position(i)), due, pass_on.calls.size))
 
-      is_off_grid = (offset * ticks_per_sample - bit * bit_time.units).abs() > @tolerance
-      @stray_edges += Int(is_off_grid | (bit == @last_bit))
-      @frame ^= u16.max_value() <<% bit
-      @last_bit = bit
-    } else {
-      if @is_in_word { report(@word()) }
+    if @take_edge(edge, stretch.is_high_after(i), wire) is some(reading) {
+      pass_on(reading, report)
+    }
 
-      // After a bad stop bit, the next edge is the return to idle, which starts nothing.
-      @is_in_word = stretch.is_high_after(i) != idles_high
-      (@start, @frame, @last_bit, @stray_edges) = (edge, 0, 0, 0)
+    proof if applies {
+      waiting_changes_nothing(self, wire, edge + 1, stretch.position(i + 1))
     }
   }
 }
 
-// Reports the word in progress, given that there are no more edges before the position `end`.
-pub inline fn Receiver.finish(edit self, end: Size, report: fn(Reading)) {
-  if not @is_in_word { return }
+inline fn pass_on(reading: Reading, report: fn(Reading)) { report(reading) }
+
+spec fn is_rest(rest: [SpecReading], all: [SpecReading], done: Int) -> Bool {
+  0 <= done <= all.size and rest == all[done..]
+}
+
+// Returns the reading that this edge shows to be complete, if there is one.
+pub inline fn Receiver.take_edge(edit self, edge: Int, is_high: Bool, wire: Whole) -> Reading? {
+  spec applies =
+    is_edge(wire, edge) and is_high == is_high_at(wire, edge) and (old self).has_reached(wire, edge)
+  claim @settings == old @settings
+  claim if applies { @has_reached(wire, edge + 1) }
+  claim if applies {
+    (old self).to_come(wire, edge) == listed(result) + @to_come(wire, edge + 1)
+  }
+
+  spec before = self
+  offset = edge - @start
+  if not @is_in_word or offset >= @span {
+    proof if applies and @is_in_word { word_is_complete(self, wire, edge) }
+    proof if applies { edge_may_start_a_word(wire, @settings, edge) }
+    ended: Reading? = if @is_in_word { @word() } else { none }
+
+    // After a bad stop bit, the next edge is the return to idle, which starts nothing.
+    @is_in_word = is_high != @settings.idles_high()
+    (@start, @frame, @last_bit, @stray_edges) = (edge, 0, 0, 0)
+    proof if applies and @is_in_word { word_has_begun(self, wire) }
+    return ended
+  }
+
+  bit_time = @settings.bit_time
+  bit = nearest_bit(offset, bit_time)
+  proof if applies { timing_is_the_models(offset, bit_time) }
+  if bit == 0 {
+    proof if applies { word_is_a_glitch(self, wire, edge) }
+    @is_in_word = false
+    return Reading { start: @start, kind: :glitch }
+  }
+
+  is_off_grid = (offset * ticks_per_sample - bit * bit_time.units).abs() > @tolerance
+  @stray_edges += Int(is_off_grid | (bit == @last_bit))
+  @frame ^= u16.max_value() <<% bit
+  @last_bit = bit
+  proof if applies { edge_is_inside_the_word(before, self, wire, edge) }
+  none
+}
+
+// Returns the word in progress, given that there are no more edges before the position `end`.
+pub inline fn Receiver.finish(edit self, end: Size, wire: Whole = model.unnamed()) -> Reading? {
+  spec applies =
+    (old self).has_reached(wire, end) and (end == 8 * wire.size or (old self).is_complete_at(end))
+  claim @settings == old @settings and @word_start() is none
+  claim if applies {
+    (old self).to_come(wire, end) == listed(result) + @to_come(wire, end)
+  }
+
+  if not @is_in_word { return none }
+  proof if applies and end - @start >= @span { word_is_complete(self, wire, end) }
+  proof if applies and end - @start < @span { word_is_cut_short(self, wire) }
   @is_in_word = false
-  report(
-    if end - @start >= @span {
-      @word()
-    } else {
-      Reading { start: @start, kind: :cut_short, stray_edges: @stray_edges }
-    }
-  )
+  if end - @start >= @span {
+    @word()
+  } else {
+    Reading { start: @start, kind: :cut_short, stray_edges: @stray_edges }
+  }
+}
+
+pub spec fn listed(reading: Reading?) -> [SpecReading] {
+  if reading is some(one) { [as_spec(one)] } else { [] }
 }
 
 // Whether a word is in progress that's complete if no edge comes before the position `end`.

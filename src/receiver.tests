@@ -14,7 +14,7 @@ fn readings_of(samples: [u8], settings: Settings) -> List<Reading> {
     receiver.receive(whole.part(i, 1), reading => readings.push(reading))
   }
 
-  receiver.finish(8 * samples.size, reading => readings.push(reading))
+  if receiver.finish(8 * samples.size) is some(last) { readings.push(last) }
   readings
 }
 

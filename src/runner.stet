@@ -102,10 +102,9 @@ fn Runner.receive_singly(edit self, stretch: Stretch) {
 
 // Ends the word in progress, given that there are no more edges before the position `end`.
 pub fn Runner.finish(edit self, end: Size) {
-  @receiver.finish(end, reading => {
-    @score.add(reading)
-    if @keeps_readings { @readings.push(reading) }
-  })
+  reading = @receiver.finish(end) else return
+  @score.add(reading)
+  if @keeps_readings { @readings.push(reading) }
 }
 
 // The same, but a word that isn't yet complete stays in progress.

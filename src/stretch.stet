@@ -1,4 +1,5 @@
 // A stretch of signal that's in memory, and what a receiver makes of it.
+import ./model { has_no_edges, is_edge, is_high_at }
 import ./receiver { Reading, Receiver, nearest_bit, span_of }
 import ./settings { Settings }
 
@@ -7,6 +8,21 @@ import ./settings { Settings }
 pub data Stretch { edges: [Int], was_high: Bool, end: Size }
 
 pub fn Stretch.is_high_after(self, edge: Size) -> Bool { @was_high != (edge % 2 == 0) }
+
+// Where an edge is, with the stretch's end after the last.
+pub spec fn Stretch.position(self, edge: Int) -> Int {
+  if 0 <= edge < @edges.size { @edges[edge] } else { @end }
+}
+
+// Whether it has exactly a recording's edges, from its own first one up to its end.
+pub spec fn Stretch.is_from(self, wire: [u8]) -> Bool {
+  @end <= 8 * wire.size and every i in 0..@edges.size {
+    is_edge(wire, @edges[i])
+      and is_high_at(wire, @edges[i]) == (@was_high != (i % 2 == 0))
+      and @edges[i] < @position(i + 1)
+      and has_no_edges(wire, @edges[i] + 1, @position(i + 1))
+  }
+}
 
 pub fn Stretch.part(self, first: Size, count: Size) -> Stretch {
   last = min(first + count, @edges.size)
@@ -25,7 +41,7 @@ pub fn Stretch.index_at(self, position: Size) -> Size {
 pub inline fn Stretch.read(self, settings: Settings, report: fn(Reading)) {
   var receiver = Receiver(settings)
   receiver.receive(self, report)
-  receiver.finish(@end, report)
+  if receiver.finish(@end) is some(last) { report(last) }
 }
 
 // Passes the bit of each edge after a start edge, and its offset in samples from that one.
@@ -73,6 +89,6 @@ pub fn Stretch.score_within(self, settings: Settings, allowed: Int) -> Score? {
     if score.mistakes > allowed { return none }
   }
 
-  receiver.finish(@end, reading => score.add(reading))
+  if receiver.finish(@end) is some(last) { score.add(last) }
   if score.mistakes > allowed { none } else { score }
 }
