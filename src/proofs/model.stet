@@ -89,3 +89,84 @@ proof fn other_bits_are_ignored(shape: Shape, a: u16, b: u16) {
 
   claim shape.decode(a) == shape.decode(b)
 }
+
+// Each edge of a word, up to a position, is on time for a bit of its own.
+pub spec fn is_well_timed(wire: [u8], bit_time: BitTime, start: Int, end: Int) -> Bool {
+  opaque
+  every at in start + 1..end {
+    if is_edge(wire, at) {
+      is_on_time(bit_time, at - start) and every other in start..at {
+        if is_edge(wire, other) {
+          bit_near(bit_time, other - start) != bit_near(bit_time, at - start)
+        }
+      }
+    }
+  }
+}
+
+pub proof fn edge_before_is_the_last(wire: [u8], first: Int, at: Int) {
+  require first < at, is_edge(wire, first)
+  decreases at - first
+
+  claim first <= edge_before(wire, at) < at and is_edge(wire, edge_before(wire, at))
+
+  if not is_edge(wire, at - 1) { edge_before_is_the_last(wire, first, at - 1) }
+}
+
+proof fn good_timing_has_no_strays(wire: [u8], bit_time: BitTime, start: Int, end: Int, at: Int) {
+  require is_edge(wire, start), is_well_timed(wire, bit_time, start, end), at <= end
+  decreases max(at - start, 0)
+
+  claim strays_before(wire, bit_time, start, at) == 0
+
+  if at > start + 1 {
+    good_timing_has_no_strays(wire, bit_time, start, end, at - 1)
+    edge_before_is_the_last(wire, start, at - 1)
+    unfold is_well_timed(wire, bit_time, start, end)
+    prove not is_stray(wire, bit_time, start, at - 1)
+  }
+}
+
+pub spec fn word_with(start: Int, contents: Contents) -> SpecReading {
+  Contents { value, has_bad_parity, has_bad_stop } = contents
+  SpecReading { start, value, has_bad_parity, has_bad_stop }
+}
+
+pub proof fn well_timed_word_is_read(wire: [u8], settings: Settings, start: Int) {
+  spec end = start + word_span(settings)
+
+  require is_start_edge(wire, settings, start), end <= 8 * wire.size
+  require is_well_timed(wire, settings.bit_time, start, end)
+
+  claim readings_from(wire, settings, start)
+    == [word_with(start, contents_at(wire, settings, start))] + readings_from(wire, settings, end)
+
+  bit_time = settings.bit_time
+  middles_are_in_order(bit_time, 0, settings.shape.length() - 1)
+  bits_are_in_order(bit_time, 0, 0)
+  good_timing_has_no_strays(wire, bit_time, start, end, end)
+  prove every at in start + 1..start + middle(bit_time, 0) + 1 { not is_edge(wire, at) } by {
+    unfold is_well_timed(wire, bit_time, start, end)
+    bits_end_at_their_middles(bit_time, at - start, 0)
+    bits_are_in_order(bit_time, 0, at - start)
+    prove bit_near(bit_time, start - start) == bit_near(bit_time, at - start)
+  }
+
+  unfold reading_at(wire, settings, start)
+  unfold readings_from(wire, settings, start)
+}
+
+// A receiver that's waiting passes over the rest of a bad stop bit, and the idle time after it.
+pub proof fn only_start_edges_matter(wire: [u8], settings: Settings, first: Int, end: Int) {
+  require first <= end, every at in first..end { not is_start_edge(wire, settings, at) }
+  decreases end - first
+
+  claim readings_from(wire, settings, first) == readings_from(wire, settings, end)
+
+  if first < end {
+    only_start_edges_matter(wire, settings, first + 1, end)
+    prove not is_start_edge(wire, settings, first)
+    unfold readings_from(wire, settings, first)
+    unfold readings_from(wire, settings, first + 1)
+  }
+}
