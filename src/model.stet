@@ -27,6 +27,29 @@ pub spec fn has_no_edges(wire: [u8], first: Int, end: Int) -> Bool {
   every at in first..end { not is_edge(wire, at) }
 }
 
+pub spec fn edges_between(wire: [u8], first: Int, end: Int) -> [Int] {
+  decreases max(end - first, 0)
+
+  if end <= first { return [] }
+  edges_between(wire, first, end - 1) + if is_edge(wire, end - 1) { [end - 1] } else { [] }
+}
+
+// Where one of some edges is, with `end` after the last.
+pub spec fn position_in(edges: [Int], end: Int, index: Int) -> Int {
+  if 0 <= index < edges.size { edges[index] } else { end }
+}
+
+// Whether these are exactly the edges from the first of them up to `end`, after the level
+// `was_high`.
+pub spec fn are_its_edges(wire: [u8], edges: [Int], was_high: Bool, end: Int) -> Bool {
+  end <= 8 * wire.size and every i in 0..edges.size {
+    is_edge(wire, edges[i])
+      and is_high_at(wire, edges[i]) == (was_high != (i % 2 == 0))
+      and edges[i] < position_in(edges, end, i + 1)
+      and has_no_edges(wire, edges[i] + 1, position_in(edges, end, i + 1))
+  }
+}
+
 // Returns the last edge before a position, or 0.
 pub spec fn edge_before(wire: [u8], at: Int) -> Int {
   decreases max(at, 0)

@@ -1,5 +1,5 @@
 // A stretch of signal that's in memory, and what a receiver makes of it.
-import ./model { has_no_edges, is_edge, is_high_at }
+import ./model { are_its_edges, position_in }
 import ./receiver { Reading, Receiver, nearest_bit, span_of }
 import ./settings { Settings }
 
@@ -9,19 +9,10 @@ pub data Stretch { edges: [Int], was_high: Bool, end: Size }
 
 pub fn Stretch.is_high_after(self, edge: Size) -> Bool { @was_high != (edge % 2 == 0) }
 
-// Where an edge is, with the stretch's end after the last.
-pub spec fn Stretch.position(self, edge: Int) -> Int {
-  if 0 <= edge < @edges.size { @edges[edge] } else { @end }
-}
+pub spec fn Stretch.position(self, edge: Int) -> Int { position_in(@edges, @end, edge) }
 
-// Whether it has exactly a recording's edges, from its own first one up to its end.
 pub spec fn Stretch.is_from(self, wire: [u8]) -> Bool {
-  @end <= 8 * wire.size and every i in 0..@edges.size {
-    is_edge(wire, @edges[i])
-      and is_high_at(wire, @edges[i]) == (@was_high != (i % 2 == 0))
-      and @edges[i] < @position(i + 1)
-      and has_no_edges(wire, @edges[i] + 1, @position(i + 1))
-  }
+  are_its_edges(wire, @edges, @was_high, @end)
 }
 
 pub fn Stretch.part(self, first: Size, count: Size) -> Stretch {

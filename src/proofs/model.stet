@@ -170,3 +170,50 @@ pub proof fn only_start_edges_matter(wire: [u8], settings: Settings, first: Int,
     unfold readings_from(wire, settings, first + 1)
   }
 }
+
+pub proof fn loaded_bits_are_samples(bytes: [u8], offset: Int) {
+  require 0 <= offset, offset + 8 <= bytes.size
+
+  claim every k in 0..64 {
+    has_bit(bytes.load_le64(offset), k) == is_high_at(bytes, 8 * offset + k)
+  } by {
+    unfold is_high_at(bytes, 8 * offset + k)
+    loaded_word_has_bytes(bytes, offset)
+    bit_of_a_byte(bytes.load_le64(offset), k)
+    prove byte_of(bytes.load_le64(offset), k / 8) == bytes[offset + k / 8]
+  }
+}
+
+proof fn bit_of_a_byte(word: u64, k: Int) {
+  require 0 <= k < 64
+
+  claim has_bit(word, k) == has_bit(byte_of(word, k / 8), k % 8)
+}
+
+pub proof fn byte_has_samples(bytes: [u8], offset: Int) {
+  require 0 <= offset < bytes.size
+
+  claim every k in 0..8 {
+    has_bit(bytes[offset], k) == is_high_at(bytes, 8 * offset + k)
+  } by {
+    unfold is_high_at(bytes, 8 * offset + k)
+  }
+
+  claim (bytes[offset] >= 0x80) == is_high_at(bytes, 8 * offset + 7) by {
+    unfold is_high_at(bytes, 8 * offset + 7)
+  }
+
+  claim (bytes[offset] & 1 == 1) == is_high_at(bytes, 8 * offset) by {
+    unfold is_high_at(bytes, 8 * offset)
+  }
+}
+
+pub proof fn piece_has_its_samples(wire: [u8], piece: [u8], offset: Int, at: Int) {
+  require appears_at(wire, piece, offset), 0 <= at < 8 * piece.size
+
+  claim is_high_at(piece, at) == is_high_at(wire, 8 * offset + at)
+
+  unfold is_high_at(piece, at)
+  unfold is_high_at(wire, 8 * offset + at)
+  prove wire[offset + at / 8] == piece[at / 8]
+}
