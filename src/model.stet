@@ -140,6 +140,12 @@ pub spec fn as_spec(reading: Reading) -> SpecReading {
   SpecReading { start, kind, value, has_bad_parity, has_bad_stop, stray_edges }
 }
 
+// Words with no flags, whose starts count from `origin`.
+pub spec fn good_words(values: [u8], starts: [Int], origin: Int) -> [SpecReading] {
+  range_list(0, min(values.size, starts.size))
+    .map(i => SpecReading { start: origin + starts[i], value: values[i] })
+}
+
 // Returns what's read from a start edge.
 pub spec fn reading_at(wire: [u8], settings: Settings, start: Int) -> SpecReading {
   opaque

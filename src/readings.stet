@@ -1,4 +1,7 @@
 // A list of readings that takes five bytes for a good word.
+part proofs/readings
+
+import ./model { SpecReading, as_spec, good_words }
 import ./receiver { Reading }
 
 pub const good_word_bytes = 5
@@ -15,11 +18,26 @@ pub type Readings {
   pub readonly low_starts: List<u32> = [],
   eras: List<Era> = [],
 }
+  claim @low_starts.size == @values.size
+  claim every era in @eras { era.first < @values.size }
+  claim every i, flagged in @flagged {
+    flagged.index < @values.size and every j in 0..i { @flagged[j].index < flagged.index }
+  }
 
 pub data Flagged { index: Size, reading: Reading }
 data Era { first: Size, high_bits: Int }
 
-pub fn Readings.new() -> Readings { Readings {} }
+// The readings that it stands for. A word that isn't flagged is good.
+pub spec fn Readings.list(self) -> [SpecReading] {
+  opaque
+  range_list(0, @values.size).map(index => unpack(@values, @low_starts, @eras, @flagged, index))
+}
+
+pub fn Readings.new() -> Readings {
+  claim result.list() == []
+
+  Readings {}
+}
 
 pub fn Readings.size(self) -> Size { @values.size }
 
@@ -37,6 +55,10 @@ pub fn Readings.shrink_to_fit(edit self) {
 }
 
 pub fn Readings.start_of(self, index: Size) -> Size {
+  claim @flagged.any(flagged => flagged.index == index)
+    or @list()[index] == SpecReading { start: result, value: @values[index] }
+
+  proof flag_is_missing(@flagged, index)
   (@high_bits_of(index) << 32) + Int(@low_starts[index])
 }
 
@@ -52,7 +74,13 @@ pub fn Readings.count_before(self, position: Size) -> Size {
 }
 
 fn Readings.high_bits_of(self, index: Size) -> Int {
-  for era in reverse @eras {
+  claim result == era_of(@eras, index)
+
+  prove @eras[..@eras.size] == @eras
+  for i, era in reverse @eras {
+    invariant era_of(@eras[..i], index) == era_of(@eras, index)
+
+    prove @eras[..i + 1][..i] == @eras[..i]
     if era.first <= index { return era.high_bits }
   }
 
@@ -60,30 +88,64 @@ fn Readings.high_bits_of(self, index: Size) -> Int {
 }
 
 pub fn Readings.push(edit self, reading: Reading) {
+  claim @list() == (old self).list() + [as_spec(reading)]
+
+  // Every reading that isn't a good word is flagged, and no other.
+  claim @flagged
+    == old @flagged
+      + if reading.is_good_word() { [] } else { [Flagged { index: (old self).size(), reading }] }
+
+  spec before = self
   index = @size()
   high_bits = reading.start >> 32
   if high_bits != @high_bits_of(index) { @eras.push(Era { first: index, high_bits }) }
   if not reading.is_good_word() { @flagged.push(Flagged { index, reading }) }
   @values.push(reading.value)
   @low_starts.push(u32.wrap(reading.start))
+  proof pushed_reading_comes_back(before, self, reading)
 }
 
 // The starts count from `origin`, and have to be in order.
 pub simd fn Readings.add_good_words(edit self, values: [u8], starts: [Int], origin: Size) {
   require values.size == starts.size
+  claim @flagged == old @flagged
+  claim if every start in starts { starts[0] <= start <= starts[starts.size - 1] } {
+    @list() == (old self).list() + good_words(values, starts, origin)
+  }
 
   last = starts.last() else return
   first = @size()
-  if (origin + last) >> 32 != @high_bits_of(first) {
-    for i, start in starts { @push(Reading { start: origin + start, value: values[i] }) }
+  high_bits = @high_bits_of(first)
+  if (origin + starts[0]) >> 32 != high_bits or (origin + last) >> 32 != high_bits {
+    for i, start in starts {
+      invariant @flagged == old @flagged
+      invariant @list() == (old self).list() + good_words(values, starts, origin)[..i]
+
+      @push(Reading { start: origin + start, value: values[i] })
+    }
+
     return
   }
 
+  spec before = self
   @values.extend(values)
-  for start in starts { @low_starts.push(u32.wrap(origin) +% u32.wrap(start)) }
+  for i, start in starts {
+    invariant @low_starts.size == first + i and @low_starts[..first] == before.low_starts
+    invariant every j in 0..i {
+      @low_starts[first + j] == u32.wrap(origin) +% u32.wrap(starts[j])
+    }
+
+    @low_starts.push(u32.wrap(origin) +% u32.wrap(start))
+  }
+
+  proof if every start in starts { starts[0] <= start <= last } {
+    added_words_come_back(before, self, values, starts, origin)
+  }
 }
 
 pub fn Readings.truncate(edit self, size: Size) {
+  claim size > 0 or @list() == []
+
   @values.truncate(size)
   @low_starts.truncate(size)
   @flagged.truncate(@flagged.partition_point(flagged => flagged.index < size))
