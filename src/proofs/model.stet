@@ -217,3 +217,41 @@ pub proof fn piece_has_its_samples(wire: [u8], piece: [u8], offset: Int, at: Int
   unfold is_high_at(wire, 8 * offset + at)
   prove wire[offset + at / 8] == piece[at / 8]
 }
+
+// The word at `start` has no flags, and the next thing that's read is at the start edge `next`.
+pub spec fn is_good_word(wire: [u8], settings: Settings, start: Int, next: Int) -> Bool {
+  opaque
+  start < next
+    and is_start_edge(wire, settings, next)
+    and readings_from(wire, settings, start)
+      == [SpecReading { start, value: contents_at(wire, settings, start).value }]
+        + readings_from(wire, settings, next)
+}
+
+pub proof fn word_is_good(wire: [u8], settings: Settings, start: Int, next: Int) {
+  spec end = start + word_span(settings)
+
+  require is_start_edge(wire, settings, start), is_well_timed(wire, settings.bit_time, start, end)
+  require not contents_at(wire, settings, start).has_bad_parity,
+    not contents_at(wire, settings, start).has_bad_stop
+  require end <= next, has_no_edges(wire, end, next), is_start_edge(wire, settings, next)
+
+  claim is_good_word(wire, settings, start, next)
+
+  middles_are_in_order(settings.bit_time, 0, settings.shape.length() - 1)
+  well_timed_word_is_read(wire, settings, start)
+  only_start_edges_matter(wire, settings, end, next)
+  unfold is_good_word(wire, settings, start, next)
+}
+
+pub proof fn stop_bit_is_read_at_its_middle(wire: [u8], settings: Settings, start: Int) {
+  claim contents_at(wire, settings, start).has_bad_stop
+    == not is_idle_at(wire, settings, start + word_span(settings) - 1)
+
+  length = settings.shape.length()
+  stop_bit_is_the_last(settings.shape, frame_at(wire, settings, start, length))
+}
+
+pub proof fn stop_bit_is_the_last(shape: Shape, bits: u16) {
+  claim shape.decode(bits).has_bad_stop == not has_bit(bits, shape.length() - 1)
+}

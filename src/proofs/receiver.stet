@@ -128,7 +128,7 @@ proof fn edge_is_inside_the_word(before: Receiver, after: Receiver, wire: [u8], 
   }
 }
 
-proof fn flipping(bits: u16, first: Int) {
+pub proof fn flipping(bits: u16, first: Int) {
   require 0 <= first < 16
 
   claim every bit in 0..16 {
@@ -177,4 +177,19 @@ proof fn word_is_cut_short(receiver: Receiver, wire: [u8]) {
   unfold readings_from(wire, settings, start)
   unfold readings_from(wire, settings, end)
   unfold readings_from(wire, settings, 8 * wire.size)
+}
+
+pub proof fn on_time_offsets_are_the_models(offset: Int, bit_time: BitTime, bit: Int) {
+  require 1 <= bit <= 10
+  require on_time_offsets(bit, bit_time).0 <= offset < on_time_offsets(bit, bit_time).1
+
+  claim 0 < offset <= middle(bit_time, bit)
+    and bit_near(bit_time, offset) == bit
+    and is_on_time(bit_time, offset)
+
+  prove 0 < offset < 1 << 40
+
+  on_time_edges_suit_the_receiver(offset, bit_time, 11, bit)
+  timing_is_the_models(offset, bit_time)
+  model.bits_end_at_their_middles(bit_time, offset, bit)
 }
