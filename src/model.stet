@@ -23,6 +23,11 @@ pub spec fn is_edge(wire: [u8], at: Int) -> Bool {
   0 < at < 8 * wire.size and is_high_at(wire, at) != is_high_at(wire, at - 1)
 }
 
+// Whether a piece is the recording's bytes from the sample `origin` on.
+pub spec fn is_piece_of(wire: [u8], piece: [u8], origin: Int) -> Bool {
+  origin % 8 == 0 and appears_at(wire, piece, origin / 8)
+}
+
 pub spec fn has_no_edges(wire: [u8], first: Int, end: Int) -> Bool {
   every at in first..end { not is_edge(wire, at) }
 }

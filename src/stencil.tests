@@ -1,4 +1,5 @@
 import ./bench { narrowed, plan_for, prose, record }
+import ./frame { Shape }
 import ./make { Plan }
 import ./settings { Polarity, Samples }
 

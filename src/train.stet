@@ -131,5 +131,5 @@ inline fn samples_at(window: Window, at: u64) -> u64 {
 
 // Counts the idle samples after the first `skipped`.
 inline fn Stencil.idle_run(self, samples: u64, skipped: Rotation) -> u64 {
-  u64(((samples ^ steady(@idles_high)) >> skipped).trailing_zeros())
+  u64(((samples ^ steady(@settings.idles_high())) >> skipped).trailing_zeros())
 }
