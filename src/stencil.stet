@@ -2,7 +2,7 @@
 //
 // Masks say where a good word may have edges, and which samples are its bits. At the first word
 // that doesn't fit them, this stops and leaves the rest to the receiver.
-part train, proofs/stencil
+part train, proofs/stencil, proofs/train
 
 import ./edges { next_edge, steady }
 import ./grid { Batch, batch_size }
@@ -40,6 +40,7 @@ pub type Stencil {
     and are_parts_for(@settings, @has_values, @parts, @settings.shape.length())
   claim @parts.size > 0 and @parts[@parts.size - 1].offset + @last_part_span == @span
   claim every part in @parts { part.offset < @span }
+  claim if @period is some(period) { suits_a_train(@span, period) }
 
 // Some of a word's samples, from an offset on. Bit i of a mask is for an edge i + 1 samples later.
 type Part {
@@ -153,11 +154,15 @@ pub fn Stencil.read_good_words(
   wire: Whole = model.unnamed(),
 ) -> Size {
   require most > 0, most % group_size == 0
+  claim @settings == old @settings and @has_values == old @has_values
+  claim if is_piece_of(wire, piece, origin) and is_start_edge(wire, @settings, origin + start) {
+    @has_read(wire, batch, origin, start, result) and result <= max(start, 8 * piece.size - 1)
+  }
 
   if @period is some(period) {
     room = min(@room_for_train(piece, start, period), most)
     if room > 0 {
-      after_train = @read_train(piece, start, period, room, edit batch)
+      after_train = @read_train(piece, start, period, room, edit batch, origin, wire)
       if batch.count < room { @period = none }
       if batch.count == most { @period = @average_period(after_train - start, most) }
       return after_train

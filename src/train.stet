@@ -11,7 +11,8 @@ const fraction_bits = 16
 // A group of words is picked from one window, which needs room for a machine word past their end.
 const group_size = 8
 const window_bytes = 128
-const max_period = 116 << fraction_bits
+const max_span = 116
+const max_period = max_span << fraction_bits
 
 // The most samples that are searched for a start edge.
 const max_lead: u64 = 15
@@ -21,7 +22,9 @@ type Window = [u64; window_bytes / 8]
 
 // Returns none if the words are too long or too far apart for a train.
 fn Stencil.average_period(self, samples: Size, words: Size) -> Period? {
-  if samples > words * (@span + 32) { return none }
+  claim if result is some(period) { suits_a_train(@span, period) }
+
+  if @span > max_span or samples > words * (@span + 32) { return none }
   Period.of((samples << fraction_bits) / words)
 }
 
@@ -35,6 +38,8 @@ fn keeps_to(period: Period, starts: [Int]) -> Bool {
 
 // How many words from `start` on, in whole groups, have their windows inside the piece.
 fn Stencil.room_for_train(self, piece: [u8], start: Size, period: Period) -> Size {
+  claim result % group_size == 0
+
   room = 8 * (piece.size - window_bytes) - start
   if room < 0 or start < @half_bit { return 0 }
   ((min(room, 1 << 20) << fraction_bits) / (group_size * period) + 1) * group_size
@@ -48,54 +53,138 @@ simd fn Stencil.read_train(
   period: Period,
   most: Size,
   edit batch: Batch,
+  origin: Size = 0,
+  wire: Whole = model.unnamed(),
 ) -> Size {
   require 0 < most <= batch_size
+  proved require most % group_size == 0 and suits_a_train(@span, period)
+  spec applies = is_piece_of(wire, piece, origin)
+  claim if applies and is_start_edge(wire, @settings, origin + start) {
+    @has_read(wire, batch, origin, start, result) and result <= max(start, 8 * piece.size - 1)
+  }
 
   var steps = [u64(0); group_size], followers = [0; batch_size]
   for k in 0..group_size { steps[k] = u64(k * period) }
   var count = most
-  for first in 0..most by row_size {
+  spec base = start - @half_bit
+  for i in 0..most.ceil_div(row_size) {
+    invariant count == most
+    invariant every j in 0..min(i * row_size, most) {
+      is_near(batch.starts[j], predicted(base, period, j))
+    }
+
+    invariant if applies {
+      every j in 0..min(i * row_size, most) {
+        @is_sure_of(wire, origin + batch.starts[j], batch.values[j])
+          and @may_follow(wire, origin, batch.starts[j], followers[j], 8 * piece.size)
+      }
+    }
+
+    first = i * row_size
     var origins = [0; row_size / group_size]
     var starts = [u64(0); row_size]
     var samples = [u64(0); row_size]
 
     // The search for each start edge begins in the middle of the stop bit before it.
     for group in 0..row_size / group_size {
+      invariant every lane in 0..group * group_size {
+        starts[lane] <= last_start
+          and (first + lane >= most
+            or is_near(lane_start(origins, starts, lane), predicted(base, period, first + lane)))
+      }
+
       distance = min(first + group * group_size, most - group_size) * period
       middle = start - @half_bit + (distance >> fraction_bits)
       origins[group] = middle >> 3
       phase = u64(((middle & 7) << fraction_bits) + (distance & ((1 << fraction_bits) - 1)))
       window = window_at(piece, origins[group])
       for k in 0..group_size {
+        invariant every lane in 0..group * group_size + k {
+          starts[lane] <= last_start
+            and (first + lane >= most
+              or is_near(lane_start(origins, starts, lane), predicted(base, period, first + lane)))
+        }
+
         at = ((phase + steps[k]) >> fraction_bits) & 1023
+        proof search_begins_where_predicted(
+          base,
+          period,
+          min(first + group * group_size, most - group_size),
+          k,
+          at,
+        )
         starts[group * group_size + k] = at + min(@idle_run(samples_at(window, at), 0), max_lead)
       }
     }
 
-    var row = Row {}
-    for part in @parts {
-      for group in 0..row_size / group_size {
-        window = window_at(piece, origins[group])
-        for k in 0..group_size {
-          samples[group * group_size + k] =
-            samples_at(window, starts[group * group_size + k] + u64(part.offset))
+    row = @read_row(piece, origins, starts, edit samples, origin, wire)
+    for group in 0..row_size / group_size {
+      invariant every j in 0..min(first + group * group_size, most) {
+        is_near(batch.starts[j], predicted(base, period, j))
+      }
+
+      invariant every lane in 0..group * group_size {
+        first + lane < batch_size
+          and batch.starts[first + lane] == lane_start(origins, starts, lane)
+      }
+
+      invariant if applies {
+        every j in 0..min(first + group * group_size, most) {
+          (j >= first or @is_sure_of(wire, origin + batch.starts[j], batch.values[j]))
+            and @may_follow(wire, origin, batch.starts[j], followers[j], 8 * piece.size)
         }
       }
 
-      row.add(part, samples)
-    }
-
-    for group in 0..row_size / group_size {
       for k in 0..group_size {
+        invariant every j in 0..min(first + group * group_size + k, most) {
+          is_near(batch.starts[j], predicted(base, period, j))
+        }
+
+        invariant every lane in 0..group * group_size + k {
+          first + lane < batch_size
+            and batch.starts[first + lane] == lane_start(origins, starts, lane)
+        }
+
+        invariant if applies {
+          every j in 0..min(first + group * group_size + k, most) {
+            (j >= first or @is_sure_of(wire, origin + batch.starts[j], batch.values[j]))
+              and @may_follow(wire, origin, batch.starts[j], followers[j], 8 * piece.size)
+          }
+        }
+
         lane = group * group_size + k
         word_start = 8 * origins[group] + Int(starts[lane])
         batch.starts[first + lane] = word_start
         followers[first + lane] =
           word_start + @span + Int(@idle_run(samples[lane], @last_part_span))
+        proof if applies {
+          follower_is_next(wire, self, origin, word_start, samples[lane], 8 * piece.size)
+        }
       }
     }
 
     bad = @decode(row, edit batch.values[first..first + row_size])
+    proof if applies {
+      prove every j in first..first + min(row_size, bad.trailing_zeros()) {
+        @is_sure_of(wire, origin + batch.starts[j], batch.values[j])
+      } by {
+        prove batch.starts[first + (j - first)] == lane_start(origins, starts, j - first)
+        prove @passes(
+          row.faults[j - first],
+          row.frames[j - first],
+          batch.values[first..first + row_size][j - first],
+        )
+        passing_lane_is_sure(
+          wire,
+          self,
+          origin + batch.starts[j],
+          row.faults[j - first],
+          row.frames[j - first],
+          batch.values[j],
+        )
+      }
+    }
+
     if bad != 0 {
       count = min(first + bad.trailing_zeros(), most)
       break
@@ -103,7 +192,10 @@ simd fn Stencil.read_train(
   }
 
   if batch.starts[0] != start { count = 0 }
+  spec checked = count
   for i in 1..count {
+    invariant count == checked and every j in 1..i { batch.starts[j] == followers[j - 1] }
+
     if batch.starts[i] != followers[i - 1] {
       count = i
       break
@@ -111,12 +203,152 @@ simd fn Stencil.read_train(
   }
 
   // A run of 64 only means that no edge was seen. Words a period apart never have such a gap.
+  prove every j in 0..count - 1 {
+    followers[j] == batch.starts[j + 1] and followers[j] - batch.starts[j] != @span + 64
+  } by {
+    predictions_are_a_period_apart(base, period, j)
+  }
+
   if count > 0 and followers[count - 1] - batch.starts[count - 1] == @span + 64 { count -= 1 }
   batch.count = count
-  if count == 0 { start } else { followers[count - 1] }
+  next = if count == 0 { start } else { followers[count - 1] }
+  proof if applies and is_start_edge(wire, @settings, origin + start) {
+    sure_words_are_good(wire, self, batch, origin, next, count)
+  }
+
+  next
+}
+
+// Puts a word in each lane, given where its group's window is and where it starts in that. It
+// leaves each word's last part in `samples`.
+inline fn Stencil.read_row(
+  self,
+  piece: [u8],
+  origins: [Int; row_size / group_size],
+  starts: [u64; row_size],
+  edit samples: [u64; row_size],
+  origin: Size,
+  wire: Whole,
+) -> Row {
+  proved require @span <= max_span and every start in starts { start <= last_start }
+  spec applies = is_piece_of(wire, piece, origin)
+  claim if applies {
+    every lane in 0..row_size {
+      has_taken(
+        wire,
+        self,
+        origin + lane_start(origins, starts, lane),
+        @parts.size,
+        result.faults[lane],
+        result.frames[lane],
+      )
+        and is_picked(
+          wire,
+          origin,
+          lane_start(origins, starts, lane) + @parts[@parts.size - 1].offset,
+          samples[lane],
+          8 * piece.size,
+        )
+    }
+  }
+
+  var row = Row {}
+  prove every lane in 0..row_size {
+    has_taken(wire, self, origin + lane_start(origins, starts, lane), 0, 0, 0)
+  } by {
+    nothing_is_taken(wire, self, origin + lane_start(origins, starts, lane))
+  }
+
+  for done, part in @parts {
+    invariant if applies {
+      every lane in 0..row_size {
+        has_taken(
+          wire,
+          self,
+          origin + lane_start(origins, starts, lane),
+          done,
+          row.faults[lane],
+          row.frames[lane],
+        )
+          and (done == 0
+            or is_picked(
+              wire,
+              origin,
+              lane_start(origins, starts, lane) + @parts[done - 1].offset,
+              samples[lane],
+              8 * piece.size,
+            ))
+      }
+    }
+
+    for group in 0..row_size / group_size {
+      invariant if applies {
+        every lane in 0..group * group_size {
+          is_picked(
+            wire,
+            origin,
+            lane_start(origins, starts, lane) + part.offset,
+            samples[lane],
+            8 * piece.size,
+          )
+        }
+      }
+
+      window = window_at(piece, origins[group])
+      for k in 0..group_size {
+        invariant if applies {
+          every lane in 0..group * group_size + k {
+            is_picked(
+              wire,
+              origin,
+              lane_start(origins, starts, lane) + part.offset,
+              samples[lane],
+              8 * piece.size,
+            )
+          }
+        }
+
+        at = starts[group * group_size + k] + u64(part.offset)
+        samples[group * group_size + k] = samples_at(window, at)
+        proof if applies {
+          window_has_samples(wire, piece, origin, origins[group], window, at)
+        }
+      }
+    }
+
+    spec before = row
+    row.add(part, samples)
+    proof if applies {
+      prove every lane in 0..row_size {
+        has_taken(
+          wire,
+          self,
+          origin + lane_start(origins, starts, lane),
+          done + 1,
+          row.faults[lane],
+          row.frames[lane],
+        )
+      } by {
+        fewer_samples(wire, origin + lane_start(origins, starts, lane) + part.offset, samples[lane])
+        part_is_taken(
+          wire,
+          self,
+          origin + lane_start(origins, starts, lane),
+          done,
+          before.faults[lane],
+          before.frames[lane],
+          samples[lane],
+        )
+      }
+    }
+  }
+
+  row
 }
 
 inline fn window_at(piece: [u8], offset: Int) -> Window {
+  claim is_window_at(piece, offset, result)
+
   bytes = piece[offset..offset + window_bytes]
   var window = [u64(0); window_bytes / 8]
   for k in 0..window_bytes / 8 { window[k] = bytes.load_le64(8 * k) }
