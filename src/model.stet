@@ -140,6 +140,10 @@ pub spec data SpecReading {
   stray_edges: Int = 0,
 }
 
+pub spec fn SpecReading.mistakes(self) -> Int {
+  Int(@has_bad_parity) + Int(@has_bad_stop) + @stray_edges + Int(@kind is :glitch)
+}
+
 pub spec fn as_spec(reading: Reading) -> SpecReading {
   Reading { start, kind, value, has_bad_parity, has_bad_stop, stray_edges } = reading
   SpecReading { start, kind, value, has_bad_parity, has_bad_stop, stray_edges }

@@ -1,5 +1,5 @@
 // A stretch of signal that's in memory, and what a receiver makes of it.
-import ./model { are_its_edges, position_in }
+import ./model { Whole, are_its_edges, position_in }
 import ./receiver { Reading, Receiver, nearest_bit, span_of }
 import ./settings { Settings }
 
@@ -15,7 +15,11 @@ pub spec fn Stretch.is_from(self, wire: [u8]) -> Bool {
   are_its_edges(wire, @edges, @was_high, @end)
 }
 
-pub fn Stretch.part(self, first: Size, count: Size) -> Stretch {
+pub fn Stretch.part(self, first: Size, count: Size, wire: Whole = model.unnamed()) -> Stretch {
+  claim result.position(0) == @position(first) and result.end == @position(first + count)
+  claim if @is_from(wire) { result.is_from(wire) }
+
+  proof if @is_from(wire) { model.edges_are_in_order(wire, @edges, @was_high, @end, 0) }
   last = min(first + count, @edges.size)
   Stretch {
     edges: @edges[first..last],

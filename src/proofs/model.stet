@@ -255,3 +255,12 @@ pub proof fn stop_bit_is_read_at_its_middle(wire: [u8], settings: Settings, star
 pub proof fn stop_bit_is_the_last(shape: Shape, bits: u16) {
   claim shape.decode(bits).has_bad_stop == not has_bit(bits, shape.length() - 1)
 }
+
+pub proof fn edges_are_in_order(wire: [u8], edges: [Int], was_high: Bool, end: Int, first: Int) {
+  require are_its_edges(wire, edges, was_high, end), 0 <= first <= edges.size
+  decreases edges.size - first
+
+  claim every i in first..edges.size { edges[i] < end }
+
+  if first < edges.size { edges_are_in_order(wire, edges, was_high, end, first + 1) }
+}

@@ -193,3 +193,11 @@ pub proof fn on_time_offsets_are_the_models(offset: Int, bit_time: BitTime, bit:
   timing_is_the_models(offset, bit_time)
   model.bits_end_at_their_middles(bit_time, offset, bit)
 }
+
+pub proof fn word_in_progress_is_next(receiver: Receiver, wire: [u8], at: Int) {
+  require receiver.has_reached(wire, at)
+
+  claim if receiver.word_start() is some(start) { is_start_edge(wire, receiver.settings, start) }
+
+  unfold is_following(receiver, wire, at)
+}
