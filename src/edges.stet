@@ -81,6 +81,10 @@ pub simd fn Scanner.scan(
   }
 
   claim if applies { @is_on(wire) }
+  claim if applies {
+    before.position(0) <= @stretch().position(0)
+      and has_no_edges(wire, before.position(0), @stretch().position(0))
+  }
 
   if piece.is_empty() { return 0 }
   if @sample_count == 0 { @is_high = piece[0] & 1 == 1 }

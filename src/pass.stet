@@ -1,6 +1,7 @@
 // One pass over a recording, from its samples to the events that are to be reported.
 import ./edges { Scanner }
 import ./finder { Event, Finder }
+import ./model { SpecReading, Whole, readings_from }
 import ./section { Section }
 import ./settings { Format, Settings }
 
@@ -16,7 +17,42 @@ pub type Pass {
 type Task = finding(Finder) | decoding(Section)
 
 pub fn Pass.finding() -> Pass { Pass { task: :finding(Finder()) } }
-pub fn Pass.decoding(settings: Settings) -> Pass { Pass { task: :decoding(Section(settings, [])) } }
+
+pub fn Pass.decoding(settings: Settings) -> Pass {
+  claim every wire: List<u8> {
+    result.is_decoding(wire) and result.to_come(wire) == readings_from(wire, settings, 0)
+  }
+
+  claim result.offset() == 0
+
+  Pass { task: :decoding(Section(settings, [])) }
+}
+
+// Whether it has known settings, and has dealt with a recording up to its offset.
+pub spec fn Pass.is_decoding(self, wire: [u8]) -> Bool {
+  @scanner.is_on(wire)
+    and @scanner.stretch().edges.is_empty()
+    and @task is :decoding(section)
+    and section.has_reached(wire, 8 * @offset())
+}
+
+// The readings that such a pass has still to report.
+pub spec fn Pass.to_come(self, wire: [u8]) -> [SpecReading] {
+  if @task is :decoding(section) { section.to_come(wire, 8 * @offset()) } else { [] }
+}
+
+// Whether one event was added, whose readings are those that are due apart from the `rest`.
+spec fn reports(
+  events: [Event],
+  earlier: [Event],
+  due: [SpecReading],
+  rest: [SpecReading],
+) -> Bool {
+  events.size == earlier.size + 1
+    and events[..earlier.size] == earlier
+    and events[earlier.size] is :decoded(readings)
+    and readings.list() + rest == due
+}
 
 // Begins finding at some byte of a recording, with no knowledge of what came before.
 pub fn Pass.scouting(offset: Size, expected: Format) -> Pass {
@@ -33,14 +69,29 @@ pub fn Pass.is_finding(self) -> Bool { @task is :finding(_) }
 pub fn Pass.offset(self) -> Size { @scanner.stretch().end / 8 }
 
 // Takes some of the next bytes, and returns how many.
-pub fn Pass.add(edit self, piece: [u8], edit events: List<Event>) -> Size {
-  size =
-    @scanner.scan(piece, enough: if @is_finding() { finder.window_size + 1 } else { edges_at_once })
+pub fn Pass.add(
+  edit self,
+  piece: [u8],
+  edit events: List<Event>,
+  wire: Whole = model.unnamed(),
+) -> Size {
+  spec applies = (old self).is_decoding(wire) and appears_at(wire, piece, (old self).offset())
+  claim @offset() == (old self).offset() + result and (result > 0 or piece.is_empty())
+
+  // With known settings, it reports just what the model reads, however the recording is cut up.
+  claim if applies {
+    @is_decoding(wire) and reports(events, old events, (old self).to_come(wire), @to_come(wire))
+  }
+
+  spec first = 8 * @offset()
+  enough = if @is_finding() { finder.window_size + 1 } else { edges_at_once }
+  size = @scanner.scan(piece, enough, wire)
   stretch = @scanner.stretch()
   used = match edit @task {
     :finding(search) => search.add(stretch, edit events)
     :decoding(section) => {
-      events.push(:decoded(section.receive(stretch)))
+      proof if applies { section.waits(wire, first, stretch.position(0)) }
+      events.push(:decoded(section.receive(stretch, wire)))
       stretch.edges.size
     }
   }
@@ -50,10 +101,14 @@ pub fn Pass.add(edit self, piece: [u8], edit events: List<Event>) -> Size {
   size
 }
 
-pub fn Pass.finish(edit self, edit events: List<Event>) {
+pub fn Pass.finish(edit self, edit events: List<Event>, wire: Whole = model.unnamed()) {
+  claim if (old self).is_decoding(wire) and (old self).offset() == wire.size {
+    reports(events, old events, (old self).to_come(wire), [])
+  }
+
   match edit @task {
     :finding(search) => search.finish(@scanner.stretch(), edit events)
-    :decoding(section) => events.push(:decoded(section.close(@scanner.stretch().end).0))
+    :decoding(section) => events.push(:decoded(section.close(@scanner.stretch().end, wire).0))
   }
 }
 

@@ -56,11 +56,29 @@ pub spec fn Runner.follows(self, before: Runner, wire: [u8], from: Int, to: Int)
     or (@has_reached(wire, to) and @outcome(wire, to) == before.outcome(wire, from))
 }
 
+pub spec fn Runner.is_new(self) -> Bool {
+  @receiver.word_start() is none
+    and @readings.list() == []
+    and @score.words == 0
+    and @score.mistakes == 0
+}
+
 pub fn Runner.new(settings: Settings, keeps_readings: Bool) -> Runner {
+  claim result.is_new()
+    and result.score.settings == settings
+    and result.keeps_readings == keeps_readings
+
   Runner { receiver: Receiver(settings), score: Score { settings }, keeps_readings }
 }
 
-pub fn Runner.take_readings(edit self) -> Readings { replace(edit @readings, Readings()) }
+pub fn Runner.take_readings(edit self) -> Readings {
+  claim result == old @readings and @readings.list() == []
+  claim self == (old self).emptied()
+
+  replace(edit @readings, Readings())
+}
+
+pub spec fn Runner.emptied(self) -> Runner { Runner { ..self, readings: Readings() } }
 
 // Gives it an empty list, which may have room already.
 pub fn Runner.read_into(edit self, take empty: Readings) { @readings = empty }

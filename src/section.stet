@@ -4,6 +4,7 @@
 // listed as equally good have been tried on the whole section, and not just on its beginning.
 import ./grid { piece_size }
 import ./lanes { Wire, framing_of }
+import ./model { SpecReading, Whole }
 import ./readings { Readings }
 import ./runner { Runner }
 import ./settings { Settings }
@@ -24,6 +25,16 @@ pub type Section {
 // `ties` has the other settings that made no more mistakes than the chosen ones.
 pub data Summary { end: Size, chosen: Score, ties: List<Score> }
 
+// Whether the chosen receiver has taken just the edges before a position.
+pub spec fn Section.has_reached(self, wire: [u8], at: Int) -> Bool {
+  @chosen.keeps_readings and @chosen.has_reached(wire, at)
+}
+
+// The readings that it has still to return.
+pub spec fn Section.to_come(self, wire: [u8], at: Int) -> [SpecReading] {
+  @chosen.outcome(wire, at).readings
+}
+
 // The bank may include the chosen settings.
 pub fn Section.new(chosen: Settings, bank: [Score]) -> Section {
   Section {
@@ -35,8 +46,14 @@ pub fn Section.new(chosen: Settings, bank: [Score]) -> Section {
 pub fn Section.settings(self) -> Settings { @chosen.score.settings }
 
 // Returns what the chosen receiver read.
-pub fn Section.receive(edit self, stretch: Stretch) -> Readings {
-  @accept(@attempt(stretch), stretch)
+pub fn Section.receive(edit self, stretch: Stretch, wire: Whole = model.unnamed()) -> Readings {
+  claim if stretch.is_from(wire) and (old self).has_reached(wire, stretch.position(0)) {
+    @has_reached(wire, stretch.end)
+      and result.list() + @to_come(wire, stretch.end)
+        == (old self).to_come(wire, stretch.position(0))
+  }
+
+  @accept(@attempt(stretch, wire: wire), stretch)
 }
 
 // What the chosen receiver would make of some edges, and its mistakes at each check of the rivals.
@@ -47,12 +64,22 @@ pub type Attempt {
 }
 
 // It gives up two pieces after the one that took its new mistakes past `patience`.
-pub fn Section.attempt(self, stretch: Stretch, patience: Int = Int.max_value()) -> Attempt {
+pub fn Section.attempt(
+  self,
+  stretch: Stretch,
+  patience: Int = Int.max_value(),
+  wire: Whole = model.unnamed(),
+) -> Attempt {
+  claim result.is_complete or patience < Int.max_value()
+  claim if stretch.is_from(wire) and result.is_complete {
+    result.runner.follows(@chosen, wire, stretch.position(0), stretch.end)
+  }
+
   var runner = @chosen, mistakes = List<Size>()
   is_complete = runner.receive_while(stretch, (piece, so_far) => {
     mistakes.push(so_far)
     piece < 2 or mistakes[piece - 2] - @chosen.score.mistakes <= patience
-  })
+  }, wire)
 
   Attempt { runner, mistakes, is_complete }
 }
@@ -67,6 +94,8 @@ pub fn Attempt.preview(self, next: Stretch) -> Readings {
 
 // Moves on past the stretch that was attempted, and returns what the chosen receiver read.
 pub fn Section.accept(edit self, take attempt: Attempt, stretch: Stretch) -> Readings {
+  claim result == attempt.runner.readings and @chosen == attempt.runner.emptied()
+
   for settings in without_hopeless(replace(edit @entrants, []), stretch, attempt) {
     @rivals.push(Runner(settings, keeps_readings: false))
   }
@@ -151,8 +180,12 @@ pub fn Section.join(edit self, later: Section) -> Bool {
 }
 
 // Returns the last reading, if there's one in progress, and the summary.
-pub fn Section.close(edit self, end: Size) -> (Readings, Summary) {
-  @chosen.finish(end)
+pub fn Section.close(edit self, end: Size, wire: Whole = model.unnamed()) -> (Readings, Summary) {
+  claim if end == 8 * wire.size and (old self).has_reached(wire, end) {
+    result.0.list() == (old self).to_come(wire, end)
+  }
+
+  @chosen.finish(end, wire)
   for edit rival in @rivals { rival.finish(end) }
   ties = ties_with(@chosen.score, @rivals.map(rival => rival.score))
   (@chosen.take_readings(), Summary { end, chosen: @chosen.score, ties })
@@ -166,4 +199,14 @@ fn ties_with(chosen: Score, rivals: [Score]) -> List<Score> {
   claim every tie in result { tie.mistakes <= chosen.mistakes and rivals.has(tie) }
 
   rivals.filter(rival => rival.mistakes <= chosen.mistakes)
+}
+
+pub proof fn Section.waits(self, wire: [u8], first: Int, end: Int) {
+  require 0 <= first <= end <= 8 * wire.size,
+    model.has_no_edges(wire, first, end),
+    @has_reached(wire, first)
+
+  claim @has_reached(wire, end) and @to_come(wire, end) == @to_come(wire, first)
+
+  @chosen.waits(wire, first, end)
 }

@@ -100,3 +100,13 @@ proof fn search_finds_the_next_edge(
   prove at <= edge and has_no_edges(wire, origin + at, origin + edge)
   receiver.waiting_changes_nothing(waiting, wire, origin + at, origin + edge)
 }
+
+pub proof fn Runner.waits(self, wire: [u8], first: Int, end: Int) {
+  require 0 <= first <= end <= 8 * wire.size, has_no_edges(wire, first, end)
+
+  claim @follows(self, wire, first, end)
+
+  if @has_reached(wire, first) {
+    receiver.waiting_changes_nothing(@receiver, wire, first, end)
+  }
+}
