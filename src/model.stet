@@ -141,7 +141,7 @@ pub spec data SpecReading {
 }
 
 pub spec fn SpecReading.mistakes(self) -> Int {
-  Int(@has_bad_parity) + Int(@has_bad_stop) + @stray_edges + Int(@kind is :glitch)
+  Int(@has_bad_parity) + Int(@has_bad_stop) + max(@stray_edges, 0) + Int(@kind is :glitch)
 }
 
 pub spec fn as_spec(reading: Reading) -> SpecReading {

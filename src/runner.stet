@@ -116,6 +116,7 @@ pub fn Runner.receive_while(
       edit batch,
       wire,
     )
+    proof mistakes_only_add_up(@receiver.to_come(wire, stretch.position((i + 1) * grid.piece_size)))
     if not goes_on(i, @score.mistakes) { return false }
   }
 

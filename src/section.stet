@@ -53,7 +53,7 @@ pub fn Section.receive(edit self, stretch: Stretch, wire: Whole = model.unnamed(
         == (old self).to_come(wire, stretch.position(0))
   }
 
-  @accept(@attempt(stretch, wire: wire), stretch)
+  @accept(@attempt(stretch, wire: wire), stretch, wire)
 }
 
 // What the chosen receiver would make of some edges, and its mistakes at each check of the rivals.
@@ -93,24 +93,66 @@ pub fn Attempt.preview(self, next: Stretch) -> Readings {
 }
 
 // Moves on past the stretch that was attempted, and returns what the chosen receiver read.
-pub fn Section.accept(edit self, take attempt: Attempt, stretch: Stretch) -> Readings {
+pub fn Section.accept(
+  edit self,
+  take attempt: Attempt,
+  stretch: Stretch,
+  wire: Whole = model.unnamed(),
+) -> Readings {
   claim result == attempt.runner.readings and @chosen == attempt.runner.emptied()
 
+  // A rival goes on, with its count right, unless it truly falls 64 mistakes behind.
+  claim every rival in old @rivals {
+    if stays_close(rival, attempt.mistakes, stretch, wire) {
+      any kept in @rivals { kept.follows(rival, wire, stretch.position(0), stretch.end) }
+    }
+  }
+
   for settings in without_hopeless(replace(edit @entrants, []), stretch, attempt) {
+    invariant (old @rivals).is_prefix_of(@rivals)
+
     @rivals.push(Runner(settings, keeps_readings: false))
   }
 
+  spec before = @rivals
   var running = List<Runner>()
-  for edit rival in @rivals {
-    keeps_up = rival.receive_while(
-      stretch,
-      (check, mistakes) => mistakes < attempt.mistakes[check] + retiring_margin,
-    )
-    if keeps_up { running.push(rival) }
+  for i, edit rival in @rivals {
+    invariant every j in i..before.size { @rivals[j] == before[j] }
+    invariant every j in 0..i {
+      if stays_close(before[j], attempt.mistakes, stretch, wire) {
+        any kept in running {
+          kept.follows(before[j], wire, stretch.position(0), stretch.end)
+        }
+      }
+    }
+
+    if keeps_up(edit rival, attempt.mistakes, stretch, wire) { running.push(rival) }
   }
 
   (@chosen, @rivals) = (take attempt.runner, running)
   @chosen.take_readings()
+}
+
+// Runs a rival over a stretch, and stops at the first check that retires it.
+fn keeps_up(edit rival: Runner, chosen_mistakes: [Size], stretch: Stretch, wire: Whole) -> Bool {
+  claim if stays_close(old rival, chosen_mistakes, stretch, wire) {
+    result and rival.follows(old rival, wire, stretch.position(0), stretch.end)
+  }
+
+  rival.receive_while(
+    stretch,
+    (check, mistakes) => mistakes < chosen_mistakes[check] + retiring_margin,
+    wire,
+  )
+}
+
+// Even by the end of the recording, the model counts under 64 more mistakes than at any check.
+spec fn stays_close(rival: Runner, chosen_mistakes: [Size], stretch: Stretch, wire: [u8]) -> Bool {
+  stretch.is_from(wire)
+    and rival.has_reached(wire, stretch.position(0))
+    and every so_far in chosen_mistakes {
+      rival.outcome(wire, stretch.position(0)).mistakes < so_far + 64
+    }
 }
 
 // Nearly all of a bank is retired at one of the first checks, and lanes find those far faster than
@@ -185,8 +227,38 @@ pub fn Section.close(edit self, end: Size, wire: Whole = model.unnamed()) -> (Re
     result.0.list() == (old self).to_come(wire, end)
   }
 
+  // Each rival is listed if the model counts no more mistakes for it than for the chosen settings.
+  claim every rival in old @rivals {
+    if end == 8 * wire.size
+        and (old self).has_reached(wire, end)
+        and rival.has_reached(wire, end)
+        and rival.outcome(wire, end).mistakes <= (old @chosen).outcome(wire, end).mistakes {
+      any tie in result.1.ties {
+        tie.settings == rival.score.settings and tie.mistakes == rival.outcome(wire, end).mistakes
+      }
+    }
+  }
+
+  // That goes by their own counts where a section ends before the recording does.
+  claim every rival in @rivals {
+    result.1.ties.has(rival.score) or rival.score.mistakes > result.1.chosen.mistakes
+  }
+
+  claim every tie in result.1.ties { tie.mistakes <= result.1.chosen.mistakes }
+  claim @rivals.size == (old @rivals).size and result.1.chosen == @chosen.score
+
   @chosen.finish(end, wire)
-  for edit rival in @rivals { rival.finish(end) }
+  for i, edit rival in @rivals {
+    invariant every j in i..@rivals.size { @rivals[j] == (old @rivals)[j] }
+    invariant every j in 0..i {
+      if end == 8 * wire.size and (old @rivals)[j].has_reached(wire, end) {
+        @rivals[j].has((old @rivals)[j].outcome(wire, end))
+      }
+    }
+
+    rival.finish(end, wire)
+  }
+
   ties = ties_with(@chosen.score, @rivals.map(rival => rival.score))
   (@chosen.take_readings(), Summary { end, chosen: @chosen.score, ties })
 }

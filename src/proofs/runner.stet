@@ -110,3 +110,7 @@ pub proof fn Runner.waits(self, wire: [u8], first: Int, end: Int) {
     receiver.waiting_changes_nothing(@receiver, wire, first, end)
   }
 }
+
+proof fn mistakes_only_add_up(readings: [SpecReading]) {
+  claim readings.sum(reading => reading.mistakes()) >= 0
+}
