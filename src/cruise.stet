@@ -29,6 +29,10 @@ const legs_per_round = 512
 // A section that has received every edge before the byte `offset`, where the level is `is_high`.
 type Place { section: Section, offset: Size, is_high: Bool, edge_count: Size = 0 }
 
+spec fn Place.is_same_as(self, other: Place) -> Bool {
+  @offset == other.offset and @is_high == other.is_high and @section.has_each_in_step(other.section)
+}
+
 // The scores at its end count only the leg's own words.
 type Leg { start: Place, end: Place, readings: Readings }
 
@@ -82,6 +86,8 @@ fn Leg.new<E>(
   words: Size,
   fetch: fn(Size, edit [u8]) fails E,
 ) -> Leg {
+  claim if succeeds { result.start == start }
+
   var place = Place { ..start, edge_count: 0 }, room = Spares.take_readings()
   room.reserve(words + words / 8)
   place.section.read_into(room)
@@ -126,6 +132,9 @@ type Cruise {
 type Halt { cruise: Cruise }
 
 fn Cruise.join(edit self, take leg: Leg, words: Size) {
+  // No core's guess is used unless it turned out to be right.
+  proved require leg.start.is_same_as(@ahead)
+
   size = leg.end.offset - leg.start.offset
   @leg_size =
     (size * words * readings.good_word_bytes / max(leg.readings.bytes(), 1)).clamp(1, max_leg_size)
@@ -245,6 +254,7 @@ fn run_round<E: Copy>(
     (edit state, take result) => {
       (end, leg) = take result
       is_in_step = leg.start.offset == state.ahead.offset
+        and leg.start.is_high == state.ahead.is_high
         and leg.start.section.is_in_step_with(state.ahead.section)
       state.join(if is_in_step { leg } else { Leg(state.ahead, end, words, fetch) }, words)
       print(edit state.listing)

@@ -178,9 +178,20 @@ pub spec fn listed(reading: Reading?) -> [SpecReading] {
 // Whether a word is in progress that's complete if no edge comes before the position `end`.
 pub fn Receiver.is_complete_at(self, end: Size) -> Bool { @is_in_word and end - @start >= @span }
 
-// Whether two receivers with the same settings would make the same of whatever comes next.
+// Whether two receivers would make the same of whatever comes next.
 pub fn Receiver.is_in_step_with(self, other: Receiver) -> Bool {
-  if @is_in_word { self == other } else { not other.is_in_word }
+  claim if result {
+    every wire: List<u8> {
+      every at: Size {
+        @has_reached(wire, at) == other.has_reached(wire, at)
+          and @to_come(wire, at) == other.to_come(wire, at)
+      }
+    }
+  }
+
+  claim result or self != other
+
+  if @is_in_word { self == other } else { not other.is_in_word and @settings == other.settings }
 }
 
 // Returns where the word in progress starts, if there is one.

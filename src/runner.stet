@@ -342,9 +342,40 @@ pub fn Runner.is_in_step_with(self, other: Runner) -> Bool {
 // Takes over from a runner that restarted its score where this one is.
 pub fn Runner.join(edit self, later: Runner) {
   require later.score.settings == @score.settings
+  claim @has_joined(old self, later)
 
   @receiver = later.receiver
   @score.words += later.score.words
   @score.mistakes += later.score.mistakes
   @score.timing_mistakes += later.score.timing_mistakes
+}
+
+pub spec fn Runner.has_joined(self, before: Runner, later: Runner) -> Bool {
+  @receiver == later.receiver
+    and @score.words == before.score.words + later.score.words
+    and @score.mistakes == before.score.mistakes + later.score.mistakes
+}
+
+// Rule 7. If a core's guess was in step with the real runner, then joining its leg leaves the real
+// one with the state, the counts and the readings that it would have got by itself.
+pub proof fn leg_in_step_is_exact(
+  real: Runner,
+  guess: Runner,
+  later: Runner,
+  joined: Runner,
+  wire: List<u8>,
+  from: Size,
+  to: Size,
+) {
+  require real.has_reached(wire, from), guess.is_in_step_with(real)
+  require later.follows(restarted(guess), wire, from, to), joined.has_joined(real, later)
+
+  spec alone = real.outcome(wire, from)
+  claim joined.has_reached(wire, to)
+  claim joined.outcome(wire, to).words == alone.words
+    and joined.outcome(wire, to).mistakes == alone.mistakes
+  claim if real.keeps_readings and guess.keeps_readings {
+    real.readings.list() + later.readings.list() + joined.receiver.to_come(wire, to)
+      == alone.readings
+  }
 }

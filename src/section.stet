@@ -199,8 +199,10 @@ pub fn Section.read_into(edit self, take empty: Readings) { @chosen.read_into(em
 pub fn Section.take_readings(edit self) -> Readings { @chosen.take_readings() }
 pub fn Section.reading_bytes(self) -> Size { @chosen.readings.bytes() }
 
-// The other section has to have the same receivers, as in `join`.
 pub fn Section.is_in_step_with(self, other: Section) -> Bool {
+  claim result == @has_each_in_step(other)
+
+  if @rivals.size != other.rivals.size { return false }
   for i, rival in @rivals {
     if not rival.is_in_step_with(other.rivals[i]) { return false }
   }
@@ -208,9 +210,25 @@ pub fn Section.is_in_step_with(self, other: Section) -> Bool {
   @chosen.is_in_step_with(other.chosen)
 }
 
+pub spec fn Section.has_each_in_step(self, other: Section) -> Bool {
+  @chosen.is_in_step_with(other.chosen)
+    and @rivals.size == other.rivals.size
+    and every i, rival in @rivals { rival.is_in_step_with(other.rivals[i]) }
+}
+
 // Takes over from a copy that restarted its scores here, and went on by `each_runner`. If one of
 // the checks on the way could have retired a rival, this does nothing and returns false.
 pub fn Section.join(edit self, later: Section) -> Bool {
+  claim result or self == old self
+  claim if result {
+    @chosen.has_joined(old @chosen, later.chosen)
+      and @rivals.size == (old @rivals).size
+      and every i, rival in @rivals {
+        rival.has_joined((old @rivals)[i], later.rivals[i])
+          and rival.score.mistakes < old @chosen.score.mistakes + 64
+      }
+  }
+
   for i, rival in @rivals {
     mistakes = rival.score.mistakes + later.rivals[i].score.mistakes
     if mistakes >= @chosen.score.mistakes + retiring_margin { return false }

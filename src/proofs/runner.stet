@@ -114,3 +114,10 @@ pub proof fn Runner.waits(self, wire: [u8], first: Int, end: Int) {
 proof fn mistakes_only_add_up(readings: [SpecReading]) {
   claim readings.sum(reading => reading.mistakes()) >= 0
 }
+
+// This is how a leg begins.
+fn restarted(take runner: Runner) -> Runner {
+  runner.restart_score()
+  runner.read_into(Readings())
+  runner
+}
