@@ -193,10 +193,39 @@ fn Finder.open_section(
 
   start = window.edges[0]
   @close(start, edit events)
-  @section = Section(found.chosen.settings, found.contenders(window))
-  @expected = format_of(found.chosen.settings)
+
+  // Scouts rely on this keeping nothing of the past.
+  self = Finder {
+    expected: format_of(found.chosen.settings),
+    section: Section(found.chosen.settings, found.contenders(window)),
+    is_unsettled: false,
+  }
+
   events.push(:opened(Opening { start, settings: found.chosen.settings, expected }))
   true
+}
+
+// Rule 7. Two finders that report the same opening in a full window are then the same in every way,
+// whatever each had seen before. So a scout's work from there on is the real pass's.
+pub proof fn same_opening_leaves_the_same_finder(
+  a: Finder,
+  b: Finder,
+  window: Stretch,
+  a_expects: Format,
+  b_expects: Format,
+) {
+  require window.edges.size == window_size
+
+  claim if after_opening(a, window, a_expects) returns some((real, real_event))
+      and after_opening(b, window, b_expects) returns some((scout, scout_event)) {
+    real_event is :opened(_) and (real_event != scout_event or real == scout)
+  }
+}
+
+// Returns the finder and its last event, if it opens a section. It's only for that proof.
+fn after_opening(take finder: Finder, window: Stretch, expected: Format) -> (Finder, Event)? {
+  var events = List<Event>()
+  if finder.open_section(window, expected, edit events) { (finder, try events.pop()) } else { none }
 }
 
 fn is_much_the_same(a: Settings, b: Settings) -> Bool {

@@ -45,6 +45,30 @@ fn Scout.new<E>(
 // A fold only stops early by failing, so this carries the job out of it.
 type Halt { job: Job }
 
+// The indexes of one opening among the real pass's events, and among a scout's.
+data Meeting { real: Size, scouted: Size }
+
+// Finds the first of the real pass's openings that the scout made too.
+fn find_meeting(real: [Event], scouted: [Event]) -> Meeting? {
+  claim if result is some(meeting) {
+    real[meeting.real] is :opened(ours)
+      and scouted[meeting.scouted] is :opened(theirs)
+      and ours == theirs
+  }
+
+  claim every event in real[..result?.real else real.size] {
+    event is not :opened(_) or not scouted.has(event)
+  }
+
+  for i, event in real {
+    if event is :opened(_) and scouted.find(event) is some(same) {
+      return Meeting { real: i, scouted: same }
+    }
+  }
+
+  none
+}
+
 // Moves the job on to where the scout stopped, and returns whether the scout was of any use.
 fn follow<E>(
   edit job: Job,
@@ -52,21 +76,21 @@ fn follow<E>(
   fetch: fn(Size, edit [u8]) fails E,
   print: fn(edit Listing) fails E,
 ) -> Bool {
-  var meeting: Size? = none, events = List<Event>()
+  // A scout's work is used if the real pass met it, and not otherwise.
+  claim if succeeds { result == (find_meeting returned some(_)) }
+
+  var meeting: Meeting? = none, events = List<Event>()
   each_piece(job.pass.offset(), scout.pass.offset(), fetch, piece => {
     used = job.pass.add(piece, edit events)
-    for i, event in events {
-      if event is :opened(_) { meeting = scout.events.find(event) }
-      if meeting is not none { return none }
-      job.list(events[i..i + 1])
-    }
-
+    meeting = find_meeting(events, scout.events)
+    job.list(events[..meeting?.real else events.size])
+    if meeting is not none { return none }
     events.clear()
     print(edit job.listing)
     used
   })
 
-  first = meeting else return false
+  first = meeting?.scouted else return false
   for some_events in scout.events[first..].chunks(8) {
     job.list(some_events)
     print(edit job.listing)
