@@ -1,4 +1,5 @@
 // Lays out what was read, for a person or for another program.
+import ./model { as_spec }
 import ./readings { Readings }
 import ./receiver { Reading }
 
@@ -36,6 +37,8 @@ pub fn Listing.clear(edit self) {
 }
 
 pub fn Listing.add(edit self, reading: Reading) {
+  claim @has_trouble == (old @has_trouble or not reading.is_good_word())
+
   if @is_raw and reading.kind is :word { @output.push(reading.value) }
   if not reading.is_good_word() {
     if @is_raw { return @warn(flag(reading)) }
@@ -51,8 +54,21 @@ pub fn Listing.add(edit self, reading: Reading) {
 }
 
 pub fn Listing.add_all(edit self, readings: Readings) {
+  // Each reading that has anything wrong with it gets a line, and makes the exit code 1.
+  claim every reading in readings.list() {
+    if not reading.is_good_word() {
+      @has_trouble and any add_flag(shown) returned _ { as_spec(shown) == reading }
+    }
+  }
+
+  proof readings.bad_readings_are_flagged()
   var first = 0
-  for flagged in readings.flagged {
+  for i, flagged in readings.flagged {
+    invariant every earlier in readings.flagged[..i] {
+      earlier.reading.is_good_word()
+        or (@has_trouble and any add_flag(shown) returned _ { shown == earlier.reading })
+    }
+
     @add_good_words(readings, first, flagged.index)
     @add(flagged.reading)
     first = flagged.index + 1

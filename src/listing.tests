@@ -65,3 +65,23 @@ test "many readings at once are laid out as they would be one at a time" (seed: 
   expect together.output == singly.output and together.remarks == singly.remarks
   expect together.has_trouble == singly.has_trouble
 }
+
+test "each row and flag has its true position, however far apart the words are" (seed: Int) {
+  var rng = random.new(seed), readings = Readings(), expected = List<Text>(), in_row = 0
+  var start = rng.below(Int(10).pow(rng.below(15)))
+  longest_step = [100, 1 << 26, 1 << 28, 1 << 33][rng.below(4)]
+  for value in rng.bytes(200) {
+    has_bad_stop = rng.below(80) == 0
+    readings.push(Reading { start, value, has_bad_stop })
+    if has_bad_stop or in_row == 0 { expected.push("{"{start}".pad_start(12)}  {value.hex(2)}") }
+    in_row = if has_bad_stop { 0 } else { (in_row + 1) % 16 }
+    start += 1 + rng.below(longest_step)
+  }
+
+  var listing = Listing(is_raw: false)
+  listing.add_all(readings)
+  listing.end_row()
+  lines = lines_of(listing)
+  expect lines.size == expected.size
+  for i, line in lines { expect line.starts_with(expected[i]) }
+}

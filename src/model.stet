@@ -144,6 +144,8 @@ pub spec fn SpecReading.mistakes(self) -> Int {
   Int(@has_bad_parity) + Int(@has_bad_stop) + max(@stray_edges, 0) + Int(@kind is :glitch)
 }
 
+pub spec fn SpecReading.is_good_word(self) -> Bool { @kind is :word and @mistakes() == 0 }
+
 pub spec fn as_spec(reading: Reading) -> SpecReading {
   Reading { start, kind, value, has_bad_parity, has_bad_stop, stray_edges } = reading
   SpecReading { start, kind, value, has_bad_parity, has_bad_stop, stray_edges }

@@ -103,3 +103,17 @@ proof fn added_words_come_back(
   unfold after.list()
   unfold before.list()
 }
+
+pub proof fn Readings.bad_readings_are_flagged(self) {
+  claim every reading in @list() {
+    reading.is_good_word() or any flagged in @flagged { as_spec(flagged.reading) == reading }
+  }
+
+  prove every index in 0..@values.size {
+    if flag_of(@flagged, index) is some(reading) {
+      any flagged in @flagged { flagged.reading == reading }
+    }
+  }
+
+  unfold @list()
+}
