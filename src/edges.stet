@@ -88,7 +88,6 @@ pub simd fn Scanner.scan(
 
   if piece.is_empty() { return 0 }
   if @sample_count == 0 { @is_high = piece[0] & 1 == 1 }
-  proof if applies { piece_ends_with_its_level(wire, piece, before.end / 8, 0) }
 
   var offset: Size = 0, changed = [u64(0); page_size / 8], busy_words = [0; page_size / 8 + overrun]
   while offset + block_size <= piece.size {
@@ -114,7 +113,6 @@ pub simd fn Scanner.scan(
         size / 8,
       )
       edges_join(wire, before.end, @sample_count, @sample_count + 8 * size)
-      piece_ends_with_its_level(wire, piece, before.end / 8, offset + size - 1)
     }
 
     @is_sparse = 32 * (@count - known) < size
@@ -178,14 +176,8 @@ inline fn find_changes(block: [u8], before: u64, edit changed: [u64]) -> u64 {
   }
 
   var busy: u64 = 0
-  proof zero_has_no_bits()
   each_row(block, before, (row, samples, previous) => {
-    invariant every k in 0..8 * row { changed[k] == changes_at(block, before, k) }
     invariant every k in 0..64 { has_bit(busy, k) == (k < 8 * row and changed[k] != 0) }
-
-    prove every k in 0..8 {
-      changes(samples[k], previous[k]) == changes_at(block, before, 8 * row + k)
-    }
 
     var row_busy: u8 = 0, row_changed = [u64(0); 8]
     for k in 0..8 { row_changed[k] = changes(samples[k], previous[k]) }
@@ -196,7 +188,6 @@ inline fn find_changes(block: [u8], before: u64, edit changed: [u64]) -> u64 {
       row_busy |= if row_changed[k] != 0 { u8(1) << k } else { 0 }
     }
 
-    proof adding_a_row(busy, row_busy, row)
     busy |= u64(row_busy) << (8 * row)
   })
 
@@ -291,8 +282,6 @@ inline fn put_block<n>(
       and edges[..total] == (old edges)[..count] + edges_of_changes(changed, first_sample, done)
 
     k = left.trailing_zeros()
-    proof unfold set_bits(left, 0)
-    prove (done + [k])[..done.size] == done
     spec done = done + [k]
     total = put_edges<n>(changed[k], first_sample + 64 * k, edit edges, total)
     left &= left - 1

@@ -75,11 +75,7 @@ pub fn Grid.new(settings: Settings) -> Grid {
   span = span_of(length, settings.bit_time)
   proof receiver.span_ends_at_a_middle(length, settings.bit_time)
   shift = max(u64(span).bit_width() - cell_bits, 0)
-  proof last_cell_is_past_the_span(span, shift)
   var marks = [one_edge; last_cell + 1]
-  prove every cell in 0..=last_cell { is_sound(settings, shift, cell, one_edge) } by {
-    unfold is_sound(settings, shift, cell, one_edge)
-  }
 
   for bit in 1..length {
     invariant every cell in 0..=last_cell { is_sound(settings, shift, cell, marks[cell]) }
@@ -87,8 +83,6 @@ pub fn Grid.new(settings: Settings) -> Grid {
     (first, end) = on_time_offsets(bit, settings.bit_time)
     first_cell = (first + (1 << shift) - 1) >> shift
     for cell in first_cell..(end >> shift) {
-      invariant every other in 0..=last_cell { is_sound(settings, shift, other, marks[other]) }
-
       proof if 0 <= cell <= last_cell { marking_is_sound(settings, shift, bit, cell, marks[cell]) }
       marks[cell] |= u32(1) << bit
     }
@@ -121,7 +115,6 @@ pub simd fn Grid.read_good_words(
 
   // Each pass takes a return to idle and the edge after it, which may start the next word.
   var count = 0, start = edges[0], sum: u32 = 0
-  proof if applies { no_edges_sum_to_nothing(wire, @settings, start) }
   for i in 0..(edges.size - 1) / 2 {
     invariant 0 <= count <= i and (if count == 0 { start } else { batch.starts[0] }) == edges[0]
     invariant if applies {
@@ -188,10 +181,6 @@ inline fn Grid.decode(self, count: Size, edit batch: Batch) -> Int {
   }
 
   for row in 0..count.ceil_div(16) {
-    invariant every i in 0..min(16 * row, batch_size) {
-      passes(@settings, batch.sums[i], batch.values[i])
-    }
-
     var bad: u16 = 0
     for k in 0..16 {
       invariant every i in 0..min(16 * row + k, batch_size) {
@@ -202,12 +191,10 @@ inline fn Grid.decode(self, count: Size, edit batch: Batch) -> Int {
       flips = u16.wrap(sum)
       contents = @settings.shape.decode(frame_of(flips))
       is_stray = u16(flips.count_ones()) != u16(sum >> 16)
-      proof marking_a_lane(bad, k, is_stray | contents.has_bad_parity)
       bad |= if is_stray | contents.has_bad_parity { u16(1) << k } else { 0 }
       batch.values[16 * row + k] = contents.value
     }
 
-    proof lanes_before_the_first_mark(bad)
     if bad != 0 { return 16 * row + bad.trailing_zeros() }
   }
 

@@ -58,7 +58,6 @@ pub fn Readings.start_of(self, index: Size) -> Size {
   claim @flagged.any(flagged => flagged.index == index)
     or @list()[index] == SpecReading { start: result, value: @values[index] }
 
-  proof flag_is_missing(@flagged, index)
   (@high_bits_of(index) << 32) + Int(@low_starts[index])
 }
 
@@ -76,11 +75,7 @@ pub fn Readings.count_before(self, position: Size) -> Size {
 fn Readings.high_bits_of(self, index: Size) -> Int {
   claim result == era_of(@eras, index)
 
-  prove @eras[..@eras.size] == @eras
-  for i, era in reverse @eras {
-    invariant era_of(@eras[..i], index) == era_of(@eras, index)
-
-    prove @eras[..i + 1][..i] == @eras[..i]
+  for era in reverse @eras {
     if era.first <= index { return era.high_bits }
   }
 
@@ -118,7 +113,6 @@ pub simd fn Readings.add_good_words(edit self, values: [u8], starts: [Int], orig
   high_bits = @high_bits_of(first)
   if (origin + starts[0]) >> 32 != high_bits or (origin + last) >> 32 != high_bits {
     for i, start in starts {
-      invariant @flagged == old @flagged
       invariant @list() == (old self).list() + good_words(values, starts, origin)[..i]
 
       @push(Reading { start: origin + start, value: values[i] })

@@ -60,7 +60,6 @@ pub spec fn Receiver.to_come(self, wire: [u8], at: Int) -> [SpecReading] {
 pub fn Receiver.new(settings: Settings) -> Receiver {
   claim result.settings == settings and result.word_start() is none
 
-  proof span_ends_at_a_middle(settings.shape.length(), settings.bit_time)
   Receiver {
     settings,
     span: span_of(settings.shape.length(), settings.bit_time),
@@ -89,7 +88,6 @@ pub inline fn Receiver.receive(
   claim @settings == old @settings
 
   for i, edge in stretch.edges {
-    invariant @settings == old @settings
     invariant not applies
       or (@has_reached(wire, stretch.position(i))
         and is_rest(@to_come(wire, stretch.position(i)), due, pass_on.calls.size))
@@ -130,13 +128,11 @@ pub inline fn Receiver.take_edge(edit self, edge: Int, is_high: Bool, wire: Whol
     // After a bad stop bit, the next edge is the return to idle, which starts nothing.
     @is_in_word = is_high != @settings.idles_high()
     (@start, @frame, @last_bit, @stray_edges) = (edge, 0, 0, 0)
-    proof if applies and @is_in_word { word_has_begun(self, wire) }
     return ended
   }
 
   bit_time = @settings.bit_time
   bit = nearest_bit(offset, bit_time)
-  proof if applies { timing_is_the_models(offset, bit_time) }
   if bit == 0 {
     proof if applies { word_is_a_glitch(self, wire, edge) }
     @is_in_word = false

@@ -58,7 +58,6 @@ pub proof fn every_word_is_read_as_sent(wire: [u8], settings: Settings, words: [
   }
 
   rest_is_read_as_sent(wire, settings, words, 0)
-  if words.size > 0 { bit_keeps_its_place(settings, words[0], 0) }
   model.only_start_edges_matter(wire, settings, 0, start_of(wire, settings, words, 0))
 }
 
@@ -79,7 +78,6 @@ pub proof fn clean_recording_gives_its_bytes(
   claim every i in 0..bytes.size {
     readings[i] == SpecReading { start: first_sample(settings, words[i], 0), value: bytes[i] }
   } by {
-    every_word_is_read_as_sent(wire, settings, words)
     frame.decoding_undoes_encoding(settings.shape, bytes[i])
   }
 
@@ -94,12 +92,4 @@ pub proof fn the_letter_a_is_such_a_recording() {
   spec settings = Settings { bit_time: 8, shape: frame.usual_shape, idle: :high }
   spec word = Sent { time: 8000, frame: 0b1_01000001_0 }
   claim is_recording_of(wire, settings, [word])
-
-  prove every bit in 0..11 { first_sample(settings, word, bit) == 8 + 8 * bit } by {
-    unfold first_sample(settings, word, bit)
-  }
-
-  prove every at in 0..96 { is_idle_at(wire, settings, at) == (wire[at / 8] == 0xff) } by {
-    unfold model.is_high_at(wire, at)
-  }
 }

@@ -105,7 +105,6 @@ pub fn Runner.receive_while(
   timing = Grid(@score.settings)
   var batch = Batch {}
   for i in 0..stretch.edges.size.ceil_div(grid.piece_size) {
-    invariant @score.settings == timing.settings
     invariant if stretch.is_from(wire) {
       @follows(old self, wire, stretch.position(0), stretch.position(i * grid.piece_size))
     }
@@ -131,7 +130,6 @@ fn Runner.receive_piece(edit self, piece: Stretch, timing: Grid, edit batch: Bat
   claim if applies { @follows(old self, wire, piece.position(0), piece.end) }
 
   for first, edge in piece.edges {
-    invariant @score.settings == timing.settings
     invariant if applies {
       @follows(old self, wire, piece.position(0), piece.position(first))
     }
@@ -193,14 +191,7 @@ pub fn Runner.receive_samples(
     spec at = edge + 1
     if @receiver.word_start() != origin + edge { continue }
 
-    // What follows a bad word is wasted, so the batches after one begin small.
-    spec started = @receiver
-    proof if applies {
-      receiver.word_in_progress_is_next(started, wire, origin + at)
-    }
-
     loop {
-      invariant @receiver == started
       invariant if applies {
         edge <= from < 8 * piece.size
           and is_start_edge(wire, @score.settings, origin + from)
@@ -271,7 +262,6 @@ fn Runner.receive_singly(edit self, stretch: Stretch, wire: Whole) {
   claim if applies { @follows(old self, wire, stretch.position(0), stretch.end) }
 
   for i, edge in stretch.edges {
-    invariant @score.settings == old @score.settings
     invariant if applies {
       @follows(old self, wire, stretch.position(0), stretch.position(i))
     }

@@ -109,15 +109,12 @@ pub fn Section.accept(
   }
 
   for settings in without_hopeless(replace(edit @entrants, []), stretch, attempt) {
-    invariant (old @rivals).is_prefix_of(@rivals)
-
     @rivals.push(Runner(settings, keeps_readings: false))
   }
 
   spec before = @rivals
   var running = List<Runner>()
   for i, edit rival in @rivals {
-    invariant every j in i..before.size { @rivals[j] == before[j] }
     invariant every j in 0..i {
       if stays_close(before[j], attempt.mistakes, stretch, wire) {
         any kept in running {
@@ -267,7 +264,6 @@ pub fn Section.close(edit self, end: Size, wire: Whole = model.unnamed()) -> (Re
 
   @chosen.finish(end, wire)
   for i, edit rival in @rivals {
-    invariant every j in i..@rivals.size { @rivals[j] == (old @rivals)[j] }
     invariant every j in 0..i {
       if end == 8 * wire.size and (old @rivals)[j].has_reached(wire, end) {
         @rivals[j].has((old @rivals)[j].outcome(wire, end))

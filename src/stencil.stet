@@ -67,19 +67,15 @@ pub fn stencil_for(settings: Settings, needs_values: Bool) -> Stencil? {
   if not (fastest <= bit_time <= slowest) { return none }
 
   var parts = List<Part>(), part = Part { offset: 0 }, middle = 0
-  proof no_bits_need_no_parts(settings, needs_values)
   for bit in 0..shape.length() {
     invariant middle == middle_before(bit_time, bit) and ends_at(part, middle)
-    invariant every earlier in parts { earlier.offset <= middle }
     invariant are_parts_for(settings, needs_values, parts + [part], bit)
 
-    proof bit_has_room(bit_time, bit)
     previous = replace(edit middle, span_of(bit + 1, bit_time) - 1)
 
     // The last part leaves room for a train to see the next start edge, after two stop bits.
     is_last = bit == shape.length() - 1
     if middle + (if is_last { 8 } else { 0 }) > part.offset + part_samples {
-      proof new_part_is_harmless(settings, needs_values, parts + [part], bit, previous)
       parts.push(replace(edit part, Part { offset: previous }))
     }
 
@@ -112,13 +108,11 @@ fn Part.add_bit(edit self, settings: Settings, needs_values: Bool, bit: Int, mid
   }
 
   proof bit_has_room(settings.bit_time, bit)
-  proof ones_by_bit(middle - @offset)
   @covered = ones(middle - @offset)
   if bit == 0 { return }
 
   (first, end) = on_time_offsets(bit, settings.bit_time)
   proof marking_a_range(@on_time, first - 1 - @offset, min(end, middle) - 1 - @offset)
-  proof set_bit_if(@earliest, first - 1 - @offset, true)
   @on_time |= ones(min(end, middle) - 1 - @offset) & ~ones(first - 1 - @offset)
   @earliest |= u64(1) << (first - 1 - @offset)
   if needs_values or settings.shape.has_parity() or bit == settings.shape.length() - 1 {
@@ -201,19 +195,9 @@ simd fn Stencil.read_scattered(
   spec found = batch.starts
   var loaded = [u64(0); row_size]
   for i in 0..count.ceil_div(row_size) {
-    invariant batch.count == count and batch.starts == found
-    invariant if applies {
-      every j in 0..min(i * row_size, count) {
-        @is_sure_of(wire, origin + found[j], batch.values[j])
-      }
-    }
-
     first = i * row_size
     spec lanes = min(row_size, count - first)
     var row = Row {}
-    prove every k in 0..lanes { has_taken(wire, self, origin + found[first + k], 0, 0, 0) } by {
-      nothing_is_taken(wire, self, origin + found[first + k])
-    }
 
     for done, part in @parts {
       invariant if applies {
@@ -258,19 +242,6 @@ simd fn Stencil.read_scattered(
       prove every j in first..first + min(lanes, bad.trailing_zeros()) {
         @is_sure_of(wire, origin + found[j], batch.values[j])
       } by {
-        prove has_taken(
-          wire,
-          self,
-          origin + found[first + (j - first)],
-          @parts.size,
-          row.faults[j - first],
-          row.frames[j - first],
-        )
-        prove @passes(
-          row.faults[j - first],
-          row.frames[j - first],
-          batch.values[first..first + row_size][j - first],
-        )
         passing_lane_is_sure(
           wire,
           self,
@@ -313,8 +284,6 @@ inline fn Stencil.find_starts(
   limit = 8 * piece.size - 2 * @span - 128
   var count: Size = 0, start = first
   while count < starts.size and start < limit {
-    invariant @are_starts(wire, applies, origin, first, starts, count, start, 8 * piece.size)
-
     // The samples after a word are loaded a word early, supposing that there's no long gap. That
     // way, finding one start doesn't have to wait for the load that the previous start leads to.
     var active = piece.load_le64((start + @span) >> 3) ^ idle, skipped = (start + @span) & 7
@@ -378,10 +347,6 @@ inline fn Row.add(edit self, part: Part, samples: [u64; row_size]) {
     }
 
     for k in 0..row_size {
-      invariant every j in 0..row_size {
-        @frames[j] == tapped(old @frames[j], part.taps, i + Int(j < k), samples[j])
-      }
-
       @frames[k] |= samples[k].rotate_left(tap.rotation) & tap.bit_mask
     }
   }
@@ -414,11 +379,9 @@ inline fn Stencil.decode(self, row: Row, edit values: [u8]) -> u32 {
     }
 
     contents = @settings.shape.decode(frames[k])
-    proof set_bit_if32(bad, k, contents.has_bad_parity | contents.has_bad_stop)
     bad |= if contents.has_bad_parity | contents.has_bad_stop { u32(1) << k } else { 0 }
     values[k] = contents.value
   }
 
-  proof lanes_before_the_first_mark(bad)
   bad
 }

@@ -19,7 +19,6 @@ pub fn Stretch.part(self, first: Size, count: Size, wire: Whole = model.unnamed(
   claim result.position(0) == @position(first) and result.end == @position(first + count)
   claim if @is_from(wire) { result.is_from(wire) }
 
-  proof if @is_from(wire) { model.edges_are_in_order(wire, @edges, @was_high, @end, 0) }
   last = min(first + count, @edges.size)
   Stretch {
     edges: @edges[first..last],

@@ -69,9 +69,6 @@ simd fn Stencil.read_train(
   spec base = start - @half_bit
   for i in 0..most.ceil_div(row_size) {
     invariant count == most
-    invariant every j in 0..min(i * row_size, most) {
-      is_near(batch.starts[j], predicted(base, period, j))
-    }
 
     invariant if applies {
       every j in 0..min(i * row_size, most) {
@@ -87,12 +84,6 @@ simd fn Stencil.read_train(
 
     // The search for each start edge begins in the middle of the stop bit before it.
     for group in 0..row_size / group_size {
-      invariant every lane in 0..group * group_size {
-        starts[lane] <= last_start
-          and (first + lane >= most
-            or is_near(lane_start(origins, starts, lane), predicted(base, period, first + lane)))
-      }
-
       distance = min(first + group * group_size, most - group_size) * period
       middle = start - @half_bit + (distance >> fraction_bits)
       origins[group] = middle >> 3
@@ -136,15 +127,6 @@ simd fn Stencil.read_train(
       }
 
       for k in 0..group_size {
-        invariant every j in 0..min(first + group * group_size + k, most) {
-          is_near(batch.starts[j], predicted(base, period, j))
-        }
-
-        invariant every lane in 0..group * group_size + k {
-          first + lane < batch_size
-            and batch.starts[first + lane] == lane_start(origins, starts, lane)
-        }
-
         invariant if applies {
           every j in 0..min(first + group * group_size + k, most) {
             (j >= first or @is_sure_of(wire, origin + batch.starts[j], batch.values[j]))
@@ -168,12 +150,6 @@ simd fn Stencil.read_train(
       prove every j in first..first + min(row_size, bad.trailing_zeros()) {
         @is_sure_of(wire, origin + batch.starts[j], batch.values[j])
       } by {
-        prove batch.starts[first + (j - first)] == lane_start(origins, starts, j - first)
-        prove @passes(
-          row.faults[j - first],
-          row.frames[j - first],
-          batch.values[first..first + row_size][j - first],
-        )
         passing_lane_is_sure(
           wire,
           self,
@@ -253,11 +229,6 @@ inline fn Stencil.read_row(
   }
 
   var row = Row {}
-  prove every lane in 0..row_size {
-    has_taken(wire, self, origin + lane_start(origins, starts, lane), 0, 0, 0)
-  } by {
-    nothing_is_taken(wire, self, origin + lane_start(origins, starts, lane))
-  }
 
   for done, part in @parts {
     invariant if applies {
@@ -329,7 +300,6 @@ inline fn Stencil.read_row(
           row.frames[lane],
         )
       } by {
-        fewer_samples(wire, origin + lane_start(origins, starts, lane) + part.offset, samples[lane])
         part_is_taken(
           wire,
           self,

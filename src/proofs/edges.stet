@@ -85,15 +85,6 @@ spec fn has_scanned(scanner: Scanner, wire: [u8], known: [Int], first: Int) -> B
     and scanner.is_high == is_high_at(wire, max(scanner.sample_count - 1, 0))
 }
 
-proof fn adding_a_row(busy: u64, row_busy: u8, row: Int) {
-  require 0 <= row < 8
-
-  claim every k in 0..64 {
-    has_bit(busy | (u64(row_busy) <<% (8 * row)), k)
-      == (has_bit(busy, k) or has_bit(row_busy, k - 8 * row))
-  }
-}
-
 proof fn block_is_in_the_page(page: [u8], before: u64, index: Int) {
   require page.size == page_size, 0 <= index < page_size / block_size
 
@@ -119,7 +110,6 @@ proof fn mask_has_the_busy_words(bytes: [u8], before: u64, mask: u64, first: Int
 
   lowest_bit(mask)
   if from < 64 {
-    unfold busy_among(bytes, before, first + from + 1)
     if has_bit(mask, from) {
       unfold set_bits(mask, first)
       mask_has_the_busy_words(bytes, before, mask & (mask - 1), first, from + 1)
@@ -135,12 +125,7 @@ proof fn idle_words_have_no_edges(bytes: [u8], before: u64, first: Int, count: I
   claim edges_of_words(bytes, before, first, busy_among(bytes, before, count))
     == edges_in(bytes, before, first, count)
 
-  if count > 0 {
-    idle_words_have_no_edges(bytes, before, first, count - 1)
-    earlier = busy_among(bytes, before, count - 1)
-    prove (earlier + [count - 1])[..earlier.size] == earlier
-    unfold edges_of_words(bytes, before, first, earlier + [count - 1])
-  }
+  if count > 0 { idle_words_have_no_edges(bytes, before, first, count - 1) }
 }
 
 proof fn changes_give_the_edges(
@@ -196,13 +181,6 @@ proof fn mask_has_the_edges(wire: [u8], mask: u64, first: Int, from: Int, width:
   }
 }
 
-proof fn changes_by_bit(samples: u64, before: u64) {
-  claim every k in 0..64 {
-    has_bit(changes(samples, before), k)
-      == (has_bit(samples, k) != if k == 0 { has_bit(before, 63) } else { has_bit(samples, k - 1) })
-  }
-}
-
 pub proof fn steady_by_bit(is_high: Bool) {
   claim every k in 0..64 { has_bit(steady(is_high), k) == is_high }
 }
@@ -213,8 +191,6 @@ proof fn piece_ends_with_its_level(wire: [u8], piece: [u8], offset: Int, index: 
   claim piece[index] == wire[offset + index]
   claim (piece[index] >= 0x80) == is_high_at(wire, 8 * (offset + index) + 7)
   claim (piece[index] & 1 == 1) == is_high_at(wire, 8 * (offset + index))
-
-  model.byte_has_samples(wire, offset + index)
 }
 
 proof fn words_have_the_edges(wire: [u8], bytes: [u8], offset: Int, before: u64, count: Int) {
@@ -230,18 +206,11 @@ proof fn words_have_the_edges(wire: [u8], bytes: [u8], offset: Int, before: u64,
     words_have_the_edges(wire, bytes, offset, before, count - 1)
     samples = bytes.load_le64(8 * count - 8)
     model.loaded_bits_are_samples(bytes, 8 * count - 8)
-    prove every k in 0..64 { has_bit(samples, k) == is_high_at(wire, end - 64 + k) } by {
-      model.piece_has_its_samples(wire, bytes, offset, 64 * (count - 1) + k)
-    }
+    prove every k in 0..64 { has_bit(samples, k) == is_high_at(wire, end - 64 + k) }
 
-    changes_by_bit(samples, word_before(bytes, before, count - 1))
     mask_has_the_edges(wire, changes_at(bytes, before, count - 1), end - 64, 0, 64)
     edges_join(wire, 8 * offset, end - 64, end)
   }
-}
-
-proof fn low_byte_by_bit(word: u64) {
-  claim every k in 0..64 { has_bit(word & 0xff, k) == (k < 8 and has_bit(word, k)) }
 }
 
 proof fn byte_has_the_edges(wire: [u8], offset: Int, before: u64) {
@@ -250,9 +219,6 @@ proof fn byte_has_the_edges(wire: [u8], offset: Int, before: u64) {
   spec mask = changes(wire[offset], before) & 0xff
   claim set_bits(mask, 8 * offset) == edges_between(wire, 8 * offset, 8 * offset + 8)
 
-  model.byte_has_samples(wire, offset)
-  changes_by_bit(wire[offset], before)
-  low_byte_by_bit(changes(wire[offset], before))
   mask_has_the_edges(wire, mask, 8 * offset, 0, 8)
 }
 
@@ -276,30 +242,6 @@ proof fn still_its_edges(
 
   if first < end {
     still_its_edges(wire, known, was_high, first, is_high_at(wire, end - 2), end - 1)
-    one_more_sample(wire, known + edges_between(wire, first, end - 1), end - 1)
-  }
-}
-
-proof fn one_more_sample(wire: [u8], known: [Int], at: Int) {
-  require 0 <= at < 8 * wire.size
-  require are_its_edges(wire, known, is_high_at(wire, at - 1) != (known.size % 2 == 1), at)
-
-  spec all = known + if is_edge(wire, at) { [at] } else { [] }
-  claim are_its_edges(wire, all, is_high_at(wire, at) != (all.size % 2 == 1), at + 1)
-}
-
-proof fn others_by_bit(samples: u64, is_high: Bool, skipped: Int) {
-  require 0 <= skipped < 8
-
-  spec wanted = u64.max_value() <<% skipped
-  claim every k in 0..64 {
-    has_bit(wanted & (samples ^ steady(is_high)), k)
-      == (k >= skipped and has_bit(samples, k) != is_high)
-  }
-
-  claim every k in 0..64 {
-    has_bit(wanted & ((samples ^ steady(is_high)) & 0xff), k)
-      == (skipped <= k < 8 and has_bit(samples, k) != is_high)
   }
 }
 
@@ -328,22 +270,8 @@ proof fn others_are_the_changes(
   claim every at in 8 * offset + skipped..8 * offset + (if others == 0 { width } else { lowest }) {
     is_high_at(piece, at) == is_high
   } by {
-    prove not has_bit(others, at - 8 * offset) by { lowest_bit(others) }
-    if is_whole {
-      model.loaded_bits_are_samples(piece, offset)
-      others_by_bit(piece.load_le64(offset), is_high, skipped)
-    } else {
-      model.byte_has_samples(piece, offset)
-      others_by_bit(piece[offset], is_high, skipped)
-    }
+    prove not has_bit(others, at - 8 * offset)
   }
 
-  lowest_bit(others)
-  if is_whole {
-    model.loaded_bits_are_samples(piece, offset)
-    others_by_bit(piece.load_le64(offset), is_high, skipped)
-  } else {
-    model.byte_has_samples(piece, offset)
-    others_by_bit(piece[offset], is_high, skipped)
-  }
+  if is_whole { model.loaded_bits_are_samples(piece, offset) }
 }

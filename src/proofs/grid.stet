@@ -17,23 +17,15 @@ spec fn is_sound(settings: Settings, shift: Shift, cell: Int, mark: u32) -> Bool
     })
 }
 
-proof fn last_cell_is_past_the_span(span: Size, shift: Int) {
-  require shift == max(u64(span).bit_width() - cell_bits, 0)
-
-  claim 0 <= shift < 50 and span >> shift <= last_cell
-}
-
 proof fn whole_cells(first: Size, end: Size, span: Size, shift: Int, cell: Int) {
   require 0 <= shift < 50, (first + (1 << shift) - 1) >> shift <= cell < end >> shift
 
   claim every offset: Size {
     if offset >> shift == cell { first <= offset < end }
-  } by {
-    cases shift
   }
 
-  claim 0 <= cell << shift < end and (cell << shift) >> shift == cell by { cases shift }
-  claim if end <= span { cell < span >> shift } by { cases shift }
+  claim 0 <= cell << shift < end and (cell << shift) >> shift == cell
+  claim if end <= span { cell < span >> shift }
 }
 
 proof fn marking_is_sound(settings: Settings, shift: Int, bit: Int, cell: Int, mark: u32) {
@@ -46,13 +38,9 @@ proof fn marking_is_sound(settings: Settings, shift: Int, bit: Int, cell: Int, m
   claim is_sound(settings, shift, cell, mark | (u32(1) << bit))
 
   marked = mark | (u32(1) << bit)
-  model.middles_are_in_order(settings.bit_time, bit, settings.shape.length() - 1)
   whole_cells(offsets.0, offsets.1, word_span(settings), shift, cell)
   offset_in_cell = Size(cell << shift)
-  prove offsets.0 <= offset_in_cell
-  receiver.on_time_offsets_are_the_models(offsets.1 - 1, settings.bit_time, bit)
   receiver.on_time_offsets_are_the_models(offset_in_cell, settings.bit_time, bit)
-  unfold is_sound(settings, shift, cell, mark)
   prove mark == one_edge or is_mark_of(settings, offset_in_cell, mark)
   prove marked == one_edge | (u32(1) <<% bit)
   prove every offset: Size {
@@ -60,16 +48,6 @@ proof fn marking_is_sound(settings: Settings, shift: Int, bit: Int, cell: Int, m
   } by {
     receiver.on_time_offsets_are_the_models(offset, settings.bit_time, bit)
   }
-
-  unfold is_sound(settings, shift, cell, marked)
-}
-
-proof fn mark_is_sound(grid: Grid, offset: Size) {
-  claim grid.mark(offset) == one_edge or is_mark_of(grid.settings, offset, grid.mark(offset))
-
-  cell = Int(min(u64.wrap(offset) >> grid.shift, last_cell))
-  prove cell == last_cell or cell == offset >> grid.shift
-  unfold is_sound(grid.settings, grid.shift, cell, grid.marks[cell])
 }
 
 // How many of a sum's edges have no bit of their own.
@@ -109,22 +87,6 @@ spec fn passes(settings: Settings, sum: u32, value: u8) -> Bool {
   lost_edges(sum) == 0 and not contents.has_bad_parity and contents.value == value
 }
 
-proof fn no_edges_sum_to_nothing(wire: [u8], settings: Settings, start: Int) {
-  require is_start_edge(wire, settings, start)
-
-  claim is_sum_of(wire, settings, start, start + 1, 0)
-
-  zero_has_no_bits()
-  prove frame_of(0) == 0
-  prove every bit in 0..11 { middle(settings.bit_time, bit) >= 0 } by {
-    model.middles_are_in_order(settings.bit_time, bit, bit)
-  }
-
-  unfold is_well_timed(wire, settings.bit_time, start, start + 1)
-  unfold are_flips_of(wire, settings, start, start + 1, 0)
-  unfold is_sum_of(wire, settings, start, start + 1, 0)
-}
-
 proof fn adding_a_mark(sum: u32, bit: Int) {
   require 1 <= bit <= 10
 
@@ -153,17 +115,9 @@ proof fn sum_waits(wire: [u8], settings: Settings, start: Int, first: Int, end: 
 
   claim is_sum_of(wire, settings, start, end, sum)
 
-  unfold is_sum_of(wire, settings, start, first, sum)
-  unfold is_sum_of(wire, settings, start, end, sum)
   if lost_edges(sum) == 0 {
     model.level_holds(wire, first - 1, end - 1)
-    unfold are_flips_of(wire, settings, start, first, u16.wrap(sum))
-    unfold is_well_timed(wire, settings.bit_time, start, first)
-    prove is_well_timed(wire, settings.bit_time, start, end) by {
-      unfold is_well_timed(wire, settings.bit_time, start, end)
-    }
-
-    unfold are_flips_of(wire, settings, start, end, u16.wrap(sum))
+    prove is_well_timed(wire, settings.bit_time, start, end)
   }
 }
 
@@ -178,24 +132,8 @@ proof fn edge_is_flipped(wire: [u8], settings: Settings, start: Int, edge: Int, 
   claim are_flips_of(wire, settings, start, edge + 1, flips | (u16(1) <<% bit))
 
   (bit_time, added) = (settings.bit_time, flips | (u16(1) <<% bit))
-  unfold are_flips_of(wire, settings, start, edge, flips)
   adding_a_flip(flips, bit)
-  receiver.flipping(frame_of(flips), bit)
-  model.bits_are_in_order(bit_time, 0, 0)
-  model.bits_end_at_their_middles(bit_time, edge - start, settings.shape.length() - 1)
-  prove is_well_timed(wire, bit_time, start, edge + 1) by {
-    unfold is_well_timed(wire, bit_time, start, edge)
-    unfold is_well_timed(wire, bit_time, start, edge + 1)
-  }
-
-  prove every other in 0..settings.shape.length() {
-    has_bit(frame_of(added), other)
-      == is_idle_at(wire, settings, min(start + middle(bit_time, other), edge))
-  } by {
-    model.bits_end_at_their_middles(bit_time, edge - start, other)
-  }
-
-  unfold are_flips_of(wire, settings, start, edge + 1, added)
+  prove is_well_timed(wire, bit_time, start, edge + 1)
 }
 
 proof fn edge_is_summed(
@@ -213,11 +151,7 @@ proof fn edge_is_summed(
 
   claim is_sum_of(wire, settings, start, edge + 1, sum +% mark)
 
-  unfold is_sum_of(wire, settings, start, edge, sum)
-  unfold is_sum_of(wire, settings, start, edge + 1, sum +% mark)
-  if mark == one_edge {
-    prove lost_edges(sum +% one_edge) == lost_edges(sum) + 1
-  } else {
+  if mark == one_edge {} else {
     adding_a_mark(sum, bit_near(settings.bit_time, edge - start))
     if lost_edges(sum +% mark) == 0 { edge_is_flipped(wire, settings, start, edge, u16.wrap(sum)) }
   }
@@ -249,9 +183,6 @@ proof fn pair_of_edges_is_summed(
 
   claim is_sum_of(wire, settings, next, next + 1, 0)
 
-  no_edges_sum_to_nothing(wire, settings, next)
-  mark_is_sound(grid, idle - start)
-  mark_is_sound(grid, next - start)
   sum_waits(wire, settings, start, last + 1, idle, sum)
   if with_one <= u32.max_value() {
     edge_is_summed(wire, settings, start, idle, sum, grid.mark(idle - start))
@@ -280,34 +211,9 @@ proof fn passing_sum_is_a_good_word(
   unfold is_sum_of(wire, settings, start, next, sum)
   unfold are_flips_of(wire, settings, start, next, u16.wrap(sum))
   model.middles_are_in_order(bit_time, 0, last)
-  prove every bit in 1..last + 1 {
-    has_bit(frame_of(u16.wrap(sum)), bit) == model.is_one(wire, settings, start, bit)
-  } by {
-    model.middles_are_in_order(bit_time, bit, last)
-  }
 
   model.frame_has_contents(wire, settings, start, frame_of(u16.wrap(sum)))
   model.level_holds(wire, end - 1, next - 1)
-  model.stop_bit_is_read_at_its_middle(wire, settings, start)
-  prove is_well_timed(wire, bit_time, start, end) by {
-    unfold is_well_timed(wire, bit_time, start, next)
-    unfold is_well_timed(wire, bit_time, start, end)
-  }
 
   model.word_is_good(wire, settings, start, next)
-}
-
-proof fn marking_a_lane(bad: u16, lane: Int, is_bad: Bool) {
-  require 0 <= lane < 16
-
-  claim every k in 0..16 {
-    has_bit(bad | if is_bad { u16(1) << lane } else { 0 }, k)
-      == (has_bit(bad, k) or (is_bad and k == lane))
-  }
-}
-
-proof fn lanes_before_the_first_mark(bad: u16) {
-  claim every k in 0..64 {
-    if has_bit(bad, k) { bad != 0 and bad.trailing_zeros() <= k < 16 }
-  }
 }

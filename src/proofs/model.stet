@@ -5,19 +5,12 @@ pub proof fn bits_end_at_their_middles(bit_time: BitTime, offset: Int, bit: Int)
   require offset >= 0, 0 <= bit <= 11
 
   claim (bit_near(bit_time, offset) <= bit) == (offset <= middle(bit_time, bit))
-
-  unfold bit_near(bit_time, offset)
-  unfold middle(bit_time, bit)
-  cases bit
 }
 
 pub proof fn middles_are_in_order(bit_time: BitTime, earlier: Int, later: Int) {
   require 0 <= earlier <= later <= 11
 
   claim 0 <= middle(bit_time, earlier) <= middle(bit_time, later)
-
-  unfold middle(bit_time, earlier)
-  unfold middle(bit_time, later)
 }
 
 pub proof fn bits_are_in_order(bit_time: BitTime, earlier: Int, later: Int) {
@@ -25,10 +18,6 @@ pub proof fn bits_are_in_order(bit_time: BitTime, earlier: Int, later: Int) {
 
   claim 0 <= bit_near(bit_time, earlier) <= bit_near(bit_time, later)
   claim bit_near(bit_time, 0) == 0
-
-  unfold bit_near(bit_time, 0)
-  unfold bit_near(bit_time, earlier)
-  unfold bit_near(bit_time, later)
 }
 
 pub proof fn level_holds(wire: [u8], first: Int, last: Int) {
@@ -37,10 +26,7 @@ pub proof fn level_holds(wire: [u8], first: Int, last: Int) {
 
   claim every at in first..last + 1 { is_high_at(wire, at) == is_high_at(wire, first) }
 
-  if first < last {
-    level_holds(wire, first, last - 1)
-    prove not is_edge(wire, last)
-  }
+  if first < last { level_holds(wire, first, last - 1) }
 }
 
 // Where there are no edges, nothing happens.
@@ -61,9 +47,6 @@ pub proof fn quiet_samples_add_nothing(
 
   if first < end {
     quiet_samples_add_nothing(wire, settings, start, first, end - 1)
-    prove not is_edge(wire, end - 1)
-    unfold readings_from(wire, settings, end - 1)
-    unfold readings_from(wire, settings, end)
   }
 }
 
@@ -122,8 +105,6 @@ proof fn good_timing_has_no_strays(wire: [u8], bit_time: BitTime, start: Int, en
   if at > start + 1 {
     good_timing_has_no_strays(wire, bit_time, start, end, at - 1)
     edge_before_is_the_last(wire, start, at - 1)
-    unfold is_well_timed(wire, bit_time, start, end)
-    prove not is_stray(wire, bit_time, start, at - 1)
   }
 }
 
@@ -145,15 +126,9 @@ pub proof fn well_timed_word_is_read(wire: [u8], settings: Settings, start: Int)
   middles_are_in_order(bit_time, 0, settings.shape.length() - 1)
   bits_are_in_order(bit_time, 0, 0)
   good_timing_has_no_strays(wire, bit_time, start, end, end)
-  prove every at in start + 1..start + middle(bit_time, 0) + 1 { not is_edge(wire, at) } by {
-    unfold is_well_timed(wire, bit_time, start, end)
-    bits_end_at_their_middles(bit_time, at - start, 0)
-    bits_are_in_order(bit_time, 0, at - start)
-    prove bit_near(bit_time, start - start) == bit_near(bit_time, at - start)
-  }
+  prove every at in start + 1..start + middle(bit_time, 0) + 1 { not is_edge(wire, at) }
 
   unfold reading_at(wire, settings, start)
-  unfold readings_from(wire, settings, start)
 }
 
 // A receiver that's waiting passes over the rest of a bad stop bit, and the idle time after it.
@@ -163,12 +138,7 @@ pub proof fn only_start_edges_matter(wire: [u8], settings: Settings, first: Int,
 
   claim readings_from(wire, settings, first) == readings_from(wire, settings, end)
 
-  if first < end {
-    only_start_edges_matter(wire, settings, first + 1, end)
-    prove not is_start_edge(wire, settings, first)
-    unfold readings_from(wire, settings, first)
-    unfold readings_from(wire, settings, first + 1)
-  }
+  if first < end { only_start_edges_matter(wire, settings, first + 1, end) }
 }
 
 pub proof fn loaded_bits_are_samples(bytes: [u8], offset: Int) {
@@ -176,18 +146,7 @@ pub proof fn loaded_bits_are_samples(bytes: [u8], offset: Int) {
 
   claim every k in 0..64 {
     has_bit(bytes.load_le64(offset), k) == is_high_at(bytes, 8 * offset + k)
-  } by {
-    unfold is_high_at(bytes, 8 * offset + k)
-    loaded_word_has_bytes(bytes, offset)
-    bit_of_a_byte(bytes.load_le64(offset), k)
-    prove byte_of(bytes.load_le64(offset), k / 8) == bytes[offset + k / 8]
   }
-}
-
-proof fn bit_of_a_byte(word: u64, k: Int) {
-  require 0 <= k < 64
-
-  claim has_bit(word, k) == has_bit(byte_of(word, k / 8), k % 8)
 }
 
 pub proof fn byte_has_samples(bytes: [u8], offset: Int) {
@@ -195,27 +154,17 @@ pub proof fn byte_has_samples(bytes: [u8], offset: Int) {
 
   claim every k in 0..8 {
     has_bit(bytes[offset], k) == is_high_at(bytes, 8 * offset + k)
-  } by {
-    unfold is_high_at(bytes, 8 * offset + k)
   }
 
-  claim (bytes[offset] >= 0x80) == is_high_at(bytes, 8 * offset + 7) by {
-    unfold is_high_at(bytes, 8 * offset + 7)
-  }
+  claim (bytes[offset] >= 0x80) == is_high_at(bytes, 8 * offset + 7)
 
-  claim (bytes[offset] & 1 == 1) == is_high_at(bytes, 8 * offset) by {
-    unfold is_high_at(bytes, 8 * offset)
-  }
+  claim (bytes[offset] & 1 == 1) == is_high_at(bytes, 8 * offset)
 }
 
 pub proof fn piece_has_its_samples(wire: [u8], piece: [u8], offset: Int, at: Int) {
   require appears_at(wire, piece, offset), 0 <= at < 8 * piece.size
 
   claim is_high_at(piece, at) == is_high_at(wire, 8 * offset + at)
-
-  unfold is_high_at(piece, at)
-  unfold is_high_at(wire, 8 * offset + at)
-  prove wire[offset + at / 8] == piece[at / 8]
 }
 
 // The word at `start` has no flags, and the next thing that's read is at the start edge `next`.
@@ -238,18 +187,13 @@ pub proof fn word_is_good(wire: [u8], settings: Settings, start: Int, next: Int)
 
   claim is_good_word(wire, settings, start, next)
 
-  middles_are_in_order(settings.bit_time, 0, settings.shape.length() - 1)
   well_timed_word_is_read(wire, settings, start)
   only_start_edges_matter(wire, settings, end, next)
-  unfold is_good_word(wire, settings, start, next)
 }
 
 pub proof fn stop_bit_is_read_at_its_middle(wire: [u8], settings: Settings, start: Int) {
   claim contents_at(wire, settings, start).has_bad_stop
     == not is_idle_at(wire, settings, start + word_span(settings) - 1)
-
-  length = settings.shape.length()
-  stop_bit_is_the_last(settings.shape, frame_at(wire, settings, start, length))
 }
 
 pub proof fn stop_bit_is_the_last(shape: Shape, bits: u16) {

@@ -37,12 +37,6 @@ proof fn flag_is_missing(flags: [Flagged], index: Int) {
   if flags.size > 0 { flag_is_missing(flags[..flags.size - 1], index) }
 }
 
-proof fn last_era_goes_on(eras: [Era], first: Int, index: Int) {
-  require first <= index, every era in eras { era.first <= first }
-
-  claim era_of(eras, index) == era_of(eras, first)
-}
-
 proof fn pushed_reading_comes_back(before: Readings, after: Readings, reading: Reading) {
   spec index = before.values.size
   spec high_bits = reading.start >> 32
@@ -57,17 +51,7 @@ proof fn pushed_reading_comes_back(before: Readings, after: Readings, reading: R
 
   claim after.list() == before.list() + [as_spec(reading)]
 
-  prove after.eras[..before.eras.size] == before.eras
-    and after.flagged[..before.flagged.size] == before.flagged
-  prove every i in 0..index {
-    era_of(after.eras, i) == era_of(before.eras, i)
-      and flag_of(after.flagged, i) == flag_of(before.flagged, i)
-  }
-
   flag_is_missing(before.flagged, index)
-  prove unpack(after.values, after.low_starts, after.eras, after.flagged, index) == as_spec(reading)
-  unfold after.list()
-  unfold before.list()
 }
 
 proof fn added_words_come_back(
@@ -94,26 +78,11 @@ proof fn added_words_come_back(
   prove every i in first..first + values.size {
     unpack(after.values, after.low_starts, after.eras, after.flagged, i)
       == SpecReading { start: origin + starts[i - first], value: values[i - first] }
-  } by {
-    flag_is_missing(before.flagged, i)
-    last_era_goes_on(before.eras, first, i)
-    prove after.low_starts[first + (i - first)] == u32.wrap(origin) +% u32.wrap(starts[i - first])
   }
-
-  unfold after.list()
-  unfold before.list()
 }
 
 pub proof fn Readings.bad_readings_are_flagged(self) {
   claim every reading in @list() {
     reading.is_good_word() or any flagged in @flagged { as_spec(flagged.reading) == reading }
   }
-
-  prove every index in 0..@values.size {
-    if flag_of(@flagged, index) is some(reading) {
-      any flagged in @flagged { flagged.reading == reading }
-    }
-  }
-
-  unfold @list()
 }

@@ -27,9 +27,6 @@ pub proof fn span_ends_at_a_middle(length: Int, bit_time: BitTime) {
   require 1 <= length <= 11
 
   claim span_of(length, bit_time) == middle(bit_time, length - 1) + 1
-
-  unfold middle(bit_time, length - 1)
-  cases length
 }
 
 pub proof fn timing_is_the_models(offset: Int, bit_time: BitTime) {
@@ -39,9 +36,6 @@ pub proof fn timing_is_the_models(offset: Int, bit_time: BitTime) {
   claim nearest_bit(offset, bit_time) == bit
   claim is_on_time(bit_time, offset)
     == ((offset * ticks_per_sample - bit * bit_time.units).abs() <= tolerance(bit_time))
-
-  unfold bit_near(bit_time, offset)
-  unfold is_on_time(bit_time, offset)
 }
 
 pub proof fn waiting_changes_nothing(receiver: Receiver, wire: [u8], first: Int, end: Int) {
@@ -54,7 +48,6 @@ pub proof fn waiting_changes_nothing(receiver: Receiver, wire: [u8], first: Int,
   model.quiet_samples_add_nothing(wire, receiver.settings, receiver.start, first, end)
   if receiver.is_in_word {
     unfold is_following(receiver, wire, first)
-    unfold is_following(receiver, wire, end)
     model.level_holds(wire, first - 1, end - 1)
   }
 }
@@ -64,23 +57,6 @@ proof fn edge_may_start_a_word(wire: [u8], settings: Settings, edge: Int) {
 
   claim is_start_edge(wire, settings, edge)
     or readings_from(wire, settings, edge) == readings_from(wire, settings, edge + 1)
-
-  unfold readings_from(wire, settings, edge)
-}
-
-proof fn word_has_begun(receiver: Receiver, wire: [u8]) {
-  require is_start_edge(wire, receiver.settings, receiver.start)
-  require receiver.frame == 0, receiver.last_bit == 0, receiver.stray_edges == 0
-
-  claim is_following(receiver, wire, receiver.start + 1)
-
-  bit_time = receiver.settings.bit_time
-  unfold is_following(receiver, wire, receiver.start + 1)
-  model.bits_are_in_order(bit_time, 0, 0)
-  zero_has_no_bits()
-  prove every bit in 0..11 { middle(bit_time, bit) >= 0 } by {
-    model.middles_are_in_order(bit_time, bit, bit)
-  }
 }
 
 proof fn word_is_a_glitch(receiver: Receiver, wire: [u8], edge: Int) {
@@ -92,13 +68,9 @@ proof fn word_is_a_glitch(receiver: Receiver, wire: [u8], edge: Int) {
       + readings_from(wire, receiver.settings, edge + 1)
 
   Receiver { settings, start, .. } = receiver
-  unfold is_following(receiver, wire, edge)
   model.bits_end_at_their_middles(settings.bit_time, edge - start, 0)
-  unfold readings_from(wire, settings, start)
-  unfold reading_at(wire, settings, start)
   model.level_holds(wire, start, edge - 1)
   model.quiet_samples_add_nothing(wire, settings, start, start + 1, edge)
-  edge_may_start_a_word(wire, settings, edge)
 }
 
 proof fn edge_is_inside_the_word(before: Receiver, after: Receiver, wire: [u8], edge: Int) {
@@ -116,10 +88,6 @@ proof fn edge_is_inside_the_word(before: Receiver, after: Receiver, wire: [u8], 
 
   Receiver { settings, start, .. } = before
   unfold is_following(before, wire, edge)
-  unfold is_following(after, wire, edge + 1)
-  model.bits_end_at_their_middles(settings.bit_time, edge - start, 0)
-  model.bits_end_at_their_middles(settings.bit_time, edge - start, settings.shape.length() - 1)
-  flipping(before.frame, bit)
   prove every other in 0..settings.shape.length() {
     has_bit(after.frame, other)
       == is_idle_at(wire, settings, min(start + middle(settings.bit_time, other), edge))
@@ -144,21 +112,10 @@ proof fn word_is_complete(receiver: Receiver, wire: [u8], at: Int) {
 
   Receiver { settings, start, .. } = receiver
   last = settings.shape.length() - 1
-  unfold is_following(receiver, wire, at)
   model.middles_are_in_order(settings.bit_time, 0, last)
-  prove every bit in 0..last + 1 {
-    has_bit(receiver.frame, bit) == model.is_one(wire, settings, start, bit)
-  } by {
-    model.middles_are_in_order(settings.bit_time, bit, last)
-  }
 
   model.frame_has_contents(wire, settings, start, receiver.frame)
   model.quiet_samples_add_nothing(wire, settings, start, start + receiver.span, at)
-  prove reading_at(wire, settings, start) == as_spec(receiver.word()) by {
-    unfold reading_at(wire, settings, start)
-  }
-
-  unfold readings_from(wire, settings, start)
 }
 
 proof fn word_is_cut_short(receiver: Receiver, wire: [u8]) {
@@ -171,12 +128,7 @@ proof fn word_is_cut_short(receiver: Receiver, wire: [u8]) {
 
   Receiver { settings, start, .. } = receiver
   end = start + receiver.span
-  unfold is_following(receiver, wire, 8 * wire.size)
   model.quiet_samples_add_nothing(wire, settings, start, 8 * wire.size, end)
-  unfold reading_at(wire, settings, start)
-  unfold readings_from(wire, settings, start)
-  unfold readings_from(wire, settings, end)
-  unfold readings_from(wire, settings, 8 * wire.size)
 }
 
 pub proof fn on_time_offsets_are_the_models(offset: Int, bit_time: BitTime, bit: Int) {
@@ -186,18 +138,10 @@ pub proof fn on_time_offsets_are_the_models(offset: Int, bit_time: BitTime, bit:
   claim 0 < offset <= middle(bit_time, bit)
     and bit_near(bit_time, offset) == bit
     and is_on_time(bit_time, offset)
-
-  prove 0 < offset < 1 << 40
-
-  on_time_edges_suit_the_receiver(offset, bit_time, 11, bit)
-  timing_is_the_models(offset, bit_time)
-  model.bits_end_at_their_middles(bit_time, offset, bit)
 }
 
 pub proof fn word_in_progress_is_next(receiver: Receiver, wire: [u8], at: Int) {
   require receiver.has_reached(wire, at)
 
   claim if receiver.word_start() is some(start) { is_start_edge(wire, receiver.settings, start) }
-
-  unfold is_following(receiver, wire, at)
 }

@@ -43,7 +43,6 @@ proof fn batch_is_read(
 
   if count > 0 {
     batch_is_read(wire, settings, batch, origin, first, next, count - 1)
-    unfold model.is_good_word(wire, settings, origin + batch.starts[count - 1], origin + end)
   }
 }
 
@@ -55,8 +54,6 @@ proof fn rest_suits_the_grid(started: Receiver, wire: [u8], piece: Stretch, firs
   spec last = piece.edges[piece.edges.size - 1]
   claim last < 1 << 56 and is_start_edge(wire, started.settings, piece.edges[first])
   claim model.are_its_edges(wire, piece.edges[first..], started.settings.idle is :high, last + 1)
-
-  receiver.word_in_progress_is_next(started, wire, piece.position(first + 1))
 }
 
 // The runner has taken the edges before `at`, and the search for the next begins at `from`.
@@ -92,12 +89,10 @@ proof fn search_finds_the_next_edge(
   claim edge == 8 * piece.size
     or (is_edge(wire, origin + edge) and is_high_at(wire, origin + edge) != is_high)
 
-  if edge < 8 * piece.size { model.piece_has_its_samples(wire, piece, origin / 8, edge) }
   prove every other in origin + from..origin + edge { is_high_at(wire, other) == is_high } by {
     model.piece_has_its_samples(wire, piece, origin / 8, other - origin)
   }
 
-  prove at <= edge and has_no_edges(wire, origin + at, origin + edge)
   receiver.waiting_changes_nothing(waiting, wire, origin + at, origin + edge)
 }
 

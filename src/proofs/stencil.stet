@@ -76,17 +76,6 @@ proof fn bit_has_room(bit_time: BitTime, bit: Int) {
     or middle_before(bit_time, bit)
       < on_time_offsets(bit, bit_time).0
       < min(middle, on_time_offsets(bit, bit_time).1)
-
-  receiver.span_ends_at_a_middle(bit + 1, bit_time)
-  unfold model.middle(bit_time, bit)
-  unfold model.middle(bit_time, bit - 1)
-  cases bit
-}
-
-proof fn ones_by_bit(count: Int) {
-  require 0 <= count < 64
-
-  claim every k in 0..64 { has_bit(ones(count), k) == (k < count) }
 }
 
 proof fn marking_a_range(mask: u64, first: Int, end: Int) {
@@ -95,27 +84,6 @@ proof fn marking_a_range(mask: u64, first: Int, end: Int) {
   claim every k in 0..64 {
     has_bit(mask | (ones(end) & ~ones(first)), k) == (has_bit(mask, k) or first <= k < end)
   }
-}
-
-proof fn no_bits_need_no_parts(settings: Settings, needs_values: Bool) {
-  claim are_parts_for(settings, needs_values, [Part { offset: 0 }], 0)
-
-  unfold are_parts_for(settings, needs_values, [Part { offset: 0 }], 0)
-}
-
-proof fn new_part_is_harmless(
-  settings: Settings,
-  needs_values: Bool,
-  parts: [Part],
-  bits: Int,
-  offset: Span,
-) {
-  require are_parts_for(settings, needs_values, parts, bits)
-
-  claim are_parts_for(settings, needs_values, parts + [Part { offset }], bits)
-
-  unfold are_parts_for(settings, needs_values, parts, bits)
-  unfold are_parts_for(settings, needs_values, parts + [Part { offset }], bits)
 }
 
 proof fn one_more_bit_is_read(
@@ -135,9 +103,6 @@ proof fn one_more_bit_is_read(
 
   claim are_parts_for(settings, needs_values, parts + [after], bit + 1)
 
-  unfold are_parts_for(settings, needs_values, parts + [before], bit)
-  prove (parts + [before])[parts.size] == before and (parts + [after])[parts.size] == after
-  prove has_true_taps(after, settings)
   prove every earlier in 0..bit {
     if reads_bit(before, settings, needs_values, earlier) {
       reads_bit(after, settings, needs_values, earlier)
@@ -145,8 +110,6 @@ proof fn one_more_bit_is_read(
   } by {
     model.middles_are_in_order(settings.bit_time, earlier, bit - 1)
   }
-
-  unfold are_parts_for(settings, needs_values, parts + [after], bit + 1)
 }
 
 // What they show about one word.
@@ -227,12 +190,6 @@ spec fn is_sure(wire: [u8], settings: Settings, start: Int) -> Bool {
     and not contents_at(wire, settings, start).has_bad_stop
 }
 
-proof fn shifting(word: u64, count: Int) {
-  require 0 <= count < 64
-
-  claim every k in 0..64 { has_bit(word >> count, k) == has_bit(word, k + count) }
-}
-
 proof fn shifted_load_has_samples(wire: [u8], piece: [u8], origin: Int, at: Int) {
   require is_piece_of(wire, piece, origin), 0 <= at < 1 << 60, (at >> 3) + 8 <= piece.size
 
@@ -240,17 +197,7 @@ proof fn shifted_load_has_samples(wire: [u8], piece: [u8], origin: Int, at: Int)
   claim are_samples(wire, origin + at, samples, part_samples + 1)
   claim at % 8 != 0 or are_samples(wire, origin + at, piece.load_le64(at >> 3), 64)
 
-  prove at >> 3 == at / 8 and at & 7 == at % 8
   model.loaded_bits_are_samples(piece, at >> 3)
-  shifting(piece.load_le64(at >> 3), at & 7)
-  prove every k in 0..64 - at % 8 { has_bit(samples, k) == is_high_at(wire, origin + at + k) } by {
-    model.piece_has_its_samples(wire, piece, origin / 8, at + k)
-    prove has_bit(piece.load_le64(at >> 3), k + at % 8)
-      == is_high_at(piece, 8 * (at >> 3) + (k + at % 8))
-  }
-
-  unfold are_samples(wire, origin + at, samples, part_samples + 1)
-  unfold are_samples(wire, origin + at, piece.load_le64(at >> 3), 64)
 }
 
 proof fn changes_by_bit(samples: u64, covered: u64, k: Int) {
@@ -258,12 +205,6 @@ proof fn changes_by_bit(samples: u64, covered: u64, k: Int) {
 
   claim has_bit((samples ^ (samples >> 1)) & covered, k)
     == (has_bit(covered, k) and has_bit(samples, k) != has_bit(samples, k + 1))
-}
-
-proof fn mistimed_edge_is_a_fault(changed: u64, on_time: u64, earliest: u64, k: Int) {
-  require 0 <= k < 64, has_bit(changed, k), not has_bit(on_time, k)
-
-  claim changed & (((changed | ~on_time) -% earliest) | ~on_time) != 0 by bits
 }
 
 proof fn second_edge_is_a_fault(changed: u64, on_time: u64, earliest: u64, j: Int, k: Int) {
@@ -281,7 +222,6 @@ proof fn empty_range(mask: u64, first: Int, end: Int) {
 
   claim mask & ones(end) & ~ones(first) == 0
 
-  edges.lowest_bit(mask & ones(end) & ~ones(first))
   prove every k in 0..64 {
     has_bit(mask & ones(end) & ~ones(first), k) == (has_bit(mask, k) and first <= k < end)
   } by bits
@@ -309,13 +249,9 @@ proof fn faultless_bit_is_timed(
       has_bit(changed, at - base) and has_bit(part.on_time, at - base)
     }
   } by {
-    unfold are_samples(wire, start + part.offset, samples, part_samples + 1)
     prove has_bit(samples, at - base) == is_high_at(wire, at - 1)
       and has_bit(samples, at - base + 1) == is_high_at(wire, at)
     changes_by_bit(samples, part.covered, at - base)
-    if not has_bit(part.on_time, at - base) {
-      mistimed_edge_is_a_fault(changed, part.on_time, part.earliest, at - base)
-    }
   }
 
   prove every at in first..end {
@@ -334,8 +270,6 @@ proof fn faultless_bit_is_timed(
       second_edge_is_a_fault(changed, part.on_time, part.earliest, other - base, at - base)
     }
   }
-
-  unfold is_bit_timed(wire, bit_time, start, bit)
 }
 
 proof fn tapping(frame: u64, samples: u64, source: Int, bit: Int, rotation: Rotation) {
@@ -375,20 +309,9 @@ proof fn taps_read_their_bits(
     tap = part.taps[count - 1]
     own = tap.bit_mask.trailing_zeros()
     prove every bit in 0..11 { (u64(1) <<% bit).trailing_zeros() == bit }
-    prove every bit in 0..11 { is_tap_for(tap, settings, part.offset, bit) == (bit == own) }
-      and 0 <= own <= 10
     source = model.middle(settings.bit_time, own) - part.offset
     tapping(tapped(frame, part.taps, count - 1, samples), samples, source, own, tap.rotation)
-    prove has_bit(samples, source) == is_high_bit(wire, settings, start, own) by {
-      unfold are_samples(wire, start + part.offset, samples, part_samples + 1)
-    }
   }
-}
-
-proof fn nothing_is_taken(wire: [u8], pattern: Stencil, start: Int) {
-  claim has_taken(wire, pattern, start, 0, 0, 0)
-
-  unfold has_taken(wire, pattern, start, 0, 0, 0)
 }
 
 proof fn part_is_taken(
@@ -411,9 +334,6 @@ proof fn part_is_taken(
   claim has_taken(wire, pattern, start, done + 1, new_faults, new_frame)
 
   settings = pattern.settings
-  prove has_true_taps(part, settings) by {
-    unfold are_parts_for(settings, pattern.has_values, pattern.parts, settings.shape.length())
-  }
 
   taps_read_their_bits(wire, settings, start, part, samples, frame, part.taps.size)
   prove new_faults != 0 or (faults == 0 and part.faults_in(samples) == 0)
@@ -424,9 +344,6 @@ proof fn part_is_taken(
   } by {
     faultless_bit_is_timed(wire, settings, pattern.has_values, start, part, samples, bit)
   }
-
-  unfold has_taken(wire, pattern, start, done, faults, frame)
-  unfold has_taken(wire, pattern, start, done + 1, new_faults, new_frame)
 }
 
 proof fn timed_bits_make_a_timed_word(wire: [u8], settings: Settings, start: Int) {
@@ -447,28 +364,11 @@ proof fn timed_bits_make_a_timed_word(wire: [u8], settings: Settings, start: Int
     }
   } by {
     bit = bit_near(bit_time, at - start)
-    model.bits_are_in_order(bit_time, 0, at - start)
     model.bits_end_at_their_middles(bit_time, at - start, settings.shape.length() - 1)
     model.bits_end_at_their_middles(bit_time, at - start, bit)
     if bit > 0 {
       model.bits_end_at_their_middles(bit_time, at - start, bit - 1)
     }
-
-    unfold is_bit_timed(wire, bit_time, start, bit)
-    prove bit > 0 and model.has_no_edges(wire, start + middle_before(bit_time, bit) + 1, at)
-    prove every other in start..at {
-      if is_edge(wire, other) { bit_near(bit_time, other - start) < bit }
-    } by {
-      model.bits_end_at_their_middles(bit_time, other - start, bit - 1)
-    }
-  }
-
-  unfold is_well_timed(wire, bit_time, start, end)
-}
-
-proof fn inverting(frame: u64, is_inverted: Bool) {
-  claim every k in 0..11 {
-    has_bit(u16.wrap(frame ^ steady(is_inverted)), k) == (has_bit(frame, k) != is_inverted)
   }
 }
 
@@ -487,29 +387,15 @@ proof fn passing_lane_is_sure(
 
   (settings, length) = (pattern.settings, pattern.settings.shape.length())
   bits = u16.wrap(frame ^ steady(not settings.idles_high()))
-  inverting(frame, not settings.idles_high())
   prove every bit in 0..length {
     is_bit_timed(wire, settings.bit_time, start, bit)
       and (not is_needed(settings, pattern.has_values, bit)
         or has_bit(bits, bit) == model.is_one(wire, settings, start, bit))
-  } by {
-    unfold are_parts_for(settings, pattern.has_values, pattern.parts, length)
-    unfold has_taken(wire, pattern, start, pattern.parts.size, faults, frame)
   }
 
   timed_bits_make_a_timed_word(wire, settings, start)
-  model.stop_bit_is_the_last(settings.shape, bits)
-  model.stop_bit_is_read_at_its_middle(wire, settings, start)
   if pattern.has_values or settings.shape.has_parity() {
     model.frame_has_contents(wire, settings, start, bits)
-  }
-
-  unfold is_sure(wire, settings, start)
-}
-
-proof fn lanes_before_the_first_mark(bad: u32) {
-  claim every k in 0..32 {
-    if has_bit32(bad, k) { bad.trailing_zeros() <= k }
   }
 }
 
@@ -573,14 +459,6 @@ proof fn idle_run_ends_at_the_next(
   claim run == 64 or is_next(wire, settings, at + skipped, at + skipped + run)
 
   idle_run_by_bit(samples, settings.idles_high(), skipped)
-  unfold are_samples(wire, at, samples, 64)
-  if run < 64 {
-    prove every other in at + skipped..at + skipped + run { is_idle_at(wire, settings, other) } by {
-      prove has_bit(samples, other - at) == settings.idles_high()
-    }
-
-    unfold is_next(wire, settings, at + skipped, at + skipped + run)
-  }
 }
 
 proof fn edge_in_the_piece_is_next(
@@ -596,13 +474,6 @@ proof fn edge_in_the_piece_is_next(
     every at in from..next { is_high_at(piece, at) == settings.idles_high() }
 
   claim is_next(wire, settings, origin + from, origin + next)
-
-  model.piece_has_its_samples(wire, piece, origin / 8, next)
-  prove every at in origin + from..origin + next { is_idle_at(wire, settings, at) } by {
-    model.piece_has_its_samples(wire, piece, origin / 8, at - origin)
-  }
-
-  unfold is_next(wire, settings, origin + from, origin + next)
 }
 
 proof fn sure_word_is_good(wire: [u8], settings: Settings, start: Int, next: Int) {
@@ -611,11 +482,7 @@ proof fn sure_word_is_good(wire: [u8], settings: Settings, start: Int, next: Int
 
   claim is_good_word(wire, settings, start, next) and is_start_edge(wire, settings, next)
 
-  unfold is_sure(wire, settings, start)
-  unfold is_next(wire, settings, start + word_span(settings), next)
-  model.middles_are_in_order(settings.bit_time, 0, settings.shape.length() - 1)
   model.stop_bit_is_read_at_its_middle(wire, settings, start)
-  prove every at in start + word_span(settings)..next + 1 { is_idle_at(wire, settings, at - 1) }
   model.word_is_good(wire, settings, start, next)
 }
 

@@ -59,10 +59,6 @@ proof fn search_begins_where_predicted(base: Int, period: Period, word: Int, k: 
   require at == ((phase + k * period) >> fraction_bits) & 1023
 
   claim at + max_lead <= last_start and 8 * (middle >> 3) + at == predicted(base, period, word + k)
-
-  unfold predicted(base, period, word + k)
-  prove (word + k) * period == distance + k * period
-  prove 0 <= k * period <= 7 * max_period
 }
 
 proof fn predictions_are_a_period_apart(base: Int, period: Period, word: Int) {
@@ -70,19 +66,6 @@ proof fn predictions_are_a_period_apart(base: Int, period: Period, word: Int) {
 
   claim predicted(base, period, word + 1) - predicted(base, period, word)
     <= period / (1 << fraction_bits) + 1
-
-  unfold predicted(base, period, word)
-  unfold predicted(base, period, word + 1)
-  prove (word + 1) * period == word * period + period
-}
-
-proof fn joining(low: u64, high: u64, shift: Int) {
-  require 0 <= shift < 64
-
-  claim every k in 0..64 {
-    has_bit((low >> shift) | ((high <<% 1) <<% (63 - shift)), k)
-      == if k + shift < 64 { has_bit(low, k + shift) } else { has_bit(high, k + shift - 64) }
-  }
 }
 
 proof fn window_has_samples(
@@ -100,27 +83,11 @@ proof fn window_has_samples(
   claim is_picked(wire, origin, 8 * offset + at, samples_at(window, at), 8 * piece.size)
 
   (index, shift) = (Int(at) / 64, Int(at) % 64)
-  (low, high) = (window[index], window[index + 1])
-  prove samples_at(window, at) == (low >> shift) | ((high <<% 1) <<% (63 - shift))
-  joining(low, high, shift)
   model.loaded_bits_are_samples(piece, offset + 8 * index)
   model.loaded_bits_are_samples(piece, offset + 8 * (index + 1))
   prove every k in 0..64 {
     has_bit(samples_at(window, at), k) == is_high_at(wire, origin + 8 * offset + at + k)
-  } by {
-    model.piece_has_its_samples(wire, piece, origin / 8, 8 * offset + at + k)
   }
-
-  unfold are_samples(wire, origin + 8 * offset + at, samples_at(window, at), 64)
-}
-
-proof fn fewer_samples(wire: [u8], at: Int, samples: u64) {
-  require are_samples(wire, at, samples, 64)
-
-  claim are_samples(wire, at, samples, part_samples + 1)
-
-  unfold are_samples(wire, at, samples, 64)
-  unfold are_samples(wire, at, samples, part_samples + 1)
 }
 
 proof fn follower_is_next(
@@ -144,5 +111,4 @@ proof fn follower_is_next(
   )
 
   idle_run_by_bit(samples, pattern.settings.idles_high(), pattern.last_part_span)
-  idle_run_ends_at_the_next(wire, pattern.settings, origin + at, samples, pattern.last_part_span)
 }
