@@ -9,7 +9,8 @@ import ./receiver { Kind, Reading }
 import ./settings { BitTime, Settings, ticks_per_sample }
 
 // A function takes this so that its claims can name the recording. It costs nothing, and a caller
-// that has no use for those claims leaves it out.
+// that has no use for those claims leaves it out. They hold for any recording that the other
+// arguments are true of, which is a condition that they name `applies`.
 pub type Whole = ProofOnly<List<u8>>
 
 pub inline fn unnamed() -> Whole { proof_only([]) }

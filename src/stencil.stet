@@ -192,26 +192,16 @@ simd fn Stencil.read_scattered(
 
   (count, next_start) = @find_starts(piece, start, edit batch.starts[..most], origin, wire)
   batch.count = count
-  spec found = batch.starts
   var loaded = [u64(0); row_size]
   for i in 0..count.ceil_div(row_size) {
     first = i * row_size
-    spec lanes = min(row_size, count - first)
+    spec words = Words { wire, origin, starts: batch.starts[first..min(first + row_size, count)] }
     var row = Row {}
-
     for done, part in @parts {
-      invariant if applies {
-        every k in 0..lanes {
-          has_taken(wire, self, origin + found[first + k], done, row.faults[k], row.frames[k])
-        }
-      }
+      invariant if applies { words.are_in(row, self, done) }
 
       for k, word_start in batch.starts[first..min(first + row_size, count)] {
-        invariant if applies {
-          every j in 0..k {
-            are_samples(wire, origin + found[first + j] + part.offset, loaded[j], part_samples + 1)
-          }
-        }
+        invariant if applies { words.are_loaded(loaded, k, part.offset) }
 
         at = word_start + part.offset
         loaded[k] = piece.load_le64(at >> 3) >> (at & 7)
@@ -220,37 +210,12 @@ simd fn Stencil.read_scattered(
 
       spec before = row
       row.add(part, loaded)
-      proof if applies {
-        prove every k in 0..lanes {
-          has_taken(wire, self, origin + found[first + k], done + 1, row.faults[k], row.frames[k])
-        } by {
-          part_is_taken(
-            wire,
-            self,
-            origin + found[first + k],
-            done,
-            before.faults[k],
-            before.frames[k],
-            loaded[k],
-          )
-        }
-      }
+      proof if applies { words.take_a_part(self, done, before, loaded, row) }
     }
 
     bad = @decode(row, edit batch.values[first..first + row_size])
     proof if applies {
-      prove every j in first..first + min(lanes, bad.trailing_zeros()) {
-        @is_sure_of(wire, origin + found[j], batch.values[j])
-      } by {
-        passing_lane_is_sure(
-          wire,
-          self,
-          origin + found[j],
-          row.faults[j - first],
-          row.frames[j - first],
-          batch.values[j],
-        )
-      }
+      words.are_sure(self, row, batch, first, bad.trailing_zeros())
     }
 
     if bad != 0 {
@@ -335,10 +300,7 @@ inline fn Stencil.find_starts(
 type Row { frames: [u64; row_size] = [0; row_size], faults: [u64; row_size] = [0; row_size] }
 
 inline fn Row.add(edit self, part: Part, samples: [u64; row_size]) {
-  claim every k in 0..row_size {
-    @faults[k] == old @faults[k] | part.faults_in(samples[k])
-      and @frames[k] == tapped(old @frames[k], part.taps, part.taps.size, samples[k])
-  }
+  claim @has_added(old self, part, samples)
 
   for k in 0..row_size { @faults[k] |= part.faults_in(samples[k]) }
   for i, tap in part.taps {

@@ -69,7 +69,6 @@ simd fn Stencil.read_train(
   spec base = start - @half_bit
   for i in 0..most.ceil_div(row_size) {
     invariant count == most
-
     invariant if applies {
       every j in 0..min(i * row_size, most) {
         @is_sure_of(wire, origin + batch.starts[j], batch.values[j])
@@ -84,7 +83,8 @@ simd fn Stencil.read_train(
 
     // The search for each start edge begins in the middle of the stop bit before it.
     for group in 0..row_size / group_size {
-      distance = min(first + group * group_size, most - group_size) * period
+      word = min(first + group * group_size, most - group_size)
+      distance = word * period
       middle = start - @half_bit + (distance >> fraction_bits)
       origins[group] = middle >> 3
       phase = u64(((middle & 7) << fraction_bits) + (distance & ((1 << fraction_bits) - 1)))
@@ -97,13 +97,7 @@ simd fn Stencil.read_train(
         }
 
         at = ((phase + steps[k]) >> fraction_bits) & 1023
-        proof search_begins_where_predicted(
-          base,
-          period,
-          min(first + group * group_size, most - group_size),
-          k,
-          at,
-        )
+        proof search_begins_where_predicted(base, period, word, k, at)
         starts[group * group_size + k] = at + min(@idle_run(samples_at(window, at), 0), max_lead)
       }
     }
@@ -147,18 +141,8 @@ simd fn Stencil.read_train(
 
     bad = @decode(row, edit batch.values[first..first + row_size])
     proof if applies {
-      prove every j in first..first + min(row_size, bad.trailing_zeros()) {
-        @is_sure_of(wire, origin + batch.starts[j], batch.values[j])
-      } by {
-        passing_lane_is_sure(
-          wire,
-          self,
-          origin + batch.starts[j],
-          row.faults[j - first],
-          row.frames[j - first],
-          batch.values[j],
-        )
-      }
+      words_at(wire, origin, origins, starts)
+        .are_sure(self, row, batch, first, bad.trailing_zeros())
     }
 
     if bad != 0 {
@@ -208,75 +192,29 @@ inline fn Stencil.read_row(
 ) -> Row {
   proved require @span <= max_span and every start in starts { start <= last_start }
   spec applies = is_piece_of(wire, piece, origin)
+  spec words = words_at(wire, origin, origins, starts)
+  spec end = 8 * piece.size
+  claim if applies { words.are_in(result, self, @parts.size) }
   claim if applies {
-    every lane in 0..row_size {
-      has_taken(
-        wire,
-        self,
-        origin + lane_start(origins, starts, lane),
-        @parts.size,
-        result.faults[lane],
-        result.frames[lane],
-      )
-        and is_picked(
-          wire,
-          origin,
-          lane_start(origins, starts, lane) + @parts[@parts.size - 1].offset,
-          samples[lane],
-          8 * piece.size,
-        )
-    }
+    words.are_picked(samples, row_size, @parts[@parts.size - 1].offset, end)
   }
 
   var row = Row {}
-
   for done, part in @parts {
-    invariant if applies {
-      every lane in 0..row_size {
-        has_taken(
-          wire,
-          self,
-          origin + lane_start(origins, starts, lane),
-          done,
-          row.faults[lane],
-          row.frames[lane],
-        )
-          and (done == 0
-            or is_picked(
-              wire,
-              origin,
-              lane_start(origins, starts, lane) + @parts[done - 1].offset,
-              samples[lane],
-              8 * piece.size,
-            ))
-      }
+    invariant if applies { words.are_in(row, self, done) }
+    invariant if applies and done > 0 {
+      words.are_picked(samples, row_size, @parts[done - 1].offset, end)
     }
 
     for group in 0..row_size / group_size {
       invariant if applies {
-        every lane in 0..group * group_size {
-          is_picked(
-            wire,
-            origin,
-            lane_start(origins, starts, lane) + part.offset,
-            samples[lane],
-            8 * piece.size,
-          )
-        }
+        words.are_picked(samples, group * group_size, part.offset, end)
       }
 
       window = window_at(piece, origins[group])
       for k in 0..group_size {
         invariant if applies {
-          every lane in 0..group * group_size + k {
-            is_picked(
-              wire,
-              origin,
-              lane_start(origins, starts, lane) + part.offset,
-              samples[lane],
-              8 * piece.size,
-            )
-          }
+          words.are_picked(samples, group * group_size + k, part.offset, end)
         }
 
         at = starts[group * group_size + k] + u64(part.offset)
@@ -289,28 +227,7 @@ inline fn Stencil.read_row(
 
     spec before = row
     row.add(part, samples)
-    proof if applies {
-      prove every lane in 0..row_size {
-        has_taken(
-          wire,
-          self,
-          origin + lane_start(origins, starts, lane),
-          done + 1,
-          row.faults[lane],
-          row.frames[lane],
-        )
-      } by {
-        part_is_taken(
-          wire,
-          self,
-          origin + lane_start(origins, starts, lane),
-          done,
-          before.faults[lane],
-          before.frames[lane],
-          samples[lane],
-        )
-      }
-    }
+    proof if applies { words.take_a_part(self, done, before, samples, row) }
   }
 
   row

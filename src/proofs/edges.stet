@@ -181,10 +181,6 @@ proof fn mask_has_the_edges(wire: [u8], mask: u64, first: Int, from: Int, width:
   }
 }
 
-pub proof fn steady_by_bit(is_high: Bool) {
-  claim every k in 0..64 { has_bit(steady(is_high), k) == is_high }
-}
-
 proof fn piece_ends_with_its_level(wire: [u8], piece: [u8], offset: Int, index: Int) {
   require appears_at(wire, piece, offset), 0 <= index < piece.size
 

@@ -151,7 +151,7 @@ proof fn edge_is_summed(
 
   claim is_sum_of(wire, settings, start, edge + 1, sum +% mark)
 
-  if mark == one_edge {} else {
+  if mark != one_edge {
     adding_a_mark(sum, bit_near(settings.bit_time, edge - start))
     if lost_edges(sum +% mark) == 0 { edge_is_flipped(wire, settings, start, edge, u16.wrap(sum)) }
   }

@@ -149,18 +149,6 @@ pub proof fn loaded_bits_are_samples(bytes: [u8], offset: Int) {
   }
 }
 
-pub proof fn byte_has_samples(bytes: [u8], offset: Int) {
-  require 0 <= offset < bytes.size
-
-  claim every k in 0..8 {
-    has_bit(bytes[offset], k) == is_high_at(bytes, 8 * offset + k)
-  }
-
-  claim (bytes[offset] >= 0x80) == is_high_at(bytes, 8 * offset + 7)
-
-  claim (bytes[offset] & 1 == 1) == is_high_at(bytes, 8 * offset)
-}
-
 pub proof fn piece_has_its_samples(wire: [u8], piece: [u8], offset: Int, at: Int) {
   require appears_at(wire, piece, offset), 0 <= at < 8 * piece.size
 
@@ -194,10 +182,6 @@ pub proof fn word_is_good(wire: [u8], settings: Settings, start: Int, next: Int)
 pub proof fn stop_bit_is_read_at_its_middle(wire: [u8], settings: Settings, start: Int) {
   claim contents_at(wire, settings, start).has_bad_stop
     == not is_idle_at(wire, settings, start + word_span(settings) - 1)
-}
-
-pub proof fn stop_bit_is_the_last(shape: Shape, bits: u16) {
-  claim shape.decode(bits).has_bad_stop == not has_bit(bits, shape.length() - 1)
 }
 
 pub proof fn edges_are_in_order(wire: [u8], edges: [Int], was_high: Bool, end: Int, first: Int) {

@@ -29,15 +29,6 @@ pub proof fn span_ends_at_a_middle(length: Int, bit_time: BitTime) {
   claim span_of(length, bit_time) == middle(bit_time, length - 1) + 1
 }
 
-pub proof fn timing_is_the_models(offset: Int, bit_time: BitTime) {
-  require 0 <= offset < 1 << 40
-
-  spec bit = bit_near(bit_time, offset)
-  claim nearest_bit(offset, bit_time) == bit
-  claim is_on_time(bit_time, offset)
-    == ((offset * ticks_per_sample - bit * bit_time.units).abs() <= tolerance(bit_time))
-}
-
 pub proof fn waiting_changes_nothing(receiver: Receiver, wire: [u8], first: Int, end: Int) {
   require 0 <= first <= end <= 8 * wire.size, has_no_edges(wire, first, end)
   require receiver.has_reached(wire, first)
@@ -96,14 +87,6 @@ proof fn edge_is_inside_the_word(before: Receiver, after: Receiver, wire: [u8], 
   }
 }
 
-pub proof fn flipping(bits: u16, first: Int) {
-  require 0 <= first < 16
-
-  claim every bit in 0..16 {
-    has_bit(bits ^ (u16.max_value() <<% first), bit) == (has_bit(bits, bit) != (bit >= first))
-  }
-}
-
 proof fn word_is_complete(receiver: Receiver, wire: [u8], at: Int) {
   require is_following(receiver, wire, at), at - receiver.start >= receiver.span
 
@@ -138,10 +121,4 @@ pub proof fn on_time_offsets_are_the_models(offset: Int, bit_time: BitTime, bit:
   claim 0 < offset <= middle(bit_time, bit)
     and bit_near(bit_time, offset) == bit
     and is_on_time(bit_time, offset)
-}
-
-pub proof fn word_in_progress_is_next(receiver: Receiver, wire: [u8], at: Int) {
-  require receiver.has_reached(wire, at)
-
-  claim if receiver.word_start() is some(start) { is_start_edge(wire, receiver.settings, start) }
 }

@@ -1,3 +1,4 @@
+// Why sampling leaves each bit where the model looks for it.
 part of round_trip
 
 proof fn bit_keeps_its_place(settings: Settings, word: Sent, bit: Int) {
@@ -48,8 +49,8 @@ proof fn word_is_read_as_sent(wire: [u8], settings: Settings, word: Sent, next: 
   claim readings_from(wire, settings, start)
     == [word_with(start, settings.shape.decode(word.frame))] + readings_from(wire, settings, next)
 
-  (bit_time, length, end) =
-    (settings.bit_time, settings.shape.length(), start + model.word_span(settings))
+  (bit_time, length) = (settings.bit_time, settings.shape.length())
+  end = start + model.word_span(settings)
   middle_is_inside_its_bit(settings, word, length - 1)
   prove every at in start..end {
     if is_edge(wire, at) {
@@ -61,9 +62,7 @@ proof fn word_is_read_as_sent(wire: [u8], settings: Settings, word: Sent, next: 
   }
 
   model.well_timed_word_is_read(wire, settings, start)
-
   model.frame_has_contents(wire, settings, start, word.frame)
-
   model.only_start_edges_matter(wire, settings, end, next)
 }
 
@@ -78,7 +77,7 @@ proof fn rest_is_read_as_sent(wire: [u8], settings: Settings, words: [Sent], fir
       == word_with(first_sample(settings, words[i], 0), settings.shape.decode(words[i].frame))
   }
 
-  if first == words.size {} else {
+  if first < words.size {
     word_is_read_as_sent(wire, settings, words[first], start_of(wire, settings, words, first + 1))
     rest_is_read_as_sent(wire, settings, words, first + 1)
   }

@@ -399,6 +399,84 @@ proof fn passing_lane_is_sure(
   }
 }
 
+// What they show about a row.
+
+// Where the word in each lane starts, counting from `origin`.
+spec data Words { wire: [u8], origin: Int, starts: [Int] }
+
+spec fn Words.are_in(self, row: Row, pattern: Stencil, done: Int) -> Bool {
+  every k in 0..min(@starts.size, row_size) {
+    has_taken(@wire, pattern, @origin + @starts[k], done, row.faults[k], row.frames[k])
+  }
+}
+
+spec fn Words.are_loaded(self, samples: [u64; row_size], lanes: Int, offset: Int) -> Bool {
+  every k in 0..min(min(@starts.size, row_size), lanes) {
+    are_samples(@wire, @origin + @starts[k] + offset, samples[k], part_samples + 1)
+  }
+}
+
+spec fn Row.has_added(self, before: Row, part: Part, samples: [u64; row_size]) -> Bool {
+  every k in 0..row_size {
+    @faults[k] == before.faults[k] | part.faults_in(samples[k])
+      and @frames[k] == tapped(before.frames[k], part.taps, part.taps.size, samples[k])
+  }
+}
+
+proof fn Words.take_a_part(
+  self,
+  pattern: Stencil,
+  done: Int,
+  before: Row,
+  samples: [u64; row_size],
+  after: Row,
+) {
+  require 0 <= done < pattern.parts.size, @are_in(before, pattern, done)
+  require @are_loaded(samples, row_size, pattern.parts[done].offset),
+    after.has_added(before, pattern.parts[done], samples)
+
+  claim @are_in(after, pattern, done + 1)
+
+  prove every k in 0..min(@starts.size, row_size) {
+    has_taken(@wire, pattern, @origin + @starts[k], done + 1, after.faults[k], after.frames[k])
+  } by {
+    part_is_taken(
+      @wire,
+      pattern,
+      @origin + @starts[k],
+      done,
+      before.faults[k],
+      before.frames[k],
+      samples[k],
+    )
+  }
+}
+
+// They're a batch's words from `first` on, and so many lanes passed.
+proof fn Words.are_sure(self, pattern: Stencil, row: Row, batch: Batch, first: Int, passed: Int) {
+  spec count = min(min(@starts.size, row_size), passed)
+
+  require 0 <= first, first + row_size <= batch_size, @are_in(row, pattern, pattern.parts.size)
+  require every k in 0..count { batch.starts[first + k] == @starts[k] }
+  require every k in 0..count {
+    pattern.passes(row.faults[k], row.frames[k], batch.values[first..first + row_size][k])
+  }
+
+  claim every j in first..first + count {
+    pattern.is_sure_of(@wire, @origin + batch.starts[j], batch.values[j])
+  } by {
+    k = j - first
+    passing_lane_is_sure(
+      @wire,
+      pattern,
+      @origin + @starts[k],
+      row.faults[k],
+      row.frames[k],
+      batch.values[j],
+    )
+  }
+}
+
 // Where the words start.
 
 // The first sample that isn't idle, from `from` on, is `next`.

@@ -26,6 +26,31 @@ spec fn lane_start(
   if 0 <= lane < row_size { 8 * origins[lane / group_size] + Int(starts[lane]) } else { 0 }
 }
 
+spec fn words_at(
+  wire: [u8],
+  origin: Int,
+  origins: [Int; row_size / group_size],
+  starts: [u64; row_size],
+) -> Words {
+  Words {
+    wire,
+    origin,
+    starts: range_list(0, row_size).map(lane => lane_start(origins, starts, lane)),
+  }
+}
+
+spec fn Words.are_picked(
+  self,
+  samples: [u64; row_size],
+  lanes: Int,
+  offset: Int,
+  end: Int,
+) -> Bool {
+  every k in 0..min(min(@starts.size, row_size), lanes) {
+    is_picked(@wire, @origin, @starts[k] + offset, samples[k], end)
+  }
+}
+
 spec fn is_window_at(piece: [u8], offset: Int, window: Window) -> Bool {
   0 <= offset
     and offset + window_bytes <= piece.size
