@@ -86,7 +86,10 @@ pub fn Runner.read_into(edit self, take empty: Readings) { @readings = empty }
 pub fn Runner.receive(edit self, stretch: Stretch, wire: Whole = model.unnamed()) {
   claim if stretch.is_from(wire) { @follows(old self, wire, stretch.position(0), stretch.end) }
 
-  _ = @receive_while(stretch, (_, _) => true, wire)
+  _is_complete = @receive_while(stretch, (_, _) => true, wire)
+
+  // Nothing tells it to stop.
+  prove _is_complete
 }
 
 // After each piece of `grid.piece_size` edges, this passes `goes_on` the piece's number and the
@@ -368,4 +371,10 @@ pub proof fn leg_in_step_is_exact(
     real.readings.list() + later.readings.list() + joined.receiver.to_come(wire, to)
       == alone.readings
   }
+
+  // The guess had the same to come, and began the leg with nothing.
+  prove guess.has_reached(wire, from)
+    and guess.receiver.to_come(wire, from) == real.receiver.to_come(wire, from)
+  prove not guess.keeps_readings
+    or later.readings.list() + later.receiver.to_come(wire, to) == real.receiver.to_come(wire, from)
 }
