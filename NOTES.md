@@ -9,9 +9,10 @@
   chosen settings made. A mistake is a bad stop bit, bad parity, a stray edge or a glitch. A rival
   that falls 64 mistakes behind is dropped for the rest of its section.
 - **Which settings are "all"?** Speeds can't all be listed, since a range of them reads any signal.
-  Those that the run lengths suggest are tried, and every shape and polarity is tried at the chosen
-  speed, or at one within 2% that does as well on the section's first edges. Settings that finish no
-  word there aren't listed. At other speeds, one that only just fits can be missed.
+  Those that the run lengths suggest are tried. Every shape and polarity is also tried at the chosen
+  speed, unless it finishes no word in the edges that the choice was made from, or does as well there
+  at a speed within 2%. So one shape can be listed at two close speeds, and at any other speed, one
+  that only just fits can be missed.
 - **What does a recording look like?** The spec gives no format. It's taken to be raw samples, one
   bit each, with the earliest in the lowest bit of each byte, and no header.
 - **Which word shapes are there?** Five to eight data bits, since the results are bytes, with no,
