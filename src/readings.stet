@@ -123,14 +123,7 @@ pub simd fn Readings.add_good_words(edit self, values: [u8], starts: [Int], orig
 
   spec before = self
   @values.extend(values)
-  for i, start in starts {
-    invariant @low_starts.size == first + i and @low_starts[..first] == before.low_starts
-    invariant every j in 0..i {
-      @low_starts[first + j] == u32.wrap(origin) +% u32.wrap(starts[j])
-    }
-
-    @low_starts.push(u32.wrap(origin) +% u32.wrap(start))
-  }
+  for start in starts { @low_starts.push(u32.wrap(origin) +% u32.wrap(start)) }
 
   proof if every start in starts { starts[0] <= start <= last } {
     added_words_come_back(before, self, values, starts, origin)

@@ -372,9 +372,11 @@ pub proof fn leg_in_step_is_exact(
       == alone.readings
   }
 
-  // The guess had the same to come, and began the leg with nothing.
+  // The guess had the same to come.
   prove guess.has_reached(wire, from)
     and guess.receiver.to_come(wire, from) == real.receiver.to_come(wire, from)
+
+  // It began the leg with no readings.
   prove not guess.keeps_readings
     or later.readings.list() + later.receiver.to_come(wire, to) == real.receiver.to_come(wire, from)
 }

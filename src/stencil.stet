@@ -201,6 +201,7 @@ simd fn Stencil.read_scattered(
       invariant if applies { words.are_in(row, self, done) }
 
       for k, word_start in batch.starts[first..min(first + row_size, count)] {
+        // Each lane so far has this part of its word.
         invariant if applies { words.are_loaded(loaded, k, part.offset) }
 
         at = word_start + part.offset

@@ -201,6 +201,7 @@ inline fn Stencil.read_row(
 
   var row = Row {}
   for done, part in @parts {
+    // Each lane has taken the earlier parts of its word.
     invariant if applies { words.are_in(row, self, done) }
     invariant if applies and done > 0 {
       words.are_picked(samples, row_size, @parts[done - 1].offset, end)

@@ -59,7 +59,6 @@ proof fn word_is_a_glitch(receiver: Receiver, wire: [u8], edge: Int) {
       + readings_from(wire, receiver.settings, edge + 1)
 
   Receiver { settings, start, .. } = receiver
-  model.bits_end_at_their_middles(settings.bit_time, edge - start, 0)
   model.level_holds(wire, start, edge - 1)
   model.quiet_samples_add_nothing(wire, settings, start, start + 1, edge)
 }

@@ -200,13 +200,6 @@ proof fn shifted_load_has_samples(wire: [u8], piece: [u8], origin: Int, at: Int)
   model.loaded_bits_are_samples(piece, at >> 3)
 }
 
-proof fn changes_by_bit(samples: u64, covered: u64, k: Int) {
-  require 0 <= k < 63
-
-  claim has_bit((samples ^ (samples >> 1)) & covered, k)
-    == (has_bit(covered, k) and has_bit(samples, k) != has_bit(samples, k + 1))
-}
-
 proof fn second_edge_is_a_fault(changed: u64, on_time: u64, earliest: u64, j: Int, k: Int) {
   require 0 <= j < k < 63, has_bit(changed, j), has_bit(changed, k)
   require earliest & ones(k + 1) & ~ones(j + 1) == 0
@@ -221,10 +214,6 @@ proof fn empty_range(mask: u64, first: Int, end: Int) {
   require 0 <= first < 64, 0 <= end < 64, every k in first..end { not has_bit(mask, k) }
 
   claim mask & ones(end) & ~ones(first) == 0
-
-  prove every k in 0..64 {
-    has_bit(mask & ones(end) & ~ones(first), k) == (has_bit(mask, k) and first <= k < end)
-  } by bits
 }
 
 proof fn faultless_bit_is_timed(
@@ -251,7 +240,6 @@ proof fn faultless_bit_is_timed(
   } by {
     prove has_bit(samples, at - base) == is_high_at(wire, at - 1)
       and has_bit(samples, at - base + 1) == is_high_at(wire, at)
-    changes_by_bit(samples, part.covered, at - base)
   }
 
   prove every at in first..end {
@@ -365,7 +353,6 @@ proof fn timed_bits_make_a_timed_word(wire: [u8], settings: Settings, start: Int
   } by {
     bit = bit_near(bit_time, at - start)
     model.bits_end_at_their_middles(bit_time, at - start, settings.shape.length() - 1)
-    model.bits_end_at_their_middles(bit_time, at - start, bit)
     if bit > 0 {
       model.bits_end_at_their_middles(bit_time, at - start, bit - 1)
     }
