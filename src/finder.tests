@@ -134,13 +134,27 @@ fn expect_damage_flagged(seed: Int, extra: u16, shape: Shape, idle: Polarity) {
   bad_stop = List.filled_by(3, _ => Size(rng.below(150)))
   bad_parity = List.filled_by(if shape.has_parity() { 3 } else { 0 }, _ => Size(rng.below(150)))
   plan = Plan { ..plan_for(truth), random_gap: F64(rng.below(3) * 4), seed, bad_stop, bad_parity }
+  expect_read_as_sent(plan, values)
+}
+
+// Each word has to be read at its position, with just the flags that it deserves.
+fn expect_read_as_sent(plan: Plan, values: [u8]) {
   recording = record(plan, values)
-  expect find(recording.samples).readings == List.filled_by(150, i => Reading {
+  expect find(recording.samples).readings == List.filled_by(values.size, i => Reading {
     start: recording.starts[i],
     value: values[i],
-    has_bad_parity: bad_parity.has(i),
-    has_bad_stop: bad_stop.has(i),
+    has_bad_parity: plan.bad_parity.has(i),
+    has_bad_stop: plan.bad_stop.has(i),
   })
+}
+
+test "a bad word doesn't get typed letters read as two short words each" {
+  plan = Plan { bit_time: 10, gap: 30.0 }
+  expect_read_as_sent(Plan { ..plan, bad_stop: [4] }, "hello world this is typed text")
+  expect_read_as_sent(
+    Plan { ..plan, shape: shape("8E1"), bad_parity: [4] },
+    "temperature is normal and the fan is on",
+  )
 }
 
 test "the size of the pieces makes no difference" {
