@@ -157,6 +157,44 @@ test "a bad word doesn't get typed letters read as two short words each" {
   )
 }
 
+// Random bytes fit little but the true settings. These narrower sets of values fit many others.
+const alphabets: List<Text> = [
+  "abcdefghijklmnopqrstuvwxyz ",
+  "ABCDEFGHIJKLMNOPQRSTUVWXYZ ",
+  "0123456789abcdef, \r\n",
+  "$GPRMC,0123456789.*NSEW\r\n",
+]
+
+fn any_text(edit rng: random.Rng, size: Size) -> List<u8> {
+  alphabet = alphabets[rng.below(alphabets.size)]
+  List.filled_by(size, _ => alphabet[rng.below(alphabet.size)])
+}
+
+// Draws the settings and the gaps of a device that sends text.
+fn any_text_plan(edit rng: random.Rng) -> Plan {
+  Plan {
+    bit_time: BitTime(Samples.units(6000 + rng.below([8000, 60_000][rng.below(2)]))),
+    shape: shape(["8N1", "8N1", "8E1", "8O1", "7E1", "7O1"][rng.below(6)]),
+    idle: Polarity.all[rng.below(2)],
+    gap: [0.0, 0.3, 1.0, 2.5, 6.0, 30.0][rng.below(6)],
+    random_gap: [0.0, 0.0, 20.0][rng.below(3)],
+    seed: rng.below(1000),
+  }
+}
+
+test "damaged words are flagged in text, whatever its alphabet and its gaps" {
+  set_time_limit(120s)
+  var rng = random.new(each(0..300))
+  var plan = any_text_plan(edit rng)
+  for _ in 0..rng.between(1, 4) {
+    is_parity = plan.shape.has_parity() and rng.below(2) == 0
+    edit faults = if is_parity { plan.bad_parity } else { plan.bad_stop }
+    faults.push(rng.below(150))
+  }
+
+  expect_read_as_sent(plan, any_text(edit rng, 150))
+}
+
 test "the size of the pieces makes no difference" {
   var rng = random.new(1)
   samples = record(Plan { bit_time: 4.2, bad_stop: [1500] }, rng.bytes(4000)).samples
