@@ -39,6 +39,8 @@
 - A shape with fewer data bits wins instead if it reads the same words, passes on ten or more
   different values, and fails on at most one more word in ten, or one in thirty if it has no parity.
   Each value that fails raises the ten. The previous section's shape needs no such variety.
+- A longer shape wins too if the one with the fewest mistakes only cuts its words in two, and it fails
+  on at most one more word in ten. That doesn't unseat the previous section's shape.
 - The expected polarity wins too if it fails on at most one more word in ten, and the wire never
   pauses at its other level.
 - Only mistakes lead to a new section. A change of speed has to save four, and a change of shape or

@@ -24,7 +24,8 @@ pub fn fit(stretch: Stretch, expected: Format) -> Fit? {
 
   // A receiver that's too slow to finish a word explains nothing.
   scores.retain(score => score.words > 0)
-  best = right_way_up(stretch, scores, try best_of(stretch, scores, expected), expected)
+  upright = right_way_up(stretch, scores, try best_of(stretch, scores, expected), expected)
+  best = in_whole_words(stretch, scores, upright, expected)
   stricter = scores.filter(score => is_stricter_reading(stretch, score, best, expected))
   strictest = stricter.min_by(score => (score.settings.shape.data_bits, score.mistakes))
   Fit { chosen: strictest else best, scores, edge_count: stretch.edges.size }
@@ -96,6 +97,31 @@ fn pauses_while_active(stretch: Stretch, settings: Settings) -> Bool {
   }
 
   false
+}
+
+// A letter that's followed by a gap is also two good short words, and then its parity and stop bits
+// pass for the second one's data. So a shape that keeps such words whole may fail on one in ten.
+fn in_whole_words(stretch: Stretch, scores: [Score], best: Score, expected: Format) -> Score {
+  if best.settings.shape == expected.shape { return best }
+  whole = scores.filter(score => {
+    score.mistakes <= best.mistakes + score.words / 10 and cuts_up(stretch, best, score)
+  })
+
+  best_of(stretch, whole, expected) else best
+}
+
+// Whether `short` begins a word wherever `long` does, and another inside at least a third of them.
+fn cuts_up(stretch: Stretch, short: Score, long: Score) -> Bool {
+  is_candidate = short.settings.idle == long.settings.idle
+    and is_within(short.settings.bit_time, long.settings.bit_time, percent: 5)
+    and 3 * short.words >= 4 * long.words
+  if not is_candidate { return false }
+
+  // The two receivers can be out of step for a word or so after a mistake.
+  var starts = Set<Size>(), other_words = 0
+  stretch.read(short.settings, reading => { _ = starts.add(reading.start) })
+  stretch.read(long.settings, reading => { other_words += Int(not starts.has(reading.start)) })
+  other_words <= short.mistakes
 }
 
 // Lower is better.
