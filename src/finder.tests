@@ -361,6 +361,40 @@ test "a burst of noise is flagged, and the words on both sides of it are kept" {
   expect good.map(reading => reading.value) == concat([prose, prose])
 }
 
+// Noise whose runs have random lengths, between pauses of 50 bits. It takes an even count of edges.
+fn burst(edit rng: random.Rng, plan: Plan, edge_count: Size, max_run: Size) -> List<u8> {
+  pause = 50 * plan.bit_time.units / 1000
+  runs = [pause] + List.filled_by(edge_count - 1, _ => 1 + rng.below(max_run))
+  var levels = List<Bool>()
+  for i, run in runs { levels.grow_by(run, (i % 2 == 0) == (plan.idle is :high)) }
+  levels.grow_to((levels.size + pause).round_up(8), plan.idle is :high)
+  List.filled_by(levels.size / 8, at => {
+    var samples: u8 = 0
+    for bit in 0..8 { samples |= u8(Int(levels[8 * at + bit])) << bit }
+    samples
+  })
+}
+
+// Sends some bytes, then noise, and then the bytes again. Both times, every word has to be read.
+fn expect_read_around(noise: [u8], before: Plan, after: Plan, values: [u8]) {
+  (first, second) = (record(before, values), record(after, values))
+  resumed = 8 * (first.samples.size + noise.size)
+  starts = first.starts + second.starts.map(start => resumed + start)
+  outside = find(concat([first.samples, noise, second.samples])).readings
+    .filter(reading => reading.start < 8 * first.samples.size or reading.start >= resumed)
+  expect outside == List.filled_by(starts.size, i => Reading {
+    start: starts[i],
+    value: values[i % values.size],
+  })
+}
+
+test "the speed isn't taken from a burst of noise that has the first stray edge" {
+  var rng = random.new(0)
+  plan = Plan { bit_time: 11.116, gap: 1.0 }
+  values = "$GPGGA,186225,4807.138,N,01131.819,E,1,08,0.9,545.4,M,46.9,M,,*47\r\n".repeat(2)
+  expect_read_around(burst(edit rng, plan, 100, max_run: 11), plan, plan, values)
+}
+
 test "a recording can begin and end in the middle of a word" {
   samples = record(Plan { bit_time: 16, random_gap: 8.0 }, prose).samples
   findings = find(samples[each(35, 40, 45)..samples.size - 40])
