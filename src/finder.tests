@@ -395,6 +395,19 @@ test "the speed isn't taken from a burst of noise that has the first stray edge"
   expect_read_around(burst(edit rng, plan, 100, max_run: 11), plan, plan, values)
 }
 
+fn any_burst(edit rng: random.Rng, plan: Plan) -> List<u8> {
+  max_run = [3, 10, plan.bit_time.units / 1000][rng.below(3)]
+  burst(edit rng, plan, [4, 10, 30, 100][rng.below(4)], max_run)
+}
+
+test "a burst of noise makes no difference to the text on either side of it" {
+  set_time_limit(120s)
+  var rng = random.new(each(0..300))
+  plan = any_text_plan(edit rng)
+  values = any_text(edit rng, 150)
+  expect_read_around(any_burst(edit rng, plan), plan, plan, values)
+}
+
 test "a recording can begin and end in the middle of a word" {
   samples = record(Plan { bit_time: 16, random_gap: 8.0 }, prose).samples
   findings = find(samples[each(35, 40, 45)..samples.size - 40])
