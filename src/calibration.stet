@@ -28,7 +28,8 @@ pub fn calibrate(wire: Wire, estimates: [BitTime]) -> List<Framing> {
 
 // Runs are whole numbers of samples, so an estimate from a few of them can be most of a sample out.
 // On a fast wire that's enough to miscount a word's bits. This tries the bit times in that range,
-// and returns all that frame a sample perfectly, or else the best.
+// and returns all that frame a sample perfectly. If none does, the sample may be a burst of noise,
+// which says nothing about the speed, so this returns the estimate as well as the best.
 fn guesses_near(wire: Wire, roughs: [Framing]) -> List<Framing> {
   // A sample begins at the first word that the estimate gets wrong. The words before it may all be
   // too plain to say anything about the bit time.
@@ -72,7 +73,7 @@ fn add_nearby(rough: Framing, edit trials: List<Framing>) {
   }
 }
 
-// Passes the index of each trial that made no mistakes, or else of the first best.
+// Passes the index of each trial that made no mistakes, or else of the first best and the first.
 inline fn each_best(counts: [i32], visit: fn(Size)) {
   var best = 0, fewest = Int.max_value()
   for i, mistakes in counts {
@@ -80,7 +81,9 @@ inline fn each_best(counts: [i32], visit: fn(Size)) {
     if mistakes < fewest { (best, fewest) = (i, Int(mistakes)) }
   }
 
-  if fewest > 0 and not counts.is_empty() { visit(best) }
+  if fewest == 0 or counts.is_empty() { return }
+  visit(best)
+  if best > 0 { visit(0) }
 }
 
 // A guess is measured again and again, until it settles.

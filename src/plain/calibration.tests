@@ -59,16 +59,18 @@ fn distinct_measures(stretch: Stretch, format: Format, guesses: [BitTime]) -> Li
 
 // Runs are whole numbers of samples, so an estimate from a few of them can be most of a sample out.
 // On a fast wire that's enough to miscount a word's bits. This tries the bit times in that range,
-// and returns all that frame the sample perfectly, or else the best.
+// and returns all that frame the sample perfectly. If none does, the sample may be a burst of
+// noise, which says nothing about the speed, so this returns the estimate as well as the best.
 fn best_nearby(sample: Stretch, rough: Settings) -> List<BitTime> {
   step = rough.bit_time.units / 40
   steps = ticks_per_sample / step
-  var best = List<BitTime>(), fewest = Int.max_value()
+  var best = List<BitTime>(), fewest = Int.max_value(), nearest: BitTime? = none
   for i in 0..=2 * steps {
     // This works outward from the estimate.
     distance = if i % 2 == 0 { i / 2 } else { -(i + 1) / 2 }
     bit_time = BitTime.of(Samples.units(rough.bit_time.units + distance * step)) else continue
     if bit_time < min_bit_time { continue }
+    nearest = nearest else bit_time
     var mistakes = 0
     sample.read(Settings { ..rough, bit_time }, reading => {
       mistakes += reading.mistakes() - Int(reading.has_bad_parity)
@@ -79,6 +81,7 @@ fn best_nearby(sample: Stretch, rough: Settings) -> List<BitTime> {
     fewest = min(fewest, mistakes)
   }
 
+  if fewest > 0 and nearest is some(estimate) { best.push_unique(estimate) }
   best
 }
 
