@@ -408,6 +408,13 @@ test "a burst of noise makes no difference to the text on either side of it" {
   expect_read_around(any_burst(edit rng, plan), plan, plan, values)
 }
 
+test "a change of speed that follows noise is found at its first word" {
+  var rng = random.new(0)
+  plan = Plan { bit_time: 160 }
+  noise = burst(edit rng, plan, 100, max_run: 10)
+  expect_read_around(noise, plan, Plan { bit_time: 320 }, prose)
+}
+
 test "a recording can begin and end in the middle of a word" {
   samples = record(Plan { bit_time: 16, random_gap: 8.0 }, prose).samples
   findings = find(samples[each(35, 40, 45)..samples.size - 40])
