@@ -415,6 +415,16 @@ test "a change of speed that follows noise is found at its first word" {
   expect_read_around(noise, plan, Plan { bit_time: 320 }, prose)
 }
 
+test "a device that makes noise as it changes speed loses no words" {
+  set_time_limit(120s)
+  var rng = random.new(each(0..200))
+  plan = any_text_plan(edit rng)
+  units = plan.bit_time.units * [2, 6, 9, 36][rng.below(4)] / 3
+  changed = Plan { ..plan, bit_time: BitTime(Samples.units(units)) }
+  values = any_text(edit rng, 150)
+  expect_read_around(any_burst(edit rng, plan), plan, changed, values)
+}
+
 test "a recording can begin and end in the middle of a word" {
   samples = record(Plan { bit_time: 16, random_gap: 8.0 }, prose).samples
   findings = find(samples[each(35, 40, 45)..samples.size - 40])
