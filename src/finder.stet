@@ -112,8 +112,9 @@ fn Finder.advance(edit self, window: Stretch, edit events: List<Event>) -> Size 
 
   edit section = @section else panic("that was just tested")
   if was_unsettled and not has_opened {
-    // It was a false alarm, so this moves on a little, or else it would be raised again.
-    passed = window.part(0, first_fit_sizes[0])
+    // It was a false alarm, so this moves on a little, or else it would be raised again. A real
+    // change may follow the next pause, and can only be found if there's an edge before it.
+    passed = window.part(0, max(edges_to_skip(window) - 1, 1))
     events.push(:decoded(section.receive(passed)))
     return passed.edges.size
   }

@@ -81,9 +81,10 @@ fn Progress.advance(edit self, window: Stretch, edit events: List<Event>) -> Siz
   }
 
   edit section = @section else panic("that was just tested")
-  var readings = List<Reading>(), used = min(window.edges.size, first_fit_sizes[0])
+  var readings = List<Reading>(), used = max(edges_to_skip(window) - 1, 1)
   if was_unsettled and not has_opened {
-    // It was a false alarm, so this moves on a little, or else it would be raised again.
+    // It was a false alarm, so this moves on a little, or else it would be raised again. A real
+    // change may follow the next pause, and can only be found if there's an edge before it.
     section.receive(window.edges[..used], edit readings)
   } else {
     (used, @is_unsettled) = decode_until_change(edit section, window, edit readings)
