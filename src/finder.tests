@@ -462,6 +462,22 @@ test "a recording that begins inside unbroken text is read in step, and the righ
   }
 }
 
+// A recording that's triggered by the first word has only a little of the pause before it.
+fn expect_read_from_the_first_word(plan: Plan, values: [u8]) {
+  recording = record(plan, values)
+  pause = record(Plan { ..plan, margin: 16.0 }, []).samples
+  findings = find(recording.samples + pause)
+  expect findings.unreadable == []
+  expect findings.readings
+    == List.filled_by(values.size, i => Reading { start: recording.starts[i], value: values[i] })
+}
+
+test "a wire that idles low is read from its first word, though the pause before that is short" {
+  plan = Plan { bit_time: 10, idle: :low, margin: 4.0 }
+  expect_read_from_the_first_word(plan, List.filled_by(256, i => u8(i)))
+  expect_read_from_the_first_word(plan, prose)
+}
+
 test "a bad stop bit in unbroken text doesn't turn it upside down" {
   values = List.filled(8, copy prose).join("")
   recording = record(Plan { bit_time: 6, idle: each(Polarity.all), bad_stop: [30, 90] }, values)
