@@ -478,6 +478,13 @@ test "a wire that idles low is read from its first word, though the pause before
   expect_read_from_the_first_word(plan, prose)
 }
 
+test "clean text is read in full, however short the pause before it" {
+  set_time_limit(120s)
+  var rng = random.new(each(0..400))
+  plan = Plan { ..any_text_plan(edit rng), margin: F64(rng.between(1, 48)) / 4.0 }
+  expect_read_from_the_first_word(plan, any_text(edit rng, 150))
+}
+
 test "a bad stop bit in unbroken text doesn't turn it upside down" {
   values = List.filled(8, copy prose).join("")
   recording = record(Plan { bit_time: 6, idle: each(Polarity.all), bad_stop: [30, 90] }, values)
