@@ -49,7 +49,8 @@
 - Noise before the first section is reported as one stretch. Later noise comes out as flagged words,
   though a word of noise that happens to be well formed isn't flagged.
 - If a recording doesn't begin with a word's length of pause, `find` may pass over up to ten edges to
-  get in step, and says so.
+  get in step, and says so. If both polarities read the first words, it goes by idling high, unless a
+  pause or the words in the first 8,192 edges rule that out.
 - From a pipe, `find` prints up to 8,192 edges behind its input.
 - A file is read up to the size that it had when it was opened, and parts of it may be read twice.
   If it gets shorter meanwhile, that's bad input.

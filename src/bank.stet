@@ -88,7 +88,7 @@ fn right_way_up(stretch: Stretch, scores: [Score], best: Score, expected: Format
   if is_close and not pauses_while_active(stretch, rival.settings) { rival } else { best }
 }
 
-fn pauses_while_active(stretch: Stretch, settings: Settings) -> Bool {
+pub fn pauses_while_active(stretch: Stretch, settings: Settings) -> Bool {
   for i, edge in stretch.edges {
     length = stretch.part(i, 1).end - edge
     if stretch.is_high_after(i) != settings.idles_high() and length > settings.word_samples() {

@@ -2,9 +2,9 @@
 //
 // Text that's sent with no gaps reads just as well upside down, so this decides more than the first
 // word: a receiver that starts out of step would lose to one with the wrong polarity.
-import ./bank { fit }
+import ./bank { fit, pauses_while_active }
 import ./frame { usual_shape }
-import ./settings { Format, Polarity }
+import ./settings { Format, Polarity, Settings }
 import ./stretch { Stretch }
 
 // These are numbers of edges.
@@ -14,14 +14,17 @@ const max_partial_edges = 10
 // `first` is the index of the first edge that isn't the end of a partial word.
 pub data Beginning { first: Size, likely_idle: Polarity }
 
+// A beginning, and the settings that make the fewest mistakes from there.
+type Trial { beginning: Beginning, mistakes: Size, best: List<Settings> }
+
 pub fn find_beginning(window: Stretch) -> Beginning {
   if window.edges.size < trial_size { return starting_at(window, 0) }
 
-  // Each edge is tried as a start edge. The fewest mistakes win, and then the usual polarity.
-  var best = Beginning { first: 0, likely_idle: :high }, best_rank = (Int.max_value(), true)
+  // Each edge is tried as a start edge.
+  var trials = List<Trial>()
   for first in 0..=max_partial_edges {
-    trial = starting_at(window, first)
-    expected = Format { shape: usual_shape, idle: trial.likely_idle }
+    beginning = starting_at(window, first)
+    expected = Format { shape: usual_shape, idle: beginning.likely_idle }
     found = fit(window.part(first, trial_size - first), expected) else continue
     begins_in_pause = found.scores.any(score => {
       score.mistakes <= found.chosen.mistakes and score.settings.word_samples() <= window.edges[0]
@@ -29,13 +32,50 @@ pub fn find_beginning(window: Stretch) -> Beginning {
 
     if begins_in_pause { return starting_at(window, 0) }
 
-    upright = found.scores.filter(score => score.settings.idle == trial.likely_idle)
+    upright = found.scores.filter(score => score.settings.idle == beginning.likely_idle)
     fewest = upright.map(score => score.mistakes).min() else continue
-    rank = (fewest, trial.likely_idle is :low)
-    if rank < best_rank { (best, best_rank) = (trial, rank) }
+    best = upright.filter(score => score.mistakes == fewest).map(score => score.settings)
+    trials.push(Trial { beginning, mistakes: fewest, best })
   }
 
-  best
+  // Ties go to the usual polarity, unless the rest of the window rules it out.
+  flawless = trials.filter(trial => trial.mistakes == 0)
+  if flawless.first_where(trial => trial.idles_low()) is some(low) {
+    end = low.clean_end(window)
+    if flawless.all(trial => trial.idles_low() or trial.fails_before(window, end)) {
+      return low.beginning
+    }
+  }
+
+  winner = trials.min_by(trial => (trial.mistakes, trial.idles_low()))
+  winner?.beginning else Beginning { first: 0, likely_idle: :high }
+}
+
+fn Trial.idles_low(self) -> Bool { @beginning.likely_idle is :low }
+
+// Returns the furthest position that any of its settings get to with no mistake.
+fn Trial.clean_end(self, window: Stretch) -> Size {
+  rest = window.part(@beginning.first, window.edges.size)
+  ends = @best.map(settings => {
+    var end = rest.end
+    rest.read(settings, reading => {
+      if reading.mistakes() > 0 { end = min(end, reading.start) }
+    })
+
+    end
+  })
+
+  ends.max() else panic("a trial has settings")
+}
+
+// Whether all of its settings meet a pause at the wrong level before a position, or fail on more
+// than one word in ten. Fewer could be late stop bits, which pass for gaps upside down.
+fn Trial.fails_before(self, window: Stretch, end: Size) -> Bool {
+  seen = window.part(@beginning.first, window.index_at(end) - @beginning.first)
+  @best.all(settings => {
+    score = seen.score(settings)
+    score.mistakes > score.words / 10 or pauses_while_active(seen, settings)
+  })
 }
 
 fn starting_at(window: Stretch, first: Size) -> Beginning {
