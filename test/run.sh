@@ -26,4 +26,14 @@ if [ -w /dev/full ]; then
   code=0
   "$PROGRAM" find wire > /dev/full 2> report || code=$?
   expect_same "$code" 3
+
+  # With --raw, the settings and the flags are output too.
+  code=0
+  "$PROGRAM" find wire --raw > received 2> /dev/full || code=$?
+  expect_same "$code" 3
+
+  code=0
+  echo hello | "$PROGRAM" make -t 8 --bad-stop 1 |
+    "$PROGRAM" decode -t 8 --raw > received 2> /dev/full || code=$?
+  expect_same "$code" 3
 fi
