@@ -2,6 +2,7 @@
 import cli
 import cores
 import io
+import unix { Stderr }
 import ./frame { Shape, usual_shape }
 import ./job { Job }
 import ./listing { Listing }
@@ -51,11 +52,18 @@ fn write_output(bytes: [u8]) {
   io.write_stdout(bytes) catch e { fail OutputLost { cause: e } }
 }
 
+// With --raw these are the settings and the flags, so they can't be dropped as a message could.
+fn write_remarks(lines: [Text]) {
+  if Stderr.write(lines.join("\n") + "\n") is :failed(reason) {
+    fail OutputLost { cause: io.Error { path: "standard error", reason } }
+  }
+}
+
 data OutputLost { cause: io.Error }
 
 fn print(edit listing: Listing) {
   if not listing.output.is_empty() { write_output(listing.output) }
-  if not listing.remarks.is_empty() { io.print_error(listing.remarks.join("\n")) }
+  if not listing.remarks.is_empty() { write_remarks(listing.remarks) }
   listing.clear()
 }
 
