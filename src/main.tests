@@ -198,7 +198,8 @@ test "a file that gets shorter while it's read is bad input" with scenarios {
     refusals = results.find(whole) else results.size
     expect refusals > 0 and refusals >= results.size - 1
     for result in results[..refusals] {
-      expect result.exit_code == 2 and result.stderr == "serial-finder: \"wire\": it's busy\n"
+      expect result.exit_code == 2
+      expect result.stderr == "serial-finder: \"wire\": it has changed since it was read\n"
       expect whole.stdout.starts_with(result.stdout)
     }
   })
