@@ -81,9 +81,19 @@ fn open(name: cli.FileOrDash?) -> Input {
   }
 }
 
-// It's busy if the file has become shorter.
+// Fails if the file has become shorter.
 fn fetch(file: io.File, offset: Size, edit buffer: [u8]) {
-  if file.read_at(offset, edit buffer) < buffer.size { fail file.error(:busy) }
+  if file.read_at(offset, edit buffer) < buffer.size { fail file.error(:changed) }
+}
+
+// Returns false at the end of the input. Nothing sets a time limit, so a reader only says that it's
+// busy if its file has become shorter.
+fn has_more(edit reader: io.Reader) -> Bool {
+  size = reader.fill(1) catch e {
+    fail io.Error { ..e, reason: if e.reason is :busy { :changed } else { e.reason } }
+  }
+
+  size > 0
 }
 
 // Prints all that a job makes of a recording, and returns the exit code.
@@ -98,7 +108,7 @@ fn run_job(take job: Job, name: cli.FileOrDash?) -> u8 {
       (offset, edit buffer) => fetch(file, offset, edit buffer),
       print,
     )
-    :stream(reader) => while reader.fill(1) > 0 {
+    :stream(reader) => while has_more(edit reader) {
       size = job.add(reader.buffered())
       reader.skip(size)
       print(edit job.listing)
@@ -122,9 +132,10 @@ fn run_decode(options: Decode) -> u8 {
 }
 
 fn run_make(plan: Plan) -> u8 {
-  var maker = Maker(plan)
-  for piece in io.reader_or_stdin(plan.file?.path()) {
-    for value in piece { _ = maker.send(value, samples => write_output(samples)) }
+  var maker = Maker(plan), reader = io.reader_or_stdin(plan.file?.path())
+  while has_more(edit reader) {
+    for value in reader.buffered() { _ = maker.send(value, samples => write_output(samples)) }
+    reader.skip(reader.buffered().size)
   }
 
   maker.finish(samples => write_output(samples))
