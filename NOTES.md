@@ -5,6 +5,19 @@
   settings that are printed. But a 7E1 word with bad parity is a good 8N1 word, and no program can
   know which was meant. `find` takes the stricter shape only on the evidence given below. Otherwise it
   prints the laxer one, and such a word goes unflagged. `decode` has no such doubt.
+- **Should a stricter shape beat one that makes no mistakes?** It does, so that bad words get flagged.
+  The price is that clean 8N1 whose top bit is nearly always 1, such as Chinese in UTF-8, is printed
+  as 7N1: every top bit is lost, and each newline is flagged. Binary data that's mostly 00 and ff can
+  pass for 7E1 likewise. 8N1 is listed. The alternative is to print 8N1 whenever it's flawless, and
+  then a bad 7N1 or 7E1 word would never be flagged by `find`.
+- **Is a recording that begins at a start bit clean?** It's taken not to be, since it looks like one
+  that begins anywhere in a 0 bit. So "Hello", recorded from its first edge, gives fa 65 6c 6c 6f with
+  no flag and exit code 0, even from `decode`. The alternatives are to warn whenever the first sample
+  isn't idle, or to start a word there. Either would also flag a wire whose device is off at first.
+- **Which way up is unbroken text?** With no gaps it reads well both ways. If the recording doesn't
+  begin in a pause and has none in its first 8,192 edges, it's taken to idle high, so a wire that
+  idles low is printed upside down. A change of polarity alone can be missed for the same reason. An
+  `--idle` option for `find` would settle it.
 - **What is "equally well"?** It's taken to mean no more mistakes, over the whole section, than the
   chosen settings made. A mistake is a bad stop bit, bad parity, a stray edge or a glitch. A rival
   that falls 64 mistakes behind is dropped for the rest of its section.

@@ -54,7 +54,7 @@ pub fn Listing.add(edit self, reading: Reading) {
 }
 
 pub fn Listing.add_all(edit self, readings: Readings) {
-  // Each reading that has anything wrong with it gets a line, and makes the exit code 1.
+  // Each reading that has anything wrong with it gets a line, and is noted as trouble.
   claim every reading in readings.list() {
     if not reading.is_good_word() {
       @has_trouble and any add_flag(shown) returned _ { as_spec(shown) == reading }
