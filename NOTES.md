@@ -1,10 +1,6 @@
 # Notes
 
 ## Open questions about the spec
-- **Is a bad word always flagged when the settings aren't known?** It's flagged if it's bad under the
-  settings that are printed. But a 7E1 word with bad parity is a good 8N1 word, and no program can
-  know which was meant. `find` takes the stricter shape only on the evidence given below. Otherwise it
-  prints the laxer one, and such a word goes unflagged. `decode` has no such doubt.
 - **Should a stricter shape beat one that makes no mistakes?** It does, so that bad words get flagged.
   The price is that clean 8N1 whose top bit is nearly always 1, such as Chinese in UTF-8, is printed
   as 7N1: every top bit is lost, and each newline is flagged. Binary data that's mostly 00 and ff can
@@ -18,30 +14,31 @@
   begin in a pause and has none in its first 8,192 edges, it's taken to idle high, so a wire that
   idles low is printed upside down. A change of polarity alone can be missed for the same reason. An
   `--idle` option for `find` would settle it.
-- **What is "equally well"?** It's taken to mean no more mistakes, over the whole section, than the
-  chosen settings made. A mistake is a bad stop bit, bad parity, a stray edge or a glitch. A rival
-  that falls 64 mistakes behind is dropped for the rest of its section.
-- **Which settings are "all"?** Speeds can't all be listed, since a range of them reads any signal.
-  Those that the run lengths suggest are tried. Every shape and polarity is also tried at the chosen
-  speed, unless it finishes no word in the edges that the choice was made from, or does as well there
-  at a speed within 2%. So one shape can be listed at two close speeds, and at any other speed, one
-  that only just fits can be missed.
-- **What does a recording look like?** The spec gives no format. It's taken to be raw samples, one
-  bit each, with the earliest in the lowest bit of each byte, and no header.
-- **Which word shapes are there?** Five to eight data bits, since the results are bytes, with no,
-  even or odd parity. A second stop bit looks just like idle time, so it isn't a setting.
-- **What is a word's position?** The first sample of its start bit, counted from 0.
 
 ## Rules that must always hold
 1. Given the true settings, a clean recording decodes to exactly the bytes that I sent.
 2. A word with a bad stop bit or parity is always flagged, with its exact sample position.
-3. Settings that explain my signal equally well are all listed, so the true ones are never hidden.
+3. Settings that explain my signal equally well are all listed, and a clean recording's true shape and
+   polarity are always among them.
 4. When the device changes speed, I get the bytes from both sides of the change.
 5. However long my recording is, it takes the same memory.
 6. No recording crashes the command or hangs it, whatever is in it.
 7. I get the same output from a file as from a pipe, on any number of cores.
 
 ## Other rules
+- A recording is raw samples, one bit each, with the earliest in the lowest bit of each byte, and no
+  header. A word's position is the first sample of its start bit, counted from 0.
+- A word has five to eight data bits, with no, even or odd parity. A second stop bit looks just like
+  idle time, so it isn't a setting.
+- A word is flagged if it's bad under the settings that are printed. A 7E1 word with bad parity is a
+  good 8N1 word, so it goes unflagged unless `find` takes the stricter shape, on the evidence below.
+- "Equally well" means no more mistakes, over the whole section, than the chosen settings made. A
+  mistake is a bad stop bit, bad parity, a stray edge or a glitch. A rival that falls 64 mistakes
+  behind is dropped for the rest of its section.
+- The speeds that are tried are those that the run lengths suggest. Every shape and polarity is also
+  tried at the chosen speed, unless it finishes no word in the edges that the choice was made from, or
+  does as well there at a speed within 2%. So one shape can be listed at two close speeds, and at any
+  other speed, one that only just fits can be missed.
 - A word needs an edge to start it, so one that begins at sample 0 isn't seen.
 - A word is flagged "bad timing" if it has an edge that's more than a quarter of a bit and half a
   sample from a bit's beginning, or two edges at one. A start bit that ends before its middle is a
