@@ -538,3 +538,10 @@ test "whatever is on the wire, each section reads as a receiver with its setting
 
   expect findings.readings == readings
 }
+
+test "Chinese in UTF-8 keeps its top bits, and 7N1 is listed" {
+  values = "温度传感器初始化完成"
+  findings = find(record(Plan { bit_time: 10 }, values).samples)
+  expect findings.values() == values.bytes
+  expect findings.summaries.map(names) == ["8N1 high, 7N1 high"]
+}
