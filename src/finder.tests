@@ -545,3 +545,49 @@ test "Chinese in UTF-8 keeps its top bits, and 7N1 is listed" {
   expect findings.values() == values.bytes
   expect findings.summaries.map(names) == ["8N1 high, 7N1 high"]
 }
+
+// These have one to four bytes to a character. The last one's ASCII all has even parity.
+const scripts: List<Text> = [
+  "温度传感器初始化完成电压正常网络连接失败",
+  "температураидатчикв",
+  "こんにちはセンサーの温度です。温度传感器初始化完成\n",
+  "😀🚀🎉🔥🌍💡🔋📡",
+  "café naïve über 25°C",
+  "0356ABDGHKMNPSUVYZcefijloqrtwxé",
+]
+
+// Its first character isn't ASCII.
+fn any_utf8(edit rng: random.Rng, char_count: Size) -> List<u8> {
+  script = scripts[rng.below(scripts.size)].char_list()
+  var text = "温"
+  for _ in 1..char_count { text.push_char(script[rng.below(script.size)]) }
+  text.into_bytes()
+}
+
+test "UTF-8 is read as it was sent, whatever its script, its length and its gaps" {
+  set_time_limit(120s)
+  var rng = random.new(each(0..200))
+  var plan = Plan { ..any_text_plan(edit rng), shape: usual_shape }
+  values = any_utf8(edit rng, [2, 5, 12, 40, 250][rng.below(5)])
+  if values.size >= 40 and rng.below(2) == 0 { plan.bad_stop.push(rng.below(values.size)) }
+  expect_read_as_sent(plan, values)
+}
+
+test "UTF-8 keeps its top bits, though the section before it had seven data bits" {
+  set_time_limit(120s)
+  var rng = random.new(each(0..40))
+  plan = Plan { bit_time: 30, shape: shape(each("7N1", "7E1")), gap: 1.0 }
+  values = any_utf8(edit rng, 40)
+  samples = record(plan, prose).samples + record(Plan { bit_time: 11 }, values).samples
+  expect find(samples).values() == concat([prose, values])
+}
+
+test "UTF-8 keeps its top bits, though a character is cut off at each end" {
+  values = "😀温度传感器初始化完成😀".bytes
+  expect_read_as_sent(Plan { bit_time: 10 }, values[each(1..4)..values.size - each(1..4)])
+}
+
+test "a character that's cut off doesn't make 7E1 pass for UTF-8" {
+  // With even parity, just the first and last of these have a top bit.
+  expect_read_as_sent(Plan { bit_time: 10, shape: shape("7E1") }, "10356ABDGHKMNPSUVYZE")
+}
