@@ -1,11 +1,6 @@
 # Notes
 
 ## Open questions about the spec
-- **Should a stricter shape beat one that makes no mistakes?** It does, so that bad words get flagged.
-  The price is that clean 8N1 whose top bit is nearly always 1, such as Chinese in UTF-8, is printed
-  as 7N1: every top bit is lost, and each newline is flagged. Binary data that's mostly 00 and ff can
-  pass for 7E1 likewise. 8N1 is listed. The alternative is to print 8N1 whenever it's flawless, and
-  then a bad 7N1 or 7E1 word would never be flagged by `find`.
 - **Is a recording that begins at a start bit clean?** It's taken not to be, since it looks like one
   that begins anywhere in a 0 bit. So "Hello", recorded from its first edge, gives fa 65 6c 6c 6f with
   no flag and exit code 0, even from `decode`. The alternatives are to warn whenever the first sample
@@ -24,6 +19,7 @@
 5. However long my recording is, it takes the same memory.
 6. No recording crashes the command or hangs it, whatever is in it.
 7. I get the same output from a file as from a pipe, on any number of cores.
+8. Clean UTF-8 text, sent as 8N1 after a pause, is never stripped of its top bits.
 
 ## Other rules
 - A recording is raw samples, one bit each, with the earliest in the lowest bit of each byte, and no
@@ -49,6 +45,9 @@
 - A shape with fewer data bits wins instead if it reads the same words, passes on ten or more
   different values, and fails on at most one more word in ten, or one in thirty if it has no parity.
   Each value that fails raises the ten. The previous section's shape needs no such variety.
+- If the bytes that 8N1 reads from those edges are valid UTF-8, and not all ASCII, no shape with fewer
+  data bits takes its place, not even the previous section's. A character that's cut off at either
+  end is ignored. 8N1 still loses if it fails on over one more word in ten.
 - A longer shape wins too if the one with the fewest mistakes only cuts its words in two, and it fails
   on at most one more word in ten. That doesn't unseat the previous section's shape.
 - The expected polarity wins too if it fails on at most one more word in ten, and the wire never

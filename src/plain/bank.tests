@@ -1,8 +1,8 @@
 // The plain version of ../bank.stet, which the tuned one has to agree with.
 import ./calibration { calibrate }
-import ../frame { Shape, shapes }
+import ../frame { Shape, shapes, usual_shape }
 import ./histogram
-import ../settings { BitTime, Format, Polarity, Settings, is_within, ticks_per_sample }
+import ../settings { BitTime, Format, Polarity, Settings, format_of, is_within, ticks_per_sample }
 import ./stretch { Score, Stretch }
 
 const shapes_by_length: List<Shape> = shapes.sorted_by(shape => shape.length())
@@ -28,7 +28,8 @@ pub fn fit(stretch: Stretch, expected: Format) -> Fit? {
   best = in_whole_words(stretch, scores, upright, expected)
   stricter = scores.filter(score => is_stricter_reading(stretch, score, best, expected))
   strictest = stricter.min_by(score => (score.settings.shape.data_bits, score.mistakes))
-  Fit { chosen: strictest else best, scores, edge_count: stretch.edges.size }
+  chosen = with_top_bits(stretch, scores, strictest else best)
+  Fit { chosen, scores, edge_count: stretch.edges.size }
 }
 
 // Adds each shape and polarity at the chosen speed, unless one near that speed did as well.
@@ -196,4 +197,32 @@ fn is_stricter_reading(stretch: Stretch, rival: Score, best: Score, expected: Fo
   // Ten values pass by chance one time in a thousand. Each that fails calls for one more, or two if
   // it never passes, since that looks more like data than like damage.
   passed.size >= 10 + failed.size + failed.difference(passed).size + 2 * unexplained
+}
+
+// Outside ASCII, the top bit of UTF-8 is always 1, and so passes for a stop bit. 8N1 keeps its
+// place if it reads such text, though it may fail on one word in ten.
+fn with_top_bits(stretch: Stretch, scores: [Score], best: Score) -> Score {
+  if best.settings.shape.data_bits == 8 { return best }
+  readers = scores.filter(score => {
+    format_of(score.settings) == Format { shape: usual_shape, idle: best.settings.idle }
+      and is_within(score.settings.bit_time, best.settings.bit_time, percent: 5)
+      and score.mistakes <= best.mistakes + score.words / 10
+      and reads_utf8(stretch, score.settings)
+  })
+
+  readers.min_by(score => score.mistakes) else best
+}
+
+// Whether the bytes are UTF-8 and not all ASCII, ignoring a character that's cut off at either end.
+fn reads_utf8(stretch: Stretch, settings: Settings) -> Bool {
+  var values = List<u8>()
+  stretch.read(settings, reading => {
+    if reading.kind is :word { values.push(reading.value) }
+  })
+
+  // Up to three bytes continue a character.
+  var first = 0
+  while first < min(values.size, 3) and values[first] is 0x80..=0xbf { first += 1 }
+  text = values[first..].trim_partial_char()
+  text.utf8() is not none and not text.is_ascii()
 }
