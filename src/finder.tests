@@ -388,11 +388,12 @@ fn expect_read_around(noise: [u8], before: Plan, after: Plan, values: [u8]) {
   })
 }
 
+const gps_line = "$GPGGA,186225,4807.138,N,01131.819,E,1,08,0.9,545.4,M,46.9,M,,*47\r\n"
+
 test "the speed isn't taken from a burst of noise that has the first stray edge" {
   var rng = random.new(0)
   plan = Plan { bit_time: 11.116, gap: 1.0 }
-  values = "$GPGGA,186225,4807.138,N,01131.819,E,1,08,0.9,545.4,M,46.9,M,,*47\r\n".repeat(2)
-  expect_read_around(burst(edit rng, plan, 100, max_run: 11), plan, plan, values)
+  expect_read_around(burst(edit rng, plan, 100, max_run: 11), plan, plan, gps_line.repeat(2))
 }
 
 fn any_burst(edit rng: random.Rng, plan: Plan) -> List<u8> {
@@ -590,4 +591,26 @@ test "UTF-8 keeps its top bits, though a character is cut off at each end" {
 test "a character that's cut off doesn't make 7E1 pass for UTF-8" {
   // With even parity, just the first and last of these have a top bit.
   expect_read_as_sent(Plan { bit_time: 10, shape: shape("7E1") }, "10356ABDGHKMNPSUVYZE")
+}
+
+fn with_wrong_sample(take samples: List<u8>, at: Size) -> List<u8> {
+  samples[at / 8] ^= u8(1) << (at % 8)
+  samples
+}
+
+fn readings_with(samples: [u8], settings: Settings) -> List<Reading> {
+  var readings = List<Reading>()
+  scanned(samples).stretch().read(settings, reading => readings.push(reading))
+  readings
+}
+
+test "a wrong sample in a start bit gives the words and flags that the true settings do" {
+  (gap, at) = each((0.0, 54743), (5.0, 15743))
+  samples = with_wrong_sample(record(Plan { bit_time: 104, gap }, gps_line.repeat(2)).samples, at)
+  truth = Settings { bit_time: 104, shape: usual_shape, idle: :high }
+  findings = find(samples)
+  expect findings.summaries.map(summary => summary.chosen.settings) == [truth]
+  expect findings.readings == readings_with(samples, truth)
+  expect findings.readings.filter(reading => reading.kind is :word).map(reading => reading.value)
+    == gps_line.repeat(2).bytes
 }
