@@ -614,3 +614,29 @@ test "a wrong sample in a start bit gives the words and flags that the true sett
   expect findings.readings.filter(reading => reading.kind is :word).map(reading => reading.value)
     == gps_line.repeat(2).bytes
 }
+
+// Steady text is often a few letters or a line, over and over.
+fn any_steady_text(edit rng: random.Rng, size: Size) -> List<u8> {
+  pattern = any_text(edit rng, [3, 20, size][rng.below(3)])
+  List.filled_by(size, i => pattern[i % pattern.size])
+}
+
+test "one wrong sample in steady text, wherever it is, makes no difference to the settings" {
+  set_time_limit(120s)
+  var rng = random.new(each(0..100))
+  plan = any_text_plan(edit rng)
+  size = [12, 30, 30, 100, 600][rng.below(5)]
+  recording = record(plan, any_steady_text(edit rng, size))
+  [clean] = find(recording.samples).summaries else panic("expected one section")
+  for _ in 0..8 {
+    // It does most harm in or just before a start bit.
+    bit = plan.bit_time.units / 1000
+    offset = rng.between(-bit, [bit / 2, 11 * bit][rng.below(2)])
+    samples = with_wrong_sample(recording.samples, recording.starts[rng.below(size)] + offset)
+    findings = find(samples)
+    expect findings.summaries.size == 1 and findings.unreadable == []
+    chosen = findings.summaries[0].chosen.settings
+    expect is_close(chosen, clean.chosen.settings)
+    expect findings.readings == readings_with(samples, chosen)
+  }
+}
