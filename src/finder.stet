@@ -187,7 +187,7 @@ fn Finder.open_section(
   first_words = window.part(0, min_convincing_edges - 1)
   best = settle(window, expected)
     else if is_short_recording { fit(first_words, expected) } else { none }
-  found = best else return false
+  found = (best else return false).with_top_bits(window)
   if current is some(settings) and is_much_the_same(found.chosen.settings, settings) {
     return false
   }

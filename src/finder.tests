@@ -588,6 +588,11 @@ test "UTF-8 keeps its top bits, though a character is cut off at each end" {
   expect_read_as_sent(Plan { bit_time: 10 }, values[each(1..4)..values.size - each(1..4)])
 }
 
+test "a change of speed in 7N1 is found at its word, though the next few pass for UTF-8" {
+  plan = Plan { bit_time: 16, shape: shape("7N1"), gap: 1.0, change: [(22, 8)] }
+  expect_read_as_sent(plan, "The quick brown fox 0.d67e30d59e5c")
+}
+
 test "a character that's cut off doesn't make 7E1 pass for UTF-8" {
   // With even parity, just the first and last of these have a top bit.
   expect_read_as_sent(Plan { bit_time: 10, shape: shape("7E1") }, "10356ABDGHKMNPSUVYZE")

@@ -28,8 +28,11 @@ pub fn fit(stretch: Stretch, expected: Format) -> Fit? {
   best = in_whole_words(stretch, scores, upright, expected)
   stricter = scores.filter(score => is_stricter_reading(stretch, score, best, expected))
   strictest = stricter.min_by(score => (score.settings.shape.data_bits, score.mistakes))
-  chosen = with_top_bits(stretch, scores, strictest else best)
-  Fit { chosen, scores, edge_count: stretch.edges.size }
+  found = Fit { chosen: strictest else best, scores, edge_count: stretch.edges.size }
+
+  // A few 7-bit words can pass for UTF-8, so only a whole section's edges unseat the expected
+  // shape.
+  if found.chosen.settings.shape == expected.shape { found } else { found.with_top_bits(stretch) }
 }
 
 // Adds each shape and polarity at the chosen speed, unless one near that speed did as well.
@@ -200,17 +203,20 @@ fn is_stricter_reading(stretch: Stretch, rival: Score, best: Score, expected: Fo
 }
 
 // Outside ASCII, the top bit of UTF-8 is always 1, and so passes for a stop bit. 8N1 keeps its
-// place if it reads such text, though it may fail on one word in ten.
-fn with_top_bits(stretch: Stretch, scores: [Score], best: Score) -> Score {
-  if best.settings.shape.data_bits == 8 { return best }
-  readers = scores.filter(score => {
+// place if it reads such text, though it may fail on one word in ten. The window begins with the
+// stretch that was fitted.
+pub fn Fit.with_top_bits(take self, window: Stretch) -> Fit {
+  best = @chosen
+  if best.settings.shape.data_bits == 8 { return self }
+  readers = @scores.filter(score => {
     format_of(score.settings) == Format { shape: usual_shape, idle: best.settings.idle }
       and is_within(score.settings.bit_time, best.settings.bit_time, percent: 5)
       and score.mistakes <= best.mistakes + score.words / 10
-      and reads_utf8(stretch, score.settings)
+      and reads_utf8(window.part(0, @edge_count), score.settings)
   })
 
-  readers.min_by(score => score.mistakes) else best
+  @chosen = readers.min_by(score => score.mistakes) else best
+  self
 }
 
 // Whether the bytes are UTF-8 and not all ASCII, ignoring a character that's cut off at either end.

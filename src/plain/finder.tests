@@ -140,7 +140,7 @@ fn Progress.open_section(
   first_words = window.part(0, min_convincing_edges - 1)
   best = settle(window, expected)
     else if is_short_recording { fit(first_words, expected) } else { none }
-  found = best else return false
+  found = (best else return false).with_top_bits(window)
   if current is some(settings) and is_much_the_same(found.chosen.settings, settings) {
     return false
   }
