@@ -184,10 +184,15 @@ fn Finder.open_section(
   // A recording of a few words may be too short to be convincing, but it's all that there is.
   is_short_recording =
     current is none and @skipped_from is none and window.edges.size < 2 * min_convincing_edges
-  first_words = window.part(0, min_convincing_edges - 1)
-  best = settle(window, expected)
+
+  // One wrong sample can put the true settings out of step for many words, and spare some others.
+  raw = window.part(0, max_fit_size)
+  edges = raw.edges_without_spikes()
+  evidence = Stretch { ..raw, edges }
+  first_words = evidence.part(0, min_convincing_edges - 1)
+  best = settle(evidence, expected)
     else if is_short_recording { fit(first_words, expected) } else { none }
-  found = (best else return false).with_top_bits(window)
+  found = (best else return false).with_top_bits(evidence)
   if current is some(settings) and is_much_the_same(found.chosen.settings, settings) {
     return false
   }
@@ -198,7 +203,7 @@ fn Finder.open_section(
   // Scouts rely on this keeping nothing of the past.
   self = Finder {
     expected: format_of(found.chosen.settings),
-    section: Section(found.chosen.settings, found.contenders(window)),
+    section: Section(found.chosen.settings, found.contenders(evidence)),
     is_unsettled: false,
   }
 
@@ -256,12 +261,11 @@ fn edges_to_skip(window: Stretch) -> Size {
   best
 }
 
-// Chooses the settings for a section that begins where the window does.
+// Chooses the settings for a section that begins where the stretch does.
 //
 // The best choice takes all of the section into account, but only the right settings can tell where
 // it ends. So this starts from the first few words, and then goes back and forth between the two.
-fn settle(window: Stretch, expected: Format) -> Fit? {
-  stretch = window.part(0, max_fit_size)
+fn settle(stretch: Stretch, expected: Format) -> Fit? {
   var found = try first_fit(stretch, expected)
   for _ in 0..max_settling_rounds {
     settings = found.chosen.settings

@@ -645,3 +645,14 @@ test "one wrong sample in steady text, wherever it is, makes no difference to th
     expect findings.readings == readings_with(samples, chosen)
   }
 }
+
+test "one wrong sample among the first words opens no second section, however short the pause" {
+  set_time_limit(120s)
+  var rng = random.new(each(0..60))
+  plan = Plan { ..any_text_plan(edit rng), margin: F64(rng.between(1, 48)) / 4.0 }
+  recording = record(plan, any_steady_text(edit rng, 100))
+  for _ in 0..4 {
+    at = rng.below(recording.starts[12])
+    expect find(with_wrong_sample(recording.samples, at)).summaries.size == 1
+  }
+}

@@ -32,6 +32,39 @@ pub fn Stretch.index_at(self, position: Size) -> Size {
   @edges.partition_point(edge => edge < position)
 }
 
+// Noise has many runs of one sample. A lone one is at least this many edges from any other.
+const spike_spacing = 24
+
+// Returns the edges that there would be without the lone wrong samples.
+pub fn Stretch.edges_without_spikes(self) -> List<Int> {
+  var kept = List<Int>(), at = 0
+  kept.reserve(@edges.size)
+  while at < @edges.size {
+    count = @spike_edges(at)
+
+    // Beside a real edge, it can't be told which of two samples is wrong, so this goes halfway.
+    if count is 0 | 3 { kept.push(@edges[at + count / 2]) }
+    at += max(count, 1)
+  }
+
+  kept
+}
+
+// Returns how many edges from this one on belong to a lone spike, which is none, two or three.
+fn Stretch.spike_edges(self, first: Size) -> Size {
+  if not @begins_short_run(first) { return 0 }
+  count = if @begins_short_run(first + 1) { 3 } else { 2 }
+  for other in max(first - spike_spacing, 0)..first + count + spike_spacing {
+    if @begins_short_run(other) and not (first <= other < first + count - 1) { return 0 }
+  }
+
+  count
+}
+
+fn Stretch.begins_short_run(self, edge: Size) -> Bool {
+  edge + 1 < @edges.size and @edges[edge + 1] == @edges[edge] + 1
+}
+
 pub inline fn Stretch.read(self, settings: Settings, report: fn(Reading)) {
   var receiver = Receiver(settings)
   receiver.receive(self, report)

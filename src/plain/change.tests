@@ -19,6 +19,9 @@ const shape_evidence = 24
 // How many edges after a word are used to find the settings that would begin with it.
 const trial_size = 64
 
+// The most edges that a word has, with a spike in it.
+const max_word_edges = 12
+
 pub data Change {
   // The index of the first edge after the change, and of the edge after the last that was looked
   // at.
@@ -51,6 +54,7 @@ pub fn first_change(
       needed = if size == reach { shape_evidence } else { speed_evidence }
       if mistakes_before(readings[i..], probe.end) < needed { continue }
       next_probe_at[which] = at + size / 2
+      if recovers(stretch, at, size, settings) { continue }
       better = better_settings(probe, settings) else continue
 
       // A long probe can take in a whole section, and find the speed of the one after it.
@@ -71,6 +75,17 @@ pub fn first_change(
   }
 
   none
+}
+
+// Whether the settings read a probe's worth of edges with no mistake, from the word after the one
+// at the edge `trouble`. One wrong sample can make every edge of its word stray, and leave the
+// receiver out of step long after, so those mistakes alone are no sign of a change.
+fn recovers(stretch: Stretch, trouble: Size, size: Size, settings: Settings) -> Bool {
+  for first in trouble + 1..=min(trouble + max_word_edges, stretch.edges.size) {
+    if stretch.part(first, size).score(settings).mistakes == 0 { return true }
+  }
+
+  false
 }
 
 // A receiver that starts in the wrong place can get through a few words by luck. So a change is

@@ -19,6 +19,25 @@ pub fn Stretch.index_at(self, position: Size) -> Size {
   @edges.partition_point(edge => edge.at < position)
 }
 
+// Returns the edges that there would be without the wrong samples that are 24 edges from any other.
+pub fn Stretch.edges_without_spikes(self) -> List<Edge> {
+  var short_runs = List<Int>(), kept = copy @edges
+  for i in 1..@edges.size {
+    if @edges[i].at - @edges[i - 1].at == 1 { short_runs.push(i - 1) }
+  }
+
+  for first in reverse short_runs {
+    // Beside a real edge there are two such runs, and the edge is put between them.
+    is_double = short_runs.has(first + 1)
+    near = short_runs.count(other => first - 24 <= other < first + 26 + Int(is_double))
+    if near > 1 + Int(is_double) { continue }
+    if is_double { kept[first + 2].at -= 1 }
+    kept.remove_range(first, first + 2)
+  }
+
+  kept
+}
+
 pub inline fn Stretch.read(self, settings: Settings, report: fn(Reading)) {
   var receiver = Receiver(settings)
   receiver.receive(@edges, report)
