@@ -5,10 +5,6 @@
   that begins anywhere in a 0 bit. So "Hello", recorded from its first edge, gives fa 65 6c 6c 6f with
   no flag and exit code 0, even from `decode`. The alternatives are to warn whenever the first sample
   isn't idle, or to start a word there. Either would also flag a wire whose device is off at first.
-- **Which way up is unbroken text?** With no gaps it reads well both ways. If the recording doesn't
-  begin in a pause and has none in its first 8,192 edges, it's taken to idle high, so a wire that
-  idles low is printed upside down. A change of polarity alone can be missed for the same reason. An
-  `--idle` option for `find` would settle it.
 
 ## Rules that must always hold
 1. Given the true settings, a clean recording decodes to exactly the bytes that I sent.
@@ -64,6 +60,8 @@
 - If a recording doesn't begin with a word's length of pause, `find` may pass over up to ten edges to
   get in step, and says so. If both polarities read the first words, it goes by idling high, unless a
   pause or the words in the first 8,192 edges rule that out.
+- `find --idle` chooses and lists only that polarity, in every section. Without it, unbroken text can
+  come out upside down, and a change of polarity alone can be missed.
 - From a pipe, `find` prints up to 8,192 edges behind its input.
 - A file is read up to the size that it had when it was opened, and parts of it may be read twice.
   If it gets shorter meanwhile, that's bad input.

@@ -3,7 +3,9 @@ import ./calibration { calibrate }
 import ./frame { Shape, max_length, shapes, usual_shape }
 import ./histogram
 import ./lanes { Framing, Wire }
-import ./settings { BitTime, Format, Polarity, Settings, format_of, is_within, ticks_per_sample }
+import ./settings {
+  BitTime, Format, Polarity, Settings, format_of, is_within, polarities, ticks_per_sample,
+}
 import ./stretch { Score, Stretch }
 
 const shapes_by_length: List<List<Shape>> =
@@ -18,9 +20,9 @@ pub data Fit { chosen: Score, scores: List<Score>, edge_count: Size }
 
 // Returns none if no settings make sense of the stretch. `expected` is what to assume where the
 // signal doesn't say.
-pub fn fit(stretch: Stretch, expected: Format) -> Fit? {
+pub fn fit(stretch: Stretch, expected: Format, known_idle: Polarity?) -> Fit? {
   var scores = List<Score>()
-  for idle in Polarity.all { add_receivers(stretch, idle, edit scores) }
+  for idle in polarities(known_idle) { add_receivers(stretch, idle, edit scores) }
 
   // A receiver that's too slow to finish a word explains nothing.
   scores.retain(score => score.words > 0)
@@ -41,12 +43,12 @@ pub fn fit(stretch: Stretch, expected: Format) -> Fit? {
 // Each length of frame finds its own speed, and one that ends just before the next word can take
 // that word's start edge for its own and drift off. So every shape and polarity is also tried at
 // the chosen speed, unless the bank has it near that speed already, and doing as well.
-pub fn Fit.contenders(self, window: Stretch) -> List<Score> {
+pub fn Fit.contenders(self, window: Stretch, known_idle: Polarity?) -> List<Score> {
   bit_time = @chosen.settings.bit_time
   framings = List.filled_by(max_length - 6, i => Framing { bit_time, length: 7 + i })
   nearby = @scores.filter(score => is_within(score.settings.bit_time, bit_time, percent: 2))
   var contenders = copy @scores
-  for idle in Polarity.all {
+  for idle in polarities(known_idle) {
     for i, tally in Wire(window.part(0, @edge_count), idle).tallies(framings) {
       for shape in shapes_by_length[framings[i].length] {
         score = tally.score(Settings { bit_time, shape, idle })

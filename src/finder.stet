@@ -9,7 +9,7 @@ import ./frame { usual_shape }
 import ./readings { Readings }
 import ./runner { Runner }
 import ./section { Section, Summary }
-import ./settings { Format, Settings, format_of, is_within }
+import ./settings { Format, Polarity, Settings, format_of, is_within }
 import ./stretch { Stretch }
 
 // These are all numbers of edges. A word has about five.
@@ -32,7 +32,7 @@ pub type Event =
   | closed(Summary)
 
 // `expected` is the format that was assumed where the signal didn't say.
-pub data Opening { start: Size, settings: Settings, expected: Format }
+pub data Opening { start: Size, settings: Settings, expected: Format, known_idle: Polarity? }
 
 // Roughly how much memory it takes.
 pub fn Event.bytes(self) -> Size {
@@ -44,6 +44,8 @@ pub fn Event.bytes(self) -> Size {
 }
 
 pub type Finder {
+  // If the user gives the polarity, no other is chosen or listed.
+  pub readonly known_idle: Polarity?,
   // This is none until the first window has been seen.
   pub readonly expected: Format?,
   section: Section? = none,
@@ -58,7 +60,9 @@ pub type Finder {
   cruised: Size = 0,
 }
 
-pub fn Finder.new(expected: Format? = none) -> Finder { Finder { expected } }
+pub fn Finder.new(known_idle: Polarity? = none, expected: Format? = none) -> Finder {
+  Finder { known_idle, expected }
+}
 
 // Deals with as many whole windows as there are, and returns how many edges that used up. The rest
 // have to begin the next call's stretch.
@@ -96,8 +100,8 @@ pub fn Finder.resume(edit self, take section: Section, edge_count: Size) {
 // can use none.
 fn Finder.advance(edit self, window: Stretch, edit events: List<Event>) -> Size {
   expected = @expected else {
-    beginning = find_beginning(window)
-    @expected = Format { shape: usual_shape, idle: beginning.likely_idle }
+    beginning = find_beginning(window, @known_idle)
+    @expected = Format { shape: usual_shape, idle: @known_idle else beginning.likely_idle }
     if beginning.first > 0 { events.push(:partial_word(window.edges[beginning.first])) }
     return beginning.first
   }
@@ -120,7 +124,7 @@ fn Finder.advance(edit self, window: Stretch, edit events: List<Event>) -> Size 
   }
 
   is_full = replace(edit @cruised, 0) + window.edges.size == window_size
-  (used, outlook) = decode_until_change(edit section, window, is_full, edit events)
+  (used, outlook) = decode_until_change(edit section, window, is_full, @known_idle, edit events)
   @is_unsettled = outlook is :change
   @quiet_windows = if outlook is :quiet { @quiet_windows + 1 } else { 0 }
   used
@@ -133,6 +137,7 @@ fn decode_until_change(
   edit section: Section,
   window: Stretch,
   is_full: Bool,
+  known_idle: Polarity?,
   edit events: List<Event>,
 ) -> (Size, Outlook) {
   // A full window has more edges after it. Its end is left for the next window to look at, along
@@ -143,7 +148,8 @@ fn decode_until_change(
   // Most windows have no change, so this decodes first, and goes back if there turns out to be one.
   var attempt = section.attempt(window.part(0, used), patience)
   if not attempt.is_complete {
-    if early_change(window, section.settings(), attempt.runner.readings) is some(early) {
+    if early_change(window, section.settings(), attempt.runner.readings, known_idle)
+        is some(early) {
       events.push(:decoded(section.receive(window.part(0, early.first))))
       return (early.first, :change)
     }
@@ -152,7 +158,7 @@ fn decode_until_change(
   }
 
   readings = attempt.preview(window.part(used, window_size))
-  found = first_change(window, section.settings(), readings, used + held_back) else {
+  found = first_change(window, section.settings(), readings, used + held_back, known_idle) else {
     var watch = Watch()
     events.push(:decoded(section.accept(attempt, window.part(0, used))))
     return (used, if watch.stays_quiet(readings) { :quiet } else { :troubled })
@@ -163,9 +169,14 @@ fn decode_until_change(
 }
 
 // Looks into just the mistakes whose probes lie within the readings so far.
-fn early_change(window: Stretch, settings: Settings, readings: Readings) -> Change? {
+fn early_change(
+  window: Stretch,
+  settings: Settings,
+  readings: Readings,
+  known_idle: Polarity?,
+) -> Change? {
   known = window.index_at(readings.start_of(readings.size() - 1))
-  first_change(window, settings, readings, max(known - change.reach, 0))
+  first_change(window, settings, readings, max(known - change.reach, 0), known_idle)
 }
 
 // Begins a section at the window's first edge, unless no settings fit there, or the current ones
@@ -190,8 +201,8 @@ fn Finder.open_section(
   edges = raw.edges_without_spikes()
   evidence = Stretch { ..raw, edges }
   first_words = evidence.part(0, min_convincing_edges - 1)
-  best = settle(evidence, expected)
-    else if is_short_recording { fit(first_words, expected) } else { none }
+  best = settle(evidence, expected, @known_idle)
+    else if is_short_recording { fit(first_words, expected, @known_idle) } else { none }
   found = (best else return false).with_top_bits(evidence)
   if current is some(settings) and is_much_the_same(found.chosen.settings, settings) {
     return false
@@ -202,12 +213,19 @@ fn Finder.open_section(
 
   // Scouts rely on this keeping nothing of the past.
   self = Finder {
+    known_idle: @known_idle,
     expected: format_of(found.chosen.settings),
-    section: Section(found.chosen.settings, found.contenders(evidence)),
+    section: Section(found.chosen.settings, found.contenders(evidence, @known_idle)),
     is_unsettled: false,
   }
 
-  events.push(:opened(Opening { start, settings: found.chosen.settings, expected }))
+  events.push(:opened(Opening {
+    start,
+    settings: found.chosen.settings,
+    expected,
+    known_idle: @known_idle,
+  }))
+
   true
 }
 
@@ -265,20 +283,21 @@ fn edges_to_skip(window: Stretch) -> Size {
 //
 // The best choice takes all of the section into account, but only the right settings can tell where
 // it ends. So this starts from the first few words, and then goes back and forth between the two.
-fn settle(stretch: Stretch, expected: Format) -> Fit? {
-  var found = try first_fit(stretch, expected)
+fn settle(stretch: Stretch, expected: Format, known_idle: Polarity?) -> Fit? {
+  var found = try first_fit(stretch, expected, known_idle)
   for _ in 0..max_settling_rounds {
     settings = found.chosen.settings
     var runner = Runner(settings, keeps_readings: true)
     runner.receive(stretch)
     runner.finish(stretch.end)
-    next = first_change(stretch, settings, runner.readings, stretch.edges.size)
-    if next is some(seen) and fit_across(stretch, seen, expected) is some(across) {
+    next = first_change(stretch, settings, runner.readings, stretch.edges.size, known_idle)
+    if next is some(seen) and fit_across(stretch, seen, expected, known_idle) is some(across) {
       found = across
       continue
     }
 
-    found = longest_fit(stretch.part(0, next?.first else max_fit_size), expected) else break
+    found =
+      longest_fit(stretch.part(0, next?.first else max_fit_size), expected, known_idle) else break
     if is_much_the_same(found.chosen.settings, settings) { break }
   }
 
@@ -287,18 +306,18 @@ fn settle(stretch: Stretch, expected: Format) -> Fit? {
 
 // What looks like a change may only show that the first few words were misleading. Then one choice
 // of settings does about as well on both sides of it.
-fn fit_across(stretch: Stretch, seen: Change, expected: Format) -> Fit? {
-  across = try fit(stretch.part(0, seen.horizon), expected)
+fn fit_across(stretch: Stretch, seen: Change, expected: Format, known_idle: Polarity?) -> Fit? {
+  across = try fit(stretch.part(0, seen.horizon), expected, known_idle)
   has_new_speed = is_within(across.chosen.settings.bit_time, seen.settings.bit_time, percent: 5)
   allowed = seen.mistakes + if has_new_speed { seen.evidence - 1 } else { 0 }
   if across.chosen.mistakes <= allowed { across } else { none }
 }
 
 // Takes in more edges, until they bring enough mistakes to suggest a change.
-fn first_fit(stretch: Stretch, expected: Format) -> Fit? {
+fn first_fit(stretch: Stretch, expected: Format, known_idle: Polarity?) -> Fit? {
   var best: Fit? = none
   for size in first_fit_sizes {
-    found = fit(stretch.part(0, size), expected) else continue
+    found = fit(stretch.part(0, size), expected, known_idle) else continue
     if best is some(shorter)
         and found.chosen.mistakes >= shorter.chosen.mistakes + change.speed_evidence {
       break
@@ -311,10 +330,10 @@ fn first_fit(stretch: Stretch, expected: Format) -> Fit? {
 }
 
 // The whole stretch may not fit, if the signal gives way to noise.
-fn longest_fit(stretch: Stretch, expected: Format) -> Fit? {
+fn longest_fit(stretch: Stretch, expected: Format, known_idle: Polarity?) -> Fit? {
   var size = stretch.edges.size
   loop {
-    if fit(stretch.part(0, size), expected) is some(found) { return found }
+    if fit(stretch.part(0, size), expected, known_idle) is some(found) { return found }
     size /= 2
     if size < first_fit_sizes[0] { return none }
   }

@@ -1,5 +1,5 @@
 import random
-import ./bench { is_close, narrowed, plan_for, prose, record, scanned, unpacked }
+import ./bench { any_recording, is_close, narrowed, plan_for, prose, record, scanned, unpacked }
 import ./frame { Shape, shapes }
 import ./make { Plan }
 import ./receiver { Reading }
@@ -17,8 +17,8 @@ data Findings {
 
 fn Findings.values(self) -> List<u8> { @readings.map(reading => reading.value) }
 
-fn find(samples: [u8], piece_size: Int = 1000) -> Findings {
-  var finder = Finder(), events = List<Event>(), findings = Findings {}
+fn find(samples: [u8], piece_size: Int = 1000, known_idle: Polarity? = none) -> Findings {
+  var finder = Finder(known_idle), events = List<Event>(), findings = Findings {}
   var scanner = Scanner()
   for piece in samples.chunks(piece_size) {
     _ = scanner.scan(piece)
@@ -655,4 +655,23 @@ test "one wrong sample among the first words opens no second section, however sh
     at = rng.below(recording.starts[12])
     expect find(with_wrong_sample(recording.samples, at)).summaries.size == 1
   }
+}
+
+test "given its polarity, unbroken text is read the right way up, with hardly any pause" {
+  set_time_limit(120s)
+  var rng = random.new(each(0..100))
+  margin = F64(rng.between(1, 12)) / 4.0
+  var plan = Plan { ..any_text_plan(edit rng), gap: 0.0, random_gap: 0.0, margin }
+  values = any_text(edit rng, [15, 150][rng.below(2)])
+
+  // A few words may be too alike to show that they have parity.
+  if values.size == 15 { plan.shape = usual_shape }
+  findings = find(record(plan, values).samples, known_idle: plan.idle)
+  expect findings.values() == values and findings.unreadable == []
+}
+
+test "given a polarity, no section chooses or lists the other" (seed: Int, idle: Polarity) {
+  var rng = random.new(seed)
+  findings = find(any_recording(edit rng, devices: 3, max_words: 40), known_idle: idle)
+  expect findings.summaries.flat_map(listed).all(settings => settings.idle == idle)
 }

@@ -23,6 +23,7 @@ type Command =
 data Find {
   file: cli.FileOrDash?,  // the recording (default: standard input)
   rate: SampleRate?,      // samples per second, to show speeds in baud too
+  idle: Polarity?,        // the wire's level between words, if you know it
   raw: Bool,              // write just the bytes, and all else to standard error
 }
 
@@ -36,7 +37,7 @@ data Decode {
 
 Command is cli.Cli
 
-Find is cli.Cli { file as "FILE", rate as "-r --rate HZ" }
+Find is cli.Cli { file as "FILE", rate as "-r --rate HZ", idle as "--idle" }
 
 Decode is cli.Cli {
   file as "FILE", bit_time as "-t --bit-time SAMPLES", shape as "-s --shape SHAPE", idle as "--idle"
@@ -121,7 +122,12 @@ fn run_job(take job: Job, name: cli.FileOrDash?) -> u8 {
 }
 
 fn run_find(options: Find) -> u8 {
-  job = Job { pass: Pass.finding(), report: Report(options.rate), listing: Listing(options.raw) }
+  job = Job {
+    pass: Pass.finding(options.idle),
+    report: Report(options.rate),
+    listing: Listing(options.raw),
+  }
+
   run_job(job, options.file)
 }
 

@@ -127,6 +127,19 @@ test "find says when a recording begins inside a word" with scenarios {
   })
 }
 
+test "find takes the polarity, if it's known" with scenarios {
+  with_tool(() => {
+    text = "wu]_}UWw]u}_Ww]U_u}wW]_uU}w_W]"
+    samples = record(Plan { bit_time: 8, idle: :low, margin: 1.0 }, text).samples
+    result = run_command("find --idle low --raw", input: samples[..samples.size - 1])
+    expect result.exit_code == 0 and result.stdout == text
+    expect result.stderr.contains("idle low") and not result.stderr.contains("idle high")
+
+    refusal = run_command("find --idle sideways")
+    expect refusal.exit_code == 2 and refusal.stdout == "" and refusal.stderr.contains("--idle")
+  })
+}
+
 test "make says if it never came to a word that it was told about" with scenarios {
   with_tool(() => {
     option = each("--bad-stop 0", "--change 0=9", "-s 8E1 --bad-parity 0")

@@ -3,7 +3,7 @@ import ./edges { Scanner }
 import ./finder { Event, Finder }
 import ./model { SpecReading, Whole, readings_from }
 import ./section { Section }
-import ./settings { Format, Settings }
+import ./settings { Format, Polarity, Settings }
 
 // Enough edges to be worth a runner's setting up, and few enough to stay in the cache.
 pub const edges_at_once = 2048
@@ -16,7 +16,9 @@ pub type Pass {
 
 type Task = finding(Finder) | decoding(Section)
 
-pub fn Pass.finding() -> Pass { Pass { task: :finding(Finder()) } }
+pub fn Pass.finding(known_idle: Polarity? = none) -> Pass {
+  Pass { task: :finding(Finder(known_idle)) }
+}
 
 pub fn Pass.decoding(settings: Settings) -> Pass {
   claim every wire: List<u8> {
@@ -55,12 +57,19 @@ spec fn reports(
 }
 
 // Begins finding at some byte of a recording, with no knowledge of what came before.
-pub fn Pass.scouting(offset: Size, expected: Format) -> Pass {
-  Pass { scanner: Scanner.at(offset, expected.idle is :high), task: :finding(Finder(expected)) }
+pub fn Pass.scouting(offset: Size, expected: Format, known_idle: Polarity?) -> Pass {
+  Pass {
+    scanner: Scanner.at(offset, expected.idle is :high),
+    task: :finding(Finder(known_idle, expected)),
+  }
 }
 
 pub fn Pass.expected(self) -> Format? {
   if @task is :finding(search) { search.expected } else { none }
+}
+
+pub fn Pass.known_idle(self) -> Polarity? {
+  if @task is :finding(search) { search.known_idle } else { none }
 }
 
 pub fn Pass.is_finding(self) -> Bool { @task is :finding(_) }

@@ -78,6 +78,22 @@ test "scouts find the sections that the plain version does" {
   expect printed(Pass.finding(), samples, false, pace) == plain.find(samples, false)
 }
 
+test "scouts keep to the polarity that was given" {
+  set_time_limit(120s)
+  var plan = Plan { bit_time: 9 }
+  for i in 1..12 {
+    plan.change.push((600 * i, if i % 2 == 0 { 9 } else { 5.5 }))
+  }
+
+  // Each U reads as well either way up.
+  samples = record(plan, List.filled(7200, u8('U'))).samples
+  pace = Pace { short_sections: 1, scout_bytes: 15_000 }
+  found = printed(Pass.finding(:low), samples, true, pace)
+  expect found == plain.find(samples, true, known_idle: :low)
+  expect found.remarks.count(line => line.starts_with("From sample")) == 12
+  expect not found.remarks.any(line => line.contains("idle high"))
+}
+
 test "scouts follow a board that keeps rebooting, and a cruise takes over when it stops" {
   set_time_limit(120s)
   var plan = Plan { bit_time: 9 }

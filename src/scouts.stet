@@ -9,7 +9,7 @@ import ./finder { Event }
 import ./job { Job }
 import ./listing { Listing }
 import ./pass { Pass }
-import ./settings { Format }
+import ./settings { Format, Polarity }
 import ./source { each_piece }
 
 // A scout stops early if its events take too much memory, or after this many edges, as in noise.
@@ -24,10 +24,11 @@ fn Scout.new<E>(
   start: Size,
   end: Size,
   expected: Format,
+  known_idle: Polarity?,
   max_event_bytes: Size,
   fetch: fn(Size, edit [u8]) fails E,
 ) -> Scout {
-  var pass = Pass.scouting(start, expected), events = List<Event>(), bytes = 0
+  var pass = Pass.scouting(start, expected, known_idle), events = List<Event>(), bytes = 0
   each_piece(start, end, fetch, piece => {
     known = events.size
     used = pass.add(piece, edit events)
@@ -111,6 +112,7 @@ pub fn send_scouts<E: Copy>(
 ) -> Job {
   first = initial.pass.offset()
   expected = initial.pass.expected() else return initial
+  known_idle = initial.pass.known_idle()
   if size - first < 2 * max_part { return initial }
 
   // Equal parts, and as many for each core, finish at about the same time.
@@ -121,7 +123,7 @@ pub fn send_scouts<E: Copy>(
     starts,
     :in_order,
     initial,
-    start => Scout(start, min(start + part, size), expected, max_event_bytes, fetch),
+    start => Scout(start, min(start + part, size), expected, known_idle, max_event_bytes, fetch),
     (edit job, take scout) => {
       end = scout.end
       if not follow(edit job, scout, fetch, print) or job.pass.offset() < end { fail Halt { job } }

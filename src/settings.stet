@@ -12,6 +12,11 @@ pub const ticks_per_sample = 1000
 
 pub type Polarity = high | low
 
+// Returns the polarities to try, given the one that the user knows from the wiring, if any.
+pub fn polarities(known_idle: Polarity?) -> List<Polarity> {
+  Polarity.all.filter(idle => idle == (known_idle else idle))
+}
+
 pub data Settings { bit_time: BitTime, shape: Shape, idle: Polarity }
 
 pub Settings is Shown {

@@ -2,7 +2,9 @@
 import ./calibration { calibrate }
 import ../frame { Shape, shapes, usual_shape }
 import ./histogram
-import ../settings { BitTime, Format, Polarity, Settings, format_of, is_within, ticks_per_sample }
+import ../settings {
+  BitTime, Format, Polarity, Settings, format_of, is_within, polarities, ticks_per_sample,
+}
 import ./stretch { Score, Stretch }
 
 const shapes_by_length: List<Shape> = shapes.sorted_by(shape => shape.length())
@@ -16,9 +18,9 @@ pub data Fit { chosen: Score, scores: List<Score>, edge_count: Size }
 
 // Returns none if no settings make sense of the stretch. `expected` is what to assume where the
 // signal doesn't say.
-pub fn fit(stretch: Stretch, expected: Format) -> Fit? {
+pub fn fit(stretch: Stretch, expected: Format, known_idle: Polarity?) -> Fit? {
   var scores = List<Score>()
-  for idle in Polarity.all {
+  for idle in polarities(known_idle) {
     add_receivers(stretch, histogram.bit_times(stretch.edges, idle), idle, edit scores)
   }
 
@@ -36,10 +38,10 @@ pub fn fit(stretch: Stretch, expected: Format) -> Fit? {
 }
 
 // Adds each shape and polarity at the chosen speed, unless one near that speed did as well.
-pub fn Fit.contenders(self, window: Stretch) -> List<Score> {
+pub fn Fit.contenders(self, window: Stretch, known_idle: Polarity?) -> List<Score> {
   bit_time = @chosen.settings.bit_time
   var contenders = copy @scores
-  for idle in Polarity.all {
+  for idle in polarities(known_idle) {
     for shape in shapes_by_length {
       score = window.part(0, @edge_count).score(Settings { bit_time, shape, idle })
       is_covered = @scores.any(other => {

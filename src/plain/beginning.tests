@@ -14,21 +14,21 @@ pub data Beginning { first: Size, likely_idle: Polarity }
 // A beginning, and the settings that make the fewest mistakes from there.
 type Trial { beginning: Beginning, mistakes: Size, best: List<Settings> }
 
-pub fn find_beginning(window: Stretch) -> Beginning {
+pub fn find_beginning(window: Stretch, known_idle: Polarity?) -> Beginning {
   edges = window.edges_without_spikes()
   if edges.size < trial_size { return starting_at(window, 0) }
-  found = best_beginning(Stretch { ..window, edges })
+  found = best_beginning(Stretch { ..window, edges }, known_idle)
   if found.first == 0 { return found }
   Beginning { ..found, first: window.index_at(edges[found.first].at) }
 }
 
 // Tries each of the first few edges as a start edge.
-fn best_beginning(window: Stretch) -> Beginning {
+fn best_beginning(window: Stretch, known_idle: Polarity?) -> Beginning {
   var trials = List<Trial>()
   for first in 0..=max_partial_edges {
     beginning = starting_at(window, first)
     expected = Format { shape: usual_shape, idle: beginning.likely_idle }
-    found = fit(window.part(first, trial_size - first), expected) else continue
+    found = fit(window.part(first, trial_size - first), expected, known_idle) else continue
     begins_in_pause = found.scores.any(score => {
       score.mistakes <= found.chosen.mistakes
         and score.settings.word_samples() <= window.edges[0].at

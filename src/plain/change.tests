@@ -1,7 +1,7 @@
 // The plain version of ../change.stet, which the tuned one has to agree with.
 import ./bank { fit, min_convincing_edges }
 import ./receiver { Reading }
-import ../settings { Settings, format_of, is_within }
+import ../settings { Polarity, Settings, format_of, is_within }
 import ./stretch { Score, Stretch }
 
 // These are numbers of edges. The short probes find short sections, and the long one has room for
@@ -41,6 +41,7 @@ pub fn first_change(
   settings: Settings,
   readings: [Reading],
   limit: Size,
+  known_idle: Polarity?,
 ) -> Change? {
   // Probes of one size overlap by at most half, so noise takes a bounded time for each edge.
   var next_probe_at = [0; 4]
@@ -55,15 +56,16 @@ pub fn first_change(
       if mistakes_before(readings[i..], probe.end) < needed { continue }
       next_probe_at[which] = at + size / 2
       if recovers(stretch, at, size, settings) { continue }
-      better = better_settings(probe, settings) else continue
+      better = better_settings(probe, settings, known_idle) else continue
 
       // A long probe can take in a whole section, and find the speed of the one after it.
       if size == reach and not is_within(better.bit_time, settings.bit_time, percent: 5) {
         continue
       }
 
-      seen = stretch.part(0, at + size_to_judge_by(stretch.part(at, reach), size, better))
-      split = best_split(seen, at, size, readings, settings, better) else continue
+      seen =
+        stretch.part(0, at + size_to_judge_by(stretch.part(at, reach), size, better, known_idle))
+      split = best_split(seen, at, size, readings, settings, better, known_idle) else continue
       return Change {
         first: split.first,
         horizon: seen.edges.size,
@@ -90,9 +92,14 @@ fn recovers(stretch: Stretch, trouble: Size, size: Size, settings: Settings) -> 
 
 // A receiver that starts in the wrong place can get through a few words by luck. So a change is
 // judged by more edges than a short probe has, if the new speed lasts that long.
-fn size_to_judge_by(stretch: Stretch, probe_size: Size, better: Settings) -> Size {
+fn size_to_judge_by(
+  stretch: Stretch,
+  probe_size: Size,
+  better: Settings,
+  known_idle: Polarity?,
+) -> Size {
   longer = max(probe_size, probe_sizes[2])
-  found = fit(stretch.part(0, longer), format_of(better)) else return probe_size
+  found = fit(stretch.part(0, longer), format_of(better), known_idle) else return probe_size
   lasts = found.chosen.mistakes <= 2
     and is_within(found.chosen.settings.bit_time, better.bit_time, percent: 5)
   if lasts { longer } else { probe_size }
@@ -108,10 +115,10 @@ fn mistakes_before(readings: [Reading], end: Size) -> Int {
   total
 }
 
-fn better_settings(probe: Stretch, settings: Settings) -> Settings? {
+fn better_settings(probe: Stretch, settings: Settings, known_idle: Polarity?) -> Settings? {
   // A few edges at the end of a recording would fit too easily.
   if probe.edges.size < min_convincing_edges { return none }
-  found = try fit(probe, format_of(settings))
+  found = try fit(probe, format_of(settings), known_idle)
   if is_clearly_better(found.chosen, probe.score(settings)) { found.chosen.settings } else { none }
 }
 
@@ -141,6 +148,7 @@ fn best_split(
   readings: [Reading],
   current: Settings,
   better: Settings,
+  known_idle: Polarity?,
 ) -> Split? {
   horizon = stretch.edges.size
   earliest = max(trouble - reach / 2, 1)
@@ -154,7 +162,12 @@ fn best_split(
 
       // The probe may have begun in the middle of a word, and so got `better` wrong.
       is_near = (first - trouble).abs() <= trial_size / 2
-      own = if is_near { fit(stretch.part(first, trial_size), format_of(current)) } else { none }
+      own = if is_near {
+        fit(stretch.part(first, trial_size), format_of(current), known_idle)
+      } else {
+        none
+      }
+
       for candidate in [better, own?.chosen.settings else better] {
         rest = stretch.part(first, horizon).score(candidate)
         run = reading.start - stretch.edges[first - 1].at

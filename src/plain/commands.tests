@@ -1,6 +1,6 @@
 // What `find` and `decode` print, by the plain code in this folder: one edge and one receiver at a
 // time, on one core.
-import ../settings { Settings }
+import ../settings { Polarity, Settings }
 import ./edges { Edge, Scanner }
 import ./finder { Event, Finder }
 import ./listing { Listing }
@@ -15,8 +15,11 @@ pub fn edges_of(samples: [u8]) -> List<Edge> {
   edges
 }
 
-pub fn find(samples: [u8], is_raw: Bool) -> Printed {
-  var finder = Finder(), events = List<Event>(), report = Report(none), listing = Listing(is_raw)
+pub fn find(samples: [u8], is_raw: Bool, known_idle: Polarity? = none) -> Printed {
+  var finder = Finder(known_idle)
+  var events = List<Event>()
+  var report = Report(none)
+  var listing = Listing(is_raw)
   finder.add(edges_of(samples), edit events)
   finder.finish(8 * samples.size, edit events)
   report.add(events, edit listing)

@@ -6,7 +6,7 @@ import ./edges { Edge }
 import ../frame { usual_shape }
 import ./receiver { Reading }
 import ./section { Section, Summary }
-import ../settings { Format, Settings, format_of, is_within }
+import ../settings { Format, Polarity, Settings, format_of, is_within }
 import ./stretch { Stretch }
 
 // These are all numbers of edges. A word has about five.
@@ -23,9 +23,10 @@ pub type Event =
   | decoded(List<Reading>)
   | closed(Summary)
 
-pub type Finder { waiting: List<Edge> = [], progress: Progress = Progress {} }
+pub type Finder { waiting: List<Edge> = [], progress: Progress }
 
 type Progress {
+  known_idle: Polarity?,
   // This is none until the first window has been seen.
   expected: Format? = none,
   section: Section? = none,
@@ -35,7 +36,7 @@ type Progress {
   skipped_from: Size? = none,
 }
 
-pub fn Finder.new() -> Finder { Finder {} }
+pub fn Finder.new(known_idle: Polarity?) -> Finder { Finder { progress: Progress { known_idle } } }
 
 pub fn Finder.add(edit self, edges: [Edge], edit events: List<Event>) {
   @waiting.extend(edges)
@@ -66,8 +67,8 @@ pub fn Finder.finish(edit self, end: Size, edit events: List<Event>) {
 // can use none.
 fn Progress.advance(edit self, window: Stretch, edit events: List<Event>) -> Size {
   expected = @expected else {
-    beginning = find_beginning(window)
-    @expected = Format { shape: usual_shape, idle: beginning.likely_idle }
+    beginning = find_beginning(window, @known_idle)
+    @expected = Format { shape: usual_shape, idle: @known_idle else beginning.likely_idle }
     if beginning.first > 0 { events.push(:partial_word(window.edges[beginning.first].at)) }
     return beginning.first
   }
@@ -87,7 +88,7 @@ fn Progress.advance(edit self, window: Stretch, edit events: List<Event>) -> Siz
     // change may follow the next pause, and can only be found if there's an edge before it.
     section.receive(window.edges[..used], edit readings)
   } else {
-    (used, @is_unsettled) = decode_until_change(edit section, window, edit readings)
+    (used, @is_unsettled) = decode_until_change(edit section, window, @known_idle, edit readings)
   }
 
   events.push(:decoded(readings))
@@ -98,6 +99,7 @@ fn Progress.advance(edit self, window: Stretch, edit events: List<Event>) -> Siz
 fn decode_until_change(
   edit section: Section,
   window: Stretch,
+  known_idle: Polarity?,
   edit readings: List<Reading>,
 ) -> (Size, Bool) {
   // A full window has more edges after it. Its end is left for the next window to look at, along
@@ -110,7 +112,7 @@ fn decode_until_change(
   section.receive(window.edges[..used], edit readings)
   reading_count = readings.size
   section.preview(window.part(used, window_size), edit readings)
-  found = first_change(window, section.settings(), readings, used + held_back) else {
+  found = first_change(window, section.settings(), readings, used + held_back, known_idle) else {
     readings.truncate(reading_count)
     return (used, false)
   }
@@ -143,8 +145,8 @@ fn Progress.open_section(
   edges = raw.edges_without_spikes()
   evidence = Stretch { ..raw, edges }
   first_words = evidence.part(0, min_convincing_edges - 1)
-  best = settle(evidence, expected)
-    else if is_short_recording { fit(first_words, expected) } else { none }
+  best = settle(evidence, expected, @known_idle)
+    else if is_short_recording { fit(first_words, expected, @known_idle) } else { none }
   found = (best else return false).with_top_bits(evidence)
   if current is some(settings) and is_much_the_same(found.chosen.settings, settings) {
     return false
@@ -152,7 +154,7 @@ fn Progress.open_section(
 
   start = window.edges[0].at
   @close(start, edit events)
-  @section = Section(found.chosen.settings, found.contenders(evidence))
+  @section = Section(found.chosen.settings, found.contenders(evidence, @known_idle))
   @expected = format_of(found.chosen.settings)
   events.push(:opened(start, found.chosen.settings))
   true
@@ -190,19 +192,20 @@ fn edges_to_skip(window: Stretch) -> Size {
 //
 // The best choice takes all of the section into account, but only the right settings can tell where
 // it ends. So this starts from the first few words, and then goes back and forth between the two.
-fn settle(stretch: Stretch, expected: Format) -> Fit? {
-  var found = try first_fit(stretch, expected)
+fn settle(stretch: Stretch, expected: Format, known_idle: Polarity?) -> Fit? {
+  var found = try first_fit(stretch, expected, known_idle)
   for _ in 0..max_settling_rounds {
     settings = found.chosen.settings
     var readings = List<Reading>()
     stretch.read(settings, reading => readings.push(reading))
-    next = first_change(stretch, settings, readings, stretch.edges.size)
-    if next is some(seen) and fit_across(stretch, seen, expected) is some(across) {
+    next = first_change(stretch, settings, readings, stretch.edges.size, known_idle)
+    if next is some(seen) and fit_across(stretch, seen, expected, known_idle) is some(across) {
       found = across
       continue
     }
 
-    found = longest_fit(stretch.part(0, next?.first else max_fit_size), expected) else break
+    found =
+      longest_fit(stretch.part(0, next?.first else max_fit_size), expected, known_idle) else break
     if is_much_the_same(found.chosen.settings, settings) { break }
   }
 
@@ -211,18 +214,18 @@ fn settle(stretch: Stretch, expected: Format) -> Fit? {
 
 // What looks like a change may only show that the first few words were misleading. Then one choice
 // of settings does about as well on both sides of it.
-fn fit_across(stretch: Stretch, seen: Change, expected: Format) -> Fit? {
-  across = try fit(stretch.part(0, seen.horizon), expected)
+fn fit_across(stretch: Stretch, seen: Change, expected: Format, known_idle: Polarity?) -> Fit? {
+  across = try fit(stretch.part(0, seen.horizon), expected, known_idle)
   has_new_speed = is_within(across.chosen.settings.bit_time, seen.settings.bit_time, percent: 5)
   allowed = seen.mistakes + if has_new_speed { seen.evidence - 1 } else { 0 }
   if across.chosen.mistakes <= allowed { across } else { none }
 }
 
 // Takes in more edges, until they bring enough mistakes to suggest a change.
-fn first_fit(stretch: Stretch, expected: Format) -> Fit? {
+fn first_fit(stretch: Stretch, expected: Format, known_idle: Polarity?) -> Fit? {
   var best: Fit? = none
   for size in first_fit_sizes {
-    found = fit(stretch.part(0, size), expected) else continue
+    found = fit(stretch.part(0, size), expected, known_idle) else continue
     if best is some(shorter)
         and found.chosen.mistakes >= shorter.chosen.mistakes + change.speed_evidence {
       break
@@ -235,10 +238,10 @@ fn first_fit(stretch: Stretch, expected: Format) -> Fit? {
 }
 
 // The whole stretch may not fit, if the signal gives way to noise.
-fn longest_fit(stretch: Stretch, expected: Format) -> Fit? {
+fn longest_fit(stretch: Stretch, expected: Format, known_idle: Polarity?) -> Fit? {
   var size = stretch.edges.size
   loop {
-    if fit(stretch.part(0, size), expected) is some(found) { return found }
+    if fit(stretch.part(0, size), expected, known_idle) is some(found) { return found }
     size /= 2
     if size < first_fit_sizes[0] { return none }
   }
