@@ -19,6 +19,24 @@ pub fn record(plan: Plan, values: [u8]) -> Recording {
   Recording { samples, starts }
 }
 
+// Drops the samples before the first start bit, as an analyzer that's triggered by it does. The
+// last sample is repeated to fill its byte.
+pub fn Recording.triggered(self) -> Recording {
+  first = @starts[0]
+  last = 8 * @samples.size - 1
+  samples = List.filled_by((last + 1 - first).ceil_div(8), i => {
+    var byte: u8 = 0
+    for bit in 0..8 {
+      at = min(first + 8 * i + bit, last)
+      byte |= ((@samples[at / 8] >> (at % 8)) & 1) << bit
+    }
+
+    byte
+  })
+
+  Recording { samples, starts: @starts.map(start => start - first) }
+}
+
 pub fn plan_for(settings: Settings) -> Plan {
   Plan { bit_time: settings.bit_time, shape: settings.shape, idle: settings.idle }
 }

@@ -82,6 +82,16 @@ pub spec fn word_span(settings: Settings) -> Int {
   middle(settings.bit_time, settings.shape.length() - 1) + 1
 }
 
+// A first sample that isn't idle begins a word, unless the wire stays at that level through the
+// middle of the stop bit or to the end of the recording. Then the device was off.
+pub spec fn has_word_at_0(wire: [u8], settings: Settings) -> Bool {
+  not is_idle_at(wire, settings, 0) and not has_no_edges(wire, 1, word_span(settings))
+}
+
+pub spec fn can_start_word(wire: [u8], settings: Settings, at: Int) -> Bool {
+  if at == 0 { has_word_at_0(wire, settings) } else { is_start_edge(wire, settings, at) }
+}
+
 // Returns the bit whose beginning is nearest to an offset.
 pub spec fn bit_near(bit_time: BitTime, offset: Int) -> Int {
   opaque
@@ -136,6 +146,7 @@ pub spec data SpecReading {
   start: Int,
   kind: Kind = :word,
   value: u8 = 0,
+  has_no_start_edge: Bool = false,
   has_bad_parity: Bool = false,
   has_bad_stop: Bool = false,
   stray_edges: Int = 0,
@@ -145,7 +156,9 @@ pub spec fn SpecReading.mistakes(self) -> Int {
   Int(@has_bad_parity) + Int(@has_bad_stop) + max(@stray_edges, 0) + Int(@kind is :glitch)
 }
 
-pub spec fn SpecReading.is_good_word(self) -> Bool { @kind is :word and @mistakes() == 0 }
+pub spec fn SpecReading.is_good_word(self) -> Bool {
+  @kind is :word and @mistakes() == 0 and not @has_no_start_edge
+}
 
 pub spec fn as_spec(reading: Reading) -> SpecReading {
   Reading { start, kind, value, has_bad_parity, has_bad_stop, stray_edges } = reading
@@ -158,29 +171,48 @@ pub spec fn good_words(values: [u8], starts: [Int], origin: Int) -> [SpecReading
     .map(i => SpecReading { start: origin + starts[i], value: values[i] })
 }
 
-// Returns what's read from a start edge.
+// Returns what's read from where a word can start.
 pub spec fn reading_at(wire: [u8], settings: Settings, start: Int) -> SpecReading {
   opaque
+  has_no_start_edge = start == 0
   if not has_no_edges(wire, start + 1, start + middle(settings.bit_time, 0) + 1) {
-    return SpecReading { start, kind: :glitch }
+    return SpecReading { start, kind: :glitch, has_no_start_edge }
   }
 
   end = start + word_span(settings)
   stray_edges = strays_before(wire, settings.bit_time, start, end)
-  if end > 8 * wire.size { return SpecReading { start, kind: :cut_short, stray_edges } }
+  if end > 8 * wire.size {
+    return SpecReading { start, kind: :cut_short, has_no_start_edge, stray_edges }
+  }
+
   Contents { value, has_bad_parity, has_bad_stop } = contents_at(wire, settings, start)
-  SpecReading { start, value, has_bad_parity, has_bad_stop, stray_edges }
+  SpecReading { start, value, has_no_start_edge, has_bad_parity, has_bad_stop, stray_edges }
 }
 
-// Returns all that's read by a receiver that's waiting for a start edge at a position.
+// Returns all that's read by a receiver that's waiting for a word at a position.
 pub spec fn readings_from(wire: [u8], settings: Settings, at: Int) -> [SpecReading] {
   opaque
 
   decreases max(8 * wire.size - at, 0)
 
   if at >= 8 * wire.size { return [] }
-  if not is_start_edge(wire, settings, at) { return readings_from(wire, settings, at + 1) }
+  if not can_start_word(wire, settings, at) { return readings_from(wire, settings, at + 1) }
   reading = reading_at(wire, settings, at)
   length = if reading.kind is :glitch { 1 } else { max(word_span(settings), 1) }
   [reading] + readings_from(wire, settings, at + length)
+}
+
+// Rule 10. A reading at sample 0 never passes for a good word, and no other gets its flag.
+pub proof fn just_sample_0_has_no_start_edge(wire: [u8], settings: Settings, at: Int) {
+  decreases max(8 * wire.size - at, 0)
+
+  claim every reading in readings_from(wire, settings, at) {
+    reading.has_no_start_edge == (reading.start == 0)
+      and (reading.start != 0 or not reading.is_good_word())
+  }
+
+  if at < 8 * wire.size {
+    just_sample_0_has_no_start_edge(wire, settings, at + 1)
+    just_sample_0_has_no_start_edge(wire, settings, at + max(word_span(settings), 1))
+  }
 }

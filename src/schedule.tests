@@ -1,5 +1,5 @@
 import random
-import ./bench { any_recording, any_settings, any_traffic, prose, record }
+import ./bench { any_recording, any_settings, any_traffic, narrowed, plan_for, prose, record }
 import ./make { Plan }
 import ./pass { Pass }
 import ./plain/commands as plain
@@ -32,6 +32,19 @@ test "decoding in legs prints what the plain version does" (seed: Int, is_raw: B
   pace = Pace { leg_words: [8, 100, 400][rng.below(3)] }
   expect printed(Pass.decoding(settings), samples, is_raw, pace)
     == plain.decode(samples, settings, is_raw)
+}
+
+test "a triggered recording decodes to its bytes, and just the first is flagged" (seed: Int) {
+  var rng = random.new(seed)
+  settings = any_settings(edit rng)
+  values = narrowed(rng.bytes(rng.between(1, 60)), settings)
+  plan = Plan { ..plan_for(settings), random_gap: F64(rng.below(3) * 4), seed }
+  samples = record(plan, values).triggered().samples
+  expect printed(Pass.decoding(settings), samples, true, Pace { leg_words: 8 }) == plain.Printed {
+    output: values,
+    remarks: ["           0  {values[0].hex(2)}  ! no start edge"],
+    has_trouble: true,
+  }
 }
 
 test "finding in long sections prints what the plain version does" {

@@ -38,6 +38,7 @@ pub proof fn quiet_samples_add_nothing(
   end: Int,
 ) {
   require 0 <= first <= end, has_no_edges(wire, first, end)
+  require first > 0 or not has_word_at_0(wire, settings)
   decreases end - first
 
   claim readings_from(wire, settings, first) == readings_from(wire, settings, end)
@@ -133,7 +134,7 @@ pub proof fn well_timed_word_is_read(wire: [u8], settings: Settings, start: Int)
 
 // A receiver that's waiting passes over the rest of a bad stop bit, and the idle time after it.
 pub proof fn only_start_edges_matter(wire: [u8], settings: Settings, first: Int, end: Int) {
-  require first <= end, every at in first..end { not is_start_edge(wire, settings, at) }
+  require first <= end, every at in first..end { not can_start_word(wire, settings, at) }
   decreases end - first
 
   claim readings_from(wire, settings, first) == readings_from(wire, settings, end)
