@@ -1,10 +1,7 @@
 # Notes
 
 ## Open questions about the spec
-- **Is a recording that begins at a start bit clean?** It's taken not to be, since it looks like one
-  that begins anywhere in a 0 bit. So "Hello", recorded from its first edge, gives fa 65 6c 6c 6f with
-  no flag and exit code 0, even from `decode`. The alternatives are to warn whenever the first sample
-  isn't idle, or to start a word there. Either would also flag a wire whose device is off at first.
+None.
 
 ## Rules that must always hold
 1. Given the true settings, a clean recording decodes to exactly the bytes that I sent.
@@ -17,6 +14,7 @@
 7. I get the same output from a file as from a pipe, on any number of cores.
 8. Clean UTF-8 text, sent as 8N1 after a pause, is never stripped of its top bits.
 9. One wrong sample amid steady text never makes `find` report a change of settings.
+10. A word at sample 0 is always flagged.
 
 ## Other rules
 - A recording is raw samples, one bit each, with the earliest in the lowest bit of each byte, and no
@@ -32,7 +30,9 @@
   tried at the chosen speed, unless it finishes no word in the edges that the choice was made from, or
   does as well there at a speed within 2%. So one shape can be listed at two close speeds, and at any
   other speed, one that only just fits can be missed.
-- A word needs an edge to start it, so one that begins at sample 0 isn't seen.
+- If the first sample isn't idle, a word begins at sample 0. It's flagged "no start edge", before any
+  other flag. That isn't a mistake, but the exit code is 1. If the wire stays at its first level
+  through the middle of that word's stop bit, or to the end, the device was off and no word begins.
 - A word is flagged "bad timing" if it has an edge that's more than a quarter of a bit and half a
   sample from a bit's beginning, or two edges at one. A start bit that ends before its middle is a
   "glitch", and a word that the recording ends in is "cut short". Neither has a value.

@@ -225,6 +225,7 @@ fn add_flag(reading: Reading, edit line: List<u8>) {
   }
 
   // There's always a fault, and the last one's comma is taken off.
+  if reading.has_no_start_edge { line.extend(" no start edge,") }
   if reading.has_bad_parity { line.extend(" bad parity,") }
   if reading.has_bad_stop { line.extend(" bad stop bit,") }
   if reading.stray_edges > 0 { line.extend(" bad timing,") }

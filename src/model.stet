@@ -161,8 +161,9 @@ pub spec fn SpecReading.is_good_word(self) -> Bool {
 }
 
 pub spec fn as_spec(reading: Reading) -> SpecReading {
-  Reading { start, kind, value, has_bad_parity, has_bad_stop, stray_edges } = reading
-  SpecReading { start, kind, value, has_bad_parity, has_bad_stop, stray_edges }
+  Reading { start, kind, value, has_no_start_edge, has_bad_parity, has_bad_stop, stray_edges } =
+    reading
+  SpecReading { start, kind, value, has_no_start_edge, has_bad_parity, has_bad_stop, stray_edges }
 }
 
 // Words with no flags, whose starts count from `origin`.

@@ -1,7 +1,8 @@
 // One pass over a recording, from its samples to the events that are to be reported.
 import ./edges { Scanner }
 import ./finder { Event, Finder }
-import ./model { SpecReading, Whole, readings_from }
+import ./model { SpecReading, Whole, has_no_edges, readings_from }
+import ./readings { Readings }
 import ./section { Section }
 import ./settings { Format, Polarity, Settings }
 
@@ -14,7 +15,8 @@ pub type Pass {
   pub readonly edge_count: Size = 0,
 }
 
-type Task = finding(Finder) | decoding(Section)
+// With known settings it waits for the first edge, which shows whether a word began at sample 0.
+type Task = finding(Finder) | waiting(Settings) | decoding(Section)
 
 pub fn Pass.finding(known_idle: Polarity? = none) -> Pass {
   Pass { task: :finding(Finder(known_idle)) }
@@ -27,20 +29,25 @@ pub fn Pass.decoding(settings: Settings) -> Pass {
 
   claim result.offset() == 0
 
-  Pass { task: :decoding(Section(settings, [])) }
+  Pass { task: :waiting(settings) }
 }
 
 // Whether it has known settings, and has dealt with a recording up to its offset.
 pub spec fn Pass.is_decoding(self, wire: [u8]) -> Bool {
-  @scanner.is_on(wire)
-    and @scanner.stretch().edges.is_empty()
-    and @task is :decoding(section)
-    and section.has_reached(wire, 8 * @offset())
+  @scanner.is_on(wire) and @scanner.stretch().edges.is_empty() and match @task {
+    :finding(_) => false
+    :waiting(_) => has_no_edges(wire, 0, 8 * @offset())
+    :decoding(section) => section.has_reached(wire, 8 * @offset())
+  }
 }
 
 // The readings that such a pass has still to report.
 pub spec fn Pass.to_come(self, wire: [u8]) -> [SpecReading] {
-  if @task is :decoding(section) { section.to_come(wire, 8 * @offset()) } else { [] }
+  match @task {
+    :finding(_) => []
+    :waiting(settings) => readings_from(wire, settings, 0)
+    :decoding(section) => section.to_come(wire, 8 * @offset())
+  }
 }
 
 // Whether one event was added, whose readings are those that are due apart from the `rest`.
@@ -96,10 +103,21 @@ pub fn Pass.add(
   enough = if @is_finding() { finder.window_size + 1 } else { edges_at_once }
   size = @scanner.scan(piece, enough, wire)
   stretch = @scanner.stretch()
+  proof if applies and @task is :decoding(section) {
+    section.waits(wire, first, stretch.position(0))
+  }
+
+  if @task is :waiting(settings) and not stretch.edges.is_empty() {
+    @task = :decoding(Section.at_beginning(settings, stretch, wire))
+  }
+
   used = match edit @task {
     :finding(search) => search.add(stretch, edit events)
+    :waiting(_) => {
+      events.push(:decoded(Readings()))
+      0
+    }
     :decoding(section) => {
-      proof if applies { section.waits(wire, first, stretch.position(0)) }
       events.push(:decoded(section.receive(stretch, wire)))
       stretch.edges.size
     }
@@ -117,6 +135,13 @@ pub fn Pass.finish(edit self, edit events: List<Event>, wire: Whole = model.unna
 
   match edit @task {
     :finding(search) => search.finish(@scanner.stretch(), edit events)
+    :waiting(settings) => {
+      proof if (old self).is_decoding(wire) and @offset() == wire.size {
+        model.quiet_samples_add_nothing(wire, settings, 0, 0, 8 * wire.size)
+      }
+
+      events.push(:decoded(Readings()))
+    }
     :decoding(section) => events.push(:decoded(section.close(@scanner.stretch().end, wire).0))
   }
 }
@@ -126,6 +151,8 @@ pub fn Pass.finish(edit self, edit events: List<Event>, wire: Whole = model.unna
 pub fn Pass.steady_section(self, windows: Size) -> Section? {
   match @task {
     :finding(search) => search.steady_section(windows)
+    :waiting(settings) if 8 * @offset() > settings.word_samples() => Section(settings, [])
+    :waiting(_) => none
     :decoding(section) => section
   }
 }
@@ -136,6 +163,6 @@ pub fn Pass.resume(edit self, take scanner: Scanner, take section: Section, edge
   @edge_count += edge_count
   match edit @task {
     :finding(search) => search.resume(section, edge_count)
-    :decoding(current) => current = section
+    :waiting(_) | :decoding(_) => @task = :decoding(section)
   }
 }

@@ -6,8 +6,9 @@
 part proofs/receiver
 
 import ./model {
-  SpecReading, Whole, as_spec, bit_near, edge_before, has_no_edges, is_edge, is_high_at, is_idle_at,
-  is_on_time, is_start_edge, middle, reading_at, readings_from, strays_before, word_span,
+  SpecReading, Whole, as_spec, bit_near, can_start_word, edge_before, has_no_edges, has_word_at_0,
+  is_edge, is_high_at, is_idle_at, is_on_time, is_start_edge, middle, reading_at, readings_from,
+  strays_before, word_span,
 }
 import ./settings { BitTime, Settings, ticks_per_sample }
 import ./stretch { Stretch }
@@ -23,20 +24,25 @@ pub data Reading {
   start: Size,
   kind: Kind = :word,
   value: u8 = 0,
+  // It begins at sample 0, so some of its start bit may be missing.
+  has_no_start_edge: Bool = false,
   has_bad_parity: Bool = false,
   has_bad_stop: Bool = false,
   // The edges that came where no bit begins.
   stray_edges: Size = 0,
 }
 
-// A word that's cut short isn't a mistake, since a recording can stop at any time.
+// A word that's cut short or has no start edge isn't a mistake, since a recording can stop or
+// begin at any time.
 pub fn Reading.mistakes(self) -> Int {
   Int(@has_bad_parity) + Int(@has_bad_stop) + @timing_mistakes()
 }
 
 pub fn Reading.timing_mistakes(self) -> Int { @stray_edges + Int(@kind is :glitch) }
 
-pub fn Reading.is_good_word(self) -> Bool { @kind is :word and @mistakes() == 0 }
+pub fn Reading.is_good_word(self) -> Bool {
+  @kind is :word and @mistakes() == 0 and not @has_no_start_edge
+}
 
 pub type Receiver {
   pub readonly settings: Settings,
@@ -65,6 +71,23 @@ pub fn Receiver.new(settings: Settings) -> Receiver {
     span: span_of(settings.shape.length(), settings.bit_time),
     tolerance: tolerance(settings.bit_time),
   }
+}
+
+// Returns a receiver for a whole recording, given a stretch that begins with its first edge.
+pub fn Receiver.at_beginning(
+  settings: Settings,
+  first: Stretch,
+  wire: Whole = model.unnamed(),
+) -> Receiver {
+  claim result.settings == settings
+  claim if first.begins(wire) {
+    result.has_reached(wire, first.position(0))
+      and result.to_come(wire, first.position(0)) == readings_from(wire, settings, 0)
+  }
+
+  receiver = Receiver { ..Receiver(settings), is_in_word: first.has_word_at_0(settings) }
+  proof if first.begins(wire) { first_edge_settles_sample_0(receiver, wire, first) }
+  receiver
 }
 
 // Takes the next edges, and reports each reading once a later edge shows that it's complete.
@@ -136,7 +159,7 @@ pub inline fn Receiver.take_edge(edit self, edge: Int, is_high: Bool, wire: Whol
   if bit == 0 {
     proof if applies { word_is_a_glitch(self, wire, edge) }
     @is_in_word = false
-    return Reading { start: @start, kind: :glitch }
+    return Reading { start: @start, kind: :glitch, has_no_start_edge: @start == 0 }
   }
 
   is_off_grid = (offset * ticks_per_sample - bit * bit_time.units).abs() > @tolerance
@@ -163,7 +186,12 @@ pub inline fn Receiver.finish(edit self, end: Size, wire: Whole = model.unnamed(
   if end - @start >= @span {
     @word()
   } else {
-    Reading { start: @start, kind: :cut_short, stray_edges: @stray_edges }
+    Reading {
+      start: @start,
+      kind: :cut_short,
+      has_no_start_edge: @start == 0,
+      stray_edges: @stray_edges,
+    }
   }
 }
 
@@ -203,6 +231,7 @@ inline fn Receiver.word(self) -> Reading {
   Reading {
     start: @start,
     value: contents.value,
+    has_no_start_edge: @start == 0,
     has_bad_parity: contents.has_bad_parity,
     has_bad_stop: contents.has_bad_stop,
     stray_edges: @stray_edges,

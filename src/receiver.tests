@@ -7,9 +7,9 @@ import ./settings { Polarity, Samples }
 type ShortBitTime = Samples where 2 <= it <= 40
 
 fn readings_of(samples: [u8], settings: Settings) -> List<Reading> {
-  var receiver = Receiver(settings), readings = List<Reading>()
   scanner = scanned(samples)
   whole = scanner.stretch()
+  var receiver = Receiver.at_beginning(settings, whole), readings = List<Reading>()
   for i in 0..whole.edges.size {
     receiver.receive(whole.part(i, 1), reading => readings.push(reading))
   }
@@ -87,24 +87,26 @@ fn plain_readings(samples: [u8], settings: Settings) -> List<Reading> {
   data_bits = settings.shape.data_bits
   parity = settings.shape.parity
   length = data_bits + if parity is :unchecked { 2 } else { 3 }
-  var readings = List<Reading>(), at = 1
+  var readings = List<Reading>(), at = 0
   while at < ones.size {
-    if ones[at] or not ones[at - 1] {
+    if ones[at] or (at > 0 and not ones[at - 1]) {
       at += 1
       continue
     }
 
     // Each bit is read at the last sample before its middle.
-    start = at
+    (start, has_no_start_edge) = (at, at == 0)
     middles = List.filled_by(length, bit => {
       start + ((2 * bit + 1) * settings.bit_time.units).ceil_div(2000) - 1
     })
 
-    if ones[start..min(middles[0] + 1, ones.size)].has(true) {
-      readings.push(Reading { start, kind: :glitch })
+    if at == 0 and not ones.first_items(middles[length - 1] + 1).has(true) {
+      at += 1  // The device was off.
+    } else if ones[start..min(middles[0] + 1, ones.size)].has(true) {
+      readings.push(Reading { start, kind: :glitch, has_no_start_edge })
       at += 1
     } else if middles[length - 1] >= ones.size {
-      readings.push(Reading { start, kind: :cut_short })
+      readings.push(Reading { start, kind: :cut_short, has_no_start_edge })
       break
     } else {
       bits = middles.map(middle => Int(ones[middle]))
@@ -114,6 +116,7 @@ fn plain_readings(samples: [u8], settings: Settings) -> List<Reading> {
       readings.push(Reading {
         start,
         value: u8(value),
+        has_no_start_edge,
         has_bad_parity: (parity is :even and not is_even) or (parity is :odd and is_even),
         has_bad_stop: bits[length - 1] == 0,
       })

@@ -71,6 +71,26 @@ pub fn Runner.new(settings: Settings, keeps_readings: Bool) -> Runner {
   Runner { receiver: Receiver(settings), score: Score { settings }, keeps_readings }
 }
 
+// Returns a runner for a whole recording, given a stretch that begins with its first edge.
+pub fn Runner.at_beginning(
+  settings: Settings,
+  keeps_readings: Bool,
+  first: Stretch,
+  wire: Whole = model.unnamed(),
+) -> Runner {
+  claim result.keeps_readings == keeps_readings
+  claim if first.begins(wire) and keeps_readings {
+    result.has_reached(wire, first.position(0))
+      and result.outcome(wire, first.position(0)).readings == readings_from(wire, settings, 0)
+  }
+
+  Runner {
+    receiver: Receiver.at_beginning(settings, first, wire),
+    score: Score { settings },
+    keeps_readings,
+  }
+}
+
 pub fn Runner.take_readings(edit self) -> Readings {
   claim result == old @readings and @readings.list() == []
   claim self == (old self).emptied()

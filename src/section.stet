@@ -4,7 +4,7 @@
 // listed as equally good have been tried on the whole section, and not just on its beginning.
 import ./grid { piece_size }
 import ./lanes { Wire, framing_of }
-import ./model { SpecReading, Whole }
+import ./model { SpecReading, Whole, readings_from }
 import ./readings { Readings }
 import ./runner { Runner }
 import ./settings { Settings }
@@ -41,6 +41,20 @@ pub fn Section.new(chosen: Settings, bank: [Score]) -> Section {
     chosen: Runner(chosen, keeps_readings: true),
     entrants: bank.map(score => score.settings).filter(settings => settings != chosen),
   }
+}
+
+// Returns a section for a whole recording, given a stretch that begins with its first edge.
+pub fn Section.at_beginning(
+  chosen: Settings,
+  first: Stretch,
+  wire: Whole = model.unnamed(),
+) -> Section {
+  claim if first.begins(wire) {
+    result.has_reached(wire, first.position(0))
+      and result.to_come(wire, first.position(0)) == readings_from(wire, chosen, 0)
+  }
+
+  Section { chosen: Runner.at_beginning(chosen, keeps_readings: true, first, wire), entrants: [] }
 }
 
 pub fn Section.settings(self) -> Settings { @chosen.score.settings }

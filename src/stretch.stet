@@ -1,5 +1,5 @@
 // A stretch of signal that's in memory, and what a receiver makes of it.
-import ./model { Whole, are_its_edges, position_in }
+import ./model { Whole, are_its_edges, has_no_edges, position_in }
 import ./receiver { Reading, Receiver, nearest_bit, span_of }
 import ./settings { Settings }
 
@@ -13,6 +13,19 @@ pub spec fn Stretch.position(self, edge: Int) -> Int { position_in(@edges, @end,
 
 pub spec fn Stretch.is_from(self, wire: [u8]) -> Bool {
   are_its_edges(wire, @edges, @was_high, @end)
+}
+
+// Whether its first edge is the recording's first.
+pub spec fn Stretch.begins(self, wire: [u8]) -> Bool {
+  @is_from(wire) and not @edges.is_empty() and has_no_edges(wire, 0, @position(0))
+}
+
+// Whether a recording that begins with these edges has a word at sample 0. If its first level lasts
+// through the middle of the stop bit, the device was off.
+pub fn Stretch.has_word_at_0(self, settings: Settings) -> Bool {
+  @was_high != settings.idles_high()
+    and @edges.first() is some(edge)
+    and edge < span_of(settings.shape.length(), settings.bit_time)
 }
 
 pub fn Stretch.part(self, first: Size, count: Size, wire: Whole = model.unnamed()) -> Stretch {

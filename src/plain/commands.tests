@@ -30,7 +30,8 @@ pub fn find(samples: [u8], is_raw: Bool, known_idle: Polarity? = none) -> Printe
 pub fn decode(samples: [u8], settings: Settings, is_raw: Bool) -> Printed {
   var listing = Listing(is_raw)
   whole = Stretch { edges: edges_of(samples), end: 8 * samples.size }
-  whole.read(settings, reading => listing.add(reading))
+  edges = whole.edges_from_0(settings)
+  Stretch { ..whole, edges }.read(settings, reading => listing.add(reading))
   printed(listing)
 }
 

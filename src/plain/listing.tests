@@ -72,6 +72,7 @@ fn position(sample: Size) -> Text { "{sample}".pad_start(position_width) }
 
 fn flag(reading: Reading) -> Text {
   var faults = List<Str>()
+  if reading.has_no_start_edge { faults.push("no start edge") }
   if reading.has_bad_parity { faults.push("bad parity") }
   if reading.has_bad_stop { faults.push("bad stop bit") }
   if reading.stray_edges > 0 { faults.push("bad timing") }

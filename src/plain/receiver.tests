@@ -12,20 +12,25 @@ pub data Reading {
   start: Size,
   kind: Kind = :word,
   value: u8 = 0,
+  // It begins at sample 0, so some of its start bit may be missing.
+  has_no_start_edge: Bool = false,
   has_bad_parity: Bool = false,
   has_bad_stop: Bool = false,
   // The edges that came where no bit begins.
   stray_edges: Size = 0,
 }
 
-// A word that's cut short isn't a mistake, since a recording can stop at any time.
+// A word that's cut short or has no start edge isn't a mistake, since a recording can stop or
+// begin at any time.
 pub fn Reading.mistakes(self) -> Int {
   Int(@has_bad_parity) + Int(@has_bad_stop) + @timing_mistakes()
 }
 
 pub fn Reading.timing_mistakes(self) -> Int { @stray_edges + Int(@kind is :glitch) }
 
-pub fn Reading.is_good_word(self) -> Bool { @kind is :word and @mistakes() == 0 }
+pub fn Reading.is_good_word(self) -> Bool {
+  @kind is :word and @mistakes() == 0 and not @has_no_start_edge
+}
 
 pub type Receiver {
   pub readonly settings: Settings,
@@ -57,7 +62,7 @@ pub inline fn Receiver.receive(edit self, edges: [Edge], report: fn(Reading)) {
     if @is_in_word and offset < @span {
       bit = nearest_bit(offset, bit_time)
       if bit == 0 {
-        report(Reading { start: @start, kind: :glitch })
+        report(Reading { start: @start, kind: :glitch, has_no_start_edge: @start == 0 })
         @is_in_word = false
         continue
       }
@@ -84,7 +89,12 @@ pub inline fn Receiver.finish(edit self, end: Size, report: fn(Reading)) {
     if end - @start >= @span {
       @word()
     } else {
-      Reading { start: @start, kind: :cut_short, stray_edges: @stray_edges }
+      Reading {
+        start: @start,
+        kind: :cut_short,
+        has_no_start_edge: @start == 0,
+        stray_edges: @stray_edges,
+      }
     }
   )
 }
@@ -94,6 +104,7 @@ inline fn Receiver.word(self) -> Reading {
   Reading {
     start: @start,
     value: contents.value,
+    has_no_start_edge: @start == 0,
     has_bad_parity: contents.has_bad_parity,
     has_bad_stop: contents.has_bad_stop,
     stray_edges: @stray_edges,

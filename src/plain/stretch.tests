@@ -19,6 +19,20 @@ pub fn Stretch.index_at(self, position: Size) -> Size {
   @edges.partition_point(edge => edge.at < position)
 }
 
+// Whether a recording that begins with these edges has a word at sample 0: the first edge is a
+// return to idle, before the middle of that word's stop bit has passed.
+pub fn Stretch.has_word_at_0(self, settings: Settings) -> Bool {
+  @edges.first() is some(edge)
+    and edge.is_high == settings.idles_high()
+    and nearest_bit(edge.at, settings.bit_time) < settings.shape.length()
+}
+
+// Returns the edges, after one at sample 0 if a word begins there.
+pub fn Stretch.edges_from_0(self, settings: Settings) -> List<Edge> {
+  if not @has_word_at_0(settings) { return @edges }
+  [Edge { at: 0, is_high: not settings.idles_high() }] + @edges
+}
+
 // Returns the edges that there would be without the wrong samples that are 24 edges from any other.
 pub fn Stretch.edges_without_spikes(self) -> List<Edge> {
   var short_runs = List<Int>(), kept = copy @edges

@@ -3,7 +3,11 @@ part of receiver
 
 // Whether its state is right for having taken the edges before a position.
 pub spec fn Receiver.has_reached(self, wire: [u8], at: Int) -> Bool {
-  not @is_in_word or is_following(self, wire, at)
+  if @is_in_word {
+    is_following(self, wire, at)
+  } else {
+    at > 0 or not has_word_at_0(wire, @settings)
+  }
 }
 
 spec fn is_following(receiver: Receiver, wire: [u8], at: Int) -> Bool {
@@ -11,7 +15,7 @@ spec fn is_following(receiver: Receiver, wire: [u8], at: Int) -> Bool {
   Receiver { settings, start, .. } = receiver
   bit_time = settings.bit_time
   start < at <= 8 * wire.size
-    and is_start_edge(wire, settings, start)
+    and can_start_word(wire, settings, start)
     and has_no_edges(wire, start + 1, min(at, start + middle(bit_time, 0) + 1))
     and has_no_edges(wire, start + word_span(settings), at)
     and receiver.stray_edges == strays_before(wire, bit_time, start, at)
@@ -43,6 +47,27 @@ pub proof fn waiting_changes_nothing(receiver: Receiver, wire: [u8], first: Int,
   }
 }
 
+proof fn first_edge_settles_sample_0(receiver: Receiver, wire: [u8], first: Stretch) {
+  require first.begins(wire), receiver.is_in_word == first.has_word_at_0(receiver.settings)
+  require receiver.start == 0,
+    receiver.frame == 0,
+    receiver.last_bit == 0,
+    receiver.stray_edges == 0
+
+  spec edge = first.position(0)
+  claim receiver.has_reached(wire, edge)
+  claim receiver.to_come(wire, edge) == readings_from(wire, receiver.settings, 0)
+
+  settings = receiver.settings
+  model.level_holds(wire, 0, edge - 1)
+  span_ends_at_a_middle(settings.shape.length(), settings.bit_time)
+  prove receiver.is_in_word == has_word_at_0(wire, settings)
+  model.quiet_samples_add_nothing(wire, settings, 0, 1, edge)
+  model.bits_are_in_order(settings.bit_time, 0, 0)
+  unfold is_following(receiver, wire, edge)
+  unfold readings_from(wire, settings, 0)
+}
+
 proof fn edge_may_start_a_word(wire: [u8], settings: Settings, edge: Int) {
   require is_edge(wire, edge)
 
@@ -55,8 +80,9 @@ proof fn word_is_a_glitch(receiver: Receiver, wire: [u8], edge: Int) {
   require bit_near(receiver.settings.bit_time, edge - receiver.start) == 0
 
   claim readings_from(wire, receiver.settings, receiver.start)
-    == [SpecReading { start: receiver.start, kind: :glitch }]
-      + readings_from(wire, receiver.settings, edge + 1)
+    == [
+      SpecReading { start: receiver.start, kind: :glitch, has_no_start_edge: receiver.start == 0 },
+    ] + readings_from(wire, receiver.settings, edge + 1)
 
   Receiver { settings, start, .. } = receiver
   model.level_holds(wire, start, edge - 1)
@@ -104,8 +130,14 @@ proof fn word_is_cut_short(receiver: Receiver, wire: [u8]) {
   require is_following(receiver, wire, 8 * wire.size),
     8 * wire.size - receiver.start < receiver.span
 
-  claim readings_from(wire, receiver.settings, receiver.start)
-    == [SpecReading { start: receiver.start, kind: :cut_short, stray_edges: receiver.stray_edges }]
+  claim readings_from(wire, receiver.settings, receiver.start) == [
+    SpecReading {
+      start: receiver.start,
+      kind: :cut_short,
+      has_no_start_edge: receiver.start == 0,
+      stray_edges: receiver.stray_edges,
+    },
+  ]
   claim readings_from(wire, receiver.settings, 8 * wire.size) == []
 
   Receiver { settings, start, .. } = receiver
