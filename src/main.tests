@@ -99,6 +99,27 @@ test "decode reads a word at sample 0, and flags it" with scenarios {
   })
 }
 
+test "find reads a word at sample 0, and flags it" with scenarios {
+  with_tool(() => {
+    result = run_command("find", input: triggered_hello())
+    heading = "From sample 0: 8N1, idle high, 10.000 samples per bit\n"
+    expect result.exit_code == 1
+    expect result.stdout.starts_with("{heading}{hello_listing}To sample 1864: 5 words, 0 mistakes")
+
+    samples = half_bytes(
+      "1010100111010000000000000001101100000010011000000000000000000000000011001011"
+        + "1110010111000000000000000101010000001101100000000000000000000000001110101100"
+        + "1001001100000000000000010111000000101010000000000000000000000000110110111110"
+        + "0100110000000000000001110100000011001000000000000000000000000010101010111001"
+        + "1011000000000000000100110000001110100000000000000000000000001111101100100101"
+        + "010000000000000001001100000010111000000000000000000000000011011000000000"
+    )
+    raw = run_command("find --raw", input: samples)
+    expect raw.exit_code == 1 and raw.stdout == "wu]_}UWw]u}_Ww]U_u}wW]_uU}w_W]"
+    expect raw.stderr.contains("           0  77  ! no start edge\n")
+  })
+}
+
 test "a missing start edge is the first flag" with scenarios {
   with_tool(() => {
     samples = [1] + half_bytes("0000000101011110100000000")
