@@ -603,10 +603,13 @@ fn with_wrong_sample(take samples: List<u8>, at: Size) -> List<u8> {
   samples
 }
 
+// Returns what `decode` would read.
 fn readings_with(samples: [u8], settings: Settings) -> List<Reading> {
-  var readings = List<Reading>()
-  scanned(samples).stretch().read(settings, reading => readings.push(reading))
-  readings
+  scanner = scanned(samples)
+  var runner = Runner.at_beginning(settings, keeps_readings: true, scanner.stretch())
+  runner.receive(scanner.stretch())
+  runner.finish(8 * samples.size)
+  unpacked(runner.readings)
 }
 
 test "a wrong sample in a start bit gives the words and flags that the true settings do" {
@@ -674,4 +677,41 @@ test "given a polarity, no section chooses or lists the other" (seed: Int, idle:
   var rng = random.new(seed)
   findings = find(any_recording(edit rng, devices: 3, max_words: 40), known_idle: idle)
   expect findings.summaries.flat_map(listed).all(settings => settings.idle == idle)
+}
+
+test "a triggered recording is read from sample 0, and just that word is flagged" {
+  set_time_limit(120s)
+  var rng = random.new(each(0..200))
+  var plan = any_text_plan(edit rng)
+  values = any_text(edit rng, [8, 15, 60][rng.below(3)])
+
+  // A few words may be too alike to show that they have parity.
+  if values.size < 60 { plan.shape = usual_shape }
+  recording = record(plan, values).triggered()
+  findings = find(recording.samples)
+  expect findings.starts == [0] and findings.unreadable == []
+  expect findings.readings == List.filled_by(values.size, i => Reading {
+    start: recording.starts[i],
+    value: values[i],
+    has_no_start_edge: i == 0,
+  })
+}
+
+test "a recording that begins inside a word has a flag at sample 0, or says what it passed over" {
+  set_time_limit(120s)
+  var rng = random.new(each(0..200))
+  plan = any_text_plan(edit rng)
+  recording = record(plan, any_text(edit rng, [8, 15, 60][rng.below(3)]))
+  cut = recording.starts[0] + rng.below(9 * plan.bit_time.units / 1000)
+  samples = recording.samples[cut / 8..]
+  findings = find(samples)
+  chosen = findings.summaries[0].chosen
+  if findings.starts[0] == 0 {
+    expect findings.readings[0].start == 0 and findings.readings[0].has_no_start_edge
+  } else if (samples[0] & 1 == 1) != chosen.settings.idles_high() {
+    // Reading from sample 0 has to be worse.
+    [(0, end)] = findings.unreadable else panic("expected a partial word")
+    from_0 = readings_with(samples, chosen.settings)
+    expect end == findings.starts[0] and from_0.sum(reading => reading.mistakes()) > chosen.mistakes
+  }
 }
