@@ -14,7 +14,7 @@ None.
 7. I get the same output from a file as from a pipe, on any number of cores.
 8. Clean UTF-8 text, sent as 8N1 after a pause, is never stripped of its top bits.
 9. One wrong sample amid steady text never makes `find` report a change of settings.
-10. A word at sample 0 is always flagged.
+10. A word at sample 0 is always flagged, and reading it spoils no clean recording with a pause first.
 
 ## Other rules
 - A recording is raw samples, one bit each, with the earliest in the lowest bit of each byte, and no
@@ -62,6 +62,11 @@ None.
   pause or the words in the first 8,192 edges rule that out.
 - `find --idle` chooses and lists only that polarity, in every section. Without it, unbroken text can
   come out upside down, and a change of polarity alone can be missed.
+- `find` takes sample 0 as a start if that makes no more mistakes than passing over edges. In a
+  recording of under 96 edges, it passes over just one, and says so. A recording with a single edge
+  has no settings.
+- A short pause looks like a start bit upside down. So sample 0 doesn't overturn a polarity that has
+  the first sample idle, if that's flawless, or fails on one word in ten with no edge passed over.
 - From a pipe, `find` prints up to 8,192 edges behind its input.
 - A file is read up to the size that it had when it was opened, and parts of it may be read twice.
   If it gets shorter meanwhile, that's bad input.

@@ -18,15 +18,9 @@ pub data Beginning { first: Size, likely_idle: Polarity }
 type Trial { beginning: Beginning, mistakes: Size, best: List<Settings> }
 
 pub fn find_beginning(window: Stretch, known_idle: Polarity?) -> Beginning {
-  edges = window.edges_without_spikes()
-  if edges.size < trial_size { return starting_at(window, 0) }
-  found = best_beginning(Stretch { ..window, edges }, known_idle)
-  if found.first == 0 { return found }
-  Beginning { ..found, first: window.index_at(edges[found.first]) }
-}
+  if window.edges.size < trial_size { return starting_at(window, 0) }
 
-// Tries each of the first few edges as a start edge.
-fn best_beginning(window: Stretch, known_idle: Polarity?) -> Beginning {
+  // Each edge is tried as a start edge.
   var trials = List<Trial>()
   for first in 0..=max_partial_edges {
     beginning = starting_at(window, first)

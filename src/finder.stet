@@ -2,7 +2,7 @@
 //
 // It looks at a window of edges at a time. Windows are counted in edges, so neither the idle time
 // in a recording nor the sizes of the pieces that it arrives in make any difference.
-import ./bank { Fit, fit, min_convincing_edges }
+import ./bank { Fit, fit, min_convincing_edges, pauses_while_active }
 import ./beginning { find_beginning }
 import ./change { Change, Watch, first_change }
 import ./frame { usual_shape }
@@ -17,6 +17,7 @@ pub const window_size = 8192
 const window_step = window_size - 2 * change.reach
 const max_fit_size = 2048
 const first_fit_sizes = [24, 48, 96]
+const few_edges = 2 * min_convincing_edges
 
 const max_settling_rounds = 4
 
@@ -99,13 +100,7 @@ pub fn Finder.resume(edit self, take section: Section, edge_count: Size) {
 // Deals with the beginning of a window, and returns how many edges it used up. Only the first call
 // can use none.
 fn Finder.advance(edit self, window: Stretch, edit events: List<Event>) -> Size {
-  expected = @expected else {
-    beginning = find_beginning(window, @known_idle)
-    @expected = Format { shape: usual_shape, idle: @known_idle else beginning.likely_idle }
-    if beginning.first > 0 { events.push(:partial_word(window.edges[beginning.first])) }
-    return beginning.first
-  }
-
+  expected = @expected else return @begin(window, edit events)
   was_unsettled = replace(edit @is_unsettled, false)
   has_opened = was_unsettled and @open_section(window, expected, edit events)
   if @section is none {
@@ -128,6 +123,87 @@ fn Finder.advance(edit self, window: Stretch, edit events: List<Event>) -> Size 
   @is_unsettled = outlook is :change
   @quiet_windows = if outlook is :quiet { @quiet_windows + 1 } else { 0 }
   used
+}
+
+// Opens the first section, if any settings fit there. Returns how many edges it passed over.
+fn Finder.begin(edit self, window: Stretch, edit events: List<Event>) -> Size {
+  edges = window.edges_without_spikes()
+  evidence = Stretch { ..window, edges }
+  beginning = find_beginning(evidence, @known_idle)
+  expected = Format { shape: usual_shape, idle: @known_idle else beginning.likely_idle }
+  @expected = expected
+  rest = evidence.part(beginning.first, max_fit_size)
+  later = first_choice(rest, expected, @known_idle)
+
+  more_edges = [0] + edges
+  triggered = Stretch { edges: more_edges, was_high: not window.was_high, end: window.end }
+  if choice_from_0(triggered, beginning.first, later, @known_idle) is some(found) {
+    contenders = found.contenders(triggered, @known_idle)
+    @open(Section.at_beginning(found.chosen.settings, contenders, window), 0, expected, edit events)
+    return 0
+  }
+
+  is_in_word = later is some(found) and evidence.has_word_at_0(found.chosen.settings)
+  skipped = max(beginning.first, Int(is_in_word))
+  first = if skipped == 0 { 0 } else { window.index_at(edges[skipped]) }
+  if first > 0 { events.push(:partial_word(window.edges[first])) }
+  if later is some(found) {
+    section = Section(found.chosen.settings, found.contenders(rest, @known_idle))
+    @open(section, window.edges[first], expected, edit events)
+  }
+
+  first
+}
+
+// A recording of a few words may be too short to be convincing, but it's all that there is.
+fn first_choice(window: Stretch, expected: Format, known_idle: Polarity?) -> Fit? {
+  if settle(window.part(0, max_fit_size), expected, known_idle) is some(found) { return found }
+  if window.edges.size >= few_edges { return none }
+  fit(window.part(0, min_convincing_edges - 1), expected, known_idle)
+}
+
+// Returns settings that begin a word at sample 0, if they make no more mistakes than the `later`
+// choice, which passes over `first` edges. `triggered` has an edge at sample 0, and then the real
+// ones.
+fn choice_from_0(triggered: Stretch, first: Size, later: Fit?, known_idle: Polarity?) -> Fit? {
+  // A single edge is likelier to be a device that's switched on or off.
+  window = triggered.part(1, window_size)
+  if window.edges.size < 2 { return none }
+
+  // The later choice may only fit the end of the first word, so it's judged by more than that.
+  rest = window.part(first, max(later?.edge_count else 0, few_edges))
+  if later is some(other) and idles_at_first_level(window, rest, first, other.chosen.settings) {
+    return none
+  }
+
+  expected = Format { shape: usual_shape, idle: if window.was_high { :low } else { :high } }
+  own = first_choice(triggered, expected, known_idle)
+  other = later else {
+    return if window.has_word_at_0((try own).chosen.settings) { own } else { none }
+  }
+
+  for (choice, edge_count) in [(own, rest.edges.size), (later, other.edge_count)] {
+    found = choice else continue
+    seen = triggered.part(0, 1 + first + edge_count)
+    if window.has_word_at_0(found.chosen.settings)
+        and seen.score(found.chosen.settings).mistakes <= other.chosen.mistakes {
+      return found
+    }
+  }
+
+  none
+}
+
+// Upside down, a short pause looks like a start bit, and a late stop bit like a gap. So sample 0
+// doesn't overturn a polarity that's flawless, or that fails on one word in ten from the first
+// edge.
+fn idles_at_first_level(window: Stretch, rest: Stretch, first: Size, settings: Settings) -> Bool {
+  if settings.idles_high() != window.was_high { return false }
+  score = rest.score(settings)
+  score.mistakes == 0
+    or (first == 0
+      and score.mistakes <= score.words / 10
+      and not pauses_while_active(rest, settings))
 }
 
 type Outlook = quiet | troubled | change
@@ -190,43 +266,32 @@ fn Finder.open_section(
   // The last few edges of some noise would fit too easily.
   if @skipped_from is not none and window.edges.size < min_convincing_edges { return false }
 
-  current = @section?.settings()
-
-  // A recording of a few words may be too short to be convincing, but it's all that there is.
-  is_short_recording =
-    current is none and @skipped_from is none and window.edges.size < 2 * min_convincing_edges
-
-  // One wrong sample can put the true settings out of step for many words, and spare some others.
   raw = window.part(0, max_fit_size)
   edges = raw.edges_without_spikes()
   evidence = Stretch { ..raw, edges }
-  first_words = evidence.part(0, min_convincing_edges - 1)
-  best = settle(evidence, expected, @known_idle)
-    else if is_short_recording { fit(first_words, expected, @known_idle) } else { none }
-  found = (best else return false).with_top_bits(evidence)
-  if current is some(settings) and is_much_the_same(found.chosen.settings, settings) {
+  found = settle(evidence, expected, @known_idle) else return false
+  if @section is some(current) and is_much_the_same(found.chosen.settings, current.settings()) {
     return false
   }
 
-  start = window.edges[0]
+  section = Section(found.chosen.settings, found.contenders(evidence, @known_idle))
+  @open(section, window.edges[0], expected, edit events)
+  true
+}
+
+fn Finder.open(
+  edit self,
+  take section: Section,
+  start: Size,
+  expected: Format,
+  edit events: List<Event>,
+) {
   @close(start, edit events)
+  (settings, known_idle) = (section.settings(), @known_idle)
+  events.push(:opened(Opening { start, settings, expected, known_idle }))
 
   // Scouts rely on this keeping nothing of the past.
-  self = Finder {
-    known_idle: @known_idle,
-    expected: format_of(found.chosen.settings),
-    section: Section(found.chosen.settings, found.contenders(evidence, @known_idle)),
-    is_unsettled: false,
-  }
-
-  events.push(:opened(Opening {
-    start,
-    settings: found.chosen.settings,
-    expected,
-    known_idle: @known_idle,
-  }))
-
-  true
+  self = Finder { known_idle, expected: format_of(settings), section, is_unsettled: false }
 }
 
 // Rule 7. Two finders that report the same opening in a full window are then the same in every way,
@@ -301,7 +366,7 @@ fn settle(stretch: Stretch, expected: Format, known_idle: Polarity?) -> Fit? {
     if is_much_the_same(found.chosen.settings, settings) { break }
   }
 
-  found
+  found.with_top_bits(stretch)
 }
 
 // What looks like a change may only show that the first few words were misleading. Then one choice

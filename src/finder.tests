@@ -2,7 +2,7 @@ import random
 import ./bench { any_recording, is_close, narrowed, plan_for, prose, record, scanned, unpacked }
 import ./frame { Shape, shapes }
 import ./make { Plan }
-import ./receiver { Reading }
+import ./receiver { Reading, Receiver }
 import ./settings { BitTime, Polarity, Samples }
 import ./stretch { Score }
 import ./edges { Scanner }
@@ -506,6 +506,25 @@ test "jitter of a tenth of a bit changes nothing" (seed: Int) {
   expect findings.values() == prose and findings.starts.size == 1
 }
 
+fn read_with(stretch: Stretch, settings: Settings, is_from_0: Bool) -> List<Reading> {
+  var receiver = if is_from_0 {
+    Receiver.at_beginning(settings, stretch)
+  } else {
+    Receiver(settings)
+  }
+
+  var readings = List<Reading>()
+  receiver.receive(stretch, reading => readings.push(reading))
+  if receiver.finish(stretch.end) is some(last) { readings.push(last) }
+  readings
+}
+
+fn score_of(stretch: Stretch, settings: Settings, is_from_0: Bool) -> Score {
+  var score = Score { settings }
+  for reading in read_with(stretch, settings, is_from_0) { score.add(reading) }
+  score
+}
+
 type Piece = traffic(Shape, Polarity, speed: u8, words: u8) | noise(u8) | pause(Bool)
 
 test "whatever is on the wire, each section reads as a receiver with its settings would" (
@@ -532,8 +551,12 @@ test "whatever is on the wire, each section reads as a receiver with its setting
   for i, summary in findings.summaries {
     first = whole.index_at(findings.starts[i])
     section = Stretch { ..whole.part(first, whole.index_at(summary.end) - first), end: summary.end }
-    section.read(summary.chosen.settings, reading => readings.push(reading))
-    for score in [summary.chosen] + summary.ties { expect score == section.score(score.settings) }
+    is_from_0 = findings.starts[i] == 0
+    readings.extend(read_with(section, summary.chosen.settings, is_from_0))
+    for score in [summary.chosen] + summary.ties {
+      expect score == score_of(section, score.settings, is_from_0)
+    }
+
     expect summary.end == (findings.starts.get(i + 1) else (8 * samples.size))
   }
 
@@ -605,11 +628,7 @@ fn with_wrong_sample(take samples: List<u8>, at: Size) -> List<u8> {
 
 // Returns what `decode` would read.
 fn readings_with(samples: [u8], settings: Settings) -> List<Reading> {
-  scanner = scanned(samples)
-  var runner = Runner.at_beginning(settings, keeps_readings: true, scanner.stretch())
-  runner.receive(scanner.stretch())
-  runner.finish(8 * samples.size)
-  unpacked(runner.readings)
+  read_with(scanned(samples).stretch(), settings, is_from_0: true)
 }
 
 test "a wrong sample in a start bit gives the words and flags that the true settings do" {

@@ -108,7 +108,7 @@ pub fn Pass.add(
   }
 
   if @task is :waiting(settings) and not stretch.edges.is_empty() {
-    @task = :decoding(Section.at_beginning(settings, stretch, wire))
+    @task = :decoding(Section.at_beginning(settings, [], stretch, wire))
   }
 
   used = match edit @task {

@@ -46,6 +46,7 @@ pub fn Section.new(chosen: Settings, bank: [Score]) -> Section {
 // Returns a section for a whole recording, given a stretch that begins with its first edge.
 pub fn Section.at_beginning(
   chosen: Settings,
+  bank: [Score],
   first: Stretch,
   wire: Whole = model.unnamed(),
 ) -> Section {
@@ -54,7 +55,12 @@ pub fn Section.at_beginning(
       and result.to_come(wire, first.position(0)) == readings_from(wire, chosen, 0)
   }
 
-  Section { chosen: Runner.at_beginning(chosen, keeps_readings: true, first, wire), entrants: [] }
+  others = bank.map(score => score.settings).filter(settings => settings != chosen)
+  Section {
+    chosen: Runner.at_beginning(chosen, keeps_readings: true, first, wire),
+    rivals: others.map(settings => Runner.at_beginning(settings, keeps_readings: false, first)),
+    entrants: [],
+  }
 }
 
 pub fn Section.settings(self) -> Settings { @chosen.score.settings }

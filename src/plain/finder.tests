@@ -1,5 +1,5 @@
 // The plain version of ../finder.stet, which the tuned one has to agree with.
-import ./bank { Fit, fit, min_convincing_edges }
+import ./bank { Fit, fit, min_convincing_edges, pauses_while_active }
 import ./beginning { find_beginning }
 import ./change { Change, first_change }
 import ./edges { Edge }
@@ -7,12 +7,13 @@ import ../frame { usual_shape }
 import ./receiver { Reading }
 import ./section { Section, Summary }
 import ../settings { Format, Polarity, Settings, format_of, is_within }
-import ./stretch { Stretch }
+import ./stretch { Score, Stretch }
 
 // These are all numbers of edges. A word has about five.
 const window_size = 8192
 const max_fit_size = 2048
 const first_fit_sizes = [24, 48, 96]
+const few_edges = 2 * min_convincing_edges
 
 const max_settling_rounds = 4
 
@@ -66,13 +67,7 @@ pub fn Finder.finish(edit self, end: Size, edit events: List<Event>) {
 // Deals with the beginning of a window, and returns how many edges it used up. Only the first call
 // can use none.
 fn Progress.advance(edit self, window: Stretch, edit events: List<Event>) -> Size {
-  expected = @expected else {
-    beginning = find_beginning(window, @known_idle)
-    @expected = Format { shape: usual_shape, idle: @known_idle else beginning.likely_idle }
-    if beginning.first > 0 { events.push(:partial_word(window.edges[beginning.first].at)) }
-    return beginning.first
-  }
-
+  expected = @expected else return @begin(window, edit events)
   was_unsettled = replace(edit @is_unsettled, false)
   has_opened = was_unsettled and @open_section(window, expected, edit events)
   if @section is none {
@@ -93,6 +88,76 @@ fn Progress.advance(edit self, window: Stretch, edit events: List<Event>) -> Siz
 
   events.push(:decoded(readings))
   used
+}
+
+// Opens the first section, if any settings fit there. Returns how many edges it passed over.
+fn Progress.begin(edit self, window: Stretch, edit events: List<Event>) -> Size {
+  edges = window.edges_without_spikes()
+  evidence = Stretch { ..window, edges }
+  beginning = find_beginning(if edges.is_empty() { window } else { evidence }, @known_idle)
+  expected = Format { shape: usual_shape, idle: @known_idle else beginning.likely_idle }
+  @expected = expected
+  rest = evidence.part(beginning.first, max_fit_size)
+  later = first_choice(rest, expected, @known_idle)
+
+  more_edges = [Edge { at: 0, is_high: not window.edges[0].is_high }] + edges
+  triggered = Stretch { ..window, edges: more_edges }
+  if choice_from_0(triggered, beginning.first, later, @known_idle) is some(found) {
+    contenders = found.contenders(triggered, @known_idle)
+    @open(Section.at_beginning(found.chosen.settings, contenders, window), 0, edit events)
+    return 0
+  }
+
+  var first = 0
+  if beginning.first > 0 {
+    first = window.index_at(edges[beginning.first].at)
+  } else if later is some(found) and evidence.has_word_at_0(found.chosen.settings) {
+    first = window.index_at(edges[1].at)
+  }
+
+  if first > 0 { events.push(:partial_word(window.edges[first].at)) }
+  if later is some(found) {
+    section = Section(found.chosen.settings, found.contenders(rest, @known_idle))
+    @open(section, window.edges[first].at, edit events)
+  }
+
+  first
+}
+
+// A recording of a few words may be too short to be convincing, but it's all that there is.
+fn first_choice(window: Stretch, expected: Format, known_idle: Polarity?) -> Fit? {
+  if settle(window.part(0, max_fit_size), expected, known_idle) is some(found) { return found }
+  if window.edges.size >= few_edges { return none }
+  fit(window.part(0, min_convincing_edges - 1), expected, known_idle)
+}
+
+// Returns settings that begin a word at sample 0, if they make no more mistakes than the `later`
+// choice, which passes over `first` edges. `triggered` has an edge at sample 0 too.
+fn choice_from_0(triggered: Stretch, first: Size, later: Fit?, known_idle: Polarity?) -> Fit? {
+  window = triggered.part(1, window_size)
+  if window.edges.size < 2 { return none }
+  idle: Polarity = if triggered.edges[0].is_high { :low } else { :high }
+  var own = first_choice(triggered, Format { shape: usual_shape, idle }, known_idle)
+  if own is some(found) and not window.has_word_at_0(found.chosen.settings) { own = none }
+  other = later else return own
+  Score { settings, mistakes, .. } = other.chosen
+
+  // If the first level is its idle one, it stays unless it does badly.
+  rest = window.part(first, max(other.edge_count, few_edges))
+  if settings.idle != idle {
+    score = rest.score(settings)
+    slack = if first > 0 or pauses_while_active(rest, settings) { 0 } else { score.words / 10 }
+    if score.mistakes <= slack { return none }
+  }
+
+  if own is some(found)
+      and triggered.part(0, 1 + first + rest.edges.size).score(found.chosen.settings).mistakes
+        <= mistakes {
+    return own
+  }
+
+  from_0 = triggered.part(0, 1 + first + other.edge_count).score(settings)
+  if window.has_word_at_0(settings) and from_0.mistakes <= mistakes { later } else { none }
 }
 
 // Returns how many edges were decoded, and whether a change comes next.
@@ -134,30 +199,25 @@ fn Progress.open_section(
   // The last few edges of some noise would fit too easily.
   if @skipped_from is not none and window.edges.size < min_convincing_edges { return false }
 
-  current = @section?.settings()
-
-  // A recording of a few words may be too short to be convincing, but it's all that there is.
-  is_short_recording =
-    current is none and @skipped_from is none and window.edges.size < 2 * min_convincing_edges
-
-  // One wrong sample can put the true settings out of step for many words, and spare some others.
   raw = window.part(0, max_fit_size)
   edges = raw.edges_without_spikes()
   evidence = Stretch { ..raw, edges }
-  first_words = evidence.part(0, min_convincing_edges - 1)
-  best = settle(evidence, expected, @known_idle)
-    else if is_short_recording { fit(first_words, expected, @known_idle) } else { none }
-  found = (best else return false).with_top_bits(evidence)
-  if current is some(settings) and is_much_the_same(found.chosen.settings, settings) {
+  found = settle(evidence, expected, @known_idle) else return false
+  if @section is some(current) and is_much_the_same(found.chosen.settings, current.settings()) {
     return false
   }
 
-  start = window.edges[0].at
-  @close(start, edit events)
-  @section = Section(found.chosen.settings, found.contenders(evidence, @known_idle))
-  @expected = format_of(found.chosen.settings)
-  events.push(:opened(start, found.chosen.settings))
+  section = Section(found.chosen.settings, found.contenders(evidence, @known_idle))
+  @open(section, window.edges[0].at, edit events)
   true
+}
+
+fn Progress.open(edit self, take section: Section, start: Size, edit events: List<Event>) {
+  @close(start, edit events)
+  events.push(:opened(start, section.settings()))
+  @expected = format_of(section.settings())
+  @section = section
+  @is_unsettled = false
 }
 
 fn is_much_the_same(a: Settings, b: Settings) -> Bool {
@@ -209,7 +269,7 @@ fn settle(stretch: Stretch, expected: Format, known_idle: Polarity?) -> Fit? {
     if is_much_the_same(found.chosen.settings, settings) { break }
   }
 
-  found
+  found.with_top_bits(stretch)
 }
 
 // What looks like a change may only show that the first few words were misleading. Then one choice

@@ -24,6 +24,20 @@ pub fn Section.new(chosen: Settings, bank: [Score]) -> Section {
   Section { chosen: Runner(chosen), rivals: rivals.map(score => Runner(score.settings)) }
 }
 
+// Returns a section for a whole recording, given a stretch that begins with its first edge.
+pub fn Section.at_beginning(chosen: Settings, bank: [Score], first: Stretch) -> Section {
+  var section = Section(chosen, bank)
+  section.chosen.begin(first)
+  for edit rival in section.rivals { rival.begin(first) }
+  section
+}
+
+fn Runner.begin(edit self, first: Stretch) {
+  if first.has_word_at_0(@score.settings) {
+    @receiver.receive(first.edges_from_0(@score.settings)[..1], _ => {})
+  }
+}
+
 pub fn Section.settings(self) -> Settings { @chosen.score.settings }
 
 // Adds what the chosen receiver would make of the next stretch, without moving it on.
