@@ -75,3 +75,15 @@ test "whatever byte is repeated, the ties at whole multiples of its speed are li
     }
   }
 }
+
+fn expect_truth_listed(samples: [u8], plan: Plan) {
+  scanner = scanned(samples)
+  expect listed_for(scanner.stretch())
+    .any(score => score.settings.shape == plan.shape and score.settings.idle == plan.idle)
+}
+
+test "text that idles low is listed that way up, though it's printed upside down" {
+  plan = Plan { bit_time: 8, idle: :low, margin: 2.0 }
+  samples = record(plan, "RWC\nMNNR*$.3RRR7$*$\n".repeat(3)).samples
+  expect_truth_listed(samples[..samples.size - 2], plan)
+}
