@@ -87,3 +87,27 @@ test "text that idles low is listed that way up, though it's printed upside down
   samples = record(plan, "RWC\nMNNR*$.3RRR7$*$\n".repeat(3)).samples
   expect_truth_listed(samples[..samples.size - 2], plan)
 }
+
+test "a clean recording's true shape and polarity are listed, with little or no pause around it" {
+  set_time_limit(120s)
+  var rng = random.new(each(0..400))
+  truth = Settings {
+    bit_time: BitTime(Samples.units(4000 + rng.below([2000, 30_000][rng.below(2)]))),
+    shape: shapes[rng.below(shapes.size)],
+    idle: Polarity.all[rng.below(2)],
+  }
+
+  size = [2, 5, 15, 60][rng.below(4)]
+  pattern = if rng.below(2) == 0 {
+    rng.bytes(rng.between(1, 4))
+  } else {
+    copy prose[rng.below(20)..]
+  }
+
+  values = narrowed(List.filled_by(size, i => pattern[i % pattern.size]), truth)
+  margin = F64(rng.between(1, 16)) / 4.0
+  plan = Plan { ..plan_for(truth), margin, gap: [0.0, 0.0, 0.3, 1.0][rng.below(4)] }
+  recording = record(plan, values)
+  expect_truth_listed(recording.samples, plan)
+  expect_truth_listed(recording.triggered().samples, plan)
+}
