@@ -67,6 +67,8 @@ None.
   has no settings.
 - A short pause looks like a start bit upside down. So sample 0 doesn't overturn a polarity that has
   the first sample idle, if that's flawless, or fails on one word in ten with no edge passed over.
+- A rival in the first section begins at sample 0, and counts from there, if it's flawless that way
+  and would be out of step from the section's first edge.
 - From a pipe, `find` prints up to 8,192 edges behind its input.
 - A file is read up to the size that it had when it was opened, and parts of it may be read twice.
   If it gets shorter meanwhile, that's bad input.

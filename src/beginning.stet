@@ -2,10 +2,11 @@
 //
 // Text that's sent with no gaps reads just as well upside down, so this decides more than the first
 // word: a receiver that starts out of step would lose to one with the wrong polarity.
-import ./bank { fit, pauses_while_active }
+import ./bank { fit, pauses_while_active, run_bank }
 import ./frame { usual_shape }
-import ./settings { Format, Polarity, Settings }
-import ./stretch { Stretch }
+import ./runner { Runner }
+import ./settings { Format, Polarity, Settings, format_of, is_within }
+import ./stretch { Score, Stretch }
 
 // These are numbers of edges.
 const trial_size = 96
@@ -80,4 +81,45 @@ fn Trial.fails_before(self, window: Stretch, end: Size) -> Bool {
 
 fn starting_at(window: Stretch, first: Size) -> Beginning {
   Beginning { first, likely_idle: if window.is_high_after(first) { :low } else { :high } }
+}
+
+// The first section begins at the edge `first`, which suits the chosen settings. But the true ones
+// may be others, and be out of step from there. So this returns the rivals that are flawless from
+// sample 0 and need to begin there, once they have taken the edges before `first`. `triggered` has
+// an edge at sample 0 too, so that a word there helps to give the speed.
+pub fn head_starts(
+  window: Stretch,
+  triggered: Stretch,
+  first: Size,
+  chosen: Settings,
+  contenders: [Score],
+  known_idle: Polarity?,
+) -> List<Runner> {
+  trial = window.part(first, trial_size)
+  var flawless = List<Settings>(), rivals = List<Runner>()
+  for Score { settings, .. } in contenders + run_bank(triggered.part(0, trial_size), known_idle) {
+    is_covered = flawless.any(other => {
+      format_of(other) == format_of(settings)
+        and is_within(settings.bit_time, other.bit_time, percent: 2)
+    })
+
+    if is_covered { continue }
+    var rival = Runner.at_beginning(settings, keeps_readings: false, window)
+    rival.receive(window.part(0, first))
+    early = after(rival, trial)
+    if early.score.mistakes > 0 { continue }
+    flawless.push(settings)
+
+    late = after(Runner(settings, keeps_readings: false), trial)
+    is_needed = late.score.words == 0 or late.score.mistakes > 0 or not late.is_in_step_with(early)
+    if is_needed and settings != chosen and early.score.words > 0 { rivals.push(rival) }
+  }
+
+  rivals
+}
+
+fn after(take runner: Runner, stretch: Stretch) -> Runner {
+  runner.receive(stretch)
+  runner.wait_until(stretch.end)
+  runner
 }

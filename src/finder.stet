@@ -3,7 +3,7 @@
 // It looks at a window of edges at a time. Windows are counted in edges, so neither the idle time
 // in a recording nor the sizes of the pieces that it arrives in make any difference.
 import ./bank { Fit, fit, min_convincing_edges, pauses_while_active }
-import ./beginning { find_beginning }
+import ./beginning { find_beginning, head_starts }
 import ./change { Change, Watch, first_change }
 import ./frame { usual_shape }
 import ./readings { Readings }
@@ -148,7 +148,9 @@ fn Finder.begin(edit self, window: Stretch, edit events: List<Event>) -> Size {
   first = if skipped == 0 { 0 } else { window.index_at(edges[skipped]) }
   if first > 0 { events.push(:partial_word(window.edges[first])) }
   if later is some(found) {
-    section = Section(found.chosen.settings, found.contenders(rest, @known_idle))
+    (chosen, contenders) = (found.chosen.settings, found.contenders(rest, @known_idle))
+    var section = Section(chosen, contenders)
+    section.add_rivals(head_starts(window, triggered, first, chosen, contenders, @known_idle))
     @open(section, window.edges[first], expected, edit events)
   }
 

@@ -553,8 +553,13 @@ test "whatever is on the wire, each section reads as a receiver with its setting
     section = Stretch { ..whole.part(first, whole.index_at(summary.end) - first), end: summary.end }
     is_from_0 = findings.starts[i] == 0
     readings.extend(read_with(section, summary.chosen.settings, is_from_0))
-    for score in [summary.chosen] + summary.ties {
-      expect score == score_of(section, score.settings, is_from_0)
+    expect summary.chosen == score_of(section, summary.chosen.settings, is_from_0)
+
+    // One of the first section's ties may begin at sample 0, though the section doesn't.
+    so_far = Stretch { ..whole.part(0, whole.index_at(summary.end)), end: summary.end }
+    for tie in summary.ties {
+      expect tie == score_of(section, tie.settings, is_from_0)
+        or (i == 0 and tie == score_of(so_far, tie.settings, is_from_0: true))
     }
 
     expect summary.end == (findings.starts.get(i + 1) else (8 * samples.size))

@@ -63,6 +63,12 @@ pub fn Section.at_beginning(
   }
 }
 
+// Adds rivals that are already running, in place of any entrants with their settings.
+pub fn Section.add_rivals(edit self, take rivals: List<Runner>) {
+  @entrants.retain(settings => not rivals.any(rival => rival.score.settings == settings))
+  @rivals.append(rivals)
+}
+
 pub fn Section.settings(self) -> Settings { @chosen.score.settings }
 
 // Returns what the chosen receiver read.

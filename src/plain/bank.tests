@@ -19,13 +19,7 @@ pub data Fit { chosen: Score, scores: List<Score>, edge_count: Size }
 // Returns none if no settings make sense of the stretch. `expected` is what to assume where the
 // signal doesn't say.
 pub fn fit(stretch: Stretch, expected: Format, known_idle: Polarity?) -> Fit? {
-  var scores = List<Score>()
-  for idle in polarities(known_idle) {
-    add_receivers(stretch, histogram.bit_times(stretch.edges, idle), idle, edit scores)
-  }
-
-  // A receiver that's too slow to finish a word explains nothing.
-  scores.retain(score => score.words > 0)
+  scores = run_bank(stretch, known_idle)
   upright = right_way_up(stretch, scores, try best_of(stretch, scores, expected), expected)
   best = in_whole_words(stretch, scores, upright, expected)
   stricter = scores.filter(score => is_stricter_reading(stretch, score, best, expected))
@@ -35,6 +29,17 @@ pub fn fit(stretch: Stretch, expected: Format, known_idle: Polarity?) -> Fit? {
   // A few 7-bit words can pass for UTF-8, so only a whole section's edges unseat the expected
   // shape.
   if found.chosen.settings.shape == expected.shape { found } else { found.with_top_bits(stretch) }
+}
+
+pub fn run_bank(stretch: Stretch, known_idle: Polarity?) -> List<Score> {
+  var scores = List<Score>()
+  for idle in polarities(known_idle) {
+    add_receivers(stretch, histogram.bit_times(stretch.edges, idle), idle, edit scores)
+  }
+
+  // A receiver that's too slow to finish a word explains nothing.
+  scores.retain(score => score.words > 0)
+  scores
 }
 
 // Adds each shape and polarity at the chosen speed, unless one near that speed did as well.

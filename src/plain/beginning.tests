@@ -1,8 +1,9 @@
 // The plain version of ../beginning.stet, which the tuned one has to agree with.
-import ./bank { fit, pauses_while_active }
+import ./bank { fit, pauses_while_active, run_bank }
 import ../frame { usual_shape }
-import ../settings { Format, Polarity, Settings }
-import ./stretch { Stretch }
+import ../settings { Format, Polarity, Settings, format_of, is_within }
+import ./section { Runner }
+import ./stretch { Score, Stretch }
 
 // These are numbers of edges.
 const trial_size = 96
@@ -78,4 +79,36 @@ fn Trial.fails_before(self, window: Stretch, end: Size) -> Bool {
 
 fn starting_at(window: Stretch, first: Size) -> Beginning {
   Beginning { first, likely_idle: if window.edges[first].is_high { :low } else { :high } }
+}
+
+// Returns the rivals that are flawless from sample 0, and wouldn't do the same from the edge
+// `first`. They have taken the edges before that one.
+pub fn head_starts(
+  window: Stretch,
+  triggered: Stretch,
+  first: Size,
+  chosen: Settings,
+  contenders: [Score],
+  known_idle: Polarity?,
+) -> List<Runner> {
+  trial = window.part(first, trial_size)
+  var flawless = List<Settings>(), rivals = List<Runner>()
+  for Score { settings, .. } in contenders + run_bank(triggered.part(0, trial_size), known_idle) {
+    var rival = Runner(settings)
+    rival.begin(window)
+    rival.receive(window.edges[..first])
+    (early, early_start) = rival.try_out(trial)
+    (late, late_start) = Runner(settings).try_out(trial)
+    is_covered = flawless.any(other => {
+      format_of(other) == format_of(settings)
+        and is_within(settings.bit_time, other.bit_time, percent: 2)
+    })
+
+    if early.mistakes > 0 or is_covered { continue }
+    flawless.push(settings)
+    does_the_same = late.words > 0 and late.mistakes == 0 and late_start == early_start
+    if settings != chosen and early.words > 0 and not does_the_same { rivals.push(rival) }
+  }
+
+  rivals
 }

@@ -1,6 +1,6 @@
 // The plain version of ../finder.stet, which the tuned one has to agree with.
 import ./bank { Fit, fit, min_convincing_edges, pauses_while_active }
-import ./beginning { find_beginning }
+import ./beginning { find_beginning, head_starts }
 import ./change { Change, first_change }
 import ./edges { Edge }
 import ../frame { usual_shape }
@@ -117,7 +117,9 @@ fn Progress.begin(edit self, window: Stretch, edit events: List<Event>) -> Size 
 
   if first > 0 { events.push(:partial_word(window.edges[first].at)) }
   if later is some(found) {
-    section = Section(found.chosen.settings, found.contenders(rest, @known_idle))
+    (chosen, contenders) = (found.chosen.settings, found.contenders(rest, @known_idle))
+    var section = Section(chosen, contenders)
+    section.add_rivals(head_starts(window, triggered, first, chosen, contenders, @known_idle))
     @open(section, window.edges[first].at, edit events)
   }
 

@@ -10,12 +10,12 @@ const retiring_margin = 64
 const retiring_interval = 512
 
 pub type Section { chosen: Runner, rivals: List<Runner> }
-type Runner { receiver: Receiver, score: Score }
+pub type Runner { receiver: Receiver, score: Score }
 
 // `ties` has the other settings that made no more mistakes than the chosen ones.
 pub data Summary { end: Size, chosen: Score, ties: List<Score> }
 
-fn Runner.new(settings: Settings) -> Runner {
+pub fn Runner.new(settings: Settings) -> Runner {
   Runner { receiver: Receiver(settings), score: Score { settings } }
 }
 
@@ -32,10 +32,31 @@ pub fn Section.at_beginning(chosen: Settings, bank: [Score], first: Stretch) -> 
   section
 }
 
-fn Runner.begin(edit self, first: Stretch) {
+pub fn Runner.begin(edit self, first: Stretch) {
   if first.has_word_at_0(@score.settings) {
     @receiver.receive(first.edges_from_0(@score.settings)[..1], _ => {})
   }
+}
+
+pub fn Runner.receive(edit self, edges: [Edge]) {
+  @receiver.receive(edges, reading => @score.add(reading))
+}
+
+// Returns the score of the words that are complete after a stretch, and the start of any other.
+pub fn Runner.try_out(take self, stretch: Stretch) -> (Score, Size?) {
+  @receive(stretch.edges)
+  var unfinished: Size? = none
+  @receiver.finish(stretch.end, reading => {
+    if reading.kind is :cut_short { unfinished = reading.start } else { @score.add(reading) }
+  })
+
+  (@score, unfinished)
+}
+
+// Those that are already running come first, and replace any with the same settings.
+pub fn Section.add_rivals(edit self, rivals: [Runner]) {
+  @rivals.retain(rival => not rivals.any(other => other.score.settings == rival.score.settings))
+  @rivals = rivals + @rivals
 }
 
 pub fn Section.settings(self) -> Settings { @chosen.score.settings }
