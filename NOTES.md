@@ -52,9 +52,10 @@ None.
 - Only mistakes lead to a new section. A change of speed has to save four, and a change of shape or
   polarity alone 24, so a short burst of bad words stays flagged. A drifting clock gives a new section
   every few percent, and may get some "bad timing" flags before each.
-- Mistakes don't count toward a change if the same settings read on cleanly from the next word, even
-  though the receiver itself stays out of step. Settings are chosen as if a wrong sample weren't
-  there, if there's no other within 24 edges. Its word is still read and flagged as `decode` would.
+- The mistakes after a wrong sample don't count toward a change if the same settings would read on
+  cleanly from the next word, even though the receiver itself stays out of step.
+- Settings are chosen as if a wrong sample weren't there, if there's no other within 24 edges. Its
+  word is still read and flagged as `decode` would.
 - Noise before the first section is reported as one stretch. Later noise comes out as flagged words,
   though a word of noise that happens to be well formed isn't flagged.
 - If a recording doesn't begin with a word's length of pause, `find` may pass over up to ten edges to

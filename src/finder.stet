@@ -226,8 +226,7 @@ fn decode_until_change(
   // Most windows have no change, so this decodes first, and goes back if there turns out to be one.
   var attempt = section.attempt(window.part(0, used), patience)
   if not attempt.is_complete {
-    if early_change(window, section.settings(), attempt.runner.readings, known_idle)
-        is some(early) {
+    if early_change(window, section, attempt.runner.readings, known_idle) is some(early) {
       events.push(:decoded(section.receive(window.part(0, early.first))))
       return (early.first, :change)
     }
@@ -236,7 +235,8 @@ fn decode_until_change(
   }
 
   readings = attempt.preview(window.part(used, window_size))
-  found = first_change(window, section.settings(), readings, used + held_back, known_idle) else {
+  (limit, goes_on) = (used + held_back, section.has_words())
+  found = first_change(window, section.settings(), readings, limit, goes_on, known_idle) else {
     var watch = Watch()
     events.push(:decoded(section.accept(attempt, window.part(0, used))))
     return (used, if watch.stays_quiet(readings) { :quiet } else { :troubled })
@@ -249,12 +249,13 @@ fn decode_until_change(
 // Looks into just the mistakes whose probes lie within the readings so far.
 fn early_change(
   window: Stretch,
-  settings: Settings,
+  section: Section,
   readings: Readings,
   known_idle: Polarity?,
 ) -> Change? {
   known = window.index_at(readings.start_of(readings.size() - 1))
-  first_change(window, settings, readings, max(known - change.reach, 0), known_idle)
+  limit = max(known - change.reach, 0)
+  first_change(window, section.settings(), readings, limit, section.has_words(), known_idle)
 }
 
 // Begins a section at the window's first edge, unless no settings fit there, or the current ones
@@ -357,7 +358,14 @@ fn settle(stretch: Stretch, expected: Format, known_idle: Polarity?) -> Fit? {
     var runner = Runner(settings, keeps_readings: true)
     runner.receive(stretch)
     runner.finish(stretch.end)
-    next = first_change(stretch, settings, runner.readings, stretch.edges.size, known_idle)
+    next = first_change(
+      stretch,
+      settings,
+      runner.readings,
+      stretch.edges.size,
+      goes_on: false,
+      known_idle,
+    )
     if next is some(seen) and fit_across(stretch, seen, expected, known_idle) is some(across) {
       found = across
       continue

@@ -739,3 +739,19 @@ test "a recording that begins inside a word has a flag at sample 0, or says what
     expect end == findings.starts[0] and from_0.sum(reading => reading.mistakes()) > chosen.mistakes
   }
 }
+
+test "a change of speed is followed, though the old speed could read the repeated letters after it" {
+  slower = Plan { bit_time: 9, change: [(prose.size, 27)] }
+  expect_read_as_sent(slower, concat([prose, "k".repeat(60)]))
+  gappy = Plan { bit_time: 20, shape: shape("8E1"), gap: 1.0, change: [(prose.size, 40)] }
+  expect_read_as_sent(gappy, concat([prose, "ow".repeat(30)]))
+}
+
+test "one wrong sample opens no section, wherever it falls in a window" {
+  set_time_limit(120s)
+  recording = record(Plan { bit_time: 12 }, gps_line.repeat(24))
+  cut = scanned(recording.samples).stretch().edges[window_step]
+  word = recording.starts.partition_point(start => start < cut) + each(-8..2)
+  samples = with_wrong_sample(recording.samples, recording.starts[word] + each(-3, 4))
+  expect find(samples).summaries.size == 1
+}

@@ -69,6 +69,7 @@ pub fn Section.add_rivals(edit self, take rivals: List<Runner>) {
   @rivals.append(rivals)
 }
 
+pub fn Section.has_words(self) -> Bool { @chosen.score.words > 0 }
 pub fn Section.settings(self) -> Settings { @chosen.score.settings }
 
 // Returns what the chosen receiver read.

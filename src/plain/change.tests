@@ -35,16 +35,18 @@ pub data Change {
 }
 
 // Looks into the mistakes before the edge `limit`. `readings` is what `settings` make of the
-// stretch.
+// stretch. If it goes on from an earlier window, a wrong sample there may have left them out of
+// step.
 pub fn first_change(
   stretch: Stretch,
   settings: Settings,
   readings: [Reading],
   limit: Size,
+  goes_on: Bool,
   known_idle: Polarity?,
 ) -> Change? {
   // Probes of one size overlap by at most half, so noise takes a bounded time for each edge.
-  var next_probe_at = [0; 4]
+  var next_probe_at = [0; 4], excused_until = if goes_on { reach } else { 0 }
   for i, reading in readings {
     if reading.mistakes() == 0 { continue }
     at = stretch.index_at(reading.start)
@@ -55,7 +57,17 @@ pub fn first_change(
       needed = if size == reach { shape_evidence } else { speed_evidence }
       if mistakes_before(readings[i..], probe.end) < needed { continue }
       next_probe_at[which] = at + size / 2
-      if recovers(stretch, at, size, settings) { continue }
+
+      // One wrong sample can make every edge of its word stray, and leave the receiver out of step
+      // long after. With no such cause, reading well from another edge may be luck.
+      if recovers(stretch, at, size, settings) {
+        if mistakes_before(readings[i + 1..], probe.end) == 0 { continue }
+        if at < excused_until or follows_spike(stretch, at) {
+          excused_until = at + reach
+          continue
+        }
+      }
+
       better = better_settings(probe, settings, known_idle) else continue
 
       // A long probe can take in a whole section, and find the speed of the one after it.
@@ -80,14 +92,20 @@ pub fn first_change(
 }
 
 // Whether the settings read a probe's worth of edges with no mistake, from the word after the one
-// at the edge `trouble`. One wrong sample can make every edge of its word stray, and leave the
-// receiver out of step long after, so those mistakes alone are no sign of a change.
+// at the edge `trouble`.
 fn recovers(stretch: Stretch, trouble: Size, size: Size, settings: Settings) -> Bool {
   for first in trouble + 1..=min(trouble + max_word_edges, stretch.edges.size) {
     if stretch.part(first, size).score(settings).mistakes == 0 { return true }
   }
 
   false
+}
+
+// Whether there's a lone spike in the word at the edge `trouble`, or within reach before it.
+fn follows_spike(stretch: Stretch, trouble: Size) -> Bool {
+  first = max(trouble - reach, 0)
+  near = stretch.part(first, trouble - first + 2 * max_word_edges)
+  near.edges_without_spikes().size < near.edges.size
 }
 
 // A receiver that starts in the wrong place can get through a few words by luck. So a change is

@@ -179,7 +179,14 @@ fn decode_until_change(
   section.receive(window.edges[..used], edit readings)
   reading_count = readings.size
   section.preview(window.part(used, window_size), edit readings)
-  found = first_change(window, section.settings(), readings, used + held_back, known_idle) else {
+  found = first_change(
+    window,
+    section.settings(),
+    readings,
+    used + held_back,
+    before.has_words(),
+    known_idle,
+  ) else {
     readings.truncate(reading_count)
     return (used, false)
   }
@@ -260,7 +267,7 @@ fn settle(stretch: Stretch, expected: Format, known_idle: Polarity?) -> Fit? {
     settings = found.chosen.settings
     var readings = List<Reading>()
     stretch.read(settings, reading => readings.push(reading))
-    next = first_change(stretch, settings, readings, stretch.edges.size, known_idle)
+    next = first_change(stretch, settings, readings, stretch.edges.size, goes_on: false, known_idle)
     if next is some(seen) and fit_across(stretch, seen, expected, known_idle) is some(across) {
       found = across
       continue

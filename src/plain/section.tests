@@ -59,6 +59,7 @@ pub fn Section.add_rivals(edit self, rivals: [Runner]) {
   @rivals = rivals + @rivals
 }
 
+pub fn Section.has_words(self) -> Bool { @chosen.score.words > 0 }
 pub fn Section.settings(self) -> Settings { @chosen.score.settings }
 
 // Adds what the chosen receiver would make of the next stretch, without moving it on.
