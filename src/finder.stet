@@ -143,7 +143,7 @@ fn Finder.begin(edit self, window: Stretch, edit events: List<Event>) -> Size {
     return 0
   }
 
-  is_in_word = later is some(found) and evidence.has_word_at_0(found.chosen.settings)
+  is_in_word = later is some(found) and window.has_word_at_0(found.chosen.settings)
   skipped = max(beginning.first, Int(is_in_word))
   first = if skipped == 0 { 0 } else { window.index_at(edges[skipped]) }
   if first > 0 { events.push(:partial_word(window.edges[first])) }

@@ -755,3 +755,9 @@ test "one wrong sample opens no section, wherever it falls in a window" {
   samples = with_wrong_sample(recording.samples, recording.starts[word] + each(-3, 4))
   expect find(samples).summaries.size == 1
 }
+
+test "a wrong sample while the device is off doesn't pass for a good word" {
+  samples = List.filled(12, u8(0)) + record(Plan { bit_time: 8 }, prose).samples
+  findings = find(with_wrong_sample(samples, 24))
+  expect findings.values() == prose and findings.unreadable == [(0, 224)]
+}

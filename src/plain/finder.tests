@@ -111,7 +111,7 @@ fn Progress.begin(edit self, window: Stretch, edit events: List<Event>) -> Size 
   var first = 0
   if beginning.first > 0 {
     first = window.index_at(edges[beginning.first].at)
-  } else if later is some(found) and evidence.has_word_at_0(found.chosen.settings) {
+  } else if later is some(found) and window.has_word_at_0(found.chosen.settings) {
     first = window.index_at(edges[1].at)
   }
 
