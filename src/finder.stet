@@ -269,6 +269,10 @@ fn Finder.open_section(
   // The last few edges of some noise would fit too easily.
   if @skipped_from is not none and window.edges.size < min_convincing_edges { return false }
 
+  // Noise is skipped a few edges at a time, so it's ruled out before the spikes are looked for.
+  if @skipped_from is not none and first_fit(window, expected, @known_idle) is none { return false }
+
+  // One wrong sample can put the true settings out of step for many words, and spare some others.
   raw = window.part(0, max_fit_size)
   edges = raw.edges_without_spikes()
   evidence = Stretch { ..raw, edges }

@@ -50,22 +50,34 @@ const spike_spacing = 24
 
 // Returns the edges that there would be without the lone wrong samples.
 pub fn Stretch.edges_without_spikes(self) -> List<Int> {
-  var kept = List<Int>(), at = 0
-  kept.reserve(@edges.size)
+  var kept = List<Int>(), copied = 0, at = 0
   while at < @edges.size {
-    count = @spike_edges(at)
+    if not @begins_short_run(at) {
+      at += 1
+      continue
+    }
 
-    // Beside a real edge, it can't be told which of two samples is wrong, so this goes halfway.
-    if count is 0 | 3 { kept.push(@edges[at + count / 2]) }
-    at += max(count, 1)
+    count = @spike_edges(at)
+    if count > 0 {
+      // Beside a real edge, it can't be told which of two samples is wrong, so this goes halfway.
+      kept.extend(@edges[copied..at])
+      if count == 3 { kept.push(@edges[at + 1]) }
+      copied = at + count
+    }
+
+    // No run that's this near to a short one is lone, so noise is passed over quickly.
+    var next = at + spike_spacing
+    while next > at and not @begins_short_run(next) { next -= 1 }
+    at = if next > at { next } else { at + spike_spacing }
   }
 
+  kept.extend(@edges[copied..])
   kept
 }
 
-// Returns how many edges from this one on belong to a lone spike, which is none, two or three.
+// Given an edge that begins a short run, returns how many edges make up its spike, or 0 unless
+// that's a lone one.
 fn Stretch.spike_edges(self, first: Size) -> Size {
-  if not @begins_short_run(first) { return 0 }
   count = if @begins_short_run(first + 1) { 3 } else { 2 }
   for other in max(first - spike_spacing, 0)..first + count + spike_spacing {
     if @begins_short_run(other) and not (first <= other < first + count - 1) { return 0 }

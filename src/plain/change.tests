@@ -46,7 +46,10 @@ pub fn first_change(
   known_idle: Polarity?,
 ) -> Change? {
   // Probes of one size overlap by at most half, so noise takes a bounded time for each edge.
-  var next_probe_at = [0; 4], excused_until = if goes_on { reach } else { 0 }
+  var next_probe_at = [0; 4]
+
+  // The onset is where the latest run of probes began.
+  var onset = 0, last_probe = -reach
   for i, reading in readings {
     if reading.mistakes() == 0 { continue }
     at = stretch.index_at(reading.start)
@@ -57,23 +60,22 @@ pub fn first_change(
       needed = if size == reach { shape_evidence } else { speed_evidence }
       if mistakes_before(readings[i..], probe.end) < needed { continue }
       next_probe_at[which] = at + size / 2
-
-      // One wrong sample can make every edge of its word stray, and leave the receiver out of step
-      // long after. With no such cause, reading well from another edge may be luck.
-      if recovers(stretch, at, size, settings) {
-        if mistakes_before(readings[i + 1..], probe.end) == 0 { continue }
-        if at < excused_until or follows_spike(stretch, at) {
-          excused_until = at + reach
-          continue
-        }
-      }
-
+      if at >= last_probe + reach { onset = at }
+      last_probe = at
       better = better_settings(probe, settings, known_idle) else continue
 
       // A long probe can take in a whole section, and find the speed of the one after it.
       if size == reach and not is_within(better.bit_time, settings.bit_time, percent: 5) {
         continue
       }
+
+      // One wrong sample can make every edge of its word stray, and leave the receiver out of step
+      // long after. With no such cause, reading well from another edge may be luck.
+      has_cause = mistakes_before(readings[i + 1..], probe.end) == 0
+        or (goes_on and onset < reach)
+        or follows_spike(stretch, onset)
+        or follows_spike(stretch, at)
+      if has_cause and recovers(stretch, at, size, settings) { continue }
 
       seen =
         stretch.part(0, at + size_to_judge_by(stretch.part(at, reach), size, better, known_idle))
