@@ -1,7 +1,15 @@
 # Notes
 
 ## Open questions about the spec
-None.
+- **Should sample 0 win a tie between polarities?** A start bit at sample 0 looks like a short pause
+  upside down, so taking it on every tie would turn clean recordings over, against rule 10. The
+  polarity is guessed as before. So triggered, unbroken text with no pause can come out upside down,
+  with the true settings listed. `--idle` settles it.
+- **Should 7-bit text that happens to be valid UTF-8 stay 7-bit?** A dozen 7E1 words, or a few
+  that repeat, can be the very signal that some UTF-8 would be. Rule 8 wins, so it's printed as 8N1,
+  and the 7-bit shape is listed.
+- **Is a recording with a single edge a word?** It could be one triggered byte, such as ff, at any speed.
+  `find` takes it for a device that was switched on or off, and says that no settings fit.
 
 ## Rules that must always hold
 1. Given the true settings, a clean recording decodes to exactly the bytes that I sent.
@@ -14,7 +22,8 @@ None.
 7. I get the same output from a file as from a pipe, on any number of cores.
 8. Clean UTF-8 text, sent as 8N1 after a pause, is never stripped of its top bits.
 9. One wrong sample amid steady text never makes `find` report a change of settings.
-10. A word at sample 0 is always flagged, and reading it spoils no clean recording with a pause first.
+10. A word at sample 0 is always flagged, and a clean recording with a pause first isn't misread for
+    the sake of one.
 
 ## Other rules
 - A recording is raw samples, one bit each, with the earliest in the lowest bit of each byte, and no
@@ -64,8 +73,7 @@ None.
 - `find --idle` chooses and lists only that polarity, in every section. Without it, unbroken text can
   come out upside down, and a change of polarity alone can be missed.
 - `find` takes sample 0 as a start if that makes no more mistakes than passing over edges. In a
-  recording of under 96 edges, it passes over just one, and says so. A recording with a single edge
-  has no settings.
+  recording of under 96 edges, it passes over just one, and says so.
 - A short pause looks like a start bit upside down. So sample 0 doesn't overturn a polarity that has
   the first sample idle, if that's flawless, or fails on one word in ten with no edge passed over.
 - A rival in the first section begins at sample 0, and counts from there, if it's flawless that way
