@@ -4,6 +4,7 @@ import ./make { Plan }
 import ./pass { Pass }
 import ./plain/commands as plain
 import ./report { Report }
+import ./settings { Polarity }
 
 // Nothing is printed on the way, so the listing keeps it all.
 fn printed(take pass: Pass, samples: [u8], is_raw: Bool, pace: Pace) -> plain.Printed {
@@ -45,6 +46,20 @@ test "a triggered recording decodes to its bytes, and just the first is flagged"
     remarks: ["           0  {values[0].hex(2)}  ! no start edge"],
     has_trouble: true,
   }
+}
+
+test "a recording that begins anywhere prints what the plain version does" (
+  seed: Int,
+  known_idle: Polarity?,
+) {
+  var rng = random.new(seed)
+  settings = any_settings(edit rng)
+  whole = any_traffic(edit rng, settings, [2, 8, 40][rng.below(3)])
+  samples = whole[rng.below(whole.size / 2 + 1)..]
+  expect printed(Pass.finding(known_idle), samples, false, Pace {})
+    == plain.find(samples, false, known_idle)
+  expect printed(Pass.decoding(settings), samples, false, Pace { leg_words: 8 })
+    == plain.decode(samples, settings, false)
 }
 
 test "finding in long sections prints what the plain version does" {

@@ -22,6 +22,20 @@ expect_same "$(sed 's/8\.6[0-9]*/8.6/; s/11[45][0-9]00/115k/; s/sample [0-9]*/sa
   "From sample N: 8O1, idle low, 8.6 samples per bit (about 115k baud)
 To sample N: 108,894 words, 0 mistakes"
 
+# A capture that's triggered by its first start bit. On the slow wire, that word's first edge comes
+# long after the file could have been shared among the cores.
+"$PROGRAM" make sent -t 8 | tail -c +17 > triggered
+printf 'Hello' | "$PROGRAM" make -t 2000000 | tail -c +4000001 > slow
+for command in 'find triggered' 'decode triggered -t 8' 'find slow' 'decode slow -t 2000000'; do
+  code=0
+  "$PROGRAM" $command --raw > received 2> report || code=$?
+  expect_same "$code" 1
+  case "$command" in
+    *slow*) expect_same "$(cat received) $(grep '!' report)" 'Hello            0  48  ! no start edge' ;;
+    *) cmp sent received; expect_same "$(grep '!' report)" '           0  31  ! no start edge' ;;
+  esac
+done
+
 if [ -w /dev/full ]; then
   code=0
   "$PROGRAM" find wire > /dev/full 2> report || code=$?
