@@ -61,11 +61,7 @@ proof fn first_edge_settles_sample_0(receiver: Receiver, wire: [u8], first: Stre
   settings = receiver.settings
   model.level_holds(wire, 0, edge - 1)
   span_ends_at_a_middle(settings.shape.length(), settings.bit_time)
-  prove receiver.is_in_word == has_word_at_0(wire, settings)
   model.quiet_samples_add_nothing(wire, settings, 0, 1, edge)
-  model.bits_are_in_order(settings.bit_time, 0, 0)
-  unfold is_following(receiver, wire, edge)
-  unfold readings_from(wire, settings, 0)
 }
 
 proof fn edge_may_start_a_word(wire: [u8], settings: Settings, edge: Int) {
