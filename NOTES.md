@@ -74,8 +74,8 @@
   come out upside down, and a change of polarity alone can be missed.
 - `find` takes sample 0 as a start if that makes no more mistakes than passing over edges. In a
   recording of under 96 edges, it passes over just one, and says so.
-- A short pause looks like a start bit upside down. So sample 0 doesn't overturn a polarity that has
-  the first sample idle, if that's flawless, or fails on one word in ten with no edge passed over.
+- A short pause looks like a start bit upside down. So a polarity that has the first sample idle wins
+  a tie with a word at sample 0, and may fail on one word in ten if no edge is passed over.
 - A rival in the first section begins at sample 0, and counts from there, if it's flawless that way
   and would be out of step from the section's first edge.
 - From a pipe, `find` prints up to 8,192 edges behind its input.

@@ -10,7 +10,7 @@ import ./readings { Readings }
 import ./runner { Runner }
 import ./section { Section, Summary }
 import ./settings { Format, Polarity, Settings, format_of, is_within }
-import ./stretch { Stretch }
+import ./stretch { Score, Stretch }
 
 // These are all numbers of edges. A word has about five.
 pub const window_size = 8192
@@ -174,8 +174,10 @@ fn choice_from_0(triggered: Stretch, first: Size, later: Fit?, known_idle: Polar
 
   // The later choice may only fit the end of the first word, so it's judged by more than that.
   rest = window.part(first, max(later?.edge_count else 0, few_edges))
-  if later is some(other) and idles_at_first_level(window, rest, first, other.chosen.settings) {
-    return none
+  allowed = if later is some(other) {
+    try mistakes_allowed(window, rest, first, other.chosen)
+  } else {
+    0
   }
 
   expected = Format { shape: usual_shape, idle: if window.was_high { :low } else { :high } }
@@ -188,7 +190,7 @@ fn choice_from_0(triggered: Stretch, first: Size, later: Fit?, known_idle: Polar
     found = choice else continue
     seen = triggered.part(0, 1 + first + edge_count)
     if window.has_word_at_0(found.chosen.settings)
-        and seen.score(found.chosen.settings).mistakes <= other.chosen.mistakes {
+        and seen.score(found.chosen.settings).mistakes <= allowed {
       return found
     }
   }
@@ -196,16 +198,16 @@ fn choice_from_0(triggered: Stretch, first: Size, later: Fit?, known_idle: Polar
   none
 }
 
-// Upside down, a short pause looks like a start bit, and a late stop bit like a gap. So sample 0
-// doesn't overturn a polarity that's flawless, or that fails on one word in ten from the first
-// edge.
-fn idles_at_first_level(window: Stretch, rest: Stretch, first: Size, settings: Settings) -> Bool {
-  if settings.idles_high() != window.was_high { return false }
-  score = rest.score(settings)
-  score.mistakes == 0
-    or (first == 0
-      and score.mistakes <= score.words / 10
-      and not pauses_while_active(rest, settings))
+// Returns how many mistakes a choice from sample 0 may make, or none if the later one stands.
+//
+// Upside down, a short pause looks like a start bit, and a late stop bit like a gap. So a polarity
+// that has the first sample idle wins a tie, and may fail on one word in ten from the first edge.
+fn mistakes_allowed(window: Stretch, rest: Stretch, first: Size, later: Score) -> Size? {
+  if later.settings.idles_high() != window.was_high { return later.mistakes }
+  score = rest.score(later.settings)
+  is_close = first == 0 and score.mistakes <= score.words / 10
+  if is_close and not pauses_while_active(rest, later.settings) { return none }
+  Size.of(min(later.mistakes, score.mistakes - 1))
 }
 
 type Outlook = quiet | troubled | change

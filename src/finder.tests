@@ -761,3 +761,8 @@ test "a wrong sample while the device is off doesn't pass for a good word" {
   findings = find(with_wrong_sample(samples, 24))
   expect findings.values() == prose and findings.unreadable == [(0, 224)]
 }
+
+test "a short pause isn't taken for a start bit, though a bad word makes that fit as well" {
+  plan = Plan { bit_time: 8, margin: each(2.0, 3.0, 4.0), bad_stop: [each(2..5)] }
+  expect_read_as_sent(plan, "Hello")
+}

@@ -150,6 +150,8 @@ fn choice_from_0(triggered: Stretch, first: Size, later: Fit?, known_idle: Polar
     score = rest.score(settings)
     slack = if first > 0 or pauses_while_active(rest, settings) { 0 } else { score.words / 10 }
     if score.mistakes <= slack { return none }
+    from_0 = triggered.part(0, 1 + first + rest.edges.size).score((try own).chosen.settings)
+    if from_0.mistakes >= score.mistakes { return none }
   }
 
   if own is some(found)
