@@ -234,16 +234,23 @@ pub fn Fit.with_top_bits(take self, window: Stretch) -> Fit {
   self
 }
 
-// Whether the bytes are UTF-8 and not all ASCII, ignoring a character that's cut off at either end.
+// Whether the bytes are UTF-8 and not all ASCII. A word beside a change may be misread, so eight
+// bytes outside ASCII are enough without the first word and the last.
 fn reads_utf8(stretch: Stretch, settings: Settings) -> Bool {
   var values = List<u8>()
   stretch.read(settings, reading => {
     if reading.kind is :word { values.push(reading.value) }
   })
 
+  utf8_top_bits(values) > 0 or (values.size > 2 and utf8_top_bits(values[1..values.size - 1]) >= 8)
+}
+
+// Counts the bytes outside ASCII, ignoring a character that's cut off at either end. It's 0 unless
+// the rest is valid UTF-8.
+fn utf8_top_bits(values: [u8]) -> Size {
   // Up to three bytes continue a character.
   var first = 0
   while first < min(values.size, 3) and values[first] is 0x80..=0xbf { first += 1 }
   text = values[first..].trim_partial_char()
-  text.utf8() is not none and not text.is_ascii()
+  if text.utf8() is none { 0 } else { text.count(value => value >= 0x80) }
 }

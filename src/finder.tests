@@ -616,6 +616,13 @@ test "UTF-8 keeps its top bits, though a character is cut off at each end" {
   expect_read_as_sent(Plan { bit_time: 10 }, values[each(1..4)..values.size - each(1..4)])
 }
 
+test "UTF-8 keeps its top bits, though a word beside a change is read at the wrong speed" {
+  (before, after) = ("温度传感器初始化完成连", "温度传感器初始化完成")
+  plan = Plan { bit_time: 10, gap: 30.0, change: [(before.size, 20)] }
+  values = find(record(plan, before + after).samples).values()
+  expect values.starts_with(before.bytes[..before.size - 1]) and values.ends_with(after)
+}
+
 test "a change of speed in 7N1 is found at its word, though the next few pass for UTF-8" {
   plan = Plan { bit_time: 16, shape: shape("7N1"), gap: 1.0, change: [(22, 8)] }
   expect_read_as_sent(plan, "The quick brown fox 0.d67e30d59e5c")
