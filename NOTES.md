@@ -53,8 +53,8 @@
   Each value that fails raises the ten. The previous section's shape needs no such variety.
 - If the bytes that 8N1 reads from those edges are valid UTF-8, and not all ASCII, no shape with fewer
   data bits takes its place, not even the previous section's. A character that's cut off at either
-  end is ignored. So are the first and last words, if eight bytes outside ASCII are left. 8N1 still
-  loses if it fails on over one more word in ten.
+  end is ignored. Beside a change so are the first and last words, if eight bytes outside ASCII are
+  left. 8N1 still loses if it fails on over one more word in ten.
 - A longer shape wins too if the one with the fewest mistakes only cuts its words in two, and it fails
   on at most one more word in ten. That doesn't unseat the previous section's shape.
 - The expected polarity wins too if it fails on at most one more word in ten, and the wire never

@@ -220,14 +220,14 @@ fn is_stricter_reading(stretch: Stretch, rival: Score, best: Score, expected: Fo
 // Outside ASCII, the top bit of UTF-8 is always 1, and so passes for a stop bit. 8N1 keeps its
 // place if it reads such text, though it may fail on one word in ten. The window begins with the
 // stretch that was fitted.
-pub fn Fit.with_top_bits(take self, window: Stretch) -> Fit {
+pub fn Fit.with_top_bits(take self, window: Stretch, is_beside_change: Bool = false) -> Fit {
   best = @chosen
   if best.settings.shape.data_bits == 8 { return self }
   readers = @scores.filter(score => {
     format_of(score.settings) == Format { shape: usual_shape, idle: best.settings.idle }
       and is_within(score.settings.bit_time, best.settings.bit_time, percent: 5)
       and score.mistakes <= best.mistakes + score.words / 10
-      and reads_utf8(window.part(0, @edge_count), score.settings)
+      and reads_utf8(window.part(0, @edge_count), score.settings, is_beside_change)
   })
 
   @chosen = readers.min_by(score => score.mistakes) else best
@@ -236,13 +236,14 @@ pub fn Fit.with_top_bits(take self, window: Stretch) -> Fit {
 
 // Whether the bytes are UTF-8 and not all ASCII. A word beside a change may be misread, so eight
 // bytes outside ASCII are enough without the first word and the last.
-fn reads_utf8(stretch: Stretch, settings: Settings) -> Bool {
+fn reads_utf8(stretch: Stretch, settings: Settings, is_beside_change: Bool) -> Bool {
   var values = List<u8>()
   stretch.read(settings, reading => {
     if reading.kind is :word { values.push(reading.value) }
   })
 
-  utf8_top_bits(values) > 0 or (values.size > 2 and utf8_top_bits(values[1..values.size - 1]) >= 8)
+  utf8_top_bits(values) > 0
+    or (is_beside_change and values.size > 2 and utf8_top_bits(values[1..values.size - 1]) >= 8)
 }
 
 // Counts the bytes outside ASCII, ignoring a character that's cut off at either end. It's 0 unless

@@ -623,6 +623,10 @@ test "UTF-8 keeps its top bits, though a word beside a change is read at the wro
   expect values.starts_with(before.bytes[..before.size - 1]) and values.ends_with(after)
 }
 
+test "7N1 that's UTF-8 only without its first word stays 7N1" {
+  expect_read_as_sent(Plan { bit_time: 7, shape: shape("7N1"), gap: 2.0 }, "377 c25d7\nc 2b,")
+}
+
 test "a change of speed in 7N1 is found at its word, though the next few pass for UTF-8" {
   plan = Plan { bit_time: 16, shape: shape("7N1"), gap: 1.0, change: [(22, 8)] }
   expect_read_as_sent(plan, "The quick brown fox 0.d67e30d59e5c")

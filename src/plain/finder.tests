@@ -128,7 +128,11 @@ fn Progress.begin(edit self, window: Stretch, edit events: List<Event>) -> Size 
 
 // A recording of a few words may be too short to be convincing, but it's all that there is.
 fn first_choice(window: Stretch, expected: Format, known_idle: Polarity?) -> Fit? {
-  if settle(window.part(0, max_fit_size), expected, known_idle) is some(found) { return found }
+  if settle(window.part(0, max_fit_size), follows_change: false, expected, known_idle)
+      is some(found) {
+    return found
+  }
+
   if window.edges.size >= few_edges { return none }
   fit(window.part(0, min_convincing_edges - 1), expected, known_idle)
 }
@@ -217,7 +221,7 @@ fn Progress.open_section(
   raw = window.part(0, max_fit_size)
   edges = raw.edges_without_spikes()
   evidence = Stretch { ..raw, edges }
-  found = settle(evidence, expected, @known_idle) else return false
+  found = settle(evidence, follows_change: true, expected, @known_idle) else return false
   if @section is some(current) and is_much_the_same(found.chosen.settings, current.settings()) {
     return false
   }
@@ -267,7 +271,7 @@ fn edges_to_skip(window: Stretch) -> Size {
 //
 // The best choice takes all of the section into account, but only the right settings can tell where
 // it ends. So this starts from the first few words, and then goes back and forth between the two.
-fn settle(stretch: Stretch, expected: Format, known_idle: Polarity?) -> Fit? {
+fn settle(stretch: Stretch, follows_change: Bool, expected: Format, known_idle: Polarity?) -> Fit? {
   var found = try first_fit(stretch, expected, known_idle)
   for _ in 0..max_settling_rounds {
     settings = found.chosen.settings
@@ -284,7 +288,7 @@ fn settle(stretch: Stretch, expected: Format, known_idle: Polarity?) -> Fit? {
     if is_much_the_same(found.chosen.settings, settings) { break }
   }
 
-  found.with_top_bits(stretch)
+  found.with_top_bits(stretch, follows_change or found.edge_count < stretch.edges.size)
 }
 
 // What looks like a change may only show that the first few words were misleading. Then one choice
