@@ -1,15 +1,12 @@
 # Notes
 
 ## Open questions about the spec
-- **Should sample 0 win a tie between polarities?** A start bit at sample 0 looks like a short pause
-  upside down, so taking it on every tie would turn clean recordings over, against rule 10. The
-  polarity is guessed as before. So triggered, unbroken text with no pause can come out upside down,
-  with the true settings listed. `--idle` settles it.
-- **Should 7-bit text that happens to be valid UTF-8 stay 7-bit?** A dozen 7E1 words, or a few
-  that repeat, can be the very signal that some UTF-8 would be. Rule 8 wins, so it's printed as 8N1,
-  and the 7-bit shape is listed.
-- **Is a recording with a single edge a word?** It could be one triggered byte, such as ff, at any speed.
-  `find` takes it for a device that was switched on or off, and says that no settings fit.
+- **Do another variable's values before any time make 0 a VCD's first time?** Rule 11 wins, so they
+  don't. Only a value of the chosen channel does, even `x` or `z`.
+- **Are two VCD variables with one identifier code several channels?** They're one wire under two
+  names, so they count as one.
+- **Does a comma inside double quotes end a CSV field?** Not in the header. Nor does it in a row,
+  unless that gives the row the header's number of fields, since other columns may hold stray quotes.
 
 ## Rules that must always hold
 1. Given the true settings, a clean recording decodes to exactly the bytes that I sent.
@@ -24,10 +21,12 @@
 9. One wrong sample amid steady text never makes `find` report a change of settings.
 10. A word at sample 0 is always flagged, and a clean recording with a pause first isn't misread for
     the sake of one.
+11. A capture gives exactly the output and exit code that its channel's samples would give as packed
+    bits at the same rate, whatever the other channels do.
+12. No capture crashes or hangs the command, or takes more memory for being longer.
 
 ## Other rules
-- A recording is raw samples, one bit each, with the earliest in the lowest bit of each byte, and no
-  header. A word's position is the first sample of its start bit, counted from 0.
+- A word's position is the first sample of its start bit, counted from 0.
 - A word has five to eight data bits, with no, even or odd parity. A second stop bit looks just like
   idle time, so it isn't a setting.
 - A word is flagged if it's bad under the settings that are printed. A 7E1 word with bad parity is a
@@ -55,6 +54,7 @@
   data bits takes its place, not even the previous section's. A character that's cut off at either
   end is ignored. Beside a change so are the first and last words, if eight bytes outside ASCII are
   left. 8N1 still loses if it fails on over one more word in ten.
+- 7-bit text that happens to be valid UTF-8 is printed as 8N1, by rule 8, and its own shape is listed.
 - A longer shape wins too if the one with the fewest mistakes only cuts its words in two, and it fails
   on at most one more word in ten. That doesn't unseat the previous section's shape.
 - The expected polarity wins too if it fails on at most one more word in ten, and the wire never
@@ -77,6 +77,10 @@
   recording of under 96 edges, it passes over just one, and says so.
 - A short pause looks like a start bit upside down. So a polarity that has the first sample idle wins
   a tie with a word at sample 0, and may fail on one word in ten if no edge is passed over.
+- Sample 0 doesn't win a tie between polarities. So triggered, unbroken text with no pause can come
+  out upside down, with the true settings listed. `--idle` settles it.
+- `find` takes a recording with a single edge for a device that was switched on or off, and says that
+  no settings fit.
 - A rival in the first section begins at sample 0, and counts from there, if it's flawless that way
   and would be out of step from the section's first edge.
 - From a pipe, `find` prints up to 8,192 edges behind its input.
@@ -85,3 +89,20 @@
 - Bit times go from 2 to a billion samples, in thousandths. `make` takes gaps of up to a million bits.
 - `make --bad-stop` sends the stop bit one bit late, so that the next word still begins with an edge.
 - A closed output pipe ends the command quietly, with 141.
+
+### Captures
+- A time falls on sample (time − first time) × rate, exactly, and rounded to the nearest with halves
+  going up. A level holds from its sample on, and of several at one sample the last wins. The recording
+  ends with the sample of the last time, and is empty if there's none.
+- A line is bad if it's malformed or over 65,536 bytes long, or if its time goes backward, is beyond
+  ±10^10 seconds, or falls past sample 10^15. None of that line counts, and nothing after it is read.
+  A line's ending and a byte order mark don't count toward its length.
+- A capture's run time follows its size, and not the time that it spans.
+- A CSV time's digits below a femtosecond are dropped before it's compared with anything. A tab counts
+  as a space. If the first column's name is a time, the header is missing.
+- A VCD's time scale is 1, 10 or 100 of s, ms, us, ns, ps or fs, and is given once. Its values are the
+  standard's: 0, 1, x and z, vectors of those, and reals. A code that wasn't declared is ignored.
+- A VCD channel's value may be written as a vector, as in `b1 !`. A real or a string is never a channel.
+  One bit of a bus, declared as `data [3]`, is named `data[3]`, and also answers to `data`.
+- If a VCD stops inside a comment, or between a value and its code, the line where that began is bad.
+- `--baud` is digits, with any number of decimals. Half a thousandth of a sample rounds up.
