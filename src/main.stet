@@ -3,6 +3,7 @@ import cli
 import cores
 import io
 import unix { Stderr }
+import ./baud { Baud }
 import ./frame { Shape, usual_shape }
 import ./job { Job }
 import ./listing { Listing }
@@ -29,7 +30,9 @@ data Find {
 
 data Decode {
   file: cli.FileOrDash?,       // the recording (default: standard input)
-  bit_time: BitTime,           // samples per bit, which is the sample rate over the baud rate
+  rate: SampleRate?,           // samples per second
+  baud: Baud?,                 // bits per second, in place of --bit-time
+  bit_time: BitTime?,          // samples per bit, which is the sample rate over the baud rate
   shape: Shape = usual_shape,  // data bits, parity and stop bit
   idle: Polarity = :high,      // the wire's level between words
   raw: Bool,                   // write just the bytes, and all else to standard error
@@ -40,7 +43,28 @@ Command is cli.Cli
 Find is cli.Cli { file as "FILE", rate as "-r --rate HZ", idle as "--idle" }
 
 Decode is cli.Cli {
-  file as "FILE", bit_time as "-t --bit-time SAMPLES", shape as "-s --shape SHAPE", idle as "--idle"
+  file as "FILE",
+  rate as "-r --rate HZ",
+  baud as "--baud BAUD",
+  bit_time as "-t --bit-time SAMPLES",
+  shape as "-s --shape SHAPE",
+  idle as "--idle"
+}
+
+fn refusal(message: LogLine) -> cli.Error { cli.invalid("serial-finder", message) }
+
+fn Decode.settings(self) -> Settings {
+  bit_time = match (@bit_time, @baud) {
+    (some(given), none) => given
+    (none, some(speed)) => {
+      rate = @rate else fail refusal("--baud needs --rate")
+      speed.bit_time(rate) else fail refusal("--baud has to give 2 to 1000000000 samples per bit")
+    }
+    (none, none) => fail refusal("--bit-time or --baud is needed")
+    (some(_), some(_)) => fail refusal("--bit-time and --baud can't both be given")
+  }
+
+  Settings { bit_time, shape: @shape, idle: @idle }
 }
 
 // In bytes. A shorter recording is over before other cores could help.
@@ -132,7 +156,7 @@ fn run_find(options: Find) -> u8 {
 }
 
 fn run_decode(options: Decode) -> u8 {
-  settings = Settings { bit_time: options.bit_time, shape: options.shape, idle: options.idle }
+  settings = options.settings()
   job = Job { pass: Pass.decoding(settings), report: Report(none), listing: Listing(options.raw) }
   run_job(job, options.file)
 }
@@ -160,6 +184,7 @@ fn main() -> u8 {
   command = cli.read<Command>("serial-finder") catch e { return cli.report(e) }
   run(command) catch failure {
     match failure {
+      cli.Error(e) => cli.report(e)
       io.Error(e) => io.report(2, "serial-finder: {e}")
       TooWide(e) => io.report(2, "serial-finder: the byte {e.value} doesn't fit in the data bits")
       NoSuchWord(e) => io.report(2, "serial-finder: there's no word {e.word}, counting from 0")

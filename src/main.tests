@@ -161,6 +161,29 @@ test "decode reads standard input" with scenarios {
   })
 }
 
+test "decode takes a baud and a rate in place of a bit time" with scenarios {
+  with_tool(() => {
+    samples = record(Plan { bit_time: 8.681 }, "clean").samples
+    speed = each("--rate 1000000 --baud 115200", "-r 395 --baud 45.5", "--rate 5 -t 8.681")
+    expect run_command("decode {speed} --raw", input: samples) == CommandResult { stdout: "clean" }
+  })
+}
+
+fn refused(message: Str) -> CommandResult {
+  CommandResult { exit_code: 2, stderr: "serial-finder: {message} (see --help)\n" }
+}
+
+test "decode needs exactly one speed, which is in range" with scenarios {
+  with_tool(() => {
+    expect run_command("decode --rate 1000") == refused("--bit-time or --baud is needed")
+    expect run_command("decode --rate 1000 --baud 100 -t 10")
+      == refused("--bit-time and --baud can't both be given")
+    expect run_command("decode --baud 100") == refused("--baud needs --rate")
+    expect run_command("decode --rate 1000 --baud {each("501", "0", "0.0000009")}")
+      == refused("--baud has to give 2 to 1000000000 samples per bit")
+  })
+}
+
 test "find prints the settings, the words and the ties" with scenarios {
   with_tool(() => {
     plan = Plan { bit_time: 10, shape: seven_even, idle: :low, bad_parity: [16] }
