@@ -4,6 +4,8 @@ import cores
 import io
 import unix { Stderr }
 import ./baud { Baud }
+import ./capture/capture { Capture }
+import ./capture/sample_bytes { bit_named }
 import ./frame { Shape, usual_shape }
 import ./job { Job }
 import ./listing { Listing }
@@ -14,22 +16,28 @@ import ./schedule { Pace, run_on_file }
 import ./settings { BitTime, Polarity, Settings }
 import ./transmitter { TooWide }
 
-// Recovers bytes from a recording of a serial wire. A recording has one bit for each sample, with
-// the earliest in the lowest bit of each byte.
+// Recovers bytes from a recording of a serial wire. Unless --format says otherwise, a recording has
+// one bit for each sample, with the earliest in the lowest bit of each byte.
 type Command =
   | find(Find)      // work out a recording's settings, and decode it
   | decode(Decode)  // decode a recording whose settings you know
   | make(Plan)      // make up a recording of some bytes, on standard output
 
+type FileFormat = bits | bytes
+
 data Find {
-  file: cli.FileOrDash?,  // the recording (default: standard input)
-  rate: SampleRate?,      // samples per second, to show speeds in baud too
-  idle: Polarity?,        // the wire's level between words, if you know it
-  raw: Bool,              // write just the bytes, and all else to standard error
+  file: cli.FileOrDash?,       // the recording (default: standard input)
+  format: FileFormat = :bits,  // how the recording is stored
+  channel: Text?,              // the wire's bit in bytes (default: 0)
+  rate: SampleRate?,           // samples per second, to show speeds in baud too
+  idle: Polarity?,             // the wire's level between words, if you know it
+  raw: Bool,                   // write just the bytes, and all else to standard error
 }
 
 data Decode {
   file: cli.FileOrDash?,       // the recording (default: standard input)
+  format: FileFormat = :bits,  // how the recording is stored
+  channel: Text?,              // the wire's bit in bytes (default: 0)
   rate: SampleRate?,           // samples per second
   baud: Baud?,                 // bits per second, in place of --bit-time
   bit_time: BitTime?,          // samples per bit, which is the sample rate over the baud rate
@@ -40,10 +48,18 @@ data Decode {
 
 Command is cli.Cli
 
-Find is cli.Cli { file as "FILE", rate as "-r --rate HZ", idle as "--idle" }
+Find is cli.Cli {
+  file as "FILE",
+  format as "--format",
+  channel as "--channel CHANNEL",
+  rate as "-r --rate HZ",
+  idle as "--idle"
+}
 
 Decode is cli.Cli {
   file as "FILE",
+  format as "--format",
+  channel as "--channel CHANNEL",
   rate as "-r --rate HZ",
   baud as "--baud BAUD",
   bit_time as "-t --bit-time SAMPLES",
@@ -65,6 +81,16 @@ fn Decode.settings(self) -> Settings {
   }
 
   Settings { bit_time, shape: @shape, idle: @idle }
+}
+
+// Returns none for packed bits, which are a recording as they stand.
+fn capture_for(format: FileFormat, channel: Text?) -> Capture? {
+  match format {
+    :bits => if channel is none { none } else { fail refusal("--format bits has no --channel") }
+    :bytes => Capture.of_bytes(
+      bit_named(channel else "0") else fail refusal("--channel has to be a bit, from 0 to 7")
+    )
+  }
 }
 
 // In bytes. A shorter recording is over before other cores could help.
@@ -121,10 +147,8 @@ fn has_more(edit reader: io.Reader) -> Bool {
   size > 0
 }
 
-// Prints all that a job makes of a recording, and returns the exit code.
-fn run_job(take job: Job, name: cli.FileOrDash?) -> u8 {
+fn read_bits(take job: Job, take input: Input) -> Job {
   cores.at_most(max_cores)
-  var input = open(name)
   match edit input {
     :file(file) => job = run_on_file(
       job,
@@ -142,6 +166,35 @@ fn run_job(take job: Job, name: cli.FileOrDash?) -> u8 {
 
   job.finish()
   print(edit job.listing)
+  job
+}
+
+fn read_capture(take job: Job, take capture: Capture, take input: Input) -> Job {
+  var reader = match take input {
+    :file(file) => file.into_reader()
+    :stream(stream) => stream
+  }
+
+  while has_more(edit reader) {
+    capture.add(reader.buffered())
+    reader.skip(reader.buffered().size)
+    used = job.add_edges(capture.levels.settled())
+    capture.levels.drop_first(used)
+    print(edit job.listing)
+  }
+
+  job.finish_edges(capture.levels.stretch())
+  print(edit job.listing)
+  job
+}
+
+// Prints all that a job makes of a recording, and returns the exit code.
+fn run_job(take job: Job, take capture: Capture?, name: cli.FileOrDash?) -> u8 {
+  job = match take capture {
+    none => read_bits(job, open(name))
+    some(unread) => read_capture(job, unread, open(name))
+  }
+
   if job.listing.has_trouble { 1 } else { 0 }
 }
 
@@ -152,13 +205,13 @@ fn run_find(options: Find) -> u8 {
     listing: Listing(options.raw),
   }
 
-  run_job(job, options.file)
+  run_job(job, capture_for(options.format, options.channel), options.file)
 }
 
 fn run_decode(options: Decode) -> u8 {
   settings = options.settings()
   job = Job { pass: Pass.decoding(settings), report: Report(none), listing: Listing(options.raw) }
-  run_job(job, options.file)
+  run_job(job, capture_for(options.format, options.channel), options.file)
 }
 
 fn run_make(plan: Plan) -> u8 {

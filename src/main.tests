@@ -3,6 +3,7 @@ import random
 import sim
 import server/scenarios { CommandResult, run_command, start_command, write_file }
 import ./bench { any_recording, any_settings, any_traffic, prose, record }
+import ./capture/exports { Wire, as_bytes }
 import ./plain/commands as plain
 
 fn with_tool(scene: fn()) {
@@ -334,4 +335,64 @@ test "a file that grows while it's read is read up to the size that it had" with
       expect result == CommandResult { stdout: prose.utf8_lossy() }
     }
   })
+}
+
+test "decode reads one bit of each byte, with no padding" with scenarios {
+  with_tool(() => {
+    samples =
+      "4445554223376645554447776663110001176663330445510227776645510007776223154445576223374"
+        + "441110223332201110003376667554445576667"
+    expect run_command("decode --format bytes --channel 2 -t 4", input: samples) == CommandResult {
+      exit_code: 1,
+      stdout: """
+                   7  4f 6b                                            Ok
+                  87  --  ! cut short
+
+        """,
+    }
+
+    expect run_command("decode --format bytes -t 4", input: samples)
+      == run_command("decode --format bytes -t 4 --channel 0", input: samples)
+  })
+}
+
+test "bits have no channel, and bytes have eight" with scenarios {
+  with_tool(() => {
+    command = each("find", "decode -t 4")
+    expect run_command("{command} --channel 0") == refused("--format bits has no --channel")
+    expect run_command("{command} --format bytes --channel={each("8", "-1", "D0", "")}")
+      == refused("--channel has to be a bit, from 0 to 7")
+  })
+}
+
+// Rule 11. The capture is of `wire`, and is read with the options `format`.
+fn expect_same_as_bits(capture: [u8], format: Str, wire: Wire, settings: Settings) {
+  (samples, padding) = wire.packed()
+  options = "-t {settings.bit_time} -s {settings.shape} --idle {settings.idle.name}"
+  with_tool(() => {
+    write_file("capture", capture)
+    expect run_command("decode {options} {format} capture")
+      == result_of(plain.decode(samples, settings, is_raw: false, padding))
+    expect run_command("find {format}", input: capture)
+      == result_of(plain.find(samples, is_raw: false, padding: padding))
+  })
+}
+
+// It may begin and end at any sample.
+fn any_wire(edit rng: random.Rng, settings: Settings) -> Wire {
+  Wire.of(any_traffic(edit rng, settings, rng.below(40)) + any_recording(edit rng, 1, 10))
+    .any_part(edit rng)
+}
+
+test "bytes give what their samples would as bits" (seed: Int) with scenarios {
+  var rng = random.new(seed)
+  settings = any_settings(edit rng)
+  wire = any_wire(edit rng, settings)
+  bit = rng.below(8)
+  expect_same_as_bits(
+    as_bytes(wire, bit, edit rng),
+    "--format bytes --channel {bit}",
+    wire,
+    settings,
+  )
 }

@@ -5,6 +5,7 @@ import ./model { SpecReading, Whole, has_no_edges, readings_from }
 import ./readings { Readings }
 import ./section { Section }
 import ./settings { Format, Polarity, Settings }
+import ./stretch { Stretch }
 
 // Enough edges to be worth a runner's setting up, and few enough to stay in the cache.
 pub const edges_at_once = 2048
@@ -107,22 +108,7 @@ pub fn Pass.add(
     section.waits(wire, first, stretch.position(0))
   }
 
-  if @task is :waiting(settings) and not stretch.edges.is_empty() {
-    @task = :decoding(Section.at_beginning(settings, [], stretch, wire))
-  }
-
-  used = match edit @task {
-    :finding(search) => search.add(stretch, edit events)
-    :waiting(_) => {
-      events.push(:decoded(Readings()))
-      0
-    }
-    :decoding(section) => {
-      events.push(:decoded(section.receive(stretch, wire)))
-      stretch.edges.size
-    }
-  }
-
+  used = @task.add(stretch, edit events, wire)
   @scanner.drop_first(used)
   @edge_count += used
   size
@@ -133,16 +119,59 @@ pub fn Pass.finish(edit self, edit events: List<Event>, wire: Whole = model.unna
     reports(events, old events, (old self).to_come(wire), [])
   }
 
-  match edit @task {
-    :finding(search) => search.finish(@scanner.stretch(), edit events)
-    :waiting(settings) => {
-      proof if (old self).is_decoding(wire) and @offset() == wire.size {
-        model.quiet_samples_add_nothing(wire, settings, 0, 0, 8 * wire.size)
-      }
+  proof if (old self).is_decoding(wire) and @offset() == wire.size and @task is :waiting(settings) {
+    model.quiet_samples_add_nothing(wire, settings, 0, 0, 8 * wire.size)
+  }
 
+  @task.finish(@scanner.stretch(), edit events, wire)
+}
+
+// For a recording that comes as edges, and needs no scanner. Returns how many it used up. The rest
+// have to begin the next call's stretch.
+pub fn Pass.add_edges(edit self, stretch: Stretch, edit events: List<Event>) -> Size {
+  @task.add(stretch, edit events)
+}
+
+// Takes the stretch that ends such a recording.
+pub fn Pass.finish_edges(edit self, stretch: Stretch, edit events: List<Event>) {
+  used = @task.add(stretch, edit events)
+  @task.finish(stretch.part(used, stretch.edges.size), edit events)
+}
+
+inline fn Task.add(
+  edit self,
+  stretch: Stretch,
+  edit events: List<Event>,
+  wire: Whole = model.unnamed(),
+) -> Size {
+  if self is :waiting(settings) and not stretch.edges.is_empty() {
+    self = :decoding(Section.at_beginning(settings, [], stretch, wire))
+  }
+
+  match edit self {
+    :finding(search) => search.add(stretch, edit events)
+    :waiting(_) => {
       events.push(:decoded(Readings()))
+      0
     }
-    :decoding(section) => events.push(:decoded(section.close(@scanner.stretch().end, wire).0))
+    :decoding(section) => {
+      events.push(:decoded(section.receive(stretch, wire)))
+      stretch.edges.size
+    }
+  }
+}
+
+// `rest` has the edges that `add` left.
+inline fn Task.finish(
+  edit self,
+  rest: Stretch,
+  edit events: List<Event>,
+  wire: Whole = model.unnamed(),
+) {
+  match edit self {
+    :finding(search) => search.finish(rest, edit events)
+    :waiting(_) => events.push(:decoded(Readings()))
+    :decoding(section) => events.push(:decoded(section.close(rest.end, wire).0))
   }
 }
 

@@ -15,21 +15,27 @@ pub fn edges_of(samples: [u8]) -> List<Edge> {
   edges
 }
 
-pub fn find(samples: [u8], is_raw: Bool, known_idle: Polarity? = none) -> Printed {
+// The last `padding` samples aren't part of the recording, and have to repeat the one before them.
+pub fn find(
+  samples: [u8],
+  is_raw: Bool,
+  known_idle: Polarity? = none,
+  padding: Size = 0,
+) -> Printed {
   var finder = Finder(known_idle)
   var events = List<Event>()
   var report = Report(none)
   var listing = Listing(is_raw)
   finder.add(edges_of(samples), edit events)
-  finder.finish(8 * samples.size, edit events)
+  finder.finish(8 * samples.size - padding, edit events)
   report.add(events, edit listing)
   report.finish(edit listing)
   printed(listing)
 }
 
-pub fn decode(samples: [u8], settings: Settings, is_raw: Bool) -> Printed {
+pub fn decode(samples: [u8], settings: Settings, is_raw: Bool, padding: Size = 0) -> Printed {
   var listing = Listing(is_raw)
-  whole = Stretch { edges: edges_of(samples), end: 8 * samples.size }
+  whole = Stretch { edges: edges_of(samples), end: 8 * samples.size - padding }
   edges = whole.edges_from_0(settings)
   Stretch { ..whole, edges }.read(settings, reading => listing.add(reading))
   printed(listing)
