@@ -2,10 +2,13 @@
 import cli
 import cores
 import io
+import system
 import unix { Stderr }
 import ./baud { Baud }
 import ./capture/capture { Capture }
+import ./capture/choice { NoChoice }
 import ./capture/sample_bytes { bit_named }
+import ./capture/text { BadLine, NoHeader }
 import ./frame { Shape, usual_shape }
 import ./job { Job }
 import ./listing { Listing }
@@ -23,13 +26,23 @@ type Command =
   | decode(Decode)  // decode a recording whose settings you know
   | make(Plan)      // make up a recording of some bytes, on standard output
 
-type FileFormat = bits | bytes
+type FileFormat = bits | bytes | csv
+
+// Where a capture has times, positions are nanoseconds unless a rate is given.
+const default_rate = 1_000_000_000
+
+fn FileFormat.rate(self, given: SampleRate?) -> SampleRate? {
+  match self {
+    :bits | :bytes => given
+    :csv => given else default_rate
+  }
+}
 
 data Find {
   file: cli.FileOrDash?,       // the recording (default: standard input)
   format: FileFormat = :bits,  // how the recording is stored
-  channel: Text?,              // the wire's bit in bytes (default: 0)
-  rate: SampleRate?,           // samples per second, to show speeds in baud too
+  channel: Text?,              // the wire's name in csv, or its bit in bytes (default: 0)
+  rate: SampleRate?,           // samples per second, to show baud too (for csv, default: 10^9)
   idle: Polarity?,             // the wire's level between words, if you know it
   raw: Bool,                   // write just the bytes, and all else to standard error
 }
@@ -37,8 +50,8 @@ data Find {
 data Decode {
   file: cli.FileOrDash?,       // the recording (default: standard input)
   format: FileFormat = :bits,  // how the recording is stored
-  channel: Text?,              // the wire's bit in bytes (default: 0)
-  rate: SampleRate?,           // samples per second
+  channel: Text?,              // the wire's name in csv, or its bit in bytes (default: 0)
+  rate: SampleRate?,           // samples per second (for csv, default: 10^9)
   baud: Baud?,                 // bits per second, in place of --bit-time
   bit_time: BitTime?,          // samples per bit, which is the sample rate over the baud rate
   shape: Shape = usual_shape,  // data bits, parity and stop bit
@@ -73,7 +86,7 @@ fn Decode.settings(self) -> Settings {
   bit_time = match (@bit_time, @baud) {
     (some(given), none) => given
     (none, some(speed)) => {
-      rate = @rate else fail refusal("--baud needs --rate")
+      rate = @format.rate(@rate) else fail refusal("--baud needs --rate")
       speed.bit_time(rate) else fail refusal("--baud has to give 2 to 1000000000 samples per bit")
     }
     (none, none) => fail refusal("--bit-time or --baud is needed")
@@ -84,12 +97,14 @@ fn Decode.settings(self) -> Settings {
 }
 
 // Returns none for packed bits, which are a recording as they stand.
-fn capture_for(format: FileFormat, channel: Text?) -> Capture? {
+fn capture_for(format: FileFormat, channel: Text?, rate: SampleRate?) -> Capture? {
+  name = channel.map(text => system.raw_name_bytes(text))
   match format {
     :bits => if channel is none { none } else { fail refusal("--format bits has no --channel") }
     :bytes => Capture.of_bytes(
       bit_named(channel else "0") else fail refusal("--channel has to be a bit, from 0 to 7")
     )
+    :csv => Capture.of_csv(name, rate else default_rate)
   }
 }
 
@@ -169,22 +184,32 @@ fn read_bits(take job: Job, take input: Input) -> Job {
   job
 }
 
+// At a bad line, it prints what the capture would give if it ended there, and then fails.
 fn read_capture(take job: Job, take capture: Capture, take input: Input) -> Job {
   var reader = match take input {
     :file(file) => file.into_reader()
     :stream(stream) => stream
   }
 
-  while has_more(edit reader) {
-    capture.add(reader.buffered())
-    reader.skip(reader.buffered().size)
-    used = job.add_edges(capture.levels.settled())
-    capture.levels.drop_first(used)
-    print(edit job.listing)
+  var bad_line: BadLine? = none
+  {
+    while has_more(edit reader) {
+      capture.add(reader.buffered())
+      reader.skip(reader.buffered().size)
+      used = job.add_edges(capture.levels.settled())
+      capture.levels.drop_first(used)
+      print(edit job.listing)
+    }
+
+    capture.finish()
+  } catch BadLine(e) {
+    if e.is_in_header { fail e }
+    bad_line = e
   }
 
   job.finish_edges(capture.levels.stretch())
   print(edit job.listing)
+  if bad_line is some(e) { fail e }
   job
 }
 
@@ -201,17 +226,17 @@ fn run_job(take job: Job, take capture: Capture?, name: cli.FileOrDash?) -> u8 {
 fn run_find(options: Find) -> u8 {
   job = Job {
     pass: Pass.finding(options.idle),
-    report: Report(options.rate),
+    report: Report(options.format.rate(options.rate)),
     listing: Listing(options.raw),
   }
 
-  run_job(job, capture_for(options.format, options.channel), options.file)
+  run_job(job, capture_for(options.format, options.channel, options.rate), options.file)
 }
 
 fn run_decode(options: Decode) -> u8 {
   settings = options.settings()
   job = Job { pass: Pass.decoding(settings), report: Report(none), listing: Listing(options.raw) }
-  run_job(job, capture_for(options.format, options.channel), options.file)
+  run_job(job, capture_for(options.format, options.channel, options.rate), options.file)
 }
 
 fn run_make(plan: Plan) -> u8 {
@@ -239,6 +264,9 @@ fn main() -> u8 {
     match failure {
       cli.Error(e) => cli.report(e)
       io.Error(e) => io.report(2, "serial-finder: {e}")
+      BadLine(e) => io.report(2, "serial-finder: line {e.number}: {e.fault.message}")
+      NoHeader(_) => io.report(2, "serial-finder: the capture's header is missing or unfinished")
+      NoChoice(e) => io.report(2, "serial-finder: {system.unquoted_line(e.message())}")
       TooWide(e) => io.report(2, "serial-finder: the byte {e.value} doesn't fit in the data bits")
       NoSuchWord(e) => io.report(2, "serial-finder: there's no word {e.word}, counting from 0")
       // As with other tools, `| head` isn't worth a message.

@@ -3,7 +3,7 @@ import random
 import sim
 import server/scenarios { CommandResult, run_command, start_command, write_file }
 import ./bench { any_recording, any_settings, any_traffic, prose, record }
-import ./capture/exports { Wire, as_bytes }
+import ./capture/exports { Wire, as_bytes, as_csv }
 import ./plain/commands as plain
 
 fn with_tool(scene: fn()) {
@@ -365,16 +365,16 @@ test "bits have no channel, and bytes have eight" with scenarios {
   })
 }
 
-// Rule 11. The capture is of `wire`, and is read with the options `format`.
+// Rule 11. The capture is of `wire`, with a sample each microsecond, and `format` has its options.
 fn expect_same_as_bits(capture: [u8], format: Str, wire: Wire, settings: Settings) {
   (samples, padding) = wire.packed()
   options = "-t {settings.bit_time} -s {settings.shape} --idle {settings.idle.name}"
   with_tool(() => {
     write_file("capture", capture)
-    expect run_command("decode {options} {format} capture")
+    expect run_command("decode {options} {format} -r 1000000 capture")
       == result_of(plain.decode(samples, settings, is_raw: false, padding))
-    expect run_command("find {format}", input: capture)
-      == result_of(plain.find(samples, is_raw: false, padding: padding))
+    expect run_command("find {format} -r 1000000", input: capture)
+      == result_of(plain.find(samples, is_raw: false, padding: padding, rate: 1_000_000))
   })
 }
 
@@ -395,4 +395,125 @@ test "bytes give what their samples would as bits" (seed: Int) with scenarios {
     wire,
     settings,
   )
+}
+
+test "a csv gives what its samples would as bits" (seed: Int) with scenarios {
+  var rng = random.new(seed)
+  settings = any_settings(edit rng)
+  wire = any_wire(edit rng, settings)
+  expect_same_as_bits(as_csv(wire, edit rng), "--format csv --channel RX", wire, settings)
+}
+
+test "decode reads a named column, from a time before the trigger" with scenarios {
+  with_tool(() => {
+    capture = "Time [s],Channel 0,Channel 1\r\n-0.002000000,1,1\r\n0.000000000,0,1\r\n"
+      + "0.000105000,1,1\r\n0.000209000,0,1\r\n0.000730000,1,1\r\n0.000834000,0,1\r\n"
+      + "0.000938000,1,1\r\n0.001042000,0,1\r\n0.001355000,1,1\r\n0.001459000,0,1\r\n"
+      + "0.001500000,0,0\r\n0.001563000,1,0\r\n0.001605000,1,1\r\n0.001667000,0,1\r\n"
+      + "0.001771000,1,1\r\n0.001875000,0,1\r\n0.001980000,1,1\r\n0.002021000,1,0\r\n"
+      + "0.002230000,1,1\r\n0.002334000,1,0\r\n0.002438000,1,1\r\n0.002542000,1,0\r\n"
+      + "0.002646000,1,1\r\n0.002855000,1,0\r\n0.002959000,1,1\r\n0.003063000,1,0\r\n"
+      + "0.003271000,1,1\r\n0.003375000,1,0\r\n0.003480000,1,1\r\n0.005000000,1,1\r\n"
+    write_file("digital.csv", capture)
+    options = "--format csv --channel 'Channel 1' --rate 1000000 --baud 9600"
+    expect run_command("decode {options} digital.csv") == CommandResult {
+      stdout: "        3500  4f 4b                                            OK\n",
+    }
+  })
+}
+
+test "find gives a csv's positions in nanoseconds, and its speed in baud" with scenarios {
+  with_tool(() => {
+    // These are in tens of microseconds.
+    edges = "100 103 105 106 108 109 112 113 117 118 120 121 124 125 128 130 132 133 136 137 "
+      + "138 140 141 142 144 145 148 150 153 154 156 157 160 162 163 164 167 169 172 178 "
+      + "179 181 184 186 187 189 192 193 196 197 201 202 204 205 208 209 213 214 216 217 "
+      + "220 223 224 225 228 229 232 233 234 235 237 241 244 246 247 248 249 253"
+    var capture = "Time [s],TX\n0.000000000,1\n"
+    for i, edge in edges.words().list() { capture.add("0.00{edge}0000,{i % 2}\n") }
+    expect run_command("find --format csv", input: capture + "0.002999999,1\n") == CommandResult {
+      stdout: """
+        From sample 1000000: 8N1, idle high, 10000.000 samples per bit (about 100000 baud)
+             1000000  6c 6f 67 69 6e 3a 20 72 6f 6f 74 0d 0a           login: root..
+        To sample 3000000: 13 words, 0 mistakes
+
+        """,
+    }
+  })
+}
+
+test "a csv may have comments, quotes, exponents and several rows in one sample" with scenarios {
+  with_tool(() => {
+    capture = """
+      ; triggered by the first start bit
+      "Time", "RX", "Volts"
+
+      0.1, 0, 0.02
+      1.1e-1, 1, 3.3
+      0.12, 0, 0.01
+      0.17, 1, 3.3
+      0.18, 0, 0
+      0.19, 1, 3.3
+      0.2501, 0, 0.4
+      0.2504, 1, 3.2
+      +0.3005, 0, 0
+      0.3205, 1, 3.3
+      3.305E-1, 0, 0
+      0.3705, 1, 3.3
+      0.3805, 0, 0
+      0.3905, 1, 3.3
+      0.5, 1, 3.3
+      """
+    expect run_command("decode --format csv --channel RX --rate 1000 -t 10", input: capture)
+      == CommandResult {
+        exit_code: 1,
+        stdout: """
+                     0  41  ! no start edge
+                   201  42                                               B
+
+          """,
+      }
+  })
+}
+
+test "a capture ends just before its first bad line" with scenarios {
+  with_tool(() => {
+    capture = "Time,RX\n0,1\n# A, and then part of B\n0.10,0\n0.11,1\n0.12,0\n0.17,1\n0.18,0\n"
+      + "0.19,1\n0.20,0\n0.22,1\n0.23,0\n0.22,1\n0.5,1\n"
+    write_file("cut.csv", capture)
+    expect run_command("decode --format csv --rate 1000 --baud 100 cut.csv") == CommandResult {
+      exit_code: 2,
+      stdout: """
+                 100  41                                               A
+                 200  --  ! cut short
+
+        """,
+      stderr: "serial-finder: line 13: the time goes backward\n",
+    }
+
+    expect run_command("find --format csv", input: "Time,RX\n0,2\n") == CommandResult {
+      exit_code: 2,
+      stdout: "No signal: the wire never changes level\n",
+      stderr: "serial-finder: line 2: the channel isn't 0 or 1\n",
+    }
+  })
+}
+
+fn only_message(message: Str) -> CommandResult {
+  CommandResult { exit_code: 2, stderr: "serial-finder: {message}\n" }
+}
+
+test "a bad header, or no one channel, gives only a message" with scenarios {
+  with_tool(() => {
+    capture = "Time [s],MODEM_TX,MODEM_RX\n0,1,1\n0.001,0,1\n0.002,1,1\n"
+    names = `The channels are "MODEM_TX", "MODEM_RX"`
+    expect run_command("find --format csv", input: capture)
+      == only_message("--channel has to pick just one. {names}")
+    expect run_command("find --format csv --channel TX", input: capture)
+      == only_message("there's no such channel. {names}")
+    expect run_command("find --format csv", input: "0,1\n1,0\n")
+      == only_message("line 1: the header is missing")
+    expect run_command("find --format csv")
+      == only_message("the capture's header is missing or unfinished")
+  })
 }

@@ -1,9 +1,29 @@
 // Reads one channel of a logic analyzer's capture, from pieces of any size.
+import ../report { SampleRate }
+import ./csv { Csv }
 import ./levels { Levels }
 import ./sample_bytes { ChannelBit, add_samples }
+import ./text { TextCapture }
+import ./times { Timeline }
 
-pub type Capture { bit: ChannelBit, pub levels: Levels = Levels() }
+// After a failure, `levels` has all that came before the bad line, and nothing more may be added.
+pub type Capture { kind: Kind, pub levels: Levels = Levels() }
 
-pub fn Capture.of_bytes(bit: ChannelBit) -> Capture { Capture { bit } }
+type Kind = bytes(ChannelBit) | text(TextCapture)
 
-pub fn Capture.add(edit self, piece: [u8]) { add_samples(piece, @bit, edit @levels) }
+pub fn Capture.of_bytes(bit: ChannelBit) -> Capture { Capture { kind: :bytes(bit) } }
+
+pub fn Capture.of_csv(take channel: List<u8>?, rate: SampleRate) -> Capture {
+  Capture { kind: :text(TextCapture(Csv(channel, Timeline(rate)))) }
+}
+
+pub fn Capture.add(edit self, piece: [u8]) {
+  match edit @kind {
+    :bytes(bit) => add_samples(piece, bit, edit @levels)
+    :text(lines) => lines.add(piece, edit @levels)
+  }
+}
+
+pub fn Capture.finish(edit self) {
+  if edit @kind is :text(lines) { lines.finish(edit @levels) }
+}

@@ -35,3 +35,46 @@ pub fn as_bytes(wire: Wire, bit: Int, edit rng: random.Rng) -> List<u8> {
 
   bytes
 }
+
+// A time in nanoseconds, and the wire's level from then on.
+data Entry { time: Int, is_high: Bool }
+
+// The wire has a sample each microsecond, from time 0. Each later time is anywhere that rounds to
+// its sample. Some entries change nothing, and some are overruled by the next.
+fn Wire.entries(self, edit rng: random.Rng) -> List<Entry> {
+  var entries = List<Entry>()
+  for at, is_high in @samples {
+    is_needed = at == 0 or at == @samples.size - 1 or is_high != @samples[at - 1]
+    if not is_needed and rng.below(200) > 0 { continue }
+    time = if at == 0 {
+      0
+    } else {
+      1000 * at + [-500, 0, 499, rng.below(1000) - 500][rng.below(4)]
+    }
+
+    if rng.below(10) == 0 { entries.push(Entry { time, is_high: not is_high }) }
+    entries.push(Entry { time, is_high })
+  }
+
+  entries
+}
+
+fn one_of(choices: [Str], edit rng: random.Rng) -> Text { choices[rng.below(choices.size)] }
+
+// The wire is the column RX.
+pub fn as_csv(wire: Wire, edit rng: random.Rng) -> Text {
+  origin = [0, -1_234_567, 1_799_314_249_000_000_321][rng.below(3)]
+  ending = one_of(["\n", "\r\n"], edit rng)
+  var text = one_of(["", "\u{feff}", "; Made up\n"], edit rng) + "Time [s], \"TX\", \"RX\", Volts"
+  for entry in wire.entries(edit rng) {
+    time = origin + entry.time
+    (sign, size) = (if time < 0 { "-" } else { "" }, time.abs())
+    fixed = "{sign}{size / 1_000_000_000}.{(size % 1_000_000_000).zero_pad(9)}"
+    seconds = one_of([fixed, "{fixed}0000009", "{time}e-9", " \"{time}000E-12\" "], edit rng)
+    other = one_of(["0", "1", "", "3.3", "\"1,0\"", "#"], edit rng)
+    text.add("{ending}{seconds},{other},{Int(entry.is_high)},{other}")
+    if rng.below(20) == 0 { text.add(ending + one_of(["", "# 0,0,0,0", ";"], edit rng)) }
+  }
+
+  text + one_of(["", ending], edit rng)
+}

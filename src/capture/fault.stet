@@ -1,7 +1,11 @@
 // What can be wrong with a line of a capture.
 pub table Fault | message: LogLine {
+  too_long      | "it's over 65,536 bytes long"
   bad_time      | "the time isn't a number"
   backward      | "the time goes backward"
   distant       | "the time is beyond 10^10 seconds"
   late          | "the time falls past sample 10^15"
+  no_header     | "the header is missing"
+  field_count   | "it doesn't have as many fields as the header"
+  bad_level     | "the channel isn't 0 or 1"
 }

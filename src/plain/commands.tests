@@ -4,7 +4,7 @@ import ../settings { Polarity, Settings }
 import ./edges { Edge, Scanner }
 import ./finder { Event, Finder }
 import ./listing { Listing }
-import ./report { Report }
+import ./report { Report, SampleRate }
 import ./stretch { Stretch }
 
 pub data Printed { output: List<u8>, remarks: List<Text>, has_trouble: Bool }
@@ -21,10 +21,11 @@ pub fn find(
   is_raw: Bool,
   known_idle: Polarity? = none,
   padding: Size = 0,
+  rate: SampleRate? = none,
 ) -> Printed {
   var finder = Finder(known_idle)
   var events = List<Event>()
-  var report = Report(none)
+  var report = Report(rate)
   var listing = Listing(is_raw)
   finder.add(edges_of(samples), edit events)
   finder.finish(8 * samples.size - padding, edit events)
