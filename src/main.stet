@@ -26,7 +26,7 @@ type Command =
   | decode(Decode)  // decode a recording whose settings you know
   | make(Plan)      // make up a recording of some bytes, on standard output
 
-type FileFormat = bits | bytes | csv
+type FileFormat = bits | bytes | csv | vcd
 
 // Where a capture has times, positions are nanoseconds unless a rate is given.
 const default_rate = 1_000_000_000
@@ -34,15 +34,15 @@ const default_rate = 1_000_000_000
 fn FileFormat.rate(self, given: SampleRate?) -> SampleRate? {
   match self {
     :bits | :bytes => given
-    :csv => given else default_rate
+    :csv | :vcd => given else default_rate
   }
 }
 
 data Find {
   file: cli.FileOrDash?,       // the recording (default: standard input)
   format: FileFormat = :bits,  // how the recording is stored
-  channel: Text?,              // the wire's name in csv, or its bit in bytes (default: 0)
-  rate: SampleRate?,           // samples per second, to show baud too (for csv, default: 10^9)
+  channel: Text?,              // the wire's name in csv or vcd, or its bit in bytes (default: 0)
+  rate: SampleRate?,           // samples per second, to show baud (csv and vcd: 10^9 by default)
   idle: Polarity?,             // the wire's level between words, if you know it
   raw: Bool,                   // write just the bytes, and all else to standard error
 }
@@ -50,8 +50,8 @@ data Find {
 data Decode {
   file: cli.FileOrDash?,       // the recording (default: standard input)
   format: FileFormat = :bits,  // how the recording is stored
-  channel: Text?,              // the wire's name in csv, or its bit in bytes (default: 0)
-  rate: SampleRate?,           // samples per second (for csv, default: 10^9)
+  channel: Text?,              // the wire's name in csv or vcd, or its bit in bytes (default: 0)
+  rate: SampleRate?,           // samples per second (csv and vcd: 10^9 by default)
   baud: Baud?,                 // bits per second, in place of --bit-time
   bit_time: BitTime?,          // samples per bit, which is the sample rate over the baud rate
   shape: Shape = usual_shape,  // data bits, parity and stop bit
@@ -105,6 +105,7 @@ fn capture_for(format: FileFormat, channel: Text?, rate: SampleRate?) -> Capture
       bit_named(channel else "0") else fail refusal("--channel has to be a bit, from 0 to 7")
     )
     :csv => Capture.of_csv(name, rate else default_rate)
+    :vcd => Capture.of_vcd(name, rate else default_rate)
   }
 }
 

@@ -3,7 +3,7 @@ import random
 import sim
 import server/scenarios { CommandResult, run_command, start_command, write_file }
 import ./bench { any_recording, any_settings, any_traffic, prose, record }
-import ./capture/exports { Wire, as_bytes, as_csv }
+import ./capture/exports { Wire, as_bytes, as_csv, as_vcd }
 import ./plain/commands as plain
 
 fn with_tool(scene: fn()) {
@@ -515,5 +515,56 @@ test "a bad header, or no one channel, gives only a message" with scenarios {
       == only_message("line 1: the header is missing")
     expect run_command("find --format csv")
       == only_message("the capture's header is missing or unfinished")
+  })
+}
+
+test "a vcd gives what its samples would as bits" (seed: Int) with scenarios {
+  var rng = random.new(seed)
+  settings = any_settings(edit rng)
+  wire = any_wire(edit rng, settings)
+  expect_same_as_bits(as_vcd(wire, edit rng), "--format vcd --channel top.uart.rx", wire, settings)
+}
+
+test "find reads a named variable of a vcd" with scenarios {
+  with_tool(() => {
+    capture = "$date Thu Jan 7 2027 $end\n$comment\n  2 channels at 1 MHz\n$end\n"
+      + "$timescale 1 us $end\n$scope module capture $end\n$var wire 1 ! D0 $end\n"
+      + "$var wire 1 \" D1 $end\n$upscope $end\n$enddefinitions $end\n#0 1! 0\"\n#100 0!\n"
+      + "#153 1!\n#465 0!\n#569 1!\n#1000 1\"\n#1053 0\"\n#1105 1\"\n#1469 0\"\n#1625 1\"\n"
+      + "#1678 0\"\n#1782 1\"\n#2146 0\"\n#2250 1\"\n#2355 0\"\n#2459 1\"\n#2771 0\"\n"
+      + "#2875 1\"\n#3396 0\"\n#3500 1\"\n#3553 0\"\n#3709 1\"\n#3813 0\"\n#3969 1\"\n"
+      + "#4021 0\"\n#4125 1\"\n#4178 0\"\n#4230 1\"\n#4594 0\"\n#4750 1\"\n#4907 0\"\n"
+      + "#4959 1\"\n#5011 0\"\n#5375 1\"\n#5896 0\"\n#6000 1\"\n#6105 0\"\n#6157 1\"\n"
+      + "#6209 0\"\n#6261 1\"\n#6313 0\"\n#6365 1\"\n#6469 0\"\n#6625 1\"\n#6782 0\"\n"
+      + "#6938 1\"\n#6990 0\"\n#7042 1\"\n#7146 0\"\n#7250 1\"\n#7303 0\"\n#7407 1\"\n"
+      + "#7511 0\"\n#7615 1\"\n#7667 0\"\n#9999\n"
+    write_file("bus.vcd", capture)
+    expect run_command("find --format vcd --channel D1 --rate 1000000 bus.vcd") == CommandResult {
+      stdout: "From sample 1000: 8E1, idle low, 52.059 samples per bit (about 19210 baud)\n"
+        + "        1000  01 03 06 00 e7 01 f4 00 2a 5c b3                 ........*\\.\n"
+        + "To sample 10000: 11 words, 0 mistakes\n",
+    }
+  })
+}
+
+test "decode reads a vcd by a full name, across a week's pause" with scenarios {
+  with_tool(() => {
+    capture = "$timescale\n  100ns\n$end\n$scope module top $end\n$var wire 1 ! tx $end\n"
+      + "$scope module uart $end\n$var reg 8 $ data [7:0] $end\n$var wire 1 # tx $end\n"
+      + "$upscope $end\n$upscope $end\n$enddefinitions $end\n$dumpvars\n0!\nx#\nbxxxxxxxx $\n"
+      + "$end\n#50\n1#\nb1000001 $\n#10000\n0#\n#11000\n1#\n#12000\n0#\n#17000\n1#\n#18000\n"
+      + "0#\n#19000\n1#\n#30000\nz#\n1!\n$comment #5 0# $end\nb1000010 $\n#6048000000000\n0#\n"
+      + "#6048000002000\n1#\n#6048000003000\n0#\n#6048000007000\n1#\n#6048000010000\n0#\n"
+      + "#6048000011000\n1#\n#6048000013000\n0#\n#6048000017000\n1#\n#6048010000000\n"
+    options = "--format vcd --channel top.uart.tx --baud 10000 -s 7E1"
+    expect run_command("decode {options}", input: capture) == CommandResult {
+      exit_code: 1,
+      stdout: """
+             1000000  41                                               A
+        604800000000000  42  ! bad parity
+        604800001000000  43                                               C
+
+        """,
+    }
   })
 }

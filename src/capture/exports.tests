@@ -78,3 +78,24 @@ pub fn as_csv(wire: Wire, edit rng: random.Rng) -> Text {
 
   text + one_of(["", ending], edit rng)
 }
+
+// The wire is top.uart.rx.
+pub fn as_vcd(wire: Wire, edit rng: random.Rng) -> Text {
+  (timescale, units_in_ns) = [("1 ns", 1), ("100ps", 10), ("1 fs", 1_000_000)][rng.below(3)]
+  origin = [0, 1_799_314_249_000_000_321][rng.below(2)]
+  var text = "$version 1 $end $timescale {timescale} $end $scope module top $end "
+    + "$var wire 1 ! rx $end $scope module uart $end $var wire 1 #1 rx $end "
+    + "$var reg 8 $ data [7:0] $end $upscope $end $upscope $end $enddefinitions $end "
+  for entry in wire.entries(edit rng) {
+    other = one_of(["", "0!", "1!", "x#1", "b1z0 $", "1#11", "$comment #0 0#1 $end"], edit rng)
+    change = one_of(["{Int(entry.is_high)}#1", "b{Int(entry.is_high)} #1"], edit rng)
+    text.add("#{i128(origin + entry.time) * units_in_ns} {change} {other} ")
+  }
+
+  var spaced = ""
+  for word in text.words() {
+    spaced.add(word + one_of([" ", " ", "\n", "\r\n", "\t"], edit rng))
+  }
+
+  spaced
+}

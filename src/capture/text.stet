@@ -3,6 +3,7 @@ import streams { LineReader, LineTooLong }
 import ./csv { Csv }
 import ./fault { Fault }
 import ./levels { Levels }
+import ./vcd { Vcd }
 
 const max_line_bytes = 65_536
 const byte_order_mark: [u8] = [0xef, 0xbb, 0xbf]
@@ -13,13 +14,23 @@ pub data BadLine { number: Size, fault: Fault, is_in_header: Bool }
 // The capture ends before its header does.
 pub data NoHeader {}
 
+pub type Parser = csv(Csv) | vcd(Vcd)
+
+fn Parser.has_header(self) -> Bool {
+  match self {
+    :csv(csv) => csv.has_header()
+    :vcd(vcd) => vcd.has_header()
+  }
+}
+
 pub type TextCapture {
-  csv: Csv,
+  parser: Parser,
+  header_lines: Size = 0,
   // Its limit counts a line's ending too.
   lines: LineReader = LineReader.new_fail_fast(byte_order_mark.size + max_line_bytes + "\r\n".size),
 }
 
-pub fn TextCapture.new(take csv: Csv) -> TextCapture { TextCapture { csv } }
+pub fn TextCapture.new(take parser: Parser) -> TextCapture { TextCapture { parser } }
 
 pub fn TextCapture.add(edit self, piece: [u8], edit levels: Levels) {
   @read_lines(copy piece, is_last: false, edit levels)
@@ -27,24 +38,35 @@ pub fn TextCapture.add(edit self, piece: [u8], edit levels: Levels) {
 
 pub fn TextCapture.finish(edit self, edit levels: Levels) {
   @read_lines([], is_last: true, edit levels)
-  if not @csv.has_header() { fail NoHeader {} }
+  if not @parser.has_header() { fail NoHeader {} }
+  if @parser is :vcd(vcd) and vcd.unfinished_line() is some(number) {
+    fail @bad_line(number, :unfinished)
+  }
 }
 
 fn TextCapture.read_lines(edit self, take piece: List<u8>, is_last: Bool, edit levels: Levels) {
   loop {
-    (number, is_in_header) = (@lines.number + 1, not @csv.has_header())
+    number = @lines.number + 1
+    if not @parser.has_header() { @header_lines = number }
     has_line = @lines.next_from_buffer(edit piece, is_last) catch LineTooLong(_) {
-      fail BadLine { number, fault: :too_long, is_in_header }
+      fail @bad_line(number, :too_long)
     }
 
     if not has_line { return }
-    @read_line(edit levels) catch Fault(fault) { fail BadLine { number, fault, is_in_header } }
+    @read_line(number, edit levels) catch Fault(fault) { fail @bad_line(number, fault) }
   }
 }
 
-fn TextCapture.read_line(edit self, edit levels: Levels) {
+fn TextCapture.read_line(edit self, number: Size, edit levels: Levels) {
   var line = @lines.line()
-  if @lines.number == 1 { line = line.strip_prefix(byte_order_mark) else line }
+  if number == 1 { line = line.strip_prefix(byte_order_mark) else line }
   if line.size > max_line_bytes { fail Fault.too_long }
-  if @csv.read_line(line) is some(step) { levels.add(step) }
+  match edit @parser {
+    :csv(csv) => if csv.read_line(line) is some(step) { levels.add(step) }
+    :vcd(vcd) => vcd.read_line(line, number, edit levels)
+  }
+}
+
+fn TextCapture.bad_line(self, number: Size, fault: Fault) -> BadLine {
+  BadLine { number, fault, is_in_header: number <= @header_lines }
 }
