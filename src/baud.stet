@@ -28,6 +28,16 @@ pub Baud is FromText {
 
 // Returns the rate over the baud, to the nearest thousandth, or none if that's out of range.
 pub fn Baud.bit_time(self, rate: SampleRate) -> BitTime? {
+  spec exact = big.power(10, @places) * rate * 1000
+  spec digits = @digits.value()
+  claim if digits > 0 and result is some(samples) {
+    (2 * samples.units - 1) * digits <= 2 * exact < (2 * samples.units + 1) * digits
+  }
+
+  claim if digits >= 0 {
+    (result is not none) == (3999 * digits <= 2 * exact < 2_000_000_000_001 * digits)
+  }
+
   ticks = Integer.from_int(10).pow(@places).mul_int(rate).mul_int(ticks_per_sample)
   units = try ticks.div_rounded(@digits, :half_up)
   BitTime.of(Samples.units(try units.to_int()))

@@ -61,16 +61,42 @@ pub fn from_digits(whole: [u8], fraction: [u8], places: Int) -> Time {
 }
 
 pub type Timeline { rate: SampleRate, first: Time? = none, last: Time = -max_time }
+  claim if @first is some(time) { time <= @last }
 
 pub fn Timeline.new(rate: SampleRate) -> Timeline { Timeline { rate } }
 
 // Takes the capture's next time, and returns its sample.
 pub fn Timeline.advance(edit self, time: Time) -> Size {
+  // It's (time - first time) * rate, to the nearest, with halves going up.
+  spec exact = (time - ((old @first) else time)) * (old @rate)
+  claim if succeeds {
+    (2 * result - 1) * one_second <= 2 * exact < (2 * result + 1) * one_second
+  }
+
+  claim if succeeds {
+    @first == ((old @first) else time) and @last == time and @rate == old @rate
+  }
+
+  // It refuses just the times that go backward, or fall past sample 10^15.
+  claim fails == (time < old @last or 2 * exact >= 2_000_000_000_000_001 * one_second)
+
   if time < @last { fail Fault.backward }
   first = @first else time
   sample = nearest_sample(time - first, @rate) else fail Fault.late
   (@first, @last) = (first, time)
   sample
+}
+
+// A later time never falls on an earlier sample, which would put the edges out of order.
+pub proof fn samples_keep_their_order(timeline: Timeline, earlier: Time, later: Time) {
+  claim if both_samples(timeline, earlier, later) returns (first, second) { first <= second }
+}
+
+// It's only for that proof.
+fn both_samples(before: Timeline, earlier: Time, later: Time) -> (Size, Size) {
+  var timeline = before
+  first = timeline.advance(earlier)
+  (first, timeline.advance(later))
 }
 
 // Returns none if it's past the last sample that a capture may have.
