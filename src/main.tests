@@ -568,3 +568,49 @@ test "decode reads a vcd by a full name, across a week's pause" with scenarios {
     }
   })
 }
+
+test "a bad line gives what the lines before it would" (seed: Int, is_vcd: Bool) with scenarios {
+  var rng = random.new(seed)
+  wire = Wire.of(record(Plan { bit_time: 5 }, prose[..12]).samples)
+  text = if is_vcd { as_vcd(wire, edit rng) } else { as_csv(wire, edit rng) }
+  lines = text.split('\n').list()
+  count = lines.size / 2 + rng.below(lines.size / 2)
+  before = lines[..count].join("\n") + "\n"
+
+  // In a vcd, its first words are good: they end anything that's open, and go on to the last time.
+  last_time = text.words()
+      .list()
+      .filter_map(word => word.strip_prefix("#"))
+      .filter(time => time.size > 1)
+      .last()
+    else "0"
+  bad = if is_vcd { "$end #{last_time} 0#1 oops" } else { "1e10,0,0" }
+  format = if is_vcd { "vcd --channel top.uart.rx" } else { "csv --channel RX" }
+  command = "{["find", "decode -t 5"][rng.below(2)]} -r 1000000 --format {format}"
+  with_tool(() => {
+    result = run_command(command, input: "{before}{bad}\n{lines[count..].join("\n")}")
+    expect result.exit_code == 2 and result.stderr.contains("line {count + 1}:")
+    expect result.stdout == run_command(command, input: before).stdout
+  })
+}
+
+// Rule 12. Packed bits could never have had such long runs.
+test "runs of any length, up to the last sample, cause no crash" (seed: Int) with scenarios {
+  var rng = random.new(seed), capture = "Time,RX\n0,1\n", time = 0, level = 1
+  for _ in 0..4 {
+    bit_time = 1 + rng.below(1 << rng.below(40))
+    for _ in 0..rng.below(60) {
+      time += if rng.below(20) == 0 { rng.below(1 << 41) } else { bit_time * (1 + rng.below(3)) }
+      level = 1 - level
+      capture.add("{time}e-9,{level}\n")
+    }
+  }
+
+  capture.add("1000000,{rng.below(2)}\n")
+  with_tool(() => {
+    for command in ["find", "decode -t 2", "decode -t 1000000000"] {
+      result = run_command("{command} --format csv", input: capture)
+      expect result.exit_code <= 1 and result.stderr == ""
+    }
+  })
+}
