@@ -104,5 +104,7 @@
   standard's: 0, 1, x and z, vectors of those, and reals. A code that wasn't declared is ignored.
 - A VCD channel's value may be written as a vector, as in `b1 !`. A real or a string is never a channel.
   One bit of a bus, declared as `data [3]`, is named `data[3]`, and also answers to `data`.
+- A VCD declaration, other than a comment or the like, is malformed if its words pass 65,536 bytes. The
+  list of channels leaves out the inner scopes of a path that's over 1,000 bytes. Both are for rule 12.
 - If a VCD stops inside a comment, or between a value and its code, the line where that began is bad.
 - `--baud` is digits, with any number of decimals. Half a thousandth of a sample rounds up.
