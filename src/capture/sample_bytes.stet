@@ -43,8 +43,6 @@ inline fn other_samples(samples: [u8], bit: ChannelBit, is_high: Bool) -> u64 {
     if 8 * k <= result.trailing_zeros() {
       (has_bit(samples[k], bit) == is_high) == (k < result.trailing_zeros() / 8)
     }
-  } by {
-    cases bit
   }
 
   ((samples.load_le64(0) ^ steady(is_high)) >> bit) & 0x0101_0101_0101_0101
