@@ -1,12 +1,10 @@
 # Notes
 
 ## Open questions about the spec
-- **Do another variable's values before any time make 0 a VCD's first time?** Rule 11 wins, so they
-  don't. Only a value of the chosen channel does, even `x` or `z`.
-- **Are two VCD variables with one identifier code several channels?** They're one wire under two
-  names, so they count as one.
-- **Does a comma inside double quotes end a CSV field?** Not in the header. Nor does it in a row,
-  unless that gives the row the header's number of fields, since other columns may hold stray quotes.
+- **With `--seconds`, does a bad word still get its exact sample position?** Rule 2 wins, so it does.
+  Above 1,000,000 samples a second, several samples share a time. There the line of a word with a bad
+  stop bit or parity has the time in its column, and also ends as in `! bad parity (sample 29011458)`.
+  Up to that rate, time × rate rounds to the very sample, so nothing is added.
 
 ## Rules that must always hold
 1. Given the true settings, a clean recording decodes to exactly the bytes that I sent.
@@ -24,6 +22,9 @@
 11. A capture gives exactly the output and exit code that its channel's samples would give as packed
     bits at the same rate, whatever the other channels do.
 12. No capture crashes or hangs the command, or takes more memory for being longer.
+13. With or without `--seconds`, I get the same bytes, the same settings and the same exit code, once it
+    has a rate.
+14. A time is never more than half a microsecond from its sample's, however long the recording is.
 
 ## Other rules
 - A word's position is the first sample of its start bit, counted from 0.
@@ -90,6 +91,14 @@
 - `make --bad-stop` sends the stop bit one bit late, so that the next word still begins with an edge.
 - A closed output pipe ends the command quietly, with 141.
 
+### Seconds
+- With `--seconds`, each position is shown as its sample over the rate, so sample 0 is at time 0 whatever
+  a capture's first time was. It's rounded to the nearest microsecond, with halves going up, and has
+  six decimals and at least one digit before the point.
+- That goes for rows, flags and `find`'s own lines, on standard error too. Bit times stay in samples.
+- A time that's wider than the column's 12 characters pushes the rest of its line along.
+- For bits and bytes, `--seconds` without `--rate` is a bad option.
+
 ### Captures
 - A time falls on sample (time − first time) × rate, exactly, and rounded to the nearest with halves
   going up. A level holds from its sample on, and of several at one sample the last wins. The recording
@@ -100,8 +109,13 @@
 - A capture's run time follows its size, and not the time that it spans.
 - A CSV time's digits below a femtosecond are dropped before it's compared with anything. A tab counts
   as a space. If the first column's name is a time, the header is missing.
+- A comma inside double quotes doesn't end a field of a CSV's header. Nor does it in a row, unless that
+  gives the row the header's number of fields, since other columns may hold stray quotes.
 - A VCD's time scale is 1, 10 or 100 of s, ms, us, ns, ps or fs, and is given once. Its values are the
   standard's: 0, 1, x and z, vectors of those, and reals. A code that wasn't declared is ignored.
+- Only a value of the chosen channel before any time, even `x` or `z`, makes 0 a VCD's first time.
+  Another variable's doesn't, by rule 11.
+- Two VCD variables with one identifier code are one wire under two names, and count as one channel.
 - A VCD channel's value may be written as a vector, as in `b1 !`. A real or a string is never a channel.
   One bit of a bus, declared as `data [3]`, is named `data[3]`, and also answers to `data`.
 - A VCD declaration, other than a comment or the like, is malformed if its words pass 65,536 bytes. The
