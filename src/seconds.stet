@@ -16,3 +16,6 @@ pub fn time_text(sample: Size, rate: SampleRate) -> Text {
   micros = micros_at(sample, rate)
   "{Int(micros / micros_in_second)}.{Int(micros % micros_in_second).zero_pad(6)}"
 }
+
+// Whether a time says just which sample it's of. At higher rates, several samples share one.
+pub fn has_time_for_each_sample(rate: SampleRate) -> Bool { rate <= micros_in_second }
