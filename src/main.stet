@@ -44,6 +44,7 @@ data Find {
   channel: Text?,              // the wire's name in csv or vcd, or its bit in bytes (default: 0)
   rate: SampleRate?,           // samples per second, to show baud (csv and vcd: 10^9 by default)
   idle: Polarity?,             // the wire's level between words, if you know it
+  seconds: Bool,               // show times in seconds, in place of sample numbers
   raw: Bool,                   // write just the bytes, and all else to standard error
 }
 
@@ -56,6 +57,7 @@ data Decode {
   bit_time: BitTime?,          // samples per bit, which is the sample rate over the baud rate
   shape: Shape = usual_shape,  // data bits, parity and stop bit
   idle: Polarity = :high,      // the wire's level between words
+  seconds: Bool,               // show times in seconds, in place of sample numbers
   raw: Bool,                   // write just the bytes, and all else to standard error
 }
 
@@ -107,6 +109,11 @@ fn capture_for(format: FileFormat, channel: Text?, rate: SampleRate?) -> Capture
     :csv => Capture.of_csv(name, rate else default_rate)
     :vcd => Capture.of_vcd(name, rate else default_rate)
   }
+}
+
+fn listing_for(is_raw: Bool, is_in_seconds: Bool, rate: SampleRate?) -> Listing {
+  if not is_in_seconds { return Listing(is_raw) }
+  Listing(is_raw, time_rate: rate else fail refusal("--seconds needs --rate"))
 }
 
 // In bytes. A shorter recording is over before other cores could help.
@@ -225,18 +232,15 @@ fn run_job(take job: Job, take capture: Capture?, name: cli.FileOrDash?) -> u8 {
 }
 
 fn run_find(options: Find) -> u8 {
-  job = Job {
-    pass: Pass.finding(options.idle),
-    report: Report(options.format.rate(options.rate)),
-    listing: Listing(options.raw),
-  }
-
+  rate = options.format.rate(options.rate)
+  listing = listing_for(options.raw, options.seconds, rate)
+  job = Job { pass: Pass.finding(options.idle), report: Report(rate), listing }
   run_job(job, capture_for(options.format, options.channel, options.rate), options.file)
 }
 
 fn run_decode(options: Decode) -> u8 {
-  settings = options.settings()
-  job = Job { pass: Pass.decoding(settings), report: Report(none), listing: Listing(options.raw) }
+  listing = listing_for(options.raw, options.seconds, options.format.rate(options.rate))
+  job = Job { pass: Pass.decoding(options.settings()), report: Report(none), listing }
   run_job(job, capture_for(options.format, options.channel, options.rate), options.file)
 }
 

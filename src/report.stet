@@ -1,6 +1,7 @@
 // Puts what the finder found into words.
 import ./finder { Event }
 import ./listing { Listing }
+import ./seconds { time_text }
 import ./settings { BitTime, Settings, ticks_per_sample }
 import ./stretch { Score }
 
@@ -11,19 +12,22 @@ pub type Report { rate: SampleRate?, is_empty: Bool = true }
 pub fn Report.new(rate: SampleRate?) -> Report { Report { rate } }
 
 pub fn Report.add(edit self, events: [Event], edit listing: Listing) {
+  time_rate = listing.time_rate
   for event in events {
     match event {
-      :partial_word(end) => listing.warn("To sample {end}: the recording begins inside a word")
+      :partial_word(end) =>
+        listing.warn("To {place(end, time_rate)}: the recording begins inside a word")
       :unreadable(start, end) => listing.warn(
-        "From sample {start} to {end}: no settings fit. It's noise, or has under 4 samples per bit"
+        "From {span(start, end, time_rate)}: no settings fit. "
+          + "It's noise, or has under 4 samples per bit"
       )
       :opened(opening) => {
         if not @is_empty { listing.say("") }
-        listing.say("From sample {opening.start}: {@describe(opening.settings)}")
+        listing.say("From {place(opening.start, time_rate)}: {@describe(opening.settings)}")
       }
       :decoded(readings) => listing.add_all(readings)
       :closed(summary) => {
-        listing.say("To sample {summary.end}: {counts(summary.chosen)}")
+        listing.say("To {place(summary.end, time_rate)}: {counts(summary.chosen)}")
         for tie in summary.ties {
           listing.say("Fits as well: {@describe(tie.settings)}: {counts(tie)}")
         }
@@ -41,6 +45,15 @@ pub fn Report.finish(self, edit listing: Listing) {
 fn Report.describe(self, settings: Settings) -> Text {
   rate = @rate else return "{settings}"
   "{settings} (about {baud(rate, settings.bit_time)} baud)"
+}
+
+fn place(sample: Size, time_rate: SampleRate?) -> Text {
+  if time_rate is some(rate) { "{time_text(sample, rate)} s" } else { "sample {sample}" }
+}
+
+fn span(start: Size, end: Size, time_rate: SampleRate?) -> Text {
+  if time_rate is none { return "sample {start} to {end}" }
+  "{place(start, time_rate)} to {place(end, time_rate)}"
 }
 
 fn counts(score: Score) -> Text {
