@@ -761,3 +761,51 @@ test "bits and bytes have no times without a rate" with scenarios {
       == refused("--seconds needs --rate")
   })
 }
+
+fn any_rate(edit rng: random.Rng) -> SampleRate { 1 + rng.below(1 << rng.below(40)) }
+
+test "in seconds, find and decode print what the plain version does" (seed: Int) with scenarios {
+  var rng = random.new(seed)
+  settings = any_settings(edit rng)
+  samples = any_traffic(edit rng, settings, 60) + any_recording(edit rng, 1, 20)
+  rate = any_rate(edit rng)
+  options = "-t {settings.bit_time} -s {settings.shape} --idle {settings.idle.name}"
+  with_tool(() => {
+    expect run_command("find -r {rate} --seconds", input: samples)
+      == result_of(plain.find(samples, is_raw: false, rate: rate, time_rate: rate))
+    expect run_command("decode {options} -r {rate} --seconds", input: samples)
+      == result_of(plain.decode(samples, settings, is_raw: false, time_rate: rate))
+  })
+}
+
+// Leaves out every position from some lines, whether it's a sample or a time.
+fn without_positions(lines: Str) -> List<Text> {
+  lines.lines().map(line => if line.starts_with("From ") or line.starts_with("To ") {
+    "{line.cut(' ').0}{line[line.find(':') else panic("it has a colon")..]}"
+  } else {
+    copy line.trim_start()[line.trim_start().bytes.skip(0, position_characters)..]
+      .cut_text(" (sample ").0
+  })
+}
+
+const position_characters = ascii_set("0123456789.")
+
+// Rule 13.
+test "--seconds changes nothing but the positions" (seed: Int, is_raw: Bool) with scenarios {
+  var rng = random.new(seed)
+  settings = any_settings(edit rng)
+  samples = any_traffic(edit rng, settings, 40) + any_recording(edit rng, 1, 20)
+  command = ["find", "decode -t {settings.bit_time}"][rng.below(2)]
+  options = "-r {any_rate(edit rng)}{if is_raw { " --raw" } else { "" }}"
+  with_tool(() => {
+    in_samples = run_command("{command} {options}", input: samples)
+    in_seconds = run_command("{command} {options} --seconds", input: samples)
+    expect in_seconds.exit_code == in_samples.exit_code
+    expect without_positions(in_seconds.stderr) == without_positions(in_samples.stderr)
+    if is_raw {
+      expect in_seconds.stdout == in_samples.stdout
+    } else {
+      expect without_positions(in_seconds.stdout) == without_positions(in_samples.stdout)
+    }
+  })
+}

@@ -48,7 +48,7 @@ od -An -v -tu1 wire.bits | awk '
   }
   END { entry() }'
 
-for command in find 'find --raw' 'decode --baud 188679.2 -s 8E1'; do
+for command in find 'find --raw' 'find --seconds' 'decode --baud 188679.2 -s 8E1'; do
   expect_code 1 $command -r 1000000 < wire.bits
   mv out bits.out
   mv err bits.err
@@ -77,6 +77,9 @@ for command in 'decode --baud 10000' find; do
   [ "$(wc -c < out) $(tr -d A < out)" = '200000 ' ]
 done
 grep -q '^To sample 1000000000000001: 200,000 words, 0 mistakes$' err
+expect_code 0 find --format csv --seconds sparse.csv
+grep -q '^999920.100000  41 ' out
+grep -q '^To 1000000.000000 s: 200,000 words, 0 mistakes$' out
 
 # Nor does memory grow with a line, a header's variables and scopes, a comment or one sample's values.
 expect_code 2 find --format csv < /dev/zero

@@ -37,6 +37,7 @@ gzip -c text > varied
 expect_same_by_pipe find
 [ "$(grep -c ': 4,000 words, 0 mistakes$' file.out)" -ge 140 ]
 expect_same_by_pipe find --raw
+expect_same_by_pipe find --seconds -r 24000000
 expect_same_by_pipe decode -t 8.681
 expect_same_by_pipe decode -t 208.333 -s 8E1 --raw
 

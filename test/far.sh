@@ -50,6 +50,12 @@ run_every_way() {
   done
 }
 
+run_once() {
+  code=0
+  "$PROGRAM" "$@" wire > file.out 2> file.err || code=$?
+  expect_same "$code" 1
+}
+
 run_every_way find
 expect_same "$(flagged file.out)" "$console_flags $early $late"
 
@@ -58,6 +64,21 @@ grep -q "^ *$(((1 << 32) + 64 + 88 * 17))  " file.out
 
 run_every_way find --raw
 expect_same "$(flagged file.err)" "$console_flags $early $late"
+cat text text | cmp - file.out
+
+# At a million samples a second, each time has the digits of its sample, and all else is the same.
+run_once find -r 1000000
+mv file.out samples.out
+run_once find -r 1000000 --seconds
+sed -E 's/^(From|To) ([0-9.]+) s:/\1 sample \2:/
+  s/^([A-Za-z ]*[0-9]+)\.([0-9]{6})/\1\2/; s/^ +//' file.out > digits
+sed -E 's/^ +//' samples.out | cmp - digits
+
+# At a higher rate, a bad word has its sample as well as its time.
+run_once find -r 1000000000 --seconds --raw
+grep -q '^    4.294967  ..  ! bad parity (sample 4294967272)$' file.err
+expect_same "$(sed -n 's/.*(sample \(.*\))$/\1/p' file.err | paste -s -d " " -)" \
+  "$console_flags $early $late"
 cat text text | cmp - file.out
 
 # The board is noise at the console's speed, so it's cut off.

@@ -22,11 +22,12 @@ pub fn find(
   known_idle: Polarity? = none,
   padding: Size = 0,
   rate: SampleRate? = none,
+  time_rate: SampleRate? = none,
 ) -> Printed {
   var finder = Finder(known_idle)
   var events = List<Event>()
   var report = Report(rate)
-  var listing = Listing(is_raw)
+  var listing = Listing(is_raw, time_rate)
   finder.add(edges_of(samples), edit events)
   finder.finish(8 * samples.size - padding, edit events)
   report.add(events, edit listing)
@@ -34,8 +35,14 @@ pub fn find(
   printed(listing)
 }
 
-pub fn decode(samples: [u8], settings: Settings, is_raw: Bool, padding: Size = 0) -> Printed {
-  var listing = Listing(is_raw)
+pub fn decode(
+  samples: [u8],
+  settings: Settings,
+  is_raw: Bool,
+  padding: Size = 0,
+  time_rate: SampleRate? = none,
+) -> Printed {
+  var listing = Listing(is_raw, time_rate)
   whole = Stretch { edges: edges_of(samples), end: 8 * samples.size - padding }
   edges = whole.edges_from_0(settings)
   Stretch { ..whole, edges }.read(settings, reading => listing.add(reading))

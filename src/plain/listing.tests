@@ -1,5 +1,7 @@
 // The plain version of ../listing.stet, which the tuned one has to agree with.
 import ./receiver { Reading }
+import ./report { SampleRate }
+import ./seconds { time_text }
 
 const row_length = 16
 const position_width = 12
@@ -10,6 +12,8 @@ const hex_digits: [u8] = "0123456789abcdef"
 // A raw listing has only the decoded bytes in its output, and all its other lines in its remarks.
 pub type Listing {
   is_raw: Bool,
+  // With this, positions are shown as times in seconds.
+  pub readonly time_rate: SampleRate?,
   pub readonly output: List<u8> = [],
   pub readonly remarks: List<Text> = [],
   pub readonly has_trouble: Bool = false,
@@ -18,7 +22,9 @@ pub type Listing {
   row_start: Size = 0,
 }
 
-pub fn Listing.new(is_raw: Bool) -> Listing { Listing { is_raw } }
+pub fn Listing.new(is_raw: Bool, time_rate: SampleRate?) -> Listing {
+  Listing { is_raw, time_rate }
+}
 
 pub fn Listing.clear(edit self) {
   @output.clear()
@@ -28,7 +34,7 @@ pub fn Listing.clear(edit self) {
 pub fn Listing.add(edit self, reading: Reading) {
   if @is_raw and reading.kind is :word { @output.push(reading.value) }
   if not reading.is_good_word() {
-    @warn(flag(reading))
+    @warn(@flag(reading))
   } else if not @is_raw {
     if @row.is_empty() { @row_start = reading.start }
     @row.push(reading.value)
@@ -62,15 +68,18 @@ pub fn Listing.end_row(edit self) {
     cells[3 * row_length + 3 + i] = if value is ' '..='~' { value } else { '.' }
   }
 
-  @output.extend(position(@row_start))
+  @output.extend(@position(@row_start))
   @output.extend(cells[..3 * row_length + 3 + @row.size])
   @output.push('\n')
   @row.clear()
 }
 
-fn position(sample: Size) -> Text { "{sample}".pad_start(position_width) }
+fn Listing.position(self, sample: Size) -> Text {
+  shown = if @time_rate is some(rate) { time_text(sample, rate) } else { "{sample}" }
+  shown.pad_start(position_width)
+}
 
-fn flag(reading: Reading) -> Text {
+fn Listing.flag(self, reading: Reading) -> Text {
   var faults = List<Str>()
   if reading.has_no_start_edge { faults.push("no start edge") }
   if reading.has_bad_parity { faults.push("bad parity") }
@@ -79,5 +88,8 @@ fn flag(reading: Reading) -> Text {
   if reading.kind is :glitch { faults.push("glitch") }
   if reading.kind is :cut_short { faults.push("cut short") }
   value = if reading.kind is :word { reading.value.hex(2) } else { "--" }
-  "{position(reading.start)}  {value}  ! {faults.join(", ")}"
+  line = "{@position(reading.start)}  {value}  ! {faults.join(", ")}"
+  shares_its_time = @time_rate is some(rate) and rate > 1_000_000
+  needs_sample = shares_its_time and (reading.has_bad_stop or reading.has_bad_parity)
+  if needs_sample { "{line} (sample {reading.start})" } else { line }
 }

@@ -1,6 +1,7 @@
 // The plain version of ../report.stet, which the tuned one has to agree with.
 import ./finder { Event }
 import ./listing { Listing }
+import ./seconds { time_text }
 import ../settings { BitTime, Settings, ticks_per_sample }
 import ./stretch { Score }
 
@@ -13,17 +14,20 @@ pub fn Report.new(rate: SampleRate?) -> Report { Report { rate } }
 pub fn Report.add(edit self, events: [Event], edit listing: Listing) {
   for event in events {
     match event {
-      :partial_word(end) => listing.warn("To sample {end}: the recording begins inside a word")
-      :unreadable(start, end) => listing.warn(
-        "From sample {start} to {end}: no settings fit. It's noise, or has under 4 samples per bit"
-      )
+      :partial_word(end) =>
+        listing.warn("To {place(end, listing)}: the recording begins inside a word")
+      :unreadable(start, end) => {
+        to = if listing.time_rate is none { "{end}" } else { place(end, listing) }
+        span = "From {place(start, listing)} to {to}"
+        listing.warn("{span}: no settings fit. It's noise, or has under 4 samples per bit")
+      }
       :opened(start, settings) => {
         if not @is_empty { listing.say("") }
-        listing.say("From sample {start}: {@describe(settings)}")
+        listing.say("From {place(start, listing)}: {@describe(settings)}")
       }
       :decoded(readings) => for reading in readings { listing.add(reading) }
       :closed(summary) => {
-        listing.say("To sample {summary.end}: {counts(summary.chosen)}")
+        listing.say("To {place(summary.end, listing)}: {counts(summary.chosen)}")
         for tie in summary.ties {
           listing.say("Fits as well: {@describe(tie.settings)}: {counts(tie)}")
         }
@@ -41,6 +45,11 @@ pub fn Report.finish(self, edit listing: Listing) {
 fn Report.describe(self, settings: Settings) -> Text {
   rate = @rate else return "{settings}"
   "{settings} (about {baud(rate, settings.bit_time)} baud)"
+}
+
+fn place(sample: Size, listing: Listing) -> Text {
+  rate = listing.time_rate else return "sample {sample}"
+  "{time_text(sample, rate)} s"
 }
 
 fn counts(score: Score) -> Text {
