@@ -1,10 +1,7 @@
 # Notes
 
 ## Open questions about the spec
-- **With `--seconds`, does a bad word still get its exact sample position?** Rule 2 wins, so it does.
-  Above 1,000,000 samples a second, several samples share a time. There the line of a word with a bad
-  stop bit or parity has the time in its column, and also ends as in `! bad parity (sample 29011458)`.
-  Up to that rate, time × rate rounds to the very sample, so nothing is added.
+None.
 
 ## Rules that must always hold
 1. Given the true settings, a clean recording decodes to exactly the bytes that I sent.
@@ -96,6 +93,10 @@
   a capture's first time was. It's rounded to the nearest microsecond, with halves going up, and has
   six decimals and at least one digit before the point.
 - That goes for rows, flags and `find`'s own lines, on standard error too. Bit times stay in samples.
+- Above 1,000,000 samples a second, several samples share a time. So by rule 2, the line of a word with
+  a bad stop bit or parity has the time in its column, and also ends as in
+  `! bad parity (sample 29011458)`. Up to that rate, time × rate rounds to the very sample, so nothing
+  is added.
 - A time that's wider than the column's 12 characters pushes the rest of its line along.
 - For bits and bytes, `--seconds` without `--rate` is a bad option.
 
