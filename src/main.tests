@@ -569,6 +569,19 @@ test "decode reads a vcd by a full name, across a week's pause" with scenarios {
   })
 }
 
+test "decode ignores strings and VHDL's values in a vcd's other variables" with scenarios {
+  with_tool(() => {
+    capture = "$timescale 1 us $end\n$var wire 1 ! tx $end\n$var reg 1 \" q $end\n"
+      + "$var reg 4 # bus $end\n$var string 1 % state $end\n$enddefinitions $end\n#0 1! U\"\n"
+      + "bUU01 #\nsIDLE %\n#500 0!\nH\"\nsSTART %\n#600 1!\n-\"\n#700 0!\nbwlh- #\n#1200 1!\n"
+      + "l\"\n#1300 0!\n#1400 1!\n#2000\n"
+    options = "--format vcd --channel tx --rate 1000000 --baud 10000"
+    expect run_command("decode {options}", input: capture) == CommandResult {
+      stdout: "         500  41                                               A\n",
+    }
+  })
+}
+
 test "a bad line gives what the lines before it would" (seed: Int, is_vcd: Bool) with scenarios {
   var rng = random.new(seed)
   wire = Wire.of(record(Plan { bit_time: 5 }, prose[..12]).samples)
