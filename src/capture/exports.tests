@@ -79,6 +79,15 @@ pub fn as_csv(wire: Wire, edit rng: random.Rng) -> Text {
   text + one_of(["", ending], edit rng)
 }
 
+// Any value that a simulator may give a variable other than the wire, and then its code.
+fn other_change(edit rng: random.Rng) -> Text {
+  letters = "01xzuwlh-XZUWLH".char_list()
+  digits = List.filled_by(rng.between(1, 8), _ => "{letters[rng.below(letters.size)]}").join("")
+  string = one_of(["IDLE", "", "#0", "0#1", "$end", "a\\040b", "é"], edit rng)
+  value = one_of([digits[..1], "b{digits} ", "B{digits} ", "s{string} ", "S{string} "], edit rng)
+  value + one_of(["!", "$", "#2", "s", "#"], edit rng)
+}
+
 // The wire is top.uart.rx.
 pub fn as_vcd(wire: Wire, edit rng: random.Rng) -> Text {
   (timescale, units_in_ns) = [("1 ns", 1), ("100ps", 10), ("1 fs", 1_000_000)][rng.below(3)]
@@ -90,6 +99,7 @@ pub fn as_vcd(wire: Wire, edit rng: random.Rng) -> Text {
     other = one_of(["", "0!", "1!", "x#1", "b1z0 $", "1#11", "$comment #0 0#1 $end"], edit rng)
     change = one_of(["{Int(entry.is_high)}#1", "b{Int(entry.is_high)} #1"], edit rng)
     text.add("#{i128(origin + entry.time) * units_in_ns} {change} {other} ")
+    text.add("{other_change(edit rng)} ")
   }
 
   var spaced = ""

@@ -34,6 +34,12 @@ test "a word has to be a time, a value or a keyword" {
     == "high to 1, line 3 bad_time"
 }
 
+test "only another variable may hold a string, or one of VHDL's values" {
+  value = each("U", "w", "L", "h", "-", "bUU01 ", "Bh ", "b0- ", "sIDLE ", "S1 ", "s ")
+  expect after_header("#0 1!\n#2 {value}% #5 0!") == "high 5 to 6"
+  expect after_header("#0 1!\n#2 {value}! #5 0!") == "high to 1, line 3 bad_word"
+}
+
 fn whole_text(text: Str) -> Text { outline(Capture.of_vcd(none, 1000), text) }
 
 test "a header has to end, and on a good line" {
