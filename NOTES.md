@@ -114,6 +114,8 @@ None.
   gives the row the header's number of fields, since other columns may hold stray quotes.
 - A VCD's time scale is 1, 10 or 100 of s, ms, us, ns, ps or fs, and is given once. Its values are the
   standard's: 0, 1, x and z, vectors of those, and reals. A code that wasn't declared is ignored.
+- Another variable of a VCD may also hold a string, even an empty one, or u, w, l, h and `-`, alone or in
+  a vector, and in either case. If the chosen channel does, the line with its code is bad.
 - Only a value of the chosen channel before any time, even `x` or `z`, makes 0 a VCD's first time.
   Another variable's doesn't, by rule 11.
 - Two VCD variables with one identifier code are one wire under two names, and count as one channel.

@@ -6,6 +6,9 @@ import ./vcd_header { Definitions, Header, is_dump_keyword }
 
 const binary_digits = ascii_set("01xXzZ")
 
+// A VHDL simulator also writes the rest of its nine values.
+const logic_digits = ascii_set("01xXzZuUwWlLhH-")
+
 pub type Vcd { header: Header, timeline: Timeline, body: Body? = none }
 
 pub fn Vcd.new(take wanted: List<u8>?, timeline: Timeline) -> Vcd {
@@ -50,8 +53,9 @@ type Body {
 data Open { line: Size, what: Opened }
 type Opened = comment | value(Value)
 
-// What a value would mean for the channel. A real or a wide vector can't be its own.
-type Value = level(is_high: Bool) | unknown | unsuitable
+// What a value would mean for the channel. A real or a wide vector can't be its own, and nor
+// can a value that the standard doesn't have.
+type Value = level(is_high: Bool) | unknown | unsuitable | nonstandard
 
 fn Body.read_word(edit self, word: [u8], line: Size) {
   match @open?.what {
@@ -69,11 +73,12 @@ fn Body.begin(edit self, word: [u8]) -> Opened? {
   rest = word[1..]
   match word[0] {
     '#' => @steps.push(Step { sample: @move_to(from_digits(rest, [], @definitions.places)) })
-    'b' | 'B' if is_binary(rest) => return :value(value_of(rest))
+    'b' | 'B' if is_made_of(rest, logic_digits) => return :value(value_of(rest))
     'r' | 'R' if is_real(rest) => return :value(:unsuitable)
+    's' | 'S' => return :value(:nonstandard)
     '$' if word == "$comment" => return :comment
     '$' if is_dump_keyword(word) => {}
-    digit if binary_digits.has(digit) and not rest.is_empty() => @change(rest, value_of(word[..1]))
+    digit if logic_digits.has(digit) and not rest.is_empty() => @change(rest, value_of(word[..1]))
     else => fail Fault.bad_word
   }
 
@@ -92,14 +97,15 @@ fn Body.change(edit self, code: [u8], value: Value) {
     :level(given) => given
     :unknown => none
     :unsuitable => fail Fault.not_a_bit
+    :nonstandard => fail Fault.bad_word
   }
 
   sample = @sample else @move_to(0)
   @steps.push(Step { sample, is_high })
 }
 
-fn is_binary(digits: [u8]) -> Bool {
-  not digits.is_empty() and digits.skip(0, binary_digits) == digits.size
+fn is_made_of(digits: [u8], allowed: AsciiSet) -> Bool {
+  not digits.is_empty() and digits.skip(0, allowed) == digits.size
 }
 
 fn is_real(text: [u8]) -> Bool {
@@ -107,6 +113,7 @@ fn is_real(text: [u8]) -> Bool {
 }
 
 fn value_of(digits: [u8]) -> Value {
+  if not is_made_of(digits, binary_digits) { return :nonstandard }
   match digits[digits.skip(0, "0")..] {
     [] => :level(false)
     ['1'] => :level(true)
