@@ -777,3 +777,34 @@ test "a short pause isn't taken for a start bit, though a bad word makes that fi
   plan = Plan { bit_time: 8, margin: each(2.0, 3.0, 4.0), bad_stop: [each(2..5)] }
   expect_read_as_sent(plan, "Hello")
 }
+
+fn words_from(first: Size, count: Size) -> List<Size> {
+  List.filled_by(count, i => Size(first + i))
+}
+
+// Besides that, only a change of speed may open another section.
+fn expect_no_false_section(plan: Plan, values: [u8]) {
+  expect_read_as_sent(plan, values)
+  expect find(record(plan, values).samples).starts.size == 1 + plan.change.size
+}
+
+test "bad stop bits among zeros don't pass for a change of speed" {
+  plan = Plan { bit_time: 10, gap: 20.0, bad_stop: words_from(221, 4) }
+  expect_no_false_section(plan, "0x80000000 OK 2.4.1 quick fox\r\n".repeat(10))
+}
+
+test "bad stop bits among zeros don't turn the rest into 5N1" {
+  expect_no_false_section(
+    Plan { bit_time: 10, gap: 20.0, bad_stop: words_from(634, 7) },
+    "kernel loading root ready root 0x80000000\r\n".repeat(18),
+  )
+  expect_no_false_section(
+    Plan { bit_time: 10, gap: 20.0, bad_stop: words_from(10, 4) },
+    "error 0x80000000 mount DRAM:\r\n".repeat(each(5, 60)),
+  )
+}
+
+test "a burst of bad parity doesn't make a line that's repeated in 7E1 pass for 8N1" {
+  plan = Plan { bit_time: 10, shape: shape("7E1"), bad_parity: words_from(70, each(4, 12)) }
+  expect_no_false_section(plan, "kernel init done\r\n".repeat(each(6, 10)))
+}

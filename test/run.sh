@@ -36,6 +36,14 @@ for command in 'find triggered' 'decode triggered -t 8' 'find slow' 'decode slow
   esac
 done
 
+# A burst of bad stop bits, in a log that's long enough to be shared among the cores.
+printf 'kernel loading root ready root 0x80000000\r\n%.0s' $(seq 6000) > log
+"$PROGRAM" make log -t 10 --gap 20 $(seq -f '--bad-stop %g' 634 640) > burst
+code=0
+"$PROGRAM" find burst --raw > received 2> report || code=$?
+cmp log received
+expect_same "$code $(grep -c '^From' report) $(grep -c '! bad stop bit' report)" '1 1 7'
+
 if [ -w /dev/full ]; then
   code=0
   "$PROGRAM" find wire > /dev/full 2> report || code=$?
