@@ -808,3 +808,51 @@ test "a burst of bad parity doesn't make a line that's repeated in 7E1 pass for 
   plan = Plan { bit_time: 10, shape: shape("7E1"), bad_parity: words_from(70, each(4, 12)) }
   expect_no_false_section(plan, "kernel init done\r\n".repeat(each(6, 10)))
 }
+
+const log_words =
+  "kernel init done loading root ready OK 2.4.1 error mount DRAM: temp=21.5 eth0: 00:00:00 0xff00"
+
+// A line that's repeated. It begins with a run of one character, which is what's likeliest to be
+// good at another speed.
+fn any_log(edit rng: random.Rng, size: Size) -> List<u8> {
+  words = log_words.words().list()
+  var line = "{"0000= .f".char_list()[rng.below(8)]}".repeat(rng.between(4, 16))
+  for _ in 0..rng.between(3, 6) { line.add(" {words[rng.below(words.size)]}") }
+  line.add(" quick fox\r\n")
+  List.filled_by(size, i => line[i % line.size])
+}
+
+// Damages some words, from `first` on, that are `step` apart.
+fn add_burst(edit plan: Plan, edit rng: random.Rng, first: Size, count: Size, step: Size) {
+  parity_share = if plan.shape.has_parity() { rng.below(3) } else { 0 }
+  for i in 0..count {
+    edit faults = if rng.below(2) < parity_share { plan.bad_parity } else { plan.bad_stop }
+    faults.push(first + i * step)
+  }
+}
+
+test "up to twelve bad words amid steady text are each flagged, and open no section" {
+  set_time_limit(120s)
+  var rng = random.new(each(0..400))
+  var plan = any_text_plan(edit rng)
+  values = any_log(edit rng, [160, 160, 700][rng.below(3)])
+
+  // It begins on a new line, or anywhere.
+  anywhere = rng.between(30, values.size - 100)
+  line_end = values[anywhere..].find('\n') else panic("no line is that long")
+  first = anywhere + [0, min(line_end + 1, 50)][rng.below(2)]
+  (count, step) = (rng.between(1, 12), [1, 1, 3][rng.below(3)])
+  add_burst(edit plan, edit rng, first, count, step)
+  expect_no_false_section(plan, values)
+}
+
+test "a burst of bad words opens no section, wherever it falls in a window" {
+  set_time_limit(120s)
+  values = "0x0000000000000000 OK\r\n".repeat(80)
+  var plan = Plan { bit_time: 10, gap: 20.0 }
+  clean = record(plan, values)
+  cut = scanned(clean.samples).stretch().edges[each(max_fit_size, window_step)]
+  plan.bad_stop =
+    words_from(clean.starts.partition_point(start => start < cut) - 3 * each(0..8), 12)
+  expect_no_false_section(plan, values)
+}
