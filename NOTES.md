@@ -22,6 +22,8 @@ None.
 13. With or without `--seconds`, I get the same bytes, the same settings and the same exit code, once it
     has a rate.
 14. A time is never more than half a microsecond from its sample's, however long the recording is.
+15. Once `find` has the true settings, up to twelve bad stop bits or parities amid steady text are each
+    flagged, and open no section.
 
 ## Other rules
 - A word's position is the first sample of its start bit, counted from 0.
@@ -60,6 +62,10 @@ None.
 - Only mistakes lead to a new section. A change of speed has to save four, and a change of shape or
   polarity alone 24, so a short burst of bad words stays flagged. A drifting clock gives a new section
   every few percent, and may get some "bad timing" flags before each.
+- If the same settings hold before and after a stretch, and read it with nothing worse than twelve bad
+  stop bits or parities, it's no new section, even if the speed really changed. A word with both counts
+  twice. To hold, they have to read a few words cleanly that no lower speed could have sent, within
+  512 edges.
 - The mistakes after a wrong sample don't count toward a change if the same settings would read on
   cleanly from the next word, even though the receiver itself stays out of step.
 - Settings are chosen as if a wrong sample weren't there, if there's no other within 24 edges. Its

@@ -4,6 +4,7 @@
 // mistake on, a probe asks the bank whether other settings would do clearly better. If so, each
 // word nearby is tried as the first of the new ones.
 import ./bank { fit, min_convincing_edges }
+import ./burst { is_in_burst }
 import ./readings { Flagged, Readings }
 import ./settings { Polarity, Settings, format_of, is_within }
 import ./stretch { Score, Stretch }
@@ -72,6 +73,8 @@ pub fn first_change(
       if size == reach and not is_within(better.bit_time, settings.bit_time, percent: 5) {
         continue
       }
+
+      if size < reach and is_in_burst(stretch, at, settings, readings, goes_on) { continue }
 
       // One wrong sample can make every edge of its word stray, and leave the receiver out of step
       // long after. With no such cause, reading well from another edge may be luck.

@@ -1,5 +1,6 @@
 // The plain version of ../change.stet, which the tuned one has to agree with.
 import ./bank { fit, min_convincing_edges }
+import ./burst { is_in_burst }
 import ./receiver { Reading }
 import ../settings { Polarity, Settings, format_of, is_within }
 import ./stretch { Score, Stretch }
@@ -68,6 +69,8 @@ pub fn first_change(
       if size == reach and not is_within(better.bit_time, settings.bit_time, percent: 5) {
         continue
       }
+
+      if size < reach and is_in_burst(stretch, at, settings, readings, goes_on) { continue }
 
       // One wrong sample can make every edge of its word stray, and leave the receiver out of step
       // long after. With no such cause, reading well from another edge may be luck.
