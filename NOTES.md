@@ -49,7 +49,8 @@ None.
   the previous section's shape and polarity, or at first to 8N1 and the level of the opening pause.
 - A shape with fewer data bits wins instead if it reads the same words, passes on ten or more
   different values, and fails on at most one more word in ten, or one in thirty if it has no parity.
-  Each value that fails raises the ten. The previous section's shape needs no such variety.
+  Each value that never passes raises the ten by two, and any that both pass and fail raise it by one in
+  all. The previous section's shape needs no such variety.
 - If the bytes that 8N1 reads from those edges are valid UTF-8, and not all ASCII, no shape with fewer
   data bits takes its place, not even the previous section's. A character that's cut off at either
   end is ignored. Beside a change so are the first and last words, if eight bytes outside ASCII are
@@ -59,6 +60,8 @@ None.
   on at most one more word in ten. That doesn't unseat the previous section's shape.
 - The expected polarity wins too if it fails on at most one more word in ten, and the wire never
   pauses at its other level.
+- From 60 words up, a shape with parity or the expected polarity may fail on twelve in those two rules,
+  if that's more than one in ten.
 - Only mistakes lead to a new section. A change of speed has to save four, and a change of shape or
   polarity alone 24, so a short burst of bad words stays flagged. A drifting clock gives a new section
   every few percent, and may get some "bad timing" flags before each.

@@ -1,4 +1,5 @@
 // The plain version of ../bank.stet, which the tuned one has to agree with.
+import ./burst
 import ./calibration { calibrate }
 import ../frame { Shape, shapes, usual_shape }
 import ./histogram
@@ -89,8 +90,13 @@ fn right_way_up(stretch: Stretch, scores: [Score], best: Score, expected: Format
   if best.settings.idle == expected.idle { return best }
   upright = scores.filter(score => score.settings.idle == expected.idle)
   rival = best_of(stretch, upright, expected) else return best
-  is_close = rival.mistakes <= best.mistakes + best.words / 10
+  is_close = rival.mistakes <= best.mistakes + allowed_failures(best.words)
   if is_close and not pauses_while_active(stretch, rival.settings) { rival } else { best }
+}
+
+// One word in ten, or a whole burst once that's no more than one in five.
+fn allowed_failures(words: Size) -> Int {
+  max(words / 10, if words >= 5 * burst.max_mistakes { burst.max_mistakes } else { 0 })
 }
 
 pub fn pauses_while_active(stretch: Stretch, settings: Settings) -> Bool {
@@ -179,7 +185,12 @@ fn is_convincing(stretch: Stretch, score: Score) -> Bool {
 // or one in thirty without parity, since a top bit that's mostly 1 is common enough. It has to pass
 // on many different values, though, since a few that repeat can pass by chance.
 fn is_stricter_reading(stretch: Stretch, rival: Score, best: Score, expected: Format) -> Bool {
-  slack = best.words / if rival.settings.shape.has_parity() { 10 } else { 30 }
+  slack = if rival.settings.shape.has_parity() {
+    allowed_failures(best.words)
+  } else {
+    best.words / 30
+  }
+
   is_candidate = rival.settings.idle == best.settings.idle
     and is_within(rival.settings.bit_time, best.settings.bit_time, percent: 5)
     and rival.settings.shape.data_bits < best.settings.shape.data_bits
@@ -204,9 +215,11 @@ fn is_stricter_reading(stretch: Stretch, rival: Score, best: Score, expected: Fo
   if unexplained > best.words / 10 { return false }
   if rival.settings.shape == expected.shape { return true }
 
-  // Ten values pass by chance one time in a thousand. Each that fails calls for one more, or two if
-  // it never passes, since that looks more like data than like damage.
-  passed.size >= 10 + failed.size + failed.difference(passed).size + 2 * unexplained
+  // Ten values pass by chance one time in a thousand. Each that never passes calls for two more,
+  // since that looks like data. Those that both pass and fail look like damage, and a burst can
+  // reach every value of a short line, so they call for just one more between them.
+  never_passed = failed.difference(passed).size
+  passed.size >= 10 + 2 * never_passed + Int(failed.size > never_passed) + 2 * unexplained
 }
 
 // Outside ASCII, the top bit of UTF-8 is always 1, and so passes for a stop bit. 8N1 keeps its

@@ -3,6 +3,8 @@ import ./receiver { Reading, nearest_bit }
 import ../settings { Settings }
 import ./stretch { Stretch }
 
+pub const max_mistakes = 12
+
 // Whether the same settings hold before and after the word at the edge `trouble`, within 512 edges,
 // and make nothing worse than twelve bad stop bits or parities in between.
 pub fn is_in_burst(
@@ -34,7 +36,7 @@ pub fn is_in_burst(
   if before is none and not (first == 0 and goes_on) { return false }
   burst = bad[(before else 0)..up_to_trouble + after]
   burst.all(reading => reading.timing_mistakes() == 0)
-    and burst.sum(reading => reading.mistakes()) <= 12
+    and burst.sum(reading => reading.mistakes()) <= max_mistakes
 }
 
 // Each ends an active run of one bit, or one that has no factor in common with the run before it.
