@@ -856,3 +856,8 @@ test "a burst of bad words opens no section, wherever it falls in a window" {
     words_from(clean.starts.partition_point(start => start < cut) - 3 * each(0..8), 12)
   expect_no_false_section(plan, values)
 }
+
+test "bad parity before a change of speed doesn't open a section of 8N1" {
+  plan = Plan { bit_time: 10, shape: shape("7E1"), gap: 5.0, bad_parity: [85], change: [(100, 20)] }
+  expect_no_false_section(plan, "kernel init done\r\n".repeat(10))
+}
