@@ -861,3 +861,29 @@ test "bad parity before a change of speed doesn't open a section of 8N1" {
   plan = Plan { bit_time: 10, shape: shape("7E1"), gap: 5.0, bad_parity: [85], change: [(100, 20)] }
   expect_no_false_section(plan, "kernel init done\r\n".repeat(10))
 }
+
+// It's a half, two thirds, or two, three or six times the plan's.
+fn any_other_bit_time(edit rng: random.Rng, plan: Plan) -> BitTime {
+  units = plan.bit_time.units * [3, 4, 12, 12, 18, 36][rng.below(6)] / 6
+  BitTime(Samples.units(if units < 5000 { 2 * plan.bit_time.units } else { units }))
+}
+
+test "bad words before a change of speed are each flagged, and open no section of their own" {
+  set_time_limit(120s)
+  var rng = random.new(each(0..120))
+  var plan = Plan { ..any_text_plan(edit rng), gap: [0.0, 5.0, 5.0, 20.0][rng.below(4)] }
+  if rng.below(2) == 0 { plan.shape = shape(["7E1", "7O1", "8O1"][rng.below(3)]) }
+
+  // A word with few edges can be good at both speeds, so those beside the change have many.
+  before = concat([any_log(edit rng, 120), "U"])
+  plan.change.push((before.size, any_other_bit_time(edit rng, plan)))
+  count = [1, rng.between(2, 12)][rng.below(2)]
+  first = before.size - count - rng.between(8, 30)
+  add_burst(edit plan, edit rng, first, count, step: 1)
+  expect_no_false_section(plan, concat([before, "U", any_log(edit rng, 100)]))
+}
+
+test "a few bad words just before a change of speed don't get a shape of their own" {
+  plan = Plan { bit_time: 8.681, gap: 5.0, bad_stop: words_from(88, 11), change: [(100, 14.324)] }
+  expect_no_false_section(plan, "DRAM: error sensor MiB ======\r\n".repeat(6))
+}
