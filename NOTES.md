@@ -69,6 +69,7 @@ None.
   stop bits or parities, it's no new section, even if the speed really changed. A word with both counts
   twice. To hold, they have to read a few words cleanly that no lower speed could have sent, within
   512 edges.
+- Mistakes after a change of speed don't count toward a change of shape or polarity before it.
 - The mistakes after a wrong sample don't count toward a change if the same settings would read on
   cleanly from the next word, even though the receiver itself stays out of step.
 - Settings are chosen as if a wrong sample weren't there, if there's no other within 24 edges. Its

@@ -63,6 +63,18 @@ pub fn is_in_burst(
   has_held and could_be_burst(score) and holds(rest, settings, holding_edges)
 }
 
+// Whether the settings make no more mistakes than a burst would, for as long as a probe shows their
+// speed. After a slowdown, they can make far more than another shape does, though both are wrong.
+pub fn precedes_slowdown(probe: Stretch, settings: Settings) -> Bool {
+  for edge in reverse 0..probe.edges.size {
+    if shows_speed(probe, edge, settings) {
+      return probe.part(0, edge).score(settings).mistakes <= max_mistakes
+    }
+  }
+
+  false
+}
+
 // Whether a stretch shows the speed, with the `needed` edges still to come.
 fn holds(stretch: Stretch, settings: Settings, needed: Size) -> Bool {
   for edge in 0..stretch.edges.size - needed {

@@ -4,6 +4,7 @@
 // in a recording nor the sizes of the pieces that it arrives in make any difference.
 import ./bank { Fit, fit, min_convincing_edges, pauses_while_active }
 import ./beginning { find_beginning, head_starts }
+import ./burst { could_be_burst }
 import ./change { Change, Watch, first_change }
 import ./frame { usual_shape }
 import ./readings { Readings }
@@ -283,7 +284,7 @@ fn Finder.open_section(
   edges = raw.edges_without_spikes()
   evidence = Stretch { ..raw, edges }
   found = settle(evidence, follows_change: true, expected, @known_idle) else return false
-  if @section is some(current) and is_much_the_same(found.chosen.settings, current.settings()) {
+  if @section is some(current) and is_false_alarm(evidence, found, current.settings()) {
     return false
   }
 
@@ -328,6 +329,14 @@ pub proof fn same_opening_leaves_the_same_finder(
 fn after_opening(take finder: Finder, window: Stretch, expected: Format) -> (Finder, Event)? {
   var events = List<Event>()
   if finder.open_section(window, expected, edit events) { (finder, try events.pop()) } else { none }
+}
+
+// Whether the current settings would do as well as those that were `found` for a stretch. If they
+// have its speed and only a burst is wrong, another shape would just hide the bad words.
+fn is_false_alarm(stretch: Stretch, found: Fit, current: Settings) -> Bool {
+  is_much_the_same(found.chosen.settings, current)
+    or (is_within(found.chosen.settings.bit_time, current.bit_time, percent: 1)
+      and could_be_burst(stretch.part(0, found.edge_count).score(current)))
 }
 
 fn is_much_the_same(a: Settings, b: Settings) -> Bool {

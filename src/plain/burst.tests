@@ -39,6 +39,12 @@ pub fn is_in_burst(
     and burst.sum(reading => reading.mistakes()) <= max_mistakes
 }
 
+// Whether the settings make at most twelve mistakes up to the last edge that shows their speed.
+pub fn precedes_slowdown(probe: Stretch, settings: Settings) -> Bool {
+  last = edges_that_show_speed(probe, settings).last() else return false
+  probe.part(0, last).score(settings).mistakes <= max_mistakes
+}
+
 // Each ends an active run of one bit, or one that has no factor in common with the run before it.
 fn edges_that_show_speed(stretch: Stretch, settings: Settings) -> List<Size> {
   var found = List<Size>(), earlier = 0

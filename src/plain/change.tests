@@ -1,6 +1,6 @@
 // The plain version of ../change.stet, which the tuned one has to agree with.
 import ./bank { fit, min_convincing_edges }
-import ./burst { is_in_burst }
+import ./burst { is_in_burst, precedes_slowdown }
 import ./receiver { Reading }
 import ../settings { Polarity, Settings, format_of, is_within }
 import ./stretch { Score, Stretch }
@@ -70,7 +70,14 @@ pub fn first_change(
         continue
       }
 
-      if size < reach and is_in_burst(stretch, at, settings, readings, goes_on) { continue }
+      // A change of shape can be many bursts in a row, so a long probe counts them all.
+      is_burst = if size == reach {
+        precedes_slowdown(probe, settings)
+      } else {
+        is_in_burst(stretch, at, settings, readings, goes_on)
+      }
+
+      if is_burst { continue }
 
       // One wrong sample can make every edge of its word stray, and leave the receiver out of step
       // long after. With no such cause, reading well from another edge may be luck.

@@ -222,7 +222,7 @@ fn Progress.open_section(
   edges = raw.edges_without_spikes()
   evidence = Stretch { ..raw, edges }
   found = settle(evidence, follows_change: true, expected, @known_idle) else return false
-  if @section is some(current) and is_much_the_same(found.chosen.settings, current.settings()) {
+  if @section is some(current) and is_false_alarm(evidence, found, current.settings()) {
     return false
   }
 
@@ -237,6 +237,14 @@ fn Progress.open(edit self, take section: Section, start: Size, edit events: Lis
   @expected = format_of(section.settings())
   @section = section
   @is_unsettled = false
+}
+
+// At the same speed, no other shape or polarity takes over for twelve bad stop bits or parities.
+fn is_false_alarm(stretch: Stretch, found: Fit, current: Settings) -> Bool {
+  if not is_within(found.chosen.settings.bit_time, current.bit_time, percent: 1) { return false }
+  score = stretch.part(0, found.edge_count).score(current)
+  format_of(found.chosen.settings) == format_of(current)
+    or (score.timing_mistakes == 0 and score.mistakes <= 12)
 }
 
 fn is_much_the_same(a: Settings, b: Settings) -> Bool {
