@@ -887,3 +887,12 @@ test "a few bad words just before a change of speed don't get a shape of their o
   plan = Plan { bit_time: 8.681, gap: 5.0, bad_stop: words_from(88, 11), change: [(100, 14.324)] }
   expect_no_false_section(plan, "DRAM: error sensor MiB ======\r\n".repeat(6))
 }
+
+const slower_line = "Now running at a lower speed, and all is well.\r\n"
+
+test "a change of speed of 4% doesn't turn the text into 5N1" {
+  values = "Booting the board, please wait.\r\n" + slower_line.repeat(4)
+  gap = each(5.0, 20.0)
+  expect_read_as_sent(Plan { bit_time: 100, gap, change: [(33, 104)] }, values)
+  expect_read_as_sent(Plan { bit_time: 104, gap, change: [(33, 100)] }, values)
+}
