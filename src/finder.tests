@@ -896,3 +896,15 @@ test "a change of speed of 4% doesn't turn the text into 5N1" {
   expect_read_as_sent(Plan { bit_time: 100, gap, change: [(33, 104)] }, values)
   expect_read_as_sent(Plan { bit_time: 104, gap, change: [(33, 100)] }, values)
 }
+
+// A word beside such a change may be flagged for its timing, so this only looks at the bytes.
+test "clean text is read as it was sent, across a change of speed of a few percent" {
+  set_time_limit(120s)
+  var rng = random.new(each(0..150))
+  var plan = Plan { ..any_text_plan(edit rng), gap: [0.0, 5.0, 5.0, 20.0][rng.below(4)] }
+  per_mille = 1000 + [-1, 1][rng.below(2)] * rng.between(25, 70)
+  before = concat([prose, any_log(edit rng, 130)])[..rng.between(30, 200)]
+  plan.change.push((before.size, BitTime(Samples.units(plan.bit_time.units * per_mille / 1000))))
+  values = concat([before, any_log(edit rng, 150)])
+  expect find(record(plan, values).samples).values() == values
+}
