@@ -58,6 +58,8 @@ None.
 - 7-bit text that happens to be valid UTF-8 is printed as 8N1, by rule 8, and its own shape is listed.
 - A longer shape wins too if the one with the fewest mistakes only cuts its words in two, and it fails
   on at most one more word in ten. That doesn't unseat the previous section's shape.
+- A shape that only cuts words in two is never a reason to read both sides of a change as one section.
+  A change of a few percent may still be read as one, at a speed in between.
 - The expected polarity wins too if it fails on at most one more word in ten, and the wire never
   pauses at its other level.
 - From 60 words up, a shape with parity or the expected polarity may fail on twelve in those two rules,

@@ -22,7 +22,29 @@ pub data Fit { chosen: Score, scores: List<Score>, edge_count: Size }
 // Returns none if no settings make sense of the stretch. `expected` is what to assume where the
 // signal doesn't say.
 pub fn fit(stretch: Stretch, expected: Format, known_idle: Polarity?) -> Fit? {
-  scores = run_bank(stretch, known_idle)
+  choose(stretch, run_bank(stretch, known_idle), expected)
+}
+
+// Chooses again, with the speed of some `earlier` settings too, if they do better than the chosen
+// shape or polarity. The window begins with the stretch that was fitted.
+//
+// The bank measures an average speed. Across a small change, that can give a long word stray edges
+// which a short one dodges, though a speed in between would suit them all.
+pub fn Fit.with_speed_of(
+  take self,
+  earlier: Settings,
+  window: Stretch,
+  expected: Format,
+  known_idle: Polarity?,
+) -> Fit {
+  stretch = window.part(0, @edge_count)
+  is_worse = format_of(@chosen.settings) != format_of(earlier)
+    and stretch.score_within(earlier, @chosen.mistakes - 1) is not none
+  if not is_worse { return self }
+  choose(stretch, @scores_at(earlier.bit_time, stretch, known_idle), expected) else self
+}
+
+fn choose(stretch: Stretch, take scores: List<Score>, expected: Format) -> Fit? {
   upright = right_way_up(stretch, scores, try best_of(stretch, scores, expected), expected)
   best = in_whole_words(stretch, scores, upright, expected)
   stricter = scores.filter(score => is_stricter_reading(stretch, score, best, expected))
@@ -50,7 +72,11 @@ pub fn run_bank(stretch: Stretch, known_idle: Polarity?) -> List<Score> {
 // that word's start edge for its own and drift off. So every shape and polarity is also tried at
 // the chosen speed, unless the bank has it near that speed already, and doing as well.
 pub fn Fit.contenders(self, window: Stretch, known_idle: Polarity?) -> List<Score> {
-  bit_time = @chosen.settings.bit_time
+  @scores_at(@chosen.settings.bit_time, window, known_idle)
+}
+
+// Returns the scores, and those of any other shapes and polarities at one more speed.
+fn Fit.scores_at(self, bit_time: BitTime, window: Stretch, known_idle: Polarity?) -> List<Score> {
   framings = List.filled_by(max_length - 6, i => Framing { bit_time, length: 7 + i })
   nearby = @scores.filter(score => is_within(score.settings.bit_time, bit_time, percent: 2))
   var contenders = copy @scores
@@ -128,7 +154,7 @@ fn in_whole_words(stretch: Stretch, scores: [Score], best: Score, expected: Form
 }
 
 // Whether `short` begins a word wherever `long` does, and another inside at least a third of them.
-fn cuts_up(stretch: Stretch, short: Score, long: Score) -> Bool {
+pub fn cuts_up(stretch: Stretch, short: Score, long: Score) -> Bool {
   is_candidate = short.settings.idle == long.settings.idle
     and is_within(short.settings.bit_time, long.settings.bit_time, percent: 5)
     and 3 * short.words >= 4 * long.words

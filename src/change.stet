@@ -211,7 +211,15 @@ fn is_clearly_better(new: Score, current: Score) -> Bool {
 }
 
 // One place to change the settings, and the counts that it gives for the whole stretch.
-type Split { first: Size, mistakes: Int, changes_format: Bool, words: Int, pause: Int, busy: Int }
+type Split {
+  first: Size,
+  mistakes: Int,
+  changes_format: Bool,
+  words: Int,
+  is_compromise: Bool,
+  pause: Int,
+  busy: Int,
+}
 
 // Finds the word, near the edge `trouble`, at which it's best to leave the current settings. Their
 // receiver was in step until the change, so it saw a start edge there too.
@@ -261,6 +269,9 @@ fn best_split(
         mistakes: mistakes + rest.mistakes,
         changes_format: format_of(candidate) != format_of(current),
         words: words + rest.words,
+        is_compromise: candidate != better
+          and format_of(better) == format_of(current)
+          and is_within(candidate.bit_time, current.bit_time, percent: 5),
         pause: if is_pause { run } else { 0 },
         busy: words * current.word_samples() + rest.words * candidate.word_samples(),
       }
@@ -273,8 +284,9 @@ fn best_split(
 }
 
 // Lower is better. A slow word can also be read as several good fast ones, so fewer words are the
-// simpler story. After that, a change is likeliest in a pause. Failing that, the device was
+// simpler story. A speed between the old and the new would take in words that the section's own
+// speed then can't read. After that, a change is likeliest in a pause. Failing that, the device was
 // probably kept busy.
-fn Split.rank(self) -> [Int; 6] {
-  [@mistakes, Int(@changes_format), @words, -@pause, -@busy, @first]
+fn Split.rank(self) -> [Int; 7] {
+  [@mistakes, Int(@changes_format), @words, Int(@is_compromise), -@pause, -@busy, @first]
 }

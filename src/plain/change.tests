@@ -167,7 +167,15 @@ fn is_clearly_better(new: Score, current: Score) -> Bool {
 }
 
 // One place to change the settings, and the counts that it gives for the whole stretch.
-type Split { first: Size, mistakes: Int, changes_format: Bool, words: Int, pause: Int, busy: Int }
+type Split {
+  first: Size,
+  mistakes: Int,
+  changes_format: Bool,
+  words: Int,
+  is_compromise: Bool,
+  pause: Int,
+  busy: Int,
+}
 
 // Finds the word, near the edge `trouble`, at which it's best to leave the current settings. Their
 // receiver was in step until the change, so it saw a start edge there too.
@@ -207,6 +215,9 @@ fn best_split(
           mistakes: mistakes + rest.mistakes,
           changes_format: format_of(candidate) != format_of(current),
           words: words + rest.words,
+          is_compromise: candidate != better
+            and format_of(better) == format_of(current)
+            and is_within(candidate.bit_time, current.bit_time, percent: 5),
           pause: if is_pause { run } else { 0 },
           busy: words * current.word_samples() + rest.words * candidate.word_samples(),
         })
@@ -219,6 +230,9 @@ fn best_split(
   // A slow word can also be read as several good fast ones, so fewer words are the simpler story.
   // After that, a change is likeliest in a pause. Failing that, the device was probably kept busy.
   splits.min_by(
-    split => ((split.mistakes, split.changes_format, split.words), (-split.pause, -split.busy))
+    split => (
+      (split.mistakes, split.changes_format, split.words),
+      (split.is_compromise, -split.pause, -split.busy),
+    )
   )
 }

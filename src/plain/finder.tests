@@ -1,5 +1,5 @@
 // The plain version of ../finder.stet, which the tuned one has to agree with.
-import ./bank { Fit, fit, min_convincing_edges, pauses_while_active }
+import ./bank { Fit, cuts_up, fit, min_convincing_edges, pauses_while_active }
 import ./beginning { find_beginning, head_starts }
 import ./change { Change, first_change }
 import ./edges { Edge }
@@ -286,13 +286,15 @@ fn settle(stretch: Stretch, follows_change: Bool, expected: Format, known_idle: 
     var readings = List<Reading>()
     stretch.read(settings, reading => readings.push(reading))
     next = first_change(stretch, settings, readings, stretch.edges.size, goes_on: false, known_idle)
-    if next is some(seen) and fit_across(stretch, seen, expected, known_idle) is some(across) {
+    if next is some(seen)
+        and fit_across(stretch, settings, seen, expected, known_idle) is some(across) {
       found = across
       continue
     }
 
-    found =
+    longest =
       longest_fit(stretch.part(0, next?.first else max_fit_size), expected, known_idle) else break
+    found = longest.with_speed_of(settings, stretch, expected, known_idle)
     if is_much_the_same(found.chosen.settings, settings) { break }
   }
 
@@ -301,9 +303,25 @@ fn settle(stretch: Stretch, follows_change: Bool, expected: Format, known_idle: 
 
 // What looks like a change may only show that the first few words were misleading. Then one choice
 // of settings does about as well on both sides of it.
-fn fit_across(stretch: Stretch, seen: Change, expected: Format, known_idle: Polarity?) -> Fit? {
-  across = try fit(stretch.part(0, seen.horizon), expected, known_idle)
-  has_new_speed = is_within(across.chosen.settings.bit_time, seen.settings.bit_time, percent: 5)
+fn fit_across(
+  stretch: Stretch,
+  current: Settings,
+  seen: Change,
+  expected: Format,
+  known_idle: Polarity?,
+) -> Fit? {
+  whole = stretch.part(0, seen.horizon)
+  across = try fit(whole, expected, known_idle)
+  settings = across.chosen.settings
+
+  // Half a word has half the time to drift, so a short shape can span a real change.
+  after = whole.part(seen.first, seen.horizon)
+  if cuts_up(whole, across.chosen, whole.score(current))
+      or cuts_up(after, after.score(settings), after.score(seen.settings)) {
+    return none
+  }
+
+  has_new_speed = is_within(settings.bit_time, seen.settings.bit_time, percent: 5)
   allowed = seen.mistakes + if has_new_speed { seen.evidence - 1 } else { 0 }
   if across.chosen.mistakes <= allowed { across } else { none }
 }
