@@ -908,3 +908,8 @@ test "clean text is read as it was sent, across a change of speed of a few perce
   values = concat([before, any_log(edit rng, 150)])
   expect find(record(plan, values).samples).values() == values
 }
+
+test "UTF-8 keeps its top bits, though the speed changes just before the last edge that's fitted" {
+  before = "温度传感器初始化完成".repeat(13) + "温度"
+  expect_no_false_section(Plan { bit_time: 8.681, change: [(396, 17.361)] }, before + slower_line)
+}
