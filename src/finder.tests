@@ -913,3 +913,26 @@ test "UTF-8 keeps its top bits, though the speed changes just before the last ed
   before = "温度传感器初始化完成".repeat(13) + "温度"
   expect_no_false_section(Plan { bit_time: 8.681, change: [(396, 17.361)] }, before + slower_line)
 }
+
+// A word or two beside the change may be read at the wrong speed.
+test "a section is read as it was sent, wherever it ends among the edges that are fitted" {
+  set_time_limit(120s)
+  var rng = random.new(each(0..100))
+  var plan = Plan { ..any_text_plan(edit rng), shape: usual_shape }
+  numbers = List.filled_by(200, i => "{i + 1}\r\n").join("").into_bytes()
+  text = [any_utf8(edit rng, 500), any_utf8(edit rng, 500), numbers][rng.below(3)]
+  if rng.below(2) == 0 { (plan.gap, plan.random_gap) = (0.0, 0.0) }
+  steady = record(plan, text)
+  last_fitted = scanned(steady.samples).stretch().edges[max_fit_size]
+  count = steady.starts.partition_point(start => start < last_fitted) + rng.between(-8, 2)
+  plan.change.push((count, any_other_bit_time(edit rng, plan)))
+  findings = find(record(plan, concat([text[..count], slower_line])).samples)
+  expect findings.values().starts_with(text[..count - 2])
+  expect findings.values().ends_with(slower_line[2..])
+}
+
+test "UTF-8 keeps its top bits, though two words beside a change are read at the wrong speed" {
+  misread = concat(["温度传感器初始化完成".repeat(2), [0xfe, 0xfe]])
+  plan = Plan { bit_time: 10, change: [(misread.size, 33)] }
+  expect_read_as_sent(plan, concat([misread, "U", prose]))
+}
