@@ -45,16 +45,17 @@ None.
   sample from a bit's beginning, or two edges at one. A start bit that ends before its middle is a
   "glitch", and a word that the recording ends in is "cut short". Neither has a value.
 - `--raw` writes a flagged word's byte too.
-- Settings are chosen from up to a section's first 2,048 edges. The fewest mistakes win. A tie goes to
-  the previous section's shape and polarity, or at first to 8N1 and the level of the opening pause.
+- Settings are chosen from up to a section's first 2,048 edges, and the next 512 help to show whether it
+  ends among those. The fewest mistakes win. A tie goes to the previous section's shape and polarity, or
+  at first to 8N1 and the level of the opening pause.
 - A shape with fewer data bits wins instead if it reads the same words, passes on ten or more
   different values, and fails on at most one more word in ten, or one in thirty if it has no parity.
   Each value that never passes raises the ten by two, and any that both pass and fail raise it by one in
   all. The previous section's shape needs no such variety.
 - If the bytes that 8N1 reads from those edges are valid UTF-8, and not all ASCII, no shape with fewer
   data bits takes its place, not even the previous section's. A character that's cut off at either
-  end is ignored. Beside a change so are the first and last words, if eight bytes outside ASCII are
-  left. 8N1 still loses if it fails on over one more word in ten.
+  end is ignored. Beside a change, or in a longer section, so is a word or a sixteenth of the words at
+  each end, if eight bytes outside ASCII are left. 8N1 still loses if it fails on over one more word in ten.
 - 7-bit text that happens to be valid UTF-8 is printed as 8N1, by rule 8, and its own shape is listed.
 - A longer shape wins too if the one with the fewest mistakes only cuts its words in two, and it fails
   on at most one more word in ten. That doesn't unseat the previous section's shape.

@@ -273,16 +273,18 @@ pub fn Fit.with_top_bits(take self, window: Stretch, is_beside_change: Bool = fa
   self
 }
 
-// Whether the bytes are UTF-8 and not all ASCII. A word beside a change may be misread, so eight
-// bytes outside ASCII are enough without the first word and the last.
+// Whether the bytes are UTF-8 and not all ASCII. Words beside a change may be misread, so eight
+// bytes outside ASCII are enough without one word at each end, or without a sixteenth of them.
 fn reads_utf8(stretch: Stretch, settings: Settings, is_beside_change: Bool) -> Bool {
   var values = List<u8>()
   stretch.read(settings, reading => {
     if reading.kind is :word { values.push(reading.value) }
   })
 
-  utf8_top_bits(values) > 0
-    or (is_beside_change and values.size > 2 and utf8_top_bits(values[1..values.size - 1]) >= 8)
+  if utf8_top_bits(values) > 0 { return true }
+  is_beside_change
+    and values.size > 2
+    and [1, values.size / 16].any(cut => utf8_top_bits(values[cut..values.size - cut]) >= 8)
 }
 
 // Counts the bytes outside ASCII, ignoring a character that's cut off at either end. It's 0 unless

@@ -20,6 +20,9 @@ const max_fit_size = 2048
 const first_fit_sizes = [24, 48, 96]
 const few_edges = 2 * min_convincing_edges
 
+// A change among the last edges that are fitted can only be noticed from those after them.
+const evidence_size = max_fit_size + change.reach
+
 const max_settling_rounds = 4
 
 // Bad words are slow to decode. So after this many mistakes, a change is looked for before the rest
@@ -133,7 +136,7 @@ fn Finder.begin(edit self, window: Stretch, edit events: List<Event>) -> Size {
   beginning = find_beginning(evidence, @known_idle)
   expected = Format { shape: usual_shape, idle: @known_idle else beginning.likely_idle }
   @expected = expected
-  rest = evidence.part(beginning.first, max_fit_size)
+  rest = evidence.part(beginning.first, evidence_size)
   later = first_choice(rest, expected, @known_idle)
 
   more_edges = [0] + edges
@@ -160,7 +163,7 @@ fn Finder.begin(edit self, window: Stretch, edit events: List<Event>) -> Size {
 
 // A recording of a few words may be too short to be convincing, but it's all that there is.
 fn first_choice(window: Stretch, expected: Format, known_idle: Polarity?) -> Fit? {
-  if settle(window.part(0, max_fit_size), follows_change: false, expected, known_idle)
+  if settle(window.part(0, evidence_size), follows_change: false, expected, known_idle)
       is some(found) {
     return found
   }
@@ -280,7 +283,7 @@ fn Finder.open_section(
   if @skipped_from is not none and first_fit(window, expected, @known_idle) is none { return false }
 
   // One wrong sample can put the true settings out of step for many words, and spare some others.
-  raw = window.part(0, max_fit_size)
+  raw = window.part(0, evidence_size)
   edges = raw.edges_without_spikes()
   evidence = Stretch { ..raw, edges }
   found = settle(evidence, follows_change: true, expected, @known_idle) else return false
@@ -385,14 +388,15 @@ fn settle(stretch: Stretch, follows_change: Bool, expected: Format, known_idle: 
       goes_on: false,
       known_idle,
     )
+    end = min(next?.first else max_fit_size, max_fit_size)
     if next is some(seen)
+        and end < max_fit_size
         and fit_across(stretch, settings, seen, expected, known_idle) is some(across) {
       found = across
       continue
     }
 
-    longest =
-      longest_fit(stretch.part(0, next?.first else max_fit_size), expected, known_idle) else break
+    longest = longest_fit(stretch.part(0, end), expected, known_idle) else break
     found = longest.with_speed_of(settings, stretch, expected, known_idle)
     if is_much_the_same(found.chosen.settings, settings) { break }
   }
