@@ -936,3 +936,12 @@ test "UTF-8 keeps its top bits, though two words beside a change are read at the
   plan = Plan { bit_time: 10, change: [(misread.size, 33)] }
   expect_read_as_sent(plan, concat([misread, "U", prose]))
 }
+
+test "a repeated byte before a change of speed doesn't turn the recording upside down" {
+  line = "Now running at another speed, and all is well with it.\r\n"
+  expect_no_false_section(Plan { bit_time: 20, change: [(100, 10)] }, "#".repeat(100) + line)
+  expect_no_false_section(Plan { bit_time: 20, change: [(100, 33)] }, concat([
+    List.filled(100, u8(0xc0)),
+    line,
+  ]))
+}
