@@ -945,3 +945,20 @@ test "a repeated byte before a change of speed doesn't turn the recording upside
     line,
   ]))
 }
+
+test "after a pause, whatever byte is repeated before a change, the polarity is the true one" {
+  set_time_limit(120s)
+  value = u8(each(0..256))
+  var rng = random.new(Int(value))
+  count = [100, rng.between(30, 300)][rng.below(2)]
+  bit_times: List<BitTime> = [10, 10, 33, 40, 120]
+  change = [(Size(count), bit_times[rng.below(bit_times.size)])]
+  plan = Plan { bit_time: 20, idle: Polarity.all[rng.below(2)], change }
+  samples = record(plan, concat([List.filled(count, value), slower_line])).samples
+  expect find(samples).summaries.all(summary => summary.chosen.settings.idle == plan.idle)
+}
+
+test "the polarity stays, though the change comes within the first edges that are tried" {
+  plan = Plan { bit_time: 10, change: [(30, 60)] }
+  expect_no_false_section(plan, concat([List.filled(30, u8(0xc0)), prose]))
+}
