@@ -65,6 +65,7 @@ None.
   pauses at its other level.
 - From 60 words up, a shape with parity or the expected polarity may fail on twelve in those two rules,
   if that's more than one in ten.
+- Two sections with the expected polarity win over one that reads both upside down.
 - Only mistakes lead to a new section. A change of speed has to save four, and a change of shape or
   polarity alone 24, so a short burst of bad words stays flagged. A drifting clock gives a new section
   every few percent, and may get some "bad timing" flags before each.

@@ -318,6 +318,9 @@ fn fit_across(
   across = try fit(whole, expected, known_idle)
   settings = across.chosen.settings
 
+  // Upside down, a repeated byte is often good at another speed.
+  if turns_over(current, settings, expected) { return none }
+
   // Half a word has half the time to drift, so a short shape can span a real change.
   after = whole.part(seen.first, seen.horizon)
   if cuts_up(whole, across.chosen, whole.score(current))
@@ -330,14 +333,20 @@ fn fit_across(
   if across.chosen.mistakes <= allowed { across } else { none }
 }
 
-// Takes in more edges, until they bring enough mistakes to suggest a change.
+fn turns_over(earlier: Settings, later: Settings, expected: Format) -> Bool {
+  earlier.idle == expected.idle and later.idle != expected.idle
+}
+
+// Takes in more edges, until they suggest a change: they bring enough mistakes, or turn over a
+// flawless choice that was made from more than a few.
 fn first_fit(stretch: Stretch, expected: Format, known_idle: Polarity?) -> Fit? {
   var best: Fit? = none
   for size in first_fit_sizes {
     found = fit(stretch.part(0, size), expected, known_idle) else continue
-    if best is some(shorter)
-        and found.chosen.mistakes >= shorter.chosen.mistakes + change.speed_evidence {
-      break
+    if best is some(shorter) {
+      if found.chosen.mistakes >= shorter.chosen.mistakes + change.speed_evidence { break }
+      is_sure = shorter.chosen.mistakes == 0 and shorter.edge_count >= few_edges
+      if is_sure and turns_over(shorter.chosen.settings, found.chosen.settings, expected) { break }
     }
 
     best = found
