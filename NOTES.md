@@ -45,7 +45,7 @@ None.
   sample from a bit's beginning, or two edges at one. A start bit that ends before its middle is a
   "glitch", and a word that the recording ends in is "cut short". Neither has a value.
 - `--raw` writes a flagged word's byte too.
-- Settings are chosen from up to a section's first 2,048 edges, and the next 512 help to show whether it
+- Settings are chosen from up to a section's first 2,048 edges, and the next 96 help to show whether it
   ends among those. The fewest mistakes win. A tie goes to the previous section's shape and polarity, or
   at first to 8N1 and the level of the opening pause.
 - A shape with fewer data bits wins instead if it reads the same words, passes on ten or more

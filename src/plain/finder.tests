@@ -15,8 +15,9 @@ const max_fit_size = 2048
 const first_fit_sizes = [24, 48, 96]
 const few_edges = 2 * min_convincing_edges
 
-// A change among the last edges that are fitted can only be noticed from those after them.
-const evidence_size = max_fit_size + change.reach
+// A change among the last edges that are fitted can only be noticed from those after them. More
+// would only find changes that are past the fit, which takes time and makes no difference.
+const evidence_size = max_fit_size + 96
 
 const max_settling_rounds = 4
 
