@@ -50,8 +50,8 @@ None.
   at first to 8N1 and the level of the opening pause.
 - A shape with fewer data bits wins instead if it reads the same words, passes on ten or more
   different values, and fails on at most one more word in ten, or one in thirty if it has no parity.
-  Each value that never passes raises the ten by two, and any that both pass and fail raise it by one in
-  all. The previous section's shape needs no such variety.
+  Each value that never passes raises the ten by two, and a lone failure of one that also passes raises
+  it by one. The previous section's shape needs no such variety.
 - If the bytes that 8N1 reads from those edges are valid UTF-8, and not all ASCII, no shape with fewer
   data bits takes its place, not even the previous section's. A character that's cut off at either
   end is ignored. Beside a change, or in a longer section, so is a word or a sixteenth of the words at

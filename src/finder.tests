@@ -807,6 +807,9 @@ test "bad stop bits among zeros don't turn the rest into 5N1" {
 test "a burst of bad parity doesn't make a line that's repeated in 7E1 pass for 8N1" {
   plan = Plan { bit_time: 10, shape: shape("7E1"), bad_parity: words_from(70, each(4, 12)) }
   expect_no_false_section(plan, "kernel init done\r\n".repeat(each(6, 10)))
+
+  // This has just the ten values that parity needs.
+  expect_no_false_section(plan, "kernel init\r\n".repeat(10))
 }
 
 const log_words =

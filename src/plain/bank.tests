@@ -242,10 +242,11 @@ fn is_stricter_reading(stretch: Stretch, rival: Score, best: Score, expected: Fo
   if rival.settings.shape == expected.shape { return true }
 
   // Ten values pass by chance one time in a thousand. Each that never passes calls for two more,
-  // since that looks like data. Those that both pass and fail look like damage, and a burst can
-  // reach every value of a short line, so they call for just one more between them.
+  // since that looks like data. One failure of a value that also passes may be chance, and calls
+  // for one more. Several are a burst of damage, which can reach every value of a short line.
   never_passed = failed.difference(passed).size
-  passed.size >= 10 + 2 * never_passed + Int(failed.size > never_passed) + 2 * unexplained
+  may_be_chance = failed.size > never_passed and rival.mistakes == best.mistakes + 1
+  passed.size >= 10 + 2 * never_passed + Int(may_be_chance) + 2 * unexplained
 }
 
 // Outside ASCII, the top bit of UTF-8 is always 1, and so passes for a stop bit. 8N1 keeps its
