@@ -965,3 +965,13 @@ test "the polarity stays, though the change comes within the first edges that ar
   plan = Plan { bit_time: 10, change: [(30, 60)] }
   expect_no_false_section(plan, concat([List.filled(30, u8(0xc0)), prose]))
 }
+
+test "unbroken numbers stay the right way up, though they end among the last fitted edges" {
+  numbers = List.filled_by(88, i => "{i + 1}\r\n").join("")
+  expect_no_false_section(Plan { bit_time: 8.681, change: [(343, 4.34)] }, numbers + slower_line)
+}
+
+test "a bad stop bit before a change of speed doesn't turn the next section upside down" {
+  plan = Plan { bit_time: 10, bad_stop: [88], change: [(100, 5)] }
+  expect_no_false_section(plan, "sensor ready, link up\r\n".repeat(60))
+}
