@@ -1,4 +1,6 @@
 # Reviews
+The numbered bugs below are fixed, and so is the VCD that another variable's value stopped. The other
+findings remain, and README.md gives them as limits.
 
 ## 2027-01-07, of commit 7b119cf
 Three bugs, all in `find`, on clean recordings with a pause first and one change of speed. The commands are

@@ -402,6 +402,7 @@ fn settle(stretch: Stretch, follows_change: Bool, expected: Format, known_idle: 
     if is_much_the_same(found.chosen.settings, settings) { break }
   }
 
+  // Any edges after those that were fitted may be a change's.
   found.with_top_bits(stretch, follows_change or found.edge_count < stretch.edges.size)
 }
 
