@@ -8,7 +8,8 @@ None.
 2. A word with a bad stop bit or parity is always flagged, with its exact sample position.
 3. Settings that explain my signal equally well are all listed, and a clean recording's true shape and
    polarity are always among them.
-4. When the device changes speed, I get the bytes from both sides of the change.
+4. When the device changes speed, I get the bytes from both sides of the change. The one exception is a
+   change that's brief enough to pass for a burst of bad words, as README.md says.
 5. However long my recording is, it takes the same memory.
 6. No recording crashes the command or hangs it, whatever is in it.
 7. I get the same output from a file as from a pipe, on any number of cores.
@@ -55,7 +56,8 @@ None.
 - If the bytes that 8N1 reads from those edges are valid UTF-8, and not all ASCII, no shape with fewer
   data bits takes its place, not even the previous section's. A character that's cut off at either
   end is ignored. Beside a change, or in a longer section, so is a word or a sixteenth of the words at
-  each end, if eight bytes outside ASCII are left. 8N1 still loses if it fails on over one more word in ten.
+  each end, if eight bytes outside ASCII are left. 8N1 still loses if it fails on over one more word
+  in ten.
 - 7-bit text that happens to be valid UTF-8 is printed as 8N1, by rule 8, and its own shape is listed.
 - A longer shape wins too if the one with the fewest mistakes only cuts its words in two, and it fails
   on at most one more word in ten. That doesn't unseat the previous section's shape.
@@ -63,8 +65,8 @@ None.
   A change of a few percent may still be read as one, at a speed in between.
 - The expected polarity wins too if it fails on at most one more word in ten, and the wire never
   pauses at its other level.
-- From 60 words up, a shape with parity or the expected polarity may fail on twelve in those two rules,
-  if that's more than one in ten.
+- From 60 words up, a shape with parity or the expected polarity may fail on twelve more words than the
+  best, where one in ten would be fewer.
 - Two sections with the expected polarity win over one that reads both upside down.
 - Only mistakes lead to a new section. A change of speed has to save four, and a change of shape or
   polarity alone 24, so a short burst of bad words stays flagged. A drifting clock gives a new section
