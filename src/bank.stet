@@ -2,6 +2,7 @@
 import ./burst
 import ./calibration { calibrate }
 import ./frame { Shape, max_length, shapes, usual_shape }
+import ./hints { Hints }
 import ./histogram
 import ./lanes { Framing, Wire }
 import ./settings {
@@ -17,12 +18,11 @@ pub const min_convincing_edges = 24
 const convincing_odds = 22.0
 
 // `scores` has every receiver in the bank, including the chosen one, on the first so many edges.
-pub data Fit { chosen: Score, scores: List<Score>, edge_count: Size }
+pub data Fit { chosen: Score, scores: List<Score>, edge_count: Size, hints: Hints }
 
-// Returns none if no settings make sense of the stretch. `expected` is what to assume where the
-// signal doesn't say.
-pub fn fit(stretch: Stretch, expected: Format, known_idle: Polarity?) -> Fit? {
-  choose(stretch, run_bank(stretch, known_idle), expected)
+// Returns none if no settings make sense of the stretch.
+pub fn fit(stretch: Stretch, hints: Hints) -> Fit? {
+  choose(stretch, run_bank(stretch, hints), hints)
 }
 
 // Chooses again, with the speed of some `earlier` settings too, if they do better than the chosen
@@ -30,35 +30,30 @@ pub fn fit(stretch: Stretch, expected: Format, known_idle: Polarity?) -> Fit? {
 //
 // The bank measures an average speed. Across a small change, that can give a long word stray edges
 // which a short one dodges, though a speed in between would suit them all.
-pub fn Fit.with_speed_of(
-  take self,
-  earlier: Settings,
-  window: Stretch,
-  expected: Format,
-  known_idle: Polarity?,
-) -> Fit {
+pub fn Fit.with_speed_of(take self, earlier: Settings, window: Stretch) -> Fit {
   stretch = window.part(0, @edge_count)
   is_worse = format_of(@chosen.settings) != format_of(earlier)
     and stretch.score_within(earlier, @chosen.mistakes - 1) is not none
   if not is_worse { return self }
-  choose(stretch, @scores_at(earlier.bit_time, stretch, known_idle), expected) else self
+  choose(stretch, @scores_at(earlier.bit_time, stretch), @hints) else self
 }
 
-fn choose(stretch: Stretch, take scores: List<Score>, expected: Format) -> Fit? {
+fn choose(stretch: Stretch, take scores: List<Score>, hints: Hints) -> Fit? {
+  expected = hints.expected
   upright = right_way_up(stretch, scores, try best_of(stretch, scores, expected), expected)
   best = in_whole_words(stretch, scores, upright, expected)
   stricter = scores.filter(score => is_stricter_reading(stretch, score, best, expected))
   strictest = stricter.min_by(score => (score.settings.shape.data_bits, score.mistakes))
-  found = Fit { chosen: strictest else best, scores, edge_count: stretch.edges.size }
+  found = Fit { chosen: strictest else best, scores, edge_count: stretch.edges.size, hints }
 
   // A few 7-bit words can pass for UTF-8, so only a whole section's edges unseat the expected
   // shape.
   if found.chosen.settings.shape == expected.shape { found } else { found.with_top_bits(stretch) }
 }
 
-pub fn run_bank(stretch: Stretch, known_idle: Polarity?) -> List<Score> {
+pub fn run_bank(stretch: Stretch, hints: Hints) -> List<Score> {
   var scores = List<Score>()
-  for idle in polarities(known_idle) { add_receivers(stretch, idle, edit scores) }
+  for idle in polarities(hints.known_idle) { add_receivers(stretch, idle, edit scores) }
 
   // A receiver that's too slow to finish a word explains nothing.
   scores.retain(score => score.words > 0)
@@ -71,16 +66,16 @@ pub fn run_bank(stretch: Stretch, known_idle: Polarity?) -> List<Score> {
 // Each length of frame finds its own speed, and one that ends just before the next word can take
 // that word's start edge for its own and drift off. So every shape and polarity is also tried at
 // the chosen speed, unless the bank has it near that speed already, and doing as well.
-pub fn Fit.contenders(self, window: Stretch, known_idle: Polarity?) -> List<Score> {
-  @scores_at(@chosen.settings.bit_time, window, known_idle)
+pub fn Fit.contenders(self, window: Stretch) -> List<Score> {
+  @scores_at(@chosen.settings.bit_time, window)
 }
 
 // Returns the scores, and those of any other shapes and polarities at one more speed.
-fn Fit.scores_at(self, bit_time: BitTime, window: Stretch, known_idle: Polarity?) -> List<Score> {
+fn Fit.scores_at(self, bit_time: BitTime, window: Stretch) -> List<Score> {
   framings = List.filled_by(max_length - 6, i => Framing { bit_time, length: 7 + i })
   nearby = @scores.filter(score => is_within(score.settings.bit_time, bit_time, percent: 2))
   var contenders = copy @scores
-  for idle in polarities(known_idle) {
+  for idle in polarities(@hints.known_idle) {
     for i, tally in Wire(window.part(0, @edge_count), idle).tallies(framings) {
       for shape in shapes_by_length[framings[i].length] {
         score = tally.score(Settings { bit_time, shape, idle })

@@ -10,7 +10,7 @@ import ./settings { Samples }
 const usual = Format { shape: usual_shape, idle: :high }
 
 fn fit_of(samples: [u8], expected: Format = usual) -> Fit? {
-  fit(scanned(samples).stretch(), expected, none)
+  fit(scanned(samples).stretch(), Hints { expected, known_idle: none })
 }
 
 fn choice(plan: Plan, values: [u8], expected: Format = usual) -> Text {
@@ -56,7 +56,7 @@ test "runs of random lengths fit no settings" {
     at
   })
 
-  expect fit(Stretch { edges, was_high: false, end: at + 1 }, usual, none) is none
+  expect fit(Stretch { edges, was_high: false, end: at + 1 }, Hints()) is none
 }
 
 test "three quarters of the bit time isn't chosen for making a more usual shape" {
@@ -101,6 +101,7 @@ test "the whole bank has the plain version's settings and scores" (seed: Int) {
   max_words = [5, 15, 50][rng.below(3)]
   samples = any_recording(edit rng, devices: 2, max_words: max_words)
   whole = plain_stretch.Stretch { edges: plain.edges_of(samples), end: 8 * samples.size }
-  expect fit_of(samples).map(found => "{found}")
-    == plain_bank.fit(whole, usual, none).map(found => "{found}")
+  expect fit_of(samples).map(found => "{(found.chosen, found.scores, found.edge_count)}")
+    == plain_bank.fit(whole, usual, none)
+      .map(found => "{(found.chosen, found.scores, found.edge_count)}")
 }

@@ -3,9 +3,9 @@
 // Text that's sent with no gaps reads just as well upside down, so this decides more than the first
 // word: a receiver that starts out of step would lose to one with the wrong polarity.
 import ./bank { fit, pauses_while_active, run_bank }
-import ./frame { usual_shape }
+import ./hints { Hints }
 import ./runner { Runner }
-import ./settings { Format, Polarity, Settings, format_of, is_within }
+import ./settings { Polarity, Settings, format_of, is_within }
 import ./stretch { Score, Stretch }
 
 // These are numbers of edges.
@@ -18,15 +18,15 @@ pub data Beginning { first: Size, likely_idle: Polarity }
 // A beginning, and the settings that make the fewest mistakes from there.
 type Trial { beginning: Beginning, mistakes: Size, best: List<Settings> }
 
-pub fn find_beginning(window: Stretch, known_idle: Polarity?) -> Beginning {
+pub fn find_beginning(window: Stretch, hints: Hints) -> Beginning {
   if window.edges.size < trial_size { return starting_at(window, 0) }
 
   // Each edge is tried as a start edge.
   var trials = List<Trial>()
   for first in 0..=max_partial_edges {
     beginning = starting_at(window, first)
-    expected = Format { shape: usual_shape, idle: beginning.likely_idle }
-    found = fit(window.part(first, trial_size - first), expected, known_idle) else continue
+    from_here = hints.expecting_idle(beginning.likely_idle)
+    found = fit(window.part(first, trial_size - first), from_here) else continue
     begins_in_pause = found.scores.any(score => {
       score.mistakes <= found.chosen.mistakes and score.settings.word_samples() <= window.edges[0]
     })
@@ -93,11 +93,11 @@ pub fn head_starts(
   first: Size,
   chosen: Settings,
   contenders: [Score],
-  known_idle: Polarity?,
+  hints: Hints,
 ) -> List<Runner> {
   trial = window.part(first, trial_size)
   var flawless = List<Settings>(), rivals = List<Runner>()
-  for Score { settings, .. } in contenders + run_bank(triggered.part(0, trial_size), known_idle) {
+  for Score { settings, .. } in contenders + run_bank(triggered.part(0, trial_size), hints) {
     is_covered = flawless.any(other => {
       format_of(other) == format_of(settings)
         and is_within(settings.bit_time, other.bit_time, percent: 2)

@@ -5,8 +5,9 @@
 // word nearby is tried as the first of the new ones.
 import ./bank { fit, min_convincing_edges }
 import ./burst { is_in_burst, precedes_slowdown }
+import ./hints { Hints }
 import ./readings { Flagged, Readings }
-import ./settings { Polarity, Settings, format_of, is_within }
+import ./settings { Settings, format_of, is_within }
 import ./stretch { Score, Stretch }
 
 // These are numbers of edges. The short probes find short sections, and the long one has room for
@@ -48,7 +49,7 @@ pub fn first_change(
   readings: Readings,
   limit: Size,
   goes_on: Bool,
-  known_idle: Polarity?,
+  hints: Hints,
 ) -> Change? {
   // Probes of one size overlap by at most half, so noise takes a bounded time for each edge.
   var next_probe_at = [0; 4]
@@ -67,7 +68,7 @@ pub fn first_change(
       next_probe_at[which] = at + size / 2
       if at >= last_probe + reach { onset = at }
       last_probe = at
-      better = better_settings(probe, settings, known_idle) else continue
+      better = better_settings(probe, settings, hints) else continue
 
       // A long probe can take in a whole section, and find the speed of the one after it.
       if size == reach and not is_within(better.bit_time, settings.bit_time, percent: 5) {
@@ -91,9 +92,8 @@ pub fn first_change(
         or follows_spike(stretch, at)
       if has_cause and recovers(stretch, at, size, settings) { continue }
 
-      seen =
-        stretch.part(0, at + size_to_judge_by(stretch.part(at, reach), size, better, known_idle))
-      split = best_split(seen, at, size, readings, settings, better, known_idle) else continue
+      seen = stretch.part(0, at + size_to_judge_by(stretch.part(at, reach), size, better, hints))
+      split = best_split(seen, at, size, readings, settings, better, hints) else continue
       return Change {
         first: split.first,
         horizon: seen.edges.size,
@@ -166,14 +166,9 @@ fn follows_spike(stretch: Stretch, trouble: Size) -> Bool {
 
 // A receiver that starts in the wrong place can get through a few words by luck. So a change is
 // judged by more edges than a short probe has, if the new speed lasts that long.
-fn size_to_judge_by(
-  stretch: Stretch,
-  probe_size: Size,
-  better: Settings,
-  known_idle: Polarity?,
-) -> Size {
+fn size_to_judge_by(stretch: Stretch, probe_size: Size, better: Settings, hints: Hints) -> Size {
   longer = max(probe_size, probe_sizes[2])
-  found = fit(stretch.part(0, longer), format_of(better), known_idle) else return probe_size
+  found = fit(stretch.part(0, longer), hints.expecting(better)) else return probe_size
   lasts = found.chosen.mistakes <= 2
     and is_within(found.chosen.settings.bit_time, better.bit_time, percent: 5)
   if lasts { longer } else { probe_size }
@@ -189,10 +184,10 @@ fn mistakes_before(flagged: [Flagged], end: Size) -> Int {
   total
 }
 
-fn better_settings(probe: Stretch, settings: Settings, known_idle: Polarity?) -> Settings? {
+fn better_settings(probe: Stretch, settings: Settings, hints: Hints) -> Settings? {
   // A few edges at the end of a recording would fit too easily.
   if probe.edges.size < min_convincing_edges { return none }
-  found = try fit(probe, format_of(settings), known_idle)
+  found = try fit(probe, hints.expecting(settings))
   if is_clearly_better(found.chosen, probe.score(settings)) { found.chosen.settings } else { none }
 }
 
@@ -230,7 +225,7 @@ fn best_split(
   readings: Readings,
   current: Settings,
   better: Settings,
-  known_idle: Polarity?,
+  hints: Hints,
 ) -> Split? {
   horizon = stretch.edges.size
   earliest = max(trouble - reach / 2, 1)
@@ -255,7 +250,7 @@ fn best_split(
     // The probe may have begun in the middle of a word, and so got `better` wrong.
     is_near = (first - trouble).abs() <= trial_size / 2
     own = if is_near {
-      fit(stretch.part(first, trial_size), format_of(current), known_idle)
+      fit(stretch.part(first, trial_size), hints.expecting(current))
     } else {
       none
     }

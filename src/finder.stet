@@ -6,11 +6,11 @@ import ./bank { Fit, cuts_up, fit, min_convincing_edges, pauses_while_active }
 import ./beginning { find_beginning, head_starts }
 import ./burst { could_be_burst }
 import ./change { Change, Watch, first_change }
-import ./frame { usual_shape }
+import ./hints { Hints }
 import ./readings { Readings }
 import ./runner { Runner }
 import ./section { Section, Summary }
-import ./settings { Format, Polarity, Settings, format_of, is_within }
+import ./settings { Settings, is_within }
 import ./stretch { Score, Stretch }
 
 // These are all numbers of edges. A word has about five.
@@ -37,8 +37,8 @@ pub type Event =
   | decoded(Readings)
   | closed(Summary)
 
-// `expected` is the format that was assumed where the signal didn't say.
-pub data Opening { start: Size, settings: Settings, expected: Format, known_idle: Polarity? }
+// `hints` are those that the settings were chosen with.
+pub data Opening { start: Size, settings: Settings, hints: Hints }
 
 // Roughly how much memory it takes.
 pub fn Event.bytes(self) -> Size {
@@ -50,10 +50,9 @@ pub fn Event.bytes(self) -> Size {
 }
 
 pub type Finder {
-  // If the user gives the polarity, no other is chosen or listed.
-  pub readonly known_idle: Polarity?,
-  // This is none until the first window has been seen.
-  pub readonly expected: Format?,
+  pub readonly hints: Hints,
+  // Whether the recording's beginning is behind it.
+  pub readonly has_begun: Bool,
   section: Section? = none,
   // Whether the next edge may begin a section, as it may at first and after a change.
   is_unsettled: Bool = true,
@@ -66,9 +65,7 @@ pub type Finder {
   cruised: Size = 0,
 }
 
-pub fn Finder.new(known_idle: Polarity? = none, expected: Format? = none) -> Finder {
-  Finder { known_idle, expected }
-}
+pub fn Finder.new(hints: Hints, has_begun: Bool = false) -> Finder { Finder { hints, has_begun } }
 
 // Deals with as many whole windows as there are, and returns how many edges that used up. The rest
 // have to begin the next call's stretch.
@@ -105,9 +102,9 @@ pub fn Finder.resume(edit self, take section: Section, edge_count: Size) {
 // Deals with the beginning of a window, and returns how many edges it used up. Only the first call
 // can use none.
 fn Finder.advance(edit self, window: Stretch, edit events: List<Event>) -> Size {
-  expected = @expected else return @begin(window, edit events)
+  if not @has_begun { return @begin(window, edit events) }
   was_unsettled = replace(edit @is_unsettled, false)
-  has_opened = was_unsettled and @open_section(window, expected, edit events)
+  has_opened = was_unsettled and @open_section(window, edit events)
   if @section is none {
     @is_unsettled = true
     @skipped_from = @skipped_from else window.edges[0]
@@ -124,7 +121,7 @@ fn Finder.advance(edit self, window: Stretch, edit events: List<Event>) -> Size 
   }
 
   is_full = replace(edit @cruised, 0) + window.edges.size == window_size
-  (used, outlook) = decode_until_change(edit section, window, is_full, @known_idle, edit events)
+  (used, outlook) = decode_until_change(edit section, window, is_full, @hints, edit events)
   @is_unsettled = outlook is :change
   @quiet_windows = if outlook is :quiet { @quiet_windows + 1 } else { 0 }
   used
@@ -134,17 +131,17 @@ fn Finder.advance(edit self, window: Stretch, edit events: List<Event>) -> Size 
 fn Finder.begin(edit self, window: Stretch, edit events: List<Event>) -> Size {
   edges = window.edges_without_spikes()
   evidence = Stretch { ..window, edges }
-  beginning = find_beginning(evidence, @known_idle)
-  expected = Format { shape: usual_shape, idle: @known_idle else beginning.likely_idle }
-  @expected = expected
+  beginning = find_beginning(evidence, @hints)
+  @hints = @hints.expecting_idle(@hints.known_idle else beginning.likely_idle)
+  @has_begun = true
   rest = evidence.part(beginning.first, evidence_size)
-  later = first_choice(rest, expected, @known_idle)
+  later = first_choice(rest, @hints)
 
   more_edges = [0] + edges
   triggered = Stretch { edges: more_edges, was_high: not window.was_high, end: window.end }
-  if choice_from_0(triggered, beginning.first, later, @known_idle) is some(found) {
-    contenders = found.contenders(triggered, @known_idle)
-    @open(Section.at_beginning(found.chosen.settings, contenders, window), 0, expected, edit events)
+  if choice_from_0(triggered, beginning.first, later, @hints) is some(found) {
+    contenders = found.contenders(triggered)
+    @open(Section.at_beginning(found.chosen.settings, contenders, window), 0, edit events)
     return 0
   }
 
@@ -153,30 +150,29 @@ fn Finder.begin(edit self, window: Stretch, edit events: List<Event>) -> Size {
   first = if skipped == 0 { 0 } else { window.index_at(edges[skipped]) }
   if first > 0 { events.push(:partial_word(window.edges[first])) }
   if later is some(found) {
-    (chosen, contenders) = (found.chosen.settings, found.contenders(rest, @known_idle))
+    (chosen, contenders) = (found.chosen.settings, found.contenders(rest))
     var section = Section(chosen, contenders)
-    section.add_rivals(head_starts(window, triggered, first, chosen, contenders, @known_idle))
-    @open(section, window.edges[first], expected, edit events)
+    section.add_rivals(head_starts(window, triggered, first, chosen, contenders, @hints))
+    @open(section, window.edges[first], edit events)
   }
 
   first
 }
 
 // A recording of a few words may be too short to be convincing, but it's all that there is.
-fn first_choice(window: Stretch, expected: Format, known_idle: Polarity?) -> Fit? {
-  if settle(window.part(0, evidence_size), follows_change: false, expected, known_idle)
-      is some(found) {
+fn first_choice(window: Stretch, hints: Hints) -> Fit? {
+  if settle(window.part(0, evidence_size), follows_change: false, hints) is some(found) {
     return found
   }
 
   if window.edges.size >= few_edges { return none }
-  fit(window.part(0, min_convincing_edges - 1), expected, known_idle)
+  fit(window.part(0, min_convincing_edges - 1), hints)
 }
 
 // Returns settings that begin a word at sample 0, if they make no more mistakes than the `later`
 // choice, which passes over `first` edges. `triggered` has an edge at sample 0, and then the real
 // ones.
-fn choice_from_0(triggered: Stretch, first: Size, later: Fit?, known_idle: Polarity?) -> Fit? {
+fn choice_from_0(triggered: Stretch, first: Size, later: Fit?, hints: Hints) -> Fit? {
   // A single edge is likelier to be a device that's switched on or off.
   window = triggered.part(1, window_size)
   if window.edges.size < 2 { return none }
@@ -189,8 +185,7 @@ fn choice_from_0(triggered: Stretch, first: Size, later: Fit?, known_idle: Polar
     0
   }
 
-  expected = Format { shape: usual_shape, idle: if window.was_high { :low } else { :high } }
-  own = first_choice(triggered, expected, known_idle)
+  own = first_choice(triggered, hints.expecting_idle(if window.was_high { :low } else { :high }))
   other = later else {
     return if window.has_word_at_0((try own).chosen.settings) { own } else { none }
   }
@@ -226,7 +221,7 @@ fn decode_until_change(
   edit section: Section,
   window: Stretch,
   is_full: Bool,
-  known_idle: Polarity?,
+  hints: Hints,
   edit events: List<Event>,
 ) -> (Size, Outlook) {
   // A full window has more edges after it. Its end is left for the next window to look at, along
@@ -237,7 +232,7 @@ fn decode_until_change(
   // Most windows have no change, so this decodes first, and goes back if there turns out to be one.
   var attempt = section.attempt(window.part(0, used), patience)
   if not attempt.is_complete {
-    if early_change(window, section, attempt.runner.readings, known_idle) is some(early) {
+    if early_change(window, section, attempt.runner.readings, hints) is some(early) {
       events.push(:decoded(section.receive(window.part(0, early.first))))
       return (early.first, :change)
     }
@@ -247,7 +242,7 @@ fn decode_until_change(
 
   readings = attempt.preview(window.part(used, window_size))
   (limit, goes_on) = (used + held_back, section.has_words())
-  found = first_change(window, section.settings(), readings, limit, goes_on, known_idle) else {
+  found = first_change(window, section.settings(), readings, limit, goes_on, hints) else {
     var watch = Watch()
     events.push(:decoded(section.accept(attempt, window.part(0, used))))
     return (used, if watch.stays_quiet(readings) { :quiet } else { :troubled })
@@ -258,81 +253,59 @@ fn decode_until_change(
 }
 
 // Looks into just the mistakes whose probes lie within the readings so far.
-fn early_change(
-  window: Stretch,
-  section: Section,
-  readings: Readings,
-  known_idle: Polarity?,
-) -> Change? {
+fn early_change(window: Stretch, section: Section, readings: Readings, hints: Hints) -> Change? {
   known = window.index_at(readings.start_of(readings.size() - 1))
   limit = max(known - change.reach, 0)
-  first_change(window, section.settings(), readings, limit, section.has_words(), known_idle)
+  first_change(window, section.settings(), readings, limit, section.has_words(), hints)
 }
 
 // Begins a section at the window's first edge, unless no settings fit there, or the current ones
 // do.
-fn Finder.open_section(
-  edit self,
-  window: Stretch,
-  expected: Format,
-  edit events: List<Event>,
-) -> Bool {
+fn Finder.open_section(edit self, window: Stretch, edit events: List<Event>) -> Bool {
   // The last few edges of some noise would fit too easily.
   if @skipped_from is not none and window.edges.size < min_convincing_edges { return false }
 
   // Noise is skipped a few edges at a time, so it's ruled out before the spikes are looked for.
-  if @skipped_from is not none and first_fit(window, expected, @known_idle) is none { return false }
+  if @skipped_from is not none and first_fit(window, @hints) is none { return false }
 
   // One wrong sample can put the true settings out of step for many words, and spare some others.
   raw = window.part(0, evidence_size)
   edges = raw.edges_without_spikes()
   evidence = Stretch { ..raw, edges }
-  found = settle(evidence, follows_change: true, expected, @known_idle) else return false
+  found = settle(evidence, follows_change: true, @hints) else return false
   if @section is some(current) and is_false_alarm(evidence, found, current.settings()) {
     return false
   }
 
-  section = Section(found.chosen.settings, found.contenders(evidence, @known_idle))
-  @open(section, window.edges[0], expected, edit events)
+  section = Section(found.chosen.settings, found.contenders(evidence))
+  @open(section, window.edges[0], edit events)
   true
 }
 
-fn Finder.open(
-  edit self,
-  take section: Section,
-  start: Size,
-  expected: Format,
-  edit events: List<Event>,
-) {
+fn Finder.open(edit self, take section: Section, start: Size, edit events: List<Event>) {
   @close(start, edit events)
-  (settings, known_idle) = (section.settings(), @known_idle)
-  events.push(:opened(Opening { start, settings, expected, known_idle }))
+  settings = section.settings()
+  events.push(:opened(Opening { start, settings, hints: @hints }))
 
   // Scouts rely on this keeping nothing of the past.
-  self = Finder { known_idle, expected: format_of(settings), section, is_unsettled: false }
+  self = Finder { hints: @hints.expecting(settings), has_begun: true, section, is_unsettled: false }
 }
 
 // Rule 7. Two finders that report the same opening in a full window are then the same in every way,
 // whatever each had seen before. So a scout's work from there on is the real pass's.
-pub proof fn same_opening_leaves_the_same_finder(
-  a: Finder,
-  b: Finder,
-  window: Stretch,
-  a_expects: Format,
-  b_expects: Format,
-) {
+pub proof fn same_opening_leaves_the_same_finder(a: Finder, b: Finder, window: Stretch) {
   require window.edges.size == window_size
 
-  claim if after_opening(a, window, a_expects) returns some((real, real_event))
-      and after_opening(b, window, b_expects) returns some((scout, scout_event)) {
+  claim if after_opening(a, window) returns some((real, real_event))
+      and after_opening(b, window) returns some((scout, scout_event)) {
     real_event is :opened(_) and (real_event != scout_event or real == scout)
   }
 }
 
 // Returns the finder and its last event, if it opens a section. It's only for that proof.
-fn after_opening(take finder: Finder, window: Stretch, expected: Format) -> (Finder, Event)? {
+fn after_opening(take finder: Finder, window: Stretch) -> (Finder, Event)? {
   var events = List<Event>()
-  if finder.open_section(window, expected, edit events) { (finder, try events.pop()) } else { none }
+  if finder.open_section(window, edit events) { (finder, try events.pop()) } else { none }
 }
 
 // Whether the current settings would do as well as those that were `found` for a stretch. If they
@@ -374,31 +347,25 @@ fn edges_to_skip(window: Stretch) -> Size {
 //
 // The best choice takes all of the section into account, but only the right settings can tell where
 // it ends. So this starts from the first few words, and then goes back and forth between the two.
-fn settle(stretch: Stretch, follows_change: Bool, expected: Format, known_idle: Polarity?) -> Fit? {
-  var found = try first_fit(stretch, expected, known_idle)
+fn settle(stretch: Stretch, follows_change: Bool, hints: Hints) -> Fit? {
+  var found = try first_fit(stretch, hints)
   for _ in 0..max_settling_rounds {
     settings = found.chosen.settings
     var runner = Runner(settings, keeps_readings: true)
     runner.receive(stretch)
     runner.finish(stretch.end)
-    next = first_change(
-      stretch,
-      settings,
-      runner.readings,
-      stretch.edges.size,
-      goes_on: false,
-      known_idle,
-    )
+    next =
+      first_change(stretch, settings, runner.readings, stretch.edges.size, goes_on: false, hints)
     end = min(next?.first else max_fit_size, max_fit_size)
     if next is some(seen)
         and end < max_fit_size
-        and fit_across(stretch, settings, seen, expected, known_idle) is some(across) {
+        and fit_across(stretch, settings, seen, hints) is some(across) {
       found = across
       continue
     }
 
-    longest = longest_fit(stretch.part(0, end), expected, known_idle) else break
-    found = longest.with_speed_of(settings, stretch, expected, known_idle)
+    longest = longest_fit(stretch.part(0, end), hints) else break
+    found = longest.with_speed_of(settings, stretch)
     if is_much_the_same(found.chosen.settings, settings) { break }
   }
 
@@ -408,19 +375,13 @@ fn settle(stretch: Stretch, follows_change: Bool, expected: Format, known_idle: 
 
 // What looks like a change may only show that the first few words were misleading. Then one choice
 // of settings does about as well on both sides of it.
-fn fit_across(
-  stretch: Stretch,
-  current: Settings,
-  seen: Change,
-  expected: Format,
-  known_idle: Polarity?,
-) -> Fit? {
+fn fit_across(stretch: Stretch, current: Settings, seen: Change, hints: Hints) -> Fit? {
   whole = stretch.part(0, seen.horizon)
-  across = try fit(whole, expected, known_idle)
+  across = try fit(whole, hints)
   settings = across.chosen.settings
 
   // Upside down, a repeated byte is often good at another speed.
-  if turns_over(current, settings, expected) { return none }
+  if turns_over(current, settings, hints) { return none }
 
   // Half a word has half the time to drift, so a short shape can span a real change.
   after = whole.part(seen.first, seen.horizon)
@@ -434,20 +395,20 @@ fn fit_across(
   if across.chosen.mistakes <= allowed { across } else { none }
 }
 
-fn turns_over(earlier: Settings, later: Settings, expected: Format) -> Bool {
-  earlier.idle == expected.idle and later.idle != expected.idle
+fn turns_over(earlier: Settings, later: Settings, hints: Hints) -> Bool {
+  earlier.idle == hints.expected.idle and later.idle != hints.expected.idle
 }
 
 // Takes in more edges, until they suggest a change: they bring enough mistakes, or turn over a
 // flawless choice that was made from more than a few.
-fn first_fit(stretch: Stretch, expected: Format, known_idle: Polarity?) -> Fit? {
+fn first_fit(stretch: Stretch, hints: Hints) -> Fit? {
   var best: Fit? = none
   for size in first_fit_sizes {
-    found = fit(stretch.part(0, size), expected, known_idle) else continue
+    found = fit(stretch.part(0, size), hints) else continue
     if best is some(shorter) {
       if found.chosen.mistakes >= shorter.chosen.mistakes + change.speed_evidence { break }
       is_sure = shorter.chosen.mistakes == 0 and shorter.edge_count >= few_edges
-      if is_sure and turns_over(shorter.chosen.settings, found.chosen.settings, expected) { break }
+      if is_sure and turns_over(shorter.chosen.settings, found.chosen.settings, hints) { break }
     }
 
     best = found
@@ -457,10 +418,10 @@ fn first_fit(stretch: Stretch, expected: Format, known_idle: Polarity?) -> Fit? 
 }
 
 // The whole stretch may not fit, if the signal gives way to noise.
-fn longest_fit(stretch: Stretch, expected: Format, known_idle: Polarity?) -> Fit? {
+fn longest_fit(stretch: Stretch, hints: Hints) -> Fit? {
   var size = stretch.edges.size
   loop {
-    if fit(stretch.part(0, size), expected, known_idle) is some(found) { return found }
+    if fit(stretch.part(0, size), hints) is some(found) { return found }
     size /= 2
     if size < first_fit_sizes[0] { return none }
   }

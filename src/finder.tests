@@ -1,6 +1,6 @@
 import random
 import ./bench { any_recording, is_close, narrowed, plan_for, prose, record, scanned, unpacked }
-import ./frame { Shape, shapes }
+import ./frame { Shape, usual_shape }
 import ./make { Plan }
 import ./receiver { Reading, Receiver }
 import ./settings { BitTime, Polarity, Samples }
@@ -18,7 +18,7 @@ data Findings {
 fn Findings.values(self) -> List<u8> { @readings.map(reading => reading.value) }
 
 fn find(samples: [u8], piece_size: Int = 1000, known_idle: Polarity? = none) -> Findings {
-  var finder = Finder(known_idle), events = List<Event>(), findings = Findings {}
+  var finder = Finder(Hints(known_idle)), events = List<Event>(), findings = Findings {}
   var scanner = Scanner()
   for piece in samples.chunks(piece_size) {
     _ = scanner.scan(piece)

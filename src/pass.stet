@@ -1,10 +1,11 @@
 // One pass over a recording, from its samples to the events that are to be reported.
 import ./edges { Scanner }
 import ./finder { Event, Finder }
+import ./hints { Hints }
 import ./model { SpecReading, Whole, has_no_edges, readings_from }
 import ./readings { Readings }
 import ./section { Section }
-import ./settings { Format, Polarity, Settings }
+import ./settings { Polarity, Settings }
 import ./stretch { Stretch }
 
 // Enough edges to be worth a runner's setting up, and few enough to stay in the cache.
@@ -20,7 +21,7 @@ pub type Pass {
 type Task = finding(Finder) | waiting(Settings) | decoding(Section)
 
 pub fn Pass.finding(known_idle: Polarity? = none) -> Pass {
-  Pass { task: :finding(Finder(known_idle)) }
+  Pass { task: :finding(Finder(Hints(known_idle))) }
 }
 
 pub fn Pass.decoding(settings: Settings) -> Pass {
@@ -65,19 +66,16 @@ spec fn reports(
 }
 
 // Begins finding at some byte of a recording, with no knowledge of what came before.
-pub fn Pass.scouting(offset: Size, expected: Format, known_idle: Polarity?) -> Pass {
+pub fn Pass.scouting(offset: Size, hints: Hints) -> Pass {
   Pass {
-    scanner: Scanner.at(offset, expected.idle is :high),
-    task: :finding(Finder(known_idle, expected)),
+    scanner: Scanner.at(offset, hints.expected.idle is :high),
+    task: :finding(Finder(hints, has_begun: true)),
   }
 }
 
-pub fn Pass.expected(self) -> Format? {
-  if @task is :finding(search) { search.expected } else { none }
-}
-
-pub fn Pass.known_idle(self) -> Polarity? {
-  if @task is :finding(search) { search.known_idle } else { none }
+// Returns what a scout should go by, once a finder has seen how the recording begins.
+pub fn Pass.hints(self) -> Hints? {
+  if @task is :finding(search) and search.has_begun { search.hints } else { none }
 }
 
 pub fn Pass.is_finding(self) -> Bool { @task is :finding(_) }

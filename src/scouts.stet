@@ -1,15 +1,15 @@
 // Follows a device that keeps changing its settings, on all cores.
 //
 // Each core scouts a part of the recording with a finder of its own, which begins knowing nothing.
-// But all that a finder does after it opens a section follows from where that was, and the format
-// that it expected there. So the real pass only has to go on until it opens a section just as the
+// But all that a finder does after it opens a section follows from where that was, and the hints
+// that it had there. So the real pass only has to go on until it opens a section just as the
 // scout did, and the rest of the scout's work is then its own.
 import cores
 import ./finder { Event }
+import ./hints { Hints }
 import ./job { Job }
 import ./listing { Listing }
 import ./pass { Pass }
-import ./settings { Format, Polarity }
 import ./source { each_piece }
 
 // A scout stops early if its events take too much memory, or after this many edges, as in noise.
@@ -23,12 +23,11 @@ type Scout { pass: Pass, events: List<Event>, end: Size }
 fn Scout.new<E>(
   start: Size,
   end: Size,
-  expected: Format,
-  known_idle: Polarity?,
+  hints: Hints,
   max_event_bytes: Size,
   fetch: fn(Size, edit [u8]) fails E,
 ) -> Scout {
-  var pass = Pass.scouting(start, expected, known_idle), events = List<Event>(), bytes = 0
+  var pass = Pass.scouting(start, hints), events = List<Event>(), bytes = 0
   each_piece(start, end, fetch, piece => {
     known = events.size
     used = pass.add(piece, edit events)
@@ -111,8 +110,7 @@ pub fn send_scouts<E: Copy>(
   print: concurrent fn(edit Listing) fails E,
 ) -> Job {
   first = initial.pass.offset()
-  expected = initial.pass.expected() else return initial
-  known_idle = initial.pass.known_idle()
+  hints = initial.pass.hints() else return initial
   if size - first < 2 * max_part { return initial }
 
   // Equal parts, and as many for each core, finish at about the same time.
@@ -123,7 +121,7 @@ pub fn send_scouts<E: Copy>(
     starts,
     :in_order,
     initial,
-    start => Scout(start, min(start + part, size), expected, known_idle, max_event_bytes, fetch),
+    start => Scout(start, min(start + part, size), hints, max_event_bytes, fetch),
     (edit job, take scout) => {
       end = scout.end
       if not follow(edit job, scout, fetch, print) or job.pass.offset() < end { fail Halt { job } }

@@ -3,13 +3,14 @@ import random
 import ./bench { narrowed, plan_for, prose, record, scanned }
 import ./finder { Event, Finder }
 import ./frame { Shape, shapes }
+import ./hints { Hints }
 import ./make { Plan }
 import ./settings { BitTime, Polarity, Samples, Settings }
 import ./stretch { Score, Stretch }
 
 // Returns the chosen settings' score and then the ties, for a recording that has one section.
 fn listed_for(whole: Stretch) -> List<Score> {
-  var finder = Finder(), events = List<Event>()
+  var finder = Finder(Hints()), events = List<Event>()
   used = finder.add(whole, edit events)
   finder.finish(whole.part(used, whole.edges.size), edit events)
   [summary] = events.filter_map(event => if event is :closed(closed) { closed } else { none })
