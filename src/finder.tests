@@ -4,6 +4,7 @@ import ./frame { Shape, usual_shape }
 import ./make { Plan }
 import ./receiver { Reading, Receiver }
 import ./settings { BitTime, Polarity, Samples }
+import ./settling { max_fit_size }
 import ./stretch { Score }
 import ./edges { Scanner }
 
