@@ -2,15 +2,15 @@
 //
 // It looks at a window of edges at a time. Windows are counted in edges, so neither the idle time
 // in a recording nor the sizes of the pieces that it arrives in make any difference.
-import ./bank { Fit, fit, min_convincing_edges, pauses_while_active }
-import ./beginning { find_beginning, head_starts }
+import ./bank { min_convincing_edges }
+import ./beginning { Beginning, find_beginning }
 import ./change { Change, Watch, first_change }
 import ./hints { Hints }
 import ./readings { Readings }
 import ./section { Section, Summary }
 import ./settings { Settings }
-import ./settling { evidence_size, few_edges, first_fit, is_false_alarm, min_fit_size, settle }
-import ./stretch { Score, Stretch }
+import ./settling { evidence_size, first_fit, is_false_alarm, min_fit_size, settle }
+import ./stretch { Stretch }
 
 // These are all numbers of edges. A word has about five.
 pub const window_size = 8192
@@ -119,89 +119,11 @@ fn Finder.advance(edit self, window: Stretch, edit events: List<Event>) -> Size 
 
 // Opens the first section, if any settings fit there. Returns how many edges it passed over.
 fn Finder.begin(edit self, window: Stretch, edit events: List<Event>) -> Size {
-  edges = window.edges_without_spikes()
-  evidence = Stretch { ..window, edges }
-  beginning = find_beginning(evidence, @hints)
-  @hints = @hints.expecting_idle(@hints.known_idle else beginning.likely_idle)
-  @has_begun = true
-  rest = evidence.part(beginning.first, evidence_size)
-  later = first_choice(rest, @hints)
-
-  more_edges = [0] + edges
-  triggered = Stretch { edges: more_edges, was_high: not window.was_high, end: window.end }
-  if choice_from_0(triggered, beginning.first, later, @hints) is some(found) {
-    contenders = found.contenders(triggered)
-    @open(Section.at_beginning(found.chosen.settings, contenders, window), 0, edit events)
-    return 0
-  }
-
-  is_in_word = later is some(found) and window.has_word_at_0(found.chosen.settings)
-  skipped = max(beginning.first, Int(is_in_word))
-  first = if skipped == 0 { 0 } else { window.index_at(edges[skipped]) }
-  if first > 0 { events.push(:partial_word(window.edges[first])) }
-  if later is some(found) {
-    (chosen, contenders) = (found.chosen.settings, found.contenders(rest))
-    var section = Section(chosen, contenders)
-    section.add_rivals(head_starts(window, triggered, first, chosen, contenders, @hints))
-    @open(section, window.edges[first], edit events)
-  }
-
-  first
-}
-
-// A recording of a few words may be too short to be convincing, but it's all that there is.
-fn first_choice(window: Stretch, hints: Hints) -> Fit? {
-  if settle(window.part(0, evidence_size), follows_change: false, hints) is some(found) {
-    return found
-  }
-
-  if window.edges.size >= few_edges { return none }
-  fit(window.part(0, min_convincing_edges - 1), hints)
-}
-
-// Returns settings that begin a word at sample 0, if they make no more mistakes than the `later`
-// choice, which passes over `first` edges. `triggered` has an edge at sample 0, and then the real
-// ones.
-fn choice_from_0(triggered: Stretch, first: Size, later: Fit?, hints: Hints) -> Fit? {
-  // A single edge is likelier to be a device that's switched on or off.
-  window = triggered.part(1, window_size)
-  if window.edges.size < 2 { return none }
-
-  // The later choice may only fit the end of the first word, so it's judged by more than that.
-  rest = window.part(first, max(later?.edge_count else 0, few_edges))
-  allowed = if later is some(other) {
-    try mistakes_allowed(window, rest, first, other.chosen)
-  } else {
-    0
-  }
-
-  own = first_choice(triggered, hints.expecting_idle(if window.was_high { :low } else { :high }))
-  other = later else {
-    return if window.has_word_at_0((try own).chosen.settings) { own } else { none }
-  }
-
-  for (choice, edge_count) in [(own, rest.edges.size), (later, other.edge_count)] {
-    found = choice else continue
-    seen = triggered.part(0, 1 + first + edge_count)
-    if window.has_word_at_0(found.chosen.settings)
-        and seen.score(found.chosen.settings).mistakes <= allowed {
-      return found
-    }
-  }
-
-  none
-}
-
-// Returns how many mistakes a choice from sample 0 may make, or none if the later one stands.
-//
-// Upside down, a short pause looks like a start bit, and a late stop bit like a gap. So a polarity
-// that has the first sample idle wins a tie, and may fail on one word in ten from the first edge.
-fn mistakes_allowed(window: Stretch, rest: Stretch, first: Size, later: Score) -> Size? {
-  if later.settings.idles_high() != window.was_high { return later.mistakes }
-  score = rest.score(later.settings)
-  is_close = first == 0 and score.mistakes <= score.words / 10
-  if is_close and not pauses_while_active(rest, later.settings) { return none }
-  Size.of(min(later.mistakes, score.mistakes - 1))
+  Beginning { skipped, hints, section } = take find_beginning(window, @hints)
+  (@hints, @has_begun) = (hints, true)
+  if skipped > 0 { events.push(:partial_word(window.edges[skipped])) }
+  if take section is some((start, first_section)) { @open(first_section, start, edit events) }
+  skipped
 }
 
 type Outlook = quiet | troubled | change
