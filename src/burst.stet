@@ -3,7 +3,7 @@
 // Words with bad stop bits can be good at a lower speed, so counting mistakes can't tell. A stretch
 // is taken for a burst if the same settings hold before and after it, and read it with nothing
 // worse than a few bad stop bits or parities.
-import ./change { reach }
+import ./probe { reach }
 import ./readings { Flagged, Readings }
 import ./receiver { nearest_bit }
 import ./settings { Settings }

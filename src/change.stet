@@ -6,21 +6,10 @@
 import ./bank { fit, min_convincing_edges }
 import ./burst { is_in_burst, precedes_slowdown }
 import ./hints { Hints }
+import ./probe { ChangeKind, Pacing, Probe, reach }
 import ./readings { Flagged, Readings }
 import ./settings { Settings, format_of, is_within }
 import ./stretch { Score, Stretch }
-
-// These are numbers of edges. The short probes find short sections, and the long one has room for
-// the evidence that a change of shape needs.
-const probe_sizes = [24, 48, 96, 512]
-
-// The most edges, before a mistake and after it, that are needed to look into it.
-pub const reach = 512
-
-// How many mistakes a change has to save. If the timing doesn't show a change of speed, it takes
-// many, or else a burst of bad parity would pass for a change from even to odd, and go unflagged.
-pub const speed_evidence = 4
-const shape_evidence = 24
 
 // How many edges after a word are used to find the settings that would begin with it.
 const trial_size = 64
@@ -40,118 +29,111 @@ pub data Change {
   evidence: Int,
 }
 
-// Looks into the mistakes before the edge `limit`. `readings` is what `settings` make of the
-// stretch. If it goes on from an earlier window, a wrong sample there may have left them out of
-// step.
-pub fn first_change(
+// `readings` is what the `current` settings make of the stretch. If it goes on from an earlier
+// window, a wrong sample there may have left them out of step.
+pub data Search {
   stretch: Stretch,
-  settings: Settings,
-  readings: Readings,
-  limit: Size,
+  current: Settings,
+  readings: read Readings,
   goes_on: Bool,
   hints: Hints,
-) -> Change? {
-  // Probes of one size overlap by at most half, so noise takes a bounded time for each edge.
-  var next_probe_at = [0; 4]
+}
 
-  // The onset is where the latest run of probes began.
-  var onset = 0, last_probe = -reach
-  for i, flagged in readings.flagged {
-    if flagged.reading.mistakes() == 0 { continue }
-    at = stretch.index_at(flagged.reading.start)
+// A mistake that a probe is made from. `at` is its word's first edge, and `onset` is where the
+// latest run of probes began. `later` has the flagged readings after it.
+type Trouble { probe: Probe, at: Size, onset: Size, later: [Flagged] }
+
+// Looks into the mistakes before the edge `limit`.
+pub fn Search.first_change(self, limit: Size) -> Change? {
+  var pacing = Pacing()
+  flagged = @readings.flagged
+  for i, Flagged { reading, .. } in flagged {
+    if reading.mistakes() == 0 { continue }
+    at = @stretch.index_at(reading.start)
     if at >= limit { break }
-    for which, size in probe_sizes {
-      if at < next_probe_at[which] { continue }
-      probe = stretch.part(at, size)
-      needed = evidence_for(size)
-      if mistakes_before(readings.flagged[i..], probe.end) < needed { continue }
-      next_probe_at[which] = at + size / 2
-      if at >= last_probe + reach { onset = at }
-      last_probe = at
-      better = better_settings(probe, settings, hints) else continue
-
-      // A long probe can take in a whole section, and find the speed of the one after it.
-      if size == reach and not is_within(better.bit_time, settings.bit_time, percent: 5) {
-        continue
-      }
-
-      // A change of shape can be many bursts in a row, so a long probe counts them all.
-      is_burst = if size == reach {
-        precedes_slowdown(probe, settings)
-      } else {
-        is_in_burst(stretch, at, settings, readings, goes_on)
-      }
-
-      if is_burst { continue }
-
-      // One wrong sample can make every edge of its word stray, and leave the receiver out of step
-      // long after. With no such cause, reading well from another edge may be luck.
-      has_cause = mistakes_before(readings.flagged[i + 1..], probe.end) == 0
-        or (goes_on and onset < reach)
-        or follows_spike(stretch, onset)
-        or follows_spike(stretch, at)
-      if has_cause and recovers(stretch, at, size, settings) { continue }
-
-      seen = stretch.part(0, at + size_to_judge_by(stretch.part(at, reach), size, better, hints))
-      split = best_split(seen, at, size, readings, settings, better, hints) else continue
-      return Change {
-        first: split.first,
-        horizon: seen.edges.size,
-        settings: better,
-        mistakes: split.mistakes,
-        evidence: needed,
-      }
+    for probe in Probe.all {
+      if not pacing.allows(probe, at) { continue }
+      end = @stretch.part(at, probe.size).end
+      if mistakes_before(flagged[i..], end) < probe.evidence() { continue }
+      pacing.record(probe, at)
+      trouble = Trouble { probe, at, onset: pacing.onset, later: flagged[i + 1..] }
+      if @look_into(trouble) is some(change) { return change }
     }
   }
 
   none
 }
 
-fn evidence_for(probe_size: Size) -> Int {
-  if probe_size == reach { shape_evidence } else { speed_evidence }
+fn Search.probed(self, trouble: Trouble) -> Stretch {
+  @stretch.part(trouble.at, trouble.probe.size)
 }
 
-// Tells from the readings alone that `first_change` would make no probe. A reading has at least two
-// edges, so this can tell how many a probe could take in. It may raise a false alarm.
-pub type Watch { count: Size = 0, recent: List<Mistakes> = [] }
-type Mistakes { index: Size, count: Int }
+fn Search.look_into(self, trouble: Trouble) -> Change? {
+  better = try @better_settings(@probed(trouble))
+  if @is_dismissed(trouble, better) { return none }
 
-// Once this many more readings have been quiet, no probe begins within `reach` edges of a place.
-pub const quiet_readings = reach + 4
+  seen = @stretch.part(0, trouble.at + @size_to_judge_by(trouble, better))
+  split = try @best_split(seen, trouble, better)
+  Change {
+    first: split.first,
+    horizon: seen.edges.size,
+    settings: better,
+    mistakes: split.mistakes,
+    evidence: trouble.probe.evidence(),
+  }
+}
 
-pub fn Watch.new() -> Watch { Watch {} }
+fn Search.better_settings(self, probed: Stretch) -> Settings? {
+  // A few edges at the end of a recording would fit too easily.
+  if probed.edges.size < min_convincing_edges { return none }
+  found = try fit(probed, @hints.expecting(@current))
+  if is_clearly_better(found.chosen, probed.score(@current)) { found.chosen.settings } else { none }
+}
 
-// Takes the next readings.
-pub fn Watch.stays_quiet(edit self, readings: Readings) -> Bool {
-  for flagged in readings.flagged {
-    index = @count + flagged.index
-    @recent.retain(other => could_share_probe(other.index, index, reach))
-    @recent.push(Mistakes { index, count: flagged.reading.mistakes() })
-    for size in probe_sizes {
-      total = @recent.sum(other => if could_share_probe(other.index, index, size) {
-        other.count
-      } else {
-        0
-      })
+fn is_clearly_better(new: Score, current: Score) -> Bool {
+  (speed_evidence, shape_evidence) = (ChangeKind.speed.evidence, ChangeKind.shape.evidence)
+  saved = current.mistakes - new.mistakes
 
-      if total >= evidence_for(size) { return false }
-    }
+  // At a whole fraction of the speed, every edge is still on time.
+  is_much_slower = 2 * new.settings.bit_time.units >= 3 * current.settings.bit_time.units
+
+  // At much the same speed, a shorter word can dodge a jittery wire's stray edges by luck.
+  is_new_speed = not is_within(new.settings.bit_time, current.settings.bit_time, percent: 5)
+  is_better_timed = current.timing_mistakes - new.timing_mistakes >= speed_evidence - 1
+    and (is_new_speed or format_of(new.settings) == format_of(current.settings))
+  is_other_shape = saved >= shape_evidence and saved >= 3 * new.mistakes
+  is_other_shape or (saved >= speed_evidence and (is_much_slower or is_better_timed))
+}
+
+// Whether the mistakes have a likelier cause than a change to the `better` settings.
+fn Search.is_dismissed(self, trouble: Trouble, better: Settings) -> Bool {
+  is_explained = match trouble.probe.looks_for {
+    :speed => is_in_burst(@stretch, trouble.at, @current, @readings, @goes_on)
+
+    // A long probe can take in a whole section, and find the speed of the one after it. And a
+    // change of shape can be many bursts in a row, so it counts them all.
+    :shape => not is_within(better.bit_time, @current.bit_time, percent: 5)
+      or precedes_slowdown(@probed(trouble), @current)
   }
 
-  @count += readings.size()
-  true
+  is_explained or (@may_be_wrong_sample(trouble) and @recovers(trouble))
 }
 
-// A probe at the beginning of a window can also count a word that started before it.
-fn could_share_probe(earlier: Size, later: Size, probe_size: Size) -> Bool {
-  later - earlier <= probe_size / 2
+// One wrong sample can make every edge of its word stray, and leave the receiver out of step long
+// after. With no such cause, reading well from another edge may be luck.
+fn Search.may_be_wrong_sample(self, trouble: Trouble) -> Bool {
+  mistakes_before(trouble.later, @probed(trouble).end) == 0
+    or (@goes_on and trouble.onset < reach)
+    or follows_spike(@stretch, trouble.onset)
+    or follows_spike(@stretch, trouble.at)
 }
 
-// Whether the settings read a probe's worth of edges with no mistake, from the word after the one
-// at the edge `trouble`.
-fn recovers(stretch: Stretch, trouble: Size, size: Size, settings: Settings) -> Bool {
-  for first in trouble + 1..=min(trouble + max_word_edges, stretch.edges.size) {
-    if stretch.part(first, size).score_within(settings, 0) is not none { return true }
+// Whether the current settings read a probe's worth of edges with no mistake, from the next word.
+fn Search.recovers(self, trouble: Trouble) -> Bool {
+  for first in trouble.at + 1..=min(trouble.at + max_word_edges, @stretch.edges.size) {
+    if @stretch.part(first, trouble.probe.size).score_within(@current, 0) is not none {
+      return true
+    }
   }
 
   false
@@ -166,9 +148,10 @@ fn follows_spike(stretch: Stretch, trouble: Size) -> Bool {
 
 // A receiver that starts in the wrong place can get through a few words by luck. So a change is
 // judged by more edges than a short probe has, if the new speed lasts that long.
-fn size_to_judge_by(stretch: Stretch, probe_size: Size, better: Settings, hints: Hints) -> Size {
-  longer = max(probe_size, probe_sizes[2])
-  found = fit(stretch.part(0, longer), hints.expecting(better)) else return probe_size
+fn Search.size_to_judge_by(self, trouble: Trouble, better: Settings) -> Size {
+  probe_size = trouble.probe.size
+  longer = max(probe_size, Probe.medium.size)
+  found = fit(@stretch.part(trouble.at, longer), @hints.expecting(better)) else return probe_size
   lasts = found.chosen.mistakes <= 2
     and is_within(found.chosen.settings.bit_time, better.bit_time, percent: 5)
   if lasts { longer } else { probe_size }
@@ -184,27 +167,6 @@ fn mistakes_before(flagged: [Flagged], end: Size) -> Int {
   total
 }
 
-fn better_settings(probe: Stretch, settings: Settings, hints: Hints) -> Settings? {
-  // A few edges at the end of a recording would fit too easily.
-  if probe.edges.size < min_convincing_edges { return none }
-  found = try fit(probe, hints.expecting(settings))
-  if is_clearly_better(found.chosen, probe.score(settings)) { found.chosen.settings } else { none }
-}
-
-fn is_clearly_better(new: Score, current: Score) -> Bool {
-  saved = current.mistakes - new.mistakes
-
-  // At a whole fraction of the speed, every edge is still on time.
-  is_much_slower = 2 * new.settings.bit_time.units >= 3 * current.settings.bit_time.units
-
-  // At much the same speed, a shorter word can dodge a jittery wire's stray edges by luck.
-  is_new_speed = not is_within(new.settings.bit_time, current.settings.bit_time, percent: 5)
-  is_better_timed = current.timing_mistakes - new.timing_mistakes >= speed_evidence - 1
-    and (is_new_speed or format_of(new.settings) == format_of(current.settings))
-  is_other_shape = saved >= shape_evidence and saved >= 3 * new.mistakes
-  is_other_shape or (saved >= speed_evidence and (is_much_slower or is_better_timed))
-}
-
 // One place to change the settings, and the counts that it gives for the whole stretch.
 type Split {
   first: Size,
@@ -216,24 +178,17 @@ type Split {
   busy: Int,
 }
 
-// Finds the word, near the edge `trouble`, at which it's best to leave the current settings. Their
-// receiver was in step until the change, so it saw a start edge there too.
-fn best_split(
-  stretch: Stretch,
-  trouble: Size,
-  probe_size: Size,
-  readings: Readings,
-  current: Settings,
-  better: Settings,
-  hints: Hints,
-) -> Split? {
-  horizon = stretch.edges.size
-  earliest = max(trouble - reach / 2, 1)
-  latest = trouble + min(probe_size, horizon - trouble) / 2
+// Finds the word, near the trouble, at which it's best to leave the current settings. Their
+// receiver was in step until the change, so it saw a start edge there too. `seen` is the stretch,
+// as far as the change is judged by.
+fn Search.best_split(self, seen: Stretch, trouble: Trouble, better: Settings) -> Split? {
+  horizon = seen.edges.size
+  earliest = max(trouble.at - reach / 2, 1)
+  latest = trouble.at + min(trouble.probe.size, horizon - trouble.at) / 2
 
-  first_word = readings.count_before(stretch.edges[earliest])
-  end_word = readings.count_before(stretch.edges[latest] + 1)
-  trouble_word = readings.count_before(stretch.edges[trouble])
+  first_word = @readings.count_before(seen.edges[earliest])
+  end_word = @readings.count_before(seen.edges[latest] + 1)
+  trouble_word = @readings.count_before(seen.edges[trouble.at])
   nearest_first = List
     .filled_by(max(end_word - first_word, 0), i => Size(first_word + i))
     .sorted_by(word => (word - trouble_word).abs())
@@ -241,34 +196,34 @@ fn best_split(
   // The best is usually near the trouble, and once it's found, the rest are soon ruled out.
   var best: Split? = none
   for words in nearest_first {
-    start = readings.start_of(words)
-    first = stretch.index_at(start)
-    mistakes = mistakes_before(readings.flagged, start)
+    start = @readings.start_of(words)
+    first = seen.index_at(start)
+    mistakes = mistakes_before(@readings.flagged, start)
     allowed = (best?.mistakes else Int.max_value()) - mistakes
     if allowed < 0 { continue }
 
     // The probe may have begun in the middle of a word, and so got `better` wrong.
-    is_near = (first - trouble).abs() <= trial_size / 2
+    is_near = (first - trouble.at).abs() <= trial_size / 2
     own = if is_near {
-      fit(stretch.part(first, trial_size), hints.expecting(current))
+      fit(seen.part(first, trial_size), @hints.expecting(@current))
     } else {
       none
     }
 
     for candidate in [better, own?.chosen.settings else better] {
-      rest = stretch.part(first, horizon).score_within(candidate, allowed) else continue
-      run = start - stretch.edges[first - 1]
-      is_pause = run > max(current.word_samples(), candidate.word_samples())
+      rest = seen.part(first, horizon).score_within(candidate, allowed) else continue
+      run = start - seen.edges[first - 1]
+      is_pause = run > max(@current.word_samples(), candidate.word_samples())
       split = Split {
         first,
         mistakes: mistakes + rest.mistakes,
-        changes_format: format_of(candidate) != format_of(current),
+        changes_format: format_of(candidate) != format_of(@current),
         words: words + rest.words,
         is_compromise: candidate != better
-          and format_of(better) == format_of(current)
-          and is_within(candidate.bit_time, current.bit_time, percent: 5),
+          and format_of(better) == format_of(@current)
+          and is_within(candidate.bit_time, @current.bit_time, percent: 5),
         pause: if is_pause { run } else { 0 },
-        busy: words * current.word_samples() + rest.words * candidate.word_samples(),
+        busy: words * @current.word_samples() + rest.words * candidate.word_samples(),
       }
 
       if best.map(other => split.rank() < other.rank()) else true { best = split }

@@ -11,8 +11,8 @@ fn changed_word(plan: Plan, values: [u8]) -> Int? {
   settings = Settings { bit_time: plan.bit_time, shape: plan.shape, idle: plan.idle }
   var readings = Readings()
   stretch.read(settings, reading => readings.push(reading))
-  change =
-    try first_change(stretch, settings, readings, stretch.edges.size, goes_on: false, Hints())
+  search = Search { stretch, current: settings, readings, goes_on: false, hints: Hints() }
+  change = try search.first_change(stretch.edges.size)
   recording.starts.find(stretch.edges[change.first]) else panic("that's inside a word")
 }
 

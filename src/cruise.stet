@@ -4,10 +4,10 @@
 // gets them in step. As the legs are joined, that's checked against where the one before left them,
 // and a leg that was out of step is done again.
 import cores
-import ./change { Watch }
 import ./edges { Scanner, count_edges }
 import ./listing { Listing }
 import ./pass { Pass, edges_at_once }
+import ./probe { Watch }
 import ./readings { Readings }
 import ./section { Section }
 import ./source { each_piece }
@@ -159,7 +159,7 @@ fn Cruise.hold(edit self, take latest: Readings) {
     @held.push(latest)
   }
 
-  if @held[@pending_count..].sum(later => later.size()) >= change.quiet_readings
+  if @held[@pending_count..].sum(later => later.size()) >= probe.quiet_readings
       and @pending is not none {
     for _ in 0..@pending_count { @list(@held.remove(0)) }
     @listed = @pending.take()
@@ -174,7 +174,7 @@ fn Cruise.list(edit self, take done: Readings) {
 }
 
 // Hundreds of short legs may be held at once, so they're copied out of their large lists.
-fn is_short(leg: Readings) -> Bool { leg.size() < change.quiet_readings }
+fn is_short(leg: Readings) -> Bool { leg.size() < probe.quiet_readings }
 
 // Moves a pass on through its steady `section`, in legs of about so many `words`. Returns the
 // offset up to which it looked, which is past any trouble that stopped it.

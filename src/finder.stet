@@ -4,8 +4,9 @@
 // in a recording nor the sizes of the pieces that it arrives in make any difference.
 import ./bank { min_convincing_edges }
 import ./beginning { Beginning, find_beginning }
-import ./change { Change, Watch, first_change }
+import ./change { Change, Search }
 import ./hints { Hints }
+import ./probe { Watch }
 import ./readings { Readings }
 import ./section { Section, Summary }
 import ./settings { Settings }
@@ -14,7 +15,7 @@ import ./stretch { Stretch }
 
 // These are all numbers of edges. A word has about five.
 pub const window_size = 8192
-const window_step = window_size - 2 * change.reach
+const window_step = window_size - 2 * probe.reach
 
 // Bad words are slow to decode. So after this many mistakes, a change is looked for before the rest
 // of the window is decoded.
@@ -138,7 +139,7 @@ fn decode_until_change(
 ) -> (Size, Outlook) {
   // A full window has more edges after it. Its end is left for the next window to look at, along
   // with the words that a change found there could go back to.
-  held_back = if is_full { change.reach } else { 0 }
+  held_back = if is_full { probe.reach } else { 0 }
   used = window.edges.size - 2 * held_back
 
   // Most windows have no change, so this decodes first, and goes back if there turns out to be one.
@@ -153,8 +154,7 @@ fn decode_until_change(
   }
 
   readings = attempt.preview(window.part(used, window_size))
-  (limit, goes_on) = (used + held_back, section.has_words())
-  found = first_change(window, section.settings(), readings, limit, goes_on, hints) else {
+  found = change_before(used + held_back, window, section, readings, hints) else {
     var watch = Watch()
     events.push(:decoded(section.accept(attempt, window.part(0, used))))
     return (used, if watch.stays_quiet(readings) { :quiet } else { :troubled })
@@ -167,8 +167,18 @@ fn decode_until_change(
 // Looks into just the mistakes whose probes lie within the readings so far.
 fn early_change(window: Stretch, section: Section, readings: Readings, hints: Hints) -> Change? {
   known = window.index_at(readings.start_of(readings.size() - 1))
-  limit = max(known - change.reach, 0)
-  first_change(window, section.settings(), readings, limit, section.has_words(), hints)
+  change_before(max(known - probe.reach, 0), window, section, readings, hints)
+}
+
+fn change_before(
+  limit: Size,
+  window: Stretch,
+  section: Section,
+  readings: Readings,
+  hints: Hints,
+) -> Change? {
+  (current, goes_on) = (section.settings(), section.has_words())
+  Search { stretch: window, current, readings, goes_on, hints }.first_change(limit)
 }
 
 // Begins a section at the window's first edge, unless no settings fit there, or the current ones

@@ -1,8 +1,9 @@
 // Chooses the settings for a section, whose end isn't known until they have been chosen.
 import ./bank { Fit, cuts_up, fit, min_convincing_edges }
 import ./burst { could_be_burst }
-import ./change { Change, first_change }
+import ./change { Change, Search }
 import ./hints { Hints }
+import ./probe { ChangeKind }
 import ./runner { Runner }
 import ./settings { Settings, is_within }
 import ./stretch { Stretch }
@@ -27,11 +28,7 @@ pub fn settle(stretch: Stretch, follows_change: Bool, hints: Hints) -> Fit? {
   var found = try first_fit(stretch, hints)
   for _ in 0..max_settling_rounds {
     settings = found.chosen.settings
-    var runner = Runner(settings, keeps_readings: true)
-    runner.receive(stretch)
-    runner.finish(stretch.end)
-    next =
-      first_change(stretch, settings, runner.readings, stretch.edges.size, goes_on: false, hints)
+    next = next_change(stretch, settings, hints)
     end = min(next?.first else max_fit_size, max_fit_size)
     if next is some(seen)
         and end < max_fit_size
@@ -47,6 +44,15 @@ pub fn settle(stretch: Stretch, follows_change: Bool, hints: Hints) -> Fit? {
 
   // Any edges after those that were fitted may be a change's.
   found.with_top_bits(stretch, follows_change or found.edge_count < stretch.edges.size)
+}
+
+// Returns the first change in a section that begins with the stretch.
+fn next_change(stretch: Stretch, current: Settings, hints: Hints) -> Change? {
+  var runner = Runner(current, keeps_readings: true)
+  runner.receive(stretch)
+  runner.finish(stretch.end)
+  search = Search { stretch, current, readings: runner.readings, goes_on: false, hints }
+  search.first_change(stretch.edges.size)
 }
 
 // What looks like a change may only show that the first few words were misleading. Then one choice
@@ -82,7 +88,7 @@ pub fn first_fit(stretch: Stretch, hints: Hints) -> Fit? {
   for size in first_fit_sizes {
     found = fit(stretch.part(0, size), hints) else continue
     if best is some(shorter) {
-      if found.chosen.mistakes >= shorter.chosen.mistakes + change.speed_evidence { break }
+      if found.chosen.mistakes >= shorter.chosen.mistakes + ChangeKind.speed.evidence { break }
       is_sure = shorter.chosen.mistakes == 0 and shorter.edge_count >= few_edges
       if is_sure and turns_over(shorter.chosen.settings, found.chosen.settings, hints) { break }
     }
