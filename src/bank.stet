@@ -1,14 +1,15 @@
 // Runs a bank of receivers over a stretch of signal, and picks the settings to decode it with.
-import ./burst
 import ./calibration { calibrate }
 import ./frame { Shape, max_length, shapes, usual_shape }
 import ./hints { Hints }
 import ./histogram
 import ./lanes { Framing, Wire }
-import ./settings {
-  BitTime, Format, Polarity, Settings, format_of, is_within, polarities, ticks_per_sample,
-}
+import ./settings { BitTime, Format, Polarity, Settings, format_of, polarities, ticks_per_sample }
 import ./stretch { Score, Stretch }
+import ./tolerance {
+  is_duplicate_speed, is_similar_speed, occasional_failures, occasional_failures_or_burst,
+  rare_failures,
+}
 
 const shapes_by_length: List<List<Shape>> =
   List.filled_by(max_length + 1, length => shapes.filter(shape => shape.length() == length))
@@ -73,7 +74,7 @@ pub fn Fit.contenders(self, window: Stretch) -> List<Score> {
 // Returns the scores, and those of any other shapes and polarities at one more speed.
 fn Fit.scores_at(self, bit_time: BitTime, window: Stretch) -> List<Score> {
   framings = List.filled_by(max_length - 6, i => Framing { bit_time, length: 7 + i })
-  nearby = @scores.filter(score => is_within(score.settings.bit_time, bit_time, percent: 2))
+  nearby = @scores.filter(score => is_duplicate_speed(score.settings.bit_time, bit_time))
   var contenders = copy @scores
   for idle in polarities(@hints.known_idle) {
     for i, tally in Wire(window.part(0, @edge_count), idle).tallies(framings) {
@@ -117,13 +118,8 @@ fn right_way_up(stretch: Stretch, scores: [Score], best: Score, expected: Format
   if best.settings.idle == expected.idle { return best }
   upright = scores.filter(score => score.settings.idle == expected.idle)
   rival = best_of(stretch, upright, expected) else return best
-  is_close = rival.mistakes <= best.mistakes + allowed_failures(best.words)
+  is_close = rival.mistakes <= best.mistakes + occasional_failures_or_burst(best.words)
   if is_close and not pauses_while_active(stretch, rival.settings) { rival } else { best }
-}
-
-// One word in ten, or a whole burst once that's no more than one in five.
-fn allowed_failures(words: Size) -> Int {
-  max(words / 10, if words >= 5 * burst.max_mistakes { burst.max_mistakes } else { 0 })
 }
 
 pub fn pauses_while_active(stretch: Stretch, settings: Settings) -> Bool {
@@ -142,7 +138,8 @@ pub fn pauses_while_active(stretch: Stretch, settings: Settings) -> Bool {
 fn in_whole_words(stretch: Stretch, scores: [Score], best: Score, expected: Format) -> Score {
   if best.settings.shape == expected.shape { return best }
   whole = scores.filter(score => {
-    score.mistakes <= best.mistakes + score.words / 10 and cuts_up(stretch, best, score)
+    score.mistakes <= best.mistakes + occasional_failures(score.words)
+      and cuts_up(stretch, best, score)
   })
 
   best_of(stretch, whole, expected) else best
@@ -151,7 +148,7 @@ fn in_whole_words(stretch: Stretch, scores: [Score], best: Score, expected: Form
 // Whether `short` begins a word wherever `long` does, and another inside at least a third of them.
 pub fn cuts_up(stretch: Stretch, short: Score, long: Score) -> Bool {
   is_candidate = short.settings.idle == long.settings.idle
-    and is_within(short.settings.bit_time, long.settings.bit_time, percent: 5)
+    and is_similar_speed(short.settings.bit_time, long.settings.bit_time)
     and 3 * short.words >= 4 * long.words
   if not is_candidate { return false }
 
@@ -210,18 +207,17 @@ fn is_convincing(stretch: Stretch, score: Score) -> Bool {
 // parity or idle time.
 //
 // Counting mistakes can't tell. Every 7E1 word is also a good 8N1 word, so 8N1 would win as soon as
-// one had bad parity, and that word would go unflagged. So the rival may fail on one word in ten,
-// or one in thirty without parity, since a top bit that's mostly 1 is common enough. It has to pass
-// on many different values, though, since a few that repeat can pass by chance.
+// one had bad parity, and that word would go unflagged. So the rival may fail now and then. It has
+// to pass on many different values, though, since a few that repeat can pass by chance.
 fn is_stricter_reading(stretch: Stretch, rival: Score, best: Score, expected: Format) -> Bool {
   slack = if rival.settings.shape.has_parity() {
-    allowed_failures(best.words)
+    occasional_failures_or_burst(best.words)
   } else {
-    best.words / 30
+    rare_failures(best.words)
   }
 
   is_candidate = rival.settings.idle == best.settings.idle
-    and is_within(rival.settings.bit_time, best.settings.bit_time, percent: 5)
+    and is_similar_speed(rival.settings.bit_time, best.settings.bit_time)
     and rival.settings.shape.data_bits < best.settings.shape.data_bits
     and rival.mistakes <= best.mistakes + slack
   if not is_candidate { return false }
@@ -241,7 +237,7 @@ fn is_stricter_reading(stretch: Stretch, rival: Score, best: Score, expected: Fo
   // The two receivers can be out of step for a word or so after a mistake. Otherwise that counts
   // against the rival.
   unexplained = max(other_words - 2 * best.mistakes, 0)
-  if unexplained > best.words / 10 { return false }
+  if unexplained > occasional_failures(best.words) { return false }
   if rival.settings.shape == expected.shape { return true }
 
   // Ten values pass by chance one time in a thousand. Each that never passes calls for two more,
@@ -260,8 +256,8 @@ pub fn Fit.with_top_bits(take self, window: Stretch, is_beside_change: Bool = fa
   if best.settings.shape.data_bits == 8 { return self }
   readers = @scores.filter(score => {
     format_of(score.settings) == Format { shape: usual_shape, idle: best.settings.idle }
-      and is_within(score.settings.bit_time, best.settings.bit_time, percent: 5)
-      and score.mistakes <= best.mistakes + score.words / 10
+      and is_similar_speed(score.settings.bit_time, best.settings.bit_time)
+      and score.mistakes <= best.mistakes + occasional_failures(score.words)
       and reads_utf8(window.part(0, @edge_count), score.settings, is_beside_change)
   })
 

@@ -6,9 +6,10 @@ import ./bank { Fit, fit, min_convincing_edges, pauses_while_active, run_bank }
 import ./hints { Hints }
 import ./runner { Runner }
 import ./section { Section }
-import ./settings { Polarity, Settings, format_of, is_within }
+import ./settings { Polarity, Settings, format_of }
 import ./settling { evidence_size, few_edges, settle }
 import ./stretch { Score, Stretch }
+import ./tolerance { is_duplicate_speed, occasional_failures }
 
 // These are numbers of edges.
 const trial_size = 96
@@ -114,7 +115,7 @@ fn Trial.fails_before(self, window: Stretch, end: Size) -> Bool {
   seen = window.part(@alignment.first, window.index_at(end) - @alignment.first)
   @best.all(settings => {
     score = seen.score(settings)
-    score.mistakes > score.words / 10 or pauses_while_active(seen, settings)
+    score.mistakes > occasional_failures(score.words) or pauses_while_active(seen, settings)
   })
 }
 
@@ -172,7 +173,7 @@ fn choice_from_0(triggered: Stretch, first: Size, later: Fit?, hints: Hints) -> 
 fn mistakes_allowed(window: Stretch, rest: Stretch, first: Size, later: Score) -> Size? {
   if later.settings.idles_high() != window.was_high { return later.mistakes }
   score = rest.score(later.settings)
-  is_close = first == 0 and score.mistakes <= score.words / 10
+  is_close = first == 0 and score.mistakes <= occasional_failures(score.words)
   if is_close and not pauses_while_active(rest, later.settings) { return none }
   Size.of(min(later.mistakes, score.mistakes - 1))
 }
@@ -194,7 +195,7 @@ fn head_starts(
   for Score { settings, .. } in contenders + run_bank(triggered.part(0, trial_size), hints) {
     is_covered = flawless.any(other => {
       format_of(other) == format_of(settings)
-        and is_within(settings.bit_time, other.bit_time, percent: 2)
+        and is_duplicate_speed(settings.bit_time, other.bit_time)
     })
 
     if is_covered { continue }

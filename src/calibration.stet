@@ -5,6 +5,7 @@ import ./frame { max_length }
 import ./lanes { BitEdges, Framing, Wire, width }
 import ./line_fit { LineFit, Lines }
 import ./settings { BitTime, Samples, bit_time_near, is_within, ticks_per_sample }
+import ./tolerance { is_duplicate_speed }
 
 // With fewer samples to a bit, almost any edge is near the beginning of one, so nothing could be
 // ruled out. This is a little under four, to allow for an estimate's error.
@@ -14,6 +15,11 @@ const min_bit_time: BitTime = 3.6
 const sample_size = 48
 
 const max_measures = 4
+
+// These only say when to stop measuring. A guess has settled once a measure moves it this little,
+// and one that begins this near to a result would settle there.
+const settled_percent = 1
+const converging_percent = 3
 
 // Each length of frame works out its own bit times, since one that's too long would take the next
 // word's start edge for one of its own. The shortest come first.
@@ -99,10 +105,14 @@ fn distinct_measures(wire: Wire, framings: [Framing]) -> List<Framing> {
     var same_length = 0
     for i, guess in guesses {
       if i > 0 and guess.latest.length != guesses[i - 1].latest.length { same_length = found.size }
-      if is_near_any(guess.first, found[same_length..], percent: 3) { continue }
+      earlier = found[same_length..]
+      if earlier.any(other => is_within(guess.first, other.bit_time, converging_percent)) {
+        continue
+      }
+
       if guess.measures_left > 0 { unsettled.push(i) }
       bit_time = guess.latest.bit_time
-      is_new = not is_near_any(bit_time, found[same_length..], percent: 2)
+      is_new = not earlier.any(other => is_duplicate_speed(bit_time, other.bit_time))
       if is_new and bit_time >= min_bit_time { found.push(guess.latest) }
     }
 
@@ -117,13 +127,9 @@ fn distinct_measures(wire: Wire, framings: [Framing]) -> List<Framing> {
   }
 }
 
-fn is_near_any(bit_time: BitTime, others: [Framing], percent: u8) -> Bool {
-  others.any(other => is_within(bit_time, other.bit_time, percent))
-}
-
 fn Guess.improve(edit self, measure: BitTime?) {
   measured = measure else @latest.bit_time
-  has_settled = is_within(replace(edit @latest.bit_time, measured), measured, percent: 1)
+  has_settled = is_within(replace(edit @latest.bit_time, measured), measured, settled_percent)
   @measures_left = if has_settled { 0 } else { @measures_left - 1 }
 }
 

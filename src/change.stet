@@ -8,8 +8,9 @@ import ./burst { is_in_burst, precedes_slowdown }
 import ./hints { Hints }
 import ./probe { ChangeKind, Pacing, Probe, reach }
 import ./readings { Flagged, Readings }
-import ./settings { Settings, format_of, is_within }
+import ./settings { Settings, format_of }
 import ./stretch { Score, Stretch }
+import ./tolerance { is_similar_speed }
 
 // How many edges after a word are used to find the settings that would begin with it.
 const trial_size = 64
@@ -98,7 +99,7 @@ fn is_clearly_better(new: Score, current: Score) -> Bool {
   is_much_slower = 2 * new.settings.bit_time.units >= 3 * current.settings.bit_time.units
 
   // At much the same speed, a shorter word can dodge a jittery wire's stray edges by luck.
-  is_new_speed = not is_within(new.settings.bit_time, current.settings.bit_time, percent: 5)
+  is_new_speed = not is_similar_speed(new.settings.bit_time, current.settings.bit_time)
   is_better_timed = current.timing_mistakes - new.timing_mistakes >= speed_evidence - 1
     and (is_new_speed or format_of(new.settings) == format_of(current.settings))
   is_other_shape = saved >= shape_evidence and saved >= 3 * new.mistakes
@@ -112,7 +113,7 @@ fn Search.is_dismissed(self, trouble: Trouble, better: Settings) -> Bool {
 
     // A long probe can take in a whole section, and find the speed of the one after it. And a
     // change of shape can be many bursts in a row, so it counts them all.
-    :shape => not is_within(better.bit_time, @current.bit_time, percent: 5)
+    :shape => not is_similar_speed(better.bit_time, @current.bit_time)
       or precedes_slowdown(@probed(trouble), @current)
   }
 
@@ -152,8 +153,8 @@ fn Search.size_to_judge_by(self, trouble: Trouble, better: Settings) -> Size {
   probe_size = trouble.probe.size
   longer = max(probe_size, Probe.medium.size)
   found = fit(@stretch.part(trouble.at, longer), @hints.expecting(better)) else return probe_size
-  lasts = found.chosen.mistakes <= 2
-    and is_within(found.chosen.settings.bit_time, better.bit_time, percent: 5)
+  lasts =
+    found.chosen.mistakes <= 2 and is_similar_speed(found.chosen.settings.bit_time, better.bit_time)
   if lasts { longer } else { probe_size }
 }
 
@@ -221,7 +222,7 @@ fn Search.best_split(self, seen: Stretch, trouble: Trouble, better: Settings) ->
         words: words + rest.words,
         is_compromise: candidate != better
           and format_of(better) == format_of(@current)
-          and is_within(candidate.bit_time, @current.bit_time, percent: 5),
+          and is_similar_speed(candidate.bit_time, @current.bit_time),
         pause: if is_pause { run } else { 0 },
         busy: words * @current.word_samples() + rest.words * candidate.word_samples(),
       }

@@ -6,8 +6,9 @@
 // in turn.
 import ./frame
 import ./line_fit { LineFit, Lines }
-import ./settings { BitTime, Polarity, bit_time_near, is_within }
+import ./settings { BitTime, Polarity, bit_time_near }
 import ./stretch { Stretch }
+import ./tolerance { is_duplicate_speed }
 
 // A stop bit ends every active run.
 const max_run_bits = frame.max_length - 1
@@ -48,7 +49,7 @@ pub fn bit_times(stretch: Stretch, idle: Polarity) -> List<BitTime> {
       bit_time = bit_time_near(slope) else continue
 
       // Two guesses can settle on the same answer.
-      if not found.any(other => is_within(bit_time, other, percent: 2)) { found.push(bit_time) }
+      if not found.any(other => is_duplicate_speed(bit_time, other)) { found.push(bit_time) }
     }
   }
 

@@ -5,8 +5,9 @@ import ./change { Change, Search }
 import ./hints { Hints }
 import ./probe { ChangeKind }
 import ./runner { Runner }
-import ./settings { Settings, is_within }
+import ./settings { Settings }
 import ./stretch { Stretch }
+import ./tolerance { is_similar_speed, is_unchanged_speed }
 
 // These are all numbers of edges.
 pub const max_fit_size = 2048
@@ -72,7 +73,7 @@ fn fit_across(stretch: Stretch, current: Settings, seen: Change, hints: Hints) -
     return none
   }
 
-  has_new_speed = is_within(settings.bit_time, seen.settings.bit_time, percent: 5)
+  has_new_speed = is_similar_speed(settings.bit_time, seen.settings.bit_time)
   allowed = seen.mistakes + if has_new_speed { seen.evidence - 1 } else { 0 }
   if across.chosen.mistakes <= allowed { across } else { none }
 }
@@ -113,10 +114,10 @@ fn longest_fit(stretch: Stretch, hints: Hints) -> Fit? {
 // have its speed and only a burst is wrong, another shape would just hide the bad words.
 pub fn is_false_alarm(stretch: Stretch, found: Fit, current: Settings) -> Bool {
   is_much_the_same(found.chosen.settings, current)
-    or (is_within(found.chosen.settings.bit_time, current.bit_time, percent: 1)
+    or (is_unchanged_speed(found.chosen.settings.bit_time, current.bit_time)
       and could_be_burst(stretch.part(0, found.edge_count).score(current)))
 }
 
 fn is_much_the_same(a: Settings, b: Settings) -> Bool {
-  a.shape == b.shape and a.idle == b.idle and is_within(a.bit_time, b.bit_time, percent: 1)
+  a.shape == b.shape and a.idle == b.idle and is_unchanged_speed(a.bit_time, b.bit_time)
 }
