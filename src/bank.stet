@@ -10,6 +10,7 @@ import ./tolerance {
   is_duplicate_speed, is_similar_speed, occasional_failures, occasional_failures_or_burst,
   rare_failures,
 }
+import ./utf8 { reads_utf8 }
 
 const shapes_by_length: List<List<Shape>> =
   List.filled_by(max_length + 1, length => shapes.filter(shape => shape.length() == length))
@@ -263,28 +264,4 @@ pub fn Fit.with_top_bits(take self, window: Stretch, is_beside_change: Bool = fa
 
   @chosen = readers.min_by(score => score.mistakes) else best
   self
-}
-
-// Whether the bytes are UTF-8 and not all ASCII. Words beside a change may be misread, so eight
-// bytes outside ASCII are enough without one word at each end, or without a sixteenth of them.
-fn reads_utf8(stretch: Stretch, settings: Settings, is_beside_change: Bool) -> Bool {
-  var values = List<u8>()
-  stretch.read(settings, reading => {
-    if reading.kind is :word { values.push(reading.value) }
-  })
-
-  if utf8_top_bits(values) > 0 { return true }
-  is_beside_change
-    and values.size > 2
-    and [1, values.size / 16].any(cut => utf8_top_bits(values[cut..values.size - cut]) >= 8)
-}
-
-// Counts the bytes outside ASCII, ignoring a character that's cut off at either end. It's 0 unless
-// the rest is valid UTF-8.
-fn utf8_top_bits(values: [u8]) -> Size {
-  // Up to three bytes continue a character.
-  var first = 0
-  while first < min(values.size, 3) and values[first] is 0x80..=0xbf { first += 1 }
-  text = values[first..].trim_partial_char()
-  if text.utf8() is none { 0 } else { text.count(value => value >= 0x80) }
 }
