@@ -1,6 +1,6 @@
 // A speed in bits per second, as the user wrote it.
 import big { Integer }
-import ./report { SampleRate }
+import ./sample_rate { SampleRate }
 import ./settings { BitTime, Samples, ticks_per_sample }
 
 // It's `digits` over ten to the power of `places`, so that no number of decimals is rounded.

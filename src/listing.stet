@@ -2,7 +2,7 @@
 import ./model { as_spec }
 import ./readings { Readings }
 import ./receiver { Reading }
-import ./report { SampleRate }
+import ./sample_rate { SampleRate }
 import ./seconds { has_time_for_each_sample, time_text }
 
 const row_length = 16

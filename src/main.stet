@@ -14,7 +14,8 @@ import ./job { Job }
 import ./listing { Listing }
 import ./make { Maker, NoSuchWord, Plan }
 import ./pass { Pass }
-import ./report { Report, SampleRate }
+import ./report { Report }
+import ./sample_rate { SampleRate, default_capture_rate }
 import ./schedule { Pace, run_on_file }
 import ./settings { BitTime, Polarity, Settings }
 import ./transmitter { TooWide }
@@ -28,13 +29,23 @@ type Command =
 
 type FileFormat = bits | bytes | csv | vcd
 
-// Where a capture has times, positions are nanoseconds unless a rate is given.
-const default_rate = 1_000_000_000
+// A format, with the rate that's in use. Those that have times always have one.
+type Storage = bits(SampleRate?) | bytes(SampleRate?) | csv(SampleRate) | vcd(SampleRate)
 
-fn FileFormat.rate(self, given: SampleRate?) -> SampleRate? {
+fn FileFormat.at_rate(self, given: SampleRate?) -> Storage {
+  capture_rate = given else default_capture_rate
   match self {
-    :bits | :bytes => given
-    :csv | :vcd => given else default_rate
+    :bits => :bits(given)
+    :bytes => :bytes(given)
+    :csv => :csv(capture_rate)
+    :vcd => :vcd(capture_rate)
+  }
+}
+
+fn Storage.rate(self) -> SampleRate? {
+  match self {
+    :bits(given) | :bytes(given) => given
+    :csv(rate) | :vcd(rate) => rate
   }
 }
 
@@ -84,11 +95,11 @@ Decode is cli.Cli {
 
 fn refusal(message: LogLine) -> cli.Error { cli.invalid("serial-finder", message) }
 
-fn Decode.settings(self) -> Settings {
+fn Decode.settings(self, known_rate: SampleRate?) -> Settings {
   bit_time = match (@bit_time, @baud) {
     (some(given), none) => given
     (none, some(speed)) => {
-      rate = @format.rate(@rate) else fail refusal("--baud needs --rate")
+      rate = known_rate else fail refusal("--baud needs --rate")
       speed.bit_time(rate) else fail refusal("--baud has to give 2 to 1000000000 samples per bit")
     }
     (none, none) => fail refusal("--bit-time or --baud is needed")
@@ -99,15 +110,15 @@ fn Decode.settings(self) -> Settings {
 }
 
 // Returns none for packed bits, which are a recording as they stand.
-fn capture_for(format: FileFormat, channel: Text?, rate: SampleRate?) -> Capture? {
+fn capture_for(storage: Storage, channel: Text?) -> Capture? {
   name = channel.map(text => system.raw_name_bytes(text))
-  match format {
-    :bits => if channel is none { none } else { fail refusal("--format bits has no --channel") }
-    :bytes => Capture.of_bytes(
+  match storage {
+    :bits(_) => if channel is none { none } else { fail refusal("--format bits has no --channel") }
+    :bytes(_) => Capture.of_bytes(
       bit_named(channel else "0") else fail refusal("--channel has to be a bit, from 0 to 7")
     )
-    :csv => Capture.of_csv(name, rate else default_rate)
-    :vcd => Capture.of_vcd(name, rate else default_rate)
+    :csv(rate) => Capture.of_csv(name, rate)
+    :vcd(rate) => Capture.of_vcd(name, rate)
   }
 }
 
@@ -232,16 +243,17 @@ fn run_job(take job: Job, take capture: Capture?, name: cli.FileOrDash?) -> u8 {
 }
 
 fn run_find(options: Find) -> u8 {
-  rate = options.format.rate(options.rate)
-  listing = listing_for(options.raw, options.seconds, rate)
-  job = Job { pass: Pass.finding(options.idle), report: Report(rate), listing }
-  run_job(job, capture_for(options.format, options.channel, options.rate), options.file)
+  storage = options.format.at_rate(options.rate)
+  listing = listing_for(options.raw, options.seconds, storage.rate())
+  job = Job { pass: Pass.finding(options.idle), report: Report(storage.rate()), listing }
+  run_job(job, capture_for(storage, options.channel), options.file)
 }
 
 fn run_decode(options: Decode) -> u8 {
-  listing = listing_for(options.raw, options.seconds, options.format.rate(options.rate))
-  job = Job { pass: Pass.decoding(options.settings()), report: Report(none), listing }
-  run_job(job, capture_for(options.format, options.channel, options.rate), options.file)
+  storage = options.format.at_rate(options.rate)
+  listing = listing_for(options.raw, options.seconds, storage.rate())
+  job = Job { pass: Pass.decoding(options.settings(storage.rate())), report: Report(none), listing }
+  run_job(job, capture_for(storage, options.channel), options.file)
 }
 
 fn run_make(plan: Plan) -> u8 {

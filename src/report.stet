@@ -1,11 +1,10 @@
 // Puts what the finder found into words.
 import ./finder { Event }
 import ./listing { Listing }
+import ./sample_rate { SampleRate }
 import ./seconds { time_text }
 import ./settings { BitTime, Settings, ticks_per_sample }
 import ./stretch { Score }
-
-pub type SampleRate = Int where it >= 1
 
 pub type Report { rate: SampleRate?, is_empty: Bool = true }
 

@@ -1,5 +1,5 @@
 // Shows a sample's position as a time in seconds. None of this is approximate.
-import ./report { SampleRate }
+import ./sample_rate { SampleRate }
 
 const micros_in_second = 1_000_000
 

@@ -1,5 +1,5 @@
 // Reads one channel of a logic analyzer's capture, from pieces of any size.
-import ../report { SampleRate }
+import ../sample_rate { SampleRate }
 import ./csv { Csv }
 import ./levels { Levels }
 import ./sample_bytes { ChannelBit, add_samples }

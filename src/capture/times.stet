@@ -1,5 +1,5 @@
 // Reads a capture's times, and finds the samples that they fall on. None of this is approximate.
-import ../report { SampleRate }
+import ../sample_rate { SampleRate }
 import ./fault { Fault }
 
 // A time is a number of femtoseconds.
