@@ -2,8 +2,8 @@
 import ./model { as_spec }
 import ./readings { Readings }
 import ./receiver { Reading }
-import ./sample_rate { SampleRate }
-import ./seconds { has_time_for_each_sample, time_text }
+import ./seconds { time_text }
+import ./unit { Unit }
 
 const row_length = 16
 const position_width = 12
@@ -23,8 +23,7 @@ type Narrow = Int where 0 <= it < first_wide_position
 // A raw listing has only the decoded bytes in its output, and all its other lines in its remarks.
 pub type Listing {
   is_raw: Bool,
-  // With this, positions are shown as times in seconds.
-  pub readonly time_rate: SampleRate?,
+  pub readonly unit: Unit,
   pub readonly output: List<u8> = [],
   pub readonly remarks: List<Text> = [],
   pub readonly has_trouble: Bool = false,
@@ -33,9 +32,7 @@ pub type Listing {
   row_start: Size = 0,
 }
 
-pub fn Listing.new(is_raw: Bool, time_rate: SampleRate? = none) -> Listing {
-  Listing { is_raw, time_rate }
-}
+pub fn Listing.new(is_raw: Bool, unit: Unit = :samples) -> Listing { Listing { is_raw, unit } }
 
 pub fn Listing.clear(edit self) {
   @output.clear()
@@ -47,10 +44,10 @@ pub fn Listing.add(edit self, reading: Reading) {
 
   if @is_raw and reading.kind is :word { @output.push(reading.value) }
   if not reading.is_good_word() {
-    if @is_raw { return @warn(flag(reading, @time_rate)) }
+    if @is_raw { return @warn(flag(reading, @unit)) }
     @has_trouble = true
     @end_row()
-    add_flag(reading, @time_rate, edit @output)
+    add_flag(reading, @unit, edit @output)
     @output.push('\n')
   } else if not @is_raw {
     if @row.is_empty() { @row_start = reading.start }
@@ -94,7 +91,7 @@ fn Listing.add_good_words(edit self, readings: Readings, first: Size, end: Size)
     start = readings.start_of(at)
     if @row.is_empty()
         and row_count > 0
-        and @time_rate is none
+        and @unit is :samples
         and last_start < min(start + (1 << 32), first_wide_position) {
       size = @output.size
       @output.grow_by(row_count * full_row_size, 0)
@@ -210,25 +207,26 @@ pub fn Listing.end_row(edit self) {
     cells[text_column + i] = printable(value)
   }
 
-  add_position(@row_start, @time_rate, edit @output)
+  add_position(@row_start, @unit, edit @output)
   @output.extend(cells[..text_column + @row.size])
   @output.push('\n')
   @row.clear()
 }
 
-fn add_position(sample: Size, time_rate: SampleRate?, edit line: List<u8>) {
-  if time_rate is some(rate) {
-    return line.extend(time_text(sample, rate).pad_start(position_width))
+fn add_position(sample: Size, unit: Unit, edit line: List<u8>) {
+  match unit {
+    :seconds(rate) => line.extend(time_text(sample, rate).pad_start(position_width))
+    :samples if sample >= first_wide_position => line.extend_number(sample, 10)
+    :samples => {
+      var column = [u8(0); 16]
+      write_position(sample, edit column)
+      line.extend(column[..position_width])
+    }
   }
-
-  if sample >= first_wide_position { return line.extend_number(sample, 10) }
-  var column = [u8(0); 16]
-  write_position(sample, edit column)
-  line.extend(column[..position_width])
 }
 
-fn add_flag(reading: Reading, time_rate: SampleRate?, edit line: List<u8>) {
-  add_position(reading.start, time_rate, edit line)
+fn add_flag(reading: Reading, unit: Unit, edit line: List<u8>) {
+  add_position(reading.start, unit, edit line)
   if reading.kind is :word {
     line.extend([' ', ' ', hex_digit(reading.value >> 4), hex_digit(reading.value), ' ', ' ', '!'])
   } else {
@@ -245,16 +243,14 @@ fn add_flag(reading: Reading, time_rate: SampleRate?, edit line: List<u8>) {
   _ = line.pop()
 
   // Rule 2. These words need their exact sample, even where a time can't give it.
-  if (reading.has_bad_parity or reading.has_bad_stop)
-      and time_rate is some(rate)
-      and not has_time_for_each_sample(rate) {
+  if (reading.has_bad_parity or reading.has_bad_stop) and not unit.is_exact() {
     line.extend(" (sample {reading.start})")
   }
 }
 
-fn flag(reading: Reading, time_rate: SampleRate? = none) -> Text {
+fn flag(reading: Reading, unit: Unit = :samples) -> Text {
   var line = List<u8>()
   line.reserve(full_row_size)
-  add_flag(reading, time_rate, edit line)
+  add_flag(reading, unit, edit line)
   line.into_text() else panic("it's all ASCII")
 }

@@ -1,5 +1,6 @@
 import random
 import ./plain/seconds as plain
+import ./sample_rate { SampleRate }
 
 fn lines_of(listing: Listing) -> List<Text> {
   listing.output.utf8_lossy().lines().map(line => copy line) + listing.remarks
@@ -21,7 +22,7 @@ test "a position that's wider than its column is printed whole" {
 }
 
 test "a time takes a position's place, and a long one pushes its line along" {
-  var listing = Listing(is_raw: false, time_rate: 1000)
+  var listing = Listing(is_raw: false, :seconds(1000))
   for start in [5, 99_999_999, 100_000_000] {
     listing.add(Reading { start, value: 'A' })
     listing.end_row()
@@ -38,13 +39,14 @@ test "a time takes a position's place, and a long one pushes its line along" {
 
 test "a bad stop bit or parity is given its sample too, where several samples share a time" {
   word = Reading { start: 3_000_001, value: 'A' }
-  expect flag(Reading { ..word, has_bad_stop: true }, 1_000_000)
+  expect flag(Reading { ..word, has_bad_stop: true }, :seconds(1_000_000))
     == "    3.000001  41  ! bad stop bit"
-  expect flag(Reading { ..word, has_bad_stop: true }, 1_000_001)
+  expect flag(Reading { ..word, has_bad_stop: true }, :seconds(1_000_001))
     == "    2.999998  41  ! bad stop bit (sample 3000001)"
-  expect flag(Reading { ..word, has_bad_parity: true, stray_edges: 1 }, 1_000_000_000)
+  expect flag(Reading { ..word, has_bad_parity: true, stray_edges: 1 }, :seconds(1_000_000_000))
     == "    0.003000  41  ! bad parity, bad timing (sample 3000001)"
-  expect flag(Reading { ..word, stray_edges: 1 }, 1_000_000_000) == "    0.003000  41  ! bad timing"
+  expect flag(Reading { ..word, stray_edges: 1 }, :seconds(1_000_000_000))
+    == "    0.003000  41  ! bad timing"
 }
 
 // Rule 2.
@@ -53,7 +55,7 @@ test "a bad word's exact sample can be read from its line, at any rate" (seed: I
   rate = [1 + rng.below(1 << rng.below(40)), 999_990 + rng.below(20)][rng.below(2)]
   start = rng.below(1 << rng.below(57))
   has_bad_stop = rng.below(2) == 0
-  var listing = Listing(is_raw, rate)
+  var listing = Listing(is_raw, :seconds(rate))
   listing.add(Reading { start, value: 'A', has_bad_stop, has_bad_parity: not has_bad_stop })
   line = (if is_raw { listing.remarks } else { lines_of(listing) })[0]
   micros = i128.parse(line.words().list()[0].replace(".", ""))
@@ -107,20 +109,20 @@ test "many readings at once are laid out as they would be one at a time" (seed: 
   expect together.has_trouble == singly.has_trouble
 }
 
-fn expect_true_positions(seed: Int, time_rate: SampleRate?) {
+fn expect_true_positions(seed: Int, unit: Unit) {
   var rng = random.new(seed), readings = Readings(), expected = List<Text>(), in_row = 0
   var start = rng.below(Int(10).pow(rng.below(15)))
   longest_step = [100, 1 << 26, 1 << 28, 1 << 33][rng.below(4)]
   for value in rng.bytes(200) {
     has_bad_stop = rng.below(80) == 0
     readings.push(Reading { start, value, has_bad_stop })
-    position = if time_rate is some(rate) { plain.time_text(start, rate) } else { "{start}" }
+    position = if unit is :seconds(rate) { plain.time_text(start, rate) } else { "{start}" }
     if has_bad_stop or in_row == 0 { expected.push("{position.pad_start(12)}  {value.hex(2)}") }
     in_row = if has_bad_stop { 0 } else { (in_row + 1) % 16 }
     start += 1 + rng.below(longest_step)
   }
 
-  var listing = Listing(is_raw: false, time_rate)
+  var listing = Listing(is_raw: false, unit)
   listing.add_all(readings)
   listing.end_row()
   lines = lines_of(listing)
@@ -129,9 +131,9 @@ fn expect_true_positions(seed: Int, time_rate: SampleRate?) {
 }
 
 test "each row and flag has its true position, however far apart the words are" (seed: Int) {
-  expect_true_positions(seed, none)
+  expect_true_positions(seed, :samples)
 }
 
 test "each row and flag has its true time" (seed: Int, rate: SampleRate) {
-  expect_true_positions(seed, rate)
+  expect_true_positions(seed, :seconds(rate))
 }

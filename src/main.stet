@@ -124,7 +124,7 @@ fn capture_for(storage: Storage, channel: Text?) -> Capture? {
 
 fn listing_for(is_raw: Bool, is_in_seconds: Bool, rate: SampleRate?) -> Listing {
   if not is_in_seconds { return Listing(is_raw) }
-  Listing(is_raw, time_rate: rate else fail refusal("--seconds needs --rate"))
+  Listing(is_raw, :seconds(rate else fail refusal("--seconds needs --rate")))
 }
 
 // In bytes. A shorter recording is over before other cores could help.

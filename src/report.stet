@@ -2,7 +2,6 @@
 import ./finder { Event }
 import ./listing { Listing }
 import ./sample_rate { SampleRate }
-import ./seconds { time_text }
 import ./settings { BitTime, Settings, ticks_per_sample }
 import ./stretch { Score }
 
@@ -11,22 +10,21 @@ pub type Report { rate: SampleRate?, is_empty: Bool = true }
 pub fn Report.new(rate: SampleRate?) -> Report { Report { rate } }
 
 pub fn Report.add(edit self, events: [Event], edit listing: Listing) {
-  time_rate = listing.time_rate
+  unit = listing.unit
   for event in events {
     match event {
-      :partial_word(end) =>
-        listing.warn("To {place(end, time_rate)}: the recording begins inside a word")
+      :partial_word(end) => listing.warn("To {unit.place(end)}: the recording begins inside a word")
       :unreadable(start, end) => listing.warn(
-        "From {span(start, end, time_rate)}: no settings fit. "
+        "From {unit.span(start, end)}: no settings fit. "
           + "It's noise, or has under 4 samples per bit"
       )
       :opened(opening) => {
         if not @is_empty { listing.say("") }
-        listing.say("From {place(opening.start, time_rate)}: {@describe(opening.settings)}")
+        listing.say("From {unit.place(opening.start)}: {@describe(opening.settings)}")
       }
       :decoded(readings) => listing.add_all(readings)
       :closed(summary) => {
-        listing.say("To {place(summary.end, time_rate)}: {counts(summary.chosen)}")
+        listing.say("To {unit.place(summary.end)}: {counts(summary.chosen)}")
         for tie in summary.ties {
           listing.say("Fits as well: {@describe(tie.settings)}: {counts(tie)}")
         }
@@ -44,15 +42,6 @@ pub fn Report.finish(self, edit listing: Listing) {
 fn Report.describe(self, settings: Settings) -> Text {
   rate = @rate else return "{settings}"
   "{settings} (about {baud(rate, settings.bit_time)} baud)"
-}
-
-fn place(sample: Size, time_rate: SampleRate?) -> Text {
-  if time_rate is some(rate) { "{time_text(sample, rate)} s" } else { "sample {sample}" }
-}
-
-fn span(start: Size, end: Size, time_rate: SampleRate?) -> Text {
-  if time_rate is none { return "sample {start} to {end}" }
-  "{place(start, time_rate)} to {place(end, time_rate)}"
 }
 
 fn counts(score: Score) -> Text {
