@@ -130,11 +130,12 @@ pub simd fn Readings.add_good_words(edit self, values: [u8], starts: [Int], orig
   }
 }
 
-pub fn Readings.truncate(edit self, size: Size) {
-  claim size > 0 or @list() == []
+// Keeps its memory, to be used again.
+pub fn Readings.clear(edit self) {
+  claim @list() == []
 
-  @values.truncate(size)
-  @low_starts.truncate(size)
-  @flagged.truncate(@flagged.partition_point(flagged => flagged.index < size))
-  @eras.retain(era => era.first < size)
+  @values.clear()
+  @low_starts.clear()
+  @flagged.clear()
+  @eras.clear()
 }

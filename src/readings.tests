@@ -3,7 +3,7 @@ import ./bench { unpacked }
 test "readings come back as they were put in, however far apart they are" (
   steps: List<(u32, u8, Bool)>,
   good: List<(u32, u8)>,
-  kept: u8,
+  is_cleared: Bool,
 ) {
   var readings = Readings(), expected = List<Reading>(), start = 0
   for (distance, value, has_bad_stop) in steps {
@@ -12,8 +12,11 @@ test "readings come back as they were put in, however far apart they are" (
     readings.push(Reading { start, value, has_bad_stop })
   }
 
-  readings.truncate(kept)
-  expected.truncate(kept)
+  if is_cleared {
+    readings.clear()
+    expected.clear()
+  }
+
   origin = start
   var starts = List<Int>()
   for (distance, value) in good {

@@ -34,10 +34,6 @@ pub fn format_of(settings: Settings) -> Format {
   Format { shape: settings.shape, idle: settings.idle }
 }
 
-pub fn Format.at_speed(self, bit_time: BitTime) -> Settings {
-  Settings { bit_time, shape: @shape, idle: @idle }
-}
-
 // Rounds an estimate, which may be outside the range.
 pub fn bit_time_near(samples: F64) -> BitTime? {
   BitTime.of(Samples.units(try (samples * F64(ticks_per_sample)).round().to_int()))

@@ -15,6 +15,6 @@ fn Store.put_buffer(edit self, take buffer: List<u8>) { @buffers.push(buffer) }
 fn Store.take_readings(edit self) -> Readings { @readings.pop() else Readings() }
 
 fn Store.put_readings(edit self, take used: Readings) {
-  used.truncate(0)
+  used.clear()
   @readings.push(used)
 }

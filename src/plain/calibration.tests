@@ -15,6 +15,10 @@ const sample_size = 48
 
 const max_measures = 4
 
+fn Format.at_speed(self, bit_time: BitTime) -> Settings {
+  Settings { bit_time, shape: @shape, idle: @idle }
+}
+
 // Only the format's polarity and length of frame matter.
 pub fn calibrate(stretch: Stretch, format: Format, estimates: [BitTime]) -> List<BitTime> {
   guesses = estimates.flat_map(estimate => {
