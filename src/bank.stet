@@ -1,9 +1,9 @@
 // Runs a bank of receivers over a stretch of signal, and picks the settings to decode it with.
 import ./calibration { calibrate }
-import ./frame { Shape, max_length, shapes, usual_shape }
+import ./frame { Shape, max_length, min_length, shapes, usual_shape }
 import ./hints { Hints }
 import ./histogram
-import ./lanes { Framing, Wire }
+import ./lanes { Framing, Length, Wire }
 import ./settings { BitTime, Format, Polarity, Settings, format_of, polarities, ticks_per_sample }
 import ./stretch { Score, Stretch }
 import ./tolerance {
@@ -11,6 +11,8 @@ import ./tolerance {
   rare_failures,
 }
 import ./utf8 { reads_utf8 }
+
+const lengths: List<Length> = List.filled_by(max_length - min_length + 1, i => min_length + i)
 
 const shapes_by_length: List<List<Shape>> =
   List.filled_by(max_length + 1, length => shapes.filter(shape => shape.length() == length))
@@ -74,7 +76,7 @@ pub fn Fit.contenders(self, window: Stretch) -> List<Score> {
 
 // Returns the scores, and those of any other shapes and polarities at one more speed.
 fn Fit.scores_at(self, bit_time: BitTime, window: Stretch) -> List<Score> {
-  framings = List.filled_by(max_length - 6, i => Framing { bit_time, length: 7 + i })
+  framings = lengths.map(length => Framing { bit_time, length })
   nearby = @scores.filter(score => is_duplicate_speed(score.settings.bit_time, bit_time))
   var contenders = copy @scores
   for idle in polarities(@hints.known_idle) {

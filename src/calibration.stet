@@ -1,7 +1,7 @@
 // Turns the histogram's rough estimates into bit times that a receiver can use.
 //
 // Each stage gathers its questions for every length of frame, so that they fill the wire's lanes.
-import ./frame { max_length }
+import ./frame { max_length, min_length }
 import ./lanes { BitEdges, Framing, Wire, width }
 import ./line_fit { LineFit, Lines }
 import ./settings { BitTime, Samples, bit_time_near, is_within, ticks_per_sample }
@@ -25,7 +25,7 @@ const converging_percent = 3
 // word's start edge for one of its own. The shortest come first.
 pub fn calibrate(wire: Wire, estimates: [BitTime]) -> List<Framing> {
   var roughs = List<Framing>()
-  for length in 7..=max_length {
+  for length in min_length..=max_length {
     for bit_time in estimates { roughs.push(Framing { bit_time, length }) }
   }
 

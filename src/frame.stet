@@ -16,7 +16,8 @@ pub data Shape { data_bits: DataBits, parity: Parity }
 pub const usual_shape = Shape { data_bits: 8, parity: :unchecked }
 pub const shapes: List<Shape> = list_shapes()
 
-// The most bits that a frame has.
+// The fewest and the most bits that a frame has.
+pub const min_length = 7
 pub const max_length = 11
 
 fn list_shapes() -> List<Shape> {
@@ -42,7 +43,7 @@ pub fn Shape.has_parity(self) -> Bool { @parity is not :unchecked }
 
 // Counts the start and stop bits too.
 pub fn Shape.length(self) -> Int {
-  claim 7 <= result <= max_length
+  claim min_length <= result <= max_length
 
   @data_bits + if @has_parity() { 3 } else { 2 }
 }

@@ -2,7 +2,7 @@
 //
 // They give exactly the answers of a `Receiver`. Their numbers are floats, since those need no
 // division, but each is small enough to be held exactly: in an F32 on a fast wire, or else an F64.
-import ./frame { max_length }
+import ./frame { max_length, min_length }
 import ./settings { BitTime, Polarity, Settings, ticks_per_sample }
 import ./stretch { Score, Stretch }
 
@@ -17,7 +17,7 @@ const slowest_for_f32: BitTime = 256
 // A longer stretch could have sums that an F32 would round.
 const max_edges = 1 << 16
 
-pub type Length = Int where 7 <= it <= max_length
+pub type Length = Int where min_length <= it <= max_length
 
 // Shapes of one length find the same words, so one lane does for all of them.
 pub data Framing { bit_time: BitTime, length: Length }

@@ -3,7 +3,7 @@ import random
 import sim
 import server/scenarios { CommandResult, run_command, start_command, write_file }
 import ./bench { any_recording, any_settings, any_traffic, prose, record }
-import ./capture/exports { Wire, as_bytes, as_csv, as_vcd }
+import ./capture/exports { Waveform, as_bytes, as_csv, as_vcd }
 import ./plain/commands as plain
 
 fn with_tool(scene: fn()) {
@@ -365,9 +365,10 @@ test "bits have no channel, and bytes have eight" with scenarios {
   })
 }
 
-// Rule 11. The capture is of `wire`, with a sample each microsecond, and `format` has its options.
-fn expect_same_as_bits(capture: [u8], format: Str, wire: Wire, settings: Settings) {
-  (samples, padding) = wire.packed()
+// Rule 11. The capture is of `waveform`, with a sample each microsecond, and `format` has its
+// options.
+fn expect_same_as_bits(capture: [u8], format: Str, waveform: Waveform, settings: Settings) {
+  (samples, padding) = waveform.packed()
   options = "-t {settings.bit_time} -s {settings.shape} --idle {settings.idle.name}"
   with_tool(() => {
     write_file("capture", capture)
@@ -379,20 +380,20 @@ fn expect_same_as_bits(capture: [u8], format: Str, wire: Wire, settings: Setting
 }
 
 // It may begin and end at any sample.
-fn any_wire(edit rng: random.Rng, settings: Settings) -> Wire {
-  Wire.of(any_traffic(edit rng, settings, rng.below(40)) + any_recording(edit rng, 1, 10))
+fn any_waveform(edit rng: random.Rng, settings: Settings) -> Waveform {
+  Waveform.of(any_traffic(edit rng, settings, rng.below(40)) + any_recording(edit rng, 1, 10))
     .any_part(edit rng)
 }
 
 test "bytes give what their samples would as bits" (seed: Int) with scenarios {
   var rng = random.new(seed)
   settings = any_settings(edit rng)
-  wire = any_wire(edit rng, settings)
+  waveform = any_waveform(edit rng, settings)
   bit = rng.below(8)
   expect_same_as_bits(
-    as_bytes(wire, bit, edit rng),
+    as_bytes(waveform, bit, edit rng),
     "--format bytes --channel {bit}",
-    wire,
+    waveform,
     settings,
   )
 }
@@ -400,8 +401,8 @@ test "bytes give what their samples would as bits" (seed: Int) with scenarios {
 test "a csv gives what its samples would as bits" (seed: Int) with scenarios {
   var rng = random.new(seed)
   settings = any_settings(edit rng)
-  wire = any_wire(edit rng, settings)
-  expect_same_as_bits(as_csv(wire, edit rng), "--format csv --channel RX", wire, settings)
+  waveform = any_waveform(edit rng, settings)
+  expect_same_as_bits(as_csv(waveform, edit rng), "--format csv --channel RX", waveform, settings)
 }
 
 test "decode reads a named column, from a time before the trigger" with scenarios {
@@ -521,8 +522,13 @@ test "a bad header, or no one channel, gives only a message" with scenarios {
 test "a vcd gives what its samples would as bits" (seed: Int) with scenarios {
   var rng = random.new(seed)
   settings = any_settings(edit rng)
-  wire = any_wire(edit rng, settings)
-  expect_same_as_bits(as_vcd(wire, edit rng), "--format vcd --channel top.uart.rx", wire, settings)
+  waveform = any_waveform(edit rng, settings)
+  expect_same_as_bits(
+    as_vcd(waveform, edit rng),
+    "--format vcd --channel top.uart.rx",
+    waveform,
+    settings,
+  )
 }
 
 test "find reads a named variable of a vcd" with scenarios {
@@ -584,8 +590,8 @@ test "decode ignores strings and VHDL's values in a vcd's other variables" with 
 
 test "a bad line gives what the lines before it would" (seed: Int, is_vcd: Bool) with scenarios {
   var rng = random.new(seed)
-  wire = Wire.of(record(Plan { bit_time: 5 }, prose[..12]).samples)
-  text = if is_vcd { as_vcd(wire, edit rng) } else { as_csv(wire, edit rng) }
+  waveform = Waveform.of(record(Plan { bit_time: 5 }, prose[..12]).samples)
+  text = if is_vcd { as_vcd(waveform, edit rng) } else { as_csv(waveform, edit rng) }
   lines = text.split('\n').list()
   count = lines.size / 2 + rng.below(lines.size / 2)
   before = lines[..count].join("\n") + "\n"

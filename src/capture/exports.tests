@@ -2,21 +2,21 @@
 import random
 
 // Each sample is true if it's high.
-pub data Wire { samples: List<Bool> }
+pub data Waveform { samples: List<Bool> }
 
-pub fn Wire.of(bits: [u8]) -> Wire {
-  Wire { samples: List.filled_by(8 * bits.size, at => (bits[at / 8] >> (at % 8)) & 1 == 1) }
+pub fn Waveform.of(bits: [u8]) -> Waveform {
+  Waveform { samples: List.filled_by(8 * bits.size, at => (bits[at / 8] >> (at % 8)) & 1 == 1) }
 }
 
 // Often drops some samples from either end.
-pub fn Wire.any_part(self, edit rng: random.Rng) -> Wire {
+pub fn Waveform.any_part(self, edit rng: random.Rng) -> Waveform {
   end = @samples.size - rng.below(2) * rng.below(@samples.size / 2 + 1)
   start = rng.below(2) * rng.below(end / 4 + 1)
-  Wire { samples: copy @samples[start..end] }
+  Waveform { samples: copy @samples[start..end] }
 }
 
 // Returns its packed bits, and how many times the last sample was repeated to fill a byte.
-pub fn Wire.packed(self) -> (List<u8>, Size) {
+pub fn Waveform.packed(self) -> (List<u8>, Size) {
   var bits = List.filled(@samples.size.ceil_div(8), u8(0))
   for at in 0..8 * bits.size {
     if @samples[min(at, @samples.size - 1)] { bits[at / 8] |= u8(1) << (at % 8) }
@@ -26,11 +26,11 @@ pub fn Wire.packed(self) -> (List<u8>, Size) {
   (bits, padding)
 }
 
-pub fn as_bytes(wire: Wire, bit: Int, edit rng: random.Rng) -> List<u8> {
+pub fn as_bytes(waveform: Waveform, bit: Int, edit rng: random.Rng) -> List<u8> {
   mask = u8(1) << bit
-  var bytes = rng.bytes(wire.samples.size)
+  var bytes = rng.bytes(waveform.samples.size)
   for at, edit byte in bytes {
-    byte = if wire.samples[at] { byte | mask } else { byte & ~mask }
+    byte = if waveform.samples[at] { byte | mask } else { byte & ~mask }
   }
 
   bytes
@@ -41,7 +41,7 @@ data Entry { time: Int, is_high: Bool }
 
 // The wire has a sample each microsecond, from time 0. Each later time is anywhere that rounds to
 // its sample. Some entries change nothing, and some are overruled by the next.
-fn Wire.entries(self, edit rng: random.Rng) -> List<Entry> {
+fn Waveform.entries(self, edit rng: random.Rng) -> List<Entry> {
   var entries = List<Entry>()
   for at, is_high in @samples {
     is_needed = at == 0 or at == @samples.size - 1 or is_high != @samples[at - 1]
@@ -62,11 +62,11 @@ fn Wire.entries(self, edit rng: random.Rng) -> List<Entry> {
 fn one_of(choices: [Str], edit rng: random.Rng) -> Text { choices[rng.below(choices.size)] }
 
 // The wire is the column RX.
-pub fn as_csv(wire: Wire, edit rng: random.Rng) -> Text {
+pub fn as_csv(waveform: Waveform, edit rng: random.Rng) -> Text {
   origin = [0, -1_234_567, 1_799_314_249_000_000_321][rng.below(3)]
   ending = one_of(["\n", "\r\n"], edit rng)
   var text = one_of(["", "\u{feff}", "; Made up\n"], edit rng) + "Time [s], \"TX\", \"RX\", Volts"
-  for entry in wire.entries(edit rng) {
+  for entry in waveform.entries(edit rng) {
     time = origin + entry.time
     (sign, size) = (if time < 0 { "-" } else { "" }, time.abs())
     fixed = "{sign}{size / 1_000_000_000}.{(size % 1_000_000_000).zero_pad(9)}"
@@ -89,13 +89,13 @@ fn other_change(edit rng: random.Rng) -> Text {
 }
 
 // The wire is top.uart.rx.
-pub fn as_vcd(wire: Wire, edit rng: random.Rng) -> Text {
+pub fn as_vcd(waveform: Waveform, edit rng: random.Rng) -> Text {
   (timescale, units_in_ns) = [("1 ns", 1), ("100ps", 10), ("1 fs", 1_000_000)][rng.below(3)]
   origin = [0, 1_799_314_249_000_000_321][rng.below(2)]
   var text = "$version 1 $end $timescale {timescale} $end $scope module top $end "
     + "$var wire 1 ! rx $end $scope module uart $end $var wire 1 #1 rx $end "
     + "$var reg 8 $ data [7:0] $end $upscope $end $upscope $end $enddefinitions $end "
-  for entry in wire.entries(edit rng) {
+  for entry in waveform.entries(edit rng) {
     other = one_of(["", "0!", "1!", "x#1", "b1z0 $", "1#11", "$comment #0 0#1 $end"], edit rng)
     change = one_of(["{Int(entry.is_high)}#1", "b{Int(entry.is_high)} #1"], edit rng)
     text.add("#{i128(origin + entry.time) * units_in_ns} {change} {other} ")

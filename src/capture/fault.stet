@@ -11,7 +11,7 @@ pub table Fault   | message: LogLine {
   bad_declaration | "the header has something that isn't a well-formed declaration"
   bad_timescale   | "the time scale isn't 1, 10 or 100 of s, ms, us, ns, ps or fs"
   no_timescale    | "the header has no $timescale"
-  bad_word        | "it has something that isn't a time, a value or a comment"
+  bad_token       | "it has something that isn't a time, a value or a comment"
   not_a_bit       | "the channel's value isn't one bit"
   unfinished      | "it begins a comment or a value that never ends"
 }

@@ -79,7 +79,7 @@ fn Body.begin(edit self, word: [u8]) -> Opened? {
     '$' if word == "$comment" => return :comment
     '$' if is_dump_keyword(word) => {}
     digit if logic_digits.has(digit) and not rest.is_empty() => @change(rest, value_of(word[..1]))
-    else => fail Fault.bad_word
+    else => fail Fault.bad_token
   }
 
   none
@@ -97,7 +97,7 @@ fn Body.change(edit self, code: [u8], value: Value) {
     :level(given) => given
     :unknown => none
     :unsuitable => fail Fault.not_a_bit
-    :nonstandard => fail Fault.bad_word
+    :nonstandard => fail Fault.bad_token
   }
 
   sample = @sample else @move_to(0)
