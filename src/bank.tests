@@ -1,5 +1,5 @@
 import random
-import ./bench { any_recording, is_close, narrowed, plan_for, prose, record, scanned }
+import ./bench { any_recording, is_close, narrowed, plan_for, prose, record, scanned, shape }
 import ./frame { usual_shape }
 import ./make { Plan }
 import ./plain/bank as plain_bank
@@ -17,8 +17,6 @@ fn choice(plan: Plan, values: [u8], expected: Format = usual) -> Text {
   found = fit_of(record(plan, values).samples, expected) else return "none"
   "{found.chosen.settings.shape} {found.chosen.mistakes}"
 }
-
-fn shape(name: Str) -> Shape { Shape.read(name) else panic("no such shape") }
 
 test "varied data gives the true settings" (seed: Int, extra: u16, shape: Shape, idle: Polarity) {
   var rng = random.new(seed)

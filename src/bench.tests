@@ -1,13 +1,17 @@
 // A test bench, which makes up recordings.
 import random
 import ./edges { Scanner }
-import ./frame { shapes, usual_shape }
+import ./frame { Shape, shapes, usual_shape }
 import ./make { Maker, Plan }
 import ./readings { Readings }
-import ./receiver { Reading }
+import ./receiver { Reading, Receiver }
 import ./settings { BitTime, Polarity, Samples, Settings }
+import ./stretch { Stretch }
 
-pub data Recording { samples: List<u8>, starts: List<Int> }
+pub fn shape(name: Str) -> Shape { Shape.read(name) else panic("no such shape") }
+
+// `sent` is what has to be read: each word at its position, with just the flags that it deserves.
+pub data Recording { samples: List<u8>, starts: List<Int>, sent: List<Reading> }
 
 pub fn record(plan: Plan, values: [u8]) -> Recording {
   var maker = Maker(plan), samples = List<u8>(), starts = List<Int>()
@@ -16,7 +20,14 @@ pub fn record(plan: Plan, values: [u8]) -> Recording {
   }
 
   maker.finish(piece => samples.extend(piece))
-  Recording { samples, starts }
+  sent = List.filled_by(values.size, i => Reading {
+    start: starts[i],
+    value: values[i],
+    has_bad_parity: plan.bad_parity.has(i),
+    has_bad_stop: plan.bad_stop.has(i),
+  })
+
+  Recording { samples, starts, sent }
 }
 
 // Drops the samples before the first start bit, as an analyzer that's triggered by it does. The
@@ -34,17 +45,45 @@ pub fn Recording.triggered(self) -> Recording {
     byte
   })
 
-  Recording { samples, starts: @starts.map(start => start - first) }
+  var sent = @sent.map(reading => Reading { ..reading, start: reading.start - first })
+  sent[0].has_no_start_edge = true
+  Recording { samples, starts: @starts.map(start => start - first), sent }
 }
 
 pub fn plan_for(settings: Settings) -> Plan {
   Plan { bit_time: settings.bit_time, shape: settings.shape, idle: settings.idle }
 }
 
+pub fn settings_of(plan: Plan) -> Settings {
+  Settings { bit_time: plan.bit_time, shape: plan.shape, idle: plan.idle }
+}
+
 pub fn scanned(samples: [u8]) -> Scanner {
   var scanner = Scanner()
   _ = scanner.scan(samples)
   scanner
+}
+
+// Returns what a receiver reads, if it's given an edge at a time.
+pub fn received(stretch: Stretch, settings: Settings, is_from_0: Bool) -> List<Reading> {
+  var receiver = if is_from_0 {
+    Receiver.at_beginning(settings, stretch)
+  } else {
+    Receiver(settings)
+  }
+
+  var readings = List<Reading>()
+  for i in 0..stretch.edges.size {
+    receiver.receive(stretch.part(i, 1), reading => readings.push(reading))
+  }
+
+  if receiver.finish(stretch.end) is some(last) { readings.push(last) }
+  readings
+}
+
+// Returns what `decode` would read.
+pub fn readings_of(samples: [u8], settings: Settings) -> List<Reading> {
+  received(scanned(samples).stretch(), settings, is_from_0: true)
 }
 
 pub fn unpacked(readings: Readings) -> List<Reading> {

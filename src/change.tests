@@ -1,4 +1,4 @@
-import ./bench { prose, record, scanned }
+import ./bench { prose, record, scanned, settings_of }
 import ./frame { Shape, usual_shape }
 import ./make { Plan }
 import ./settings { BitTime }
@@ -8,7 +8,7 @@ fn changed_word(plan: Plan, values: [u8]) -> Int? {
   recording = record(plan, values)
   scanner = scanned(recording.samples)
   stretch = scanner.stretch()
-  settings = Settings { bit_time: plan.bit_time, shape: plan.shape, idle: plan.idle }
+  settings = settings_of(plan)
   var readings = Readings()
   stretch.read(settings, reading => readings.push(reading))
   search = Search { stretch, current: settings, readings, goes_on: false, hints: Hints() }

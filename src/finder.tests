@@ -1,8 +1,11 @@
 import random
-import ./bench { any_recording, is_close, narrowed, plan_for, prose, record, scanned, unpacked }
+import ./bench {
+  any_recording, is_close, narrowed, plan_for, prose, readings_of, received, record, scanned,
+  settings_of, shape, unpacked,
+}
 import ./frame { Shape, usual_shape }
 import ./make { Plan }
-import ./receiver { Reading, Receiver }
+import ./receiver { Reading }
 import ./settings { BitTime, Polarity, Samples }
 import ./settling { max_fit_size }
 import ./stretch { Score }
@@ -42,12 +45,6 @@ fn find(samples: [u8], piece_size: Int = 1000, known_idle: Polarity? = none) -> 
   findings
 }
 
-fn decoded(samples: [u8], settings: Settings) -> List<u8> {
-  var values = List<u8>()
-  scanned(samples).stretch().read(settings, reading => values.push(reading.value))
-  values
-}
-
 fn listed(summary: Summary) -> List<Settings> {
   [summary.chosen.settings] + summary.ties.map(tie => tie.settings)
 }
@@ -55,8 +52,6 @@ fn listed(summary: Summary) -> List<Settings> {
 fn names(summary: Summary) -> Text {
   listed(summary).map(settings => "{settings.shape} {settings.idle.name}").join(", ")
 }
-
-fn shape(name: Str) -> Shape { Shape.read(name) else panic("no such shape") }
 
 test "text is found and decoded" {
   recording = record(Plan { bit_time: 8.681 }, prose)
@@ -108,10 +103,15 @@ test "however ambiguous a clean recording is, the true settings are listed" (
   samples = record(Plan { ..plan_for(truth), gap: F64(gap) / 8.0 }, values).samples
   [summary] = find(samples).summaries else panic("expected one section")
   expect summary.chosen.mistakes == 0
+  expect_truth_listed(summary, truth, samples, values)
+}
 
-  // A few edges only give the speed roughly, so it counts as true if it gives the true bytes.
+// A few edges only give the speed roughly, so it counts as true if it gives the true bytes.
+fn expect_truth_listed(summary: Summary, truth: Settings, samples: [u8], values: [u8]) {
   expect listed(summary).any(settings => {
-    settings.shape == shape and settings.idle == idle and decoded(samples, settings) == values
+    settings.shape == truth.shape
+      and settings.idle == truth.idle
+      and readings_of(samples, settings).map(reading => reading.value) == values
   })
 }
 
@@ -141,12 +141,7 @@ fn expect_damage_flagged(seed: Int, extra: u16, shape: Shape, idle: Polarity) {
 // Each word has to be read at its position, with just the flags that it deserves.
 fn expect_read_as_sent(plan: Plan, values: [u8]) {
   recording = record(plan, values)
-  expect find(recording.samples).readings == List.filled_by(values.size, i => Reading {
-    start: recording.starts[i],
-    value: values[i],
-    has_bad_parity: plan.bad_parity.has(i),
-    has_bad_stop: plan.bad_stop.has(i),
-  })
+  expect find(recording.samples).readings == recording.sent
 }
 
 test "a bad word doesn't get typed letters read as two short words each" {
@@ -257,11 +252,7 @@ test "a few words on a fast wire, whose runs are misleading once they're rounded
 
   for (plan, values) in cases {
     samples = record(plan, values).samples
-    expect listed(find(samples).summaries[0]).any(settings => {
-      settings.shape == plan.shape
-        and settings.idle == plan.idle
-        and decoded(samples, settings) == values
-    })
+    expect_truth_listed(find(samples).summaries[0], settings_of(plan), samples, values)
   }
 }
 
@@ -363,7 +354,7 @@ test "a burst of noise is flagged, and the words on both sides of it are kept" {
 }
 
 // Noise whose runs have random lengths, between pauses of 50 bits. It takes an even count of edges.
-fn burst(edit rng: random.Rng, plan: Plan, edge_count: Size, max_run: Size) -> List<u8> {
+fn make_noise(edit rng: random.Rng, plan: Plan, edge_count: Size, max_run: Size) -> List<u8> {
   pause = 50 * plan.bit_time.units / 1000
   runs = [pause] + List.filled_by(edge_count - 1, _ => 1 + rng.below(max_run))
   var levels = List<Bool>()
@@ -380,13 +371,11 @@ fn burst(edit rng: random.Rng, plan: Plan, edge_count: Size, max_run: Size) -> L
 fn expect_read_around(noise: [u8], before: Plan, after: Plan, values: [u8]) {
   (first, second) = (record(before, values), record(after, values))
   resumed = 8 * (first.samples.size + noise.size)
-  starts = first.starts + second.starts.map(start => resumed + start)
   outside = find(concat([first.samples, noise, second.samples])).readings
     .filter(reading => reading.start < 8 * first.samples.size or reading.start >= resumed)
-  expect outside == List.filled_by(starts.size, i => Reading {
-    start: starts[i],
-    value: values[i % values.size],
-  })
+  expect outside
+    == first.sent
+      + second.sent.map(reading => Reading { ..reading, start: resumed + reading.start })
 }
 
 const gps_line = "$GPGGA,186225,4807.138,N,01131.819,E,1,08,0.9,545.4,M,46.9,M,,*47\r\n"
@@ -394,12 +383,12 @@ const gps_line = "$GPGGA,186225,4807.138,N,01131.819,E,1,08,0.9,545.4,M,46.9,M,,
 test "the speed isn't taken from a burst of noise that has the first stray edge" {
   var rng = random.new(0)
   plan = Plan { bit_time: 11.116, gap: 1.0 }
-  expect_read_around(burst(edit rng, plan, 100, max_run: 11), plan, plan, gps_line.repeat(2))
+  expect_read_around(make_noise(edit rng, plan, 100, max_run: 11), plan, plan, gps_line.repeat(2))
 }
 
-fn any_burst(edit rng: random.Rng, plan: Plan) -> List<u8> {
+fn any_noise(edit rng: random.Rng, plan: Plan) -> List<u8> {
   max_run = [3, 10, plan.bit_time.units / 1000][rng.below(3)]
-  burst(edit rng, plan, [4, 10, 30, 100][rng.below(4)], max_run)
+  make_noise(edit rng, plan, [4, 10, 30, 100][rng.below(4)], max_run)
 }
 
 test "a burst of noise makes no difference to the text on either side of it" {
@@ -407,13 +396,13 @@ test "a burst of noise makes no difference to the text on either side of it" {
   var rng = random.new(each(0..300))
   plan = any_text_plan(edit rng)
   values = any_text(edit rng, 150)
-  expect_read_around(any_burst(edit rng, plan), plan, plan, values)
+  expect_read_around(any_noise(edit rng, plan), plan, plan, values)
 }
 
 test "a change of speed that follows noise is found at its first word" {
   var rng = random.new(0)
   plan = Plan { bit_time: 160 }
-  noise = burst(edit rng, plan, 100, max_run: 10)
+  noise = make_noise(edit rng, plan, 100, max_run: 10)
   expect_read_around(noise, plan, Plan { bit_time: 320 }, prose)
 }
 
@@ -424,7 +413,7 @@ test "a device that makes noise as it changes speed loses no words" {
   units = plan.bit_time.units * [2, 6, 9, 36][rng.below(4)] / 3
   changed = Plan { ..plan, bit_time: BitTime(Samples.units(units)) }
   values = any_text(edit rng, 150)
-  expect_read_around(any_burst(edit rng, plan), plan, changed, values)
+  expect_read_around(any_noise(edit rng, plan), plan, changed, values)
 }
 
 test "a recording can begin and end in the middle of a word" {
@@ -470,8 +459,7 @@ fn expect_read_from_the_first_word(plan: Plan, values: [u8]) {
   pause = record(Plan { ..plan, margin: 16.0 }, []).samples
   findings = find(recording.samples + pause)
   expect findings.unreadable == []
-  expect findings.readings
-    == List.filled_by(values.size, i => Reading { start: recording.starts[i], value: values[i] })
+  expect findings.readings == recording.sent
 }
 
 test "a wire that idles low is read from its first word, though the pause before that is short" {
@@ -507,22 +495,9 @@ test "jitter of a tenth of a bit changes nothing" (seed: Int) {
   expect findings.values() == prose and findings.starts.size == 1
 }
 
-fn read_with(stretch: Stretch, settings: Settings, is_from_0: Bool) -> List<Reading> {
-  var receiver = if is_from_0 {
-    Receiver.at_beginning(settings, stretch)
-  } else {
-    Receiver(settings)
-  }
-
-  var readings = List<Reading>()
-  receiver.receive(stretch, reading => readings.push(reading))
-  if receiver.finish(stretch.end) is some(last) { readings.push(last) }
-  readings
-}
-
 fn score_of(stretch: Stretch, settings: Settings, is_from_0: Bool) -> Score {
   var score = Score { settings }
-  for reading in read_with(stretch, settings, is_from_0) { score.add(reading) }
+  for reading in received(stretch, settings, is_from_0) { score.add(reading) }
   score
 }
 
@@ -553,7 +528,7 @@ test "whatever is on the wire, each section reads as a receiver with its setting
     first = whole.index_at(findings.starts[i])
     section = Stretch { ..whole.part(first, whole.index_at(summary.end) - first), end: summary.end }
     is_from_0 = findings.starts[i] == 0
-    readings.extend(read_with(section, summary.chosen.settings, is_from_0))
+    readings.extend(received(section, summary.chosen.settings, is_from_0))
     expect summary.chosen == score_of(section, summary.chosen.settings, is_from_0)
 
     // One of the first section's ties may begin at sample 0, though the section doesn't.
@@ -643,18 +618,13 @@ fn with_wrong_sample(take samples: List<u8>, at: Size) -> List<u8> {
   samples
 }
 
-// Returns what `decode` would read.
-fn readings_with(samples: [u8], settings: Settings) -> List<Reading> {
-  read_with(scanned(samples).stretch(), settings, is_from_0: true)
-}
-
 test "a wrong sample in a start bit gives the words and flags that the true settings do" {
   (gap, at) = each((0.0, 54743), (5.0, 15743))
   samples = with_wrong_sample(record(Plan { bit_time: 104, gap }, gps_line.repeat(2)).samples, at)
   truth = Settings { bit_time: 104, shape: usual_shape, idle: :high }
   findings = find(samples)
   expect findings.summaries.map(summary => summary.chosen.settings) == [truth]
-  expect findings.readings == readings_with(samples, truth)
+  expect findings.readings == readings_of(samples, truth)
   expect findings.readings.filter(reading => reading.kind is :word).map(reading => reading.value)
     == gps_line.repeat(2).bytes
 }
@@ -681,7 +651,7 @@ test "one wrong sample in steady text, wherever it is, makes no difference to th
     expect findings.summaries.size == 1 and findings.unreadable == []
     chosen = findings.summaries[0].chosen.settings
     expect is_close(chosen, clean.chosen.settings)
-    expect findings.readings == readings_with(samples, chosen)
+    expect findings.readings == readings_of(samples, chosen)
   }
 }
 
@@ -726,11 +696,7 @@ test "a triggered recording is read from sample 0, and just that word is flagged
   recording = record(plan, values).triggered()
   findings = find(recording.samples)
   expect findings.starts == [0] and findings.unreadable == []
-  expect findings.readings == List.filled_by(values.size, i => Reading {
-    start: recording.starts[i],
-    value: values[i],
-    has_no_start_edge: i == 0,
-  })
+  expect findings.readings == recording.sent
 }
 
 test "a recording that begins inside a word has a flag at sample 0, or says what it passed over" {
@@ -747,7 +713,7 @@ test "a recording that begins inside a word has a flag at sample 0, or says what
   } else if (samples[0] & 1 == 1) != chosen.settings.idles_high() {
     // Reading from sample 0 has to be worse.
     [(0, end)] = findings.unreadable else panic("expected a partial word")
-    from_0 = readings_with(samples, chosen.settings)
+    from_0 = readings_of(samples, chosen.settings)
     expect end == findings.starts[0] and from_0.sum(reading => reading.mistakes()) > chosen.mistakes
   }
 }

@@ -1,4 +1,4 @@
-import ./bench { narrowed, plan_for, record, scanned }
+import ./bench { narrowed, readings_of, record, settings_of }
 import ./frame { Shape, shapes, usual_shape }
 import ./make { Plan }
 import ./settings { Polarity, Samples }
@@ -6,28 +6,10 @@ import ./settings { Polarity, Samples }
 // Longer bit times only make the recordings larger. One test below tries a very long one.
 type ShortBitTime = Samples where 2 <= it <= 40
 
-fn readings_of(samples: [u8], settings: Settings) -> List<Reading> {
-  scanner = scanned(samples)
-  whole = scanner.stretch()
-  var receiver = Receiver.at_beginning(settings, whole), readings = List<Reading>()
-  for i in 0..whole.edges.size {
-    receiver.receive(whole.part(i, 1), reading => readings.push(reading))
-  }
-
-  if receiver.finish(8 * samples.size) is some(last) { readings.push(last) }
-  readings
-}
-
 fn expect_round_trip(plan: Plan, values: [u8]) {
-  settings = Settings { bit_time: plan.bit_time, shape: plan.shape, idle: plan.idle }
-  sent = narrowed(values, settings)
-  recording = record(plan, sent)
-  expect readings_of(recording.samples, settings) == List.filled_by(sent.size, i => Reading {
-    start: recording.starts[i],
-    value: sent[i],
-    has_bad_parity: plan.bad_parity.has(i),
-    has_bad_stop: plan.bad_stop.has(i),
-  })
+  settings = settings_of(plan)
+  recording = record(plan, narrowed(values, settings))
+  expect readings_of(recording.samples, settings) == recording.sent
 }
 
 test "a clean recording decodes to exactly the bytes that were sent" (
