@@ -1,7 +1,15 @@
+// The tests of the finder.
 import random
 import ./bench {
   any_recording, is_close, narrowed, plan_for, prose, readings_of, received, record, scanned,
-  settings_of, shape, unpacked,
+  settings_of, shape,
+}
+import ./finding/findings {
+  Findings, expect_no_false_section, expect_read_as_sent, find, listed, names,
+}
+import ./finding/traffic {
+  any_log, any_other_bit_time, any_steady_text, any_text, any_text_plan, any_utf8, gps_line,
+  slower_line, with_wrong_sample, words_from,
 }
 import ./frame { Shape, usual_shape }
 import ./make { Plan }
@@ -9,49 +17,6 @@ import ./receiver { Reading }
 import ./settings { BitTime, Polarity, Samples }
 import ./settling { max_fit_size }
 import ./stretch { Score }
-import ./edges { Scanner }
-
-// All that a finder reported, gathered by kind.
-data Findings {
-  unreadable: List<(Int, Int)> = [],
-  starts: List<Int> = [],
-  readings: List<Reading> = [],
-  summaries: List<Summary> = [],
-}
-
-fn Findings.values(self) -> List<u8> { @readings.map(reading => reading.value) }
-
-fn find(samples: [u8], piece_size: Int = 1000, known_idle: Polarity? = none) -> Findings {
-  var finder = Finder(Hints(known_idle)), events = List<Event>(), findings = Findings {}
-  var scanner = Scanner()
-  for piece in samples.chunks(piece_size) {
-    _ = scanner.scan(piece)
-    used = finder.add(scanner.stretch(), edit events)
-    scanner.drop_first(used)
-    expect scanner.stretch().edges.size <= window_size
-  }
-
-  finder.finish(scanner.stretch(), edit events)
-  for event in events {
-    match event {
-      :partial_word(end) => findings.unreadable.push((0, end))
-      :unreadable(start, end) => findings.unreadable.push((start, end))
-      :opened(opening) => findings.starts.push(opening.start)
-      :decoded(readings) => findings.readings.extend(unpacked(readings))
-      :closed(summary) => findings.summaries.push(summary)
-    }
-  }
-
-  findings
-}
-
-fn listed(summary: Summary) -> List<Settings> {
-  [summary.chosen.settings] + summary.ties.map(tie => tie.settings)
-}
-
-fn names(summary: Summary) -> Text {
-  listed(summary).map(settings => "{settings.shape} {settings.idle.name}").join(", ")
-}
 
 test "text is found and decoded" {
   recording = record(Plan { bit_time: 8.681 }, prose)
@@ -138,12 +103,6 @@ fn expect_damage_flagged(seed: Int, extra: u16, shape: Shape, idle: Polarity) {
   expect_read_as_sent(plan, values)
 }
 
-// Each word has to be read at its position, with just the flags that it deserves.
-fn expect_read_as_sent(plan: Plan, values: [u8]) {
-  recording = record(plan, values)
-  expect find(recording.samples).readings == recording.sent
-}
-
 test "a bad word doesn't get typed letters read as two short words each" {
   plan = Plan { bit_time: 10, gap: 30.0 }
   expect_read_as_sent(Plan { ..plan, bad_stop: [4] }, "hello world this is typed text")
@@ -151,31 +110,6 @@ test "a bad word doesn't get typed letters read as two short words each" {
     Plan { ..plan, shape: shape("8E1"), bad_parity: [4] },
     "temperature is normal and the fan is on",
   )
-}
-
-// Random bytes fit little but the true settings. These narrower sets of values fit many others.
-const alphabets: List<Text> = [
-  "abcdefghijklmnopqrstuvwxyz ",
-  "ABCDEFGHIJKLMNOPQRSTUVWXYZ ",
-  "0123456789abcdef, \r\n",
-  "$GPRMC,0123456789.*NSEW\r\n",
-]
-
-fn any_text(edit rng: random.Rng, size: Size) -> List<u8> {
-  alphabet = alphabets[rng.below(alphabets.size)]
-  List.filled_by(size, _ => alphabet[rng.below(alphabet.size)])
-}
-
-// Draws the settings and the gaps of a device that sends text.
-fn any_text_plan(edit rng: random.Rng) -> Plan {
-  Plan {
-    bit_time: BitTime(Samples.units(6000 + rng.below([8000, 60_000][rng.below(2)]))),
-    shape: shape(["8N1", "8N1", "8E1", "8O1", "7E1", "7O1"][rng.below(6)]),
-    idle: Polarity.all[rng.below(2)],
-    gap: [0.0, 0.3, 1.0, 2.5, 6.0, 30.0][rng.below(6)],
-    random_gap: [0.0, 0.0, 20.0][rng.below(3)],
-    seed: rng.below(1000),
-  }
 }
 
 test "damaged words are flagged in text, whatever its alphabet and its gaps" {
@@ -378,8 +312,6 @@ fn expect_read_around(noise: [u8], before: Plan, after: Plan, values: [u8]) {
       + second.sent.map(reading => Reading { ..reading, start: resumed + reading.start })
 }
 
-const gps_line = "$GPGGA,186225,4807.138,N,01131.819,E,1,08,0.9,545.4,M,46.9,M,,*47\r\n"
-
 test "the speed isn't taken from a burst of noise that has the first stray edge" {
   var rng = random.new(0)
   plan = Plan { bit_time: 11.116, gap: 1.0 }
@@ -551,24 +483,6 @@ test "Chinese in UTF-8 keeps its top bits, and 7N1 is listed" {
   expect findings.summaries.map(names) == ["8N1 high, 7N1 high"]
 }
 
-// These have one to four bytes to a character. The last one's ASCII all has even parity.
-const scripts: List<Text> = [
-  "温度传感器初始化完成电压正常网络连接失败",
-  "температураидатчикв",
-  "こんにちはセンサーの温度です。温度传感器初始化完成\n",
-  "😀🚀🎉🔥🌍💡🔋📡",
-  "café naïve über 25°C",
-  "0356ABDGHKMNPSUVYZcefijloqrtwxé",
-]
-
-// Its first character isn't ASCII.
-fn any_utf8(edit rng: random.Rng, char_count: Size) -> List<u8> {
-  script = scripts[rng.below(scripts.size)].char_list()
-  var text = "温"
-  for _ in 1..char_count { text.push_char(script[rng.below(script.size)]) }
-  text.into_bytes()
-}
-
 test "UTF-8 is read as it was sent, whatever its script, its length and its gaps" {
   set_time_limit(120s)
   var rng = random.new(each(0..200))
@@ -613,11 +527,6 @@ test "a character that's cut off doesn't make 7E1 pass for UTF-8" {
   expect_read_as_sent(Plan { bit_time: 10, shape: shape("7E1") }, "10356ABDGHKMNPSUVYZE")
 }
 
-fn with_wrong_sample(take samples: List<u8>, at: Size) -> List<u8> {
-  samples[at / 8] ^= u8(1) << (at % 8)
-  samples
-}
-
 test "a wrong sample in a start bit gives the words and flags that the true settings do" {
   (gap, at) = each((0.0, 54743), (5.0, 15743))
   samples = with_wrong_sample(record(Plan { bit_time: 104, gap }, gps_line.repeat(2)).samples, at)
@@ -627,12 +536,6 @@ test "a wrong sample in a start bit gives the words and flags that the true sett
   expect findings.readings == readings_of(samples, truth)
   expect findings.readings.filter(reading => reading.kind is :word).map(reading => reading.value)
     == gps_line.repeat(2).bytes
-}
-
-// Steady text is often a few letters or a line, over and over.
-fn any_steady_text(edit rng: random.Rng, size: Size) -> List<u8> {
-  pattern = any_text(edit rng, [3, 20, size][rng.below(3)])
-  List.filled_by(size, i => pattern[i % pattern.size])
 }
 
 test "one wrong sample in steady text, wherever it is, makes no difference to the settings" {
@@ -745,16 +648,6 @@ test "a short pause isn't taken for a start bit, though a bad word makes that fi
   expect_read_as_sent(plan, "Hello")
 }
 
-fn words_from(first: Size, count: Size) -> List<Size> {
-  List.filled_by(count, i => Size(first + i))
-}
-
-// Besides that, only a change of speed may open another section.
-fn expect_no_false_section(plan: Plan, values: [u8]) {
-  expect_read_as_sent(plan, values)
-  expect find(record(plan, values).samples).starts.size == 1 + plan.change.size
-}
-
 test "bad stop bits among zeros don't pass for a change of speed" {
   plan = Plan { bit_time: 10, gap: 20.0, bad_stop: words_from(221, 4) }
   expect_no_false_section(plan, "0x80000000 OK 2.4.1 quick fox\r\n".repeat(10))
@@ -777,19 +670,6 @@ test "a burst of bad parity doesn't make a line that's repeated in 7E1 pass for 
 
   // This has just the ten values that parity needs.
   expect_no_false_section(plan, "kernel init\r\n".repeat(10))
-}
-
-const log_words =
-  "kernel init done loading root ready OK 2.4.1 error mount DRAM: temp=21.5 eth0: 00:00:00 0xff00"
-
-// A line that's repeated. It begins with a run of one character, which is what's likeliest to be
-// good at another speed.
-fn any_log(edit rng: random.Rng, size: Size) -> List<u8> {
-  words = log_words.words().list()
-  var line = "{"0000= .f".char_list()[rng.below(8)]}".repeat(rng.between(4, 16))
-  for _ in 0..rng.between(3, 6) { line.add(" {words[rng.below(words.size)]}") }
-  line.add(" quick fox\r\n")
-  List.filled_by(size, i => line[i % line.size])
 }
 
 // Damages some words, from `first` on, that are `step` apart.
@@ -832,12 +712,6 @@ test "bad parity before a change of speed doesn't open a section of 8N1" {
   expect_no_false_section(plan, "kernel init done\r\n".repeat(10))
 }
 
-// It's a half, two thirds, or two, three or six times the plan's.
-fn any_other_bit_time(edit rng: random.Rng, plan: Plan) -> BitTime {
-  units = plan.bit_time.units * [3, 4, 12, 12, 18, 36][rng.below(6)] / 6
-  BitTime(Samples.units(if units < 5000 { 2 * plan.bit_time.units } else { units }))
-}
-
 test "bad words before a change of speed are each flagged, and open no section of their own" {
   set_time_limit(120s)
   var rng = random.new(each(0..120))
@@ -857,8 +731,6 @@ test "a few bad words just before a change of speed don't get a shape of their o
   plan = Plan { bit_time: 8.681, gap: 5.0, bad_stop: words_from(88, 11), change: [(100, 14.324)] }
   expect_no_false_section(plan, "DRAM: error sensor MiB ======\r\n".repeat(6))
 }
-
-const slower_line = "Now running at a lower speed, and all is well.\r\n"
 
 test "a change of speed of 4% doesn't turn the text into 5N1" {
   values = "Booting the board, please wait.\r\n" + slower_line.repeat(4)
