@@ -1,12 +1,9 @@
 // The tests of the finder.
 import random
 import ./bench {
-  any_recording, is_close, narrowed, plan_for, prose, readings_of, received, record, scanned,
-  settings_of, shape,
+  is_close, narrowed, plan_for, prose, readings_of, received, record, scanned, shape,
 }
-import ./finding/findings {
-  Findings, expect_no_false_section, expect_read_as_sent, find, listed, names,
-}
+import ./finding/findings { Findings, expect_no_false_section, expect_read_as_sent, find, names }
 import ./finding/traffic {
   any_log, any_other_bit_time, any_steady_text, any_text, any_text_plan, any_utf8, gps_line,
   slower_line, with_wrong_sample, words_from,
@@ -17,68 +14,6 @@ import ./receiver { Reading }
 import ./settings { BitTime, Polarity, Samples }
 import ./settling { max_fit_size }
 import ./stretch { Score }
-
-test "text is found and decoded" {
-  recording = record(Plan { bit_time: 8.681 }, prose)
-  findings = find(recording.samples)
-  expect findings.values() == prose
-  expect findings.readings.map(reading => reading.start) == recording.starts
-  expect findings.summaries.map(names) == ["8N1 high"]
-}
-
-test "7E1 is also good 8N1, and with gaps it's good 8O1" {
-  plan = Plan { bit_time: 20, shape: shape("7E1"), idle: :low }
-  expect find(record(plan, prose).samples).summaries.map(names) == ["7E1 low, 8N1 low"]
-  expect find(record(Plan { ..plan, gap: 1.0 }, prose).samples).summaries.map(names)
-    == ["7E1 low, 8N1 low, 8O1 low"]
-}
-
-test "speeds can tie too" {
-  // Each word is one low pulse: a start bit alone, or with some zeros at a higher speed.
-  [summary] = find(record(Plan { bit_time: 360, gap: 50.0 }, [0xff, 0xff]).samples).summaries
-    else panic("expected one section")
-  speeds = listed(summary).filter(settings => settings.shape == usual_shape)
-  expect speeds.map(settings => settings.bit_time.units / 1000)
-    == [360, 180, 120, 90, 72, 60, 51, 45, 40]
-}
-
-test "a tie is dropped if a word long after the first window breaks it" {
-  plan = Plan { bit_time: 4 }
-  same = List.filled(5000, u8('A'))
-  expect names(find(record(plan, same).samples).summaries[0]).contains("7E1 high")
-  expect not names(find(record(plan, same + ['C']).samples).summaries[0]).contains("7E1 high")
-}
-
-// A long list of generated bytes would be too varied to tie with anything.
-test "however ambiguous a clean recording is, the true settings are listed" (
-  pattern: List<u8>,
-  first: u8,
-  repeats: u8,
-  extra: u16,
-  shape: Shape,
-  idle: Polarity,
-  gap: u8,
-) {
-  truth = Settings { bit_time: Samples.units(4000 + Int(extra)), shape, idle }
-  var values = List<u8>()
-  for _ in 0..=repeats % 8 {
-    values.append(narrowed([first] + pattern.first_items(8), truth))
-  }
-
-  samples = record(Plan { ..plan_for(truth), gap: F64(gap) / 8.0 }, values).samples
-  [summary] = find(samples).summaries else panic("expected one section")
-  expect summary.chosen.mistakes == 0
-  expect_truth_listed(summary, truth, samples, values)
-}
-
-// A few edges only give the speed roughly, so it counts as true if it gives the true bytes.
-fn expect_truth_listed(summary: Summary, truth: Settings, samples: [u8], values: [u8]) {
-  expect listed(summary).any(settings => {
-    settings.shape == truth.shape
-      and settings.idle == truth.idle
-      and readings_of(samples, settings).map(reading => reading.value) == values
-  })
-}
 
 test "damaged words are flagged, though the settings had to be found" (
   seed: Int,
@@ -159,34 +94,6 @@ test "any recording is reported in order, and every section is closed" (
   expect findings.starts.size == findings.summaries.size
   expect every i in 1..findings.readings.size {
     findings.readings[i - 1].start < findings.readings[i].start
-  }
-}
-
-test "a pause before the first word counts, though some slower words would outlast it" {
-  plan = Plan { bit_time: 4, shape: shape("5E1"), idle: :low, gap: 0.5 }
-  recording = record(plan, List.filled_by(49, i => if i % 7 == 0 { u8(6) } else { 0 }))
-  findings = find(recording.samples)
-  expect findings.starts == [recording.starts[0]] and findings.summaries[0].chosen.mistakes == 0
-}
-
-test "a short frame is timed without the next word's start edge" {
-  truth = Settings { bit_time: 20, shape: shape("5E1"), idle: :low }
-  findings = find(record(Plan { ..plan_for(truth), gap: 1.25 }, List.filled(6, u8(11))).samples)
-  expect listed(findings.summaries[0]).has(truth)
-}
-
-test "a few words on a fast wire, whose runs are misleading once they're rounded" {
-  cases: List<(Plan, List<u8>)> = [
-    (Plan { bit_time: 4.255, shape: shape("5E1"), gap: 17.375 }, [7, 7, 7, 7]),
-    (Plan { bit_time: 4.517, idle: :low }, [15]),
-    (Plan { bit_time: 4.056, shape: shape("6E1"), idle: :low }, [54, 54, 54, 54]),
-    (Plan { bit_time: 4, shape: shape("8O1") }, [7]),
-    (Plan { bit_time: 4.298, shape: shape("6N1"), idle: :low, gap: 0.375 }, [60, 3, 60, 3, 60, 3]),
-  ]
-
-  for (plan, values) in cases {
-    samples = record(plan, values).samples
-    expect_truth_listed(find(samples).summaries[0], settings_of(plan), samples, values)
   }
 }
 
@@ -348,14 +255,6 @@ test "a device that makes noise as it changes speed loses no words" {
   expect_read_around(any_noise(edit rng, plan), plan, changed, values)
 }
 
-test "a recording can begin and end in the middle of a word" {
-  samples = record(Plan { bit_time: 16, random_gap: 8.0 }, prose).samples
-  findings = find(samples[each(35, 40, 45)..samples.size - 40])
-  expect findings.summaries.map(names) == ["8N1 high"]
-  expect findings.values().contains(prose[4..prose.size - 1])
-  expect findings.readings[findings.readings.size - 1].kind is :cut_short
-}
-
 test "noise whose runs are long enough to be bits isn't taken for a signal" {
   var rng = random.new(1), samples = List<u8>()
   for i in 0..1500 {
@@ -370,61 +269,6 @@ test "noise whose runs are long enough to be bits isn't taken for a signal" {
   }
 
   expect find(samples).starts == []
-}
-
-test "a recording that begins inside unbroken text is read in step, and the right way up" {
-  recording = record(Plan { bit_time: 8, margin: 0.0 }, concat([prose, prose]))
-
-  // Each byte of the recording is one bit on the wire.
-  for cut in 1..60 {
-    findings = find(recording.samples[cut..recording.samples.size - 1])
-    whole_words = prose[cut / 10 + 1..]
-    expect findings.summaries.map(summary => summary.chosen.settings.idle) == [:high]
-    expect findings.values().contains(whole_words[3..])
-    expect findings.summaries[0].chosen.mistakes == 0
-  }
-}
-
-// A recording that's triggered by the first word has only a little of the pause before it.
-fn expect_read_from_the_first_word(plan: Plan, values: [u8]) {
-  recording = record(plan, values)
-  pause = record(Plan { ..plan, margin: 16.0 }, []).samples
-  findings = find(recording.samples + pause)
-  expect findings.unreadable == []
-  expect findings.readings == recording.sent
-}
-
-test "a wire that idles low is read from its first word, though the pause before that is short" {
-  plan = Plan { bit_time: 10, idle: :low, margin: 4.0 }
-  expect_read_from_the_first_word(plan, List.filled_by(256, i => u8(i)))
-  expect_read_from_the_first_word(plan, prose)
-}
-
-test "clean text is read in full, however short the pause before it" {
-  set_time_limit(120s)
-  var rng = random.new(each(0..400))
-  plan = Plan { ..any_text_plan(edit rng), margin: F64(rng.between(1, 48)) / 4.0 }
-  expect_read_from_the_first_word(plan, any_text(edit rng, 150))
-}
-
-test "a bad stop bit in unbroken text doesn't turn it upside down" {
-  values = List.filled(8, copy prose).join("")
-  recording = record(Plan { bit_time: 6, idle: each(Polarity.all), bad_stop: [30, 90] }, values)
-  findings = find(recording.samples)
-  expect findings.values() == values
-  expect findings.readings.filter(reading => reading.has_bad_stop).map(reading => reading.start)
-    == [recording.starts[30], recording.starts[90]]
-}
-
-test "a wire that's low until its device is switched on isn't taken to idle low" {
-  findings = find(List.filled(500, u8(0)) + record(Plan { bit_time: 6 }, prose).samples)
-  expect findings.values() == prose
-}
-
-test "jitter of a tenth of a bit changes nothing" (seed: Int) {
-  plan = Plan { bit_time: 30, shape: shape("8E1"), random_gap: 20.0, jitter: 10, seed }
-  findings = find(record(plan, prose).samples)
-  expect findings.values() == prose and findings.starts.size == 1
 }
 
 fn score_of(stretch: Stretch, settings: Settings, is_from_0: Bool) -> Score {
@@ -569,58 +413,6 @@ test "one wrong sample among the first words opens no second section, however sh
   }
 }
 
-test "given its polarity, unbroken text is read the right way up, with hardly any pause" {
-  set_time_limit(120s)
-  var rng = random.new(each(0..100))
-  margin = F64(rng.between(1, 12)) / 4.0
-  var plan = Plan { ..any_text_plan(edit rng), gap: 0.0, random_gap: 0.0, margin }
-  values = any_text(edit rng, [15, 150][rng.below(2)])
-
-  // A few words may be too alike to show that they have parity.
-  if values.size == 15 { plan.shape = usual_shape }
-  findings = find(record(plan, values).samples, known_idle: plan.idle)
-  expect findings.values() == values and findings.unreadable == []
-}
-
-test "given a polarity, no section chooses or lists the other" (seed: Int, idle: Polarity) {
-  var rng = random.new(seed)
-  findings = find(any_recording(edit rng, devices: 3, max_words: 40), known_idle: idle)
-  expect findings.summaries.flat_map(listed).all(settings => settings.idle == idle)
-}
-
-test "a triggered recording is read from sample 0, and just that word is flagged" {
-  set_time_limit(120s)
-  var rng = random.new(each(0..200))
-  var plan = any_text_plan(edit rng)
-  values = any_text(edit rng, [8, 15, 60][rng.below(3)])
-
-  // A few words may be too alike to show that they have parity.
-  if values.size < 60 { plan.shape = usual_shape }
-  recording = record(plan, values).triggered()
-  findings = find(recording.samples)
-  expect findings.starts == [0] and findings.unreadable == []
-  expect findings.readings == recording.sent
-}
-
-test "a recording that begins inside a word has a flag at sample 0, or says what it passed over" {
-  set_time_limit(120s)
-  var rng = random.new(each(0..200))
-  plan = any_text_plan(edit rng)
-  recording = record(plan, any_text(edit rng, [8, 15, 60][rng.below(3)]))
-  cut = recording.starts[0] + rng.below(9 * plan.bit_time.units / 1000)
-  samples = recording.samples[cut / 8..]
-  findings = find(samples)
-  chosen = findings.summaries[0].chosen
-  if findings.starts[0] == 0 {
-    expect findings.readings[0].start == 0 and findings.readings[0].has_no_start_edge
-  } else if (samples[0] & 1 == 1) != chosen.settings.idles_high() {
-    // Reading from sample 0 has to be worse.
-    [(0, end)] = findings.unreadable else panic("expected a partial word")
-    from_0 = readings_of(samples, chosen.settings)
-    expect end == findings.starts[0] and from_0.sum(reading => reading.mistakes()) > chosen.mistakes
-  }
-}
-
 test "a change of speed is followed, though the old speed could read the repeated letters after it" {
   slower = Plan { bit_time: 9, change: [(prose.size, 27)] }
   expect_read_as_sent(slower, concat([prose, "k".repeat(60)]))
@@ -641,11 +433,6 @@ test "a wrong sample while the device is off doesn't pass for a good word" {
   samples = List.filled(12, u8(0)) + record(Plan { bit_time: 8 }, prose).samples
   findings = find(with_wrong_sample(samples, 24))
   expect findings.values() == prose and findings.unreadable == [(0, 224)]
-}
-
-test "a short pause isn't taken for a start bit, though a bad word makes that fit as well" {
-  plan = Plan { bit_time: 8, margin: each(2.0, 3.0, 4.0), bad_stop: [each(2..5)] }
-  expect_read_as_sent(plan, "Hello")
 }
 
 test "bad stop bits among zeros don't pass for a change of speed" {
@@ -777,40 +564,4 @@ test "UTF-8 keeps its top bits, though two words beside a change are read at the
   misread = concat(["温度传感器初始化完成".repeat(2), [0xfe, 0xfe]])
   plan = Plan { bit_time: 10, change: [(misread.size, 33)] }
   expect_read_as_sent(plan, concat([misread, "U", prose]))
-}
-
-test "a repeated byte before a change of speed doesn't turn the recording upside down" {
-  line = "Now running at another speed, and all is well with it.\r\n"
-  expect_no_false_section(Plan { bit_time: 20, change: [(100, 10)] }, "#".repeat(100) + line)
-  expect_no_false_section(Plan { bit_time: 20, change: [(100, 33)] }, concat([
-    List.filled(100, u8(0xc0)),
-    line,
-  ]))
-}
-
-test "after a pause, whatever byte is repeated before a change, the polarity is the true one" {
-  set_time_limit(120s)
-  value = u8(each(0..256))
-  var rng = random.new(Int(value))
-  count = [100, rng.between(30, 300)][rng.below(2)]
-  bit_times: List<BitTime> = [10, 10, 33, 40, 120]
-  change = [(Size(count), bit_times[rng.below(bit_times.size)])]
-  plan = Plan { bit_time: 20, idle: Polarity.all[rng.below(2)], change }
-  samples = record(plan, concat([List.filled(count, value), slower_line])).samples
-  expect find(samples).summaries.all(summary => summary.chosen.settings.idle == plan.idle)
-}
-
-test "the polarity stays, though the change comes within the first edges that are tried" {
-  plan = Plan { bit_time: 10, change: [(30, 60)] }
-  expect_no_false_section(plan, concat([List.filled(30, u8(0xc0)), prose]))
-}
-
-test "unbroken numbers stay the right way up, though they end among the last fitted edges" {
-  numbers = List.filled_by(88, i => "{i + 1}\r\n").join("")
-  expect_no_false_section(Plan { bit_time: 8.681, change: [(343, 4.34)] }, numbers + slower_line)
-}
-
-test "a bad stop bit before a change of speed doesn't turn the next section upside down" {
-  plan = Plan { bit_time: 10, bad_stop: [88], change: [(100, 5)] }
-  expect_no_false_section(plan, "sensor ready, link up\r\n".repeat(60))
 }

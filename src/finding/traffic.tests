@@ -9,7 +9,7 @@ pub const gps_line = "$GPGGA,186225,4807.138,N,01131.819,E,1,08,0.9,545.4,M,46.9
 pub const slower_line = "Now running at a lower speed, and all is well.\r\n"
 
 // Random bytes fit little but the true settings. These narrower sets of values fit many others.
-pub const alphabets: List<Text> = [
+const alphabets: List<Text> = [
   "abcdefghijklmnopqrstuvwxyz ",
   "ABCDEFGHIJKLMNOPQRSTUVWXYZ ",
   "0123456789abcdef, \r\n",
@@ -27,7 +27,7 @@ pub fn any_steady_text(edit rng: random.Rng, size: Size) -> List<u8> {
   List.filled_by(size, i => pattern[i % pattern.size])
 }
 
-pub const log_words =
+const log_words =
   "kernel init done loading root ready OK 2.4.1 error mount DRAM: temp=21.5 eth0: 00:00:00 0xff00"
 
 // A line that's repeated. It begins with a run of one character, which is what's likeliest to be
@@ -41,7 +41,7 @@ pub fn any_log(edit rng: random.Rng, size: Size) -> List<u8> {
 }
 
 // These have one to four bytes to a character. The last one's ASCII all has even parity.
-pub const scripts: List<Text> = [
+const scripts: List<Text> = [
   "温度传感器初始化完成电压正常网络连接失败",
   "температураидатчикв",
   "こんにちはセンサーの温度です。温度传感器初始化完成\n",
