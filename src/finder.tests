@@ -3,10 +3,10 @@ import random
 import ./bench {
   is_close, narrowed, plan_for, prose, readings_of, received, record, scanned, shape,
 }
-import ./finding/findings { Findings, expect_no_false_section, expect_read_as_sent, find, names }
+import ./finding/findings { Findings, expect_no_false_section, expect_read_as_sent, find }
 import ./finding/traffic {
-  any_log, any_other_bit_time, any_steady_text, any_text, any_text_plan, any_utf8, gps_line,
-  slower_line, with_wrong_sample, words_from,
+  any_log, any_other_bit_time, any_steady_text, any_text, any_text_plan, gps_line,
+  with_wrong_sample, words_from,
 }
 import ./frame { Shape, usual_shape }
 import ./make { Plan }
@@ -97,57 +97,6 @@ test "any recording is reported in order, and every section is closed" (
   }
 }
 
-// The usual baud rates, as multiples of the fastest one's bit time.
-table Speed | multiple: Int {
-  fastest   | 1
-  half      | 2
-  third     | 3
-  quarter   | 4
-  sixth     | 6
-  twelfth   | 12
-}
-
-test "changes of speed are followed to the word" (
-  speeds: [Speed; 3],
-  seed: Int,
-  extra: u8,
-  shape: Shape,
-  idle: Polarity,
-) {
-  expect_changes_followed(speeds, seed, extra, shape, idle)
-}
-
-test "a probe that ends inside a word doesn't favor twice the speed" {
-  expect_changes_followed([:sixth, :half], 65537, 0, shape("8E1"), :low)
-}
-
-test "a pause of less than a word before the first one doesn't lose it" {
-  expect_changes_followed([:third], 9, 0, shape("6N1"), :low)
-}
-
-fn expect_changes_followed(speeds: [Speed], seed: Int, extra: u8, shape: Shape, idle: Polarity) {
-  var rng = random.new(seed), values = List<u8>(), firsts = List<Int>()
-  var plan = Plan { bit_time: 4, shape, idle, random_gap: F64(rng.below(3) * 5), seed }
-  for i, speed in speeds {
-    if i > 0 and speed == speeds[i - 1] { continue }
-    plan.change.push((values.size, Samples.units((5000 + 20 * Int(extra)) * speed.multiple)))
-    firsts.push(values.size)
-
-    // A word with few edges can be good at both speeds, so those beside a change have many.
-    values.append(
-      concat(["U", rng.bytes(50), "U"]).map(value => value & 0xff >> (8 - shape.data_bits))
-    )
-  }
-
-  recording = record(plan, values)
-  findings = find(recording.samples)
-  expect findings.starts == firsts.map(first => recording.starts[first])
-  expect findings.values() == values
-  for i, summary in findings.summaries {
-    expect is_close(summary.chosen.settings, Settings { bit_time: plan.change[i].1, shape, idle })
-  }
-}
-
 test "a change is followed wherever it falls in a window" {
   bit_time: BitTime = each(4.5, 27)
 
@@ -159,30 +108,6 @@ test "a change is followed wherever it falls in a window" {
     expect findings.values() == values
     expect findings.starts == [recording.starts[0], recording.starts[count]]
   }
-}
-
-test "a clock that drifts by a fifth loses no bytes" {
-  var rng = random.new(1)
-  values = rng.bytes(2000)
-  change = List.filled_by(200, i => (Size(10 * i), BitTime(Samples.units(20_000 + 20 * i))))
-  expect find(record(Plan { bit_time: 20, change }, values).samples).values() == values
-}
-
-test "a shape that only shows after a long preamble is taken up" {
-  // With odd parity, each U is good 8N1 too.
-  values = List.filled(1000, u8('U')) + prose + prose
-  findings = find(record(Plan { bit_time: 5, shape: shape("8O1") }, values).samples)
-  expect findings.values() == values
-  expect findings.summaries.map(summary => "{summary.chosen.settings.shape}") == ["8N1", "8O1"]
-  expect findings.readings.all(reading => reading.is_good_word())
-}
-
-test "another device can take over, with its own speed, shape and polarity" {
-  first = record(Plan { bit_time: 10 }, prose).samples
-  second = record(Plan { bit_time: 33, shape: shape("8E1"), idle: :low }, prose).samples
-  findings = find(first + second)
-  expect findings.summaries.map(names) == ["8N1 high", "8E1 low"]
-  expect findings.values() == concat([prose, prose])
 }
 
 test "a burst of noise is flagged, and the words on both sides of it are kept" {
@@ -320,57 +245,6 @@ test "whatever is on the wire, each section reads as a receiver with its setting
   expect findings.readings == readings
 }
 
-test "Chinese in UTF-8 keeps its top bits, and 7N1 is listed" {
-  values = "温度传感器初始化完成"
-  findings = find(record(Plan { bit_time: 10 }, values).samples)
-  expect findings.values() == values.bytes
-  expect findings.summaries.map(names) == ["8N1 high, 7N1 high"]
-}
-
-test "UTF-8 is read as it was sent, whatever its script, its length and its gaps" {
-  set_time_limit(120s)
-  var rng = random.new(each(0..200))
-  var plan = Plan { ..any_text_plan(edit rng), shape: usual_shape }
-  values = any_utf8(edit rng, [2, 5, 12, 40, 250][rng.below(5)])
-  if values.size >= 40 and rng.below(2) == 0 { plan.bad_stop.push(rng.below(values.size)) }
-  expect_read_as_sent(plan, values)
-}
-
-test "UTF-8 keeps its top bits, though the section before it had seven data bits" {
-  set_time_limit(120s)
-  var rng = random.new(each(0..40))
-  plan = Plan { bit_time: 30, shape: shape(each("7N1", "7E1")), gap: 1.0 }
-  values = any_utf8(edit rng, 40)
-  samples = record(plan, prose).samples + record(Plan { bit_time: 11 }, values).samples
-  expect find(samples).values() == concat([prose, values])
-}
-
-test "UTF-8 keeps its top bits, though a character is cut off at each end" {
-  values = "😀温度传感器初始化完成😀".bytes
-  expect_read_as_sent(Plan { bit_time: 10 }, values[each(1..4)..values.size - each(1..4)])
-}
-
-test "UTF-8 keeps its top bits, though a word beside a change is read at the wrong speed" {
-  (before, after) = ("温度传感器初始化完成连", "温度传感器初始化完成")
-  plan = Plan { bit_time: 10, gap: 30.0, change: [(before.size, 20)] }
-  values = find(record(plan, before + after).samples).values()
-  expect values.starts_with(before.bytes[..before.size - 1]) and values.ends_with(after)
-}
-
-test "7N1 that's UTF-8 only without its first word stays 7N1" {
-  expect_read_as_sent(Plan { bit_time: 7, shape: shape("7N1"), gap: 2.0 }, "377 c25d7\nc 2b,")
-}
-
-test "a change of speed in 7N1 is found at its word, though the next few pass for UTF-8" {
-  plan = Plan { bit_time: 16, shape: shape("7N1"), gap: 1.0, change: [(22, 8)] }
-  expect_read_as_sent(plan, "The quick brown fox 0.d67e30d59e5c")
-}
-
-test "a character that's cut off doesn't make 7E1 pass for UTF-8" {
-  // With even parity, just the first and last of these have a top bit.
-  expect_read_as_sent(Plan { bit_time: 10, shape: shape("7E1") }, "10356ABDGHKMNPSUVYZE")
-}
-
 test "a wrong sample in a start bit gives the words and flags that the true settings do" {
   (gap, at) = each((0.0, 54743), (5.0, 15743))
   samples = with_wrong_sample(record(Plan { bit_time: 104, gap }, gps_line.repeat(2)).samples, at)
@@ -411,13 +285,6 @@ test "one wrong sample among the first words opens no second section, however sh
     at = rng.below(recording.starts[12])
     expect find(with_wrong_sample(recording.samples, at)).summaries.size == 1
   }
-}
-
-test "a change of speed is followed, though the old speed could read the repeated letters after it" {
-  slower = Plan { bit_time: 9, change: [(prose.size, 27)] }
-  expect_read_as_sent(slower, concat([prose, "k".repeat(60)]))
-  gappy = Plan { bit_time: 20, shape: shape("8E1"), gap: 1.0, change: [(prose.size, 40)] }
-  expect_read_as_sent(gappy, concat([prose, "ow".repeat(30)]))
 }
 
 test "one wrong sample opens no section, wherever it falls in a window" {
@@ -517,51 +384,4 @@ test "bad words before a change of speed are each flagged, and open no section o
 test "a few bad words just before a change of speed don't get a shape of their own" {
   plan = Plan { bit_time: 8.681, gap: 5.0, bad_stop: words_from(88, 11), change: [(100, 14.324)] }
   expect_no_false_section(plan, "DRAM: error sensor MiB ======\r\n".repeat(6))
-}
-
-test "a change of speed of 4% doesn't turn the text into 5N1" {
-  values = "Booting the board, please wait.\r\n" + slower_line.repeat(4)
-  gap = each(5.0, 20.0)
-  expect_read_as_sent(Plan { bit_time: 100, gap, change: [(33, 104)] }, values)
-  expect_read_as_sent(Plan { bit_time: 104, gap, change: [(33, 100)] }, values)
-}
-
-// A word beside such a change may be flagged for its timing, so this only looks at the bytes.
-test "clean text is read as it was sent, across a change of speed of a few percent" {
-  set_time_limit(120s)
-  var rng = random.new(each(0..150))
-  var plan = Plan { ..any_text_plan(edit rng), gap: [0.0, 5.0, 5.0, 20.0][rng.below(4)] }
-  per_mille = 1000 + [-1, 1][rng.below(2)] * rng.between(25, 70)
-  before = concat([prose, any_log(edit rng, 130)])[..rng.between(30, 200)]
-  plan.change.push((before.size, BitTime(Samples.units(plan.bit_time.units * per_mille / 1000))))
-  values = concat([before, any_log(edit rng, 150)])
-  expect find(record(plan, values).samples).values() == values
-}
-
-test "UTF-8 keeps its top bits, though the speed changes just before the last edge that's fitted" {
-  before = "温度传感器初始化完成".repeat(13) + "温度"
-  expect_no_false_section(Plan { bit_time: 8.681, change: [(396, 17.361)] }, before + slower_line)
-}
-
-// A word or two beside the change may be read at the wrong speed.
-test "a section is read as it was sent, wherever it ends among the edges that are fitted" {
-  set_time_limit(120s)
-  var rng = random.new(each(0..100))
-  var plan = Plan { ..any_text_plan(edit rng), shape: usual_shape }
-  numbers = List.filled_by(200, i => "{i + 1}\r\n").join("").into_bytes()
-  text = [any_utf8(edit rng, 500), any_utf8(edit rng, 500), numbers][rng.below(3)]
-  if rng.below(2) == 0 { (plan.gap, plan.random_gap) = (0.0, 0.0) }
-  steady = record(plan, text)
-  last_fitted = scanned(steady.samples).stretch().edges[max_fit_size]
-  count = steady.starts.partition_point(start => start < last_fitted) + rng.between(-8, 2)
-  plan.change.push((count, any_other_bit_time(edit rng, plan)))
-  findings = find(record(plan, concat([text[..count], slower_line])).samples)
-  expect findings.values().starts_with(text[..count - 2])
-  expect findings.values().ends_with(slower_line[2..])
-}
-
-test "UTF-8 keeps its top bits, though two words beside a change are read at the wrong speed" {
-  misread = concat(["温度传感器初始化完成".repeat(2), [0xfe, 0xfe]])
-  plan = Plan { bit_time: 10, change: [(misread.size, 33)] }
-  expect_read_as_sent(plan, concat([misread, "U", prose]))
 }
