@@ -1,39 +1,24 @@
-// These tests run the real main on a simulated machine.
+// Runs the real main on a simulated machine. The tests that do so are in src/commands, by subject.
 import random
-import sim
 import server/scenarios { CommandResult, run_command, start_command, write_file }
 import ./bench { any_recording, any_settings, any_traffic, prose, record }
 import ./capture/exports { Waveform, as_bytes, as_csv, as_vcd }
 import ./plain/commands as plain
 
-fn with_tool(scene: fn()) {
+pub fn with_tool(scene: fn()) {
   scenarios.run(main, autostart: false, files: [("letter", "A")], scene)
 }
 
-test "make writes a recording" with scenarios {
-  with_tool(() => {
-    // At eight samples a bit each bit is a byte, and an idle level of low makes it valid text.
-    recording = run_command("make -t 8 --margin 1 --idle low", input: "").stdout
-    expect recording == "\0\0"
-  })
+pub fn options_for(settings: Settings) -> Text {
+  "-t {settings.bit_time} -s {settings.shape} --idle {settings.idle.name}"
 }
 
-test "make refuses what it can't send" with scenarios {
-  with_tool(() => {
-    expect run_command("make letter -t 8 -s 5N1") == CommandResult {
-      exit_code: 2,
-      stderr: "serial-finder: the byte 65 doesn't fit in the data bits\n",
-    }
+pub fn refused(message: Str) -> CommandResult {
+  CommandResult { exit_code: 2, stderr: "serial-finder: {message} (see --help)\n" }
+}
 
-    expect run_command("make missing -t 8") == CommandResult {
-      exit_code: 2,
-      stderr: "serial-finder: \"missing\": no such file or folder\n",
-    }
-
-    for options in ["-t 1.999", "-t 8 -s 9N1", "-t 8 --bad-parity 0", "-t 8 --gap=-1"] {
-      expect run_command("make letter {options}").exit_code == 2
-    }
-  })
+pub fn result_of(printed: plain.Printed) -> CommandResult {
+  CommandResult { exit_code: Int(printed.has_trouble), stdout: printed.output.utf8_lossy() }
 }
 
 test "a reader that goes away ends the tool with 141" with scenarios {
@@ -41,299 +26,6 @@ test "a reader that goes away ends the tool with 141" with scenarios {
     process = start_command("make letter -t 8")
     process.close_output()
     expect process.wait_for_exit(1m) == 141
-  })
-}
-
-const seven_even = Shape { data_bits: 7, parity: :even }
-
-test "decode lists the words, and flags the bad ones" with scenarios {
-  with_tool(() => {
-    plan = Plan { bit_time: 10, shape: seven_even, idle: :low, bad_parity: [2], bad_stop: [4] }
-    write_file("wire", record(plan, "Hello!").samples)
-    expect run_command("decode wire -t 10 -s 7E1 --idle low") == CommandResult {
-      exit_code: 1,
-      stdout: """
-                 160  48 65                                            He
-                 360  6c  ! bad parity
-                 460  6c                                               l
-                 560  6f  ! bad stop bit
-                 670  21                                               !
-
-        """,
-    }
-
-    expect run_command("decode wire -t 10 -s 7E1 --idle low --raw") == CommandResult {
-      exit_code: 1,
-      stdout: "Hello!",
-      stderr: "         360  6c  ! bad parity\n         560  6f  ! bad stop bit\n",
-    }
-  })
-}
-
-// What an analyzer records of "Hello" when it's triggered by the first start bit.
-fn triggered_hello() -> List<u8> {
-  record(Plan { bit_time: 10, gap: 30.0 }, "Hello").samples[20..]
-}
-
-const hello_listing = """
-             0  48  ! no start edge
-           400  65 6c 6c 6f                                      ello
-
-  """
-
-// Each digit is two bits of four samples: the level that it gives, and then a low one.
-fn half_bytes(levels: Str) -> List<u8> {
-  levels.bytes.map(level => if level == '1' { u8(0x0f) } else { 0 })
-}
-
-test "decode reads a word at sample 0, and flags it" with scenarios {
-  with_tool(() => {
-    expect run_command("decode -t 10", input: triggered_hello())
-      == CommandResult { exit_code: 1, stdout: hello_listing }
-
-    samples = half_bytes("11111001010100110110011101001001100000000")
-    expect run_command("decode -t 4 --idle low --raw", input: samples) == CommandResult {
-      exit_code: 1,
-      stdout: "Uw]u_",
-      stderr: "           0  55  ! no start edge\n",
-    }
-  })
-}
-
-test "find reads a word at sample 0, and flags it" with scenarios {
-  with_tool(() => {
-    result = run_command("find", input: triggered_hello())
-    heading = "From sample 0: 8N1, idle high, 10.000 samples per bit\n"
-    expect result.exit_code == 1
-    expect result.stdout.starts_with("{heading}{hello_listing}To sample 1864: 5 words, 0 mistakes")
-
-    samples = half_bytes(
-      "1010100111010000000000000001101100000010011000000000000000000000000011001011"
-        + "1110010111000000000000000101010000001101100000000000000000000000001110101100"
-        + "1001001100000000000000010111000000101010000000000000000000000000110110111110"
-        + "0100110000000000000001110100000011001000000000000000000000000010101010111001"
-        + "1011000000000000000100110000001110100000000000000000000000001111101100100101"
-        + "010000000000000001001100000010111000000000000000000000000011011000000000"
-    )
-    raw = run_command("find --raw", input: samples)
-    expect raw.exit_code == 1 and raw.stdout == "wu]_}UWw]u}_Ww]U_u}wW]_uU}w_W]"
-    expect raw.stderr.contains("           0  77  ! no start edge\n")
-  })
-}
-
-test "a missing start edge is the first flag" with scenarios {
-  with_tool(() => {
-    samples = [1] + half_bytes("0000000101011110100000000")
-    expect run_command("decode -t 4 --idle low", input: samples) == CommandResult {
-      exit_code: 1,
-      stdout: """
-                   0  --  ! no start edge, glitch
-                  64  77 75                                            wu
-
-        """,
-    }
-
-    expect run_command("decode -t 8", input: [0, 0xff]).stdout
-      == "           0  --  ! no start edge, cut short\n"
-  })
-}
-
-test "no word begins at sample 0 if the device was off" with scenarios {
-  with_tool(() => {
-    samples = half_bytes("0".repeat(50) + "1111110011101011100110111111011")
-    expect run_command("decode -t 4", input: samples) == CommandResult {
-      exit_code: 1,
-      stdout: """
-                 404  55 50 44 41 54 45                                UPDATE
-                 644  --  ! cut short
-
-        """,
-    }
-
-    expect run_command("decode -t 8", input: List.filled(each(2, 50), u8(0))) == CommandResult {}
-  })
-}
-
-test "decode reads standard input" with scenarios {
-  with_tool(() => {
-    samples = record(Plan { bit_time: 8.681 }, "clean").samples
-    expect run_command("decode -t 8.681 --raw", input: samples) == CommandResult { stdout: "clean" }
-    expect run_command("decode - -t 8.681") == CommandResult {}
-  })
-}
-
-test "decode takes a baud and a rate in place of a bit time" with scenarios {
-  with_tool(() => {
-    samples = record(Plan { bit_time: 8.681 }, "clean").samples
-    speed = each("--rate 1000000 --baud 115200", "-r 395 --baud 45.5", "--rate 5 -t 8.681")
-    expect run_command("decode {speed} --raw", input: samples) == CommandResult { stdout: "clean" }
-  })
-}
-
-fn refused(message: Str) -> CommandResult {
-  CommandResult { exit_code: 2, stderr: "serial-finder: {message} (see --help)\n" }
-}
-
-test "decode needs exactly one speed, which is in range" with scenarios {
-  with_tool(() => {
-    expect run_command("decode --rate 1000") == refused("--bit-time or --baud is needed")
-    expect run_command("decode --rate 1000 --baud 100 -t 10")
-      == refused("--bit-time and --baud can't both be given")
-    expect run_command("decode --baud 100") == refused("--baud needs --rate")
-    expect run_command("decode --rate 1000 --baud {each("501", "0", "0.0000009")}")
-      == refused("--baud has to give 2 to 1000000000 samples per bit")
-  })
-}
-
-test "find prints the settings, the words and the ties" with scenarios {
-  with_tool(() => {
-    plan = Plan { bit_time: 10, shape: seven_even, idle: :low, bad_parity: [16] }
-    write_file("wire", record(plan, "The quick brown fox jumps").samples)
-    heading = "From sample 160: 7E1, idle low, 10.000 samples per bit (about 9600 baud)\n"
-    flag = "        1760  66  ! bad parity\n"
-    footer = """
-      To sample 2824: 25 words, 1 mistake
-      Fits as well: 8N1, idle low, 10.000 samples per bit (about 9600 baud): 25 words, 0 mistakes
-
-      """
-    expect run_command("find wire --rate 96000") == CommandResult {
-      exit_code: 1,
-      stdout: heading
-        + "         160  54 68 65 20 71 75 69 63 6b 20 62 72 6f 77 6e 20  The quick brown \n"
-        + flag
-        + "        1860  6f 78 20 6a 75 6d 70 73                          ox jumps\n"
-        + footer,
-    }
-
-    expect run_command("find wire --rate 96000 --raw") == CommandResult {
-      exit_code: 1,
-      stdout: "The quick brown fox jumps",
-      stderr: heading + flag + footer,
-    }
-  })
-}
-
-test "find says when there's nothing to decode" with scenarios {
-  with_tool(() => {
-    expect run_command("find", input: List.filled(each(0, 50), u8(0xff)))
-      == CommandResult { exit_code: 1, stdout: "No signal: the wire never changes level\n" }
-    expect run_command("find", input: List.filled(50, u8(0x55))) == CommandResult {
-      exit_code: 1,
-      stdout: "From sample 1 to 400: no settings fit. It's noise, or has under 4 samples per bit\n",
-    }
-
-    expect run_command("find missing").exit_code == 2
-  })
-}
-
-test "find says when a recording begins inside a word" with scenarios {
-  with_tool(() => {
-    samples = record(Plan { bit_time: 8 }, "The quick brown fox jumps").samples[18..]
-    result = run_command("find --raw", input: samples)
-    expect result.exit_code == 1 and result.stdout == "he quick brown fox jumps"
-    expect result.stderr.starts_with("To sample 64: the recording begins inside a word\n")
-  })
-}
-
-test "find takes the polarity, if it's known" with scenarios {
-  with_tool(() => {
-    text = "wu]_}UWw]u}_Ww]U_u}wW]_uU}w_W]"
-    samples = record(Plan { bit_time: 8, idle: :low, margin: 1.0 }, text).samples
-    result = run_command("find --idle low --raw", input: samples[..samples.size - 1])
-    expect result.exit_code == 0 and result.stdout == text
-    expect result.stderr.contains("idle low") and not result.stderr.contains("idle high")
-
-    refusal = run_command("find --idle sideways")
-    expect refusal.exit_code == 2 and refusal.stdout == "" and refusal.stderr.contains("--idle")
-  })
-}
-
-test "make says if it never came to a word that it was told about" with scenarios {
-  with_tool(() => {
-    option = each("--bad-stop 0", "--change 0=9", "-s 8E1 --bad-parity 0")
-    result = run_command("make -t 8 --idle low {option}")
-    expect result.exit_code == 2
-    expect result.stderr == "serial-finder: there's no word 0, counting from 0\n"
-  })
-}
-
-fn result_of(printed: plain.Printed) -> CommandResult {
-  CommandResult { exit_code: Int(printed.has_trouble), stdout: printed.output.utf8_lossy() }
-}
-
-test "find prints what the plain version does" (seed: Int) with scenarios {
-  var rng = random.new(seed)
-  samples = any_recording(edit rng, devices: 2, max_words: 60)
-  expected = result_of(plain.find(samples, is_raw: false))
-  with_tool(() => { expect run_command("find", input: samples) == expected })
-}
-
-test "decode prints what the plain version does" (seed: Int) with scenarios {
-  var rng = random.new(seed)
-  settings = any_settings(edit rng)
-  samples = any_traffic(edit rng, settings, 300) + any_recording(edit rng, 1, 20)
-  expected = result_of(plain.decode(samples, settings, is_raw: false))
-  options = "-t {settings.bit_time} -s {settings.shape} --idle {settings.idle.name}"
-  with_tool(() => {
-    expect run_command("decode {options}", input: samples) == expected
-  })
-}
-
-// Returns a command's result when the file "wire" is replaced just before its first file operation,
-// and then before its second, and so on.
-fn results_with_change(command: Str, before: [u8], after: [u8]) -> List<CommandResult> {
-  var results = List<CommandResult>()
-  loop {
-    write_file("wire", before)
-    (result, change) = sim.pause_at_file_operation(
-      results.size + 1,
-      1m,
-      () => run_command(command),
-      _ => write_file("wire", after),
-    )
-
-    if change is none { return results }
-    results.push(result)
-  }
-}
-
-// These open a file and ask its size.
-const opening_operations = 3
-
-// With the longer gaps, the file is large enough to be shared among the cores.
-fn gappy_recording() -> List<u8> {
-  record(Plan { bit_time: 8, gap: each(100.0, 5000.0) }, prose).samples
-}
-
-test "a file that gets shorter while it's read is bad input" with scenarios {
-  set_time_limit(120s)
-  samples = gappy_recording()
-  shorter = samples[..each(0, samples.size / 2, samples.size - 1)]
-  command = each("decode wire -t 8 --raw", "find wire")
-  with_tool(() => {
-    write_file("wire", samples)
-    whole = run_command(command)
-    results = results_with_change(command, samples, shorter)[opening_operations..]
-
-    // Only a change that comes after the last byte was read goes unnoticed.
-    refusals = results.find(whole) else results.size
-    expect refusals > 0 and refusals >= results.size - 1
-    for result in results[..refusals] {
-      expect result.exit_code == 2
-      expect result.stderr == "serial-finder: \"wire\": it has changed since it was read\n"
-      expect whole.stdout.starts_with(result.stdout)
-    }
-  })
-}
-
-test "a file that grows while it's read is read up to the size that it had" with scenarios {
-  samples = gappy_recording()
-  with_tool(() => {
-    results = results_with_change("decode wire -t 8 --raw", samples, samples + samples)
-    expect results.size > opening_operations
-    for result in results[opening_operations..] {
-      expect result == CommandResult { stdout: prose.utf8_lossy() }
-    }
   })
 }
 
@@ -369,7 +61,7 @@ test "bits have no channel, and bytes have eight" with scenarios {
 // options.
 fn expect_same_as_bits(capture: [u8], format: Str, waveform: Waveform, settings: Settings) {
   (samples, padding) = waveform.packed()
-  options = "-t {settings.bit_time} -s {settings.shape} --idle {settings.idle.name}"
+  options = options_for(settings)
   with_tool(() => {
     write_file("capture", capture)
     expect run_command("decode {options} {format} -r 1000000 capture")
@@ -788,7 +480,7 @@ test "in seconds, find and decode print what the plain version does" (seed: Int)
   settings = any_settings(edit rng)
   samples = any_traffic(edit rng, settings, 60) + any_recording(edit rng, 1, 20)
   rate = any_rate(edit rng)
-  options = "-t {settings.bit_time} -s {settings.shape} --idle {settings.idle.name}"
+  options = options_for(settings)
   with_tool(() => {
     expect run_command("find -r {rate} --seconds", input: samples)
       == result_of(plain.find(samples, is_raw: false, rate: rate, time_rate: rate))
