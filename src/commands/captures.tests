@@ -1,12 +1,13 @@
 // A logic analyzer's bytes, CSV and VCD.
 import random
 import server/scenarios { CommandResult, run_command, write_file }
-import ../bench { any_recording, any_settings, any_traffic, prose, record }
+import ../bench { any_recording, any_settings, any_traffic, prose, record, shape }
 import ../capture/exports { Waveform, as_bytes, as_csv, as_vcd }
 import ../main { options_for, refused, result_of, with_tool }
 import ../make { Plan }
 import ../plain/commands as plain
 import ../settings { Settings }
+import ./signals { csv_rows, edges_of, level_at, vcd_lines }
 
 // Rule 11. The capture is of `waveform`, with a sample each microsecond, and `format` has its
 // options.
@@ -47,9 +48,10 @@ test "bytes give what their samples would as bits" (seed: Int) with scenarios {
 
 test "decode reads one bit of each byte, with no padding" with scenarios {
   with_tool(() => {
+    // Bit 2 ends inside its third word, and the two below it keep changing.
+    edges = edges_of(Plan { bit_time: 4 }, ['O', 'k', 0xf0], start: 7)
     samples =
-      "4445554223376645554447776663110001176663330445510227776645510007776223154445576223374"
-        + "441110223332201110003376667554445576667"
+      List.filled_by(124, at => '0' + u8(4 * level_at(at, edges) + 2 * (at / 7 % 2) + at / 3 % 2))
     expect run_command("decode --format bytes --channel 2 -t 4", input: samples) == CommandResult {
       exit_code: 1,
       stdout: """
@@ -82,15 +84,13 @@ test "a csv gives what its samples would as bits" (seed: Int) with scenarios {
 
 test "decode reads a named column, from a time before the trigger" with scenarios {
   with_tool(() => {
-    capture = "Time [s],Channel 0,Channel 1\r\n-0.002000000,1,1\r\n0.000000000,0,1\r\n"
-      + "0.000105000,1,1\r\n0.000209000,0,1\r\n0.000730000,1,1\r\n0.000834000,0,1\r\n"
-      + "0.000938000,1,1\r\n0.001042000,0,1\r\n0.001355000,1,1\r\n0.001459000,0,1\r\n"
-      + "0.001500000,0,0\r\n0.001563000,1,0\r\n0.001605000,1,1\r\n0.001667000,0,1\r\n"
-      + "0.001771000,1,1\r\n0.001875000,0,1\r\n0.001980000,1,1\r\n0.002021000,1,0\r\n"
-      + "0.002230000,1,1\r\n0.002334000,1,0\r\n0.002438000,1,1\r\n0.002542000,1,0\r\n"
-      + "0.002646000,1,1\r\n0.002855000,1,0\r\n0.002959000,1,1\r\n0.003063000,1,0\r\n"
-      + "0.003271000,1,1\r\n0.003375000,1,0\r\n0.003480000,1,1\r\n0.005000000,1,1\r\n"
-    write_file("digital.csv", capture)
+    // It's 9600 baud, in microseconds.
+    plan = Plan { bit_time: 104.166 }
+    channels = [edges_of(plan, "AT", start: 0), edges_of(plan, "OK", start: 1500)]
+    capture = "Time [s],Channel 0,Channel 1\n-0.002000000,1,1\n"
+      + csv_rows(channels, unit: 1000)
+      + "0.005000000,1,1\n"
+    write_file("digital.csv", capture.replace("\n", "\r\n"))
     options = "--format csv --channel 'Channel 1' --rate 1000000 --baud 9600"
     expect run_command("decode {options} digital.csv") == CommandResult {
       stdout: "        3500  4f 4b                                            OK\n",
@@ -100,14 +100,9 @@ test "decode reads a named column, from a time before the trigger" with scenario
 
 test "find gives a csv's positions in nanoseconds, and its speed in baud" with scenarios {
   with_tool(() => {
-    // These are in tens of microseconds.
-    edges = "100 103 105 106 108 109 112 113 117 118 120 121 124 125 128 130 132 133 136 137 "
-      + "138 140 141 142 144 145 148 150 153 154 156 157 160 162 163 164 167 169 172 178 "
-      + "179 181 184 186 187 189 192 193 196 197 201 202 204 205 208 209 213 214 216 217 "
-      + "220 223 224 225 228 229 232 233 234 235 237 241 244 246 247 248 249 253"
-    var capture = "Time [s],TX\n0.000000000,1\n"
-    for i, edge in edges.words().list() { capture.add("0.00{edge}0000,{i % 2}\n") }
-    expect run_command("find --format csv", input: capture + "0.002999999,1\n") == CommandResult {
+    edges = edges_of(Plan { bit_time: 10_000, gap: 2.0 }, "login: root\r\n", start: 1_000_000)
+    capture = "Time [s],TX\n0.000000000,1\n{csv_rows([edges])}0.002999999,1\n"
+    expect run_command("find --format csv", input: capture) == CommandResult {
       stdout: """
         From sample 1000000: 8N1, idle high, 10000.000 samples per bit (about 100000 baud)
              1000000  6c 6f 67 69 6e 3a 20 72 6f 6f 74 0d 0a           login: root..
@@ -166,17 +161,28 @@ test "a vcd gives what its samples would as bits" (seed: Int) with scenarios {
 
 test "find reads a named variable of a vcd" with scenarios {
   with_tool(() => {
-    capture = "$date Thu Jan 7 2027 $end\n$comment\n  2 channels at 1 MHz\n$end\n"
-      + "$timescale 1 us $end\n$scope module capture $end\n$var wire 1 ! D0 $end\n"
-      + "$var wire 1 \" D1 $end\n$upscope $end\n$enddefinitions $end\n#0 1! 0\"\n#100 0!\n"
-      + "#153 1!\n#465 0!\n#569 1!\n#1000 1\"\n#1053 0\"\n#1105 1\"\n#1469 0\"\n#1625 1\"\n"
-      + "#1678 0\"\n#1782 1\"\n#2146 0\"\n#2250 1\"\n#2355 0\"\n#2459 1\"\n#2771 0\"\n"
-      + "#2875 1\"\n#3396 0\"\n#3500 1\"\n#3553 0\"\n#3709 1\"\n#3813 0\"\n#3969 1\"\n"
-      + "#4021 0\"\n#4125 1\"\n#4178 0\"\n#4230 1\"\n#4594 0\"\n#4750 1\"\n#4907 0\"\n"
-      + "#4959 1\"\n#5011 0\"\n#5375 1\"\n#5896 0\"\n#6000 1\"\n#6105 0\"\n#6157 1\"\n"
-      + "#6209 0\"\n#6261 1\"\n#6313 0\"\n#6365 1\"\n#6469 0\"\n#6625 1\"\n#6782 0\"\n"
-      + "#6938 1\"\n#6990 0\"\n#7042 1\"\n#7146 0\"\n#7250 1\"\n#7303 0\"\n#7407 1\"\n"
-      + "#7511 0\"\n#7615 1\"\n#7667 0\"\n#9999\n"
+    // Both are 19,200 baud. D0 asks a question, and D1 gives a Modbus reply.
+    question = edges_of(Plan { bit_time: 52.083 }, "?", start: 100)
+    reply = edges_of(
+      Plan { bit_time: 52.083, shape: shape("8E1"), gap: 1.0 },
+      [0x01, 0x03, 0x06, 0x00, 0xe7, 0x01, 0xf4, 0x00, 0x2a, 0x5c, 0xb3],
+      start: 1000,
+    )
+    header = """
+      $date Thu Jan 7 2027 $end
+      $comment
+        2 channels at 1 MHz
+      $end
+      $timescale 1 us $end
+      $scope module capture $end
+      $var wire 1 ! D0 $end
+      $var wire 1 " D1 $end
+      $upscope $end
+      $enddefinitions $end
+      #0 1! 0"
+
+      """
+    capture = header + vcd_lines(question, "!") + vcd_lines(reply, "\"", idle: :low) + "#9999\n"
     write_file("bus.vcd", capture)
     expect run_command("find --format vcd --channel D1 --rate 1000000 bus.vcd") == CommandResult {
       stdout: "From sample 1000: 8E1, idle low, 52.059 samples per bit (about 19210 baud)\n"
@@ -188,13 +194,31 @@ test "find reads a named variable of a vcd" with scenarios {
 
 test "decode reads a vcd by a full name, across a week's pause" with scenarios {
   with_tool(() => {
-    capture = "$timescale\n  100ns\n$end\n$scope module top $end\n$var wire 1 ! tx $end\n"
-      + "$scope module uart $end\n$var reg 8 $ data [7:0] $end\n$var wire 1 # tx $end\n"
-      + "$upscope $end\n$upscope $end\n$enddefinitions $end\n$dumpvars\n0!\nx#\nbxxxxxxxx $\n"
-      + "$end\n#50\n1#\nb1000001 $\n#10000\n0#\n#11000\n1#\n#12000\n0#\n#17000\n1#\n#18000\n"
-      + "0#\n#19000\n1#\n#30000\nz#\n1!\n$comment #5 0# $end\nb1000010 $\n#6048000000000\n0#\n"
-      + "#6048000002000\n1#\n#6048000003000\n0#\n#6048000007000\n1#\n#6048000010000\n0#\n"
-      + "#6048000011000\n1#\n#6048000013000\n0#\n#6048000017000\n1#\n#6048010000000\n"
+    header = """
+      $timescale
+        100ns
+      $end
+      $scope module top $end
+      $var wire 1 ! tx $end
+      $scope module uart $end
+      $var reg 8 $ data [7:0] $end
+      $var wire 1 # tx $end
+      $upscope $end
+      $upscope $end
+      $enddefinitions $end
+
+      """
+
+    // Each time and each value has a line of its own.
+    plan = Plan { bit_time: 1000, shape: shape("7E1") }
+    early = edges_of(plan, "A", start: 10_000)
+    late = edges_of(Plan { ..plan, bad_parity: [0] }, "BC", start: 6_048_000_000_000)
+    capture = header
+      + "$dumpvars\n0!\nx#\nbxxxxxxxx $\n$end\n#50\n1#\nb1000001 $\n"
+      + vcd_lines(early, "#").replace(" ", "\n")
+      + "#30000\nz#\n1!\n$comment #5 0# $end\nb1000010 $\n"
+      + vcd_lines(late, "#").replace(" ", "\n")
+      + "#6048010000000\n"
     options = "--format vcd --channel top.uart.tx --baud 10000 -s 7E1"
     expect run_command("decode {options}", input: capture) == CommandResult {
       exit_code: 1,
@@ -210,10 +234,31 @@ test "decode reads a vcd by a full name, across a week's pause" with scenarios {
 
 test "decode ignores strings and VHDL's values in a vcd's other variables" with scenarios {
   with_tool(() => {
-    capture = "$timescale 1 us $end\n$var wire 1 ! tx $end\n$var reg 1 \" q $end\n"
-      + "$var reg 4 # bus $end\n$var string 1 % state $end\n$enddefinitions $end\n#0 1! U\"\n"
-      + "bUU01 #\nsIDLE %\n#500 0!\nH\"\nsSTART %\n#600 1!\n-\"\n#700 0!\nbwlh- #\n#1200 1!\n"
-      + "l\"\n#1300 0!\n#1400 1!\n#2000\n"
+    // tx sends the letter A.
+    capture = """
+      $timescale 1 us $end
+      $var wire 1 ! tx $end
+      $var reg 1 " q $end
+      $var reg 4 # bus $end
+      $var string 1 % state $end
+      $enddefinitions $end
+      #0 1! U"
+      bUU01 #
+      sIDLE %
+      #500 0!
+      H"
+      sSTART %
+      #600 1!
+      -"
+      #700 0!
+      bwlh- #
+      #1200 1!
+      l"
+      #1300 0!
+      #1400 1!
+      #2000
+
+      """
     options = "--format vcd --channel tx --rate 1000000 --baud 10000"
     expect run_command("decode {options}", input: capture) == CommandResult {
       stdout: "         500  41                                               A\n",

@@ -15,17 +15,12 @@ const hello_listing = """
 
   """
 
-// Each digit is two bits of four samples: the level that it gives, and then a low one.
-fn half_bytes(levels: Str) -> List<u8> {
-  levels.bytes.map(level => if level == '1' { u8(0x0f) } else { 0 })
-}
-
 test "decode reads a word at sample 0, and flags it" with scenarios {
   with_tool(() => {
     expect run_command("decode -t 10", input: triggered_hello())
       == CommandResult { exit_code: 1, stdout: hello_listing }
 
-    samples = half_bytes("11111001010100110110011101001001100000000")
+    samples = record(Plan { bit_time: 4, idle: :low, gap: 4.0 }, "Uw]u_").triggered().samples
     expect run_command("decode -t 4 --idle low --raw", input: samples) == CommandResult {
       exit_code: 1,
       stdout: "Uw]u_",
@@ -41,23 +36,25 @@ test "find reads a word at sample 0, and flags it" with scenarios {
     expect result.exit_code == 1
     expect result.stdout.starts_with("{heading}{hello_listing}To sample 1864: 5 words, 0 mistakes")
 
-    samples = half_bytes(
-      "1010100111010000000000000001101100000010011000000000000000000000000011001011"
-        + "1110010111000000000000000101010000001101100000000000000000000000001110101100"
-        + "1001001100000000000000010111000000101010000000000000000000000000110110111110"
-        + "0100110000000000000001110100000011001000000000000000000000000010101010111001"
-        + "1011000000000000000100110000001110100000000000000000000000001111101100100101"
-        + "010000000000000001001100000010111000000000000000000000000011011000000000"
-    )
+    // Each word has a gap of its own after it, and the wire idles low.
+    text = "wu]_}UWw]u}_Ww]U_u}wW]_uU}w_W]"
+    var samples = List<u8>()
+    for i, value in text.bytes {
+      margin = [4.0, 30.0, 12.0, 50.0, 2.0][i % 5]
+      samples.extend(record(Plan { bit_time: 4, idle: :low, margin }, [value]).triggered().samples)
+    }
+
+    samples.grow_by(8, 0)
     raw = run_command("find --raw", input: samples)
-    expect raw.exit_code == 1 and raw.stdout == "wu]_}UWw]u}_Ww]U_u}wW]_uU}w_W]"
+    expect raw.exit_code == 1 and raw.stdout == text
     expect raw.stderr.contains("           0  77  ! no start edge\n")
   })
 }
 
 test "a missing start edge is the first flag" with scenarios {
   with_tool(() => {
-    samples = [1] + half_bytes("0000000101011110100000000")
+    // Just the first sample is high.
+    samples = [1] + record(Plan { bit_time: 4, idle: :low }, "wu").samples[1..]
     expect run_command("decode -t 4 --idle low", input: samples) == CommandResult {
       exit_code: 1,
       stdout: """
@@ -74,7 +71,9 @@ test "a missing start edge is the first flag" with scenarios {
 
 test "no word begins at sample 0 if the device was off" with scenarios {
   with_tool(() => {
-    samples = half_bytes("0".repeat(50) + "1111110011101011100110111111011")
+    // It's switched on at sample 400, and the recording ends in a seventh word's start bit.
+    update = record(Plan { bit_time: 4, margin: 1.0 }, "UPDATE!").samples
+    samples = List.filled(50, u8(0)) + update[..31]
     expect run_command("decode -t 4", input: samples) == CommandResult {
       exit_code: 1,
       stdout: """

@@ -6,21 +6,16 @@ import ../main { options_for, refused, result_of, with_tool }
 import ../make { Plan }
 import ../plain/commands as plain
 import ../sample_rate { SampleRate }
+import ./signals { csv_rows, digits_of, edges_of, vcd_of }
 
-// The rows of a csv at 10,000 baud, with an edge at each of these bits after a time in nanoseconds.
-fn rows_of_edges(start: Int, bits: [Int]) -> Text {
-  var rows = ""
-  for i, bit in bits {
-    time = start + 100_000 * bit
-    rows.add("{time / 1_000_000_000}.{(time % 1_000_000_000).zero_pad(9)},{i % 2}\n")
-  }
-
-  rows
+// The rows of a csv that sends some bytes at 10,000 baud, from a time in nanoseconds.
+fn rows_sending(values: [u8], start: Int) -> Text {
+  csv_rows([
+    edges_of(Plan { bit_time: 100 }, values, start: 0).map(micros => start + 1000 * micros),
+  ])
 }
 
-fn rows_of_16_zeros(start: Int) -> Text {
-  rows_of_edges(start, List.filled_by(32, i => 10 * (i / 2) + 9 * (i % 2)))
-}
+const row_of_zeros = [u8(0); 16]
 
 fn any_rate(edit rng: random.Rng) -> SampleRate { 1 + rng.below(1 << rng.below(40)) }
 
@@ -38,6 +33,7 @@ fn without_positions(lines: Str) -> List<Text> {
 
 test "decode shows times, from 0 at a capture's first time" with scenarios {
   with_tool(() => {
+    // The letter A begins at the time 0.
     capture =
       "Time [s],RX\n-0.001,1\n0,0\n0.0001,1\n0.0002,0\n0.0007,1\n0.0008,0\n0.0009,1\n0.002,1\n"
     expect run_command("decode --format csv --baud 10000 --seconds", input: capture)
@@ -45,7 +41,7 @@ test "decode shows times, from 0 at a capture's first time" with scenarios {
         stdout: "    0.001000  41                                               A\n",
       }
 
-    samples = "110011110011000011001111"
+    samples = digits_of(edges_of(Plan { bit_time: 2 }, "K", start: 2), size: 24)
     expect run_command("decode --format bytes --rate 3 -t 2 --seconds", input: samples)
       == CommandResult {
         stdout: "    0.666667  4b                                               K\n",
@@ -56,9 +52,9 @@ test "decode shows times, from 0 at a capture's first time" with scenarios {
 test "a row's time is rounded to the nearest microsecond, with halves going up" with scenarios {
   with_tool(() => {
     capture = "Time [s],RX\n0,1\n"
-      + rows_of_16_zeros(1_000_500)
-      + rows_of_16_zeros(500_000_499)
-      + rows_of_edges(999_999_500, [0, 2, 3, 4, 6, 7, 8, 9])
+      + rows_sending(row_of_zeros, 1_000_500)
+      + rows_sending(row_of_zeros, 500_000_499)
+      + rows_sending("Z", 999_999_500)
       + "2,1\n"
     expect run_command("decode --format csv --baud 10000 --seconds", input: capture)
       == CommandResult {
@@ -75,8 +71,8 @@ test "a row's time is rounded to the nearest microsecond, with halves going up" 
 test "a time that's wider than its column pushes its row along" with scenarios {
   with_tool(() => {
     capture = "Time [s],RX\n0,1\n"
-      + rows_of_16_zeros(99_999_250_000_000)
-      + rows_of_edges(604_800_011_458_500, [0, 1, 5, 6, 8, 9, 10, 11, 13, 14, 15, 16, 18, 19])
+      + rows_sending(row_of_zeros, 99_999_250_000_000)
+      + rows_sending("ok", 604_800_011_458_500)
       + "604801,1\n"
     expect run_command("decode --format csv --baud 10000 --seconds", input: capture)
       == CommandResult {
@@ -91,21 +87,9 @@ test "a time that's wider than its column pushes its row along" with scenarios {
 
 test "find's own lines have times, and its bit times stay in samples" with scenarios {
   with_tool(() => {
-    // These are in bits, from the first start bit.
-    edges =
-      "0 3 4 5 6 7 8 9 11 12 13 14 15 17 19 20 22 23 24 25 27 28 30 31 33 38 41 42 44 45 47 51 "
-        + "55 56 57 59 60 61 62 63 66 68 69 71 74 75 77 78 79 83 85 86 88 91 92 93 96 97 99 100 101"
-        + " 102 103 104 107 108 110 112 113 115 118 119 121 122 123 124 125 127 129 130 132 134 135"
-        + " 136 139 141 143 149 150 152 154 156 157 159 161 163 165 166 167 170 172 174 176 182 183"
-        + " 185 187 189 190 194 198 203 205 206 209 210 212 216 217 218 220 223 225 226 227 229 231"
-        + " 237 238 240 242 247 250 251 253 255 256 258 261 262 264 265 267 271 275 277 278 279 280"
-        + " 281 282 283 286 289 290 291 294 295 297 298 299 300 302 306 308 310 311 312 313 317"
-    var capture = "$timescale 1 us $end\n$var wire 1 ! tx $end\n$enddefinitions $end\n#0 1!\n"
-    for i, edge in edges.words().list() {
-      capture.add("#{1_250_000 + 100 * (edge.to_int() else panic("it's a number"))} {i % 2}!\n")
-    }
-
-    capture.add("#1999999\n")
+    text = "Température: 21 °C, prêt\r\n"
+    edges = edges_of(Plan { bit_time: 100, gap: 1.0 }, text, start: 1_250_000)
+    capture = vcd_of(edges, last_time: 1_999_999)
     expect run_command("find --format vcd --rate 1000000 --seconds", input: capture)
       == CommandResult {
         stdout: """
@@ -136,12 +120,8 @@ test "find has times for noise, and for a recording that begins inside a word" w
 
 test "with --raw, the lines on standard error have times" with scenarios {
   with_tool(() => {
-    bits =
-      "1111111111111111111111111001001010110101001101101000011011000100110110100111101100000010"
-        + "0110011001101101111011011001001110110000001001101100011011011110110110101101101101011011"
-        + "0110100001101100111011011000100110110110011101100111010011010110000110010100001111111111"
-        + "11"
-    samples = bits.bytes.flat_map(bit => List.filled(4, bit))
+    edges = edges_of(Plan { bit_time: 4, gap: 1.0 }, "Ready for commands.\r\n", start: 100)
+    samples = digits_of(edges, size: 1064)
     expect run_command("find --format bytes --rate 38400 --raw --seconds", input: samples)
       == CommandResult {
         stdout: "Ready for commands.\r\n",
@@ -163,7 +143,8 @@ test "with --raw, the lines on standard error have times" with scenarios {
 test "bits and bytes have no times without a rate" with scenarios {
   with_tool(() => {
     expect run_command("find --seconds", input: "UUUU") == refused("--seconds needs --rate")
-    expect run_command("decode --format bytes -t 2 --seconds", input: "11001100000000001100111111")
+    samples = digits_of(edges_of(Plan { bit_time: 2 }, "A", start: 2), size: 26)
+    expect run_command("decode --format bytes -t 2 --seconds", input: samples)
       == refused("--seconds needs --rate")
   })
 }
