@@ -266,6 +266,30 @@ test "decode ignores strings and VHDL's values in a vcd's other variables" with 
   })
 }
 
+test "one bit of a bus is a channel, and VHDL's U on it is a bad line" with scenarios {
+  with_tool(() => {
+    // data[3] sends the letter A.
+    capture = """
+      $timescale 1 us $end
+      $var wire 1 " data [2] $end
+      $var wire 1 ! data [3] $end
+      $enddefinitions $end
+      #0 1! U"
+      #500 0! #600 1! #700 0! #1200 1! #1300 0! #1400 1!
+      #2000
+      #2500 U!
+      #3000 1!
+
+      """
+    options = "--format vcd --rate 1000000 --channel data[3] --baud 10000"
+    expect run_command("decode {options}", input: capture) == CommandResult {
+      exit_code: 2,
+      stdout: "         500  41                                               A\n",
+      stderr: "serial-finder: line 8: it has something that isn't a time, a value or a comment\n",
+    }
+  })
+}
+
 test "a capture ends just before its first bad line" with scenarios {
   with_tool(() => {
     capture = "Time,RX\n0,1\n# A, and then part of B\n0.10,0\n0.11,1\n0.12,0\n0.17,1\n0.18,0\n"

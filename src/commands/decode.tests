@@ -1,10 +1,11 @@
-// The `decode` command, on packed bits.
+// The `decode` command.
 import random
 import server/scenarios { CommandResult, run_command, write_file }
 import ../bench { any_recording, any_settings, any_traffic, record, shape }
 import ../main { options_for, refused, result_of, with_tool }
 import ../make { Plan }
 import ../plain/commands as plain
+import ./signals { digits_of, edges_of }
 
 test "decode lists the words, and flags the bad ones" with scenarios {
   with_tool(() => {
@@ -26,6 +27,29 @@ test "decode lists the words, and flags the bad ones" with scenarios {
       exit_code: 1,
       stdout: "Hello!",
       stderr: "         360  6c  ! bad parity\n         560  6f  ! bad stop bit\n",
+    }
+  })
+}
+
+test "decode gives each of a word's faults, and no value for a glitch" with scenarios {
+  with_tool(() => {
+    plan = Plan { bit_time: 10, shape: shape("8E1") }
+    (glitch, long_start_bit) = ([270, 273], [310, 324])
+    edges = edges_of(Plan { ..plan, bad_parity: [1], bad_stop: [1] }, "AB", start: 20)
+      + glitch
+      + long_start_bit
+      + edges_of(plan, "C", start: 440)
+    samples = digits_of(edges, size: 560)
+    expect run_command("decode --format bytes -t 10 -s 8E1", input: samples) == CommandResult {
+      exit_code: 1,
+      stdout: """
+                  20  41                                               A
+                 130  42  ! bad parity, bad stop bit
+                 270  --  ! glitch
+                 310  ff  ! bad parity, bad timing
+                 440  43                                               C
+
+        """,
     }
   })
 }

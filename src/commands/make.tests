@@ -10,6 +10,16 @@ test "make writes a recording" with scenarios {
   })
 }
 
+test "make sends its margins, gaps and bad parity" with scenarios {
+  with_tool(() => {
+    // Each byte is two bits on the wire, and 0x0f is a high one and then a low one.
+    (margin, w, u) = ("\0", "\u{f}\0\u{f}\u{f}\u{f}\0", "\u{f}\u{f}\u{f}\u{f}\u{f}\0")
+    options = "-t 4 -s 8E1 --idle low --margin 2 --gap 1 --bad-parity 1"
+    expect run_command("make {options}", input: "WU")
+      == CommandResult { stdout: margin + w + u + margin }
+  })
+}
+
 test "make refuses what it can't send" with scenarios {
   with_tool(() => {
     expect run_command("make letter -t 8 -s 5N1") == CommandResult {

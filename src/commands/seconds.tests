@@ -1,7 +1,7 @@
 // The option `--seconds`.
 import random
 import server/scenarios { CommandResult, run_command, write_file }
-import ../bench { any_recording, any_settings, any_traffic, record }
+import ../bench { any_recording, any_settings, any_traffic, record, shape }
 import ../main { options_for, refused, result_of, with_tool }
 import ../make { Plan }
 import ../plain/commands as plain
@@ -82,6 +82,22 @@ test "a time that's wider than its column pushes its row along" with scenarios {
 
           """,
       }
+  })
+}
+
+test "in nanoseconds, a bad word has its sample as well as its time" with scenarios {
+  with_tool(() => {
+    plan = Plan { bit_time: 100_000, shape: shape("7E1"), bad_parity: [1] }
+    capture = "Time [s],RX\n0,1\n{csv_rows([edges_of(plan, "AB", start: 1_000_250)])}0.004,1\n"
+    result = run_command("decode --format csv --baud 10000 -s 7E1 --seconds", input: capture)
+    expect result == CommandResult {
+      exit_code: 1,
+      stdout: """
+            0.001000  41                                               A
+            0.002000  42  ! bad parity (sample 2000250)
+
+        """,
+    }
   })
 }
 
