@@ -1,7 +1,8 @@
 // Finds the settings of a recording of any length, and decodes it, in one pass.
 //
 // It looks at a window of edges at a time. Windows are counted in edges, so neither the idle time
-// in a recording nor the sizes of the pieces that it arrives in make any difference.
+// in a recording nor the sizes of the pieces that it arrives in make any difference. The settings
+// for its first section come from `beginning`, and those for the others from `settling`.
 import ./bank { min_convincing_edges }
 import ./beginning { Beginning, find_beginning }
 import ./change { Change, Search }
@@ -28,7 +29,8 @@ pub type Event =
   | decoded(Readings)
   | closed(Summary)
 
-// `hints` are those that the settings were chosen with.
+// `hints` are those that the settings were chosen with. Nothing prints them, but a scout's opening
+// is only the same as the real pass's if they match too.
 pub data Opening { start: Size, settings: Settings, hints: Hints }
 
 // Roughly how much memory it takes.

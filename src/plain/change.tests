@@ -1,4 +1,4 @@
-// The plain version of ../change.stet, which the tuned one has to agree with.
+// The plain version of ../change.stet and ../probe.stet, which the tuned ones have to agree with.
 import ./bank { fit, min_convincing_edges }
 import ./burst { is_in_burst, precedes_slowdown }
 import ./receiver { Reading }

@@ -1,4 +1,5 @@
-// The plain version of ../finder.stet, which the tuned one has to agree with.
+// The plain version of ../finder.stet and ../settling.stet, and of the part of ../beginning.stet
+// that chooses the first section. The tuned ones have to agree with it.
 import ./bank { Fit, cuts_up, fit, min_convincing_edges, pauses_while_active }
 import ./beginning { find_beginning, head_starts }
 import ./change { Change, first_change }
